@@ -1,0 +1,89 @@
+// The scanned text and the verdicts that have been given on it. The corrected text is never stored.
+// It's worked out from those two, so nothing but a verdict can change a character.
+import json { Json }
+
+// Puts `to` in place of `from`, which starts at the byte `at` of the whole text. `line` is only for
+// telling her where that is.
+pub data Change { line: Int, at: Size, from: Text, to: Text }
+pub Change is Json
+
+// A doubt is named by its key, which stays the same for as long as the doubted text does.
+pub type Verdict = fix(changes: List<Change>) | keep(doubt: Text) | ask(doubt: Text)
+pub Verdict is Json
+
+pub type Review { pub readonly scanned: Text, pub readonly verdicts: List<Verdict> }
+  claim every method { @scanned == old @scanned }
+
+pub Review is Json
+
+// What it means to make some changes: each swaps its own bytes, if they're there, and no others.
+spec fn after_each(text: Str, changes: [Change]) -> Str {
+  change = changes.last() else return text
+  earlier = after_each(text, changes[..changes.size - 1])
+  end = change.at + change.from.size
+  if end > earlier.size or not earlier.is_boundary(change.at) or not earlier.is_boundary(end) {
+    return earlier
+  }
+
+  if earlier[change.at..end] != change.from { return earlier }
+  earlier[..change.at] + change.to + earlier[end..]
+}
+
+fn Change.made_in(self, text: Str) -> Text {
+  end = @at + @from.size
+  if text.slice(@at, end) != @from[..] { return text }
+  "{text[..@at]}{@to}{text[end..]}"
+}
+
+// Makes the changes in order, so of several that were found together the last in the text has to
+// come first.
+pub fn changed(text: Str, changes: [Change]) -> Text {
+  claim result == after_each(text, changes)
+
+  var current: Text = text
+  for i, change in changes {
+    invariant current == after_each(text, changes[..i])
+
+    current = change.made_in(current)
+  }
+
+  current
+}
+
+pub fn Verdict.changes(self) -> List<Change> {
+  match self {
+    :fix(changes) => changes
+    :keep(_) | :ask(_) => []
+  }
+}
+
+pub fn Review.new(scanned: Str) -> Review {
+  claim result.scanned == scanned and result.verdicts.is_empty()
+
+  Review { scanned, verdicts: [] }
+}
+
+pub fn Review.changes(self) -> List<Change> { @verdicts.flat_map(verdict => verdict.changes()) }
+
+pub fn Review.text(self) -> Text {
+  claim result == after_each(@scanned, @changes())
+
+  // However many doubts are kept or saved, it's still the text that she pasted.
+  claim if @verdicts.all(verdict => verdict is not :fix(_)) { result == @scanned }
+
+  changed(@scanned, @changes())
+}
+
+pub fn Review.decide(edit self, verdict: Verdict) {
+  claim @verdicts == old @verdicts + [verdict]
+
+  @verdicts.push(verdict)
+}
+
+pub fn Review.undo(edit self) -> Verdict? {
+  claim result == (old @verdicts).last()
+  claim if result is some(verdict) { @verdicts + [verdict] == old @verdicts }
+  claim if result is none { identical(self, old self) }
+
+  @verdicts.pop()
+}

@@ -1,0 +1,30 @@
+fn fix(at: Size, from: Str, to: Str) -> Verdict { :fix([Change { line: 1, at, from, to }]) }
+
+test "a fix changes its own characters and no others" {
+  var review = Review("1O £1O\r\n1O ")
+  review.decide(fix(5, "1O", "10"))
+  expect review.text() == "1O £10\r\n1O "
+  expect review.scanned == "1O £1O\r\n1O "
+}
+
+test "a fix that doesn't find its text does nothing" {
+  var review = Review("£1O")
+  review.decide(fix(each(0, 1, 3, 99), "1O", "10"))
+  expect review.text() == "£1O"
+}
+
+test "each fix applies to the text that the one before it left" {
+  var review = Review("arnount 1O")
+  review.decide(fix(0, "arnount", "amount"))
+  review.decide(:keep("something"))
+  review.decide(fix(7, "1O", "10"))
+  expect review.text() == "amount 10"
+}
+
+test "undoing every verdict gives back the scanned text" (scanned: Text, verdicts: List<Verdict>) {
+  var review = Review(scanned)
+  for verdict in verdicts { review.decide(verdict) }
+  for verdict in reverse verdicts { expect review.undo() == verdict }
+  expect review.undo() is none
+  expect review.text() == scanned
+}
