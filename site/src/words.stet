@@ -1,0 +1,76 @@
+// Cuts the text into lines and words, each of which remembers where it is.
+import unicode
+import ./review { Change }
+
+// `line` counts from 1, and `at` is a byte of the whole text.
+pub data Word { line: Int, at: Size, text: Text }
+pub data Line { key number: Int, at: Size, text: Text, words: List<Word> }
+
+pub fn Word.change_to(self, text: Str) -> Change {
+  Change { line: @line, at: @at, from: @text, to: text }
+}
+
+// The whole line, as one thing to change.
+pub fn Line.whole(self) -> Word { Word { line: @number, at: @at, text: @text } }
+
+pub fn Line.text_before(self, word: Word) -> Str { @text[..word.at - @at] }
+pub fn Line.text_after(self, word: Word) -> Str { @text[word.at - @at + word.text.size..] }
+
+pub fn is_currency_sign(c: Char) -> Bool { c is '$' | '£' | '€' | '¥' | '₹' }
+
+fn is_solid(c: Char) -> Bool {
+  unicode.is_letter(c) or c.is_digit() or is_currency_sign(c) or c == '%'
+}
+
+// Whether each of a line's characters is part of a word. Marks are, inside a word. So is a bar that
+// touches one, since it may be a misread 1, unless the line has enough bars to be a ruled table's.
+fn word_mask(characters: [Char]) -> List<Bool> {
+  is_ruled = characters.count(c => c == '|') > 1
+  solid = characters.map(c => is_solid(c) or (c == '|' and not is_ruled))
+  List.filled_by(characters.size, i => {
+    (follows, precedes) = (solid.get(i - 1) == true, solid.get(i + 1) == true)
+    match characters[i] {
+      '.' | ',' | '-' | '/' | '\'' | '!' => follows and precedes
+      '|' => solid[i] and (follows or precedes)
+      else => solid[i]
+    }
+  })
+}
+
+// A scanner often drops the space after a label, as in "No.2041" or "Total£5.00".
+fn is_label_before(start: Str, next: Char) -> Bool {
+  if is_currency_sign(next) { return start.char_list().all(unicode.is_letter) }
+  start.size <= 4 and start.lower_ascii() is "no." | "nr." | "ref."
+}
+
+fn words_of(text: Str, line: Int, line_start: Size) -> List<Word> {
+  characters = text.char_list()
+  var words = List<Word>(), at = line_start, was_in_word = false
+  for i, is_in_word in word_mask(characters) {
+    c = characters[i]
+    if is_in_word {
+      if not was_in_word or is_label_before(words[words.size - 1].text, c) {
+        words.push(Word { line, at, text: "" })
+      }
+
+      words[words.size - 1].text.push_char(c)
+    }
+
+    was_in_word = is_in_word
+    at += c.utf8_size()
+  }
+
+  words
+}
+
+pub fn read_lines(text: Str) -> List<Line> {
+  var lines = List<Line>(), at: Size = 0
+  for with_ending in text.split_inclusive('\n') {
+    content = with_ending.trim_suffix("\n").trim_suffix("\r")
+    number = lines.size + 1
+    lines.push(Line { number, at, text: content, words: words_of(content, number, at) })
+    at += with_ending.size
+  }
+
+  lines
+}
