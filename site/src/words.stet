@@ -30,7 +30,8 @@ fn word_mask(characters: [Char]) -> List<Bool> {
   List.filled_by(characters.size, i => {
     (follows, precedes) = (solid.get(i - 1) == true, solid.get(i + 1) == true)
     match characters[i] {
-      '.' | ',' | '-' | '/' | '\'' | '!' => follows and precedes
+      '.' | ',' | '/' | '\'' | '!' => follows and precedes
+      '-' => follows and precedes and not is_currency_sign(characters[i - 1])
       '|' => solid[i] and (follows or precedes)
       else => solid[i]
     }

@@ -1,0 +1,72 @@
+// Works out what an amount is from the English words beside it. Words are compared by their
+// outlines, so a misread "T0TAL" is still a total.
+import ./lookalikes { outline }
+
+pub type Role =
+  | item
+  | charge
+  | tax
+  | discount
+  | payment
+  | subtotal
+  | total
+  | due
+  // It repeats money that's counted elsewhere, as "Includes VAT" and "Carried forward" do.
+  | remark
+
+// Some words, ready to be compared.
+pub type Phrase { outlines: List<Text> }
+
+pub fn Phrase.new(text: Str) -> Phrase {
+  Phrase { outlines: text.words().list().map(word => outline(word).replace("-", "")) }
+}
+
+pub fn Phrase.find(self, wanted: Phrase) -> Int? {
+  @outlines.find_where(it => wanted.outlines.has(it))
+}
+
+pub fn Phrase.has_any(self, wanted: Phrase) -> Bool { @find(wanted) is not none }
+
+pub fn Phrase.has_only(self, allowed: Phrase) -> Bool {
+  @outlines.all(it => allowed.outlines.has(it))
+}
+
+fn Phrase.opening(self) -> Phrase { Phrase { outlines: @outlines.first_items(2).list() } }
+
+pub const tax_words = Phrase("tax taxes vat gst hst pst cgst sgst igst")
+pub const discount_words = Phrase("discount disc rebate voucher coupon")
+const subtotal_words = Phrase("subtotal sub net")
+const total_words = Phrase("total")
+const before_words = Phrase("before ex excl excluding without")
+const after_words = Phrase("after inc incl including includes included with")
+const payment_words = Phrase("paid received deposit prepayment payment payments less advance")
+const due_words = Phrase("due payable balance owed outstanding pay be")
+const charge_words = Phrase("shipping delivery postage freight carriage handling surcharge tip")
+const carried_words = Phrase("carried")
+
+// All that the label of a total is usually made of.
+pub const summary_words = Phrase(
+  "subtotal sub net total grand gross invoice amount value goods due payable balance owed "
+    + "outstanding please pay payment to be paid now remaining on by"
+)
+
+pub fn role_of(label: Phrase) -> Role {
+  is_summary = label.opening().has_only(summary_words)
+  is_total = label.has_any(total_words)
+  if label.has_any(carried_words) { return :remark }
+  if is_summary and label.has_any(subtotal_words) { return :subtotal }
+  if label.has_any(Phrase("subtotal")) { return :subtotal }
+  if is_total and label.has_any(before_words) { return :subtotal }
+  if is_summary and label.has_any(due_words) { return :due }
+  if is_total and label.has_any(after_words) { return :total }
+  if label.has_any(tax_words) {
+    return if label.has_any(after_words) { :remark } else { :tax }
+  }
+
+  if label.has_any(discount_words) { return :discount }
+  if label.has_any(payment_words) { return :payment }
+  if label.has_any(charge_words) { return :charge }
+  if is_total { :total } else { :item }
+}
+
+pub fn Role.is_a_total(self) -> Bool { self is :subtotal | :total | :due }
