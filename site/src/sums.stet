@@ -50,11 +50,8 @@ pub fn Sum.parts(self) -> List<Figure> {
 
 pub fn Sum.figures(self) -> List<Figure> { @parts() + [@total] }
 
-// Tells a sum from the others, before and after a repair. One line may be the total of two sums, as
-// a tax line is of its rate, but no two of those have the same name.
-pub fn Sum.is_same_as(self, other: Sum) -> Bool {
-  @total.word.line == other.total.word.line and @name == other.name
-}
+// Tells a sum from the others, before and after a repair. A name includes its line.
+pub fn Sum.is_same_as(self, other: Sum) -> Bool { @name == other.name }
 
 // The sum as it would be if one of its figures were changed.
 pub fn Sum.after(self, change: Change) -> Sum {
