@@ -1,0 +1,147 @@
+// Spots a word whose characters don't belong together, and says how it may have been printed.
+import unicode
+import ./lookalikes { digits_like, is_close_to_a_digit, latin_twin, letters_like, outline, text_of }
+import ./numbers { read_cents, read_thousandths, split_currency, with_marks_mended }
+import ./sums { Unit }
+
+// Each open choice doubles a word's readings, so past this many only its likeliest is followed.
+const max_readings = 16
+
+// A slip such as "lnvoice" has no digit to give it away, so these words are known by heart.
+const invoice_words = Map.of(
+  (
+    "account address amount attention balance bank bill billing charge company credit customer "
+      + "date delivery deposit description discount email including information installation "
+      + "invoice issued item items limited number order paid payable payment please price "
+      + "purchase quantity quote receipt reference remittance service services shipping statement "
+      + "subtotal supplier supplies telephone terms total unit within"
+  ).split_text(" "),
+  word => (outline(word), "{word}"),
+)
+
+// Every way to pick one character from each of the choices, with the likeliest first.
+fn combinations(choices: [Text]) -> List<Text> {
+  var found: List<Text> = [""]
+  for choice in choices {
+    options = if found.size < max_readings { choice[..] } else { choice.first_chars(1) }
+    found = found.flat_map(start => options.char_list().map(c => "{start}{c}"))
+  }
+
+  found
+}
+
+fn is_digit_like(c: Char) -> Bool { c.is_digit() or not digits_like(c).is_empty() }
+fn is_mark(c: Char) -> Bool { c is '-' | '/' | '.' | ',' | '\'' | '%' }
+fn unchanged(c: Char) -> Text { "{c}" }
+
+fn digit_choice(c: Char) -> Text {
+  if digits_like(c).is_empty() { "{c}" } else { digits_like(c) }
+}
+
+// The ways to read a word that has to be a number, since it's an amount or is part of a sum.
+pub fn number_readings(word: Str, unit: Unit) -> List<Text> {
+  priced = split_currency(word)
+  numbers = combinations(priced.number.char_list().map(digit_choice))
+  if unit is :thousandths {
+    return numbers.map(it => priced.with_number(it)).filter(it => read_thousandths(it) is not none)
+  }
+
+  var readings = numbers.map(number => priced.with_number(with_marks_mended(number)))
+  if word.strip_prefix("S") is some(rest) {
+    readings = combinations(rest.char_list().map(digit_choice)).map(it => "${it}") + readings
+  }
+
+  readings.filter(reading => read_cents(reading) is not none)
+}
+
+// Whether the run of letters at this position, among runs of digits, is likely to be digits too.
+fn is_stray(runs: [[Char]], at: Int) -> Bool {
+  run = runs[at]
+  if run[0].is_digit() or runs.size == 1 { return false }
+  run.all(is_close_to_a_digit) or (0 < at < runs.size - 1 and run is [only] and is_digit_like(only))
+}
+
+// A part is what lies between a word's marks, as "2O41" does in "INV-2O41".
+fn digit_choices(part: [Char]) -> List<Text> {
+  runs = part.chunks_by(c => c.is_digit())
+  strays = List.filled_by(runs.size, at => is_stray(runs, at))
+  if strays.has(true) and part.all(is_digit_like) { return part.map(digit_choice) }
+  List
+    .filled_by(runs.size, at => runs[at].map(c => if strays[at] { digit_choice(c) } else { "{c}" }))
+    .flatten()
+}
+
+// Codes such as "SW1A", "Cat5" and "5kg" are meant, so a digit needs enough letters round it.
+fn is_word_with_digits(part: [Char], is_capitals: Bool) -> Bool {
+  letters = part.count(unicode.is_letter)
+  if letters < 3 or letters < part.size - letters { return false }
+  if part.any(c => not unicode.is_letter(c) and letters_like(c, is_capitals).is_empty()) {
+    return false
+  }
+
+  if unicode.is_letter(part[0]) and unicode.is_letter(part[part.size - 1]) {
+    return letters > 3 or not is_capitals or part.has('0')
+  }
+
+  letters >= 5 and part.size - letters == 1
+}
+
+fn letter_choices(part: [Char]) -> List<Text> {
+  is_latin = part.any(c => c is 'a'..='z' | 'A'..='Z')
+  letters = part.map(c => if is_latin { latin_twin(c) } else { c })
+  is_capitals = not letters.any(unicode.is_lower)
+  if not is_word_with_digits(letters, is_capitals) { return letters.map(unchanged) }
+
+  List.filled_by(letters.size, at => {
+    like = letters_like(letters[at], is_capitals or at == 0)
+    if like.is_empty() { "{letters[at]}" } else { like }
+  })
+}
+
+// A date or a sort code, such as "2S/01/2027", is all digits if it can be.
+fn is_date_like(characters: [Char]) -> Bool {
+  characters.count(is_mark) >= 2
+    and characters.all(c => is_mark(c) or is_digit_like(c))
+    and 2 * characters.count(c => c.is_digit()) >= characters.size
+}
+
+// The word that's known by heart and has this one's outline, in this one's capitals.
+fn known_spelling(word: Str) -> Text? {
+  known = (try invoice_words.get(outline(word))).char_list()
+  scanned = word.replace("rn", "m").char_list()
+  if scanned.size != known.size { return none }
+
+  is_capitals = scanned.count(unicode.is_upper) > scanned.count(unicode.is_lower)
+  text_of(List.filled_by(known.size, at => {
+    c = scanned[at]
+    if c.lower_ascii() == known[at] {
+      c
+    } else if is_capitals or (at == 0 and known[0] != 'm') {
+      known[at].upper_ascii()
+    } else {
+      known[at]
+    }
+  }))
+}
+
+// The other ways to read a word that isn't an amount. There are none if it looks right.
+pub fn word_readings(word: Str) -> List<Text> {
+  if known_spelling(word) is some(known) {
+    return if known == word { [] } else { [known] }
+  }
+
+  characters = word.char_list()
+  if is_date_like(characters) {
+    return combinations(characters.map(digit_choice)).filter(reading => reading != word)
+  }
+
+  parts = characters.chunks_by(is_mark)
+  var readings = List<Text>()
+  for choices in [parts.flat_map(digit_choices), parts.flat_map(letter_choices)] {
+    for reading in combinations(choices) {
+      if reading != word { readings.push_unique(reading) }
+    }
+  }
+
+  readings
+}

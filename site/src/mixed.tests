@@ -1,0 +1,34 @@
+expect number_readings("£1O5.l0", :cents) == ["£105.10"]
+expect number_readings("1B.00", :cents) == ["18.00", "13.00"]
+expect number_readings("S12.00", :cents) == ["$12.00", "512.00", "812.00"]
+expect number_readings("1.234.56", :cents) == ["1,234.56"]
+expect number_readings("$1x5.00", :cents) == []
+expect number_readings("2O%", :thousandths) == ["20%"]
+expect number_readings("BBBBBBBB.BB", :cents).size == 16
+
+expect word_readings("INV-2O41") == ["INV-2041"]
+expect word_readings("INV2O41") == ["INV2041"]
+expect word_readings("2O2S") == ["2025", "2028"]
+expect word_readings("4Z7") == ["427"]
+expect word_readings("03/lO/2027") == ["03/10/2027"]
+expect word_readings("2\u{41e}27") == ["2027"]
+
+expect word_readings(each("Inv0ice", "lnvoice", "1nvoice", "Inv\u{43e}ice")) == ["Invoice"]
+expect word_readings(each("TotaI", "Tota|", "T0tal")) == ["Total"]
+expect word_readings("T0TAL") == ["TOTAL"]
+expect word_readings("Payrnent") == ["Payment"]
+expect word_readings("Stap1es") == ["Staples", "Stapies"]
+expect word_readings("C0PY") == ["COPY"]
+expect word_readings("5cissors") == ["Scissors"]
+expect word_readings("P\u{430}per") == ["Paper"]
+
+test "the codes and units that invoices really have are left alone" {
+  line = "A4 80gsm 500g 10oz 10lb 5kg 1st 12B SW1A 1AA EC1A PO4471 ISO9001 Win10 Cat5 128GB B2B "
+    + "1980s HP305XL GB29NWBK60161331 03/04/2027 20% I l O Oslo Illinois café Москва INVOICE item"
+  for word in line.words() { expect word_readings(word) == [] }
+}
+
+test "a reading is never the word itself, and a number's readings are numbers" (word: Text) {
+  expect not word_readings(word).has(word)
+  expect number_readings(word, :cents).all(reading => read_cents(reading) is not none)
+}
