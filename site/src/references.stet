@@ -1,0 +1,113 @@
+// Finds reference numbers that seem to be one and the same, but aren't spelled alike.
+import ./labels { Phrase }
+import ./lookalikes { digits_like, outline, similar_digits }
+import ./numbers { looks_like_amount }
+import ./words { Line, Word }
+
+// One way that a reference is written, and every place where it's written so.
+pub data Spelling { key text: Text, words: List<Word> }
+
+table Label | words: Str {
+  invoice   | "invoice inv reference ref quote quoting"
+  order     | "order po"
+  account   | "account acct customer iban"
+  phone     | "tel phone telephone call"
+  fax       | "fax"
+}
+
+const label_phrases = Label.all.map(label => (label, Phrase(label.words)))
+
+// `is_priced` says that its line has an amount, as a product's code does.
+type Mention { word: Word, characters: List<Char>, label: Label?, is_priced: Bool }
+
+fn label_before(words: [Word]) -> Label? {
+  for word in reverse words.last_items(3) {
+    phrase = Phrase(word.text)
+    if label_phrases.first_where(it => phrase.has_any(it.1)) is some((label, _)) { return label }
+  }
+
+  none
+}
+
+fn is_date(text: Str) -> Bool {
+  parts = text.split_in(ascii_set("/.-"))
+  parts.size == 3 and parts.all(part => part.size is 1 | 2 | 4) and parts[1].size <= 2
+}
+
+fn is_reference(text: Str) -> Bool {
+  digits = text.char_list().count(c => c.is_digit())
+  text.size >= 4 and digits >= 3 and not looks_like_amount(text) and not is_date(text)
+}
+
+fn mentions_on(line: Line) -> List<Mention> {
+  is_priced = line.words.any(word => looks_like_amount(word.text))
+  var mentions = List<Mention>()
+  for at, word in line.words {
+    if not is_reference(word.text) { continue }
+    label = label_before(line.words[..at])
+    mentions.push(Mention { word, characters: word.text.char_list(), label, is_priced })
+  }
+
+  mentions
+}
+
+fn are_drawn_alike(a: Char, b: Char) -> Bool {
+  outline("{a}") == outline("{b}")
+    or digits_like(a).contains("{b}")
+    or digits_like(b).contains("{a}")
+}
+
+fn is_one_short(shorter: [Char], longer: [Char]) -> Bool {
+  if shorter.size + 1 != longer.size { return false }
+  at = shorter.common_prefix(longer).size
+  shorter[at..] == longer[at + 1..] and longer[at] is not '-' | '/' | '.'
+}
+
+// Neighbors in a series differ by a digit too, so that takes more evidence than a letter that's
+// posing as one. Two codes in a list of items, or under different labels, are left alone.
+fn disagree(a: Mention, b: Mention) -> Bool {
+  is_listed = a.is_priced and b.is_priced
+  has_same_label = a.label is not none and a.label == b.label and not is_listed
+  (first, second) = (a.characters, b.characters)
+  if first.size != second.size {
+    return has_same_label and (is_one_short(first, second) or is_one_short(second, first))
+  }
+
+  var alike = 0, unlike = List<(Char, Char)>()
+  for at, x in first {
+    y = second[at]
+    if x.lower_ascii() == y.lower_ascii() { continue }
+    if are_drawn_alike(x, y) { alike += 1 } else { unlike.push((x, y)) }
+    if unlike.size > 1 { return false }
+  }
+
+  [(x, y)] = unlike else return alike > 0
+  may_be_same = (a.label is none or b.label is none) and not is_listed and first.size >= 5
+  has_same_label or (may_be_same and similar_digits(x).contains("{y}"))
+}
+
+// The spellings of one reference, with the commonest first.
+fn spellings_of(mentions: [Mention]) -> List<Spelling> {
+  words = mentions.map(mention => mention.word).sorted_by(word => word.at)
+  words
+    .group_by(word => word.text)
+    .map((text, copies) => Spelling { text, words: copies })
+    .sorted_by(spelling => -spelling.words.size)
+}
+
+// Each reference that's spelled in more than one way.
+pub fn find_disagreements(lines: [Line]) -> List<List<Spelling>> {
+  var groups = List<List<Mention>>()
+  for mention in lines.flat_map(mentions_on) {
+    var joined: List<Mention> = [mention]
+    for at in reverse 0..groups.size {
+      if groups[at].any(other => other.word.text == mention.word.text or disagree(other, mention)) {
+        joined.append(groups.remove(at))
+      }
+    }
+
+    groups.push(joined)
+  }
+
+  groups.map(group => spellings_of(group)).filter(spellings => spellings.size > 1)
+}

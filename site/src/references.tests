@@ -1,0 +1,32 @@
+import ./words { read_lines }
+
+fn found_in(text: Str) -> List<Text> {
+  find_disagreements(read_lines(text)).map(spellings => {
+    spellings.map(it => "{it.text} ({it.words.size})").join(", ")
+  })
+}
+
+expect found_in("INV-2O41\nINV-2041\nINV-2041") == ["INV-2041 (2), INV-2O41 (1)"]
+expect found_in("AB-1033 and AB-1038") == ["AB-1033 (1), AB-1038 (1)"]
+expect found_in("Invoice no 2041\nPlease quote 2042") == ["2041 (1), 2042 (1)"]
+expect found_in("Account 5512034\nAccount 551234") == ["5512034 (1), 551234 (1)"]
+expect found_in("Invoice 20413\nPay 5.00 quoting 20418") == ["20413 (1), 20418 (1)"]
+
+test "spellings that are only linked through a third are one doubt" {
+  expect found_in("X-1333\nX-1388\nX-1338") == ["X-1333 (1), X-1388 (1), X-1338 (1)"]
+}
+
+test "numbers that are merely close are left alone" {
+  text = each(
+    "INV-2041 INV-2041 inv-2041",
+    "AB-1033 AB-1034",
+    "AB-1033 Toner 5.00\nAB-1038 Paper 6.00",
+    "Order 4471 5.00\nOrder 4472 6.00",
+    "Tel 555-0143 Fax 555-0148",
+    "Invoice 20413\nOrder 20418",
+    "Invoice INV-2041\nRef INV2041",
+    "Issued 03/01/2027, due 08/01/2027",
+    "From 2021 to 2027",
+  )
+  expect found_in(text) == []
+}
