@@ -1,0 +1,118 @@
+// Looks for the repairs that would make a sum match, and works out what any repair does to the
+// sums.
+import ./invoice { Invoice }
+import ./lookalikes { similar_digits, swapped }
+import ./numbers { has_cents, split_currency }
+import ./review { Change }
+import ./sums { Figure, Sum, matches_to_the_cent }
+
+// A sum is `:waiting` while one of its figures can't be read, and `:lost` if the repair leaves
+// nothing that can be recognized as that sum.
+pub type Impact = fixed | broken | still_off | waiting | lost
+
+// What a repair does to one sum. Unless it's lost, `sum` is as the repair leaves it.
+pub type Effect { pub readonly sum: Sum, pub readonly impact: Impact }
+  // Wherever an Effect comes from, it can't say that a sum is fixed unless it matches.
+  claim if @impact is :fixed { matches_to_the_cent(@sum) }
+
+pub type Repair { pub readonly changes: List<Change>, pub readonly effects: List<Effect> }
+
+fn texts_of(sum: Sum) -> List<Text> { sum.figures().map(figure => figure.word.text) }
+
+// It's none for a sum that the repair makes no difference to.
+fn effect_on(sum: Sum, earlier: [Sum]) -> Effect? {
+  claim if result is some(effect) { effect.sum == sum }
+
+  was: read Sum? = earlier.first_where(other => other.is_same_as(sum))
+  did_match = was?.outcome() is some(:matches)
+  impact: Impact = match sum.outcome() {
+    :matches if did_match => return none
+    :matches => :fixed
+    _ if was is some(other) and texts_of(other) == texts_of(sum) and not did_match => return none
+    :off(_, _) => if did_match { :broken } else { :still_off }
+    :unreadable => :waiting
+  }
+
+  Effect { sum, impact }
+}
+
+pub fn Repair.new(invoice: Invoice, changes: [Change]) -> Repair {
+  claim result.changes == changes
+
+  // A sum that's said to be fixed is one that's read from the repaired text, and it matches.
+  claim every effect in result.effects {
+    if effect.impact is :fixed {
+      invoice.after(changes).sums.has(effect.sum) and matches_to_the_cent(effect.sum)
+    }
+  }
+
+  repaired = invoice.after(changes).sums
+  lost = invoice.sums.filter(sum => not repaired.any(other => other.is_same_as(sum)))
+  effects = repaired.filter_map(sum => effect_on(sum, invoice.sums))
+  Repair { changes, effects: effects + lost.map(sum => Effect { sum, impact: :lost }) }
+}
+
+// The more that the sums are in a repair's favor, the higher this is.
+pub fn Repair.support(self) -> Int {
+  @effects.count(it => it.impact is :fixed) - @effects.count(it => it.impact is :broken | :lost)
+}
+
+// Ranking never drops a repair, and those that tie keep their order.
+pub fn ranked(repairs: List<Repair>) -> List<Repair> {
+  claim is_permutation(result, repairs)
+
+  repairs.sorted_by(repair => -repair.support())
+}
+
+fn has_leading_zero(text: Str) -> Bool {
+  number = split_currency(text).number
+  is_below_one = number.size == 4 and has_cents(number) or number.starts_with("0.")
+  number.starts_with("0") and number.trim_suffix("%").size > 1 and not is_below_one
+}
+
+// All that a figure may have been before one slip: a digit taken for a similar one, a lost decimal
+// point, or a dollar sign taken for a 5.
+fn misreadings(figure: Figure, has_dollars: Bool) -> List<Text> {
+  text = figure.word.text
+  var found = List<Text>()
+  for at, digit in text.char_list() {
+    for other in similar_digits(digit).chars { found.push(swapped(text, at, other)) }
+  }
+
+  if figure.unit is :cents {
+    priced = split_currency(text)
+    cents = priced.number.last_bytes(2)
+    if not has_cents(priced.number) {
+      found.push(priced.with_number("{priced.number.trim_suffix(cents)}.{cents}"))
+    }
+
+    if has_dollars and text.strip_prefix("5") is some(rest) { found.push("${rest}") }
+  }
+
+  found.filter(reading => has_leading_zero(text) or not has_leading_zero(reading))
+}
+
+fn candidates(sum: Sum) -> List<Change> {
+  figures = sum.figures()
+  has_dollars = figures.any(figure => figure.word.text.starts_with("$"))
+  figures.flat_map(figure => misreadings(figure, has_dollars).map(it => figure.word.change_to(it)))
+}
+
+// Every way to make a sum match by undoing one slip in one of its figures.
+pub fn balancing_changes(sum: Sum) -> List<Change> {
+  claim every change in result { matches_to_the_cent(sum.after(change)) }
+  claim every change in candidates(sum) {
+    if matches_to_the_cent(sum.after(change)) { result.has(change) }
+  }
+
+  candidates(sum).filter(change => sum.after(change).outcome() is :matches)
+}
+
+pub fn repairs_for(invoice: Invoice, options: [List<Change>]) -> List<Repair> {
+  claim result.size == options.size
+  claim every changes in options {
+    any repair in result { repair.changes == changes }
+  }
+
+  ranked(options.map(changes => Repair(invoice, changes)))
+}
