@@ -45,6 +45,9 @@ fn mentions_on(line: Line) -> List<Mention> {
   for at, word in line.words {
     if not is_reference(word.text) { continue }
     label = label_before(line.words[..at])
+
+    // Four characters with no label are more likely a year or a quantity.
+    if label is none and word.text.size < 5 { continue }
     mentions.push(Mention { word, characters: word.text.char_list(), label, is_priced })
   }
 
@@ -82,7 +85,7 @@ fn disagree(a: Mention, b: Mention) -> Bool {
   }
 
   [(x, y)] = unlike else return alike > 0
-  may_be_same = (a.label is none or b.label is none) and not is_listed and first.size >= 5
+  may_be_same = (a.label is none or b.label is none) and not is_listed
   has_same_label or (may_be_same and similar_digits(x).contains("{y}"))
 }
 

@@ -27,6 +27,7 @@ test "numbers that are merely close are left alone" {
     "Invoice INV-2041\nRef INV2041",
     "Issued 03/01/2027, due 08/01/2027",
     "From 2021 to 2027",
+    "From 2O27 to 2027",
   )
   expect found_in(text) == []
 }

@@ -19,6 +19,11 @@ pub data Sum { name: Text, formula: Formula, total: Figure }
 
 pub type Outcome = matches | off(worked_out: i128, stated: i128) | unreadable
 
+// How many cents more the invoice states than the figures come to.
+pub fn Outcome.difference(self) -> i128 {
+  if self is :off(worked_out, stated) { stated - worked_out } else { 0 }
+}
+
 pub fn Figure.new(word: Word, name: Str, unit: Unit, is_negative: Bool = false) -> Figure {
   magnitude = match unit {
     :cents => read_cents(word.text)

@@ -1,0 +1,122 @@
+// Gathers all that's doubtful about an invoice. The doubts are found afresh after each verdict, so
+// one that a repair has cleared up goes away, and one that it has uncovered appears.
+import ./invoice { Invoice }
+import ./mixed { number_readings, word_readings }
+import ./numbers { looks_like_amount, read_cents }
+import ./references { Spelling, find_disagreements }
+import ./repairs { Repair, balancing_changes, repairs_for }
+import ./review { Change }
+import ./sums { Sum, Unit }
+import ./words { Word }
+
+// Every copy of one suspect word, and what it may have been.
+pub data Mixed { copies: List<Word>, readings: List<Text> } where not copies.is_empty()
+
+pub type Doubt = mixed(Mixed) | reference(spellings: List<Spelling>) | sum(Sum)
+
+// The words that it's about, starting with the one that's announced.
+pub fn Doubt.words(self) -> List<Word> {
+  match self {
+    :mixed(mixed) => mixed.copies
+    :reference(spellings) => spellings.reversed().flat_map(spelling => spelling.words)
+    :sum(sum) => ([sum.total] + sum.parts()).map(figure => figure.word)
+  }
+}
+
+pub fn Doubt.word(self) -> Word { @words()[0] }
+
+// Characters come first, since a sum can't be checked until its figures can be read.
+pub fn Doubt.place(self) -> (Int, Int) {
+  rank = match self {
+    :mixed(_) => 0
+    :reference(_) => 1
+    :sum(_) => 2
+  }
+
+  (rank, @word().line)
+}
+
+// It has every doubted word in it, so a verdict lapses if what it was about changes.
+pub fn Doubt.id(self) -> Text {
+  words = @words().map(word => "{word.line}:{word.text}").join(" ")
+  match self {
+    :mixed(_) => "mixed {words}"
+    :reference(_) => "reference {words}"
+    :sum(sum) => "{sum.name}, {sum.outcome().difference()} out, {words}"
+  }
+}
+
+// The changes that make all these words read the same, in the order that they have to be made.
+pub fn changes_to(text: Str, words: [Word]) -> List<Change> {
+  words.filter(word => word.text != text).sorted_by(word => -word.at).map(it => it.change_to(text))
+}
+
+// A spelling with mixed characters is the least likely, however often it appears.
+fn reference_readings(spellings: [Spelling]) -> List<Text> {
+  texts = spellings.map(spelling => spelling.text)
+  var readings = texts.filter(text => word_readings(text).is_empty())
+  for reading in texts.flat_map(text => word_readings(text)) + texts {
+    readings.push_unique(reading)
+  }
+
+  readings
+}
+
+// The changes that each repair would make.
+pub fn Doubt.options(self) -> List<List<Change>> {
+  match self {
+    :mixed(mixed) => mixed.readings.map(text => changes_to(text, mixed.copies))
+    :reference(spellings) => reference_readings(spellings).map(text => changes_to(text, @words()))
+    :sum(sum) => balancing_changes(sum).map(change => [change])
+  }
+}
+
+pub fn Doubt.repairs(self, invoice: Invoice) -> List<Repair> { repairs_for(invoice, @options()) }
+
+// The unit of each word that's a figure in a sum and can't be read, by where it is.
+fn unreadable_figures(invoice: Invoice) -> Map<Size, Unit> {
+  figures = invoice.sums.flat_map(sum => sum.figures()).filter(figure => not figure.is_readable())
+  Map.of(figures, figure => (figure.word.at, figure.unit))
+}
+
+fn find_mixed(invoice: Invoice, already_doubted: Set<Size>) -> List<Mixed> {
+  units = unreadable_figures(invoice)
+
+  // Copies of a word are one doubt, but amounts on different lines may only be alike by chance.
+  var found = Map<(Text, Int?), Mixed>()
+  for word in invoice.lines.flat_map(line => line.words) {
+    if already_doubted.has(word.at) { continue }
+    is_number = units.has(word.at) or looks_like_amount(word.text)
+    if is_number and not units.has(word.at) and read_cents(word.text) is not none { continue }
+
+    readings = if is_number {
+      number_readings(word.text, units.get(word.at) else :cents)
+    } else {
+      word_readings(word.text)
+    }
+
+    if not is_number and readings.is_empty() { continue }
+
+    group = (word.text, if is_number { some(word.line) } else { none })
+    if edit found.get(group) is some(mixed) {
+      mixed.copies.push(word)
+    } else {
+      found[group] = Mixed { copies: [word], readings }
+    }
+  }
+
+  found.values()
+}
+
+pub fn find_doubts(invoice: Invoice) -> List<Doubt> {
+  // No sum that's out goes unmentioned, and no sum that matches is called wrong.
+  claim every sum in invoice.sums { result.has(:sum(sum)) == (sum.outcome() is :off(_, _)) }
+
+  references = find_disagreements(invoice.lines)
+    .map(spellings => Doubt.reference(spellings))
+    .sorted_by(doubt => doubt.place())
+  doubted = Set.of(references.flat_map(doubt => doubt.words()).map(word => word.at))
+  mixed = find_mixed(invoice, doubted).map(it => Doubt.mixed(it))
+  failed = invoice.sums.filter(sum => sum.outcome() is :off(_, _)).map(sum => Doubt.sum(sum))
+  mixed + references + failed
+}

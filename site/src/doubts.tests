@@ -1,0 +1,65 @@
+import ./samples
+
+// Each doubt as its word, and then what each of its repairs would put.
+fn doubts_in(text: Str) -> List<Text> {
+  invoice = Invoice(text)
+  find_doubts(invoice).map(doubt => {
+    "{doubt.word().text}: {doubt.repairs(invoice).map(it => it.changes[0].to).join(" ")}"
+  })
+}
+
+expect doubts_in(samples.stationery) == [
+  "1O5.00: 105.00",
+  "T0TAL: TOTAL",
+  "INV-20413: INV-20418 INV-20413",
+  "86.00: 36.00",
+  "£274.68: 18.00 8.00 47.28",
+]
+
+expect doubts_in(samples.plumber) == [
+  "lnvoice: Invoice", "7O562: 70562", "l: 1", "S120.00: $120.00 5120.00 8120.00",
+  "e1bow: elbow eibow", "$1B.00: $18.00 $13.00", "5519-834: 5519-0834 5519-834", "$13500: $135.00",
+]
+
+expect doubts_in(each("", "Dear Sam,\nThank you.", "Ink 1.00\nPens 2.00\nTotal 3.00")) == []
+expect doubts_in("Ink $1x5.00") == ["$1x5.00: "]
+
+test "the sums decide which reading of a letter comes first" {
+  expect doubts_in("Ink 1B.00\nPens 2.00\nTotal 15.00") == ["1B.00: 13.00 18.00"]
+}
+
+test "a reference that's mixed wherever it appears can be mended everywhere at once" {
+  invoice = Invoice("X-2O41l X-2O41l\nX-2O411 é X-2O41l")
+  repair = find_doubts(invoice)[0].repairs(invoice)[0]
+  expect invoice.after(repair.changes).text == "X-20411 X-20411\nX-20411 é X-20411"
+}
+
+test "a repair that shortens one copy doesn't misplace the next on its line" {
+  invoice = Invoice("Payrnent, Payrnent")
+  expect invoice.after(find_doubts(invoice)[0].options()[0]).text == "Payment, Payment"
+}
+
+const marks = "0123456789OolISB|$.,- \n%é\u{41e}".char_list()
+
+test "however a scan is damaged, its doubts are sound" (damage: List<(u16, u8)>, is_plumber: Bool) {
+  var characters = (if is_plumber { samples.plumber } else { samples.stationery }).char_list()
+  for (at, mark) in damage {
+    characters[Int(at) * 7 % characters.size] = marks[mark % marks.size]
+  }
+
+  invoice = Invoice(characters.map(c => "{c}").join(""))
+  doubts = find_doubts(invoice)
+  expect Set.of(doubts.map(doubt => doubt.id())).size == doubts.size
+
+  // A sum that can't be checked always has a doubt that says why.
+  for figure in invoice.sums.flat_map(sum => sum.figures()) {
+    expect figure.is_readable() or doubts.any(doubt => doubt.words().has(figure.word))
+  }
+
+  for doubt in doubts {
+    for changes in doubt.options() {
+      expect not changes.is_empty() and invoice.after(changes).text != invoice.text
+      expect changes.all(change => doubt.words().any(word => word.change_to(change.to) == change))
+    }
+  }
+}
