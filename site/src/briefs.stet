@@ -1,0 +1,95 @@
+// What's said about a doubt. The screen shows these same sentences, so eye and ear can't disagree.
+import ./doubts { Doubt }
+import ./invoice { Invoice }
+import ./numbers { money }
+import ./offers { Offer, contest_sentence }
+import ./phrases { as_sentence, capitalized, context_of, place_of }
+import ./repairs { Repair }
+import ./spelling { spell }
+import ./sums { Figure, Sum }
+
+pub data Brief {
+  title: Text,
+  context: Text,
+  findings: List<Text>,
+  contest: Text,
+  offers: List<Offer>,
+}
+
+pub fn title_of(doubt: Doubt) -> Text {
+  place = place_of(doubt.words())
+  match doubt {
+    :mixed(mixed) if mixed.readings.is_empty() => "An unreadable figure on {place}"
+    :mixed(_) => "Mixed characters on {place}"
+    :reference(spellings) => "A reference is spelled {spellings.size} ways"
+    :sum(sum) => "{capitalized(sum.name)} doesn't add up"
+  }
+}
+
+// The start of a sentence that goes on with what the figures come to.
+fn working_of(sum: Sum) -> Text {
+  match sum.formula {
+    :addition(terms) if terms.size == 1 => "line {terms[0].word.line} has"
+    :addition(terms) => "its {terms.size} amounts come to"
+    :product(quantity, price) => "{quantity.word.text} times {price.word.text} is"
+    :percentage(rate, base) => "{rate.word.text} of {base.word.text} is"
+  }
+}
+
+// It's empty unless the sum is out.
+pub fn shortfall_sentence(sum: Sum) -> Text {
+  :off(worked_out, stated) = sum.outcome() else return ""
+  gap = "{money((stated - worked_out).abs())} {if stated > worked_out { "too much" } else { "too little" }}"
+  "It says {money(stated)}, but {working_of(sum)} {money(worked_out)}. That's {gap}."
+}
+
+fn findings_of(doubt: Doubt) -> List<Text> {
+  match doubt {
+    :mixed(_) => ["Spelled: {spell(doubt.word().text)}."]
+    :reference(spellings) => spellings.map(it => "On {place_of(it.words)}: {spell(it.text)}.")
+    :sum(sum) => [shortfall_sentence(sum), "Spelled: {spell(sum.total.word.text)}."]
+  }
+}
+
+fn offer_for(repair: Repair, doubt: Doubt) -> Offer {
+  :sum(sum) = doubt else return Offer(repair)
+  figure = sum.figures().first_where(it => it.word.at == repair.changes[0].at)
+    else panic("a sum's repair changes one of its figures")
+  Offer(repair, figure: figure.name[..])
+}
+
+pub fn Brief.new(doubt: Doubt, invoice: Invoice) -> Brief {
+  claim result.offers.size == doubt.options().size
+
+  word = doubt.word()
+  repairs = doubt.repairs(invoice)
+  Brief {
+    title: title_of(doubt),
+    context: as_sentence("Line {word.line} reads: {context_of(word, invoice.line_of(word))}"),
+    findings: findings_of(doubt),
+    contest: contest_sentence(repairs),
+    offers: repairs.map(repair => offer_for(repair, doubt)),
+  }
+}
+
+// All of the brief, as it's announced. Every repair is in it, however many there are.
+pub fn Brief.spoken(self) -> Text {
+  var sentences = ["{@title}.", @context] + @findings + [@contest]
+  for at, offer in @offers {
+    number = if @offers.size > 1 { "Repair {at + 1}: " } else { "" }
+    sentences.push("{number}{offer.label}. {offer.details()}")
+  }
+
+  sentences.join(" ")
+}
+
+fn spelled_figure(figure: Figure) -> Text {
+  sign = if figure.is_negative { "minus, " } else { "" }
+  "{figure.name}, line {figure.word.line}: {sign}{spell(figure.word.text)}."
+}
+
+// Only the spellings, which for a sum are those of all its figures.
+pub fn spelled_out(doubt: Doubt) -> Text {
+  :sum(sum) = doubt else return findings_of(doubt).join(" ")
+  sum.figures().map(spelled_figure).join(" ")
+}

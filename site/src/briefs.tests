@@ -1,0 +1,66 @@
+import ./doubts { find_doubts }
+
+fn first_brief(text: Str) -> Brief {
+  invoice = Invoice(text)
+  Brief(find_doubts(invoice)[0], invoice)
+}
+
+test "a letter in an amount is spelled, and its repair names the character" {
+  expect first_brief("Ink    1O.00\nPens 2.00\nTotal 12.00").spoken()
+    == "Mixed characters on line 1. Line 1 reads: Ink 1O.00. "
+      + "Spelled: one, capital Oscar, point, zero, zero. One repair. Change to 10.00. "
+      + "On line 1, character 2, capital letter O as in Oscar, becomes digit zero. "
+      + "Makes the total on line 3 match to the cent."
+}
+
+test "every competing repair of a sum is announced" {
+  expect first_brief("Ink 13.00\nPens 23.00\nTotal 41.00").spoken()
+    == "The total on line 3 doesn't add up. Line 3 reads: Total 41.00. "
+      + "It says 41.00, but its 2 amounts come to 36.00. That's 5.00 too much. "
+      + "Spelled: four, one, point, zero, zero. "
+      + "2 repairs compete. The sums can't decide between them. "
+      + "Repair 1: Change Ink from 13.00 to 18.00. "
+      + "On line 1, character 2, digit three, becomes digit eight. "
+      + "Makes the total on line 3 match to the cent. "
+      + "Repair 2: Change Pens from 23.00 to 28.00. "
+      + "On line 2, character 2, digit three, becomes digit eight. "
+      + "Makes the total on line 3 match to the cent."
+}
+
+test "each spelling of a reference is spelled, with its lines" {
+  brief = first_brief("Invoice 1238\nRef 1233\nInvoice 1238")
+  expect brief.context == "Line 2 reads: Ref 1233."
+  expect brief.findings
+    == ["On lines 1 and 3: one, two, three, eight.", "On line 2: one, two, three, three."]
+  expect brief.offers.map(offer => offer.details()) == [
+    "On line 2, character 4, digit three, becomes digit eight.",
+    "On lines 1 and 3, character 4, digit eight, becomes digit three.",
+  ]
+}
+
+test "a repair that doesn't make a sum match says what it does instead" {
+  (text, expected) = each(
+    ("Ink 1O.00\nTotal 10.01", "Leaves the total on line 2 out by 0.01."),
+    (
+      "Ink 1O.00\nTotal 1O.00",
+      "Can't be checked against the total on line 2 until line 2 can be read.",
+    ),
+  )
+  details = first_brief(text).offers[0].details()
+  expect details.ends_with(expected) and not details.contains("match")
+}
+
+expect first_brief("Ink 1B.00\nTotal 13.00").contest
+  == "2 repairs compete. The sums favor the first."
+
+expect first_brief("Ink 2 1.50 2.00").findings[0]
+  == "It says 2.00, but 2 times 1.50 is 3.00. That's 1.00 too little."
+
+expect first_brief("Ink 1.00\nTotal 4.44").contest == "No repair to suggest."
+
+expect first_brief("a b c d e f, g 1O h i j k l m").context
+  == "Line 1 reads: … c d e f, g 1O h i j k l …"
+
+expect spelled_out(find_doubts(Invoice("Ink $3\nDiscount $1\nTotal $4"))[0])
+  == "Ink, line 1: dollar sign, three. Discount, line 2: minus, dollar sign, one. "
+    + "Total, line 3: dollar sign, four."

@@ -1,0 +1,67 @@
+// Puts repairs into words. This is the only place that says that a repair makes a sum match.
+import ./numbers { money }
+import ./phrases { lines_named }
+import ./repairs { Effect, Repair }
+import ./review { Change }
+import ./spelling { difference }
+import ./sums { Sum }
+
+// `label` names the button, and `how` says which characters would change.
+pub data Offer { label: Text, how: Text, effects: List<Effect>, changes: List<Change> }
+
+pub fn unreadable_place(sum: Sum) -> Text {
+  lines_named(sum.figures().filter(it => not it.is_readable()).map(figure => figure.word.line))
+}
+
+pub fn effect_sentence(effect: Effect) -> Text {
+  sum = effect.sum
+  gap = money(sum.outcome().difference().abs())
+  match effect.impact {
+    :fixed => "Makes {sum.name} match to the cent."
+    :broken => "Breaks {sum.name}, by {gap}."
+    :still_off => "Leaves {sum.name} out by {gap}."
+    :waiting => "Can't be checked against {sum.name} until {unreadable_place(sum)} can be read."
+    :lost => "Stops {sum.name} from being checked."
+  }
+}
+
+// Says which characters change, once for each spelling that's replaced.
+pub fn changes_in_words(changes: [Change]) -> Text {
+  changes.reversed()
+    .group_by(change => change.from)
+    .map((from, copies) => {
+      "On {lines_named(copies.map(it => it.line))}, {difference(from, copies[0].to)}."
+    })
+    .join(" ")
+}
+
+// `figure` is what the changed word is, where a doubt is about several.
+pub fn Offer.new(repair: Repair, figure: Str? = none) -> Offer {
+  change = repair.changes[0]
+  label = match figure {
+    some(name) => "Change {name} from {change.from} to {change.to}"
+    none => "Change to {change.to}"
+  }
+
+  Offer {
+    label,
+    how: changes_in_words(repair.changes),
+    effects: repair.effects,
+    changes: repair.changes,
+  }
+}
+
+pub fn Offer.details(self) -> Text { ([@how] + @effects.map(effect_sentence)).join(" ") }
+
+// Says how many repairs there are, and whether the sums can choose among them.
+pub fn contest_sentence(repairs: [Repair]) -> Text {
+  if repairs.is_empty() { return "No repair to suggest." }
+  if repairs.size == 1 { return "One repair." }
+
+  count = "{repairs.size} repairs compete."
+  leaders = repairs.count(repair => repair.support() == repairs[0].support())
+  if repairs.all(repair => repair.effects.is_empty()) { return count }
+  if leaders == 1 { return "{count} The sums favor the first." }
+  tied = if leaders == repairs.size { "them" } else { "the first {leaders}" }
+  "{count} The sums can't decide between {tied}."
+}

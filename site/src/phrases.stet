@@ -1,0 +1,44 @@
+// Small pieces of English that the briefs and the questions share.
+import ./words { Line, Word }
+
+// This is enough to tell her where she is, without reading out a whole paragraph.
+const words_of_context = 5
+
+pub fn capitalized(text: Str) -> Text {
+  first = text.first_chars(1)
+  "{first.upper_ascii()}{text[first.size..]}"
+}
+
+// Joins the items as in "a, b and c".
+pub fn listed(items: [Text], last_joiner: Str = "and") -> Text {
+  [.., _, last] = items else return items.join("")
+  "{items[..items.size - 1].join(", ")} {last_joiner} {last}"
+}
+
+// Says where some words are, as in "line 4" or "lines 4 and 21".
+pub fn lines_named(numbers: [Int]) -> Text {
+  var distinct = numbers.sorted()
+  distinct.dedup()
+  "{if distinct.size == 1 { "line" } else { "lines" }} {listed(distinct.map(number => "{number}"))}"
+}
+
+pub fn place_of(words: [Word]) -> Text { lines_named(words.map(word => word.line)) }
+
+// The word with its neighbors, and single spaces between them.
+pub fn context_of(word: Word, line: Line) -> Text {
+  before = line.words.filter(it => it.at < word.at)
+  after = line.words.filter(it => it.at > word.at)
+  (is_start_cut, is_end_cut) = (before.size > words_of_context, after.size > words_of_context)
+  start = if is_start_cut { before[before.size - words_of_context].at - line.at } else { 0 }
+  end = if is_end_cut { after[words_of_context].at - line.at } else { line.text.size }
+  excerpt = line.text[start..end].words().list().map(it => "{it}").join(" ")
+  "{if is_start_cut { "… " } else { "" }}{excerpt}{if is_end_cut { " …" } else { "" }}"
+}
+
+// Ends the text with a stop, so that a voice pauses before the next.
+pub fn as_sentence(text: Str) -> Text {
+  if text.char_list().last() is some('.' | '?' | '!' | '…') { text } else { "{text}." }
+}
+
+expect listed([]) == "" and listed(["a"]) == "a" and listed(["a", "b", "c"]) == "a, b and c"
+expect lines_named([21, 4, 4]) == "lines 4 and 21" and lines_named([4, 4]) == "line 4"
