@@ -1,0 +1,24 @@
+import test_tabs { BrowserTab, css, open_tab, wait }
+
+pub fn open_invoice(text: Str) -> BrowserTab {
+  tab = open_tab("/")
+  tab.type("Scanned text", text)
+  tab.click("Find the doubts")
+  tab
+}
+
+pub fn only_text(tab: BrowserTab, selector: Str) -> Text { tab.texts(css(selector)).join(" | ") }
+
+pub fn title(tab: BrowserTab) -> Text { only_text(tab, "#doubt-title") }
+
+// The news is only heard if it has the focus.
+pub fn news(tab: BrowserTab) -> Text {
+  expect tab.is_focused(css("#news"))
+  only_text(tab, "#news")
+}
+
+// What a screen reader is given through the live region.
+pub fn heard(tab: BrowserTab) -> Text {
+  wait(1s)
+  only_text(tab, "#announcement")
+}

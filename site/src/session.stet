@@ -1,0 +1,83 @@
+// The review that's under way, and all that she can do to it.
+import json { Json }
+import storage
+import ./announcer
+import ./briefs { Brief, spelled_out }
+import ./doubts { Doubt, find_doubts }
+import ./invoice { Invoice }
+import ./phrases { lines_named }
+import ./queue { next_after, step_from, with_standing }
+import ./review { Change, Review, Verdict }
+
+data Saved { review: Review? = none }
+Saved is Json
+
+live saved = storage.slot("review", Saved {})
+
+// The id of the doubt that she has moved to.
+var chosen: Text? = none
+
+pub live review = @saved.value.review
+pub live verdicts = @review?.verdicts else []
+pub live invoice = Invoice(@review?.text() else "")
+live doubts = find_doubts(@invoice)
+pub live open = with_standing(:open, @doubts, @verdicts)
+pub live current: Doubt? = @doubts.first_where(doubt => doubt.id() == @chosen) else @open.first()
+pub live brief = @current.map(doubt => Brief(doubt, @invoice))
+
+fn doubts_left() -> Text {
+  if @open.is_empty() {
+    "No doubts left."
+  } else {
+    "{@open.size.with_noun("doubt", "doubts")} left."
+  }
+}
+
+fn whole_brief() -> Text { @brief?.spoken() else "" }
+
+pub fn start(text: Str) {
+  @saved.set(Saved { review: Review(text) })
+  @chosen = none
+  lines = @invoice.lines.size.with_noun("line", "lines")
+  found = if @open.is_empty() { "no doubts" } else { @open.size.with_noun("doubt", "doubts") }
+  announcer.report("Read {lines}, and found {found}.", whole_brief())
+}
+
+fn decide(verdict: Verdict, news: Str) {
+  var decided = @review else return
+  settled = copy @current
+  decided.decide(verdict)
+  @saved.set(Saved { review: decided })
+  @chosen = if settled is some(doubt) { next_after(doubt, @open)?.id() } else { none }
+  announcer.report("{news} {doubts_left()}", whole_brief())
+}
+
+pub fn fix(changes: [Change]) {
+  place = lines_named(changes.map(change => change.line))
+  decide(:fix(changes), "Fixed {place}: {changes[0].to}.")
+}
+
+pub fn keep() {
+  if @current is some(doubt) { decide(:keep(doubt.id()), "Kept as it is.") }
+}
+
+pub fn ask() {
+  if @current is some(doubt) { decide(:ask(doubt.id()), "Saved for a colleague.") }
+}
+
+pub fn repeat() { announcer.say(whole_brief()) }
+
+pub fn spell_out() {
+  if @current is some(doubt) { announcer.say(spelled_out(doubt)) }
+}
+
+// Says where the current doubt is in the queue, as in "Doubt 2 of 5".
+pub live position = match @current.map(doubt => @open.find(doubt)) {
+  some(some(at)) => "Doubt {at + 1} of {@open.size}"
+  else => "A second look"
+}
+
+pub fn step(steps: Int) {
+  @chosen = step_from(@current else return, steps, @open)?.id()
+  announcer.report("{@position}.", whole_brief())
+}

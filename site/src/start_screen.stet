@@ -1,0 +1,62 @@
+// The first screen, where she pastes an invoice in.
+import icons { Icon }
+import ./samples
+import ./session
+import ./tiles { Tiles }
+
+pub view StartScreen() {
+  var draft = ""
+  var problem = ""
+
+  fn begin(text: Str) {
+    if text.is_blank() {
+      @problem = "There's no text yet. Paste an invoice, or try a sample."
+      Window.focus("scanned")
+    } else {
+      session.start(text)
+    }
+  }
+
+  <main class="start">
+    <section class="pitch">
+      <h1>"Hear what the scanner got wrong"</h1>
+      <p class="lede">
+        "Read aloud, a letter O sounds just like a zero. Paste a scanned invoice, and this page spells "
+        "out each doubt and uses the invoice's own totals to suggest the right characters."
+      </p>
+      <Tiles text="1O5.00" suspects={[1]}/>
+      <ul class="promises">
+        <li>
+          <strong>"You decide. "</strong>"Fix it, keep it, or save it for a sighted colleague."
+        </li>
+        <li><strong>"To the cent. "</strong>"If several repairs would work, you hear them all."</li>
+        <li>
+          <strong>"It stays here. "</strong>
+          "The invoice is kept in this browser, and isn't uploaded."
+        </li>
+      </ul>
+    </section>
+    <form class="panel" on.submit={begin(@draft)}>
+      <label>
+        "Scanned text"
+        <textarea
+          id="scanned"
+          value={edit @draft}
+          spellcheck="false"
+          placeholder="Paste an invoice here"
+          aria-describedby="start-problem"
+          on.input={@problem = ""}
+        ></textarea>
+      </label>
+      <p id="start-problem" class="problem" role="alert">{@problem}</p>
+      <div class="row">
+        <button class="primary"><Icon name={icons.ear}/>"Find the doubts"</button>
+      </div>
+      <div class="samples" role="group" aria-labelledby="samples-label">
+        <span id="samples-label" class="muted">"Or try a sample:"</span>
+        <button type="button" on.click={begin(samples.stationery)}>"Office supplies"</button>
+        <button type="button" on.click={begin(samples.plumber)}>"A plumber's fax"</button>
+      </div>
+    </form>
+  </main>
+}
