@@ -1,5 +1,6 @@
 // Decides what a screen reader hears. The news of what just happened takes the focus, which keeps
 // her place just above the doubt, and the rest follows through a live region.
+import widgets/toasts
 
 // A live region that changes just as the focus moves is often cut off.
 const pause_after_focus = 200ms
@@ -24,6 +25,9 @@ pub fn report(what_happened: Str, and_then: Str) {
   say(and_then)
 }
 
+// For something that leaves her where she is.
+pub fn notify(text: Str, kind: toasts.Kind = :success) { toasts.show(text, kind: kind) }
+
 // The key makes a new element each time, since one that already has the focus isn't read again.
 pub view News() {
   if not @news.is_empty() {
@@ -33,4 +37,5 @@ pub view News() {
 
 pub view LiveRegion() {
   <p id="announcement" class="sr-only" role="status">{@announcement}</p>
+  <toasts.ToastList/>
 }

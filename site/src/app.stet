@@ -4,6 +4,7 @@ import ./announcer { LiveRegion, News }
 import ./doubt_card { DoubtCard }
 import ./session
 import ./start_screen { StartScreen }
+import ./text_panel { SumsPanel, TextPanel }
 
 view Page() {
   <div class="page">
@@ -24,5 +25,6 @@ view ReviewScreen() {
         <DoubtCard doubt={doubt} brief={brief}/>
       }
     </div>
+    <div class="column"><TextPanel/><SumsPanel/></div>
   </main>
 }

@@ -22,3 +22,8 @@ pub fn heard(tab: BrowserTab) -> Text {
   wait(1s)
   only_text(tab, "#announcement")
 }
+
+pub fn corrected(tab: BrowserTab) -> Text {
+  tab.click("Copy text")
+  tab.copied() else ""
+}

@@ -19,9 +19,12 @@ var chosen: Text? = none
 
 pub live review = @saved.value.review
 pub live verdicts = @review?.verdicts else []
+pub live changes = @review?.changes() else []
 pub live invoice = Invoice(@review?.text() else "")
 live doubts = find_doubts(@invoice)
 pub live open = with_standing(:open, @doubts, @verdicts)
+pub live kept = with_standing(:kept, @doubts, @verdicts)
+pub live asked = with_standing(:asked, @doubts, @verdicts)
 pub live current: Doubt? = @doubts.first_where(doubt => doubt.id() == @chosen) else @open.first()
 pub live brief = @current.map(doubt => Brief(doubt, @invoice))
 

@@ -1,0 +1,39 @@
+// Says how the invoice stands: its sums, and what has become of each line.
+import ./briefs { shortfall_sentence }
+import ./doubts { Doubt }
+import ./offers { unreadable_place }
+import ./phrases { capitalized }
+import ./sums { Sum }
+
+pub fn sum_sentence(sum: Sum) -> Text {
+  name = capitalized(sum.name)
+  match sum.outcome() {
+    :matches => "{name} matches."
+    :off(_, _) => "{name} doesn't add up. {shortfall_sentence(sum)}"
+    :unreadable => "{name} can't be checked until {unreadable_place(sum)} can be read."
+  }
+}
+
+pub fn unsettled(sums: [Sum]) -> List<Sum> { sums.filter(sum => sum.outcome() is not :matches) }
+
+// Finding no sums isn't the same as finding no mistakes, so that's said plainly.
+pub fn sums_sentence(sums: [Sum]) -> Text {
+  matching = sums.size - unsettled(sums).size
+  if sums.is_empty() { return "No sums were found, so no arithmetic was checked." }
+  if sums.size == 1 {
+    return if matching == 1 {
+      "The one sum matches to the cent."
+    } else {
+      "The one sum doesn't match."
+    }
+  }
+
+  if matching == sums.size { return "All {sums.size} sums match to the cent." }
+  "{matching} of {sums.size} sums {if matching == 1 { "matches" } else { "match" }} to the cent."
+}
+
+// The lines that a doubt is listed on, which for a sum is only that of its total.
+pub fn lines_of(doubts: [Doubt]) -> Set<Int> {
+  words = doubts.flat_map(doubt => if doubt is :sum(_) { [doubt.word()] } else { doubt.words() })
+  Set.of(words.map(word => word.line))
+}

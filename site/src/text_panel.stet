@@ -1,0 +1,68 @@
+// The text as it now stands, line by line, and the sums that were found in it.
+import icons { Icon }
+import ./exports { ExportButtons }
+import ./session
+import ./summary { lines_of, sum_sentence, sums_sentence }
+import ./words { Line, Word }
+
+pub view TextPanel() {
+  live doubted = session.current?.words() else []
+  live tagged = [
+    ("changed", Set.of(session.changes.map(change => change.line))),
+    ("in doubt", lines_of(session.open)),
+    ("question", lines_of(session.asked)),
+    ("kept", lines_of(session.kept)),
+  ]
+
+  <section class="panel" aria-labelledby="text-title">
+    <h2 id="text-title">"Corrected text"</h2>
+    <div class="row">
+      <ExportButtons what="text" content={session.invoice.text} file_name="corrected.txt"/>
+    </div>
+    <ol class="lines">
+      for line in session.invoice.lines {
+        <TextLine
+          line={line}
+          marked={@doubted.filter(word => word.line == line.number).sorted_by(word => word.at)}
+          tags={@tagged.filter(tag => tag.1.has(line.number)).map(tag => "{tag.0}")}
+        />
+      }
+    </ol>
+  </section>
+}
+
+view TextLine(line: Line, marked: List<Word>, tags: List<Text>) {
+  <li>
+    <span class="line-number">"{line.number} "</span>
+    <span class="line-text">
+      for at, word in marked key at {
+        start = if at == 0 { line.at } else { marked[at - 1].at + marked[at - 1].text.size }
+        {line.text[start - line.at..word.at - line.at]}
+        <mark>{word.text}</mark>
+      }
+      {if marked.last() is some(last) { line.text_after(last) } else { line.text[..] }}
+    </span>
+    if not tags.is_empty() { <span class="tags">" ({tags.join(", ")})"</span> }
+  </li>
+}
+
+pub view SumsPanel() {
+  <section class="panel" aria-labelledby="sums-title">
+    <h2 id="sums-title">"Sums"</h2>
+    <p id="sums-summary">{sums_sentence(session.invoice.sums)}</p>
+    if not session.invoice.sums.is_empty() {
+      <ul class="sums">
+        for at, sum in session.invoice.sums key at {
+          <li class.matching={sum.outcome() is :matches}>
+            match sum.outcome() {
+              :matches => <Icon name={icons.check}/>
+              :off(_, _) => <Icon name={icons.x}/>
+              :unreadable => <Icon name={icons.ellipsis}/>
+            }
+            <span>{sum_sentence(sum)}</span>
+          </li>
+        }
+      </ul>
+    }
+  </section>
+}
