@@ -2,6 +2,7 @@
 import icons { Icon }
 import ./announcer { LiveRegion, News }
 import ./doubt_card { DoubtCard }
+import ./results { FinishCard, KeptPanel, QuestionsPanel }
 import ./session
 import ./start_screen { StartScreen }
 import ./text_panel { SumsPanel, TextPanel }
@@ -23,7 +24,11 @@ view ReviewScreen() {
       <News/>
       if (session.current, session.brief) is (some(doubt), some(brief)) {
         <DoubtCard doubt={doubt} brief={brief}/>
+      } else {
+        <FinishCard/>
       }
+      <QuestionsPanel/>
+      <KeptPanel/>
     </div>
     <div class="column"><TextPanel/><SumsPanel/></div>
   </main>

@@ -7,6 +7,7 @@ import ./doubts { Doubt, find_doubts }
 import ./invoice { Invoice }
 import ./phrases { lines_named }
 import ./queue { next_after, step_from, with_standing }
+import ./summary { closing_sentences }
 import ./review { Change, Review, Verdict }
 
 data Saved { review: Review? = none }
@@ -36,7 +37,12 @@ fn doubts_left() -> Text {
   }
 }
 
-fn whole_brief() -> Text { @brief?.spoken() else "" }
+pub fn closing() -> List<Text> {
+  fixes = @verdicts.count(verdict => verdict is :fix(_))
+  closing_sentences(fixes, @kept.size, @asked.size, @invoice.sums)
+}
+
+fn whole_brief() -> Text { @brief?.spoken() else closing().join(" ") }
 
 pub fn start(text: Str) {
   @saved.set(Saved { review: Review(text) })
@@ -82,5 +88,11 @@ pub live position = match @current.map(doubt => @open.find(doubt)) {
 
 pub fn step(steps: Int) {
   @chosen = step_from(@current else return, steps, @open)?.id()
+  announcer.report("{@position}.", whole_brief())
+}
+
+// Goes back to a doubt that she has kept or saved, as when a colleague has answered.
+pub fn reopen(doubt: Doubt) {
+  @chosen = doubt.id()
   announcer.report("{@position}.", whole_brief())
 }

@@ -37,3 +37,10 @@ pub fn lines_of(doubts: [Doubt]) -> Set<Int> {
   words = doubts.flat_map(doubt => if doubt is :sum(_) { [doubt.word()] } else { doubt.words() })
   Set.of(words.map(word => word.line))
 }
+
+// What she's told when the queue is empty. A sum that still doesn't match is never left out.
+pub fn closing_sentences(fixes: Int, kept: Int, asked: Int, sums: [Sum]) -> List<Text> {
+  tally = "{fixes.with_noun("fix", "fixes")} made, {kept.with_noun("doubt", "doubts")} kept, "
+    + "and {asked.with_noun("question", "questions")} for a colleague."
+  [tally, sums_sentence(sums)] + unsettled(sums).map(sum => sum_sentence(sum))
+}

@@ -15,7 +15,7 @@ pub view TextPanel() {
   ]
 
   <section class="panel" aria-labelledby="text-title">
-    <h2 id="text-title">"Corrected text"</h2>
+    <h2 id="text-title" tabindex="-1">"Corrected text"</h2>
     <div class="row">
       <ExportButtons what="text" content={session.invoice.text} file_name="corrected.txt"/>
     </div>

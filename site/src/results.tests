@@ -1,0 +1,79 @@
+import test_tabs { css, open_tab }
+import ./helpers { corrected, heard, news, only_text, open_invoice, title }
+import ./samples
+
+with test_tabs
+
+test "the office supplies sample, from start to finish" {
+  tab = open_tab("/")
+  tab.click("Office supplies")
+  for label in ["Change to 105.00", "Change to TOTAL", "Change to INV-20418"] { tab.click(label) }
+  expect tab.texts(css(".effect")) == [
+    "Makes the amount on line 11 match to the cent.",
+    "Makes the subtotal on line 14 match to the cent.",
+  ]
+  tab.click("Change Braille labels from 86.00 to 36.00")
+  expect only_text(tab, ".doubt h3")
+    == "3 repairs compete. The sums can't decide between the first 2."
+  tab.click("Ask a colleague")
+
+  expect news(tab) == "Saved for a colleague. No doubts left."
+  expect heard(tab)
+    == "4 fixes made, 0 doubts kept, and 1 question for a colleague. 6 of 7 sums match to the cent. "
+      + "The total on line 18 doesn't add up. It says 274.68, but its 4 amounts come to 269.68. "
+      + "That's 5.00 too much."
+  expect tab.texts(css(".closing li")).join(" ") == heard(tab)
+
+  tab.click("Answer question 1")
+  tab.click("Change Delivery from 13.00 to 18.00")
+  expect heard(tab)
+    == "5 fixes made, 0 doubts kept, and 0 questions for a colleague. All 7 sums match to the cent."
+  expect corrected(tab)
+    == samples.stationery
+      .replace("1O5", "105")
+      .replace("T0TAL", "TOTAL")
+      .replace("20413", "20418")
+      .replace("86.00", "36.00")
+      .replace("13.00", "18.00")
+}
+
+test "taking the first repair each time mends the plumber's fax" {
+  tab = open_tab("/")
+  tab.click("A plumber's fax")
+  for _ in 0..8 { tab.click(css(".offers li:first-child .offer")) }
+  expect heard(tab).ends_with("All 9 sums match to the cent.")
+}
+
+test "only the saved doubts become questions" {
+  tab = open_invoice("\nAcme\n1O\n2O\n3O")
+  tab.click("Ask a colleague")
+  tab.click("Keep as it is")
+  tab.click("Ask a colleague")
+  tab.click("Copy questions")
+  expect tab.copied()
+    == "Could you check these against the original of the invoice that begins “Acme”?\n\n"
+      + "1. In “1O” (line 3), what does the original have for “1O”? It may be “10”.\n\n"
+      + "2. In “3O” (line 5), what does the original have for “3O”? It may be “30”.\n"
+  expect tab.texts(css(".kept p")) == ["Mixed characters on line 4: 2O"]
+
+  tab.click("Answer question 2")
+  expect news(tab) == "A second look." and title(tab) == "Mixed characters on line 5"
+  tab.click("Keep as it is")
+  tab.click("Reconsider 2O")
+  tab.click("Change to 20")
+  expect heard(tab).starts_with("1 fix made, 1 doubt kept, and 1 question for a colleague.")
+}
+
+test "keeping an unreadable figure doesn't pass its sum off as checked" {
+  tab = open_invoice("Ink 1O.00\nTotal 10.00")
+  tab.click("Keep as it is")
+  expect heard(tab).ends_with("The total on line 2 can't be checked until line 1 can be read.")
+}
+
+test "a clean invoice says what was checked" {
+  tab = open_invoice("Ink 1.00\nTotal 1.00")
+  expect news(tab) == "Read 2 lines, and found no doubts."
+  expect heard(tab).ends_with("The one sum matches to the cent.")
+  tab.click("Go to the corrected text")
+  expect tab.is_focused(css("#text-title"))
+}
