@@ -77,6 +77,19 @@ p, h1, h2, h3 {
   gap: 1.25rem;
 }
 
+.toolbar {
+  display: flex;
+  flex-wrap: wrap;
+  grid-column: 1 / -1;
+  align-items: center;
+  margin-block: -0.6rem;
+}
+
+.toolbar h1 {
+  margin-inline-end: auto;
+  font-size: 1.35rem;
+}
+
 .column {
   display: grid;
   grid-template-columns: minmax(0, 1fr);

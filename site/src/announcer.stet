@@ -25,6 +25,11 @@ pub fn report(what_happened: Str, and_then: Str) {
   say(and_then)
 }
 
+pub fn hush() {
+  @news = ""
+  say("")
+}
+
 // For something that leaves her where she is.
 pub fn notify(text: Str, kind: toasts.Kind = :success) { toasts.show(text, kind: kind) }
 

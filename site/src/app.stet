@@ -1,11 +1,15 @@
 // Scanned Text by Ear finds the scanning errors in an invoice that a screen reader would hide.
 import icons { Icon }
+import widgets/dialog
 import ./announcer { LiveRegion, News }
 import ./doubt_card { DoubtCard }
 import ./results { FinishCard, KeptPanel, QuestionsPanel }
 import ./session
 import ./start_screen { StartScreen }
 import ./text_panel { SumsPanel, TextPanel }
+
+// Her work is never erased without asking.
+claim before session.forget() { dialog.confirm returned true }
 
 view Page() {
   <div class="page">
@@ -14,12 +18,19 @@ view Page() {
     </header>
     if session.review is none { <StartScreen/> } else { <ReviewScreen/> }
     <LiveRegion/>
+    <dialog.ConfirmDialog/>
   </div>
 }
 
 view ReviewScreen() {
   <main class="review">
-    <h1 class="sr-only">"Checking an invoice"</h1>
+    <div class="toolbar">
+      <h1>"Checking an invoice"</h1>
+      <button class="ghost" on.click={session.start_over()}>
+        <Icon name={icons.file_plus}/>"New invoice"
+      </button>
+      <button class="ghost" on.click={session.undo()}><Icon name={icons.undo_2}/>"Undo"</button>
+    </div>
     <div class="column">
       <News/>
       if (session.current, session.brief) is (some(doubt), some(brief)) {

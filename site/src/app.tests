@@ -1,5 +1,5 @@
 import test_tabs { css, open_tab, role }
-import ./helpers { heard, news, only_text, open_invoice, title }
+import ./helpers { corrected, heard, news, only_text, open_invoice, title }
 
 with test_tabs
 
@@ -66,4 +66,70 @@ test "a reload loses no verdict" {
   tab.click("Keep as it is")
   tab.reload()
   expect title(tab) == "Mixed characters on line 3"
+}
+
+test "undo takes back one verdict at a time, and returns to its doubt, even after a reload" {
+  tab = open_invoice("1O\n2O\n3O")
+  tab.click("Next")
+  tab.click("Change to 20")
+  tab.click("Ask a colleague")
+  tab.reload()
+
+  tab.click("Undo")
+  expect news(tab) == "Undid saving a question. 2 doubts left."
+  expect title(tab) == "Mixed characters on line 3"
+  tab.click("Undo")
+  expect news(tab) == "Undid the fix on line 2. 3 doubts left."
+  expect heard(tab).starts_with("Mixed characters on line 2.")
+  tab.click("Undo")
+  expect tab.is_visible("There's nothing to undo.")
+  expect corrected(tab) == "1O\n2O\n3O"
+}
+
+test "an invoice is only forgotten once she says so, and then nothing of it is left" {
+  tab = open_invoice("Secret 1O")
+  tab.click("New invoice")
+  tab.press("escape")
+  expect title(tab) == "Mixed characters on line 1"
+
+  tab.click("New invoice")
+  tab.click("Forget it")
+  expect heard(tab) == "" and tab.is_focused("Scanned text") and tab.value("Scanned text") == ""
+  expect tab.stored_keys(:local)
+    .all(key => not (tab.stored(:local, key) else "").contains("Secret"))
+}
+
+test "a verdict in one tab is announced in the other, and neither is lost" {
+  first = open_invoice("1O\n2O\n3O")
+  second = open_tab("/")
+  second.click("Change to 10")
+  expect heard(first).starts_with("Mixed characters on line 2.")
+  expect only_text(first, "#news") == "Another tab changed this review. 2 doubts left."
+  first.click("Change to 20")
+  _ = heard(second)
+  expect corrected(second) == "10\n20\n3O"
+}
+
+test "she can carry on when the browser can't save" {
+  tab = open_tab("/")
+  tab.set_storage_full(true)
+  tab.click("Office supplies")
+  tab.click("Change to 105.00")
+  expect corrected(tab).contains("105.00")
+  expect tab.texts(role(:alert)).any(text => text.contains("save"))
+}
+
+test "a text file keeps its line endings, and a picture is refused" {
+  tab = open_tab("/")
+  tab.add_file("scan.png", "image/png", [0x89, 0x50, 0, 0])
+  tab.type(css("input[type=file]"), "scan.png")
+  _ = heard(tab)
+  expect tab.has_text(role(:alert), "That file isn't plain UTF-8 text.")
+
+  tab.add_file("scan.txt", "text/plain", "Ink 1O.00\r\nTotal 10.00\r\n".bytes)
+  tab.type(css("input[type=file]"), "scan.txt")
+  _ = heard(tab)
+  tab.click("Change to 10.00")
+  tab.click("Download text")
+  expect tab.downloads()[0].text() == "Ink 10.00\r\nTotal 10.00\r\n"
 }

@@ -39,3 +39,12 @@ pub fn step_from(current: Doubt, steps: Int, open: [Doubt]) -> Doubt? {
   at = open.find(current) else return next_after(current, open)
   open[(at + steps).floor_mod(open.size)]
 }
+
+// The doubt that a verdict was given on, among those that there are once it's undone.
+pub fn subject_of(verdict: Verdict, doubts: [Doubt]) -> Doubt? {
+  :fix(changes) = verdict else return try doubts.first_where(doubt => is_about(verdict, doubt.id()))
+  try doubts.first_where(doubt => {
+    doubt.words()
+      .any(word => changes.any(change => change.at == word.at and change.from == word.text))
+  })
+}

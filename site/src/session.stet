@@ -1,19 +1,20 @@
 // The review that's under way, and all that she can do to it.
 import json { Json }
 import storage
+import widgets/dialog
 import ./announcer
 import ./briefs { Brief, spelled_out }
 import ./doubts { Doubt, find_doubts }
 import ./invoice { Invoice }
 import ./phrases { lines_named }
-import ./queue { next_after, step_from, with_standing }
+import ./queue { next_after, step_from, subject_of, with_standing }
 import ./summary { closing_sentences }
 import ./review { Change, Review, Verdict }
 
 data Saved { review: Review? = none }
 Saved is Json
 
-live saved = storage.slot("review", Saved {})
+live saved = storage.slot("review", Saved {}, on.outside_change: hear_other_tab())
 
 // The id of the doubt that she has moved to.
 var chosen: Text? = none
@@ -95,4 +96,42 @@ pub fn step(steps: Int) {
 pub fn reopen(doubt: Doubt) {
   @chosen = doubt.id()
   announcer.report("{@position}.", whole_brief())
+}
+
+pub fn undo() {
+  var undone = @review else return
+  verdict = undone.undo() else return announcer.notify("There's nothing to undo.", kind: :info)
+  @saved.set(Saved { review: undone })
+  @chosen = subject_of(verdict, @doubts)?.id()
+  what = match verdict {
+    :fix(changes) => "the fix on {lines_named(changes.map(change => change.line))}"
+    :keep(_) => "keeping a doubt"
+    :ask(_) => "saving a question"
+  }
+
+  announcer.report("Undid {what}. {doubts_left()}", whole_brief())
+}
+
+// The doubt in front of her may no longer be the one that she heard, so it's announced again.
+fn hear_other_tab() {
+  if @review is none { return announcer.hush() }
+  announcer.report("Another tab changed this review. {doubts_left()}", whole_brief())
+}
+
+pub fn forget() {
+  @saved.set(Saved {})
+  announcer.hush()
+  Window.focus("scanned")
+}
+
+pub action start_over() {
+  skip if running
+
+  is_sure = await dialog.confirm(
+    "Forget this invoice?",
+    detail: "Its text, your verdicts and your questions will be erased from this browser.",
+    accept: "Forget it",
+    is_destructive: true,
+  )
+  if is_sure { forget() }
 }

@@ -1,5 +1,6 @@
 // The first screen, where she pastes an invoice in.
 import icons { Icon }
+import uploads
 import ./samples
 import ./session
 import ./tiles { Tiles }
@@ -14,6 +15,16 @@ pub view StartScreen() {
       Window.focus("scanned")
     } else {
       session.start(text)
+    }
+  }
+
+  action open_file(file: File) {
+    restart if running
+
+    match await Files.read_text(file) {
+      some(text) if not text.has(0) and not text.starts_with("%PDF") => begin(text)
+      else =>
+        @problem = "That file isn't plain UTF-8 text. Open it, copy its text, and paste that here."
     }
   }
 
@@ -51,6 +62,13 @@ pub view StartScreen() {
       <p id="start-problem" class="problem" role="alert">{@problem}</p>
       <div class="row">
         <button class="primary"><Icon name={icons.ear}/>"Find the doubts"</button>
+        <uploads.FileButton
+          accept=".txt,text/plain"
+          multiple={false}
+          on.files={for file in value { open_file(file) }}
+        >
+          <Icon name={icons.file_text}/>"Open a text file"
+        </uploads.FileButton>
       </div>
       <div class="samples" role="group" aria-labelledby="samples-label">
         <span id="samples-label" class="muted">"Or try a sample:"</span>
