@@ -2,6 +2,7 @@
 import icons { Icon }
 import widgets/dialog
 import ./announcer { LiveRegion, News }
+import ./correction_dialog { CorrectionDialog }
 import ./doubt_card { DoubtCard }
 import ./results { FinishCard, KeptPanel, QuestionsPanel }
 import ./session
@@ -42,5 +43,8 @@ view ReviewScreen() {
       <KeptPanel/>
     </div>
     <div class="column"><TextPanel/><SumsPanel/></div>
+    if session.typing is some(form) {
+      <CorrectionDialog title={form.title} targets={form.targets} first={form.first}/>
+    }
   </main>
 }

@@ -26,6 +26,9 @@ pub view DoubtCard(doubt: Doubt, brief: Brief) {
       </ol>
     }
     <div class="verdicts" role="group" aria-label="Other verdicts">
+      <button on.click={session.type_correction()}>
+        <Icon name={icons.pencil}/>"Type a correction"
+      </button>
       <button on.click={if is_deliberate(event) { session.keep() }}>
         <Icon name={icons.check}/>"Keep as it is"
       </button>
@@ -55,7 +58,7 @@ view OfferRow(number: Int, offer: Offer) {
     <button
       class="offer"
       aria-describedby="offer-{number}"
-      on.click={if is_deliberate(event) { session.fix(offer.changes) }}
+      on.click={if is_deliberate(event) { session.fix(offer) }}
     >
       {offer.label}
     </button>

@@ -24,14 +24,16 @@ pub fn lines_named(numbers: [Int]) -> Text {
 
 pub fn place_of(words: [Word]) -> Text { lines_named(words.map(word => word.line)) }
 
-// The word with its neighbors, and single spaces between them.
+pub fn single_spaced(text: Str) -> Text { text.words().list().map(word => "{word}").join(" ") }
+
+// The word with its neighbors.
 pub fn context_of(word: Word, line: Line) -> Text {
   before = line.words.filter(it => it.at < word.at)
   after = line.words.filter(it => it.at > word.at)
   (is_start_cut, is_end_cut) = (before.size > words_of_context, after.size > words_of_context)
   start = if is_start_cut { before[before.size - words_of_context].at - line.at } else { 0 }
   end = if is_end_cut { after[words_of_context].at - line.at } else { line.text.size }
-  excerpt = line.text[start..end].words().list().map(it => "{it}").join(" ")
+  excerpt = single_spaced(line.text[start..end])
   "{if is_start_cut { "… " } else { "" }}{excerpt}{if is_end_cut { " …" } else { "" }}"
 }
 

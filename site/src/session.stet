@@ -4,9 +4,11 @@ import storage
 import widgets/dialog
 import ./announcer
 import ./briefs { Brief, spelled_out }
+import ./corrections { Target, doubt_targets, line_targets }
 import ./doubts { Doubt, find_doubts }
 import ./invoice { Invoice }
-import ./phrases { lines_named }
+import ./offers { Offer, effect_sentence }
+import ./phrases { as_sentence, lines_named, single_spaced }
 import ./queue { next_after, step_from, subject_of, with_standing }
 import ./summary { closing_sentences }
 import ./review { Change, Review, Verdict }
@@ -18,6 +20,10 @@ live saved = storage.slot("review", Saved {}, on.outside_change: hear_other_tab(
 
 // The id of the doubt that she has moved to.
 var chosen: Text? = none
+
+// The form for a typed correction, while it's open.
+pub data Typing { title: Text, targets: List<Target>, first: Int = 0 }
+pub var typing: Typing? = none
 
 pub live review = @saved.value.review
 pub live verdicts = @review?.verdicts else []
@@ -62,10 +68,31 @@ fn decide(verdict: Verdict, news: Str) {
   announcer.report("{news} {doubts_left()}", whole_brief())
 }
 
-pub fn fix(changes: [Change]) {
+fn fix_news(changes: [Change]) -> Text {
   place = lines_named(changes.map(change => change.line))
-  decide(:fix(changes), "Fixed {place}: {changes[0].to}.")
+  as_sentence("Fixed {place}: {single_spaced(changes[0].to)}")
 }
+
+pub fn fix(offer: Offer) { decide(:fix(offer.changes), fix_news(offer.changes)) }
+
+// She may not have waited to hear what her own correction does, so its news has that too.
+pub fn fix_as_typed(offer: Offer) {
+  stop_typing()
+  news = [fix_news(offer.changes)] + offer.effects.map(effect_sentence)
+  decide(:fix(offer.changes), news.join(" "))
+}
+
+pub fn type_correction() {
+  @typing =
+    @current.map(doubt => Typing { title: "Type a correction", targets: doubt_targets(doubt) })
+}
+
+pub fn edit_line() {
+  line = @current?.word().line else 1
+  @typing = Typing { title: "Edit a line", targets: line_targets(@invoice), first: line - 1 }
+}
+
+pub fn stop_typing() { @typing = none }
 
 pub fn keep() {
   if @current is some(doubt) { decide(:keep(doubt.id()), "Kept as it is.") }
@@ -114,6 +141,7 @@ pub fn undo() {
 
 // The doubt in front of her may no longer be the one that she heard, so it's announced again.
 fn hear_other_tab() {
+  stop_typing()
   if @review is none { return announcer.hush() }
   announcer.report("Another tab changed this review. {doubts_left()}", whole_brief())
 }

@@ -18,6 +18,7 @@ pub view TextPanel() {
     <h2 id="text-title" tabindex="-1">"Corrected text"</h2>
     <div class="row">
       <ExportButtons what="text" content={session.invoice.text} file_name="corrected.txt"/>
+      <button on.click={session.edit_line()}><Icon name={icons.pencil}/>"Edit a line"</button>
     </div>
     <ol class="lines">
       for line in session.invoice.lines {

@@ -1,0 +1,73 @@
+// The form in which she types a correction of her own.
+import widgets/dialog
+import ./corrections { Target, explain, typed_offer }
+import ./phrases { single_spaced }
+import ./session
+import ./spelling { spell }
+
+// What a change would do is said once she pauses, and not over every key that she types.
+const pause_in_typing = 700ms
+
+pub view CorrectionDialog(title: Str, targets: [Target], first: Int) {
+  var selected = first
+  var typed = targets[first].text()
+  var status = ""
+
+  fn select(at: Int) {
+    preview.stop()
+    @selected = at
+    @typed = targets[at].text()
+    @status = ""
+  }
+
+  action preview() {
+    restart if running
+
+    @status = ""
+    await sleep(pause_in_typing)
+    offer = typed_offer(targets[@selected], @typed, session.invoice) catch _ { return }
+    @status = offer.details()
+  }
+
+  fn submit() {
+    preview.stop()
+    offer = typed_offer(targets[@selected], @typed, session.invoice) catch refusal {
+      @status = explain(refusal)
+      return
+    }
+
+    session.fix_as_typed(offer)
+  }
+
+  <dialog.Dialog aria-labelledby="correction-title" on.close={session.stop_typing()}>
+    <form on.submit={submit()}>
+      <h2 id="correction-title">{title}</h2>
+      if targets.size > 1 {
+        <label>
+          "What to change"
+          <select autofocus value={@selected} on.change={select(value)}>
+            for at, target in targets key at { <option value="{at}">{target.label}</option> }
+          </select>
+        </label>
+      }
+      <label>
+        "It should read"
+        <input
+          autofocus={targets.size == 1}
+          value={edit @typed}
+          autocomplete="off"
+          autocapitalize="off"
+          spellcheck="false"
+          aria-describedby="typed-spelling"
+          on.input={preview()}
+        />
+      </label>
+      <p id="typed-spelling">"Spelled: {spell(single_spaced(@typed))}."</p>
+      <p id="typed-status" role="status">{@status}</p>
+      <footer>
+        <button class="primary">"Make this change"</button>
+        <button type="button" on.click={session.stop_typing()}>"Cancel"</button>
+      </footer>
+    </form>
+  </dialog.Dialog>
+}

@@ -1,0 +1,54 @@
+// What she can retype by hand, for when no suggested repair is right or nothing was doubted at all.
+import ./doubts { Doubt, changes_to }
+import ./invoice { Invoice }
+import ./offers { Offer }
+import ./phrases { place_of, single_spaced }
+import ./repairs { Repair }
+import ./words { Word }
+
+// Some words that read alike, and are retyped together.
+pub data Target { label: Text, words: List<Word> } where not words.is_empty()
+
+pub fn Target.text(self) -> Text { @words[0].text }
+
+fn target_of(words: [Word]) -> Target {
+  Target { label: "{words[0].text}, {place_of(words)}", words }
+}
+
+pub fn doubt_targets(doubt: Doubt) -> List<Target> {
+  match doubt {
+    :mixed(mixed) => [target_of(mixed.copies)]
+    :reference(spellings) => spellings.reversed().map(spelling => target_of(spelling.words))
+    :sum(sum) => ([sum.total] + sum.parts()).map(figure => {
+      Target {
+        label: "{figure.name}, line {figure.word.line}: {figure.word.text}",
+        words: [figure.word],
+      }
+    })
+  }
+}
+
+// Every line has a target, so that one that the scanner left blank can be filled in.
+pub fn line_targets(invoice: Invoice) -> List<Target> {
+  invoice.lines.map(line => {
+    content = if line.text.is_blank() { "blank" } else { single_spaced(line.text).first_chars(60) }
+    Target { label: "Line {line.number}: {content}", words: [line.whole()] }
+  })
+}
+
+pub type Refusal = blank | unchanged | several_lines
+
+pub table explain(refusal: Refusal) -> Str {
+  :blank         => "Type what it should read."
+  :unchanged     => "That's what it reads already."
+  :several_lines => "A correction has to stay on its own line."
+}
+
+// What's typed is used exactly as it is, and is judged against the sums like any other repair.
+pub fn typed_offer(target: Target, typed: Str, invoice: Invoice) -> Offer {
+  if typed.is_blank() { fail Refusal.blank }
+  if typed.has('\n') { fail Refusal.several_lines }
+  changes = changes_to(typed, target.words)
+  if changes.is_empty() { fail Refusal.unchanged }
+  Offer(Repair(invoice, changes))
+}
