@@ -4,6 +4,8 @@ import widgets/dialog
 import ./announcer { LiveRegion, News }
 import ./correction_dialog { CorrectionDialog }
 import ./doubt_card { DoubtCard }
+import ./help { HelpDialog }
+import ./keys { ShortcutButton }
 import ./results { FinishCard, KeptPanel, QuestionsPanel }
 import ./session
 import ./start_screen { StartScreen }
@@ -13,11 +15,17 @@ import ./text_panel { SumsPanel, TextPanel }
 claim before session.forget() { dialog.confirm returned true }
 
 view Page() {
-  <div class="page">
+  var shows_help = false
+
+  <div class="page" on.keydown={keys.press(event)}>
     <header class="masthead">
       <p class="name"><Icon name={icons.ear}/>"Scanned Text by Ear"</p>
+      <button class="ghost" on.click={@shows_help = true}>
+        <Icon name={icons.keyboard}/>"Help and keys"
+      </button>
     </header>
     if session.review is none { <StartScreen/> } else { <ReviewScreen/> }
+    if @shows_help { <HelpDialog on.close={@shows_help = false}/> }
     <LiveRegion/>
     <dialog.ConfirmDialog/>
   </div>
@@ -30,7 +38,9 @@ view ReviewScreen() {
       <button class="ghost" on.click={session.start_over()}>
         <Icon name={icons.file_plus}/>"New invoice"
       </button>
-      <button class="ghost" on.click={session.undo()}><Icon name={icons.undo_2}/>"Undo"</button>
+      <ShortcutButton class="ghost" shortcut={:undo}>
+        <Icon name={icons.undo_2}/>"Undo"
+      </ShortcutButton>
     </div>
     <div class="column">
       <News/>

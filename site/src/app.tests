@@ -26,7 +26,7 @@ test "an empty paste is refused in words" {
 test "competing repairs are all shown and all announced, with the figures" {
   tab = open_invoice("Ink 13.00\nPens 23.00\nDiscount 1.00\nTotal 40.00")
   labels: List<Text> = ["Change Ink from 13.00 to 18.00", "Change Pens from 23.00 to 28.00"]
-  expect tab.texts(css(".offer")) == labels
+  expect tab.count(css(".offer")) == 2 and labels.all(label => tab.is_enabled(label))
   expect labels.all(label => heard(tab).contains(label))
   expect tab.texts(css(".figures b")) == ["13.00", "23.00", "−1.00", "40.00"]
 
@@ -65,7 +65,8 @@ test "a reload loses no verdict" {
   tab.click("Change to 10")
   tab.click("Keep as it is")
   tab.reload()
-  expect title(tab) == "Mixed characters on line 3"
+  expect heard(tab).starts_with("Mixed characters on line 3.")
+  expect news(tab) == "Carrying on from before. 1 doubt left."
 }
 
 test "undo takes back one verdict at a time, and returns to its doubt, even after a reload" {

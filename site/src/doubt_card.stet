@@ -1,14 +1,11 @@
 // One doubt, with its repairs and the other verdicts that she can give.
-import icons { Icon }
 import ./briefs { Brief }
 import ./doubts { Doubt }
+import ./keys { KeyHint, ShortcutButton, aria_keys, is_deliberate, numbered_repairs }
 import ./offers { Offer, effect_sentence }
 import ./session
 import ./spelling { differing_positions }
 import ./tiles { Tiles }
-
-// The second click of a double click would land on the next doubt, which she hasn't heard yet.
-pub fn is_deliberate(click: PointerEvent) -> Bool { click.click_count <= 1 }
 
 pub view DoubtCard(doubt: Doubt, brief: Brief) {
   <section class="panel doubt" aria-labelledby="doubt-title">
@@ -26,41 +23,33 @@ pub view DoubtCard(doubt: Doubt, brief: Brief) {
       </ol>
     }
     <div class="verdicts" role="group" aria-label="Other verdicts">
-      <button on.click={session.type_correction()}>
-        <Icon name={icons.pencil}/>"Type a correction"
-      </button>
-      <button on.click={if is_deliberate(event) { session.keep() }}>
-        <Icon name={icons.check}/>"Keep as it is"
-      </button>
-      <button on.click={if is_deliberate(event) { session.ask() }}>
-        <Icon name={icons.eye}/>"Ask a colleague"
-      </button>
+      <ShortcutButton shortcut={:keep}>"Keep as it is"</ShortcutButton>
+      <ShortcutButton shortcut={:ask}>"Ask a colleague"</ShortcutButton>
+      <ShortcutButton shortcut={:retype}>"Type a correction"</ShortcutButton>
     </div>
     <div class="listening" role="group" aria-label="Listen and move">
-      <button class="ghost" on.click={session.repeat()}><Icon name={icons.repeat}/>"Repeat"</button>
-      <button class="ghost" on.click={session.spell_out()}>
-        <Icon name={icons.spell_check}/>"Spell"
-      </button>
+      <ShortcutButton class="ghost" shortcut={:repeat}>"Repeat"</ShortcutButton>
+      <ShortcutButton class="ghost" shortcut={:spell}>"Spell"</ShortcutButton>
       if session.open.any(other => other != doubt) {
-        <button class="ghost end" on.click={session.step(-1)}>
-          <Icon name={icons.arrow_left}/>"Previous"
-        </button>
-        <button class="ghost" on.click={session.step(1)}>
-          "Next"<Icon name={icons.arrow_right}/>
-        </button>
+        <ShortcutButton class="ghost end" shortcut={:previous}>"Previous"</ShortcutButton>
+        <ShortcutButton class="ghost" shortcut={:next}>"Next"</ShortcutButton>
       }
     </div>
   </section>
 }
 
 view OfferRow(number: Int, offer: Offer) {
+  has_key = number <= numbered_repairs
+
   <li>
     <button
       class="offer"
       aria-describedby="offer-{number}"
-      on.click={if is_deliberate(event) { session.fix(offer) }}
+      aria-keyshortcuts={if has_key { some(aria_keys("{number}")) } else { none }}
+      on.click={if is_deliberate(event) { session.take_repair(number) }}
     >
       {offer.label}
+      if has_key { <KeyHint letter="{number}"/> }
     </button>
     <div id="offer-{number}" class="offer-details">
       <p>"{offer.how} "</p>

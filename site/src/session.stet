@@ -51,6 +51,15 @@ pub fn closing() -> List<Text> {
 
 fn whole_brief() -> Text { @brief?.spoken() else closing().join(" ") }
 
+// A key that did nothing at all would leave her wondering whether it was heard.
+fn say_none_left() { announcer.say(doubts_left()) }
+
+task resume {
+  if @review is not none {
+    announcer.report("Carrying on from before. {doubts_left()}", whole_brief())
+  }
+}
+
 pub fn start(text: Str) {
   @saved.set(Saved { review: Review(text) })
   @chosen = none
@@ -73,7 +82,12 @@ fn fix_news(changes: [Change]) -> Text {
   as_sentence("Fixed {place}: {single_spaced(changes[0].to)}")
 }
 
-pub fn fix(offer: Offer) { decide(:fix(offer.changes), fix_news(offer.changes)) }
+// `number` counts from 1, as the announcement does.
+pub fn take_repair(number: Int) {
+  offers = @brief?.offers else return say_none_left()
+  offer = offers.get(number - 1) else return announcer.say("There's no repair {number}.")
+  decide(:fix(offer.changes), fix_news(offer.changes))
+}
 
 // She may not have waited to hear what her own correction does, so its news has that too.
 pub fn fix_as_typed(offer: Offer) {
@@ -83,8 +97,8 @@ pub fn fix_as_typed(offer: Offer) {
 }
 
 pub fn type_correction() {
-  @typing =
-    @current.map(doubt => Typing { title: "Type a correction", targets: doubt_targets(doubt) })
+  doubt = @current else return say_none_left()
+  @typing = Typing { title: "Type a correction", targets: doubt_targets(doubt) }
 }
 
 pub fn edit_line() {
@@ -95,17 +109,19 @@ pub fn edit_line() {
 pub fn stop_typing() { @typing = none }
 
 pub fn keep() {
-  if @current is some(doubt) { decide(:keep(doubt.id()), "Kept as it is.") }
+  doubt = @current else return say_none_left()
+  decide(:keep(doubt.id()), "Kept as it is.")
 }
 
 pub fn ask() {
-  if @current is some(doubt) { decide(:ask(doubt.id()), "Saved for a colleague.") }
+  doubt = @current else return say_none_left()
+  decide(:ask(doubt.id()), "Saved for a colleague.")
 }
 
 pub fn repeat() { announcer.say(whole_brief()) }
 
 pub fn spell_out() {
-  if @current is some(doubt) { announcer.say(spelled_out(doubt)) }
+  announcer.say(spelled_out(@current else return say_none_left()))
 }
 
 // Says where the current doubt is in the queue, as in "Doubt 2 of 5".
@@ -115,8 +131,8 @@ pub live position = match @current.map(doubt => @open.find(doubt)) {
 }
 
 pub fn step(steps: Int) {
-  @chosen = step_from(@current else return, steps, @open)?.id()
-  announcer.report("{@position}.", whole_brief())
+  @chosen = step_from(@current else return say_none_left(), steps, @open)?.id()
+  announcer.report(if @current is none { doubts_left() } else { "{@position}." }, whole_brief())
 }
 
 // Goes back to a doubt that she has kept or saved, as when a colleague has answered.

@@ -1,6 +1,7 @@
 // The text as it now stands, line by line, and the sums that were found in it.
 import icons { Icon }
 import ./exports { ExportButtons }
+import ./keys { ShortcutButton }
 import ./session
 import ./summary { lines_of, sum_sentence, sums_sentence }
 import ./words { Line, Word }
@@ -18,7 +19,7 @@ pub view TextPanel() {
     <h2 id="text-title" tabindex="-1">"Corrected text"</h2>
     <div class="row">
       <ExportButtons what="text" content={session.invoice.text} file_name="corrected.txt"/>
-      <button on.click={session.edit_line()}><Icon name={icons.pencil}/>"Edit a line"</button>
+      <ShortcutButton shortcut={:line}>"Edit a line"</ShortcutButton>
     </div>
     <ol class="lines">
       for line in session.invoice.lines {

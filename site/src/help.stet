@@ -1,0 +1,34 @@
+// Explains the page and its keys.
+import widgets/dialog
+import widgets/shortcuts
+import ./keys
+import ./settings
+
+pub view HelpDialog(on.close) {
+  <dialog.Dialog aria-labelledby="help-title" on.close={on.close()}>
+    <div class="stack">
+      <h2 id="help-title" tabindex="-1" autofocus>"Help and keys"</h2>
+      <p>
+        "Each doubt is announced with its line, its spelling and its repairs. Tab moves on to the "
+        "buttons. Letters are spelled as words, such as “capital Oscar”, so “zero” is always the digit."
+      </p>
+      <h3>"Shortcuts"</h3>
+      <shortcuts.Sheet commands={keys.commands(1)}/>
+      <p>"The other repairs are on 2 to {keys.numbered_repairs}, in the same way."</p>
+      <label>
+        <input
+          type="checkbox"
+          role="switch"
+          checked={settings.has_single_keys}
+          aria-describedby="single-keys-hint"
+          on.change={settings.set_single_keys(checked)}
+        />
+        "Single keys, without Alt"
+      </label>
+      <p id="single-keys-hint" class="muted">
+        "With NVDA or JAWS, single keys only reach the page in focus mode or forms mode."
+      </p>
+      <div><button class="primary" on.click={on.close()}>"Close"</button></div>
+    </div>
+  </dialog.Dialog>
+}

@@ -1,0 +1,14 @@
+// Her preferences, which outlast any one invoice.
+import json { Json }
+import storage
+
+data Settings { has_single_keys: Bool = false }
+Settings is Json
+
+live saved = storage.slot("settings", Settings {})
+
+// Shortcuts need Alt unless she says otherwise, since a screen reader keeps single letters for
+// itself.
+pub live has_single_keys = @saved.value.has_single_keys
+
+pub fn set_single_keys(is_on: Bool) { @saved.change(it => it.has_single_keys = is_on) }
