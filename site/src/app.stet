@@ -8,8 +8,12 @@ import ./help { HelpDialog }
 import ./keys { ShortcutButton }
 import ./results { FinishCard, KeptPanel, QuestionsPanel }
 import ./session
+import ./settings
 import ./start_screen { StartScreen }
 import ./text_panel { SumsPanel, TextPanel }
+import ./voice { BrowserVoice, Voice }
+
+with Voice = BrowserVoice {}
 
 // Her work is never erased without asking.
 claim before session.forget() { dialog.confirm returned true }
@@ -20,6 +24,7 @@ view Page() {
   <div class="page" on.keydown={keys.press(event)}>
     <header class="masthead">
       <p class="name"><Icon name={icons.ear}/>"Scanned Text by Ear"</p>
+      <VoiceSwitch/>
       <button class="ghost" on.click={@shows_help = true}>
         <Icon name={icons.keyboard}/>"Help and keys"
       </button>
@@ -29,6 +34,28 @@ view Page() {
     <LiveRegion/>
     <dialog.ConfirmDialog/>
   </div>
+}
+
+view VoiceSwitch() {
+  fn switch(is_on: Bool) {
+    greeting = if session.review is none {
+      "Paste an invoice, or try a sample."
+    } else {
+      session.whole_brief()
+    }
+
+    announcer.switch_voice(is_on, greeting)
+  }
+
+  <label>
+    <input
+      type="checkbox"
+      role="switch"
+      checked={settings.reads_aloud}
+      on.change={switch(checked)}
+    />
+    "Read aloud"
+  </label>
 }
 
 view ReviewScreen() {

@@ -1,5 +1,6 @@
 // The form in which she types a correction of her own.
 import widgets/dialog
+import ./announcer
 import ./corrections { Target, explain, typed_offer }
 import ./phrases { single_spaced }
 import ./session
@@ -20,19 +21,24 @@ pub view CorrectionDialog(title: Str, targets: [Target], first: Int) {
     @status = ""
   }
 
+  fn tell(text: Str) {
+    @status = text
+    announcer.read_aloud(text)
+  }
+
   action preview() {
     restart if running
 
     @status = ""
     await sleep(pause_in_typing)
     offer = typed_offer(targets[@selected], @typed, session.invoice) catch _ { return }
-    @status = offer.details()
+    tell(offer.details())
   }
 
   fn submit() {
     preview.stop()
     offer = typed_offer(targets[@selected], @typed, session.invoice) catch refusal {
-      @status = explain(refusal)
+      tell(explain(refusal))
       return
     }
 

@@ -12,6 +12,7 @@ pub view HelpDialog(on.close) {
         "Each doubt is announced with its line, its spelling and its repairs. Tab moves on to the "
         "buttons. Letters are spelled as words, such as “capital Oscar”, so “zero” is always the digit."
       </p>
+      <p>"With no screen reader running, turn on “Read aloud” to hear the same announcements."</p>
       <h3>"Shortcuts"</h3>
       <shortcuts.Sheet commands={keys.commands(1)}/>
       <p>"The other repairs are on 2 to {keys.numbered_repairs}, in the same way."</p>

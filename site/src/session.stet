@@ -49,7 +49,7 @@ pub fn closing() -> List<Text> {
   closing_sentences(fixes, @kept.size, @asked.size, @invoice.sums)
 }
 
-fn whole_brief() -> Text { @brief?.spoken() else closing().join(" ") }
+pub fn whole_brief() -> Text { @brief?.spoken() else closing().join(" ") }
 
 // A key that did nothing at all would leave her wondering whether it was heard.
 fn say_none_left() { announcer.say(doubts_left()) }

@@ -2,7 +2,7 @@
 import json { Json }
 import storage
 
-data Settings { has_single_keys: Bool = false }
+data Settings { has_single_keys: Bool = false, reads_aloud: Bool = false }
 Settings is Json
 
 live saved = storage.slot("settings", Settings {})
@@ -12,3 +12,8 @@ live saved = storage.slot("settings", Settings {})
 pub live has_single_keys = @saved.value.has_single_keys
 
 pub fn set_single_keys(is_on: Bool) { @saved.change(it => it.has_single_keys = is_on) }
+
+// This is off at first, since it would talk over a screen reader.
+pub live reads_aloud = @saved.value.reads_aloud
+
+pub fn set_reads_aloud(is_on: Bool) { @saved.change(it => it.reads_aloud = is_on) }
