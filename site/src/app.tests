@@ -8,7 +8,7 @@ test "pasting an invoice announces its first doubt" {
   expect news(tab) == "Read 3 lines, and found 1 doubt."
   expect heard(tab)
     == "Mixed characters on line 1. Line 1 reads: Ink 1O.00. "
-      + "Spelled: one, capital Oscar, point, zero, zero. One repair. Change to 10.00. "
+      + "Spelled: one, capital Oscar, point, zero, zero. There is one repair. Change to 10.00. "
       + "On line 1, character 2, capital letter O as in Oscar, becomes digit zero. "
       + "Makes the total on line 3 match to the cent."
   expect tab.texts(css(".tile.suspect b")) == ["O"]
@@ -37,7 +37,7 @@ test "competing repairs are all shown and all announced, with the figures" {
 test "a fix can uncover a sum that fails" {
   tab = open_invoice("Ink 1O.00\nTotal 70.00")
   tab.click("Change to 10.00")
-  expect news(tab) == "Fixed line 1: 10.00. 1 doubt left."
+  expect news(tab) == "Fixed line 1: 10.00. That leaves 1 doubt."
   expect title(tab) == "The total on line 2 doesn't add up"
 }
 
@@ -47,7 +47,7 @@ test "she can move round the queue, and it carries on from the doubt that she se
   expect news(tab) == "Doubt 3 of 3."
   tab.click("Previous")
   tab.click("Keep as it is")
-  expect news(tab) == "Kept as it is. 2 doubts left."
+  expect news(tab) == "Kept as it is. That leaves 2 doubts."
   expect title(tab) == "Mixed characters on line 3"
   tab.click("Ask a colleague")
   expect heard(tab).starts_with("Mixed characters on line 1.")
@@ -66,7 +66,7 @@ test "a reload loses no verdict" {
   tab.click("Keep as it is")
   tab.reload()
   expect heard(tab).starts_with("Mixed characters on line 3.")
-  expect news(tab) == "Carrying on from before. 1 doubt left."
+  expect news(tab) == "Carrying on from before. That leaves 1 doubt."
 }
 
 test "undo takes back one verdict at a time, and returns to its doubt, even after a reload" {
@@ -77,10 +77,10 @@ test "undo takes back one verdict at a time, and returns to its doubt, even afte
   tab.reload()
 
   tab.click("Undo")
-  expect news(tab) == "Undid saving a question. 2 doubts left."
+  expect news(tab) == "Undid saving a question. That leaves 2 doubts."
   expect title(tab) == "Mixed characters on line 3"
   tab.click("Undo")
-  expect news(tab) == "Undid the fix on line 2. 3 doubts left."
+  expect news(tab) == "Undid the fix on line 2. That leaves 3 doubts."
   expect heard(tab).starts_with("Mixed characters on line 2.")
   tab.click("Undo")
   expect tab.is_visible("There's nothing to undo.")
@@ -105,7 +105,7 @@ test "a verdict in one tab is announced in the other, and neither is lost" {
   second = open_tab("/")
   second.click("Change to 10")
   expect heard(first).starts_with("Mixed characters on line 2.")
-  expect only_text(first, "#news") == "Another tab changed this review. 2 doubts left."
+  expect only_text(first, "#news") == "Another tab changed this review. That leaves 2 doubts."
   first.click("Change to 20")
   _ = heard(second)
   expect corrected(second) == "10\n20\n3O"

@@ -58,6 +58,14 @@ fn offer_for(repair: Repair, doubt: Doubt) -> Offer {
   Offer(repair, figure: figure.name[..])
 }
 
+// It's empty unless the first repair goes with most of a reference's copies.
+fn majority_remark(doubt: Doubt, repairs: [Repair]) -> Text {
+  :reference([commonest, runner_up, ..]) = doubt else return ""
+  is_clear =
+    commonest.words.size > runner_up.words.size and repairs[0].changes[0].to == commonest.text
+  if is_clear { " The first has the commonest spelling." } else { "" }
+}
+
 pub fn Brief.new(doubt: Doubt, invoice: Invoice) -> Brief {
   claim result.offers.size == doubt.options().size
 
@@ -67,7 +75,7 @@ pub fn Brief.new(doubt: Doubt, invoice: Invoice) -> Brief {
     title: title_of(doubt),
     context: as_sentence("Line {word.line} reads: {context_of(word, invoice.line_of(word))}"),
     findings: findings_of(doubt),
-    contest: contest_sentence(repairs),
+    contest: contest_sentence(repairs) + majority_remark(doubt, repairs),
     offers: repairs.map(repair => offer_for(repair, doubt)),
   }
 }

@@ -8,7 +8,7 @@ fn first_brief(text: Str) -> Brief {
 test "a letter in an amount is spelled, and its repair names the character" {
   expect first_brief("Ink    1O.00\nPens 2.00\nTotal 12.00").spoken()
     == "Mixed characters on line 1. Line 1 reads: Ink 1O.00. "
-      + "Spelled: one, capital Oscar, point, zero, zero. One repair. Change to 10.00. "
+      + "Spelled: one, capital Oscar, point, zero, zero. There is one repair. Change to 10.00. "
       + "On line 1, character 2, capital letter O as in Oscar, becomes digit zero. "
       + "Makes the total on line 3 match to the cent."
 }
@@ -18,7 +18,7 @@ test "every competing repair of a sum is announced" {
     == "The total on line 3 doesn't add up. Line 3 reads: Total 41.00. "
       + "It says 41.00, but its 2 amounts come to 36.00. That's 5.00 too much. "
       + "Spelled: four, one, point, zero, zero. "
-      + "2 repairs compete. The sums can't decide between them. "
+      + "There are 2 competing repairs. The sums can't decide between them. "
       + "Repair 1: Change Ink from 13.00 to 18.00. "
       + "On line 1, character 2, digit three, becomes digit eight. "
       + "Makes the total on line 3 match to the cent. "
@@ -30,6 +30,8 @@ test "every competing repair of a sum is announced" {
 test "each spelling of a reference is spelled, with its lines" {
   brief = first_brief("Invoice 1238\nRef 1233\nInvoice 1238")
   expect brief.context == "Line 2 reads: Ref 1233."
+  expect brief.contest == "There are 2 competing repairs. The first has the commonest spelling."
+  expect first_brief("Invoice 1238\nRef 1233").contest == "There are 2 competing repairs."
   expect brief.findings
     == ["On lines 1 and 3: one, two, three, eight.", "On line 2: one, two, three, three."]
   expect brief.offers.map(offer => offer.details()) == [
@@ -51,7 +53,7 @@ test "a repair that doesn't make a sum match says what it does instead" {
 }
 
 expect first_brief("Ink 1B.00\nTotal 13.00").contest
-  == "2 repairs compete. The sums favor the first."
+  == "There are 2 competing repairs. The sums favor the first."
 
 expect first_brief("Ink 2 1.50 2.00").findings[0]
   == "It says 2.00, but 2 times 1.50 is 3.00. That's 1.00 too little."

@@ -32,7 +32,7 @@ test "the first repair is one Tab from the news, so Enter twice takes only one" 
   tab.press("tab")
   tab.press("enter")
   tab.press("enter")
-  expect news(tab) == "Fixed line 1: 10. 1 doubt left."
+  expect news(tab) == "Fixed line 1: 10. That leaves 1 doubt."
 }
 
 test "each shortcut does what the help says" {
@@ -40,7 +40,7 @@ test "each shortcut does what the help says" {
   tab.press("alt+3")
   expect heard(tab) == "There's no repair 3."
   tab.press("alt+2")
-  expect news(tab) == "Fixed line 1: 13.00. 2 doubts left."
+  expect news(tab) == "Fixed line 1: 13.00. That leaves 2 doubts."
   tab.press("alt+u")
   tab.press("alt+p")
   expect news(tab) == "Doubt 3 of 3."
@@ -51,9 +51,9 @@ test "each shortcut does what the help says" {
   tab.press("alt+r")
   expect heard(tab).starts_with("Mixed characters on line 2.")
   tab.press("alt+k")
-  expect news(tab) == "Kept as it is. 2 doubts left."
+  expect news(tab) == "Kept as it is. That leaves 2 doubts."
   tab.press("alt+a")
-  expect news(tab) == "Saved for a colleague. 1 doubt left."
+  expect news(tab) == "Saved for a colleague. That leaves 1 doubt."
   tab.press("alt+t")
   expect tab.value("It should read") == "1B.00"
   tab.press("escape")

@@ -53,12 +53,13 @@ pub fn Offer.new(repair: Repair, figure: Str? = none) -> Offer {
 
 pub fn Offer.details(self) -> Text { ([@how] + @effects.map(effect_sentence)).join(" ") }
 
-// Says how many repairs there are, and whether the sums can choose among them.
+// Says how many repairs there are, and whether the sums can choose among them. It follows a
+// spelling, so it mustn't start with a number, which would sound like one more character.
 pub fn contest_sentence(repairs: [Repair]) -> Text {
   if repairs.is_empty() { return "No repair to suggest." }
-  if repairs.size == 1 { return "One repair." }
+  if repairs.size == 1 { return "There is one repair." }
 
-  count = "{repairs.size} repairs compete."
+  count = "There are {repairs.size} competing repairs."
   leaders = repairs.count(repair => repair.support() == repairs[0].support())
   if repairs.all(repair => repair.effects.is_empty()) { return count }
   if leaders == 1 { return "{count} The sums favor the first." }

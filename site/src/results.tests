@@ -14,7 +14,7 @@ test "the office supplies sample, from start to finish" {
   ]
   tab.click("Change Braille labels from 86.00 to 36.00")
   expect only_text(tab, ".doubt h3")
-    == "3 repairs compete. The sums can't decide between the first 2."
+    == "There are 3 competing repairs. The sums can't decide between the first 2."
   tab.click("Ask a colleague")
 
   expect news(tab) == "Saved for a colleague. No doubts left."

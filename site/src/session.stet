@@ -36,12 +36,10 @@ pub live asked = with_standing(:asked, @doubts, @verdicts)
 pub live current: Doubt? = @doubts.first_where(doubt => doubt.id() == @chosen) else @open.first()
 pub live brief = @current.map(doubt => Brief(doubt, @invoice))
 
+// It doesn't start with its number, which would run into a figure that was said just before it.
 fn doubts_left() -> Text {
-  if @open.is_empty() {
-    "No doubts left."
-  } else {
-    "{@open.size.with_noun("doubt", "doubts")} left."
-  }
+  if @open.is_empty() { return "No doubts left." }
+  "That leaves {@open.size.with_noun("doubt", "doubts")}."
 }
 
 pub fn closing() -> List<Text> {

@@ -42,5 +42,6 @@ pub fn lines_of(doubts: [Doubt]) -> Set<Int> {
 pub fn closing_sentences(fixes: Int, kept: Int, asked: Int, sums: [Sum]) -> List<Text> {
   tally = "{fixes.with_noun("fix", "fixes")} made, {kept.with_noun("doubt", "doubts")} kept, "
     + "and {asked.with_noun("question", "questions")} for a colleague."
-  [tally, sums_sentence(sums)] + unsettled(sums).map(sum => sum_sentence(sum))
+  about_sums = [sums_sentence(sums)] + unsettled(sums).map(sum => sum_sentence(sum))
+  if fixes + kept + asked == 0 { about_sums } else { [tally] + about_sums }
 }
