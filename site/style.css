@@ -100,6 +100,13 @@ p, h1, h2, h3 {
   .review { grid-template-columns: minmax(0, 1fr) }
 }
 
+@media (max-width: 34rem) {
+  .masthead { column-gap: 0.5rem }
+  .masthead .name, .toolbar h1 { flex-basis: 100% }
+}
+
+dialog:not(.confirm) { width: min(38rem, 100% - 1.5rem) }
+
 .kicker {
   color: var(--primary-text);
   font-weight: 700;

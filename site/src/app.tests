@@ -134,3 +134,14 @@ test "a text file keeps its line endings, and a picture is refused" {
   tab.click("Download text")
   expect tab.downloads()[0].text() == "Ink 10.00\r\nTotal 10.00\r\n"
 }
+
+test "nothing runs off the side of a phone" {
+  tab = open_tab("/")
+  tab.resize(320, 700)
+  expect not tab.overflows_horizontally(css("html"))
+  tab.click("A plumber's fax")
+  for _ in 0..9 {
+    expect not tab.overflows_horizontally(css("html"))
+    tab.press("alt+a")
+  }
+}

@@ -49,6 +49,7 @@ h3 {
   height: auto;
   padding-block: 0.5rem;
   color: var(--primary-text);
+  background: color-mix(in srgb, var(--primary) 6%, var(--sheet));
   border: 2px solid var(--primary-text);
   font-weight: 700;
   text-align: start;
@@ -56,8 +57,9 @@ h3 {
   overflow-wrap: anywhere;
 }
 
+.offer:hover { background: color-mix(in srgb, var(--primary) 14%, var(--sheet)) }
 .offer-details { padding: 0.35rem 0.9rem 0 }
-.effect { font-weight: 600 }
+.impact-fixed, .impact-broken, .impact-lost { font-weight: 600 }
 .impact-fixed { color: var(--good) }
 .impact-broken, .impact-lost { color: var(--bad) }
 
@@ -67,7 +69,7 @@ h3 {
   gap: 0.5rem;
 }
 
-.verdicts button { flex: 1 1 auto }
+.verdicts :global(button) { flex: 1 1 auto }
 
 .listening {
   gap: 0;

@@ -7,7 +7,10 @@ import ./settings
 pub view HelpDialog(on.close) {
   <dialog.Dialog aria-labelledby="help-title" on.close={on.close()}>
     <div class="stack">
-      <h2 id="help-title" tabindex="-1" autofocus>"Help and keys"</h2>
+      <div class="row">
+        <h2 id="help-title" tabindex="-1" autofocus>"Help and keys"</h2>
+        <button class="end" on.click={on.close()}>"Close"</button>
+      </div>
       <p>
         "Each doubt is announced with its line, its spelling and its repairs. Tab moves on to the "
         "buttons. Letters are spelled as words, such as “capital Oscar”, so “zero” is always the digit."
@@ -29,7 +32,6 @@ pub view HelpDialog(on.close) {
       <p id="single-keys-hint" class="muted">
         "With NVDA or JAWS, single keys only reach the page in focus mode or forms mode."
       </p>
-      <div><button class="primary" on.click={on.close()}>"Close"</button></div>
     </div>
   </dialog.Dialog>
 }

@@ -54,7 +54,7 @@ fn about_sum(sum: Sum, invoice: Invoice) -> Text {
   }
 
   "{quoted_line(sum.total.word, invoice)} (line {sum.total.word.line}) doesn't add up. "
-    + "{shortfall_sentence(sum)} What does the original have here? {figures.join(" ")}"
+    + "{shortfall_sentence(sum)} What does the original have here?\n{figures.join("\n")}"
 }
 
 pub fn question_for(doubt: Doubt, invoice: Invoice) -> Text {

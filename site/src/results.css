@@ -9,3 +9,4 @@ ul, ol {
 li { margin: 0 }
 .closing { font-size: 1.1rem }
 .link { min-height: 2rem }
+.questions p { white-space: pre-line }

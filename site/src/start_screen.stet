@@ -3,6 +3,7 @@ import icons { Icon }
 import uploads
 import ./samples
 import ./session
+import ./spelling { spell }
 import ./tiles { Tiles }
 
 pub view StartScreen() {
@@ -36,6 +37,7 @@ pub view StartScreen() {
         "out each doubt and uses the invoice's own totals to suggest the right characters."
       </p>
       <Tiles text="1O5.00" suspects={[1]}/>
+      <p class="sr-only">"For example, what sounds like 105.00 may be {spell("1O5.00")}."</p>
       <ul class="promises">
         <li>
           <strong>"You decide. "</strong>"Fix it, keep it, or save it for a sighted colleague."

@@ -40,6 +40,9 @@ mark {
 }
 
 .tags {
+  flex: none;
+  max-width: 5.2rem;
+  text-align: end;
   color: var(--primary-text);
   font: 600 0.8rem var(--font-sans);
 }
@@ -59,7 +62,6 @@ mark {
 .matching :global(svg) { color: var(--good) }
 
 @media (max-width: 34rem) {
-  .lines li { flex-wrap: wrap; column-gap: 0.5rem }
-  .line-text { flex-basis: 80%; white-space: normal }
-  .tags { margin-inline-start: auto }
+  .lines li { gap: 0.5rem }
+  .line-text { white-space: normal }
 }

@@ -32,3 +32,10 @@
 }
 
 .suspect b, .suspect small { font-weight: 700 }
+
+@media (max-width: 34rem) {
+  .tiles { gap: 0.2rem }
+  .tile { min-width: 2.7rem; padding-inline: 0.1rem }
+  .tile b { font-size: 1.6rem }
+  .tile small { font-size: 0.7rem }
+}
