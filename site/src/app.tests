@@ -23,6 +23,20 @@ test "an empty paste is refused in words" {
   expect tab.is_focused("Scanned text")
 }
 
+test "a text that's too long is refused, and is left in the field" {
+  text = each("a\n".repeat(1001), "a".repeat(100_001))
+  tab = open_invoice(text)
+  expect tab.has_text(role(:alert), "Paste one invoice at a time.")
+  expect tab.value("Scanned text") == text
+}
+
+test "the longest text is taken" {
+  line = "Widget 1.00".pad_start(99)
+  tab = open_invoice("{line}\n".repeat(999) + "Total 999.00".pad_start(100))
+  expect news(tab) == "Read 1,000 lines, and found no doubts."
+  expect heard(tab) == "The one sum matches to the cent."
+}
+
 test "competing repairs are all shown and all announced, with the figures" {
   tab = open_invoice("Ink 13.00\nPens 23.00\nDiscount 1.00\nTotal 40.00")
   labels: List<Text> = ["Change Ink from 13.00 to 18.00", "Change Pens from 23.00 to 28.00"]
@@ -144,4 +158,24 @@ test "nothing runs off the side of a phone" {
     expect not tab.overflows_horizontally(css("html"))
     tab.press("alt+a")
   }
+}
+
+// Each of these amounts has a 3 that could be an 8, so each is a repair of a total that's 5.00
+// over.
+test "a long invoice with a hundred competing repairs has them all announced" {
+  set_time_limit(120s)
+  items = List.filled_by(300, at => {
+    price = if at % 3 == 0 { "13.00" } else { "19.00" }
+    "SK-{10_000 + at * 37} Widget of some kind 1 {price} {price}\n"
+  })
+
+  tab = open_invoice("Code Description Qty Price Amount\n{items.join("")}Total 5,105.00")
+  expect heard(tab).count("Makes the total on line 302 match to the cent.") == 100
+}
+
+test "no run of clicks, keys and reloads breaks the page" {
+  set_time_limit(120s)
+  tab = open_tab("/")
+  tab.click(each("Office supplies", "A plumber's fax"))
+  tab.run_random_steps(80)
 }

@@ -2,7 +2,7 @@ import test_tabs { BrowserTab, css, open_tab, wait }
 
 pub fn open_invoice(text: Str) -> BrowserTab {
   tab = open_tab("/")
-  tab.type("Scanned text", text)
+  tab.paste("Scanned text", text)
   tab.click("Find the doubts")
   tab
 }

@@ -36,6 +36,7 @@ fn Phrase.opening(self) -> Phrase { Phrase { outlines: @outlines.first_items(2).
 pub const tax_words = Phrase("tax taxes vat gst hst pst cgst sgst igst")
 pub const discount_words = Phrase("discount disc rebate voucher coupon")
 const subtotal_words = Phrase("subtotal sub net")
+const plain_subtotal = Phrase("subtotal")
 const total_words = Phrase("total")
 const before_words = Phrase("before ex excl excluding without")
 const after_words = Phrase("after inc incl including includes included with")
@@ -55,7 +56,7 @@ pub fn role_of(label: Phrase) -> Role {
   is_total = label.has_any(total_words)
   if label.has_any(carried_words) { return :remark }
   if is_summary and label.has_any(subtotal_words) { return :subtotal }
-  if label.has_any(Phrase("subtotal")) { return :subtotal }
+  if label.has_any(plain_subtotal) { return :subtotal }
   if is_total and label.has_any(before_words) { return :subtotal }
   if is_summary and label.has_any(due_words) { return :due }
   if is_total and label.has_any(after_words) { return :total }

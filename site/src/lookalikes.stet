@@ -6,6 +6,7 @@ const latin_letters = "ABEIKMHOPCTXaeiopcyxABEZHIKMNOPTYXo".char_list()
 
 // The Latin letter that this one is drawn like, or else the character itself.
 pub fn latin_twin(c: Char) -> Char {
+  if c < '\u{80}' { return c }
   at = foreign_letters.find(c) else return c
   latin_letters[at]
 }

@@ -14,7 +14,8 @@ pub fn Priced.has_currency(self) -> Bool { not @before.is_empty() or not @after.
 pub fn Priced.with_number(self, number: Str) -> Text { "{@before}{number}{@after}" }
 
 pub fn is_currency(word: Str) -> Bool {
-  currency_codes.has(word) or (word.char_list() is [sign] and is_currency_sign(sign))
+  if word.size > 3 { return false }
+  currency_codes.has(word) or (word.char_count() == 1 and is_currency_sign(word.char_list()[0]))
 }
 
 pub fn split_currency(word: Str) -> Priced {
@@ -74,6 +75,9 @@ pub fn with_marks_mended(number: Str) -> Text {
 
 // Whether a word is meant as an amount of money, even if it was misread.
 pub fn looks_like_amount(word: Str) -> Bool {
+  // Most words are plain letters, and every repair has the whole text read again.
+  if word.bytes.all(byte => byte is 'a'..='z' | 'A'..='Z') { return false }
+
   priced = split_currency(word)
   characters = priced.number.char_list()
   if not characters.any(c => c.is_digit() or is_close_to_a_digit(c)) { return false }

@@ -6,17 +6,27 @@ import ./session
 import ./spelling { spell }
 import ./tiles { Tiles }
 
+// The search for repairs slows with the square of the length, and far past this it would hang.
+const max_lines = 1000
+const max_characters = 100_000
+
+fn problem_with(text: Str) -> Text? {
+  if text.is_blank() {
+    return "There's no text yet. Paste an invoice, or try a sample."
+  }
+
+  if text.lines().size <= max_lines and text.char_count() <= max_characters { return none }
+  "That's more than {max_lines.with_commas()} lines or {max_characters.with_commas()} characters. "
+    + "Paste one invoice at a time."
+}
+
 pub view StartScreen() {
   var draft = ""
   var problem = ""
 
   fn begin(text: Str) {
-    if text.is_blank() {
-      @problem = "There's no text yet. Paste an invoice, or try a sample."
-      Window.focus("scanned")
-    } else {
-      session.start(text)
-    }
+    @problem = problem_with(text) else return session.start(text)
+    Window.focus("scanned")
   }
 
   action open_file(file: File) {
