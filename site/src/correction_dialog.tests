@@ -49,10 +49,10 @@ test "a slip of her own is doubted in its turn" {
 test "she's told when what she typed stops a sum from being checked" {
   tab = open_invoice("Ink 1.00\nTotal 4.44")
   tab.click("Type a correction")
-  tab.type("It should read", "1.0")
+  tab.type("It should read", "one")
   tab.click("Make this change")
   expect news(tab)
-    == "Fixed line 2: 1.0. Stops the total on line 2 from being checked. No doubts left."
+    == "Fixed line 2: one. Stops the total on line 2 from being checked. No doubts left."
 }
 
 test "any line can be edited, starting at the one in doubt" {

@@ -22,6 +22,7 @@ expect doubts_in(samples.plumber) == [
 ]
 
 expect doubts_in(each("", "Dear Sam,\nThank you.", "Ink 1.00\nPens 2.00\nTotal 3.00")) == []
+expect doubts_in("Ink 55.50\nTotal 55.5") == ["55.5: "]
 expect doubts_in("Ink $1x5.00") == ["$1x5.00: "]
 
 test "the sums decide which reading of a letter comes first" {

@@ -25,8 +25,3 @@ pub fn Invoice.after(self, changes: [Change]) -> Invoice {
 }
 
 pub fn Invoice.line_of(self, word: Word) -> read Line { @lines[word.line - 1] }
-
-// The sums that this word is a figure in.
-pub fn Invoice.sums_with(self, word: Word) -> List<Sum> {
-  @sums.filter(sum => sum.figures().any(figure => figure.word == word))
-}

@@ -77,3 +77,8 @@ test "a clean invoice says what was checked" {
   tab.click("Go to the corrected text")
   expect tab.is_focused(css("#text-title"))
 }
+
+test "lines that multiply out don't vouch for a total that wasn't recognized" {
+  tab = open_invoice("Ink 2 1.00 2.00\nSumme 9.00")
+  expect heard(tab) == "The one sum matches to the cent. No total was found to check."
+}

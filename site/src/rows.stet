@@ -2,7 +2,9 @@
 import unicode
 import ./labels { Phrase, Role, discount_words, role_of, summary_words, tax_words }
 import ./lookalikes { as_digits }
-import ./numbers { is_currency, looks_like_amount, looks_like_quantity }
+import ./numbers {
+  is_currency, looks_like_amount, looks_like_quantity, read_thousandths, split_currency,
+}
 import ./words { Line, Word, is_currency_sign }
 
 pub data Pricing { quantity: Word, price: Word }
@@ -65,11 +67,12 @@ fn read_pricing(words: [Word], quantities: Quantities) -> Pricing? {
   Pricing { quantity, price: later }
 }
 
-// A bare number, such as "4500", counts as an amount only where one is plainly expected. That's how
-// an amount looks when its point has been lost.
+// A number such as "4500" or "45.0" counts as an amount only where one is plainly expected. That's
+// how an amount looks when its point or a digit has been lost.
 fn is_amount_after(word: Word, earlier: [Word]) -> Bool {
   if looks_like_amount(word.text) { return true }
-  if word.text.size < 3 or as_digits(word.text).parse_digits(10) is none { return false }
+  number = as_digits(split_currency(word.text).number)
+  if number.size < 3 or is_rate(word) or read_thousandths(number) is none { return false }
   if not word.text.char_list().any(c => c.is_digit()) { return false }
 
   previous = earlier.last() else return false

@@ -14,6 +14,7 @@ expect rows_in(each("Toner 2 4.50 9.00", "2 Toner @ 4.50 9.00", "| Toner | 4.50 
 expect rows_in("Toner l 4.5O 4.50") == ["Toner: l × 4.5O = 4.50"]
 expect rows_in("Toner 2 4.50 900") == ["Toner: 2 × 4.50 = 900"]
 expect rows_in("Total\n\n£9.00") == ["Total: £9.00"]
+expect rows_in("Total $55.5") == ["Total: $55.5"]
 expect rows_in("Total 900") == ["Total: 900"]
 
 expect rows_in(each("VAT 123456789", "Invoice 20418", "A fee of 5.00 applies", "Date 01.02.27"))

@@ -42,6 +42,10 @@ pub fn lines_of(doubts: [Doubt]) -> Set<Int> {
 pub fn closing_sentences(fixes: Int, kept: Int, asked: Int, sums: [Sum]) -> List<Text> {
   tally = "{fixes.with_noun("fix", "fixes")} made, {kept.with_noun("doubt", "doubts")} kept, "
     + "and {asked.with_noun("question", "questions")} for a colleague."
-  about_sums = [sums_sentence(sums)] + unsettled(sums).map(sum => sum_sentence(sum))
+  var about_sums = [sums_sentence(sums)] + unsettled(sums).map(sum => sum_sentence(sum))
+  if not sums.is_empty() and not sums.any(sum => sum.formula is :addition(_)) {
+    about_sums.push("No total was found to check.")
+  }
+
   if fixes + kept + asked == 0 { about_sums } else { [tally] + about_sums }
 }
