@@ -125,6 +125,14 @@ test "a verdict in one tab is announced in the other, and neither is lost" {
   expect corrected(second) == "10\n20\n3O"
 }
 
+test "a doubt that was kept in another tab isn't put to her again" {
+  first = open_invoice("1O\n2O\n3O")
+  first.click("Keep as it is")
+  second = open_tab("/")
+  second.click("Keep as it is")
+  expect heard(first).starts_with("Mixed characters on line 3.")
+}
+
 test "she can carry on when the browser can't save" {
   tab = open_tab("/")
   tab.set_storage_full(true)

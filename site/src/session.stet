@@ -10,8 +10,8 @@ import ./invoice { Invoice }
 import ./offers { Offer, effect_sentence }
 import ./phrases { as_sentence, lines_named, single_spaced }
 import ./queue { next_after, step_from, subject_of, with_standing }
-import ./summary { closing_sentences }
 import ./review { Change, Review, Verdict }
+import ./summary { closing_sentences }
 
 data Saved { review: Review? = none }
 Saved is Json
@@ -156,6 +156,7 @@ pub fn undo() {
 // The doubt in front of her may no longer be the one that she heard, so it's announced again.
 fn hear_other_tab() {
   stop_typing()
+  @chosen = none
   if @review is none { return announcer.hush() }
   announcer.report("Another tab changed this review. {doubts_left()}", whole_brief())
 }
