@@ -74,3 +74,11 @@ test "a half-typed correction is dropped when another tab changes the text under
   wait(1s)
   expect not first.is_visible("It should read") and title(first) == "Mixed characters on line 1"
 }
+
+test "a typed correction reaches every copy of the doubted word" {
+  tab = open_invoice("Stap1es\nMore Stap1es")
+  tab.click("Type a correction")
+  tab.type("It should read", "Staplers")
+  tab.click("Make this change")
+  expect corrected(tab) == "Staplers\nMore Staplers"
+}

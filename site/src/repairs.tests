@@ -30,6 +30,7 @@ expect repairs_in("Ink 13.00\nPens 23.00\nTotal 41.01") == []
 expect repairs_in("Ink 3 15.00 4500") == ["4500 to 45.00: fixed 1"]
 expect repairs_in("Ink 3 15.00 120.00") == ["3 to 8: fixed 1"]
 expect repairs_in("Ink $1.00\nPens 512.00\nTotal $13.00") == ["512.00 to $12.00: fixed 3"]
+expect repairs_in("Ink 1.00\nPens 512.00\nTotal 13.00") == []
 expect repairs_in("Ink 85.00\nTotal 5.00") == []
 expect repairs_in("Ink 8,50\nTotal 0,50") == ["8,50 to 0,50: fixed 2", "0,50 to 8,50: fixed 2"]
 
