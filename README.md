@@ -54,16 +54,17 @@ on a copy of the text, and that copy is read afresh.
 digit taken for a similar one, a lost decimal point, or a dollar sign taken for a 5.
 - Proved: every one of those candidates that makes the sum match is kept, ranking drops none, and
   the doubt has as many offers as repairs.
-- Only tested: the list of candidates, whose digits are compared with a separate plain search, the
-  readings of mixed characters and references, and that each offer is drawn and spoken.
+- Only tested: listing the candidates and putting each into the sum, which for digits is compared
+  with a separate plain search. The readings of mixed characters and references are only tested
+  too, as is drawing and speaking each offer.
 
 **Everything works by keyboard, and nothing is conveyed by appearance alone.** This is only tested.
 The tests do the whole job with Tab and Enter, and read back the focus, the live region and the words
 that go with each color and mark. It hasn't been tried with a real screen reader or a real voice, and
 Chromium is the only browser that it has run in.
 
-It's also proved that a doubt that's found stays in the queue until it's kept or saved, and that
-"New invoice" erases nothing without a yes.
+It's also proved that a doubt that's found stays in the queue until it's kept or saved, and that the
+step that forgets an invoice is only taken after a yes.
 
 ## What it can't do
 

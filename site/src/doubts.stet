@@ -64,6 +64,10 @@ fn reference_readings(spellings: [Spelling]) -> List<Text> {
 
 // The changes that each repair would make.
 pub fn Doubt.options(self) -> List<List<Change>> {
+  claim if self is :sum(sum) {
+    every change in balancing_changes(sum) { result.has([change]) }
+  }
+
   match self {
     :mixed(mixed) => mixed.readings.map(text => changes_to(text, mixed.copies))
     :reference(spellings) => reference_readings(spellings).map(text => changes_to(text, @words()))

@@ -23,6 +23,10 @@ pub fn standing_of(id: Str, verdicts: [Verdict]) -> Standing {
 }
 
 pub fn with_standing(standing: Standing, doubts: [Doubt], verdicts: [Verdict]) -> List<Doubt> {
+  claim every doubt in doubts {
+    result.has(doubt) == (standing_of(doubt.id(), verdicts) == standing)
+  }
+
   doubts.filter(doubt => standing_of(doubt.id(), verdicts) == standing)
 }
 

@@ -51,6 +51,8 @@ pub fn changed(text: Str, changes: [Change]) -> Text {
 }
 
 pub fn Verdict.changes(self) -> List<Change> {
+  claim if self is :fix(changes) { result == changes } else { result.is_empty() }
+
   match self {
     :fix(changes) => changes
     :keep(_) | :ask(_) => []
@@ -66,7 +68,7 @@ pub fn Review.new(scanned: Str) -> Review {
 pub fn Review.changes(self) -> List<Change> { @verdicts.flat_map(verdict => verdict.changes()) }
 
 pub fn Review.text(self) -> Text {
-  claim result == after_each(@scanned, @changes())
+  claim result == after_each(@scanned, @verdicts.flat_map(verdict => verdict.changes()))
 
   // However many doubts are kept or saved, it's still the text that she pasted.
   claim if @verdicts.all(verdict => verdict is not :fix(_)) { result == @scanned }
