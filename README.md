@@ -66,6 +66,22 @@ Chromium is the only browser that it has run in.
 It's also proved that a doubt that's found stays in the queue until it's kept or saved, and that the
 step that forgets an invoice is only taken after a yes.
 
+## Where it guesses
+
+**Damaged amounts.** A line's last word is a damaged amount if it ends in a point (or a decimal
+comma) and two digits, and would be an amount but for one stray character. On a line labeled as a
+subtotal, tax, total or amount due, the stray may be anywhere. It's a doubt, and its sums are
+unchecked until it can be read. Each digit or point that makes one of them match is offered, with
+any reading of a look-alike letter, and never with a new leading zero.
+- A word with two strays, or with a space for its point, isn't recognized, and nor is an item's
+  "60:00". Its line is left out of the sums, or only its last piece is counted. A letter that's
+  taken for a digit anyway, as in "E6O.00", doesn't count as a second stray.
+- A sign, bracket or separator just before an amount, as in ":10.40" or "-10.40", is taken as
+  printed. So is a mark after a whole amount, as in "10.40*".
+- Anything that could be a date is taken for one: "1.5.40", "14/02" after "due", and a number after
+  a word such as "by", "date" or "number".
+- A code such as "v1.20" at the end of a line is doubted, and holds up its sum until it's edited.
+
 ## What it can't do
 
 - It can't find a misread character that looks ordinary and is in no sum or repeated reference. Nor
@@ -86,7 +102,7 @@ It's all in site/src. The rules have no vars or views.
 | Job | Files |
 |-|-|
 | Verdicts | review, queue, corrections |
-| Reading an invoice | words, numbers, labels, rows, ledger, sums, invoice |
+| Reading an invoice | words, numbers, labels, damage, rows, ledger, sums, invoice |
 | Doubts and repairs | lookalikes, mixed, references, repairs, doubts |
 | Wording | spelling, phrases, offers, briefs, questions, summary |
 | State, speech and keys | session, settings, announcer, voice, keys |

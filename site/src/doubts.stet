@@ -2,9 +2,9 @@
 // one that a repair has cleared up goes away, and one that it has uncovered appears.
 import ./invoice { Invoice }
 import ./mixed { number_readings, word_readings }
-import ./numbers { looks_like_amount, read_cents }
+import ./numbers { is_amount, read_cents }
 import ./references { Spelling, find_disagreements }
-import ./repairs { Repair, balancing_changes, repairs_for }
+import ./repairs { Repair, adds_leading_zero, balancing_changes, repairs_for }
 import ./review { Change }
 import ./sums { Sum, Unit }
 import ./words { Word }
@@ -83,17 +83,31 @@ fn unreadable_figures(invoice: Invoice) -> Map<Size, Unit> {
   Map.of(figures, figure => (figure.word.at, figure.unit))
 }
 
+// What a damaged amount looks like, and then whatever else would make one of its sums match.
+fn damaged_readings(word: Word, balancing: [Change]) -> List<Text> {
+  var readings = number_readings(word.text, :cents)
+  if readings.is_empty() { readings = word_readings(word.text) }
+  for change in balancing {
+    if change.at == word.at { readings.push_unique(change.to) }
+  }
+
+  readings.filter(reading => not adds_leading_zero(word.text, reading))
+}
+
 fn find_mixed(invoice: Invoice, already_doubted: Set<Size>) -> List<Mixed> {
   units = unreadable_figures(invoice)
+  balancing = invoice.sums.filter(sum => sum.outcome() is :unreadable).flat_map(balancing_changes)
 
   // Copies of a word are one doubt, but amounts on different lines may only be alike by chance.
   var found = Map<(Text, Int?), Mixed>()
   for word in invoice.lines.flat_map(line => line.words) {
     if already_doubted.has(word.at) { continue }
-    is_number = units.has(word.at) or looks_like_amount(word.text)
+    is_number = units.has(word.at) or is_amount(word)
     if is_number and not units.has(word.at) and read_cents(word.text) is not none { continue }
 
-    readings = if is_number {
+    readings = if word.is_damaged {
+      damaged_readings(word, balancing)
+    } else if is_number {
       number_readings(word.text, units.get(word.at) else :cents)
     } else {
       word_readings(word.text)

@@ -1,4 +1,5 @@
 // A text, with all that has been read from it.
+import ./damage { with_damage_marked }
 import ./ledger { read_sums }
 import ./review { Change, changed }
 import ./sums { Sum }
@@ -13,7 +14,7 @@ pub type Invoice {
 pub fn Invoice.new(text: Str) -> Invoice {
   claim result.text == text
 
-  lines = read_lines(text)
+  lines = with_damage_marked(read_lines(text))
   Invoice { text, sums: read_sums(lines), lines }
 }
 

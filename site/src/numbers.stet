@@ -1,6 +1,6 @@
 // Reads amounts and quantities exactly, in whole cents and thousandths.
 import ./lookalikes { as_digits, is_close_to_a_digit }
-import ./words { is_currency_sign }
+import ./words { Word, is_currency_sign }
 
 // The size of a figure, without its sign. The limit keeps every sum and product exact.
 pub type Magnitude = Int where 0 <= it < 1_000_000_000_000
@@ -86,6 +86,8 @@ pub fn looks_like_amount(word: Str) -> Bool {
   if priced.has_currency() { return has_cents(digits) or read_cents(digits) is not none }
   has_cents(digits) and read_cents(with_marks_mended(digits)) is not none
 }
+
+pub fn is_amount(word: Word) -> Bool { word.is_damaged or looks_like_amount(word.text) }
 
 // Whether a word is meant as a quantity or a rate, even if it was misread.
 pub fn looks_like_quantity(word: Str) -> Bool {

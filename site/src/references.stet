@@ -1,7 +1,7 @@
 // Finds reference numbers that seem to be one and the same, but aren't spelled alike.
 import ./labels { Phrase }
 import ./lookalikes { digits_like, outline, similar_digits }
-import ./numbers { looks_like_amount }
+import ./numbers { is_amount }
 import ./words { Line, Word }
 
 // One way that a reference is written, and every place where it's written so.
@@ -34,16 +34,16 @@ fn is_date(text: Str) -> Bool {
   parts.size == 3 and parts.all(part => part.size is 1 | 2 | 4) and parts[1].size <= 2
 }
 
-fn is_reference(text: Str) -> Bool {
-  digits = text.char_list().count(c => c.is_digit())
-  text.size >= 4 and digits >= 3 and not looks_like_amount(text) and not is_date(text)
+fn is_reference(word: Word) -> Bool {
+  digits = word.text.char_list().count(c => c.is_digit())
+  word.text.size >= 4 and digits >= 3 and not is_amount(word) and not is_date(word.text)
 }
 
 fn mentions_on(line: Line) -> List<Mention> {
-  is_priced = line.words.any(word => looks_like_amount(word.text))
+  is_priced = line.words.any(is_amount)
   var mentions = List<Mention>()
   for at, word in line.words {
-    if not is_reference(word.text) { continue }
+    if not is_reference(word) { continue }
     label = label_before(line.words[..at])
 
     // Four characters with no label are more likely a year or a quantity.

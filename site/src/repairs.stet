@@ -66,8 +66,26 @@ pub fn ranked(repairs: List<Repair>) -> List<Repair> {
 
 fn has_leading_zero(text: Str) -> Bool {
   number = split_currency(text).number
-  is_below_one = number.size == 4 and has_cents(number) or number.starts_with("0.")
+
+  // Whatever is second in "0,50" or "0?50" is where the point belongs.
+  is_below_one =
+    (number.char_list() is [_, mark, _, _] and not mark.is_digit()) or number.starts_with("0.")
   number.starts_with("0") and number.trim_suffix("%").size > 1 and not is_below_one
+}
+
+pub fn adds_leading_zero(text: Str, reading: Str) -> Bool {
+  has_leading_zero(reading) and not has_leading_zero(text)
+}
+
+// All that a damaged amount may have been, with a digit or a point in its stray's place.
+fn stray_readings(text: Str) -> List<Text> {
+  var found = List<Text>()
+  for at, c in text.char_list() {
+    if c.is_digit() { continue }
+    for other in "0123456789.".chars { found.push(swapped(text, at, other)) }
+  }
+
+  found.filter(reading => not adds_leading_zero(text, reading))
 }
 
 // All that a figure may have been before one slip: a digit taken for a similar one, a lost decimal
@@ -89,11 +107,19 @@ fn misreadings(figure: Figure, has_dollars: Bool) -> List<Text> {
     if has_dollars and text.strip_prefix("5") is some(rest) { found.push("${rest}") }
   }
 
-  found.filter(reading => has_leading_zero(text) or not has_leading_zero(reading))
+  found.filter(reading => not adds_leading_zero(text, reading))
 }
 
 fn candidates(sum: Sum) -> List<Change> {
   figures = sum.figures()
+
+  // While a figure can't be read, no change to any other can make the sum match.
+  match figures.filter(figure => not figure.is_readable()).map(figure => figure.word) {
+    [] => {}
+    [word] if word.is_damaged => return stray_readings(word.text).map(it => word.change_to(it))
+    else => return []
+  }
+
   has_dollars = figures.any(figure => figure.word.text.starts_with("$"))
   figures.flat_map(figure => misreadings(figure, has_dollars).map(it => figure.word.change_to(it)))
 }

@@ -3,7 +3,7 @@ import unicode
 import ./labels { Phrase, Role, discount_words, role_of, summary_words, tax_words }
 import ./lookalikes { as_digits }
 import ./numbers {
-  is_currency, looks_like_amount, looks_like_quantity, read_thousandths, split_currency,
+  is_amount, is_currency, looks_like_amount, looks_like_quantity, read_thousandths, split_currency,
 }
 import ./words { Line, Word, is_currency_sign }
 
@@ -27,7 +27,7 @@ const description_headings = Phrase("description details item product service")
 const amount_headings = Phrase("amount total price rate cost")
 const unit_words = Phrase("x at ea each hr hrs hours day days pcs units kg box boxes")
 
-fn phrase_of(words: [Word]) -> Phrase { Phrase(joined(words)) }
+pub fn phrase_of(words: [Word]) -> Phrase { Phrase(joined(words)) }
 fn joined(words: [Word]) -> Text { words.map(word => word.text).join(" ") }
 
 fn read_headings(line: Line) -> Quantities? {
@@ -70,7 +70,7 @@ fn read_pricing(words: [Word], quantities: Quantities) -> Pricing? {
 // A number such as "4500" or "45.0" counts as an amount only where one is plainly expected. That's
 // how an amount looks when its point or a digit has been lost.
 fn is_amount_after(word: Word, earlier: [Word]) -> Bool {
-  if looks_like_amount(word.text) { return true }
+  if is_amount(word) { return true }
   number = as_digits(split_currency(word.text).number)
   if number.size < 3 or is_rate(word) or read_thousandths(number) is none { return false }
   if not word.text.char_list().any(c => c.is_digit()) { return false }
@@ -91,10 +91,12 @@ fn has_minus(line: Line, amount: Word) -> Bool {
     or after.trim() is "-" | "CR"
 }
 
-// The words of a line that can be a label or a figure.
-fn telling_words(line: Line) -> List<Word> {
-  line.words.filter(word => not is_currency(word.text) and word.text is not "CR" | "DR")
+// Whether a word can be a label or a figure.
+pub fn is_telling(word: Word) -> Bool {
+  not is_currency(word.text) and word.text is not "CR" | "DR"
 }
+
+pub fn telling_words(line: Line) -> List<Word> { line.words.filter(is_telling) }
 
 // `label_above` stands in when an amount is alone on its line.
 fn read_row(line: Line, label_above: [Word], quantities: Quantities) -> Row? {

@@ -2,9 +2,12 @@
 import unicode
 import ./review { Change }
 
-// `line` counts from 1, and `at` is a byte of the whole text.
-pub data Word { line: Int, at: Size, text: Text }
+// `line` counts from 1, and `at` is a byte of the whole text. A damaged word would be an amount but
+// for one stray character.
+pub data Word { line: Int, at: Size, text: Text, is_damaged: Bool = false }
 pub data Line { key number: Int, at: Size, text: Text, words: List<Word> }
+
+pub fn Word.end(self) -> Int { @at + @text.size }
 
 pub fn Word.change_to(self, text: Str) -> Change {
   Change { line: @line, at: @at, from: @text, to: text }
@@ -12,6 +15,12 @@ pub fn Word.change_to(self, text: Str) -> Change {
 
 // The whole line, as one thing to change.
 pub fn Line.whole(self) -> Word { Word { line: @number, at: @at, text: @text } }
+
+// The line with this word in place of those that it overlaps.
+pub fn Line.with_word(self, word: Word) -> Line {
+  (before, after) = (@words.filter(it => it.at < word.at), @words.filter(it => it.at >= word.end()))
+  Line { ..self, words: before + [word] + after }
+}
 
 pub fn Line.text_before(self, word: Word) -> Str { @text[..word.at - @at] }
 pub fn Line.text_after(self, word: Word) -> Str { @text[word.at - @at + word.text.size..] }

@@ -1,0 +1,160 @@
+// Finds the amounts that one stray character has spoiled, as in "E60.00" or "Total 110:40". Each
+// becomes a single word that's marked as damaged, so that it's doubted and stays in its sums.
+import unicode
+import ./labels { Phrase, role_of }
+import ./lookalikes { as_digits }
+import ./mixed { word_readings }
+import ./numbers { has_cents, is_amount, is_currency, read_cents, split_currency }
+import ./rows { is_telling, phrase_of, telling_words }
+import ./words { Line, Word, is_currency_sign }
+
+// The largest amount that can be read is shorter than this, with its commas and its currency.
+const longest_amount = 24
+
+// Just before an amount these are its sign, a bracket or a separator, and not strays.
+const dressing = "-−–—+=:@._([".char_list()
+
+// The number after one of these is a date, a time or a code.
+const date_or_code_words =
+  Phrase("by on before until date point period month quarter year no number code id ref reg")
+
+const due_word = Phrase("due")
+const invoice_word = Phrase("invoice")
+
+fn is_divider(c: Char) -> Bool {
+  c.is_space() or c is '\u{a0}' | '\u{2000}'..='\u{200a}' | '\u{202f}' | '|' | '│'
+}
+
+// Whether a word and the gap after it can be the start of an amount that a stray has cut in two.
+fn is_first_piece(word: Str, gap: Str) -> Bool {
+  if gap.is_empty() or gap.starts_with("...") { return false }
+  if is_currency(word) { return not dressing.has(gap.char_list()[0]) }
+  number = split_currency(word).number
+  number.bytes.any(byte => byte.is_digit())
+    and as_digits(number).bytes.all(byte => byte is '0'..='9' | '.' | ',' | '\'')
+}
+
+// What touches the front of the word at this position, and belongs with it.
+fn lead_of(line: Line, at: Int) -> Text {
+  word = line.words[at]
+  if is_currency_sign(word.text.char_list()[0]) { return "" }
+
+  before = line.text_before(word)
+  previous = line.words.get(at - 1)
+  gap = before[(previous.map(it => it.end() - line.at) else 0)..]
+  var lead = unicode.split_suffix_where(gap, c => not is_divider(c)).1
+  if previous is some(touching) and lead == gap {
+    if is_first_piece(touching.text, gap) { return "{touching.text}{gap}" }
+
+    // One character parts an amount from its label.
+    lead = lead[lead.first_chars(1).size..]
+  }
+
+  lead = unicode.split_prefix_where(lead, c => dressing.has(c)).1
+  is_paired = line.text_after(word).starts_with(lead)
+  if is_paired { "" } else { lead }
+}
+
+// What stands where the word's last digit should be.
+fn tail_of(line: Line, word: Word) -> Str {
+  next = line.text_after(word).first_chars(1)
+  is_closing = next == ")" and line.text_before(word).ends_with("(")
+  if is_closing or next.char_list().any(is_divider) or not has_cents("{word.text}0") { return "" }
+  next
+}
+
+// A stray that's a mark, such as "?", isn't part of any word, and may have cut one in two.
+fn whole_word(line: Line, at: Int) -> Word {
+  word = line.words[at]
+  lead = lead_of(line, at)
+  Word { ..word, at: word.at - lead.size, text: "{lead}{word.text}{tail_of(line, word)}" }
+}
+
+fn is_plain_amount(text: Str) -> Bool {
+  priced = split_currency(text)
+  read_cents(text) is not none and (has_cents(priced.number) or priced.has_currency())
+}
+
+// The stray may stand for a digit or a mark, or be one character too many.
+fn has_one_stray(text: Str) -> Bool {
+  if read_cents(text) is not none { return false }
+  var at = 0
+  for c in text.chars {
+    (before, after) = (text[..at], text[at + c.utf8_size()..])
+    if not c.is_digit() and ["0", ".", ",", ""].any(it => is_plain_amount("{before}{it}{after}")) {
+      return true
+    }
+
+    at += c.utf8_size()
+  }
+
+  false
+}
+
+// A decimal comma will do for the point, but "1,2,10" is a list.
+fn ends_in_cents(text: Str) -> Bool {
+  number = split_currency(text).number
+  [.., mark, tens, units] = number.char_list() else return false
+  tens.is_digit() and units.is_digit() and (mark == '.' or (mark == ',' and number.count(",") == 1))
+}
+
+// "Tax invoice 2041/27" is a title, and not a tax.
+fn is_tax_or_total(label: [Word]) -> Bool {
+  phrase = phrase_of(label)
+  role = role_of(phrase)
+  role.is_a_total() or (role is :tax and not phrase.has_any(invoice_word))
+}
+
+fn is_day_and_month(a: Int, b: Int) -> Bool { 1 <= min(a, b) <= 12 and max(a, b) <= 31 }
+
+fn is_date_or_code(text: Str, label: [Word]) -> Bool {
+  parts = as_digits(text).split_in(ascii_set("./-:")).map(part => part.parse_digits(10))
+  if parts.has(none) { return false }
+
+  previous = phrase_of(label.last_items(1))
+  if previous.has_any(date_or_code_words) { return true }
+  match parts {
+    [some(a), some(b), some(c)] if text.count(".") == 2 => {
+      is_day_and_month(a, b) or (1900 <= a <= 2099 and is_day_and_month(b, c))
+    }
+    [some(a), some(b)] if text.has('/') or text.has('-') => {
+      previous.has_any(due_word) and is_day_and_month(a, b)
+    }
+    else => false
+  }
+}
+
+// A letter that's taken for a digit anyway, as the O of "E6O.00" is, isn't a second stray.
+fn is_damaged(text: Str, label: [Word]) -> Bool {
+  spoiled = ([text] + word_readings(text)).filter(it => has_one_stray(it))
+  if spoiled.is_empty() or is_date_or_code(text, label) { return false }
+  spoiled.any(it => ends_in_cents(it)) or is_tax_or_total(label)
+}
+
+// `above` is the last line that had any words, which may be the label of an amount that's alone.
+fn damaged_amount(line: Line, above: read Line?) -> Word? {
+  at = try line.words.find_last_where(is_telling)
+  last = line.words[at].text
+  if last.ends_with("%") or not last.bytes.any(byte => byte.is_digit()) { return none }
+
+  word = whole_word(line, at)
+  if word.text.size > longest_amount or read_cents(word.text) is not none { return none }
+
+  var label = telling_words(line).filter(it => it.at < word.at)
+  if label.is_empty() and above is some(other) {
+    label = telling_words(other)
+    if label.last_items(1).any(is_amount) { label = [] }
+  }
+
+  if is_damaged(word.text, label) { Word { ..word, is_damaged: true } } else { none }
+}
+
+pub fn with_damage_marked(take lines: List<Line>) -> List<Line> {
+  var marked = List<Line>()
+  for line in take lines {
+    above = marked.last_where(it => not it.words.is_empty())
+    marked.push(if damaged_amount(line, above) is some(word) { line.with_word(word) } else { line })
+  }
+
+  marked
+}
