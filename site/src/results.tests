@@ -123,3 +123,26 @@ test "dates, times and sizes aren't taken for damaged amounts" {
   expect news(tab) == "Read 6 lines, and found no doubts."
   expect heard(tab) == "The one sum matches to the cent."
 }
+
+test "a sum that can't be checked isn't said not to match" {
+  tab = open_invoice("Paper 12.00\nToner E60.00\nInk 20.00\nTotal 92.00")
+  expect only_text(tab, "#sums-summary") == "The one sum can't be checked."
+  tab.click("Keep as it is")
+  expect heard(tab).ends_with(
+    "The one sum can't be checked. The total on line 4 can't be checked until line 2 can be read."
+  )
+}
+
+test "a damaged total that's in no sum still stops them all from matching" {
+  tab = open_invoice("Subtotal 1A.00\nInk 2 1.00 2.00\nSubtotal 2.00")
+  tab.click("Keep as it is")
+  expect heard(tab).ends_with(
+    "2 of 3 sums match to the cent. One is unchecked. "
+      + "The subtotal on line 1 can't be checked until line 1 can be read."
+  )
+  expect tab.texts(css(".sums li")) == [
+    "The subtotal on line 1 can't be checked until line 1 can be read.",
+    "The amount on line 2 matches.",
+    "The subtotal on line 3 matches.",
+  ]
+}
