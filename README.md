@@ -50,6 +50,11 @@ on a copy of the text, and that copy is read afresh.
 - Only tested: reading the figures, working out which lines make up a sum, and putting the result
   into words.
 
+**She's never told that all the sums match while a total is damaged.**
+- Proved: if a line that was read as a tax or a total has an amount that can't be read, one of the
+  sums that are reported doesn't match.
+- Only tested: recognizing a damaged amount and its label, and counting the sums in words.
+
 **Competing repairs are all announced.** For a failed sum, a repair undoes one slip in one figure: a
 digit taken for a similar one, a lost decimal point, or a dollar sign taken for a 5.
 - Proved: every one of those candidates that makes the sum match is kept, ranking drops none, and

@@ -102,7 +102,7 @@ fn ends_in_cents(text: Str) -> Bool {
 fn is_tax_or_total(label: [Word]) -> Bool {
   phrase = phrase_of(label)
   role = role_of(phrase)
-  role.is_a_total() or (role is :tax and not phrase.has_any(invoice_word))
+  role.is_tax_or_total() and not (role is :tax and phrase.has_any(invoice_word))
 }
 
 fn is_day_and_month(a: Int, b: Int) -> Bool { 1 <= min(a, b) <= 12 and max(a, b) <= 31 }
@@ -152,7 +152,7 @@ fn damaged_amount(line: Line, above: read Line?) -> Word? {
 pub fn with_damage_marked(take lines: List<Line>) -> List<Line> {
   var marked = List<Line>()
   for line in take lines {
-    above = marked.last_where(it => not it.words.is_empty())
+    above: read Line? = marked.last_where(it => not it.words.is_empty())
     marked.push(if damaged_amount(line, above) is some(word) { line.with_word(word) } else { line })
   }
 

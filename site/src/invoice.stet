@@ -1,13 +1,16 @@
 // A text, with all that has been read from it.
 import ./damage { with_damage_marked }
-import ./ledger { read_sums }
+import ./ledger { read_sums, unread_total }
+import ./numbers { read_cents }
 import ./review { Change, changed }
-import ./sums { Sum }
+import ./rows { Row, read_rows }
+import ./sums { Sum, matches_to_the_cent }
 import ./words { Line, Word, read_lines }
 
 pub type Invoice {
   pub readonly text: Text,
   pub readonly lines: List<Line>,
+  pub readonly rows: List<Row>,
   pub readonly sums: List<Sum>,
 }
 
@@ -15,7 +18,23 @@ pub fn Invoice.new(text: Str) -> Invoice {
   claim result.text == text
 
   lines = with_damage_marked(read_lines(text))
-  Invoice { text, sums: read_sums(lines), lines }
+  rows = read_rows(lines)
+  Invoice { text, sums: read_sums(rows), lines, rows }
+}
+
+// The sums that she's told about.
+pub fn Invoice.reported_sums(self) -> List<Sum> {
+  claim every sum in @sums { result.has(sum) }
+
+  // They can't all match while a tax or a total is unread.
+  claim every row in @rows {
+    if row.role.is_tax_or_total() and read_cents(row.amount.text) is none {
+      any sum in result { not matches_to_the_cent(sum) }
+    }
+  }
+
+  unread = @rows.filter_map(row => unread_total(row, @sums))
+  (@sums + unread).sorted_by(sum => sum.total.word.line)
 }
 
 // The changed text is read afresh, so what's said of a repair is what the page will find after it.

@@ -71,3 +71,4 @@ pub fn role_of(label: Phrase) -> Role {
 }
 
 pub fn Role.is_a_total(self) -> Bool { self is :subtotal | :total | :due }
+pub fn Role.is_tax_or_total(self) -> Bool { self is :tax or @is_a_total() }

@@ -1,9 +1,8 @@
 // Follows an invoice from top to bottom, and finds the sums that it states. Which sums there are
 // depends on how the lines are laid out, and never on whether their figures agree.
 import ./labels { Role }
-import ./rows { Row, read_rows }
+import ./rows { Row }
 import ./sums { Figure, Formula, Sum }
-import ./words { Line }
 
 // `carried` has the totals that the next one builds on, and `fresh` the amounts since the last.
 type Ledger {
@@ -77,8 +76,16 @@ fn headline_check(headline: Row, body: [Row]) -> Sum? {
   sum_ending(headline, :addition([figure_of(repeated)]))
 }
 
-pub fn read_sums(lines: [Line]) -> List<Sum> {
-  rows = read_rows(lines)
+// A tax or a total that's in no sum has nothing to be checked against. If it can't even be read,
+// it's reported as a sum with no parts, so that it isn't passed over.
+pub fn unread_total(row: Row, sums: [Sum]) -> Sum? {
+  figure = figure_of(row)
+  if figure.is_readable() or not row.role.is_tax_or_total() { return none }
+  if sums.any(sum => sum.figures().has(figure)) { return none }
+  sum_ending(row, :addition([]))
+}
+
+pub fn read_sums(rows: [Row]) -> List<Sum> {
   start = headline_count(rows)
   body = rows[start..]
   var ledger = Ledger {}

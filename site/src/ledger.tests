@@ -1,3 +1,4 @@
+import ./rows { read_rows }
 import ./words { read_lines }
 
 fn written(figure: Figure) -> Text {
@@ -5,7 +6,7 @@ fn written(figure: Figure) -> Text {
 }
 
 fn sums_in(lines: [Text]) -> List<Text> {
-  read_sums(read_lines(lines.join("\n"))).map(sum => {
+  read_sums(read_rows(read_lines(lines.join("\n")))).map(sum => {
     operator = if sum.formula is :addition(_) { " + " } else { " × " }
     "{sum.name}: {sum.parts().map(written).join(operator)} = {written(sum.total)}"
   })

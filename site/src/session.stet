@@ -29,6 +29,7 @@ pub live review = @saved.value.review
 pub live verdicts = @review?.verdicts else []
 pub live changes = @review?.changes() else []
 pub live invoice = Invoice(@review?.text() else "")
+pub live sums = @invoice.reported_sums()
 live doubts = find_doubts(@invoice)
 pub live open = with_standing(:open, @doubts, @verdicts)
 pub live kept = with_standing(:kept, @doubts, @verdicts)
@@ -44,7 +45,7 @@ fn doubts_left() -> Text {
 
 pub fn closing() -> List<Text> {
   fixes = @verdicts.count(verdict => verdict is :fix(_))
-  closing_sentences(fixes, @kept.size, @asked.size, @invoice.sums)
+  closing_sentences(fixes, @kept.size, @asked.size, @sums)
 }
 
 pub fn whole_brief() -> Text { @brief?.spoken() else closing().join(" ") }

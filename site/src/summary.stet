@@ -16,10 +16,20 @@ pub fn sum_sentence(sum: Sum) -> Text {
 
 pub fn unsettled(sums: [Sum]) -> List<Sum> { sums.filter(sum => sum.outcome() is not :matches) }
 
+fn unchecked_count(sums: [Sum]) -> Int { sums.count(sum => sum.outcome() is :unreadable) }
+
 // Finding no sums isn't the same as finding no mistakes, so that's said plainly.
 pub fn sums_sentence(sums: [Sum]) -> Text {
   matching = sums.size - unsettled(sums).size
   if sums.is_empty() { return "No sums were found, so no arithmetic was checked." }
+  if unchecked_count(sums) == sums.size {
+    return if sums.size == 1 {
+      "The one sum can't be checked."
+    } else {
+      "None of the {sums.size} sums can be checked."
+    }
+  }
+
   if sums.size == 1 {
     return if matching == 1 {
       "The one sum matches to the cent."
@@ -32,6 +42,13 @@ pub fn sums_sentence(sums: [Sum]) -> Text {
   "{matching} of {sums.size} sums {if matching == 1 { "matches" } else { "match" }} to the cent."
 }
 
+// It follows the count of the sums that match, so that the rest aren't all taken to be wrong.
+pub fn unchecked_sentence(sums: [Sum]) -> Text? {
+  count = unchecked_count(sums)
+  if count == 0 or count == sums.size { return none }
+  if count == 1 { "One is unchecked." } else { "{count} are unchecked." }
+}
+
 // The lines that a doubt is listed on, which for a sum is only that of its total.
 pub fn lines_of(doubts: [Doubt]) -> Set<Int> {
   words = doubts.flat_map(doubt => if doubt is :sum(_) { [doubt.word()] } else { doubt.words() })
@@ -42,7 +59,9 @@ pub fn lines_of(doubts: [Doubt]) -> Set<Int> {
 pub fn closing_sentences(fixes: Int, kept: Int, asked: Int, sums: [Sum]) -> List<Text> {
   tally = "{fixes.with_noun("fix", "fixes")} made, {kept.with_noun("doubt", "doubts")} kept, "
     + "and {asked.with_noun("question", "questions")} for a colleague."
-  var about_sums = [sums_sentence(sums)] + unsettled(sums).map(sum => sum_sentence(sum))
+  var about_sums: List<Text> = [sums_sentence(sums)]
+  if unchecked_sentence(sums) is some(unchecked) { about_sums.push(unchecked) }
+  about_sums += unsettled(sums).map(sum => sum_sentence(sum))
   if not sums.is_empty() and not sums.any(sum => sum.formula is :addition(_)) {
     about_sums.push("No total was found to check.")
   }

@@ -15,7 +15,7 @@ test "in any order of lines, what's unchecked is called neither right nor wrong"
   text =
     lines.map(((label, is_damaged)) => "{label.text} {if is_damaged { "A" } else { "1" }}.00\n")
   invoice = Invoice(text.join(""))
-  closing = closing_sentences(0, 0, 0, invoice.sums).join(" ")
+  closing = closing_sentences(0, 0, 0, invoice.reported_sums()).join(" ")
 
   for at, (label, is_damaged) in lines {
     if not is_damaged or label is :item | :priced { continue }
@@ -27,3 +27,9 @@ test "in any order of lines, what's unchecked is called neither right nor wrong"
     expect not closing.contains("doesn't") and not closing.starts_with("0 of")
   }
 }
+
+expect sums_sentence(Invoice("Ink 1.00\nTotal A.00\nAmount due 1.00").reported_sums())
+  == "None of the 2 sums can be checked."
+
+expect unchecked_sentence(Invoice("Ink 1 1.00 1.00\nTotal A.00\nBalance 1.00").reported_sums())
+  == "2 are unchecked."

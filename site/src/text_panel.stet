@@ -3,7 +3,7 @@ import icons { Icon }
 import ./exports { ExportButtons }
 import ./keys { ShortcutButton }
 import ./session
-import ./summary { lines_of, sum_sentence, sums_sentence }
+import ./summary { lines_of, sum_sentence, sums_sentence, unchecked_sentence }
 import ./words { Line, Word }
 
 pub view TextPanel() {
@@ -51,10 +51,11 @@ view TextLine(line: Line, marked: List<Word>, tags: List<Text>) {
 pub view SumsPanel() {
   <section class="panel" aria-labelledby="sums-title">
     <h2 id="sums-title">"Sums"</h2>
-    <p id="sums-summary">{sums_sentence(session.invoice.sums)}</p>
-    if not session.invoice.sums.is_empty() {
+    <p id="sums-summary">{sums_sentence(session.sums)}</p>
+    if unchecked_sentence(session.sums) is some(unchecked) { <p>{unchecked}</p> }
+    if not session.sums.is_empty() {
       <ul class="sums">
-        for at, sum in session.invoice.sums key at {
+        for at, sum in session.sums key at {
           <li class.matching={sum.outcome() is :matches}>
             match sum.outcome() {
               :matches => <Icon name={icons.check}/>

@@ -31,6 +31,7 @@ test "each line says in words what has become of it" {
 test "every sum is listed with how it stands" {
   tab = open_invoice("Ink 2 1.00 2.00\nPens 2 1.00 4.00\nTape l.00\nTotal 7.00")
   expect only_text(tab, "#sums-summary") == "1 of 3 sums matches to the cent."
+  expect tab.is_visible("One is unchecked.")
   expect tab.texts(css(".sums li")) == [
     "The amount on line 1 matches.",
     "The amount on line 2 doesn't add up. It says 4.00, but 2 times 1.00 is 2.00. That's 2.00 too much.",
