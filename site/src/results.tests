@@ -146,3 +146,20 @@ test "a damaged total that's in no sum still stops them all from matching" {
     "The subtotal on line 3 matches.",
   ]
 }
+
+test "a letter in a quantity or a rate is doubted, and its readings are tried against the sums" {
+  tab = open_invoice(
+    "Description Qty Price Amount\nPaper 2S 2.00 50.00\nSubtotal 50.00\nVAT S% 2.50\nTotal 52.50"
+  )
+  expect news(tab) == "Read 5 lines, and found 2 doubts."
+  expect tab.is_enabled("Change to 28")
+  expect tab.texts(css(".effect"))
+    == ["Makes the amount on line 2 match to the cent.", "Leaves the amount on line 2 out by 6.00."]
+  tab.click("Change to 25")
+
+  expect tab.is_enabled("Change to 8%")
+  expect tab.texts(css(".effect"))
+    == ["Makes the tax on line 4 match to the cent.", "Leaves the tax on line 4 out by 1.50."]
+  tab.click("Change to 5%")
+  expect heard(tab).ends_with("All 4 sums match to the cent.")
+}
