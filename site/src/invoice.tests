@@ -79,3 +79,65 @@ test "no repair fixes a sum that has another amount unread" (items: [Cents; 2], 
     expect effect.impact is :waiting or not blocked.has(effect.sum.total.word.line)
   }
 }
+
+// Each letter, and a digit that it may be.
+const misreads = "O0 o0 D0 Q0 I1 l1 i1 Z2 z2 S5 S8 s5 G6 b6 T7 B8 B3 g9 q9".split_text(" ")
+
+// The number with a letter for each of its digits that one of the picks falls on.
+fn with_letters(number: Str, picks: [u8]) -> Text {
+  var misread: Text = number
+  for pick in picks {
+    at = pick % number.size
+    pairs = misreads.filter(pair => pair[1] == number[at])
+    if pairs.is_empty() { continue }
+    misread = swapped(misread, at, pairs[pick / number.size % pairs.size].char_list()[0])
+  }
+
+  misread
+}
+
+type Count = Int where 1 <= it <= 999
+
+test "no look-alike hides a quantity" (count: Count, price: Cents, picks: [u8; 2]) {
+  (headings, row, is_multiplied) = each(
+    ("Description Qty Price Amount", "Paper # @ =", true),
+    ("Description Qty Price Amount", "Paper # boxes @ =", true),
+    ("Qty Description Price Amount", "# Paper @ =", true),
+    ("Item Rate Hours Total", "Advice @ # =", true),
+    ("Description Qty Price VAT Amount", "Paper # @ 20% =", false),
+    ("Description Qty Amount", "Paper # =", false),
+  )
+  quantity = with_letters("{count}", picks)
+  if quantity == "{count}" { return }
+
+  line = row.replace("#", quantity).replace("@", money(price)).replace("=", money(count * price))
+  invoice = Invoice("{headings}\n{line}")
+  doubts = find_doubts(invoice)
+  expect doubts.map(doubt => doubt.word().text) == [quantity]
+  expect readings_of(doubts[0]).has("{count}")
+  if is_multiplied {
+    best = doubts[0].repairs(invoice)[0]
+    expect best.changes[0].to == "{count}" and best.effects.map(it => it.impact) == [:fixed]
+  }
+}
+
+test "no look-alike hides a tax rate" (hundredths: Count, picks: [u8; 2]) {
+  (text, is_checked) = each(
+    ("Subtotal 100.00\nVAT # =", true),
+    ("Subtotal 100.00\nSales tax (#)\n=", true),
+    ("Subtotal 100.00\nDelivery 5.00\nGST # =", false),
+    ("VAT #", false),
+  )
+  printed = "{money(hundredths).without_trailing_zeros()}%"
+  rate = with_letters(printed, picks)
+  if rate == printed { return }
+
+  invoice = Invoice(text.replace("#", rate).replace("=", money(hundredths)))
+  doubts = find_doubts(invoice)
+  expect doubts.map(doubt => doubt.word().text) == [rate]
+  expect readings_of(doubts[0]).has(printed)
+  if is_checked {
+    best = doubts[0].repairs(invoice)[0]
+    expect best.changes[0].to == printed and best.effects.map(it => it.impact) == [:fixed]
+  }
+}
