@@ -87,6 +87,13 @@ any reading of a look-alike letter, and never with a new leading zero.
   a word such as "by", "date" or "number".
 - A code such as "v1.20" at the end of a line is doubted, and holds up its sum until it's edited.
 
+**Quantities and rates.** Under a quantity heading, the word in the quantity's place is a doubt if
+it's made of digits and their look-alikes, and has a letter. So is such a rate on a line about tax.
+- The place is worked out from the order of the headings, and not from how the columns line up. So
+  on a line with no quantity, a word such as "Oil" or "500g" may be doubted in its place. "GST"
+  isn't, and nor is "lb", "lbs" or "oz" after a number.
+- With no headings, only O, I and l are looked for in a quantity.
+
 ## What it can't do
 
 - It can't find a misread character that looks ordinary and is in no sum or repeated reference. Nor

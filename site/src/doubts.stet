@@ -6,6 +6,7 @@ import ./numbers { is_amount, read_cents }
 import ./references { Spelling, find_disagreements }
 import ./repairs { Repair, adds_leading_zero, balancing_changes, repairs_for }
 import ./review { Change }
+import ./rows { misread_rates }
 import ./sums { Sum, Unit }
 import ./words { Word }
 
@@ -77,10 +78,14 @@ pub fn Doubt.options(self) -> List<List<Change>> {
 
 pub fn Doubt.repairs(self, invoice: Invoice) -> List<Repair> { repairs_for(invoice, @options()) }
 
-// The unit of each word that's a figure in a sum and can't be read, by where it is.
+// The unit of each word that has to be a figure and can't be read, by where it is. A quantity or a
+// rate may be in no sum.
 fn unreadable_figures(invoice: Invoice) -> Map<Size, Unit> {
   figures = invoice.sums.flat_map(sum => sum.figures()).filter(figure => not figure.is_readable())
-  Map.of(figures, figure => (figure.word.at, figure.unit))
+  var units = Map.of(figures, figure => (figure.word.at, figure.unit))
+  quantities = invoice.rows.filter_map(row => row.misread_quantity)
+  for word in quantities + invoice.lines.flat_map(misread_rates) { units[word.at] = :thousandths }
+  units
 }
 
 // What a damaged amount looks like, and then whatever else would make one of its sums match.

@@ -25,6 +25,8 @@ pub fn Phrase.find(self, wanted: Phrase) -> Int? {
   @outlines.find_where(it => wanted.outlines.has(it))
 }
 
+pub fn Phrase.count(self, wanted: Phrase) -> Int { @outlines.count(it => wanted.outlines.has(it)) }
+
 pub fn Phrase.has_any(self, wanted: Phrase) -> Bool { @find(wanted) is not none }
 
 pub fn Phrase.has_only(self, allowed: Phrase) -> Bool {

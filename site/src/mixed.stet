@@ -1,6 +1,8 @@
 // Spots a word whose characters don't belong together, and says how it may have been printed.
 import unicode
-import ./lookalikes { digits_like, is_close_to_a_digit, latin_twin, letters_like, outline, text_of }
+import ./lookalikes {
+  digits_like, is_close_to_a_digit, is_digit_like, latin_twin, letters_like, outline, text_of,
+}
 import ./numbers { read_cents, read_thousandths, split_currency, with_marks_mended }
 import ./sums { Unit }
 
@@ -30,7 +32,6 @@ fn combinations(choices: [Text]) -> List<Text> {
   found
 }
 
-fn is_digit_like(c: Char) -> Bool { c.is_digit() or not digits_like(c).is_empty() }
 fn is_mark(c: Char) -> Bool { c is '-' | '/' | '.' | ',' | '\'' | '%' }
 fn unchanged(c: Char) -> Text { "{c}" }
 

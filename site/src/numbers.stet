@@ -1,5 +1,5 @@
 // Reads amounts and quantities exactly, in whole cents and thousandths.
-import ./lookalikes { as_digits, is_close_to_a_digit }
+import ./lookalikes { as_digits, is_close_to_a_digit, is_digit_like }
 import ./words { Word, is_currency_sign }
 
 // The size of a figure, without its sign. The limit keeps every sum and product exact.
@@ -93,6 +93,14 @@ pub fn is_amount(word: Word) -> Bool { word.is_damaged or looks_like_amount(word
 pub fn looks_like_quantity(word: Str) -> Bool {
   characters = word.trim_suffix("%").trim_suffix("x").char_list()
   characters.all(c => c.is_digit() or is_close_to_a_digit(c) or c is '.' | ',')
+    and read_thousandths(as_digits(word)) is not none
+}
+
+// Whether a word would be a quantity or a rate if its letters were digits. "Oil" would, so this is
+// only asked of a word that stands where one is expected.
+pub fn is_misread_quantity(word: Str) -> Bool {
+  word.char_list().all(c => is_digit_like(c) or c is '.' | ',' | '%' | 'x')
+    and read_thousandths(word) is none
     and read_thousandths(as_digits(word)) is not none
 }
 

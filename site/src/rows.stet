@@ -3,7 +3,8 @@ import unicode
 import ./labels { Phrase, Role, discount_words, role_of, summary_words, tax_words }
 import ./lookalikes { as_digits }
 import ./numbers {
-  is_amount, is_currency, looks_like_amount, looks_like_quantity, read_thousandths, split_currency,
+  is_amount, is_currency, is_misread_quantity, looks_like_amount, looks_like_quantity,
+  read_thousandths, split_currency,
 }
 import ./words { Line, Word, is_currency_sign }
 
@@ -16,11 +17,21 @@ pub data Row {
   has_minus: Bool,
   pricing: Pricing? = none,
   rate: Word? = none,
+  misread_quantity: Word? = none,
 }
 
 // What the headings over the items say about their quantities. With a column for tax or discount,
 // the amount needn't be the quantity times the price, so that's `:unusable`.
 type Quantities = no_headings | before_description | beside_price | unusable
+
+// Where the quantity is on each line, whether or not it can be multiplied.
+type Place = column(Int) | before_price | after_price
+
+type Headings {
+  quantities: Quantities = :no_headings,
+  place: Place? = none,
+  has_price_column: Bool = false,
+}
 
 const quantity_headings = Phrase("qty quantity hours hrs units")
 const description_headings = Phrase("description details item product service")
@@ -30,7 +41,7 @@ const unit_words = Phrase("x at ea each hr hrs hours day days pcs units kg box b
 pub fn phrase_of(words: [Word]) -> Phrase { Phrase(joined(words)) }
 fn joined(words: [Word]) -> Text { words.map(word => word.text).join(" ") }
 
-fn read_headings(line: Line) -> Quantities? {
+fn read_headings(line: Line) -> Headings? {
   if line.words.any(word => looks_like_amount(word.text)) or line.words.size > 12 { return none }
   phrase = phrase_of(line.words)
   (quantity, description) = (phrase.find(quantity_headings), phrase.find(description_headings))
@@ -38,22 +49,94 @@ fn read_headings(line: Line) -> Quantities? {
     return none
   }
 
-  if phrase.has_any(tax_words) or phrase.has_any(discount_words) { return :unusable }
-  column = quantity else return :unusable
-  if column < (description else 0) { :before_description } else { :beside_price }
+  column = quantity else return Headings { quantities: :unusable }
+  is_first = column < (description else 0)
+  is_after_price = phrase.find(amount_headings) is some(price) and price < column
+  is_adjusted = phrase.has_any(tax_words) or phrase.has_any(discount_words)
+  Headings {
+    quantities: if is_adjusted {
+      :unusable
+    } else if is_first {
+      :before_description
+    } else {
+      :beside_price
+    },
+    place: if is_first {
+      :column(column)
+    } else if is_after_price {
+      :after_price
+    } else {
+      :before_price
+    },
+    has_price_column: phrase.count(amount_headings) > 1,
+  }
 }
 
 fn is_quantity(word: Word) -> Bool { looks_like_quantity(word.text) and not is_rate(word) }
 fn is_rate(word: Word) -> Bool { word.text.ends_with("%") and looks_like_quantity(word.text) }
 
-// `words` are those before the line's amount.
-fn read_pricing(words: [Word], quantities: Quantities) -> Pricing? {
+// Every letter of "GST" is like a digit, but it's meant.
+fn is_misread(word: Word) -> Bool {
+  is_misread_quantity(word.text) and not word.text.contains("GST")
+}
+
+fn is_misread_rate(word: Word) -> Bool { word.text.ends_with("%") and is_misread(word) }
+
+// The rates on a line about tax that have letters for digits. The line needn't have an amount.
+pub fn misread_rates(line: Line) -> List<Word> {
+  rates = line.words.filter(is_misread_rate)
+  if rates.is_empty() or phrase_of(line.words).has_any(tax_words) { rates } else { [] }
+}
+
+fn without_units(words: [Word]) -> List<Word> {
+  words.filter(word => not Phrase(word.text).has_only(unit_words))
+}
+
+// The word under the quantity's heading, if it has letters for digits. `words` are those before the
+// line's amount.
+fn misread_quantity(words: [Word], headings: Headings) -> Word? {
+  place = try headings.place
+  if not words.any(is_misread) { return none }
+  cells = without_units(words).filter(word => not word.text.ends_with("%"))
+
+  // A column for tax or discount puts more amounts after the price.
+  price = if headings.quantities is :unusable {
+    cells.find_where(is_amount)
+  } else {
+    cells.find_last_where(is_amount)
+  }
+
+  word = try match place {
+    :column(at) => words.get(at)
+    :before_price => cells.get((price else cells.size) - 1)
+    :after_price => cells.get((try price) + 1)
+  }
+
+  if not is_misread(word) { return none }
+
+  // In "Sugar 2 lb 1.00 2.00" it's the quantity's unit.
+  follows_number = words.filter(it => it.at < word.at).last_items(1).any(is_quantity)
+  if place is :before_price and follows_number and word.text is "lb" | "lbs" | "oz" { return none }
+
+  label = cells.filter(it => it != word and not is_amount(it))
+  has_quantity = if price is none {
+    not headings.has_price_column and not role_of(phrase_of(label)).is_tax_or_total()
+  } else {
+    // The S of "VAT S 100.00 20.00" is a tax's code.
+    label.is_empty() or not phrase_of(label).has_only(tax_words)
+  }
+
+  if has_quantity { word } else { none }
+}
+
+// `words` are those before the line's amount, and `misread` is known to be its quantity.
+fn read_pricing(words: [Word], quantities: Quantities, misread: Word?) -> Pricing? {
   if quantities is :unusable { return none }
-  [.., earlier, later] =
-    words.filter(word => not Phrase(word.text).has_only(unit_words)) else return none
+  [.., earlier, later] = without_units(words) else return none
 
   if not looks_like_amount(later.text) {
-    if not looks_like_amount(earlier.text) or not is_quantity(later) { return none }
+    if not looks_like_amount(earlier.text) { return none }
+    if not is_quantity(later) and later != misread { return none }
     return Pricing { quantity: later, price: earlier }
   }
 
@@ -63,7 +146,7 @@ fn read_pricing(words: [Word], quantities: Quantities) -> Pricing? {
   is_first =
     quantities is :before_description or (quantities is :no_headings and not is_quantity(earlier))
   quantity = if is_first { words[0] } else { earlier }
-  if not is_quantity(quantity) or quantity == later { return none }
+  if (not is_quantity(quantity) and quantity != misread) or quantity == later { return none }
   Pricing { quantity, price: later }
 }
 
@@ -99,13 +182,14 @@ pub fn is_telling(word: Word) -> Bool {
 pub fn telling_words(line: Line) -> List<Word> { line.words.filter(is_telling) }
 
 // `label_above` stands in when an amount is alone on its line.
-fn read_row(line: Line, label_above: [Word], quantities: Quantities) -> Row? {
+fn read_row(line: Line, label_above: [Word], headings: Headings) -> Row? {
   words = telling_words(line)
   amount = try words.last()
   earlier = words[..words.size - 1]
   if not is_amount_after(amount, earlier) { return none }
 
-  pricing = read_pricing(earlier, quantities)
+  misread = misread_quantity(earlier, headings)
+  pricing = read_pricing(earlier, headings.quantities, misread)
   label = (if earlier.is_empty() { label_above } else { earlier }).filter(
     word => word != pricing?.quantity and not looks_like_amount(word.text)
   )
@@ -116,25 +200,26 @@ fn read_row(line: Line, label_above: [Word], quantities: Quantities) -> Row? {
     amount,
     has_minus: has_minus(line, amount),
     pricing,
-    rate: label.first_where(is_rate),
+    rate: label.first_where(word => is_rate(word) or is_misread_rate(word)),
+    misread_quantity: misread,
   }
 }
 
 pub fn read_rows(lines: [Line]) -> List<Row> {
-  var rows = List<Row>(), label_above = List<Word>(), quantities = Quantities.no_headings
+  var rows = List<Row>(), label_above = List<Word>(), headings = Headings {}
   for line in lines {
     if line.words.is_empty() { continue }
-    if read_row(line, label_above, quantities) is some(row) {
+    if read_row(line, label_above, headings) is some(row) {
       rows.push(row)
       label_above = []
     } else if read_headings(line) is some(found) {
       // Whatever came above the first headings wasn't an item, unless it has been added up.
       is_added_up = rows.any(row => row.role is :subtotal | :total)
-      if quantities is :no_headings and not is_added_up {
+      if headings.quantities is :no_headings and not is_added_up {
         rows.retain(row => row.role is not :item)
       }
 
-      quantities = found
+      headings = found
       label_above = []
     } else {
       label_above = telling_words(line)
