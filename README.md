@@ -83,8 +83,8 @@ any reading of a look-alike letter, and never with a new leading zero.
   taken for a digit anyway, as in "E6O.00", doesn't count as a second stray.
 - A sign, bracket or separator just before an amount, as in ":10.40" or "-10.40", is taken as
   printed. So is a mark after a whole amount, as in "10.40*".
-- Anything that could be a date is taken for one: "1.5.40", "14/02" after "due", and a number after
-  a word such as "by", "date" or "number".
+- Anything that could be a date is taken for one: "1.5.40", "Payment due 14/02", and a number
+  after a word such as "by", "date" or "number".
 - A code such as "v1.20" at the end of a line is doubted, and holds up its sum until it's edited.
 
 **Quantities and rates.** Under a quantity heading, the word in the quantity's place is a doubt if

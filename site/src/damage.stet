@@ -18,7 +18,7 @@ const dressing = "-−–—+=:@._([".char_list()
 const date_or_code_words =
   Phrase("by on before until date point period month quarter year no number code id ref reg")
 
-const due_word = Phrase("due")
+const deadline_words = Phrase("payment is due")
 const invoice_word = Phrase("invoice")
 
 fn is_divider(c: Char) -> Bool {
@@ -111,14 +111,13 @@ fn is_date_or_code(text: Str, label: [Word]) -> Bool {
   parts = as_digits(text).split_in(ascii_set("./-:")).map(part => part.parse_digits(10))
   if parts.has(none) { return false }
 
-  previous = phrase_of(label.last_items(1))
-  if previous.has_any(date_or_code_words) { return true }
+  if phrase_of(label.last_items(1)).has_any(date_or_code_words) { return true }
   match parts {
     [some(a), some(b), some(c)] if text.count(".") == 2 => {
       is_day_and_month(a, b) or (1900 <= a <= 2099 and is_day_and_month(b, c))
     }
     [some(a), some(b)] if text.has('/') or text.has('-') => {
-      previous.has_any(due_word) and is_day_and_month(a, b)
+      phrase_of(label).has_only(deadline_words) and is_day_and_month(a, b)
     }
     else => false
   }

@@ -33,6 +33,7 @@ expect damaged_in(
 
 expect damaged_in("Toner E6O.00\nTotal 1A0.4O") == ["E6O.00", "1A0.4O"]
 expect damaged_in(each("Toner EE60.00", "Toner E60.00 each", "Total 1??.40", "See Vol.10")) == []
+expect damaged_in("Amount due 1-01") == ["1-01"]
 expect damaged_in("Total 1.00\n10:30") == []
 
 test "what's printed round an amount isn't a stray" {
