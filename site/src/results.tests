@@ -163,3 +163,10 @@ test "a letter in a quantity or a rate is doubted, and its readings are tried ag
   tab.click("Change to 5%")
   expect heard(tab).ends_with("All 4 sums match to the cent.")
 }
+
+test "a sum that's brought forward is counted once" {
+  first_page = each("Chair 320.00\nDesk 420.00\nCarried forward 740.00\nPage 2\n", "")
+  tab = open_invoice("{first_page}Brought forward 740.00\nLamp 75.00\nTotal 815.00")
+  expect news(tab).ends_with("and found no doubts.")
+  expect heard(tab) == "The one sum matches to the cent."
+}
