@@ -141,3 +141,33 @@ test "no look-alike hides a tax rate" (hundredths: Count, picks: [u8; 2]) {
     expect best.changes[0].to == printed and best.effects.map(it => it.impact) == [:fixed]
   }
 }
+
+type Pages = List<[Cents; 2]> where 1 <= it.size <= 4
+
+test "pages make no difference to what an invoice comes to" (pages: Pages, opening: Cents?) {
+  (carried, brought) = each(
+    ("Carried forward =", "Brought forward ="),
+    ("Balance carried forward =", "Balance brought forward ="),
+    ("Total carried forward =", "TOTAL BROUGHT FORWARD ="),
+    ("Carried forward\n=", "Brought forward\n="),
+    ("Carried forward", "Brought forward ="),
+    ("Carried forward =", "Description Amount\nBrought forward ="),
+  )
+
+  var total: Int = opening else 0
+  var lines: List<Text> = if opening is none { [] } else { ["Brought forward {money(total)}"] }
+  for at, page in pages {
+    if at > 0 {
+      lines.push("{carried}\nPage {at + 1}\n{brought}".replace("=", money(total)))
+    }
+
+    for cents in page {
+      lines.push("Chair {money(cents)}")
+      total += cents
+    }
+  }
+
+  invoice = Invoice("{lines.join("\n")}\nTotal {money(total)}")
+  expect invoice.sums.map(sum => sum.outcome()) == [:matches]
+  expect find_doubts(invoice) == []
+}
