@@ -94,6 +94,10 @@ it's made of digits and their look-alikes, and has a letter. So is such a rate o
   isn't, and nor is "lb", "lbs" or "oz" after a number.
 - With no headings, only O, I and l are looked for in a quantity.
 
+**Pages.** "Brought forward" counts for nothing anywhere after a "Carried forward" line, and the two
+amounts aren't compared. With none before it, it's an amount like any other. "B/f" and "c/f" aren't
+known, and a subtotal on a later page is taken to cover only the items since the last subtotal.
+
 ## What it can't do
 
 - It can't find a misread character that looks ordinary and is in no sum or repeated reference. Nor

@@ -46,12 +46,22 @@ const payment_words = Phrase("paid received deposit prepayment payment payments 
 const due_words = Phrase("due payable balance owed outstanding pay be")
 const charge_words = Phrase("shipping delivery postage freight carriage handling surcharge tip")
 const carried_words = Phrase("carried")
+const brought_words = Phrase("brought")
+const forward_words = Phrase("forward fwd")
 
 // All that the label of a total is usually made of.
 pub const summary_words = Phrase(
   "subtotal sub net total grand gross invoice amount value goods due payable balance owed "
     + "outstanding please pay payment to be paid now remaining on by"
 )
+
+pub fn is_carried_forward(label: Phrase) -> Bool {
+  label.has_any(carried_words) and label.has_any(forward_words)
+}
+
+pub fn is_brought_forward(label: Phrase) -> Bool {
+  label.has_any(brought_words) and label.has_any(forward_words)
+}
 
 pub fn role_of(label: Phrase) -> Role {
   is_summary = label.opening().has_only(summary_words)

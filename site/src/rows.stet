@@ -1,6 +1,9 @@
 // Finds the lines that end in an amount, and the quantity and price on each.
 import unicode
-import ./labels { Phrase, Role, discount_words, role_of, summary_words, tax_words }
+import ./labels {
+  Phrase, Role, discount_words, is_brought_forward, is_carried_forward, role_of, summary_words,
+  tax_words,
+}
 import ./lookalikes { as_digits }
 import ./numbers {
   is_amount, is_currency, is_misread_quantity, looks_like_amount, looks_like_quantity,
@@ -207,14 +210,18 @@ fn read_row(line: Line, label_above: [Word], headings: Headings) -> Row? {
 
 pub fn read_rows(lines: [Line]) -> List<Row> {
   var rows = List<Row>(), label_above = List<Word>(), headings = Headings {}
+  var was_carried = false
   for line in lines {
     if line.words.is_empty() { continue }
     if read_row(line, label_above, headings) is some(row) {
-      rows.push(row)
+      if row.role is :remark and is_carried_forward(Phrase(row.label)) { was_carried = true }
+
+      // What's brought forward repeats the amounts that were carried, which are counted already.
+      if not (was_carried and is_brought_forward(Phrase(row.label))) { rows.push(row) }
       label_above = []
     } else if read_headings(line) is some(found) {
       // Whatever came above the first headings wasn't an item, unless it has been added up.
-      is_added_up = rows.any(row => row.role is :subtotal | :total)
+      is_added_up = was_carried or rows.any(row => row.role is :subtotal | :total)
       if headings.quantities is :no_headings and not is_added_up {
         rows.retain(row => row.role is not :item)
       }
@@ -223,6 +230,7 @@ pub fn read_rows(lines: [Line]) -> List<Row> {
       label_above = []
     } else {
       label_above = telling_words(line)
+      if is_carried_forward(phrase_of(label_above)) { was_carried = true }
     }
   }
 
