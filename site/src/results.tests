@@ -170,3 +170,13 @@ test "a sum that's brought forward is counted once" {
   expect news(tab).ends_with("and found no doubts.")
   expect heard(tab) == "The one sum matches to the cent."
 }
+
+test "a deposit that has been paid is taken off, and one that's charged isn't" {
+  (ending, expected) = each(
+    ("Less deposit 300.00\nBalance due 700.00", "The amount due on line 4 matches."),
+    ("Deposit 300.00\nTotal 1,300.00", "The total on line 4 matches."),
+  )
+  tab = open_invoice("Catering 800.00\nRoom hire 200.00\n{ending}")
+  expect news(tab) == "Read 4 lines, and found no doubts."
+  expect tab.texts(css(".sums li")) == [expected]
+}
