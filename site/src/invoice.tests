@@ -171,3 +171,22 @@ test "pages make no difference to what an invoice comes to" (pages: Pages, openi
   expect invoice.sums.map(sum => sum.outcome()) == [:matches]
   expect find_doubts(invoice) == []
 }
+
+test "what's been paid is taken off, wherever it is" (items: [Cents; 2], paid: Cents) {
+  opening =
+    each("Less", "LESS:", "Amount paid", "Deposit paid", "Deposit received", "Payment received")
+  rest = each("", "with thanks", "by Apple Pay", "incl VAT", "tax withheld", "on total", "1 =")
+  order = each("A\nB\n-", "A\n-\nB", "-\nA\nB", "A\nB\nTotal +\n-")
+
+  total = Int(items[0]) + items[1]
+  lines = order
+    .replace("A", "Catering {money(items[0])}")
+    .replace("B", "Room hire {money(items[1])}")
+    .replace("+", money(total))
+    .replace("-", "{opening} {rest} =")
+    .replace("=", money(paid))
+  due = money(total - paid).replace("minus ", "-")
+  invoice = Invoice("{lines}\nBalance due {due}")
+  expect not invoice.sums.is_empty() and invoice.sums.all(sum => sum.outcome() is :matches)
+  expect find_doubts(invoice) == []
+}
