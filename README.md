@@ -98,6 +98,10 @@ it's made of digits and their look-alikes, and has a letter. So is such a rate o
 amounts aren't compared. With none before it, it's an amount like any other. "B/f" and "c/f" aren't
 known, and a subtotal on a later page is taken to cover only the items since the last subtotal.
 
+**Deductions.** A line that begins "Less", "Amount paid", "Deposit paid", "Deposit received" or
+"Payment received" is taken off wherever it is, even an item such as "Less sugar jam". Any other
+payment or deposit is taken off only below a total or a subtotal.
+
 ## What it can't do
 
 - It can't find a misread character that looks ordinary and is in no sum or repeated reference. Nor

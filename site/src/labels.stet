@@ -49,6 +49,10 @@ const carried_words = Phrase("carried")
 const brought_words = Phrase("brought")
 const forward_words = Phrase("forward fwd")
 
+const deduction_openings = [
+  "less", "amount paid", "deposit paid", "deposit received", "payment received",
+].map(opening => Phrase(opening))
+
 // All that the label of a total is usually made of.
 pub const summary_words = Phrase(
   "subtotal sub net total grand gross invoice amount value goods due payable balance owed "
@@ -63,7 +67,19 @@ pub fn is_brought_forward(label: Phrase) -> Bool {
   label.has_any(brought_words) and label.has_any(forward_words)
 }
 
+// Such a line is taken off wherever it stands.
+pub fn is_deduction(label: Phrase) -> Bool {
+  deduction_openings.any(opening => label.outlines.starts_with(opening.outlines))
+}
+
 pub fn role_of(label: Phrase) -> Role {
+  role = role_by_words(label)
+
+  // "Amount paid by Apple Pay" isn't an amount due, and "Less deposit incl VAT" isn't a remark.
+  if (role.is_a_total() or role is :remark) and is_deduction(label) { :payment } else { role }
+}
+
+fn role_by_words(label: Phrase) -> Role {
   is_summary = label.opening().has_only(summary_words)
   is_total = label.has_any(total_words)
   if label.has_any(carried_words) { return :remark }

@@ -36,10 +36,13 @@ fn product_of(row: Row) -> Sum? {
   sum_ending(row, :product(quantity, Figure(pricing.price, "Unit price", :cents)))
 }
 
+// A plain deposit among the items is being charged, and one below a total has been paid.
+fn Ledger.deducts(self, row: Row) -> Bool {
+  row.is_deduction or row.role is :discount or (row.role is :payment and not @carried.is_empty())
+}
+
 fn Ledger.add_amount(edit self, row: Row) {
-  // A deposit among the items is being charged, and one below a total has been paid.
-  is_deducted = row.role is :discount or (row.role is :payment and not @carried.is_empty())
-  @fresh.push(figure_of(row, is_deducted: is_deducted))
+  @fresh.push(figure_of(row, is_deducted: @deducts(row)))
   if row.role is :item { @has_fresh_items = true }
   if product_of(row) is some(product) { @sums.push(product) }
 }
@@ -79,9 +82,10 @@ fn headline_check(headline: Row, body: [Row]) -> Sum? {
 // A tax or a total that's in no sum has nothing to be checked against. If it can't even be read,
 // it's reported as a sum with no parts, so that it isn't passed over.
 pub fn unread_total(row: Row, sums: [Sum]) -> Sum? {
-  figure = figure_of(row)
-  if figure.is_readable() or not row.role.is_tax_or_total() { return none }
-  if sums.any(sum => sum.figures().has(figure)) { return none }
+  if not row.role.is_tax_or_total() or figure_of(row).is_readable() { return none }
+  is_in_a_sum =
+    sums.any(sum => sum.figures().any(it => it.word == row.amount and not it.is_readable()))
+  if is_in_a_sum { return none }
   sum_ending(row, :addition([]))
 }
 

@@ -45,3 +45,9 @@ test "a rate isn't checked when it's unclear what's taxed" {
 }
 
 expect sums_in(each([], ["Total 5.00"], ["Toner 5.00"])) == []
+
+expect sums_in(["Subtotal 10.00", "Less tax 20% 2.00", "Total 8.00"])
+  == ["the tax on line 2: 20% × 10.00 = 2.00", "the total on line 3: 10.00 + -2.00 = 8.00"]
+
+expect sums_in(["Lessons 9.00", "Less deposit -3.00", "Total 6.00"])
+  == ["the total on line 3: 9.00 + -3.00 = 6.00"]

@@ -1,8 +1,8 @@
 // Finds the lines that end in an amount, and the quantity and price on each.
 import unicode
 import ./labels {
-  Phrase, Role, discount_words, is_brought_forward, is_carried_forward, role_of, summary_words,
-  tax_words,
+  Phrase, Role, discount_words, is_brought_forward, is_carried_forward, is_deduction, role_of,
+  summary_words, tax_words,
 }
 import ./lookalikes { as_digits }
 import ./numbers {
@@ -18,6 +18,7 @@ pub data Row {
   role: Role,
   amount: Word,
   has_minus: Bool,
+  is_deduction: Bool,
   pricing: Pricing? = none,
   rate: Word? = none,
   misread_quantity: Word? = none,
@@ -196,12 +197,14 @@ fn read_row(line: Line, label_above: [Word], headings: Headings) -> Row? {
   label = (if earlier.is_empty() { label_above } else { earlier }).filter(
     word => word != pricing?.quantity and not looks_like_amount(word.text)
   )
-  role = role_of(phrase_of(label))
+  phrase = phrase_of(label)
+  role = role_of(phrase)
   Row {
     label: joined(label),
     role: if pricing is none or role is :discount { role } else { :item },
     amount,
     has_minus: has_minus(line, amount),
+    is_deduction: is_deduction(phrase),
     pricing,
     rate: label.first_where(word => is_rate(word) or is_misread_rate(word)),
     misread_quantity: misread,
