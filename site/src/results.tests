@@ -180,3 +180,12 @@ test "a deposit that has been paid is taken off, and one that's charged isn't" {
   expect news(tab) == "Read 4 lines, and found no doubts."
   expect tab.texts(css(".sums li")) == [expected]
 }
+
+test "a letter at the end of an account's number is doubted, and a flat's isn't" {
+  tab = open_invoice("Flat 12B\nAccount number 4031882S")
+  expect news(tab) == "Read 2 lines, and found 1 doubt."
+  expect title(tab) == "Mixed characters on line 2"
+  expect tab.count(css(".offer")) == 2 and tab.is_enabled("Change to 40318825")
+  tab.click("Change to 40318828")
+  expect corrected(tab) == "Flat 12B\nAccount number 40318828"
+}
