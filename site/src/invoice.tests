@@ -190,3 +190,26 @@ test "what's been paid is taken off, wherever it is" (items: [Cents; 2], paid: C
   expect not invoice.sums.is_empty() and invoice.sums.all(sum => sum.outcome() is :matches)
   expect find_doubts(invoice) == []
 }
+
+type Serial = Int where 10_000 <= it <= 9_999_999_999
+
+test "no look-alike hides in a labeled number" (serial: Serial, place: u8, pick: u8) {
+  (label, prefix) = each(
+    ("Account number ", ""),
+    ("Acct: ", ""),
+    ("Invoice ", "INV-"),
+    ("Invoice #", ""),
+    ("Order no.", ""),
+    ("Your order ", "PO/"),
+  )
+  digits = "{serial}"
+  at = each(0, place % digits.size, digits.size - 1)
+  pairs = misreads.filter(pair => pair[1] == digits[at])
+  if pairs.is_empty() { return }
+  misread = prefix + swapped(digits, at, pairs[pick % pairs.size].char_list()[0])
+
+  invoice = Invoice("Flat 12B\n{label}{misread}\nWrite {misread} on the back")
+  doubts = find_doubts(invoice)
+  expect doubts.map(doubt => doubt.words().map(word => word.text)) == [[misread, misread]]
+  expect readings_of(doubts[0]).has("{prefix}{digits}")
+}
