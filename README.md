@@ -102,6 +102,11 @@ known, and a subtotal on a later page is taken to cover only the items since the
 "Payment received" is taken off wherever it is, even an item such as "Less sugar jam". Any other
 payment or deposit is taken off only below a total or a subtotal.
 
+**Letters at a number's end.** After an invoice, order or account label, a single look-alike letter
+at either end of four or more digits is a doubt, even where it's really part of the number. The label
+has to be among the three words before it, or end the line above a number that's alone. "Ref",
+"quote", "PO", "customer" and "IBAN" count as labels too.
+
 ## What it can't do
 
 - It can't find a misread character that looks ordinary and is in no sum or repeated reference. Nor

@@ -1,9 +1,9 @@
 // Gathers all that's doubtful about an invoice. The doubts are found afresh after each verdict, so
 // one that a repair has cleared up goes away, and one that it has uncovered appears.
 import ./invoice { Invoice }
-import ./mixed { number_readings, word_readings }
+import ./mixed { end_readings, number_readings, word_readings }
 import ./numbers { is_amount, read_cents }
-import ./references { Spelling, find_disagreements }
+import ./references { Spelling, find_disagreements, labeled_numbers }
 import ./repairs { Repair, adds_leading_zero, balancing_changes, repairs_for }
 import ./review { Change }
 import ./rows { misread_rates }
@@ -102,6 +102,7 @@ fn damaged_readings(word: Word, balancing: [Change]) -> List<Text> {
 fn find_mixed(invoice: Invoice, already_doubted: Set<Size>) -> List<Mixed> {
   units = unreadable_figures(invoice)
   balancing = invoice.sums.filter(sum => sum.outcome() is :unreadable).flat_map(balancing_changes)
+  labeled = labeled_numbers(invoice.lines)
 
   // Copies of a word are one doubt, but amounts on different lines may only be alike by chance.
   var found = Map<(Text, Int?), Mixed>()
@@ -110,7 +111,7 @@ fn find_mixed(invoice: Invoice, already_doubted: Set<Size>) -> List<Mixed> {
     is_number = units.has(word.at) or is_amount(word)
     if is_number and not units.has(word.at) and read_cents(word.text) is not none { continue }
 
-    readings = if word.is_damaged {
+    var readings = if word.is_damaged {
       damaged_readings(word, balancing)
     } else if is_number {
       number_readings(word.text, units.get(word.at) else :cents)
@@ -118,7 +119,10 @@ fn find_mixed(invoice: Invoice, already_doubted: Set<Size>) -> List<Mixed> {
       word_readings(word.text)
     }
 
-    if not is_number and readings.is_empty() { continue }
+    if not is_number and readings.is_empty() {
+      if labeled.has(word.text) { readings = end_readings(word.text) }
+      if readings.is_empty() { continue }
+    }
 
     group = (word.text, if is_number { some(word.line) } else { none })
     if edit found.get(group) is some(mixed) {

@@ -109,3 +109,22 @@ test "look-alikes that aren't in a quantity's place, or a tax's rate, are left a
   )
   expect doubts_in(text) == []
 }
+
+expect doubts_in("Invoice INV-2041B") == ["INV-2041B: INV-20418 INV-20413"]
+expect doubts_in("Account number\nD4031882") == ["D4031882: 04031882"]
+expect doubts_in("Order Z4471G") == ["Z4471G: 24471G Z44716"]
+
+test "a letter by a number is left alone unless it's single, like a digit, and after a label" {
+  text = each(
+    "Flat 1204B",
+    "Tel 5550143S",
+    "Invoice 204B",
+    "Invoice 2041A",
+    "Invoice 2041-B",
+    "Order PO4471",
+    "Order 4471GB",
+    "IBAN GB29NWBK60161331",
+    "Invoice\n1204B High Street",
+  )
+  expect doubts_in(text) == []
+}

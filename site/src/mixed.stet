@@ -1,7 +1,8 @@
 // Spots a word whose characters don't belong together, and says how it may have been printed.
 import unicode
 import ./lookalikes {
-  digits_like, is_close_to_a_digit, is_digit_like, latin_twin, letters_like, outline, text_of,
+  digits_like, is_close_to_a_digit, is_digit_like, latin_twin, letters_like, outline, swapped,
+  text_of,
 }
 import ./numbers { read_cents, read_thousandths, split_currency, with_marks_mended }
 import ./sums { Unit }
@@ -123,6 +124,26 @@ fn known_spelling(word: Str) -> Text? {
       known[at]
     }
   }))
+}
+
+// Whether a single letter is at this position, and is at one end of four or more digits.
+fn ends_a_number(characters: [Char], at: Int) -> Bool {
+  (before, after) = (characters[..at].last_items(4), characters[at + 1..].first_items(4))
+  is_single = not (before.last_items(1) + after.first_items(1)).any(unicode.is_letter)
+  is_single and [before, after].any(side => side.size == 4 and side.all(c => c.is_digit()))
+}
+
+// The readings of a word such as "4031882S". Such a letter is often meant, so this is only asked of
+// a word that's labeled as a number.
+pub fn end_readings(word: Str) -> List<Text> {
+  characters = word.char_list()
+  var readings = List<Text>()
+  for at, c in characters {
+    if digits_like(c).is_empty() or not ends_a_number(characters, at) { continue }
+    for digit in digits_like(c).chars { readings.push(swapped(word, at, digit)) }
+  }
+
+  readings
 }
 
 // The other ways to read a word that isn't an amount. There are none if it looks right.

@@ -29,6 +29,22 @@ fn label_before(words: [Word]) -> Label? {
   none
 }
 
+// The words that follow an invoice, order or account label. For a word that's alone on its line,
+// the label may end the line above.
+pub fn labeled_numbers(lines: [Line]) -> Set<Text> {
+  var numbers = Set<Text>()
+  for index, line in lines {
+    for at, word in line.words {
+      if not is_reference(word) { continue }
+      is_alone = line.words.size == 1 and index > 0
+      label = label_before(if is_alone { lines[index - 1].words[..] } else { line.words[..at] })
+      if label is some(:invoice | :order | :account) { numbers.add(word.text) }
+    }
+  }
+
+  numbers
+}
+
 fn is_date(text: Str) -> Bool {
   parts = text.split_in(ascii_set("/.-"))
   parts.size == 3 and parts.all(part => part.size is 1 | 2 | 4) and parts[1].size <= 2
