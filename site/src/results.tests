@@ -189,3 +189,14 @@ test "a letter at the end of an account's number is doubted, and a flat's isn't"
   tab.click("Change to 40318828")
   expect corrected(tab) == "Flat 12B\nAccount number 40318828"
 }
+
+test "two sort codes that disagree are one doubt, and either may be right" {
+  text = "Sort code 20-45-77\nPaper 42.50\nTotal 42.50\nSort code 20-46-77"
+  tab = open_invoice(text)
+  expect news(tab) == "Read 4 lines, and found 1 doubt."
+  expect title(tab) == "A reference is spelled 2 ways"
+
+  (right, wrong) = each(("20-45-77", "20-46-77"), ("20-46-77", "20-45-77"))
+  tab.click("Change to {right}")
+  expect corrected(tab) == text.replace(wrong, right)
+}
