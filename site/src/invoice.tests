@@ -213,3 +213,23 @@ test "no look-alike hides in a labeled number" (serial: Serial, place: u8, pick:
   expect doubts.map(doubt => doubt.words().map(word => word.text)) == [[misread, misread]]
   expect readings_of(doubts[0]).has("{prefix}{digits}")
 }
+
+type Digit = Int where 0 <= it <= 9
+
+test "sort codes that differ by a digit are doubted, and dates aren't" (
+  code: [Digit; 6],
+  other: Digit,
+) {
+  label = each("Sort code ", "SORT CODE: ", "Bank sort-code no. ", "Account 40318825, sort code\n")
+  gap = each("-", ".", " ", "")
+  at = each(0..6)
+  var misread = copy code
+  misread[at] = other
+
+  spellings =
+    [code, misread].map(it => it.chunks(2).list().map(pair => "{pair[0]}{pair[1]}").join(gap))
+  invoice =
+    Invoice("{label}{spellings[0]} from 20-05-27\nInvoice date 20-06-27\nSort code {spellings[1]}")
+  found = find_doubts(invoice).map(doubt => readings_of(doubt).sorted())
+  expect found == if misread == code { [] } else { [spellings.sorted()] }
+}
