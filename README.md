@@ -107,6 +107,10 @@ at either end of four or more digits is a doubt, even where it's really part of 
 has to be among the three words before it, or end the line above a number that's alone. "Ref",
 "quote", "PO", "customer" and "IBAN" count as labels too.
 
+**Sort codes.** A number straight after "Sort code" is compared as other references are, though it
+looks like a date. So two are doubted if one digit differs or is missing. Codes that differ in two
+digits, or are written as "20-45-77" and "204677", are taken to be different codes.
+
 ## What it can't do
 
 - It can't find a misread character that looks ordinary and is in no sum or repeated reference. Nor

@@ -15,8 +15,9 @@ const longest_amount = 24
 const dressing = "-−–—+=:@._([".char_list()
 
 // The number after one of these is a date, a time or a code.
-const date_or_code_words =
-  Phrase("by on before until date point period month quarter year no number code id ref reg")
+const date_or_code_words = Phrase(
+  "by on before until date point period month quarter year no number code sortcode id ref reg"
+)
 
 const deadline_words = Phrase("payment is due")
 const invoice_word = Phrase("invoice")

@@ -33,6 +33,8 @@ pub fn Phrase.has_only(self, allowed: Phrase) -> Bool {
   @outlines.all(it => allowed.outlines.has(it))
 }
 
+pub fn Phrase.ends_with(self, ending: Phrase) -> Bool { @outlines.ends_with(ending.outlines) }
+
 fn Phrase.opening(self) -> Phrase { Phrase { outlines: @outlines.first_items(2).list() } }
 
 pub const tax_words = Phrase("tax taxes vat gst hst pst cgst sgst igst")

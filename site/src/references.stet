@@ -2,6 +2,7 @@
 import ./labels { Phrase }
 import ./lookalikes { digits_like, outline, similar_digits }
 import ./numbers { is_amount }
+import ./rows { phrase_of }
 import ./words { Line, Word }
 
 // One way that a reference is written, and every place where it's written so.
@@ -13,9 +14,15 @@ table Label | words: Str {
   account   | "account acct customer iban"
   phone     | "tel phone telephone call"
   fax       | "fax"
+  // It only labels the number that comes straight after it, which `sort_code_at` finds.
+  sort_code | ""
 }
 
 const label_phrases = Label.all.map(label => (label, Phrase(label.words)))
+
+const sort_code_labels = ["sort code", "sortcode"].flat_map(
+  label => ["", "no", "number", "is"].map(next => Phrase("{label} {next}"))
+)
 
 // `is_priced` says that its line has an amount, as a product's code does.
 type Mention { word: Word, characters: List<Char>, label: Label?, is_priced: Bool }
@@ -29,6 +36,10 @@ fn label_before(words: [Word]) -> Label? {
   none
 }
 
+fn words_above(lines: [Line], index: Int) -> [Word] {
+  if index == 0 { [] } else { lines[index - 1].words }
+}
+
 // The words that follow an invoice, order or account label. For a word that's alone on its line,
 // the label may end the line above.
 pub fn labeled_numbers(lines: [Line]) -> Set<Text> {
@@ -36,8 +47,8 @@ pub fn labeled_numbers(lines: [Line]) -> Set<Text> {
   for index, line in lines {
     for at, word in line.words {
       if not is_reference(word) { continue }
-      is_alone = line.words.size == 1 and index > 0
-      label = label_before(if is_alone { lines[index - 1].words[..] } else { line.words[..at] })
+      is_alone = line.words.size == 1
+      label = label_before(if is_alone { words_above(lines, index) } else { line.words[..at] })
       if label is some(:invoice | :order | :account) { numbers.add(word.text) }
     }
   }
@@ -50,15 +61,45 @@ fn is_date(text: Str) -> Bool {
   parts.size == 3 and parts.all(part => part.size is 1 | 2 | 4) and parts[1].size <= 2
 }
 
-fn is_reference(word: Word) -> Bool {
+fn is_number(word: Word) -> Bool {
   digits = word.text.char_list().count(c => c.is_digit())
-  word.text.size >= 4 and digits >= 3 and not is_amount(word) and not is_date(word.text)
+  word.text.size >= 4 and digits >= 3 and not is_amount(word)
 }
 
-fn mentions_on(line: Line) -> List<Mention> {
+fn is_reference(word: Word) -> Bool { is_number(word) and not is_date(word.text) }
+
+fn is_pair(word: Word) -> Bool {
+  word.text.char_list() is [first, second] and (first.is_digit() or second.is_digit())
+}
+
+// A sort code is shaped like a date, so only its label gives it away. That may end the line above,
+// and the code may be three words, as in "20 45 77".
+fn sort_code_at(line: Line, at: Int, above: [Word]) -> Word? {
+  var code = line.words[at]
+  if line.words[at..] is [_, second, third, ..] and [code, second, third].all(is_pair) {
+    code.text = line.text[code.at - line.at..third.end() - line.at]
+  }
+
+  if not is_number(code) { return none }
+  before = phrase_of((if at == 0 { above } else { line.words[..at] }).last_items(3))
+  if sort_code_labels.any(label => before.ends_with(label)) { code } else { none }
+}
+
+fn mentions_on(line: Line, above: [Word]) -> List<Mention> {
   is_priced = line.words.any(is_amount)
   var mentions = List<Mention>()
   for at, word in line.words {
+    if sort_code_at(line, at, above) is some(code) {
+      mentions.push(Mention {
+        word: code,
+        characters: code.text.char_list(),
+        label: :sort_code,
+        is_priced,
+      })
+
+      continue
+    }
+
     if not is_reference(word) { continue }
     label = label_before(line.words[..at])
 
@@ -117,7 +158,9 @@ fn spellings_of(mentions: [Mention]) -> List<Spelling> {
 // Each reference that's spelled in more than one way.
 pub fn find_disagreements(lines: [Line]) -> List<List<Spelling>> {
   var groups = List<List<Mention>>()
-  for mention in lines.flat_map(mentions_on) {
+  mentions =
+    List.filled_by(lines.size, index => mentions_on(lines[index], words_above(lines, index)))
+  for mention in mentions.flatten() {
     var joined: List<Mention> = [mention]
     for at in reverse 0..groups.size {
       if groups[at].any(other => other.word.text == mention.word.text or disagree(other, mention)) {

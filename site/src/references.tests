@@ -31,3 +31,12 @@ test "numbers that are merely close are left alone" {
   )
   expect found_in(text) == []
 }
+
+expect found_in("Sort code 20-45-77\nSort code 20-4S-77") == ["20-45-77 (1), 20-4S-77 (1)"]
+expect found_in("Sort code no 20 45 77\nSort code is 20 46 77") == ["20 45 77 (1), 20 46 77 (1)"]
+expect found_in("Sort code 20-45-77\nSort code 20-45-7") == ["20-45-77 (1), 20-45-7 (1)"]
+
+test "a sort code's label doesn't reach the numbers after it" {
+  expect found_in("Sort code 20-45-77 40318825\nAccount 40318826") == ["40318825 (1), 40318826 (1)"]
+  expect found_in("Sort code changed 01-02-27\nSort code 01-02-21") == []
+}
