@@ -40,7 +40,7 @@ test "a repair that shortens one copy doesn't misplace the next on its line" {
   expect invoice.after(find_doubts(invoice)[0].options()[0]).text == "Payment, Payment"
 }
 
-const marks = "0123456789OolISB|$.,- \n%é\u{41e}".char_list()
+const marks = "0123456789OolISBE?:(|$.,- \n%é\u{41e}".char_list()
 
 test "however a scan is damaged, its doubts are sound" (damage: List<(u16, u8)>, is_plumber: Bool) {
   var characters = (if is_plumber { samples.plumber } else { samples.stationery }).char_list()
