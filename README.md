@@ -47,21 +47,22 @@ on a copy of the text, and that copy is read afresh.
   An addition matches only if it's exact, and a product or a percentage if it's the nearest cent,
   with half a cent going up and signs ignored. A sum with an unreadable figure never matches. Every
   sum that was found and is out becomes a doubt.
-- Only tested: reading the figures, working out which lines make up a sum, and putting the result
-  into words.
+- Only tested: reading the figures, working out which lines make up a sum, keeping a damaged amount
+  in its sums, and putting the result into words.
 
 **She's never told that all the sums match while a total is damaged.**
 - Proved: if a line that was read as a tax or a total has an amount that can't be read, one of the
   sums that are reported doesn't match.
-- Only tested: recognizing a damaged amount and its label, and counting the sums in words.
+- Only tested: recognizing a damaged amount and its label, and that the closing words and the
+  "Sums" list are made from those sums.
 
 **Competing repairs are all announced.** For a failed sum, a repair undoes one slip in one figure: a
 digit taken for a similar one, a lost decimal point, or a dollar sign taken for a 5.
 - Proved: every one of those candidates that makes the sum match is kept, ranking drops none, and
   the doubt has as many offers as repairs.
 - Only tested: listing the candidates and putting each into the sum, which for digits is compared
-  with a separate plain search. The readings of mixed characters and references are only tested
-  too, as is drawing and speaking each offer.
+  with a separate plain search. The readings of mixed characters, damaged amounts and references
+  are only tested too, as is drawing and speaking each offer.
 
 **Everything works by keyboard, and nothing is conveyed by appearance alone.** This is only tested.
 The tests do the whole job with Tab and Enter, and read back the focus, the live region and the words
@@ -79,8 +80,9 @@ subtotal, tax, total or amount due, the stray may be anywhere. It's a doubt, and
 unchecked until it can be read. Each digit or point that makes one of them match is offered, with
 any reading of a look-alike letter, and never with a new leading zero.
 - A word with two strays, or with a space for its point, isn't recognized, and nor is an item's
-  "60:00". Its line is left out of the sums, or only its last piece is counted. A letter that's
-  taken for a digit anyway, as in "E6O.00", doesn't count as a second stray.
+  "60:00". Its line is left out of the sums, or only its last piece is counted, and the sums that
+  remain may all match. A letter that's taken for a digit anyway, as in "E6O.00", doesn't count as
+  a second stray.
 - A sign, bracket or separator just before an amount, as in ":10.40" or "-10.40", is taken as
   printed. So is a mark after a whole amount, as in "10.40*".
 - Anything that could be a date is taken for one: "1.5.40", "Payment due 14/02", and a number
