@@ -200,3 +200,42 @@ test "two sort codes that disagree are one doubt, and either may be right" {
   tab.click("Change to {right}")
   expect corrected(tab) == text.replace(wrong, right)
 }
+
+test "a charge that mentions VAT is in the total" {
+  above = "Kettle 30.00\nToaster 20.00\nSubtotal 50.00\nDelivery (inc VAT) 6.00"
+  tab = open_invoice("{above}\nTotal 50.00")
+  expect news(tab) == "Read 5 lines, and found 1 doubt."
+  expect title(tab) == "The total on line 5 doesn't add up"
+  expect heard(tab).contains("its 2 amounts come to 56.00")
+
+  tab.click("Change Total from 50.00 to 56.00")
+  expect heard(tab).ends_with("All 2 sums match to the cent.")
+  expect corrected(tab) == "{above}\nTotal 56.00"
+}
+
+test "a sound invoice adds up, whichever of its lines mentions VAT" {
+  goods = "Kettle 30.00\nToaster 20.00"
+  (text, closing) = each(
+    (
+      "{goods}\nSubtotal 50.00\nDelivery (inc VAT) 6.00\nTotal 56.00",
+      "All 2 sums match to the cent.",
+    ),
+    (
+      "Bookkeeping 100.00\nHelp with VAT return 600.00\nSubtotal 700.00\nVAT 20% 140.00\nTotal 840.00",
+      "All 3 sums match to the cent.",
+    ),
+    (
+      "{goods}\nSubtotal 50.00\nDiscount (inc VAT) 5.00\nTotal 45.00",
+      "All 2 sums match to the cent.",
+    ),
+    ("{goods}\nIncludes VAT at 20% 8.33\nTotal 50.00", "The one sum matches to the cent."),
+    (
+      "{goods}\nTotal 50.00\nThe above price includes VAT of 8.33",
+      "The one sum matches to the cent.",
+    ),
+  )
+  tab = open_invoice(text)
+  expect news(tab).ends_with("and found no doubts.")
+  expect heard(tab) == closing
+  expect not tab.screen().contains("No total")
+}
