@@ -2,6 +2,7 @@
 import ./doubts { Doubt, find_doubts }
 import ./lookalikes { swapped }
 import ./numbers { money }
+import ./sums { Outcome }
 
 type Cents = Int where 1 <= it <= 500_000
 
@@ -232,4 +233,67 @@ test "sort codes that differ by a digit are doubted, and dates aren't" (
     Invoice("{label}{spellings[0]} from 20-05-27\nInvoice date 20-06-27\nSort code {spellings[1]}")
   found = find_doubts(invoice).map(doubt => readings_of(doubt).sorted())
   expect found == if misread == code { [] } else { [spellings.sorted()] }
+}
+
+fn signed_money(cents: Int) -> Text { money(cents).replace("minus ", "-") }
+
+fn outcomes_of(text: Str) -> List<Outcome> { Invoice(text).sums.map(sum => sum.outcome()) }
+
+// "#" stands for what the line is for.
+const tax_wordings = [
+  "# (inc VAT)", "# incl. 20% VAT", "# including sales tax at 8.5 %", "# with GST",
+  "#, VAT included", "Inc VAT: #", "# 1NCLUDES VAT @ 2O%", "# after tax",
+]
+
+test "words about tax don't change what a line counts for" (goods: Cents, cents: Cents, pick: u8) {
+  (name, sign) = each(
+    ("Oil", 1),
+    ("Help with a return", 1),
+    ("Part 10452", 1),
+    ("Delivery", 1),
+    ("Total shipping", 1),
+    ("Discount", -1),
+    ("Total discount", -1),
+    ("Deposit paid", -1),
+    ("Less deposit", -1),
+  )
+  order = each(
+    "? =\nKettle &",
+    "Kettle &\n?\n=",
+    "Kettle &\nSubtotal &\n? =",
+    "Kettle &\nTotal &\nExtras\n? =",
+    "Kettle &\nTotal &\nIncludes VAT 1.00\n? =",
+  )
+  label = tax_wordings[pick % tax_wordings.size].replace("#", name)
+  lines = order.replace("&", money(goods)).replace("=", money(cents)).replace("?", label)
+  right = goods + sign * Int(cents)
+
+  sound = outcomes_of("{lines}\nAmount due {signed_money(right)}")
+  expect not sound.is_empty() and sound.all(outcome => outcome is :matches)
+  expect outcomes_of("{lines}\nAmount due {money(goods)}").last() == some(:off(right, goods))
+}
+
+test "words about tax don't hide a total" (goods: Cents, stated: Cents) {
+  name = each("Total", "Grand total", "Subtotal", "Net", "Amount due", "Balance", "To pay")
+  wording = tax_wordings[each(0..tax_wordings.size)]
+  lines = "Kettle {money(goods)}\n# {money(stated)}"
+  expect Invoice(lines.replace("#", wording.replace("#", name))).sums.map(sum => sum.name)
+    == Invoice(lines.replace("#", name)).sums.map(sum => sum.name)
+}
+
+test "tax that's included is never added again" (goods: Cents, tax: Cents, pick: u8) {
+  bare_notes: List<Text> = [
+    "Includes VAT at 20%", "VAT included", "Amount inc VAT", "Price includes sales tax of",
+    "INCL. VAT @ 17.5 %", "lncludes GST and PST", "Includes VAT at the standard rate",
+  ]
+  notes = bare_notes + ["Your order includes VAT of", "Food inc VAT", "This total includes VAT of"]
+  (order, choices) = each(
+    ("Kettle &\n? =\nTotal &", bare_notes),
+    ("Kettle &\nTotal &\nThank you\n? =\nAmount due &", bare_notes),
+    ("Kettle &\nTotal &\n? =\nAmount due &", notes),
+    ("Kettle &\nAmount due\n&\n\n-----\n?\n=\nBalance &", notes),
+  )
+  lines = order.replace("&", money(goods)).replace("=", money(tax))
+  outcomes = outcomes_of(lines.replace("?", choices[pick % choices.size]))
+  expect not outcomes.is_empty() and outcomes.all(outcome => outcome is :matches)
 }
