@@ -96,6 +96,22 @@ it's made of digits and their look-alikes, and has a letter. So is such a rate o
   isn't, and nor is "lb", "lbs" or "oz" after a number.
 - With no headings, only O, I and l are looked for in a quantity.
 
+**Included tax.** A line speaks of included tax if it has a tax's name and "inc", "incl", "including",
+"includes", "included", "with" or "after". It stays out of the sums if it names nothing else, or if
+it's the next line with any words after a total or an amount due. Otherwise it counts as it would
+without its words about tax, so "Delivery (inc VAT)" is a charge and "Balance inc VAT" is due.
+- Naming nothing else means having only rates and a short list of words, such as "amount", "price"
+  and "the above". So a charge that's called just "Price inc VAT" is left out, and "Your order
+  includes VAT of" is added, unless it's straight after a total.
+- A real charge that's straight after a total is left out, and the sums that remain may all match.
+  A second note there is added if it names anything.
+- Some lines count even straight after a total: one with a quantity and a price, a deduction such as
+  "Less deposit incl VAT", and "Total inc VAT", "Subtotal inc VAT" or "Amount due inc VAT". But
+  "This total includes VAT of" stays out there, since it ends in "of".
+- "Total inc VAT and delivery" is a total, and so is "VAT included in total". "Total delivery inc
+  VAT" is a charge, and "Total paid inc VAT" a payment.
+- "Include" and "inclusive" aren't known, so "Prices include VAT" is read as a tax.
+
 **Pages.** "Brought forward" counts for nothing anywhere after a "Carried forward" line, and the two
 amounts aren't compared. With none before it, it's an amount like any other. "B/f" and "c/f" aren't
 known, and a subtotal on a later page is taken to cover only the items since the last subtotal.

@@ -1,6 +1,7 @@
 // Works out what an amount is from the English words beside it. Words are compared by their
 // outlines, so a misread "T0TAL" is still a total.
 import ./lookalikes { outline }
+import ./numbers { read_thousandths }
 
 pub type Role =
   | item
@@ -17,8 +18,17 @@ pub type Role =
 // Some words, ready to be compared.
 pub type Phrase { outlines: List<Text> }
 
+// The sign may have been lost, or be a word of its own.
+fn could_be_percentage(word: Str) -> Bool {
+  word.ends_with("%") or (word[0].is_digit() and read_thousandths(word) is some(0..=100_000))
+}
+
+// Percentages all compare alike.
 pub fn Phrase.new(text: Str) -> Phrase {
-  Phrase { outlines: text.words().list().map(word => outline(word).replace("-", "")) }
+  outlines = text.words()
+    .list()
+    .map(word => if could_be_percentage(word) { "%" } else { outline(word).replace("-", "") })
+  Phrase { outlines }
 }
 
 pub fn Phrase.find(self, wanted: Phrase) -> Int? {
@@ -37,6 +47,19 @@ pub fn Phrase.ends_with(self, ending: Phrase) -> Bool { @outlines.ends_with(endi
 
 fn Phrase.opening(self) -> Phrase { Phrase { outlines: @outlines.first_items(2).list() } }
 
+fn Phrase.without(self, unwanted: Phrase) -> Phrase {
+  Phrase { outlines: @outlines.filter(it => not unwanted.outlines.has(it)) }
+}
+
+fn Phrase.plus(self, other: Phrase) -> Phrase { Phrase { outlines: @outlines + other.outlines } }
+
+// Its first run of words that has none of these.
+fn Phrase.first_run_without(self, unwanted: Phrase) -> Phrase {
+  start = @outlines.find_where(it => not unwanted.outlines.has(it)) else @outlines.size
+  rest = Phrase { outlines: @outlines[start..].list() }
+  Phrase { outlines: rest.outlines.first_items(rest.find(unwanted) else rest.outlines.size).list() }
+}
+
 pub const tax_words = Phrase("tax taxes vat gst hst pst cgst sgst igst")
 pub const discount_words = Phrase("discount disc rebate voucher coupon")
 const subtotal_words = Phrase("subtotal sub net")
@@ -50,6 +73,18 @@ const charge_words = Phrase("shipping delivery postage freight carriage handling
 const carried_words = Phrase("carried")
 const brought_words = Phrase("brought")
 const forward_words = Phrase("forward fwd")
+
+const part_words = discount_words.plus(payment_words).plus(charge_words)
+const included_tax_words = tax_words.plus(after_words)
+const words_about_tax = included_tax_words.plus(Phrase("sales of at rate % per cent percent"))
+const and_word = Phrase("and")
+const of_word = Phrase("of")
+
+// These don't say what an amount is for.
+const nameless_words = Phrase(
+  "amount price prices value gross invoice standard reduced added already "
+    + "the this above all a and in on is are which"
+)
 
 const deduction_openings = [
   "less", "amount paid", "deposit paid", "deposit received", "payment received",
@@ -69,15 +104,43 @@ pub fn is_brought_forward(label: Phrase) -> Bool {
   label.has_any(brought_words) and label.has_any(forward_words)
 }
 
-// Such a line is taken off wherever it stands.
-pub fn is_deduction(label: Phrase) -> Bool {
+fn speaks_of_included_tax(label: Phrase) -> Bool {
+  label.has_any(tax_words) and label.has_any(after_words)
+}
+
+// The words that decide how a line counts. "Delivery inc VAT" counts as "Delivery" does.
+pub fn deciding_words(label: Phrase) -> Phrase {
+  if not speaks_of_included_tax(label) or role_by_words(label) is not :remark { return label }
+  rest = label.without(words_about_tax)
+  if rest.has_only(nameless_words) { label } else { rest }
+}
+
+fn opens_as_deduction(label: Phrase) -> Bool {
   deduction_openings.any(opening => label.outlines.starts_with(opening.outlines))
 }
 
-pub fn role_of(label: Phrase) -> Role {
-  role = role_by_words(label)
+// Such a line is taken off wherever it stands.
+pub fn is_deduction(label: Phrase) -> Bool { opens_as_deduction(deciding_words(label)) }
 
-  // "Amount paid by Apple Pay" isn't an amount due, and "Less deposit incl VAT" isn't a remark.
+// Whether a line that's straight after a total only says what tax that includes. "Total inc VAT"
+// is a total there too, but "This total includes VAT of" isn't.
+pub fn is_note_on_total(label: Phrase) -> Bool {
+  speaks_of_included_tax(label)
+    and not opens_as_deduction(label)
+    and (role_by_words(label) is :remark or label.ends_with(of_word))
+}
+
+// "Total delivery inc VAT" is one, but "Total inc VAT and delivery" and "Total (delivery and VAT
+// included)" are of the whole.
+fn is_total_of_a_part(label: Phrase) -> Bool {
+  subject = label.first_run_without(included_tax_words)
+  label.has_any(tax_words) and subject.has_any(part_words) and not subject.ends_with(and_word)
+}
+
+pub fn role_of(label: Phrase) -> Role {
+  role = role_by_words(deciding_words(label))
+
+  // "Amount paid by Apple Pay" isn't an amount due, and "Less deposit carried over" isn't a remark.
   if (role.is_a_total() or role is :remark) and is_deduction(label) { :payment } else { role }
 }
 
@@ -89,7 +152,7 @@ fn role_by_words(label: Phrase) -> Role {
   if label.has_any(plain_subtotal) { return :subtotal }
   if is_total and label.has_any(before_words) { return :subtotal }
   if is_summary and label.has_any(due_words) { return :due }
-  if is_total and label.has_any(after_words) { return :total }
+  if is_total and label.has_any(after_words) and not is_total_of_a_part(label) { return :total }
   if label.has_any(tax_words) {
     return if label.has_any(after_words) { :remark } else { :tax }
   }
@@ -101,4 +164,5 @@ fn role_by_words(label: Phrase) -> Role {
 }
 
 pub fn Role.is_a_total(self) -> Bool { self is :subtotal | :total | :due }
+pub fn Role.is_total_or_due(self) -> Bool { self is :total | :due }
 pub fn Role.is_tax_or_total(self) -> Bool { self is :tax or @is_a_total() }

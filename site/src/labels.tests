@@ -11,3 +11,6 @@ expect role(each("Amount paid", "Less deposit", "Payment received")) == :payment
 expect role(each("Includes VAT", "Carried forward")) == :remark
 expect role(each("Delivery", "Total shipping")) == :charge
 expect role(each("", "Wheel balance", "Due diligence", "Net curtains", "Credit card fee")) == :item
+
+expect role(each("Total inc VAT and delivery", "Total delivery and VAT included")) == :total
+expect role(each("Less deposit incl VAT", "Total paid inc VAT")) == :payment

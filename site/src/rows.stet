@@ -1,8 +1,8 @@
 // Finds the lines that end in an amount, and the quantity and price on each.
 import unicode
 import ./labels {
-  Phrase, Role, discount_words, is_brought_forward, is_carried_forward, is_deduction, role_of,
-  summary_words, tax_words,
+  Phrase, Role, deciding_words, discount_words, is_brought_forward, is_carried_forward,
+  is_deduction, is_note_on_total, role_of, summary_words, tax_words,
 }
 import ./lookalikes { as_digits }
 import ./numbers {
@@ -163,7 +163,7 @@ fn is_amount_after(word: Word, earlier: [Word]) -> Bool {
   if not word.text.char_list().any(c => c.is_digit()) { return false }
 
   previous = earlier.last() else return false
-  label = phrase_of(earlier)
+  label = deciding_words(phrase_of(earlier))
   looks_like_amount(previous.text)
     or (label.has_only(summary_words) and role_of(label).is_a_total())
 }
@@ -185,8 +185,9 @@ pub fn is_telling(word: Word) -> Bool {
 
 pub fn telling_words(line: Line) -> List<Word> { line.words.filter(is_telling) }
 
-// `label_above` stands in when an amount is alone on its line.
-fn read_row(line: Line, label_above: [Word], headings: Headings) -> Row? {
+// `label_above` stands in when an amount is alone on its line. `below_total` is the line that's
+// straight after the last total or amount due.
+fn read_row(line: Line, label_above: [Word], headings: Headings, below_total: Int?) -> Row? {
   words = telling_words(line)
   amount = try words.last()
   earlier = words[..words.size - 1]
@@ -198,7 +199,9 @@ fn read_row(line: Line, label_above: [Word], headings: Headings) -> Row? {
     word => word != pricing?.quantity and not looks_like_amount(word.text)
   )
   phrase = phrase_of(label)
-  role = role_of(phrase)
+  follows_total = label.first() is some(first) and first.line == below_total
+  is_note = follows_total and pricing is none and is_note_on_total(phrase)
+  role: Role = if is_note { :remark } else { role_of(phrase) }
   Row {
     label: joined(label),
     role: if pricing is none or role is :discount { role } else { :item },
@@ -213,10 +216,15 @@ fn read_row(line: Line, label_above: [Word], headings: Headings) -> Row? {
 
 pub fn read_rows(lines: [Line]) -> List<Row> {
   var rows = List<Row>(), label_above = List<Word>(), headings = Headings {}
-  var was_carried = false
+  var was_carried = false, was_total = false
+  var below_total: Int? = none
   for line in lines {
     if line.words.is_empty() { continue }
-    if read_row(line, label_above, headings) is some(row) {
+    if was_total { below_total = line.number }
+    was_total = false
+
+    if read_row(line, label_above, headings, below_total) is some(row) {
+      was_total = row.role.is_total_or_due()
       if row.role is :remark and is_carried_forward(Phrase(row.label)) { was_carried = true }
 
       // What's brought forward repeats the amounts that were carried, which are counted already.

@@ -47,3 +47,18 @@ test "a footer that sounds like headings doesn't lose the items" {
   expect rows_in("Toner 9.00\nTotal 9.00\nAsk about our service rate")
     == ["Toner: 9.00", "Total: 9.00"]
 }
+
+test "a line with a quantity and a price counts, even straight after an amount due" {
+  expect rows_in("Amount due 9.00\nToner inc VAT 2 4.50 9.00")
+    == ["Amount due: 9.00", "Toner inc VAT: 2 × 4.50 = 9.00"]
+}
+
+test "a total or a deduction that mentions VAT counts, even straight after a total" {
+  label = each("Total inc VAT", "Amount due inc VAT", "Less deposit incl VAT")
+  expect rows_in("Total 9.00\n{label} 9.00") == ["Total: 9.00", "{label}: 9.00"]
+}
+
+expect rows_in("Total 9.00\n{each("Delivery inc VAT", "Deposit inc VAT paid")} 6.00")
+  == ["Total: 9.00"]
+
+expect rows_in("Balance inc VAT 900") == ["Balance inc VAT: 900"]
