@@ -239,3 +239,20 @@ test "a sound invoice adds up, whichever of its lines mentions VAT" {
   expect heard(tab) == closing
   expect not tab.screen().contains("No total")
 }
+
+test "work that was carried out is in the total, and what's carried over is counted once" {
+  text = each(
+    "Parts 30.00\nWork carried out 50.00\nTotal 80.00",
+    "Chair 320.00\nDesk 420.00\nCarried over 740.00\nLamp 75.00\nTotal 815.00",
+  )
+  tab = open_invoice(text)
+  expect news(tab).ends_with("and found no doubts.")
+  expect heard(tab) == "The one sum matches to the cent."
+}
+
+test "a total that leaves out the work carried out is doubted" {
+  tab = open_invoice("Parts 30.00\nWork carried out 50.00\nTotal 30.00")
+  expect news(tab) == "Read 3 lines, and found 1 doubt."
+  expect title(tab) == "The total on line 3 doesn't add up"
+  expect heard(tab).contains("its 2 amounts come to 80.00")
+}
