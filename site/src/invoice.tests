@@ -297,3 +297,33 @@ test "tax that's included is never added again" (goods: Cents, tax: Cents, pick:
   outcomes = outcomes_of(lines.replace("?", choices[pick % choices.size]))
   expect not outcomes.is_empty() and outcomes.all(outcome => outcome is :matches)
 }
+
+// Each sum's name, and how it stands.
+fn standing_of(text: Str) -> List<(Text, Outcome)> {
+  Invoice(text).sums.map(sum => (sum.name, sum.outcome()))
+}
+
+type Vocabulary = Int where 0 <= it < vocabulary.size
+
+const vocabulary: List<Text> = [
+  "Work", "out", "Total", "Balance", "Amount", "paid", "Less", "Delivery", "Discount", "inc VAT",
+  "forward", "fwd", "over", "overseas",
+]
+
+type Wording = List<Vocabulary> where 1 <= it.size <= 4
+
+test "a line is only left out for what's carried on" (picks: Wording, place: u8, cents: Cents) {
+  carried = each("carried", "CARRIED", "carr1ed")
+  ending = each(" {money(cents)}", "\n{money(cents)}", " {cents}", "")
+  words = picks.map(pick => vocabulary[pick])
+  at = place % (words.size + 1)
+  label = (words[..at] + [carried] + words[at..]).join(" ")
+  lines = "Parts 30.00\n#{ending}\nBrought forward 5.00\nTotal 80.00"
+
+  if words.get(at) is not some("forward" | "fwd" | "over") {
+    expect standing_of(lines.replace("#", label))
+      == standing_of(lines.replace("#", words.join(" ")))
+  } else if not label.starts_with("Less") and not label.starts_with("Amount paid") {
+    expect outcomes_of("Parts 30.00\n{label}{ending}\nTotal 30.00") == [:matches]
+  }
+}
