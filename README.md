@@ -112,9 +112,15 @@ without its words about tax, so "Delivery (inc VAT)" is a charge and "Balance in
   VAT" is a charge, and "Total paid inc VAT" a payment.
 - "Include" and "inclusive" aren't known, so "Prices include VAT" is read as a tax.
 
-**Pages.** "Brought forward" counts for nothing anywhere after a "Carried forward" line, and the two
-amounts aren't compared. With none before it, it's an amount like any other. "B/f" and "c/f" aren't
-known, and a subtotal on a later page is taken to cover only the items since the last subtotal.
+**Pages.** A line is left out for the word "carried" only if "forward", "fwd" or "over" comes straight
+after it. Any other counts as it would without that word, as "Work carried out" does.
+- So "Carried to next page", "Carried down" and "Carried-forward" are added like items, and a real
+  charge such as "Piano carried over the bridge" is left out.
+- "Brought forward" counts for nothing anywhere after a "Carried forward" or "Carried fwd" line, and
+  the two amounts aren't compared. With none before it, or only a "Carried over", it's an amount like
+  any other.
+- "B/f" and "c/f" aren't known, and a subtotal on a later page is taken to cover only the items since
+  the last subtotal.
 
 **Deductions.** A line that begins "Less", "Amount paid", "Deposit paid", "Deposit received" or
 "Payment received" is taken off wherever it is, even an item such as "Less sugar jam". Any other

@@ -45,6 +45,15 @@ pub fn Phrase.has_only(self, allowed: Phrase) -> Bool {
 
 pub fn Phrase.ends_with(self, ending: Phrase) -> Bool { @outlines.ends_with(ending.outlines) }
 
+// Whether one of `second` comes straight after one of `first`.
+fn Phrase.has_pair(self, first: Phrase, second: Phrase) -> Bool {
+  for at in 1..@outlines.size {
+    if first.outlines.has(@outlines[at - 1]) and second.outlines.has(@outlines[at]) { return true }
+  }
+
+  false
+}
+
 fn Phrase.opening(self) -> Phrase { Phrase { outlines: @outlines.first_items(2).list() } }
 
 fn Phrase.without(self, unwanted: Phrase) -> Phrase {
@@ -73,6 +82,7 @@ const charge_words = Phrase("shipping delivery postage freight carriage handling
 const carried_words = Phrase("carried")
 const brought_words = Phrase("brought")
 const forward_words = Phrase("forward fwd")
+const onward_words = forward_words.plus(Phrase("over"))
 
 const part_words = discount_words.plus(payment_words).plus(charge_words)
 const included_tax_words = tax_words.plus(after_words)
@@ -96,8 +106,12 @@ pub const summary_words = Phrase(
     + "outstanding please pay payment to be paid now remaining on by"
 )
 
-pub fn is_carried_forward(label: Phrase) -> Bool {
-  label.has_any(carried_words) and label.has_any(forward_words)
+pub fn is_carried_forward(label: Phrase) -> Bool { label.has_pair(carried_words, forward_words) }
+fn is_carried_on(label: Phrase) -> Bool { label.has_pair(carried_words, onward_words) }
+
+// In "Work carried out", the word has nothing to do with the sums.
+fn without_idle_carried(label: Phrase) -> Phrase {
+  if is_carried_on(label) { label } else { label.without(carried_words) }
 }
 
 pub fn is_brought_forward(label: Phrase) -> Bool {
@@ -110,9 +124,10 @@ fn speaks_of_included_tax(label: Phrase) -> Bool {
 
 // The words that decide how a line counts. "Delivery inc VAT" counts as "Delivery" does.
 pub fn deciding_words(label: Phrase) -> Phrase {
-  if not speaks_of_included_tax(label) or role_by_words(label) is not :remark { return label }
-  rest = label.without(words_about_tax)
-  if rest.has_only(nameless_words) { label } else { rest }
+  words = without_idle_carried(label)
+  if not speaks_of_included_tax(words) or role_by_words(words) is not :remark { return words }
+  rest = words.without(words_about_tax)
+  if rest.has_only(nameless_words) { words } else { rest }
 }
 
 fn opens_as_deduction(label: Phrase) -> Bool {
@@ -125,9 +140,10 @@ pub fn is_deduction(label: Phrase) -> Bool { opens_as_deduction(deciding_words(l
 // Whether a line that's straight after a total only says what tax that includes. "Total inc VAT"
 // is a total there too, but "This total includes VAT of" isn't.
 pub fn is_note_on_total(label: Phrase) -> Bool {
-  speaks_of_included_tax(label)
-    and not opens_as_deduction(label)
-    and (role_by_words(label) is :remark or label.ends_with(of_word))
+  words = without_idle_carried(label)
+  speaks_of_included_tax(words)
+    and not opens_as_deduction(words)
+    and (role_by_words(words) is :remark or words.ends_with(of_word))
 }
 
 // "Total delivery inc VAT" is one, but "Total inc VAT and delivery" and "Total (delivery and VAT
@@ -147,7 +163,7 @@ pub fn role_of(label: Phrase) -> Role {
 fn role_by_words(label: Phrase) -> Role {
   is_summary = label.opening().has_only(summary_words)
   is_total = label.has_any(total_words)
-  if label.has_any(carried_words) { return :remark }
+  if is_carried_on(label) { return :remark }
   if is_summary and label.has_any(subtotal_words) { return :subtotal }
   if label.has_any(plain_subtotal) { return :subtotal }
   if is_total and label.has_any(before_words) { return :subtotal }
