@@ -1,4 +1,4 @@
-import test_tabs { css, open_tab }
+import test_tabs { BrowserTab, css, open_tab }
 import ./helpers { corrected, heard, news, only_text, open_invoice, title }
 import ./samples
 
@@ -255,4 +255,41 @@ test "a total that leaves out the work carried out is doubted" {
   expect news(tab) == "Read 3 lines, and found 1 doubt."
   expect title(tab) == "The total on line 3 doesn't add up"
   expect heard(tab).contains("its 2 amounts come to 80.00")
+}
+
+// What the "Sums" panel says above its list.
+fn about_sums(tab: BrowserTab) -> Text {
+  tab.texts(css("[aria-labelledby=sums-title] p")).join(" ")
+}
+
+const taxed_goods = "Paper 12.00\nToner 60.00\nSubtotal 72.00\nVAT 20% 14.40"
+
+test "she's told when no total was checked" {
+  last = each("Total 36.40 incl. VAT", "Total 86 40", "Total 8?.4?", "Tolal 86.40")
+  tab = open_invoice("{taxed_goods}\n{last}")
+  expect news(tab) == "Read 5 lines, and found no doubts."
+  expect heard(tab) == "All 2 sums match to the cent. No total was found to check."
+  expect about_sums(tab) == heard(tab) and tab.texts(css(".closing li")).join(" ") == heard(tab)
+}
+
+test "she's told of the amounts below the last total, until they have one" {
+  tab = open_invoice("{taxed_goods}\nTotal 86.40\nDeposit paid 20.00\nBalance due 66 40")
+  expect news(tab) == "Read 7 lines, and found no doubts."
+  expect heard(tab)
+    == "All 3 sums match to the cent. No total was found for the amounts from line 6 on."
+  expect about_sums(tab) == heard(tab) and tab.texts(css(".closing li")).join(" ") == heard(tab)
+
+  tab.click("Edit a line")
+  tab.type("What to change", "Line 7: Balance due 66 40")
+  tab.type("It should read", "Balance due 66.40")
+  tab.click("Make this change")
+  expect corrected(tab).ends_with("Deposit paid 20.00\nBalance due 66.40")
+  expect about_sums(tab) == "All 4 sums match to the cent."
+  expect tab.texts(css(".closing li")).last() == "All 4 sums match to the cent."
+}
+
+test "with no sums, nothing is said of a total" {
+  tab = open_invoice(each("Toner 5.00", "Total 5.00\nPaid 5.00"))
+  expect heard(tab) == "No sums were found, so no arithmetic was checked."
+  expect about_sums(tab) == heard(tab)
 }
