@@ -33,3 +33,43 @@ expect sums_sentence(Invoice("Ink 1.00\nTotal A.00\nAmount due 1.00").reported_s
 
 expect unchecked_sentence(Invoice("Ink 1 1.00 1.00\nTotal A.00\nBalance 1.00").reported_sums())
   == "2 are unchecked."
+
+table Entry | text: Str           | is_amount: Bool | is_a_total: Bool {
+  item      | "Ink 1.00"          | true            | false
+  priced    | "Ink 1 1.00 1.00"   | true            | false
+  tax       | "VAT 100% 1.00"     | true            | false
+  spoiled   | "VAT A.00"          | true            | false
+  payment   | "Deposit paid 1.00" | true            | false
+  subtotal  | "Subtotal 1.00"     | false           | true
+  total     | "Total 1.00"        | false           | true
+  damaged   | "Total A.00"        | false           | true
+  due       | "Amount due 1.00"   | false           | true
+  unread    | "Total 1 00"        | false           | false
+  note      | "Includes VAT 1.00" | false           | false
+  carried   | "Carried over 1.00" | false           | false
+  blank     | ""                  | false           | false
+}
+
+type Entries = List<Entry> where it.size <= 8
+
+test "in any order of lines, she's told of what no total covers" (entries: Entries) {
+  invoice = Invoice(entries.map(entry => "{entry.text}\n").join(""))
+  sums = invoice.reported_sums()
+  told = closing_sentences(0, 0, 0, sums).filter(it => it.starts_with("No total"))
+
+  var first_uncovered: Int? = none
+  for at, entry in entries {
+    if entry.is_a_total { first_uncovered = none }
+    if entry.is_amount and first_uncovered is none { first_uncovered = at + 1 }
+  }
+
+  if sums.is_empty() {
+    expect told == []
+  } else if not sums.any(sum => entries[sum.total.word.line - 1] is :total | :damaged | :due) {
+    expect told == ["No total was found to check."]
+  } else if first_uncovered is some(line) {
+    expect told == ["No total was found for the amounts from line {line} on."]
+  } else {
+    expect told == []
+  }
+}
