@@ -56,6 +56,12 @@ on a copy of the text, and that copy is read afresh.
 - Only tested: recognizing a damaged amount and its label, and that the closing words and the
   "Sums" list are made from those sums.
 
+**She's told when no total was checked.** Whenever sums are reported, the closing words and the "Sums"
+list add "No total was found to check." if none of them ends in a total or an amount due. A subtotal
+isn't enough. Otherwise, if amounts that count come after the last subtotal, total or amount due,
+they add "No total was found for the amounts from line 6 on.", with the first one's line. Neither
+is a doubt. This is only tested.
+
 **Competing repairs are all announced.** For a failed sum, a repair undoes one slip in one figure: a
 digit taken for a similar one, a lost decimal point, or a dollar sign taken for a 5.
 - Proved: every one of those candidates that makes the sum match is kept, ranking drops none, and
@@ -142,6 +148,8 @@ digits, or are written as "20-45-77" and "204677", are taken to be different cod
 - It knows English labels, and amounts that end their line and have two decimals or a currency. It
   misreads thousands that are grouped by spaces, as in "1 200,00". The "Sums" list says exactly what
   was checked.
+- It doesn't mention an amount due that it couldn't recognize, such as "Balance due 66 40", if a total
+  above it was checked and no amount comes between them.
 - A tax rate is checked only when the one tax follows the one subtotal. A quantity is multiplied by
   its price only when there's no column for tax or discount.
 - A word with more than four characters that could each be read two ways gets its first 16 readings.

@@ -138,7 +138,8 @@ test "a damaged total that's in no sum still stops them all from matching" {
   tab.click("Keep as it is")
   expect heard(tab).ends_with(
     "2 of 3 sums match to the cent. One is unchecked. "
-      + "The subtotal on line 1 can't be checked until line 1 can be read."
+      + "The subtotal on line 1 can't be checked until line 1 can be read. "
+      + "No total was found to check."
   )
   expect tab.texts(css(".sums li")) == [
     "The subtotal on line 1 can't be checked until line 1 can be read.",

@@ -45,7 +45,7 @@ fn doubts_left() -> Text {
 
 pub fn closing() -> List<Text> {
   fixes = @verdicts.count(verdict => verdict is :fix(_))
-  closing_sentences(fixes, @kept.size, @asked.size, @sums)
+  closing_sentences(fixes, @kept.size, @asked.size, @sums, @invoice.rows)
 }
 
 pub fn whole_brief() -> Text { @brief?.spoken() else closing().join(" ") }

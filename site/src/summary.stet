@@ -3,6 +3,7 @@ import ./briefs { shortfall_sentence }
 import ./doubts { Doubt }
 import ./offers { unreadable_place }
 import ./phrases { capitalized }
+import ./rows { Row }
 import ./sums { Sum }
 
 pub fn sum_sentence(sum: Sum) -> Text {
@@ -49,6 +50,18 @@ pub fn unchecked_sentence(sums: [Sum]) -> Text? {
   if count == 1 { "One is unchecked." } else { "{count} are unchecked." }
 }
 
+// The sums that were found may all match, though the figure that she'll pay is in none of them.
+pub fn missed_total_sentence(sums: [Sum], rows: [Row]) -> Text? {
+  if sums.is_empty() { return none }
+  has_total =
+    rows.any(row => row.role.is_total_or_due() and sums.any(sum => sum.total.word == row.amount))
+  if not has_total { return "No total was found to check." }
+
+  last_total = try rows.find_last_where(row => row.role.is_a_total())
+  first = try rows.get(last_total + 1)
+  "No total was found for the amounts from line {first.amount.line} on."
+}
+
 // The lines that a doubt is listed on, which for a sum is only that of its total.
 pub fn lines_of(doubts: [Doubt]) -> Set<Int> {
   words = doubts.flat_map(doubt => if doubt is :sum(_) { [doubt.word()] } else { doubt.words() })
@@ -56,15 +69,19 @@ pub fn lines_of(doubts: [Doubt]) -> Set<Int> {
 }
 
 // What she's told when the queue is empty. A sum that still doesn't match is never left out.
-pub fn closing_sentences(fixes: Int, kept: Int, asked: Int, sums: [Sum]) -> List<Text> {
+pub fn closing_sentences(
+  fixes: Int,
+  kept: Int,
+  asked: Int,
+  sums: [Sum],
+  rows: [Row],
+) -> List<Text> {
   tally = "{fixes.with_noun("fix", "fixes")} made, {kept.with_noun("doubt", "doubts")} kept, "
     + "and {asked.with_noun("question", "questions")} for a colleague."
   var about_sums: List<Text> = [sums_sentence(sums)]
   if unchecked_sentence(sums) is some(unchecked) { about_sums.push(unchecked) }
   about_sums += unsettled(sums).map(sum => sum_sentence(sum))
-  if not sums.is_empty() and not sums.any(sum => sum.formula is :addition(_)) {
-    about_sums.push("No total was found to check.")
-  }
+  if missed_total_sentence(sums, rows) is some(missed) { about_sums.push(missed) }
 
   if fixes + kept + asked == 0 { about_sums } else { [tally] + about_sums }
 }

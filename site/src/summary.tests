@@ -15,12 +15,13 @@ test "in any order of lines, what's unchecked is called neither right nor wrong"
   text =
     lines.map(((label, is_damaged)) => "{label.text} {if is_damaged { "A" } else { "1" }}.00\n")
   invoice = Invoice(text.join(""))
-  closing = closing_sentences(0, 0, 0, invoice.reported_sums()).join(" ")
+  sentences = closing_sentences(0, 0, 0, invoice.reported_sums(), invoice.rows)
+  closing = sentences.join(" ")
 
   for at, (label, is_damaged) in lines {
     if not is_damaged or label is :item | :priced { continue }
     expect not closing.contains("All ") and not closing.contains("The one sum matches")
-    expect closing.contains("can't be checked") and closing.contains("{at + 1}")
+    expect sentences.any(it => it.contains("can't be checked") and it.contains("{at + 1}"))
   }
 
   if not invoice.sums.any(sum => sum.outcome() is :off(_, _)) {
@@ -55,7 +56,7 @@ type Entries = List<Entry> where it.size <= 8
 test "in any order of lines, she's told of what no total covers" (entries: Entries) {
   invoice = Invoice(entries.map(entry => "{entry.text}\n").join(""))
   sums = invoice.reported_sums()
-  told = closing_sentences(0, 0, 0, sums).filter(it => it.starts_with("No total"))
+  told = closing_sentences(0, 0, 0, sums, invoice.rows).filter(it => it.starts_with("No total"))
 
   var first_uncovered: Int? = none
   for at, entry in entries {
