@@ -4,7 +4,7 @@ import ./doubts { Doubt }
 import ./offers { unreadable_place }
 import ./phrases { capitalized }
 import ./rows { Row }
-import ./sums { Sum }
+import ./sums { Sum, matches_to_the_cent }
 
 pub fn sum_sentence(sum: Sum) -> Text {
   name = capitalized(sum.name)
@@ -50,8 +50,30 @@ pub fn unchecked_sentence(sums: [Sum]) -> Text? {
   if count == 1 { "One is unchecked." } else { "{count} are unchecked." }
 }
 
+spec fn ends_in_a_total(sum: Sum, rows: [Row]) -> Bool {
+  any row in rows { row.role is :total | :due and row.amount == sum.total.word }
+}
+
 // The sums that were found may all match, though the figure that she'll pay is in none of them.
 pub fn missed_total_sentence(sums: [Sum], rows: [Row]) -> Text? {
+  spec has_checked_total = any sum in sums { ends_in_a_total(sum, rows) }
+  claim if not sums.is_empty() and not has_checked_total {
+    result == "No total was found to check."
+  }
+
+  claim every at, row in rows {
+    if has_checked_total
+        and at > 0
+        and rows[at - 1].role is :subtotal | :total | :due
+        and (every later in at..rows.size { rows[later].role is not :subtotal | :total | :due }) {
+      result == "No total was found for the amounts from line {row.amount.line} on."
+    }
+  }
+
+  claim (result is none)
+    == (sums.is_empty()
+      or (has_checked_total and rows[rows.size - 1].role is :subtotal | :total | :due))
+
   if sums.is_empty() { return none }
   has_total =
     rows.any(row => row.role.is_total_or_due() and sums.any(sum => sum.total.word == row.amount))
@@ -76,6 +98,15 @@ pub fn closing_sentences(
   sums: [Sum],
   rows: [Row],
 ) -> List<Text> {
+  claim if missed_total_sentence(sums, rows) is some(missed) { result.has(missed) }
+
+  // She never gets a bare all clear unless a total or an amount due matches.
+  claim sums.is_empty()
+    or result.has("No total was found to check.")
+    or (any sum in sums {
+      ends_in_a_total(sum, rows) and (matches_to_the_cent(sum) or result.has(sum_sentence(sum)))
+    })
+
   tally = "{fixes.with_noun("fix", "fixes")} made, {kept.with_noun("doubt", "doubts")} kept, "
     + "and {asked.with_noun("question", "questions")} for a colleague."
   var about_sums: List<Text> = [sums_sentence(sums)]
