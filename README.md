@@ -116,6 +116,7 @@ without its words about tax, so "Delivery (inc VAT)" is a charge and "Balance in
   includes VAT of" is added, unless it's straight after a total.
 - A real charge that's straight after a total is left out, and the sums that remain may all match.
   A second note there is added if it names anything.
+- A rate is any word that ends in "%", or any number up to 100, so "42 inc VAT" names nothing.
 - Some lines count even straight after a total: one with a quantity and a price, a deduction such as
   "Less deposit incl VAT", and "Total inc VAT", "Subtotal inc VAT" or "Amount due inc VAT". But
   "This total includes VAT of" stays out there, since it ends in "of".
@@ -153,8 +154,8 @@ digits, or are written as "20-45-77" and "204677", are taken to be different cod
 - It knows English labels, and amounts that end their line and have two decimals or a currency. It
   misreads thousands that are grouped by spaces, as in "1 200,00". The "Sums" list says exactly what
   was checked.
-- It doesn't mention an amount due that it couldn't recognize, such as "Balance due 66 40", if a total
-  above it was checked and no amount comes between them.
+- It doesn't mention an amount due that it couldn't recognize, such as "Balance due 66 40", if a
+  total above it was checked and no amount comes between them.
 - A tax rate is checked only when the one tax follows the one subtotal. A quantity is multiplied by
   its price only when there's no column for tax or discount.
 - A word with more than four characters that could each be read two ways gets its first 16 readings.

@@ -100,7 +100,7 @@ pub fn closing_sentences(
 ) -> List<Text> {
   claim if missed_total_sentence(sums, rows) is some(missed) { result.has(missed) }
 
-  // She never gets a bare all clear unless a total or an amount due matches.
+  // Unless a total or an amount due matches, she hears what's wrong with one, or that there's none.
   claim sums.is_empty()
     or result.has("No total was found to check.")
     or (any sum in sums {
