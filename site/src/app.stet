@@ -2,6 +2,7 @@
 import icons { Icon }
 import widgets/dialog
 import ./announcer { LiveRegion, News }
+import ./copier { BrowserCopier, Copier }
 import ./correction_dialog { CorrectionDialog }
 import ./doubt_card { DoubtCard }
 import ./help { HelpDialog }
@@ -13,6 +14,7 @@ import ./start_screen { StartScreen }
 import ./text_panel { SumsPanel, TextPanel }
 import ./voice { BrowserVoice, Voice }
 
+with Copier = BrowserCopier {}
 with Voice = BrowserVoice {}
 
 // Her work is never erased without asking.

@@ -2,11 +2,12 @@
 import browser
 import icons { Icon }
 import ./announcer
+import ./copier { Copier }
 
 action copy_out(what: Text, content: Text) {
   restart if running
 
-  if await Clipboard.write(content) {
+  if await Copier.write(content) is :copied {
     announcer.notify("Copied the {what}.")
   } else {
     announcer.notify("This browser wouldn't copy the {what}. Download instead.", kind: :error)
