@@ -6,7 +6,7 @@ import ./lookalikes { as_digits }
 import ./mixed { word_readings }
 import ./numbers { has_cents, is_amount, is_currency, read_cents, split_currency }
 import ./rows { is_telling, phrase_of, telling_words }
-import ./words { Line, Word, is_currency_sign }
+import ./words { Line, Word, is_currency_sign, is_on }
 
 // The largest amount that can be read is shorter than this, with its commas and its currency.
 const longest_amount = 24
@@ -67,8 +67,7 @@ fn tail_of(line: Line, word: Word) -> Str {
 // A stray that's a mark, such as "?", isn't part of any word, and may have cut one in two.
 fn whole_word(line: Line, at: Int) -> Word {
   word = line.words[at]
-  lead = lead_of(line, at)
-  Word { ..word, at: word.at - lead.size, text: "{lead}{word.text}{tail_of(line, word)}" }
+  line.word_between(word.at - lead_of(line, at).size, word.end() + tail_of(line, word).size)
 }
 
 fn is_plain_amount(text: Str) -> Bool {
@@ -133,6 +132,8 @@ fn is_damaged(text: Str, label: [Word]) -> Bool {
 
 // `above` is the last line that had any words, which may be the label of an amount that's alone.
 fn damaged_amount(line: Line, above: read Line?) -> Word? {
+  claim if result is some(word) { is_on(word, line) }
+
   at = try line.words.find_last_where(is_telling)
   last = line.words[at].text
   if last.ends_with("%") or not last.bytes.any(byte => byte.is_digit()) { return none }
@@ -149,9 +150,20 @@ fn damaged_amount(line: Line, above: read Line?) -> Word? {
   if is_damaged(word.text, label) { Word { ..word, is_damaged: true } } else { none }
 }
 
+// Whether it's the same line, with no word but those that it had or that are cut from it.
+pub spec fn is_recut(now: Line, was: Line) -> Bool {
+  (now.number, now.at, now.text) == (was.number, was.at, was.text)
+    and every word in now.words { was.words.has(word) or is_on(word, was) }
+}
+
 pub fn with_damage_marked(take lines: List<Line>) -> List<Line> {
+  claim result.size == lines.size
+  claim every i, line in lines { is_recut(result[i], line) }
+
   var marked = List<Line>()
-  for line in take lines {
+  for i, line in take lines {
+    invariant marked.size == i and every done in 0..i { is_recut(marked[done], (old lines)[done]) }
+
     above: read Line? = marked.last_where(it => not it.words.is_empty())
     marked.push(if damaged_amount(line, above) is some(word) { line.with_word(word) } else { line })
   }

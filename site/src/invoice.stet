@@ -5,7 +5,7 @@ import ./numbers { read_cents }
 import ./review { Change, changed }
 import ./rows { Row, read_rows }
 import ./sums { Sum, matches_to_the_cent }
-import ./words { Line, Word, read_lines }
+import ./words { Line, Word, are_lines_of, read_lines }
 
 pub type Invoice {
   pub readonly text: Text,
@@ -13,6 +13,7 @@ pub type Invoice {
   pub readonly rows: List<Row>,
   pub readonly sums: List<Sum>,
 }
+  claim are_lines_of(@lines, @text)
 
 pub fn Invoice.new(text: Str) -> Invoice {
   claim result.text == text

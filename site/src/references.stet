@@ -77,7 +77,7 @@ fn is_pair(word: Word) -> Bool {
 fn sort_code_at(line: Line, at: Int, above: [Word]) -> Word? {
   var code = line.words[at]
   if line.words[at..] is [_, second, third, ..] and [code, second, third].all(is_pair) {
-    code.text = line.text[code.at - line.at..third.end() - line.at]
+    code = line.word_between(code.at, third.end())
   }
 
   if not is_number(code) { return none }

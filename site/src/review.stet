@@ -16,6 +16,12 @@ pub type Review { pub readonly scanned: Text, pub readonly verdicts: List<Verdic
 
 pub Review is Json
 
+// Whether these are the text's own characters at this place.
+pub spec fn stands_at(text: [u8], part: [u8], at: Int) -> Bool {
+  end = at + part.size
+  text.is_boundary(at) and text.is_boundary(end) and text[at..end] == part
+}
+
 // What it means to make some changes: each swaps its own bytes, if they're there, and no others.
 spec fn after_each(text: Str, changes: [Change]) -> Str {
   change = changes.last() else return text

@@ -1,11 +1,26 @@
 // Cuts the text into lines and words, each of which remembers where it is.
 import unicode
-import ./review { Change }
+import ./review { Change, stands_at }
 
 // `line` counts from 1, and `at` is a byte of the whole text. A damaged word would be an amount but
 // for one stray character.
 pub data Word { line: Int, at: Size, text: Text, is_damaged: Bool = false }
 pub data Line { key number: Int, at: Size, text: Text, words: List<Word> }
+
+pub spec fn is_on(word: Word, line: Line) -> Bool {
+  word.line == line.number and stands_at(line.text, word.text, word.at - line.at)
+}
+
+pub spec fn are_numbered(lines: [Line]) -> Bool {
+  every i, line in lines {
+    line.number == i + 1 and every word in line.words { is_on(word, line) }
+  }
+}
+
+// Whether each line is the text's own, and each word is its line's own.
+pub spec fn are_lines_of(lines: [Line], text: Str) -> Bool {
+  are_numbered(lines) and every line in lines { stands_at(text, line.text, line.at) }
+}
 
 pub fn Word.end(self) -> Int { @at + @text.size }
 
@@ -15,6 +30,15 @@ pub fn Word.change_to(self, text: Str) -> Change {
 
 // The whole line, as one thing to change.
 pub fn Line.whole(self) -> Word { Word { line: @number, at: @at, text: @text } }
+
+fn Line.between(self, from: Int, to: Int) -> Str { @text[from - @at..to - @at] }
+
+// Every word is cut from its line in this way, so its place and its characters can't disagree.
+pub fn Line.word_between(self, from: Int, to: Int) -> Word {
+  claim is_on(result, self) and result.at == from and result.text.size == to - from
+
+  Word { line: @number, at: from, text: @between(from, to) }
+}
 
 // The line with this word in place of those that it overlaps.
 pub fn Line.with_word(self, word: Word) -> Line {
@@ -53,32 +77,40 @@ fn is_label_before(start: Str, next: Char) -> Bool {
   start.size <= 4 and start.lower_ascii() is "no." | "nr." | "ref."
 }
 
-fn words_of(text: Str, line: Int, line_start: Size) -> List<Word> {
-  characters = text.char_list()
-  var words = List<Word>(), at = line_start, was_in_word = false
-  for i, is_in_word in word_mask(characters) {
-    c = characters[i]
-    if is_in_word {
-      if not was_in_word or is_label_before(words[words.size - 1].text, c) {
-        words.push(Word { line, at, text: "" })
-      }
+fn words_of(line: Line) -> List<Word> {
+  claim every word in result { is_on(word, line) }
 
-      words[words.size - 1].text.push_char(c)
+  characters = line.text.char_list()
+  var words = List<Word>(), at: Int = line.at
+  var start: Int? = none
+  for i, is_in_word in word_mask(characters) {
+    invariant every word in words { is_on(word, line) }
+
+    c = characters[i]
+    if start is some(from) and (not is_in_word or is_label_before(line.between(from, at), c)) {
+      words.push(line.word_between(from, at))
+      start = none
     }
 
-    was_in_word = is_in_word
+    if is_in_word and start is none { start = at }
     at += c.utf8_size()
   }
 
+  if start is some(from) { words.push(line.word_between(from, at)) }
   words
 }
 
 pub fn read_lines(text: Str) -> List<Line> {
+  claim are_lines_of(result, text)
+
   var lines = List<Line>(), at: Size = 0
   for with_ending in text.split_inclusive('\n') {
-    content = with_ending.trim_suffix("\n").trim_suffix("\r")
-    number = lines.size + 1
-    lines.push(Line { number, at, text: content, words: words_of(content, number, at) })
+    invariant are_lines_of(lines, text)
+
+    size = with_ending.trim_suffix("\n").trim_suffix("\r").size
+    var line = Line { number: lines.size + 1, at, text: text[at..at + size], words: [] }
+    line.words = words_of(line)
+    lines.push(line)
     at += with_ending.size
   }
 

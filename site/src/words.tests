@@ -22,3 +22,20 @@ test "each word is where it says it is" (parts: List<Text>) {
     }
   }
 }
+
+type Pick = Int where 0 <= it < pieces.size
+
+const pieces: List<Text> = ["\n", "\r\n", " ", "No.", "Total", "£", "1", ".", "-", "é", "😀", "|"]
+
+test "no line, letter or digit is lost or read twice" (picks: List<Pick>) {
+  text = picks.map(pick => pieces[pick]).join("")
+  lines = read_lines(text)
+  expect lines.map(line => line.text) == text.lines().map(it => "{it}")
+
+  for line in lines {
+    expect text[..line.at].count("\n") == line.number - 1
+    expect every i in 1..line.words.size { line.words[i - 1].end() <= line.words[i].at }
+    expect line.words.flat_map(word => word.text.char_list()).filter(is_solid)
+      == line.text.char_list().filter(is_solid)
+  }
+}
