@@ -1,4 +1,5 @@
 // A text, with all that has been read from it.
+import ./accounting { accounts_for, body_of }
 import ./damage { with_damage_marked }
 import ./ledger { read_sums, unread_total }
 import ./numbers { read_cents }
@@ -17,6 +18,7 @@ pub type Invoice {
 
 pub fn Invoice.new(text: Str) -> Invoice {
   claim result.text == text
+  claim accounts_for(result.sums, body_of(result.rows))
 
   lines = with_damage_marked(read_lines(text))
   rows = read_rows(lines)

@@ -1,8 +1,14 @@
 // Follows an invoice from top to bottom, and finds the sums that it states. Which sums there are
 // depends on how the lines are laid out, and never on whether their figures agree.
+import ./accounting {
+  accounts_for, adds_only_totals, are_from, body_of, checks_change_nothing, has_figure_for,
+  has_new_items, has_no_total, is_outstanding, is_total, leaves_nothing_out, makes_nothing_up,
+  multiplies_out, owed_for, passes_no_wrong_total, times_added, times_in,
+}
 import ./labels { Role }
-import ./rows { Row }
-import ./sums { Figure, Formula, Sum }
+import ./rows { Row, are_in_order }
+import ./sums { Figure, Formula, Sum, matches_to_the_cent, value_of }
+import ./words { Word }
 
 // `carried` has the totals that the next one builds on, and `fresh` the amounts since the last.
 type Ledger {
@@ -59,6 +65,8 @@ fn Ledger.add_total(edit self, row: Row) {
 // A rate is only checked where it's plain what it's a rate of, which is when there's one subtotal
 // and one tax, and they're next to each other.
 fn tax_check(rows: [Row]) -> Sum? {
+  claim if result is some(sum) { sum.formula is :percentage(_, _) }
+
   if rows.count(row => row.role is :tax) != 1 { return none }
   if rows.count(row => row.role is :subtotal) != 1 { return none }
   at = try rows.find_where(row => row.role is :tax)
@@ -69,11 +77,17 @@ fn tax_check(rows: [Row]) -> Sum? {
 
 // How many totals are announced at the top, ahead of the amounts that they add up.
 fn headline_count(rows: [Row]) -> Int {
+  claim 0 <= result <= rows.size and identical(rows[result..], body_of(rows))
+  claim every row in rows[..result] { is_total(row) }
+
   count = rows.find_where(row => row.role is not :total | :due) else return 0
   if rows[count].role is :item | :subtotal { count } else { 0 }
 }
 
 fn headline_check(headline: Row, body: [Row]) -> Sum? {
+  proved require is_total(headline)
+  claim if result is some(sum) { adds_only_totals(sum, body) }
+
   repeated = try (body.last_where(row => row.role == headline.role)
     else body.last_where(row => row.role.is_a_total()))
   sum_ending(headline, :addition([figure_of(repeated)]))
@@ -89,15 +103,62 @@ pub fn unread_total(row: Row, sums: [Sum]) -> Sum? {
   sum_ending(row, :addition([]))
 }
 
-pub fn read_sums(rows: [Row]) -> List<Sum> {
-  start = headline_count(rows)
-  body = rows[start..]
+fn added_up(rows: [Row]) -> List<Sum> {
+  claim leaves_nothing_out(result, rows, rows.size)
+  claim makes_nothing_up(result, rows)
+  claim multiplies_out(result, rows)
+  claim every word: Word {
+    times_added(result, word) <= rows.count(row => row.amount == word)
+  }
+
+  claim passes_no_wrong_total(result, rows, rows.size)
+
   var ledger = Ledger {}
-  for row in body {
+  for done, row in rows {
+    invariant ledger.carried.is_empty() == has_no_total(rows, 0, done)
+    invariant ledger.has_fresh_items == has_new_items(rows, done)
+    invariant every at in 0..done {
+      if is_outstanding(rows, at, done) {
+        has_figure_for(if is_total(rows[at]) { ledger.carried } else { ledger.fresh }, rows, at)
+      }
+    }
+
+    invariant leaves_nothing_out(ledger.sums, rows, done)
+    invariant multiplies_out(ledger.sums, rows[..done])
+    invariant makes_nothing_up(ledger.sums, rows)
+      and are_from(ledger.carried, rows)
+      and are_from(ledger.fresh, rows)
+    invariant every word: Word {
+      times_added(ledger.sums, word) + times_in(ledger.carried, word) + times_in(ledger.fresh, word)
+        == rows[..done].count(it => it.amount == word)
+    }
+
+    invariant if ledger.has_fresh_items { not ledger.fresh.is_empty() }
+    invariant (done == 0) == (ledger.carried.is_empty() and ledger.fresh.is_empty())
+    invariant if every sum in ledger.sums { matches_to_the_cent(sum) } {
+      ledger.carried.sum(value_of) + ledger.fresh.sum(value_of) == owed_for(rows, done)
+    }
+
+    invariant passes_no_wrong_total(ledger.sums, rows, done)
+
     if row.role.is_a_total() { ledger.add_total(row) } else { ledger.add_amount(row) }
   }
 
-  var sums = ledger.sums + rows[..start].filter_map(headline => headline_check(headline, body))
-  if tax_check(body) is some(tax) { sums.push(tax) }
-  sums.sorted_by(sum => sum.total.word.line)
+  ledger.sums
+}
+
+pub fn read_sums(rows: [Row]) -> List<Sum> {
+  proved require are_in_order(rows)
+  claim accounts_for(result, body_of(rows))
+
+  start = headline_count(rows)
+  body = rows[start..]
+  var checks = rows[..start].filter_map(headline => headline_check(headline, body))
+  if tax_check(body) is some(tax) { checks.push(tax) }
+
+  additions = added_up(body)
+  spec (was_added, was_checked) = (additions, checks)
+  sums = (additions + checks).sorted_by(sum => sum.total.word.line)
+  proof checks_change_nothing(sums, was_added, was_checked, body)
+  sums
 }

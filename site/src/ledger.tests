@@ -1,3 +1,5 @@
+import ./invoice { Invoice }
+import ./numbers { money }
 import ./rows { read_rows }
 import ./words { read_lines }
 
@@ -51,3 +53,61 @@ expect sums_in(["Subtotal 10.00", "Less tax 20% 2.00", "Total 8.00"])
 
 expect sums_in(["Lessons 9.00", "Less deposit -3.00", "Total 6.00"])
   == ["the total on line 3: 9.00 + -3.00 = 6.00"]
+
+// "=" stands for the line's amount. A total's sign is 0, and so is that of a line that's left out.
+table Entry       | text: Str                | sign: Int | is_a_total: Bool {
+  item            | "Ink ="                  | 1         | false
+  priced          | "Ink 1 = ="              | 1         | false
+  wrapped         | "Ink\n="                 | 1         | false
+  work            | "Work carried out ="     | 1         | false
+  refund          | "Refund (=)"             | -1        | false
+  charge          | "Delivery ="             | 1         | false
+  tax             | "VAT ="                  | 1         | false
+  discount        | "Discount ="             | -1        | false
+  marked_discount | "Discount -="            | -1        | false
+  deduction       | "Less deposit inc VAT =" | -1        | false
+  subtotal        | "Subtotal ="             | 0         | true
+  total           | "Total ="                | 0         | true
+  due             | "Amount due ="           | 0         | true
+  note            | "Includes VAT ="         | 0         | false
+  carried         | "Carried over ="         | 0         | false
+  prose           | "Thank you"              | 0         | false
+}
+
+type Cents = Int where 1 <= it <= 500_000
+type Entries = List<(Entry, Cents)> where it.size <= 8
+
+// The claims start from the rows. This starts from the text, so it sees a line that never gets
+// there.
+test "in any order of lines, each amount is in the next total's sum alone" (entries: Entries) {
+  var text = "Paper 1.00\n", owed = 100, section = 100, has_new_items = true
+  var waiting: List<(Int, Bool)> = [(1, false)], expected = List<(Int, Bool, Int)>()
+  var total_lines = List<Int>()
+  for (entry, cents) in entries + [(Entry.due, 1)] {
+    stated = if entry is :subtotal and has_new_items { section } else { owed }
+    shown = money(if entry.is_a_total { stated } else { cents }).replace("minus ", "-")
+    text += "{entry.text.replace("=", shown)}\n"
+    line = text.count("\n")
+
+    owed += entry.sign * cents
+    section += entry.sign * cents
+    if entry is :item | :priced | :wrapped | :work | :refund { has_new_items = true }
+    if entry.sign != 0 { waiting.push((line, entry.sign < 0)) }
+    if entry.is_a_total {
+      expected += waiting.take().map(((from, is_negative)) => (from, is_negative, line))
+      total_lines.push(line)
+      section = 0
+      has_new_items = false
+    }
+  }
+
+  sums = Invoice(text).sums
+  additions = sums.filter(sum => sum.formula is :addition(_))
+  found = additions.flat_map(sum => {
+    sum.parts().map(term => (term.word.line, term.is_negative, sum.total.word.line))
+  })
+
+  expect found.filter(it => not total_lines.has(it.0)) == expected
+  expect additions.map(sum => sum.total.word.line) == total_lines
+  expect sums.all(sum => sum.outcome() is :matches)
+}

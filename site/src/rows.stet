@@ -9,7 +9,7 @@ import ./numbers {
   is_amount, is_currency, is_misread_quantity, looks_like_amount, looks_like_quantity,
   read_thousandths, split_currency,
 }
-import ./words { Line, Word, is_currency_sign }
+import ./words { Line, Word, are_numbered, is_currency_sign, is_from }
 
 pub data Pricing { quantity: Word, price: Word }
 
@@ -22,6 +22,19 @@ pub data Row {
   pricing: Pricing? = none,
   rate: Word? = none,
   misread_quantity: Word? = none,
+}
+
+pub spec fn has_words_from(row: Row, lines: [Line]) -> Bool {
+  is_from(row.amount, lines)
+    and (if row.pricing is some(it) { is_from(it.quantity, lines) and is_from(it.price, lines) })
+    and (if row.rate is some(rate) { is_from(rate, lines) })
+}
+
+// No line is more than one row.
+pub spec fn are_in_order(rows: [Row]) -> Bool {
+  every later in 0..rows.size {
+    every earlier in 0..later { rows[earlier].amount.line < rows[later].amount.line }
+  }
 }
 
 // What the headings over the items say about their quantities. With a column for tax or discount,
@@ -135,6 +148,8 @@ fn misread_quantity(words: [Word], headings: Headings) -> Word? {
 
 // `words` are those before the line's amount, and `misread` is known to be its quantity.
 fn read_pricing(words: [Word], quantities: Quantities, misread: Word?) -> Pricing? {
+  claim if result is some(pricing) { words.has(pricing.quantity) and words.has(pricing.price) }
+
   if quantities is :unusable { return none }
   [.., earlier, later] = without_units(words) else return none
 
@@ -188,6 +203,12 @@ pub fn telling_words(line: Line) -> List<Word> { line.words.filter(is_telling) }
 // `label_above` stands in when an amount is alone on its line. `below_total` is the line that's
 // straight after the last total or amount due.
 fn read_row(line: Line, label_above: [Word], headings: Headings, below_total: Int?) -> Row? {
+  claim if result is some(row) {
+    line.words.has(row.amount)
+      and (if row.pricing is some(it) { line.words.has(it.quantity) and line.words.has(it.price) })
+      and (if row.rate is some(rate) { line.words.has(rate) or label_above.has(rate) })
+  }
+
   words = telling_words(line)
   amount = try words.last()
   earlier = words[..words.size - 1]
@@ -215,10 +236,18 @@ fn read_row(line: Line, label_above: [Word], headings: Headings, below_total: In
 }
 
 pub fn read_rows(lines: [Line]) -> List<Row> {
+  proved require are_numbered(lines)
+  claim are_in_order(result)
+  claim every row in result { has_words_from(row, lines) }
+
   var rows = List<Row>(), label_above = List<Word>(), headings = Headings {}
   var was_carried = false, was_total = false
   var below_total: Int? = none
-  for line in lines {
+  for done, line in lines {
+    invariant are_in_order(rows) and every row in rows { row.amount.line <= done }
+    invariant every row in rows { has_words_from(row, lines) }
+    invariant every word in label_above { is_from(word, lines) }
+
     if line.words.is_empty() { continue }
     if was_total { below_total = line.number }
     was_total = false

@@ -69,7 +69,7 @@ pub fn Sum.after(self, change: Change) -> Sum {
   Sum { name: @name, formula, total: @total.after(change) }
 }
 
-spec fn value_of(figure: Figure) -> Int {
+pub spec fn value_of(figure: Figure) -> Int {
   (figure.magnitude else 0) * (if figure.is_negative { -1 } else { 1 })
 }
 

@@ -11,6 +11,10 @@ pub spec fn is_on(word: Word, line: Line) -> Bool {
   word.line == line.number and stands_at(line.text, word.text, word.at - line.at)
 }
 
+pub spec fn is_from(word: Word, lines: [Line]) -> Bool {
+  1 <= word.line <= lines.size and is_on(word, lines[word.line - 1])
+}
+
 pub spec fn are_numbered(lines: [Line]) -> Bool {
   every i, line in lines {
     line.number == i + 1 and every word in line.words { is_on(word, line) }
