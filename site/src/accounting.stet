@@ -1,7 +1,7 @@
 // What it means for the sums to account for an invoice's rows. It's only for claims, and shares
 // nothing with the ledger, so that one slip can't change both.
 import ./numbers { read_cents }
-import ./rows { Row, are_in_order }
+import ./rows { Row, are_in_order, is_figure_on }
 import ./sums { Figure, Sum, matches_to_the_cent }
 import ./words { Word }
 
@@ -117,7 +117,8 @@ pub spec fn multiplies_out(sums: [Sum], rows: [Row]) -> Bool {
     if not is_total(row) and row.pricing is some(pricing) {
       any sum in sums {
         sum.formula is :product(quantity, price)
-          and (quantity.word, price.word, sum.total.word) == (pricing.quantity, pricing.price, row.amount)
+          and (quantity.word, price.word, sum.total.word)
+            == (pricing.quantity, pricing.price, row.amount)
       }
     }
   }
@@ -149,6 +150,18 @@ pub spec fn passes_no_wrong_total(sums: [Sum], rows: [Row], size: Int) -> Bool {
     every end in 0..size {
       if rows[end].role is :total | :due { cents_at(rows, end) == owed_for(rows, end + 1) }
     }
+  }
+}
+
+pub spec fn is_printed(figure: Figure, rows: [Row]) -> Bool {
+  any row in rows { is_figure_on(figure.word, row) }
+}
+
+// Whether every figure of the sum is a word on one of the rows.
+pub spec fn is_printed_in(sum: Sum, rows: [Row]) -> Bool {
+  is_printed(sum.total, rows) and match sum.formula {
+    :addition(terms) => every term in terms { is_printed(term, rows) }
+    :product(a, b) | :percentage(a, b) => is_printed(a, rows) and is_printed(b, rows)
   }
 }
 

@@ -4,7 +4,8 @@ import ./invoice { Invoice }
 import ./offers { Offer }
 import ./phrases { place_of, single_spaced }
 import ./repairs { Repair }
-import ./words { Word }
+import ./review { stands_at }
+import ./words { Word, is_change_to }
 
 // Some words that read alike, and are retyped together.
 pub data Target { label: Text, words: List<Word> } where not words.is_empty()
@@ -16,6 +17,10 @@ fn target_of(words: [Word]) -> Target {
 }
 
 pub fn doubt_targets(doubt: Doubt) -> List<Target> {
+  claim every target in result {
+    every word in target.words { doubt.words().has(word) }
+  }
+
   match doubt {
     :mixed(mixed) => [target_of(mixed.copies)]
     :reference(spellings) => spellings.reversed().map(spelling => target_of(spelling.words))
@@ -30,6 +35,11 @@ pub fn doubt_targets(doubt: Doubt) -> List<Target> {
 
 // Every line has a target, so that one that the scanner left blank can be filled in.
 pub fn line_targets(invoice: Invoice) -> List<Target> {
+  claim result.size == invoice.lines.size
+  claim every at, target in result {
+    target.words is [word] and word.line == at + 1 and stands_at(invoice.text, word.text, word.at)
+  }
+
   invoice.lines.map(line => {
     content = if line.text.is_blank() { "blank" } else { single_spaced(line.text).first_chars(60) }
     Target { label: "Line {line.number}: {content}", words: [line.whole()] }
@@ -46,6 +56,12 @@ pub table explain(refusal: Refusal) -> Str {
 
 // What's typed is used exactly as it is, and is judged against the sums like any other repair.
 pub fn typed_offer(target: Target, typed: Str, invoice: Invoice) -> Offer {
+  claim if succeeds {
+    every change in result.changes {
+      change.to == typed and any word in target.words { is_change_to(change, word) }
+    }
+  }
+
   if typed.is_blank() { fail Refusal.blank }
   if typed.has('\n') { fail Refusal.several_lines }
   changes = changes_to(typed, target.words)

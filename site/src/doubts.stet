@@ -5,10 +5,10 @@ import ./mixed { end_readings, number_readings, word_readings }
 import ./numbers { is_amount, read_cents }
 import ./references { Spelling, find_disagreements, labeled_numbers }
 import ./repairs { Repair, adds_leading_zero, balancing_changes, repairs_for }
-import ./review { Change }
+import ./review { Change, stands_at }
 import ./rows { misread_rates }
 import ./sums { Sum, Unit }
-import ./words { Word }
+import ./words { Line, Word, is_change_to, is_from, word_is_in_text }
 
 // Every copy of one suspect word, and what it may have been.
 pub data Mixed { copies: List<Word>, readings: List<Text> } where not copies.is_empty()
@@ -49,6 +49,14 @@ pub fn Doubt.id(self) -> Text {
 
 // The changes that make all these words read the same, in the order that they have to be made.
 pub fn changes_to(text: Str, words: [Word]) -> List<Change> {
+  claim every change in result {
+    change.to == text and any word in words { is_change_to(change, word) }
+  }
+
+  claim every word in words {
+    word.text == text or any change in result { is_change_to(change, word) }
+  }
+
   words.filter(word => word.text != text).sorted_by(word => -word.at).map(it => it.change_to(text))
 }
 
@@ -67,6 +75,13 @@ fn reference_readings(spellings: [Spelling]) -> List<Text> {
 pub fn Doubt.options(self) -> List<List<Change>> {
   claim if self is :sum(sum) {
     every change in balancing_changes(sum) { result.has([change]) }
+  }
+
+  // A repair touches nothing but the words in doubt.
+  claim every changes in result {
+    every change in changes {
+      any word in @words() { is_change_to(change, word) }
+    }
   }
 
   match self {
@@ -100,6 +115,10 @@ fn damaged_readings(word: Word, balancing: [Change]) -> List<Text> {
 }
 
 fn find_mixed(invoice: Invoice, already_doubted: Set<Size>) -> List<Mixed> {
+  claim every mixed in result {
+    every word in mixed.copies { is_from(word, invoice.lines) }
+  }
+
   units = unreadable_figures(invoice)
   balancing = invoice.sums.filter(sum => sum.outcome() is :unreadable).flat_map(balancing_changes)
   labeled = labeled_numbers(invoice.lines)
@@ -107,6 +126,10 @@ fn find_mixed(invoice: Invoice, already_doubted: Set<Size>) -> List<Mixed> {
   // Copies of a word are one doubt, but amounts on different lines may only be alike by chance.
   var found = Map<(Text, Int?), Mixed>()
   for word in invoice.lines.flat_map(line => line.words) {
+    invariant every _, mixed in found {
+      every copy_of in mixed.copies { is_from(copy_of, invoice.lines) }
+    }
+
     if already_doubted.has(word.at) { continue }
     is_number = units.has(word.at) or is_amount(word)
     if is_number and not units.has(word.at) and read_cents(word.text) is not none { continue }
@@ -135,9 +158,34 @@ fn find_mixed(invoice: Invoice, already_doubted: Set<Size>) -> List<Mixed> {
   found.values()
 }
 
+spec fn is_about(doubt: Doubt, lines: [Line]) -> Bool {
+  opaque
+
+  match doubt {
+    :mixed(mixed) => every word in mixed.copies { is_from(word, lines) }
+    :reference(spellings) => every it in spellings {
+      every word in it.words { is_from(word, lines) }
+    }
+    :sum(sum) => every figure in sum.figures() { is_from(figure.word, lines) }
+  }
+}
+
+proof fn doubt_is_in_text(doubt: Doubt, invoice: Invoice) {
+  require is_about(doubt, invoice.lines)
+  claim every word in doubt.words() { stands_at(invoice.text, word.text, word.at) } by {
+    prove is_from(word, invoice.lines)
+    word_is_in_text(word, invoice.lines, invoice.text)
+  }
+}
+
 pub fn find_doubts(invoice: Invoice) -> List<Doubt> {
   // No sum that's out goes unmentioned, and no sum that matches is called wrong.
   claim every sum in invoice.sums { result.has(:sum(sum)) == (sum.outcome() is :off(_, _)) }
+
+  // What she's asked about is in the text, at the place that a fix would change.
+  claim every doubt in result {
+    every word in doubt.words() { stands_at(invoice.text, word.text, word.at) }
+  }
 
   references = find_disagreements(invoice.lines)
     .map(spellings => Doubt.reference(spellings))
@@ -145,5 +193,16 @@ pub fn find_doubts(invoice: Invoice) -> List<Doubt> {
   doubted = Set.of(references.flat_map(doubt => doubt.words()).map(word => word.at))
   mixed = find_mixed(invoice, doubted).map(it => Doubt.mixed(it))
   failed = invoice.sums.filter(sum => sum.outcome() is :off(_, _)).map(sum => Doubt.sum(sum))
-  mixed + references + failed
+  prove every doubt in references { is_about(doubt, invoice.lines) }
+  prove every doubt in mixed { is_about(doubt, invoice.lines) }
+  prove every sum in invoice.sums { is_about(:sum(sum), invoice.lines) }
+  prove every doubt in failed { is_about(doubt, invoice.lines) }
+  doubts = mixed + references + failed
+  prove every doubt in doubts {
+    every word in doubt.words() { stands_at(invoice.text, word.text, word.at) }
+  } by {
+    doubt_is_in_text(doubt, invoice)
+  }
+
+  doubts
 }

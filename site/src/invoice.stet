@@ -1,10 +1,10 @@
 // A text, with all that has been read from it.
-import ./accounting { accounts_for, body_of }
+import ./accounting { accounts_for, body_of, is_printed_in }
 import ./damage { with_damage_marked }
 import ./ledger { read_sums, unread_total }
 import ./numbers { read_cents }
 import ./review { Change, changed }
-import ./rows { Row, read_rows }
+import ./rows { Row, has_words_from, read_rows }
 import ./sums { Sum, matches_to_the_cent }
 import ./words { Line, Word, are_lines_of, read_lines }
 
@@ -15,6 +15,8 @@ pub type Invoice {
   pub readonly sums: List<Sum>,
 }
   claim are_lines_of(@lines, @text)
+  claim every row in @rows { has_words_from(row, @lines) }
+  claim every sum in @sums { is_printed_in(sum, @rows) }
 
 pub fn Invoice.new(text: Str) -> Invoice {
   claim result.text == text

@@ -3,7 +3,7 @@
 import ./accounting {
   accounts_for, adds_only_totals, are_from, body_of, checks_change_nothing, has_figure_for,
   has_new_items, has_no_total, is_outstanding, is_total, leaves_nothing_out, makes_nothing_up,
-  multiplies_out, owed_for, passes_no_wrong_total, times_added, times_in,
+  multiplies_out, is_printed, is_printed_in, owed_for, passes_no_wrong_total, times_added, times_in,
 }
 import ./labels { Role }
 import ./rows { Row, are_in_order }
@@ -65,7 +65,9 @@ fn Ledger.add_total(edit self, row: Row) {
 // A rate is only checked where it's plain what it's a rate of, which is when there's one subtotal
 // and one tax, and they're next to each other.
 fn tax_check(rows: [Row]) -> Sum? {
-  claim if result is some(sum) { sum.formula is :percentage(_, _) }
+  claim if result is some(sum) {
+    sum.formula is :percentage(_, _) and is_printed_in(sum, rows)
+  }
 
   if rows.count(row => row.role is :tax) != 1 { return none }
   if rows.count(row => row.role is :subtotal) != 1 { return none }
@@ -86,7 +88,11 @@ fn headline_count(rows: [Row]) -> Int {
 
 fn headline_check(headline: Row, body: [Row]) -> Sum? {
   proved require is_total(headline)
-  claim if result is some(sum) { adds_only_totals(sum, body) }
+  claim if result is some(sum) {
+    adds_only_totals(sum, body)
+      and sum.formula is :addition(_)
+      and sum.total.word == headline.amount
+  }
 
   repeated = try (body.last_where(row => row.role == headline.role)
     else body.last_where(row => row.role.is_a_total()))
@@ -107,6 +113,7 @@ fn added_up(rows: [Row]) -> List<Sum> {
   claim leaves_nothing_out(result, rows, rows.size)
   claim makes_nothing_up(result, rows)
   claim multiplies_out(result, rows)
+  claim every sum in result { is_printed_in(sum, rows) }
   claim every word: Word {
     times_added(result, word) <= rows.count(row => row.amount == word)
   }
@@ -125,6 +132,7 @@ fn added_up(rows: [Row]) -> List<Sum> {
 
     invariant leaves_nothing_out(ledger.sums, rows, done)
     invariant multiplies_out(ledger.sums, rows[..done])
+    invariant every sum in ledger.sums { is_printed_in(sum, rows) }
     invariant makes_nothing_up(ledger.sums, rows)
       and are_from(ledger.carried, rows)
       and are_from(ledger.fresh, rows)
@@ -150,6 +158,7 @@ fn added_up(rows: [Row]) -> List<Sum> {
 pub fn read_sums(rows: [Row]) -> List<Sum> {
   proved require are_in_order(rows)
   claim accounts_for(result, body_of(rows))
+  claim every sum in result { is_printed_in(sum, rows) }
 
   start = headline_count(rows)
   body = rows[start..]

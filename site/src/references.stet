@@ -3,7 +3,7 @@ import ./labels { Phrase }
 import ./lookalikes { digits_like, outline, similar_digits }
 import ./numbers { is_amount }
 import ./rows { phrase_of }
-import ./words { Line, Word }
+import ./words { Line, Word, are_numbered, is_from, is_on }
 
 // One way that a reference is written, and every place where it's written so.
 pub data Spelling { key text: Text, words: List<Word> }
@@ -86,6 +86,8 @@ fn sort_code_at(line: Line, at: Int, above: [Word]) -> Word? {
 }
 
 fn mentions_on(line: Line, above: [Word]) -> List<Mention> {
+  claim every mention in result { line.words.has(mention.word) or is_on(mention.word, line) }
+
   is_priced = line.words.any(is_amount)
   var mentions = List<Mention>()
   for at, word in line.words {
@@ -148,6 +150,12 @@ fn disagree(a: Mention, b: Mention) -> Bool {
 
 // The spellings of one reference, with the commonest first.
 fn spellings_of(mentions: [Mention]) -> List<Spelling> {
+  claim every spelling in result {
+    every word in spelling.words {
+      any mention in mentions { mention.word == word }
+    }
+  }
+
   words = mentions.map(mention => mention.word).sorted_by(word => word.at)
   words
     .group_by(word => word.text)
@@ -155,14 +163,29 @@ fn spellings_of(mentions: [Mention]) -> List<Spelling> {
     .sorted_by(spelling => -spelling.words.size)
 }
 
+spec fn are_from(mentions: [Mention], lines: [Line]) -> Bool {
+  every mention in mentions { is_from(mention.word, lines) }
+}
+
 // Each reference that's spelled in more than one way.
 pub fn find_disagreements(lines: [Line]) -> List<List<Spelling>> {
+  proved require are_numbered(lines)
+  claim every spellings in result {
+    every spelling in spellings {
+      every word in spelling.words { is_from(word, lines) }
+    }
+  }
+
   var groups = List<List<Mention>>()
   mentions =
     List.filled_by(lines.size, index => mentions_on(lines[index], words_above(lines, index)))
   for mention in mentions.flatten() {
+    invariant every group in groups { are_from(group, lines) }
+
     var joined: List<Mention> = [mention]
     for at in reverse 0..groups.size {
+      invariant are_from(joined, lines) and every group in groups { are_from(group, lines) }
+
       if groups[at].any(other => other.word.text == mention.word.text or disagree(other, mention)) {
         joined.append(groups.remove(at))
       }

@@ -5,6 +5,7 @@ import ./lookalikes { similar_digits, swapped }
 import ./numbers { has_cents, split_currency }
 import ./review { Change }
 import ./sums { Figure, Sum, matches_to_the_cent }
+import ./words { is_change_to }
 
 // A sum is `:waiting` while one of its figures can't be read, and `:lost` if the repair leaves
 // nothing that can be recognized as that sum.
@@ -111,6 +112,10 @@ fn misreadings(figure: Figure, has_dollars: Bool) -> List<Text> {
 }
 
 fn candidates(sum: Sum) -> List<Change> {
+  claim every change in result {
+    any figure in sum.figures() { is_change_to(change, figure.word) }
+  }
+
   figures = sum.figures()
 
   // While a figure can't be read, no change to any other can make the sum match.
@@ -127,6 +132,10 @@ fn candidates(sum: Sum) -> List<Change> {
 // Every way to make a sum match by undoing one slip in one of its figures.
 pub fn balancing_changes(sum: Sum) -> List<Change> {
   claim every change in result { matches_to_the_cent(sum.after(change)) }
+  claim every change in result {
+    any figure in sum.figures() { is_change_to(change, figure.word) }
+  }
+
   claim every change in candidates(sum) {
     if matches_to_the_cent(sum.after(change)) { result.has(change) }
   }

@@ -24,10 +24,17 @@ pub data Row {
   misread_quantity: Word? = none,
 }
 
+pub spec fn is_figure_on(word: Word, row: Row) -> Bool {
+  word == row.amount
+    or word == row.pricing?.quantity
+    or word == row.pricing?.price
+    or word == row.rate
+}
+
 pub spec fn has_words_from(row: Row, lines: [Line]) -> Bool {
-  is_from(row.amount, lines)
-    and (if row.pricing is some(it) { is_from(it.quantity, lines) and is_from(it.price, lines) })
-    and (if row.rate is some(rate) { is_from(rate, lines) })
+  every word: Word {
+    if is_figure_on(word, row) { is_from(word, lines) }
+  }
 }
 
 // No line is more than one row.

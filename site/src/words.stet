@@ -26,6 +26,16 @@ pub spec fn are_lines_of(lines: [Line], text: Str) -> Bool {
   are_numbered(lines) and every line in lines { stands_at(text, line.text, line.at) }
 }
 
+pub proof fn word_is_in_text(word: Word, lines: [Line], text: Str) {
+  require are_lines_of(lines, text), is_from(word, lines)
+  claim stands_at(text, word.text, word.at)
+}
+
+// Whether the change is to just this word, where it stands.
+pub spec fn is_change_to(change: Change, word: Word) -> Bool {
+  change.line == word.line and change.at == word.at and change.from == word.text
+}
+
 pub fn Word.end(self) -> Int { @at + @text.size }
 
 pub fn Word.change_to(self, text: Str) -> Change {
