@@ -128,3 +128,33 @@ test "a letter by a number is left alone unless it's single, like a digit, and a
   )
   expect doubts_in(text) == []
 }
+
+// Makes the changes side by side, which only works if no two of them overlap.
+fn spliced(text: Str, changes: [Change]) -> Text {
+  var result = "", at = 0
+  for change in changes.sorted_by(it => it.at) {
+    result += "{text[at..change.at]}{change.to}"
+    at = change.at + change.from.size
+  }
+
+  result + text[at..]
+}
+
+type Piece = Int where 0 <= it < pieces.size
+
+const pieces: List<Text> = [
+  "Sort code ", "Sort code 1s 11 ", "11 11 ", "17 ", "\n", "\r\n", "Invoice ", "2O418 ", "20418 ",
+  "2041 ", "Payrnent ", "é ", "Total ", "£1?0.40", "1\u{41e}.00", "13.00\n",
+]
+
+test "each repair changes all that it names, and nothing else" (picks: List<Piece>) {
+  invoice = Invoice(picks.map(pick => pieces[pick]).join(""))
+  for doubt in find_doubts(invoice) {
+    words = doubt.words().sorted_by(word => word.at)
+    expect every i in 1..words.size { words[i - 1].end() <= words[i].at }
+    for changes in doubt.options() {
+      expect not changes.is_empty() and changes.all(change => change.from != change.to)
+      expect invoice.after(changes).text == spliced(invoice.text, changes)
+    }
+  }
+}

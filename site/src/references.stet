@@ -92,6 +92,8 @@ fn mentions_on(line: Line, above: [Word]) -> List<Mention> {
   var mentions = List<Mention>()
   for at, word in line.words {
     if sort_code_at(line, at, above) is some(code) {
+      // In "Sort code 1s 20 45 77", what seemed to start the code was the end of its label.
+      mentions.retain(earlier => earlier.word.end() <= code.at)
       mentions.push(Mention {
         word: code,
         characters: code.text.char_list(),

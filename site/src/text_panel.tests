@@ -45,3 +45,10 @@ test "a text with no sums isn't said to add up" {
   tab = open_invoice("Dear Sam")
   expect only_text(tab, "#sums-summary") == "No sums were found, so no arithmetic was checked."
 }
+
+test "a misread “is” isn't the start of the sort code after it" {
+  tab = open_invoice("Sort code 1s 11 11 11\nSort code 11 11 17")
+  expect tab.texts(css("mark")) == ["11 11 11", "11 11 17"]
+  tab.click("Change to 11 11 17")
+  expect corrected(tab) == "Sort code 1s 11 11 17\nSort code 11 11 17"
+}
