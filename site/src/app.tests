@@ -1,4 +1,4 @@
-import test_tabs { css, open_tab, role }
+import test_tabs { BrowserTab, css, open_tab, role }
 import ./helpers { corrected, heard, news, only_text, open_invoice, title }
 
 with test_tabs
@@ -133,12 +133,55 @@ test "a doubt that was kept in another tab isn't put to her again" {
   expect heard(first).starts_with("Mixed characters on line 3.")
 }
 
+// A tab that was frozen, or kept for the Back button, doesn't hear what the others save.
+fn unheard_review(tab: BrowserTab, verdicts: Str) -> Text {
+  review = `{"review":{"scanned":"1O\n2O","verdicts":[#]}}`.replace("#", verdicts)
+  tab.store(:local, "review", review, is_heard: false)
+  review
+}
+
+const first_fix = `{"fix":[{"line":1,"at":0,"from":"1O","to":"10"}]}`
+
+test "a tab that has missed another's verdict catches up, and doesn't erase it" {
+  tab = open_invoice("1O\n2O")
+  tab.click("Ask a colleague")
+  review = unheard_review(tab, first_fix)
+  tab.press(each("alt+1", "alt+k", "alt+a", "alt+u"))
+  expect tab.stored(:local, "review") == review
+  expect heard(tab).starts_with("Mixed characters on line 2.")
+  expect news(tab) == "Another tab changed this review. That leaves 1 doubt."
+
+  tab.click("Change to 20")
+  expect corrected(tab) == "10\n20"
+}
+
+test "a tab that has missed another's invoice doesn't paste over it" {
+  tab = open_tab("/")
+  review = unheard_review(tab, first_fix)
+  tab.click("Office supplies")
+  expect tab.stored(:local, "review") == review
+  expect heard(tab).starts_with("Mixed characters on line 2.")
+  expect news(tab) == "Another tab changed this review. That leaves 1 doubt."
+}
+
+test "a verdict doesn't bring back an invoice that another tab has forgotten" {
+  tab = open_invoice("Secret 1O")
+  tab.store(:local, "review", "\{}", is_heard: false)
+  tab.click("Change to 10")
+  expect heard(tab) == "" and tab.is_visible("Find the doubts")
+  expect not (tab.stored(:local, "review") else "").contains("Secret")
+}
+
 test "she can carry on when the browser can't save" {
   tab = open_tab("/")
   tab.set_storage_full(true)
   tab.click("Office supplies")
   tab.click("Change to 105.00")
   expect corrected(tab).contains("105.00")
+  tab.click("Change to TOTAL")
+  tab.click("Undo")
+  expect news(tab) == "Undid the fix on line 18. That leaves 5 doubts."
+  expect corrected(tab).contains("105.00") and corrected(tab).contains("T0TAL")
   expect tab.texts(role(:alert)).any(text => text.contains("save"))
 }
 

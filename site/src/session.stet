@@ -59,8 +59,21 @@ task resume {
   }
 }
 
+// A tab that was frozen may have missed what another has saved. Then what she did here was about a
+// review that's gone, so it's dropped, and this tab catches up.
+fn save(was: Review?, now: Review?) -> Bool {
+  is_saved = @saved.change(it => {
+    if it.review != was { return false }
+    it.review = now
+    true
+  })
+
+  if not is_saved { hear_other_tab() }
+  is_saved
+}
+
 pub fn start(text: Str) {
-  @saved.set(Saved { review: Review(text) })
+  if not save(none, Review(text)) { return }
   @chosen = none
   lines = @invoice.lines.size.with_noun("line", "lines")
   found = if @open.is_empty() { "no doubts" } else { @open.size.with_noun("doubt", "doubts") }
@@ -71,7 +84,7 @@ fn decide(verdict: Verdict, news: Str) {
   var decided = @review else return
   settled = copy @current
   decided.decide(verdict)
-  @saved.set(Saved { review: decided })
+  if not save(@review, decided) { return }
   @chosen = if settled is some(doubt) { next_after(doubt, @open)?.id() } else { none }
   announcer.report("{news} {doubts_left()}", whole_brief())
 }
@@ -143,7 +156,7 @@ pub fn reopen(doubt: Doubt) {
 pub fn undo() {
   var undone = @review else return
   verdict = undone.undo() else return announcer.notify("There's nothing to undo.", kind: :info)
-  @saved.set(Saved { review: undone })
+  if not save(@review, undone) { return }
   @chosen = subject_of(verdict, @doubts)?.id()
   what = match verdict {
     :fix(changes) => "the fix on {lines_named(changes.map(change => change.line))}"
