@@ -20,6 +20,30 @@ with Voice = BrowserVoice {}
 // Her work is never erased without asking.
 claim before session.forget() { dialog.confirm returned true }
 
+// Nothing else writes to the saved review, and only these lead to a verdict or take one back.
+claim never uses Storage.set except [
+  session.save,
+  session.forget,
+  settings.set_reads_aloud,
+  settings.set_single_keys,
+]
+
+claim never uses session.save except [session.start, session.decide, session.undo]
+
+claim never uses session.decide except [
+  session.take_repair,
+  session.fix_as_typed,
+  session.keep,
+  session.ask,
+]
+
+claim never uses session.keep except [keys.run]
+claim never uses session.ask except [keys.run]
+claim never uses session.undo except [keys.run]
+claim never uses keys.run except [keys.press, keys.ShortcutButton]
+claim never uses session.take_repair except [keys.press, doubt_card.OfferRow]
+claim never uses session.fix_as_typed except [CorrectionDialog]
+
 view Page() {
   var shows_help = false
 

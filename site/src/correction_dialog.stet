@@ -10,6 +10,9 @@ import ./spelling { spell }
 const pause_in_typing = 700ms
 
 pub view CorrectionDialog(title: Str, targets: [Target], first: Int) {
+  // Opening the form, choosing, typing and hearing the preview change nothing.
+  claim never uses session.save except [submit]
+
   var selected = first
   var typed = targets[first].text()
   var status = ""

@@ -35,10 +35,11 @@ spec fn after_each(text: Str, changes: [Change]) -> Str {
   earlier[..change.at] + change.to + earlier[end..]
 }
 
+fn Change.is_found_in(self, text: Str) -> Bool { text.slice(@at, @at + @from.size) == @from[..] }
+
 fn Change.made_in(self, text: Str) -> Text {
-  end = @at + @from.size
-  if text.slice(@at, end) != @from[..] { return text }
-  "{text[..@at]}{@to}{text[end..]}"
+  if not @is_found_in(text) { return text }
+  "{text[..@at]}{@to}{text[@at + @from.size..]}"
 }
 
 // Makes the changes in order, so of several that were found together the last in the text has to
@@ -54,6 +55,27 @@ pub fn changed(text: Str, changes: [Change]) -> Text {
   }
 
   current
+}
+
+// Whether each change finds its own characters when its turn comes, and puts others there.
+pub spec fn all_take_effect(text: Str, changes: [Change]) -> Bool {
+  every i, change in changes {
+    stands_at(after_each(text, changes[..i]), change.from, change.at) and change.to != change.from
+  }
+}
+
+pub fn can_make(text: Str, changes: [Change]) -> Bool {
+  claim result == all_take_effect(text, changes)
+
+  var current: Text = text
+  for i, change in changes {
+    invariant current == after_each(text, changes[..i]) and all_take_effect(text, changes[..i])
+
+    if not change.is_found_in(current) or change.to == change.from { return false }
+    current = change.made_in(current)
+  }
+
+  true
 }
 
 pub fn Verdict.changes(self) -> List<Change> {
@@ -94,4 +116,21 @@ pub fn Review.undo(edit self) -> Verdict? {
   claim if result is none { identical(self, old self) }
 
   @verdicts.pop()
+}
+
+// Whether `now` is the same scan and the same verdicts, with one more after them.
+pub spec fn has_one_more(was: Review, now: Review) -> Bool {
+  now.scanned == was.scanned
+    and now.verdicts.size == was.verdicts.size + 1
+    and was.verdicts.is_prefix_of(now.verdicts)
+}
+
+// The saved review may only begin with no verdicts, lose its last one, or gain one. Each change of
+// a new fix has to take effect.
+pub spec fn is_one_step(was: Review?, now: Review) -> Bool {
+  earlier = was else return now.verdicts.is_empty()
+  if has_one_more(now, earlier) { return true }
+  has_one_more(earlier, now)
+    and now.verdicts.last() is some(verdict)
+    and if verdict is :fix(changes) { all_take_effect(earlier.text(), changes) }
 }

@@ -28,3 +28,11 @@ test "undoing every verdict gives back the scanned text" (scanned: Text, verdict
   expect review.undo() is none
   expect review.text() == scanned
 }
+
+test "a fix can be made only if each change finds its text, and changes it" {
+  (first, second) = (fix(0, "1O", "100").changes(), fix(3, "2O", "20").changes())
+  expect can_make("1O 2O", second + first) and can_make("1O 2O", [])
+  expect not can_make("1O 2O", first + second)
+  expect not can_make("£1O", fix(each(0, 1, 3, 99), "1O", "10").changes())
+  expect not can_make("1O", fix(0, "1O", "1O").changes())
+}

@@ -10,7 +10,7 @@ import ./invoice { Invoice }
 import ./offers { Offer, effect_sentence }
 import ./phrases { as_sentence, lines_named, single_spaced }
 import ./queue { next_after, step_from, subject_of, with_standing }
-import ./review { Change, Review, Verdict }
+import ./review { Change, Review, Verdict, can_make, is_one_step }
 import ./summary { closing_sentences }
 
 data Saved { review: Review? = none }
@@ -61,7 +61,9 @@ task resume {
 
 // A tab that was frozen may have missed what another has saved. Then what she did here was about a
 // review that's gone, so it's dropped, and this tab catches up.
-fn save(was: Review?, now: Review?) -> Bool {
+fn save(was: Review?, now: Review) -> Bool {
+  proved require is_one_step(was, now)
+
   is_saved = @saved.change(it => {
     if it.review != was { return false }
     it.review = now
@@ -81,10 +83,13 @@ pub fn start(text: Str) {
 }
 
 fn decide(verdict: Verdict, news: Str) {
-  var decided = @review else return
+  was = copy @review else return
+  if not can_make(was.text(), verdict.changes()) { panic("a fix has to find its own text") }
+
   settled = copy @current
+  var decided = copy was
   decided.decide(verdict)
-  if not save(@review, decided) { return }
+  if not save(was, decided) { return }
   @chosen = if settled is some(doubt) { next_after(doubt, @open)?.id() } else { none }
   announcer.report("{news} {doubts_left()}", whole_brief())
 }
@@ -109,11 +114,15 @@ pub fn fix_as_typed(offer: Offer) {
 }
 
 pub fn type_correction() {
+  claim never uses save
+
   doubt = @current else return say_none_left()
   @typing = Typing { title: "Type a correction", targets: doubt_targets(doubt) }
 }
 
 pub fn edit_line() {
+  claim never uses save
+
   line = @current?.word().line else 1
   @typing = Typing { title: "Edit a line", targets: line_targets(@invoice), first: line - 1 }
 }
@@ -130,9 +139,15 @@ pub fn ask() {
   decide(:ask(doubt.id()), "Saved for a colleague.")
 }
 
-pub fn repeat() { announcer.say(whole_brief()) }
+pub fn repeat() {
+  claim never uses save
+
+  announcer.say(whole_brief())
+}
 
 pub fn spell_out() {
+  claim never uses save
+
   announcer.say(spelled_out(@current else return say_none_left()))
 }
 
@@ -143,20 +158,25 @@ pub live position = match @current.map(doubt => @open.find(doubt)) {
 }
 
 pub fn step(steps: Int) {
+  claim never uses save
+
   @chosen = step_from(@current else return say_none_left(), steps, @open)?.id()
   announcer.report(if @current is none { doubts_left() } else { "{@position}." }, whole_brief())
 }
 
 // Goes back to a doubt that she has kept or saved, as when a colleague has answered.
 pub fn reopen(doubt: Doubt) {
+  claim never uses save
+
   @chosen = doubt.id()
   announcer.report("{@position}.", whole_brief())
 }
 
 pub fn undo() {
-  var undone = @review else return
+  was = copy @review else return
+  var undone = copy was
   verdict = undone.undo() else return announcer.notify("There's nothing to undo.", kind: :info)
-  if not save(@review, undone) { return }
+  if not save(was, undone) { return }
   @chosen = subject_of(verdict, @doubts)?.id()
   what = match verdict {
     :fix(changes) => "the fix on {lines_named(changes.map(change => change.line))}"
@@ -169,6 +189,8 @@ pub fn undo() {
 
 // The doubt in front of her may no longer be the one that she heard, so it's announced again.
 fn hear_other_tab() {
+  claim never uses save
+
   stop_typing()
   @chosen = none
   if @review is none { return announcer.hush() }

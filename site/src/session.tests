@@ -1,0 +1,104 @@
+import test_tabs { BrowserTab, css, wait }
+import ./helpers { corrected, only_text, open_invoice }
+import ./voice { Voice }
+
+with test_tabs, Voice = SilentVoice {}
+
+// The browser's own voice would move these tests to Chromium, which is far slower.
+type SilentVoice {}
+
+SilentVoice is Voice {
+  fn speak(self, _text: Str) -> Bool { true }
+}
+
+table Control | label: Str          | keys: Str {
+  repair      | ""                  | "alt+1"
+  keep        | "Keep as it is"     | "alt+k"
+  ask         | "Ask a colleague"   | "alt+a"
+  undo        | "Undo"              | "alt+u"
+  next        | "Next"              | "alt+n"
+  previous    | "Previous"          | "alt+p"
+  repeat      | "Repeat"            | "alt+r"
+  spell       | "Spell"             | "alt+s"
+  retype      | "Type a correction" | "alt+t"
+  line        | "Edit a line"       | "alt+l"
+  copy_text   | "Copy text"         | ""
+  download    | "Download text"     | ""
+  help        | "Help and keys"     | ""
+  new_invoice | "New invoice"       | ""
+  read_aloud  | "Read aloud"        | ""
+}
+
+fn use(tab: BrowserTab, control: Control, by_key: Bool) {
+  target = if control is :repair { css(".offer") } else { "{control.label}" }
+  if control.keys.is_empty() or (not by_key and tab.count(target) == 1) {
+    tab.click(target)
+  } else {
+    tab.press(control.keys)
+  }
+}
+
+// Does all that can be done in a dialog, short of agreeing to it.
+fn fiddle_and_leave(tab: BrowserTab) {
+  if tab.count(css("dialog[open]")) == 0 { return }
+  if tab.count("It should read") == 1 {
+    tab.type("It should read", "77")
+    wait(1s)
+    tab.focus("Cancel")
+  }
+
+  for keys in ["alt+1", "alt+k", "alt+a", "alt+u", "escape"] { tab.press(keys) }
+}
+
+fn saved_review(tab: BrowserTab) -> Review? {
+  (try json.try_decode<Saved>(try tab.stored(:local, "review"))).review
+}
+
+const scan = "1O\n2O\n3O"
+
+// Takes one step, and adds to `given` or takes from it just as she would expect.
+fn take_step(tab: BrowserTab, control: Control, by_key: Bool, edit given: List<Verdict>) {
+  word = only_text(tab, "mark")
+  use(tab, control, by_key)
+  fiddle_and_leave(tab)
+
+  if control is :undo { _ = given.pop() }
+  if word.first_chars(1).to_int() is some(line) {
+    change = Change { line, at: 3 * (line - 1), from: word, to: "{line}0" }
+    if control is :repair { given.push(:fix([change])) }
+    if control is :keep { given.push(:keep("mixed {line}:{word}")) }
+    if control is :ask { given.push(:ask("mixed {line}:{word}")) }
+  }
+
+  expect saved_review(tab)?.scanned == scan and saved_review(tab)?.verdicts == given
+}
+
+test "each button and key gives just the verdict that it names, and the rest give none" {
+  (control, by_key) = (Control.all[each(0..Control.all.size)], each(false, true))
+  tab = open_invoice(scan)
+  var given = List<Verdict>()
+  take_step(tab, :repair, false, edit given)
+  take_step(tab, control, by_key, edit given)
+  expect given.size == match control {
+    :repair | :keep | :ask => 2
+    :undo => 0
+    else => 1
+  }
+}
+
+type Steps = List<(Control, Bool)> where it.size <= 6
+
+test "in any order of steps, the review is just the verdicts that she gave" (steps: Steps) {
+  set_time_limit(120s)
+  tab = open_invoice(scan)
+  var given = List<Verdict>()
+  for (control, by_key) in steps { take_step(tab, control, by_key, edit given) }
+
+  tab.reload()
+  var expected: Text = scan
+  for change in given.flat_map(verdict => verdict.changes()) {
+    expected = expected.replace(change.from, change.to)
+  }
+
+  expect corrected(tab) == expected and saved_review(tab)?.verdicts == given
+}
