@@ -3,8 +3,8 @@ import ./doubts { Doubt }
 import ./invoice { Invoice }
 import ./numbers { money }
 import ./offers { Offer, contest_sentence }
-import ./phrases { as_sentence, capitalized, context_of, place_of }
-import ./repairs { Repair }
+import ./phrases { as_sentence, capitalized, context_of, paragraph, place_of }
+import ./repairs { Repair, is_true_of }
 import ./spelling { spell }
 import ./sums { Figure, Sum }
 
@@ -52,6 +52,8 @@ fn findings_of(doubt: Doubt) -> List<Text> {
 }
 
 fn offer_for(repair: Repair, doubt: Doubt) -> Offer {
+  claim result.changes == repair.changes and result.effects == repair.effects
+
   :sum(sum) = doubt else return Offer(repair)
   figure = sum.figures().first_where(it => it.word.at == repair.changes[0].at)
     else panic("a sum's repair changes one of its figures")
@@ -68,6 +70,14 @@ fn majority_remark(doubt: Doubt, repairs: [Repair]) -> Text {
 
 pub fn Brief.new(doubt: Doubt, invoice: Invoice) -> Brief {
   claim result.offers.size == doubt.options().size
+  claim every changes in doubt.options() {
+    any offer in result.offers { offer.changes == changes }
+  }
+
+  // Each offer is one of the repairs, and what's said of it is what its own changes would do.
+  claim every offer in result.offers {
+    doubt.options().has(offer.changes) and is_true_of(offer.effects, offer.changes, invoice)
+  }
 
   word = doubt.word()
   repairs = doubt.repairs(invoice)
@@ -82,13 +92,23 @@ pub fn Brief.new(doubt: Doubt, invoice: Invoice) -> Brief {
 
 // All of the brief, as it's announced. Every repair is in it, however many there are.
 pub fn Brief.spoken(self) -> Text {
+  claim every at, offer in @offers {
+    number = if @offers.size > 1 { "Repair {at + 1}: " } else { "" }
+    result.contains("{number}{offer.label}. {offer.details()}")
+  }
+
   var sentences = ["{@title}.", @context] + @findings + [@contest]
   for at, offer in @offers {
+    invariant every done in 0..at {
+      number = if @offers.size > 1 { "Repair {done + 1}: " } else { "" }
+      sentences.has("{number}{@offers[done].label}. {@offers[done].details()}")
+    }
+
     number = if @offers.size > 1 { "Repair {at + 1}: " } else { "" }
     sentences.push("{number}{offer.label}. {offer.details()}")
   }
 
-  sentences.join(" ")
+  paragraph(sentences)
 }
 
 fn spelled_figure(figure: Figure) -> Text {

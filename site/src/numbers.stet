@@ -106,6 +106,8 @@ pub fn is_misread_quantity(word: Str) -> Bool {
 
 // An amount as the page says it, such as "1,234.50" or "minus 0.05".
 pub fn money(cents: i128) -> Text {
+  claim result.bytes.last() is some('0'..='9')
+
   if cents < 0 { return "minus {money(-cents)}" }
   whole = "{cents / 100}"
   "{whole.with_commas()}.{Int(cents % 100).zero_pad(2)}"

@@ -1,10 +1,10 @@
 // Puts repairs into words. This is the only place that says that a repair makes a sum match.
 import ./numbers { money }
-import ./phrases { lines_named }
+import ./phrases { lines_named, paragraph }
 import ./repairs { Effect, Repair }
 import ./review { Change }
 import ./spelling { difference }
-import ./sums { Sum }
+import ./sums { Sum, matches_to_the_cent }
 
 // `label` names the button, and `how` says which characters would change.
 pub data Offer { label: Text, how: Text, effects: List<Effect>, changes: List<Change> }
@@ -14,6 +14,12 @@ pub fn unreadable_place(sum: Sum) -> Text {
 }
 
 pub fn effect_sentence(effect: Effect) -> Text {
+  claim if effect.impact is :fixed { result == "Makes {effect.sum.name} match to the cent." }
+  claim result.ends_with("match to the cent.") == (effect.impact is :fixed)
+  claim if result.starts_with("Makes") or result.ends_with("match to the cent.") {
+    matches_to_the_cent(effect.sum)
+  }
+
   sum = effect.sum
   gap = money(sum.outcome().difference().abs())
   match effect.impact {
@@ -37,6 +43,9 @@ pub fn changes_in_words(changes: [Change]) -> Text {
 
 // `figure` is what the changed word is, where a doubt is about several.
 pub fn Offer.new(repair: Repair, figure: Str? = none) -> Offer {
+  claim result.changes == repair.changes and result.effects == repair.effects
+  claim repair.changes.first() is some(first) and result.label.ends_with(" to {first.to}")
+
   change = repair.changes[0]
   label = match figure {
     some(name) => "Change {name} from {change.from} to {change.to}"
@@ -51,7 +60,12 @@ pub fn Offer.new(repair: Repair, figure: Str? = none) -> Offer {
   }
 }
 
-pub fn Offer.details(self) -> Text { ([@how] + @effects.map(effect_sentence)).join(" ") }
+pub fn Offer.details(self) -> Text {
+  claim result.contains(@how)
+  claim every effect in @effects { result.contains(effect_sentence(effect)) }
+
+  paragraph([@how] + @effects.map(effect_sentence))
+}
 
 // Says how many repairs there are, and whether the sums can choose among them. It follows a
 // spelling, so it mustn't start with a number, which would sound like one more character.

@@ -9,6 +9,37 @@ pub fn capitalized(text: Str) -> Text {
   "{first.upper_ascii()}{text[first.size..]}"
 }
 
+// Runs the sentences together, to be spoken.
+pub fn paragraph(sentences: [Text]) -> Text {
+  claim every sentence in sentences { result.contains(sentence) }
+
+  proof joined_has_each(sentences)
+  sentences.join(" ")
+}
+
+proof fn joined_has_each(parts: [Text]) {
+  claim every part in parts { parts.join(" ").contains(part) }
+
+  if parts.size > 1 {
+    earlier = parts[..parts.size - 1]
+    joined_has_each(earlier)
+    prove every part in earlier { parts.join(" ").contains(part) } by {
+      contained_between("", earlier.join(" "), " " + parts[parts.size - 1], part)
+    }
+
+    prove appears_at(parts.join(" "), parts[parts.size - 1], earlier.join(" ").size + 1)
+  }
+}
+
+pub proof fn contained_between(before: [u8], middle: [u8], after: [u8], part: [u8]) {
+  require middle.contains(part)
+  claim (before + middle + after).contains(part)
+
+  prove every at in 0..=middle.size {
+    if appears_at(middle, part, at) { appears_at(before + middle + after, part, before.size + at) }
+  }
+}
+
 // Joins the items as in "a, b and c".
 pub fn listed(items: [Text], last_joiner: Str = "and") -> Text {
   [.., _, last] = items else return items.join("")

@@ -37,15 +37,18 @@ fn effect_on(sum: Sum, earlier: [Sum]) -> Effect? {
   Effect { sum, impact }
 }
 
-pub fn Repair.new(invoice: Invoice, changes: [Change]) -> Repair {
-  claim result.changes == changes
-
-  // A sum that's said to be fixed is one that's read from the repaired text, and it matches.
-  claim every effect in result.effects {
+// A sum that's said to be fixed is one that's read from the repaired text, and it matches.
+pub spec fn is_true_of(effects: [Effect], changes: [Change], invoice: Invoice) -> Bool {
+  every effect in effects {
     if effect.impact is :fixed {
       invoice.after(changes).sums.has(effect.sum) and matches_to_the_cent(effect.sum)
     }
   }
+}
+
+pub fn Repair.new(invoice: Invoice, changes: [Change]) -> Repair {
+  claim result.changes == changes
+  claim is_true_of(result.effects, changes, invoice)
 
   repaired = invoice.after(changes).sums
   lost = invoice.sums.filter(sum => not repaired.any(other => other.is_same_as(sum)))
@@ -147,6 +150,10 @@ pub fn repairs_for(invoice: Invoice, options: [List<Change>]) -> List<Repair> {
   claim result.size == options.size
   claim every changes in options {
     any repair in result { repair.changes == changes }
+  }
+
+  claim every repair in result {
+    options.has(repair.changes) and is_true_of(repair.effects, repair.changes, invoice)
   }
 
   ranked(options.map(changes => Repair(invoice, changes)))
