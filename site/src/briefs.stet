@@ -38,6 +38,10 @@ fn working_of(sum: Sum) -> Text {
 
 // It's empty unless the sum is out.
 pub fn shortfall_sentence(sum: Sum) -> Text {
+  claim if sum.outcome() is :off(_, _) {
+    result.ends_with("too much.") or result.ends_with("too little.")
+  }
+
   :off(worked_out, stated) = sum.outcome() else return ""
   gap = "{money((stated - worked_out).abs())} {if stated > worked_out { "too much" } else { "too little" }}"
   "It says {money(stated)}, but {working_of(sum)} {money(worked_out)}. That's {gap}."

@@ -8,10 +8,11 @@ import ./corrections { Target, doubt_targets, line_targets }
 import ./doubts { Doubt, find_doubts }
 import ./invoice { Invoice }
 import ./offers { Offer, effect_sentence }
-import ./phrases { as_sentence, lines_named, single_spaced }
+import ./phrases { as_sentence, lines_named, paragraph, single_spaced }
 import ./queue { next_after, step_from, subject_of, with_standing }
 import ./review { Change, Review, Verdict, can_make, is_one_step }
-import ./summary { closing_sentences }
+import ./summary { all_match, closing_sentences, is_all_clear, sum_sentence }
+import ./sums { matches_to_the_cent }
 
 data Saved { review: Review? = none }
 Saved is Json
@@ -44,11 +45,22 @@ fn doubts_left() -> Text {
 }
 
 pub fn closing() -> List<Text> {
+  claim every sum in @invoice.reported_sums() {
+    matches_to_the_cent(sum) or result.has(sum_sentence(sum))
+  }
+
+  claim (any sentence in result { is_all_clear(sentence) }) == all_match(@invoice.reported_sums())
+
   fixes = @verdicts.count(verdict => verdict is :fix(_))
   closing_sentences(fixes, @kept.size, @asked.size, @sums, @invoice.rows)
 }
 
-pub fn whole_brief() -> Text { @brief?.spoken() else closing().join(" ") }
+pub fn whole_brief() -> Text {
+  claim if @current is some(doubt) { result == Brief(doubt, @invoice).spoken() }
+  claim if @current is none { every sentence in closing() { result.contains(sentence) } }
+
+  @brief?.spoken() else paragraph(closing())
+}
 
 // A key that did nothing at all would leave her wondering whether it was heard.
 fn say_none_left() { announcer.say(doubts_left()) }

@@ -7,6 +7,17 @@ import ./rows { Row }
 import ./sums { Sum, matches_to_the_cent }
 
 pub fn sum_sentence(sum: Sum) -> Text {
+  claim result.starts_with(capitalized(sum.name))
+  claim result.ends_with(" matches.") == matches_to_the_cent(sum)
+  claim not result.ends_with("to the cent.")
+  claim if sum.outcome() is :off(_, _) {
+    result.starts_with("{capitalized(sum.name)} doesn't add up.")
+  }
+
+  claim if sum.outcome() is :unreadable {
+    result.starts_with("{capitalized(sum.name)} can't be checked")
+  }
+
   name = capitalized(sum.name)
   match sum.outcome() {
     :matches => "{name} matches."
@@ -19,9 +30,35 @@ pub fn unsettled(sums: [Sum]) -> List<Sum> { sums.filter(sum => sum.outcome() is
 
 fn unchecked_count(sums: [Sum]) -> Int { sums.count(sum => sum.outcome() is :unreadable) }
 
+pub spec fn all_match(sums: [Sum]) -> Bool {
+  not sums.is_empty() and every sum in sums { matches_to_the_cent(sum) }
+}
+
+// Whether it would be taken to mean that nothing is wrong with the sums.
+pub spec fn is_all_clear(sentence: [u8]) -> Bool {
+  sentence.ends_with("to the cent.")
+    and (sentence.starts_with("All ") or sentence.starts_with("The "))
+}
+
 // Finding no sums isn't the same as finding no mistakes, so that's said plainly.
 pub fn sums_sentence(sums: [Sum]) -> Text {
-  matching = sums.size - unsettled(sums).size
+  claim is_all_clear(result) == all_match(sums)
+  claim if all_match(sums) {
+    result
+      == if sums.size == 1 {
+        "The one sum matches to the cent."
+      } else {
+        "All {sums.size} sums match to the cent."
+      }
+  }
+
+  // Otherwise any count that she's given is of those that do match.
+  claim if not all_match(sums) and result.ends_with("to the cent.") {
+    result.starts_with("{sums.count(sum => matches_to_the_cent(sum))} of {sums.size} sums ")
+  }
+
+  matching = sums.count(sum => sum.outcome() is :matches)
+  prove matching == sums.count(sum => matches_to_the_cent(sum))
   if sums.is_empty() { return "No sums were found, so no arithmetic was checked." }
   if unchecked_count(sums) == sums.size {
     return if sums.size == 1 {
@@ -45,6 +82,8 @@ pub fn sums_sentence(sums: [Sum]) -> Text {
 
 // It follows the count of the sums that match, so that the rest aren't all taken to be wrong.
 pub fn unchecked_sentence(sums: [Sum]) -> Text? {
+  claim if result is some(sentence) { sentence.ends_with(" unchecked.") }
+
   count = unchecked_count(sums)
   if count == 0 or count == sums.size { return none }
   if count == 1 { "One is unchecked." } else { "{count} are unchecked." }
@@ -70,6 +109,7 @@ pub fn missed_total_sentence(sums: [Sum], rows: [Row]) -> Text? {
     }
   }
 
+  claim if result is some(sentence) { sentence.starts_with("No total") }
   claim (result is none)
     == (sums.is_empty()
       or (has_checked_total and rows[rows.size - 1].role is :subtotal | :total | :due))
@@ -98,6 +138,9 @@ pub fn closing_sentences(
   sums: [Sum],
   rows: [Row],
 ) -> List<Text> {
+  claim every sum in sums { matches_to_the_cent(sum) or result.has(sum_sentence(sum)) }
+  claim result.has(sums_sentence(sums))
+  claim (any sentence in result { is_all_clear(sentence) }) == all_match(sums)
   claim if missed_total_sentence(sums, rows) is some(missed) { result.has(missed) }
 
   // Unless a total or an amount due matches, she hears what's wrong with one, or that there's none.

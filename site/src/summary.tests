@@ -74,3 +74,25 @@ test "in any order of lines, she's told of what no total covers" (entries: Entri
     expect told == []
   }
 }
+
+test "the closing words name each sum that's out or unchecked, and count the rest" {
+  // Each line is a sum that matches, is out, or can't be checked.
+  amounts = [
+    each("2.00", "4.00", "Z.00"), each("2.00", "4.00", "Z.00"), each("2.00", "4.00", "Z.00"),
+  ]
+  invoice = Invoice(amounts.map(amount => "Ink 2 1.00 {amount}\n").join(""))
+  closing = closing_sentences(0, 0, 0, invoice.reported_sums(), invoice.rows).join(" ")
+
+  for at, amount in amounts {
+    expect closing.contains("on line {at + 1} doesn't add up. It says 4.00") == (amount == "4.00")
+    expect closing.contains("on line {at + 1} can't be checked") == (amount == "Z.00")
+  }
+
+  expect closing.starts_with(match amounts.count(amount => amount == "2.00") {
+    3 => "All 3 sums match to the cent."
+    2 => "2 of 3 sums match to the cent."
+    1 => "1 of 3 sums matches to the cent."
+    _ if amounts.has("4.00") => "0 of 3 sums match to the cent."
+    else => "None of the 3 sums can be checked."
+  })
+}
