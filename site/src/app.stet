@@ -20,6 +20,9 @@ with Voice = BrowserVoice {}
 // Her work is never erased without asking.
 claim before session.forget() { dialog.confirm returned true }
 
+// The invoice isn't uploaded.
+claim never uses network
+
 // Nothing else writes to the saved review, and only these lead to a verdict or take one back.
 claim never uses Storage.set except [
   session.save,

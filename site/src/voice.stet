@@ -1,5 +1,6 @@
 // The browser's own speech, for someone who has no screen reader running.
 import browser
+import ./voice_choice { Speaker, choose_speaker }
 
 pub port Voice {
   // Stops whatever is being said, and says this. It's false if there's no voice to say it with.
@@ -17,11 +18,10 @@ pub BrowserVoice is Voice {
     voices = speech.get_voices()
     if text.is_empty() { return true }
 
-    // Some voices send their text to a server, and an invoice mustn't leave this device.
-    local = voices.filter(voice => voice.local_service and voice.lang.starts_with("en"))
-    voice = local.first_where(it => it.default) else local.first() else return false
+    speakers = voices.map(it => Speaker { language: it.lang, is_local: it.local_service, is_default: it.default })
+    at = choose_speaker(speakers) else return false
     utterance = SpeechSynthesisUtterance(text)
-    utterance.voice = voice
+    utterance.voice = voices[at]
     speech.speak(utterance)
     true
   }
