@@ -1,5 +1,5 @@
-// What it means for the sums to account for an invoice's rows. It's only for claims, and shares
-// nothing with the ledger, so that one slip can't change both.
+// What it means for the sums to account for an invoice's rows, which `accounts_for` gathers. It's
+// only for claims, and doesn't call the ledger's helpers, so that one slip can't change both.
 import ./numbers { read_cents }
 import ./rows { Row, are_in_order, is_figure_on }
 import ./sums { Figure, Sum, matches_to_the_cent }
@@ -197,9 +197,6 @@ pub proof fn checks_change_nothing(sums: [Sum], additions: [Sum], checks: [Sum],
     any other in sums { identical(sum, other) }
   }
 
-  prove leaves_nothing_out(sums, rows, rows.size)
-  prove makes_nothing_up(sums, rows)
-  prove passes_no_wrong_total(sums, rows, rows.size)
   prove every at, row in rows {
     if not is_total(row) { times_added(sums, row.amount) <= 1 }
   } by {
@@ -208,9 +205,5 @@ pub proof fn checks_change_nothing(sums: [Sum], additions: [Sum], checks: [Sum],
     prove every sum in checks {
       every term in terms_of(sum) { term.word != row.amount }
     }
-
-    prove every sum in checks { times_in(terms_of(sum), row.amount) == 0 }
-    prove times_added(checks, row.amount) == 0
-    prove times_added(sums, row.amount) == times_added(additions + checks, row.amount)
   }
 }

@@ -8,7 +8,7 @@ import ./repairs { Repair, adds_leading_zero, balancing_changes, repairs_for }
 import ./review { Change, stands_at }
 import ./rows { misread_rates }
 import ./sums { Sum, Unit }
-import ./words { Line, Word, is_change_to, is_from, word_is_in_text }
+import ./words { Line, Word, is_change_to, is_from }
 
 // Every copy of one suspect word, and what it may have been.
 pub data Mixed { copies: List<Word>, readings: List<Text> } where not copies.is_empty()
@@ -174,7 +174,6 @@ proof fn doubt_is_in_text(doubt: Doubt, invoice: Invoice) {
   require is_about(doubt, invoice.lines)
   claim every word in doubt.words() { stands_at(invoice.text, word.text, word.at) } by {
     prove is_from(word, invoice.lines)
-    word_is_in_text(word, invoice.lines, invoice.text)
   }
 }
 

@@ -122,6 +122,7 @@ fn added_up(rows: [Row]) -> List<Sum> {
 
   var ledger = Ledger {}
   for done, row in rows {
+    // A row that no total has taken in yet is waiting in the ledger.
     invariant ledger.carried.is_empty() == has_no_total(rows, 0, done)
     invariant ledger.has_fresh_items == has_new_items(rows, done)
     invariant every at in 0..done {
@@ -136,6 +137,8 @@ fn added_up(rows: [Row]) -> List<Sum> {
     invariant makes_nothing_up(ledger.sums, rows)
       and are_from(ledger.carried, rows)
       and are_from(ledger.fresh, rows)
+
+    // Each row so far is in just one place.
     invariant every word: Word {
       times_added(ledger.sums, word) + times_in(ledger.carried, word) + times_in(ledger.fresh, word)
         == rows[..done].count(it => it.amount == word)
@@ -143,6 +146,8 @@ fn added_up(rows: [Row]) -> List<Sum> {
 
     invariant if ledger.has_fresh_items { not ledger.fresh.is_empty() }
     invariant (done == 0) == (ledger.carried.is_empty() and ledger.fresh.is_empty())
+
+    // While every sum matches, what's waiting comes to what's owed.
     invariant if every sum in ledger.sums { matches_to_the_cent(sum) } {
       ledger.carried.sum(value_of) + ledger.fresh.sum(value_of) == owed_for(rows, done)
     }

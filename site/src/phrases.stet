@@ -23,20 +23,7 @@ proof fn joined_has_each(parts: [Text]) {
   if parts.size > 1 {
     earlier = parts[..parts.size - 1]
     joined_has_each(earlier)
-    prove every part in earlier { parts.join(" ").contains(part) } by {
-      contained_between("", earlier.join(" "), " " + parts[parts.size - 1], part)
-    }
-
     prove appears_at(parts.join(" "), parts[parts.size - 1], earlier.join(" ").size + 1)
-  }
-}
-
-pub proof fn contained_between(before: [u8], middle: [u8], after: [u8], part: [u8]) {
-  require middle.contains(part)
-  claim (before + middle + after).contains(part)
-
-  prove every at in 0..=middle.size {
-    if appears_at(middle, part, at) { appears_at(before + middle + after, part, before.size + at) }
   }
 }
 

@@ -48,11 +48,7 @@ pub fn changed(text: Str, changes: [Change]) -> Text {
   claim result == after_each(text, changes)
 
   var current: Text = text
-  for i, change in changes {
-    invariant current == after_each(text, changes[..i])
-
-    current = change.made_in(current)
-  }
+  for change in changes { current = change.made_in(current) }
 
   current
 }

@@ -57,7 +57,9 @@ pub fn closing() -> List<Text> {
 
 pub fn whole_brief() -> Text {
   claim if @current is some(doubt) { result == Brief(doubt, @invoice).spoken() }
-  claim if @current is none { every sentence in closing() { result.contains(sentence) } }
+  claim if @current is none {
+    every sentence in closing() { result.contains(sentence) }
+  }
 
   @brief?.spoken() else paragraph(closing())
 }

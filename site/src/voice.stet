@@ -18,7 +18,12 @@ pub BrowserVoice is Voice {
     voices = speech.get_voices()
     if text.is_empty() { return true }
 
-    speakers = voices.map(it => Speaker { language: it.lang, is_local: it.local_service, is_default: it.default })
+    speakers = voices.map(it => Speaker {
+      language: it.lang,
+      is_local: it.local_service,
+      is_default: it.default,
+    })
+
     at = choose_speaker(speakers) else return false
     utterance = SpeechSynthesisUtterance(text)
     utterance.voice = voices[at]

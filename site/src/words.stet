@@ -26,11 +26,6 @@ pub spec fn are_lines_of(lines: [Line], text: Str) -> Bool {
   are_numbered(lines) and every line in lines { stands_at(text, line.text, line.at) }
 }
 
-pub proof fn word_is_in_text(word: Word, lines: [Line], text: Str) {
-  require are_lines_of(lines, text), is_from(word, lines)
-  claim stands_at(text, word.text, word.at)
-}
-
 // Whether the change is to just this word, where it stands.
 pub spec fn is_change_to(change: Change, word: Word) -> Bool {
   change.line == word.line and change.at == word.at and change.from == word.text
@@ -98,8 +93,6 @@ fn words_of(line: Line) -> List<Word> {
   var words = List<Word>(), at: Int = line.at
   var start: Int? = none
   for i, is_in_word in word_mask(characters) {
-    invariant every word in words { is_on(word, line) }
-
     c = characters[i]
     if start is some(from) and (not is_in_word or is_label_before(line.between(from, at), c)) {
       words.push(line.word_between(from, at))
@@ -119,8 +112,6 @@ pub fn read_lines(text: Str) -> List<Line> {
 
   var lines = List<Line>(), at: Size = 0
   for with_ending in text.split_inclusive('\n') {
-    invariant are_lines_of(lines, text)
-
     size = with_ending.trim_suffix("\n").trim_suffix("\r").size
     var line = Line { number: lines.size + 1, at, text: text[at..at + size], words: [] }
     line.words = words_of(line)
