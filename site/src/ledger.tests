@@ -101,7 +101,7 @@ test "in any order of lines, each amount is in the next total's sum alone" (entr
     }
   }
 
-  sums = Invoice(text).sums
+  sums = Invoice(text + each("", "Ask about our service rate")).sums
   additions = sums.filter(sum => sum.formula is :addition(_))
   found = additions.flat_map(sum => {
     sum.parts().map(term => (term.word.line, term.is_negative, sum.total.word.line))

@@ -248,7 +248,7 @@ pub fn read_rows(lines: [Line]) -> List<Row> {
   claim every row in result { has_words_from(row, lines) }
 
   var rows = List<Row>(), label_above = List<Word>(), headings = Headings {}
-  var was_carried = false, was_total = false
+  var was_carried = false, was_total = false, is_below_preamble = false
   var below_total: Int? = none
   for done, line in lines {
     invariant are_in_order(rows) and every row in rows { row.amount.line <= done }
@@ -263,16 +263,19 @@ pub fn read_rows(lines: [Line]) -> List<Row> {
       was_total = row.role.is_total_or_due()
       if row.role is :remark and is_carried_forward(Phrase(row.label)) { was_carried = true }
 
+      // Whatever came above the first headings wasn't an item, unless it has been added up. With
+      // no amount under them, they may be only a footer.
+      if is_below_preamble and row.role is not :remark {
+        rows.retain(earlier => earlier.role is not :item)
+        is_below_preamble = false
+      }
+
       // What's brought forward repeats the amounts that were carried, which are counted already.
       if not (was_carried and is_brought_forward(Phrase(row.label))) { rows.push(row) }
       label_above = []
     } else if read_headings(line) is some(found) {
-      // Whatever came above the first headings wasn't an item, unless it has been added up.
       is_added_up = was_carried or rows.any(row => row.role is :subtotal | :total)
-      if headings.quantities is :no_headings and not is_added_up {
-        rows.retain(row => row.role is not :item)
-      }
-
+      if headings.quantities is :no_headings and not is_added_up { is_below_preamble = true }
       headings = found
       label_above = []
     } else {

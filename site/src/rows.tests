@@ -48,6 +48,14 @@ test "a footer that sounds like headings doesn't lose the items" {
     == ["Toner: 9.00", "Total: 9.00"]
 }
 
+test "nor does it below an amount due, while one that has items under it still starts afresh" {
+  footer = each("Ask about our service rate", "Ask about our service rate\nIncludes VAT 1.50")
+  expect rows_in("Toner 9.00\nDelivery 3.00\nAmount due 3.00\n{footer}")
+    == ["Toner: 9.00", "Delivery: 3.00", "Amount due: 3.00"]
+  expect rows_in("Credit limit 500.00\nAmount due 9.00\nItem Amount\nToner 4.00\nInk 5.00")
+    == ["Amount due: 9.00", "Toner: 4.00", "Ink: 5.00"]
+}
+
 test "a line with a quantity and a price counts, even straight after an amount due" {
   expect rows_in("Amount due 9.00\nToner inc VAT 2 4.50 9.00")
     == ["Amount due: 9.00", "Toner inc VAT: 2 × 4.50 = 9.00"]
