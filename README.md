@@ -34,27 +34,63 @@ When your colleague replies, "Answer question 1" brings that doubt back.
 
 ## The rules, and how far they're checked
 
+The proofs are about calls that return, so none rules out a panic. Those about the page's state rest on
+Stet's experimental model of a page. None says what a view draws, or what reaches the live region.
+
 **No character changes without her verdict.** The corrected text is never stored. It's worked out
 from the scan and a list of verdicts.
 - Proved: the scan never changes. The corrected text is the scan with each fix's own characters
   swapped and no others, so keeping and asking change nothing. Undo removes just the last verdict.
-- Only tested: that each button and key gives the verdict that it names, that a repair's words match
-  its change, and that a double click or a held key gives only one verdict.
+- Proved: each save begins a review with no verdicts, adds one verdict, or removes the last. The only
+  other write is forgetting the invoice, which is only done after a yes.
+- Checked by the compiler, for every handler and task: a verdict can only be given or undone by way
+  of the shortcuts, their buttons, a repair's button, or submitting the form. The code that moves,
+  repeats, spells, copies, downloads, opens a form or previews a correction can't save the review.
+- Only tested: that each of those buttons and keys gives the verdict that it names, or none, and that
+  a double click or a held key gives only one. That's compared with a plain list, over drawn steps.
+- Only tested: a tab that has missed what another saved doesn't save over it. It drops what she just
+  did, and catches up. Two saves within a few milliseconds may still lose one.
+
+**A fix changes the characters that it names.**
+- Proved: each line and word that's read is the text's own, at the place that it gives, and so is each
+  word of a doubt. A suggested repair touches only words of its doubt. A typed correction puts just
+  what she typed, and only in place of the words that she chose.
+- Checked on every fix: each of its changes finds its characters when its turn comes, and puts others
+  there. It's proved that no fix is saved otherwise. One that failed would be a panic, and not "Fixed".
+- Only tested: that no line or word is skipped, that line numbers follow the line breaks, that a
+  repair's changes don't overlap and so pass that check, and that its spelled-out words match them.
+
+**Each amount that counts is in its total's sum, once, with the right sign.**
+- Proved, given the lines as they were read: each amount with a subtotal, total or amount due below
+  it is a term of the sum that ends in the next one, and of no other addition. Each subtotal or total
+  is a term of the next that builds on it, which a subtotal of new items doesn't. Every term is one of
+  those lines' figures, and is negative just when it has a minus, or is a discount, a deduction, or a
+  payment below a total. Each line with a quantity and a price has a sum that multiplies them.
+- Proved: if every sum matches, each total and amount due is what all the amounts above it come to,
+  starting from any total that's the first of them.
+- Totals that are announced at the top, above the items, are left out of those claims. Comparing them
+  with the total below is only tested, and so is finding a tax rate's sum.
+- Only tested: which lines count, and what each is, which is where a line can still be lost. Drawn
+  invoices check that from the text, and "Where it guesses" has the known ways.
 
 **A repair is said to fix a total only when the sum then matches to the cent.** The repair is tried
 on a copy of the text, and that copy is read afresh.
-- Proved: a repair marks a sum as fixed only if that sum is read from the repaired text and matches.
-  An addition matches only if it's exact, and a product or a percentage if it's the nearest cent,
-  with half a cent going up and signs ignored. A sum with an unreadable figure never matches. Every
-  sum that was found and is out becomes a doubt.
-- Only tested: reading the figures, working out which lines make up a sum, keeping a damaged amount
-  in its sums, and putting the result into words.
+- Proved: an offer, suggested or typed, marks a sum as fixed only if that sum is read from the text
+  that its own changes give, and matches. Of the sentences on what a repair does, just those about a
+  fixed sum end in "match to the cent."
+- Proved: an addition matches only if it's exact, and a product or a percentage if it's the nearest
+  cent, with half a cent going up and signs ignored. A sum with an unreadable figure never matches.
+  Every sum that was found and is out becomes a doubt, and stays in the queue until it's kept or saved.
+- Only tested: reading the figures, keeping a damaged amount in its sums, and the rest of the wording.
 
-**She's never told that all the sums match while a total is damaged.**
-- Proved: if a line that was read as a tax or a total has an amount that can't be read, one of the
-  sums that are reported doesn't match.
-- Only tested: recognizing a damaged amount and its label, and that the closing words and the
-  "Sums" list are made from those sums.
+**She's told that all the sums match only when they do.**
+- Proved: the closing words say "All 3 sums match to the cent." or "The one sum matches to the cent."
+  just when this invoice has sums and every one matches. Any other count of matching sums is right.
+  They name each sum that's out or can't be checked, and say which it is.
+- Proved: if a line that was read as a tax or a total has an amount that can't be read, one of those
+  sums doesn't match.
+- Only tested: recognizing a damaged amount and its label, the figures in those sentences, the count
+  of unchecked sums, and that the "Sums" list is made from the same sums.
 
 **She's told when no total was checked.** Whenever sums are reported, the closing words and the "Sums"
 list add "No total was found to check." if none of them ends in a total or an amount due. A subtotal
@@ -64,24 +100,28 @@ is a doubt.
 - Proved: given the lines as they were read, each sentence is chosen in just those cases, with the
   right line, and is in the closing words. So when there are sums, either one that ends in a total or
   an amount due matches, or the closing words say what's wrong with one, or that none was found.
-- Only tested: which lines count and which are totals, that the page passes on this invoice's lines
-  and sums, and that it shows and speaks the sentence.
+- Only tested: which lines count and which are totals, that the page passes on this invoice's
+  lines, and that it shows and speaks the sentence.
 
 **Competing repairs are all announced.** For a failed sum, a repair undoes one slip in one figure: a
 digit taken for a similar one, a lost decimal point, or a dollar sign taken for a 5.
-- Proved: every one of those candidates that makes the sum match is kept, ranking drops none, and
-  the doubt has as many offers as repairs.
+- Proved: every one of those candidates that makes the sum match is kept, and the doubt has an offer
+  for each repair. The announcement of the current doubt has every offer's label, its number if there
+  are several, and all its details. The label ends in what the repair would put.
 - Only tested: listing the candidates and putting each into the sum, which for digits is compared
   with a separate plain search. The readings of mixed characters, damaged amounts and references
-  are only tested too, as is drawing and speaking each offer.
+  are only tested too, as is drawing each offer and handing the announcement to the screen reader.
 
 **Everything works by keyboard, and nothing is conveyed by appearance alone.** This is only tested.
 The tests do the whole job with Tab and Enter, and read back the focus, the live region and the words
 that go with each color and mark. It hasn't been tried with a real screen reader or a real voice, and
 Chromium is the only browser that it has run in.
 
-It's also proved that a doubt that's found stays in the queue until it's kept or saved, and that the
-step that forgets an invoice is only taken after a yes.
+A browser that refuses to copy is tested with a fake. She's told, and the download has the same text.
+
+**The invoice stays on this device.** The compiler checks that the page makes no request. It's proved
+that the voice that's chosen is one that the browser calls local. Passing it the browser's voices,
+and speaking with that one, isn't tested.
 
 ## Where it guesses
 
@@ -134,6 +174,11 @@ after it. Any other counts as it would without that word, as "Work carried out" 
 - "B/f" and "c/f" aren't known, and a subtotal on a later page is taken to cover only the items since
   the last subtotal.
 
+**Headings.** Items above the first line of headings, such as "Credit limit 500.00", are left out,
+unless a subtotal, a total or a "Carried forward" is above it too, or no amount that counts is below it.
+- Any short line with words such as "service" and "rate" is taken for headings, so one that's among
+  the items loses those above it.
+
 **Deductions.** A line that begins "Less", "Amount paid", "Deposit paid", "Deposit received" or
 "Payment received" is taken off wherever it is, even an item such as "Less sugar jam". Any other
 payment or deposit is taken off only below a total or a subtotal.
@@ -170,9 +215,10 @@ It's all in site/src. The rules have no vars or views.
 |-|-|
 | Verdicts | review, queue, corrections |
 | Reading an invoice | words, numbers, labels, damage, rows, ledger, sums, invoice |
+| What the claims on sums mean | accounting |
 | Doubts and repairs | lookalikes, mixed, references, repairs, doubts |
 | Wording | spelling, phrases, offers, briefs, questions, summary |
-| State, speech and keys | session, settings, announcer, voice, keys |
+| State, speech and keys | session, settings, announcer, voice, voice_choice, copier, keys |
 | Views | app, start_screen, doubt_card, tiles, correction_dialog, text_panel, results, exports, help |
 
 Of Stet's parts, it uses the look, icons, dialog, toasts, shortcuts and the file button of uploads.
