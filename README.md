@@ -41,8 +41,9 @@ Stet's experimental model of a page. None says what a view draws, or what reache
 from the scan and a list of verdicts.
 - Proved: the scan never changes. The corrected text is the scan with each fix's own characters
   swapped and no others, so keeping and asking change nothing. Undo removes just the last verdict.
-- Proved: each save begins a review with no verdicts, adds one verdict, or removes the last. The only
-  other write is forgetting the invoice, which is only done after a yes.
+- Proved: what's handed over to be saved is a new review with no verdicts, or the old one with one
+  verdict added or the last removed. The only other write is forgetting the invoice, which is only
+  done after a yes. Writing it to the browser's storage is only tested.
 - Checked by the compiler, for every handler and task: a verdict can only be given or undone by way
   of the shortcuts, their buttons, a repair's button, or submitting the form. The code that moves,
   repeats, spells, copies, downloads, opens a form or previews a correction can't save the review.
@@ -65,7 +66,8 @@ from the scan and a list of verdicts.
   it is a term of the sum that ends in the next one, and of no other addition. Each subtotal or total
   is a term of the next that builds on it, which a subtotal of new items doesn't. Every term is one of
   those lines' figures, and is negative just when it has a minus, or is a discount, a deduction, or a
-  payment below a total. Each line with a quantity and a price has a sum that multiplies them.
+  payment below a total or a subtotal. Each line with a quantity and a price has a sum that
+  multiplies them.
 - Proved: if every sum matches, each total and amount due is what all the amounts above it come to,
   starting from any total that's the first of them.
 - Totals that are announced at the top, above the items, are left out of those claims. Comparing them
