@@ -172,6 +172,16 @@ test "a verdict doesn't bring back an invoice that another tab has forgotten" {
   expect not (tab.stored(:local, "review") else "").contains("Secret")
 }
 
+test "forgetting an invoice doesn't erase the one that another tab has begun since" {
+  tab = open_invoice("Old 1O")
+  review = unheard_review(tab, first_fix)
+  tab.click("New invoice")
+  tab.click("Forget it")
+  expect tab.stored(:local, "review") == review
+  expect heard(tab).starts_with("Mixed characters on line 2.")
+  expect only_text(tab, "#news") == "Another tab changed this review. That leaves 1 doubt."
+}
+
 test "she can carry on when the browser can't save" {
   tab = open_tab("/")
   tab.set_storage_full(true)
