@@ -102,3 +102,33 @@ test "in any order of steps, the review is just the verdicts that she gave" (ste
 
   expect corrected(tab) == expected and saved_review(tab)?.verdicts == given
 }
+
+fn agree(tab: BrowserTab) {
+  if tab.count("It should read") == 1 {
+    tab.type("It should read", "77")
+    tab.click("Make this change")
+  }
+
+  if tab.is_visible("Forget it") { tab.click("Forget it") }
+}
+
+// What she agrees to is about the review that was in front of her when she was asked.
+test "no control writes over a review that she hasn't been shown" {
+  set_time_limit(120s)
+  (control, is_missed) = (Control.all[each(0..Control.all.size)], each(true, false))
+  other = json.encode(Saved { review: Review("4O\n5O") })
+  tab = open_invoice(scan)
+  use(tab, :keep, false)
+
+  if is_missed {
+    tab.store(:local, "review", other, is_heard: false)
+    use(tab, control, false)
+  } else {
+    use(tab, control, false)
+    tab.store(:local, "review", other)
+    wait(1s)
+  }
+
+  agree(tab)
+  expect tab.stored(:local, "review") == other
+}
