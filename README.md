@@ -49,8 +49,8 @@ from the scan and a list of verdicts.
   repeats, spells, copies, downloads, opens a form or previews a correction can't save the review.
 - Only tested: that each of those buttons and keys gives the verdict that it names, or none, and that
   a double click or a held key gives only one. That's compared with a plain list, over drawn steps.
-- Only tested: a tab that has missed what another saved doesn't save over it. It drops what she just
-  did, and catches up. Two saves within a few milliseconds may still lose one.
+- Only tested: a tab that has missed what another saved doesn't save over it or forget it. It drops
+  what she just did, and catches up. Two saves within a few milliseconds may still lose one.
 
 **A fix changes the characters that it names.**
 - Proved: each line and word that's read is the text's own, at the place that it gives, and so is each

@@ -18,19 +18,19 @@ with Copier = BrowserCopier {}
 with Voice = BrowserVoice {}
 
 // Her work is never erased without asking.
-claim before session.forget() { dialog.confirm returned true }
+claim before session.forget(_) { dialog.confirm returned true }
 
 // The invoice isn't uploaded.
 claim never uses network
 
 // Nothing else writes to the saved review, and only these lead to a verdict or take one back.
 claim never uses Storage.set except [
-  session.save,
-  session.forget,
+  session.write,
   settings.set_reads_aloud,
   settings.set_single_keys,
 ]
 
+claim never uses session.write except [session.save, session.forget]
 claim never uses session.save except [session.start, session.decide, session.undo]
 
 claim never uses session.decide except [

@@ -193,6 +193,10 @@ test "she can carry on when the browser can't save" {
   expect news(tab) == "Undid the fix on line 18. That leaves 5 doubts."
   expect corrected(tab).contains("105.00") and corrected(tab).contains("T0TAL")
   expect tab.texts(role(:alert)).any(text => text.contains("save"))
+
+  tab.click("New invoice")
+  tab.click("Forget it")
+  expect tab.is_visible("Find the doubts")
 }
 
 test "a text file keeps its line endings, and a picture is refused" {

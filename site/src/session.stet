@@ -75,9 +75,7 @@ task resume {
 
 // A tab that was frozen may have missed what another has saved. Then what she did here was about a
 // review that's gone, so it's dropped, and this tab catches up.
-fn save(was: Review?, now: Review) -> Bool {
-  proved require is_one_step(was, now)
-
+fn write(was: Review?, now: Review?) -> Bool {
   is_saved = @saved.change(it => {
     if it.review != was { return false }
     it.review = now
@@ -86,6 +84,12 @@ fn save(was: Review?, now: Review) -> Bool {
 
   if not is_saved { hear_other_tab() }
   is_saved
+}
+
+fn save(was: Review?, now: Review) -> Bool {
+  proved require is_one_step(was, now)
+
+  write(was, copy now)
 }
 
 pub fn start(text: Str) {
@@ -211,8 +215,8 @@ fn hear_other_tab() {
   announcer.report("Another tab changed this review. {doubts_left()}", whole_brief())
 }
 
-pub fn forget() {
-  @saved.set(Saved {})
+pub fn forget(asked_about: Review?) {
+  if not write(asked_about, none) { return }
   announcer.hush()
   Window.focus("scanned")
 }
@@ -220,11 +224,12 @@ pub fn forget() {
 pub action start_over() {
   skip if running
 
+  asked_about = copy @review
   is_sure = await dialog.confirm(
     "Forget this invoice?",
     detail: "Its text, your verdicts and your questions will be erased from this browser.",
     accept: "Forget it",
     is_destructive: true,
   )
-  if is_sure { forget() }
+  if is_sure { forget(asked_about) }
 }
