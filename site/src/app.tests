@@ -68,6 +68,15 @@ test "she can move round the queue, and it carries on from the doubt that she se
   expect not tab.is_visible("Next")
 }
 
+test "she can move past a quantity that's repeated in its description" {
+  tab = open_invoice("Qty Description Price Amount\n1O Pens, pack of 1O 2.00 20.00\nTotal 2O.00")
+  tab.click(each("Next", "Keep as it is"))
+  expect title(tab) == "Mixed characters on line 3"
+  tab.reload()
+  tab.click("Undo")
+  expect only_text(tab, ".kicker") == "Doubt 1 of 2"
+}
+
 test "a double click settles one doubt, and not the next as well" {
   tab = open_invoice("1O\n2O\n3O")
   tab.double_click(each(css(".offer"), "Keep as it is", "Ask a colleague"))
