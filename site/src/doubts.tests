@@ -158,3 +158,18 @@ test "each repair changes all that it names, and nothing else" (picks: List<Piec
     }
   }
 }
+
+type Cell = Int where 0 <= it < cells.size
+type Cells = List<Cell> where it.size <= 3
+
+const cells: List<Text> = ["1O", "1B0", "2O%", "VAT", "Total", "1O.00", "\n"]
+
+// A verdict is saved under its doubt's id, so two doubts with one id would share their verdicts.
+test "wherever a word is repeated, each doubt has its own id" (before: Cells, after: Cells) {
+  headings = each("", "Qty Description Price Amount\n", "Description Qty Price Amount\n")
+  (word, figures) = (each("1O", "1B0", "2O%"), each("", "2.00", "2.00 20.00"))
+  (start, middle) = (before.map(it => cells[it]).join(" "), after.map(it => cells[it]).join(" "))
+  doubts = find_doubts(Invoice("{headings}{start} {word} {middle} {word} {figures}"))
+  expect Set.of(doubts.map(doubt => doubt.id())).size == doubts.size
+  expect doubts.sum(doubt => doubt.words().count(it => it.text == word)) >= 2
+}
