@@ -123,9 +123,14 @@ fn find_mixed(invoice: Invoice, already_doubted: Set<Size>) -> List<Mixed> {
   balancing = invoice.sums.filter(sum => sum.outcome() is :unreadable).flat_map(balancing_changes)
   labeled = labeled_numbers(invoice.lines)
 
+  words = invoice.lines.flat_map(line => line.words)
+  numbers = words.filter(word => units.has(word.at) or is_amount(word))
+  numbers_by_line = Set.of(numbers.map(word => (word.text, word.line)))
+
   // Copies of a word are one doubt, but amounts on different lines may only be alike by chance.
+  // Those on one line always stay together, since a doubt's id couldn't tell them apart.
   var found = Map<(Text, Int?), Mixed>()
-  for word in invoice.lines.flat_map(line => line.words) {
+  for word in words {
     invariant every _, mixed in found {
       every copy_of in mixed.copies { is_from(copy_of, invoice.lines) }
     }
@@ -147,9 +152,11 @@ fn find_mixed(invoice: Invoice, already_doubted: Set<Size>) -> List<Mixed> {
       if readings.is_empty() { continue }
     }
 
-    group = (word.text, if is_number { some(word.line) } else { none })
+    is_by_line = numbers_by_line.has((word.text, word.line))
+    group = (word.text, if is_by_line { some(word.line) } else { none })
     if edit found.get(group) is some(mixed) {
       mixed.copies.push(word)
+      if is_number { mixed.readings = readings }
     } else {
       found[group] = Mixed { copies: [word], readings }
     }
