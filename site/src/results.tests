@@ -294,3 +294,15 @@ test "with no sums, nothing is said of a total" {
   expect heard(tab) == "No sums were found, so no arithmetic was checked."
   expect about_sums(tab) == heard(tab)
 }
+
+test "a count of hours isn't taken for headings, so the items above it are checked" {
+  tab = open_invoice("Design 300.00\nBuild 400.00\nTotal hours 14\nSubtotal 900.00\nTotal 900.00")
+  expect title(tab) == "The subtotal on line 4 doesn't add up"
+  expect heard(tab).contains("its 2 amounts come to 700.00")
+}
+
+test "a remark among the items doesn't stop the next from being multiplied" {
+  above = "Description Qty Price Amount\nCallout 1 50.00 50.00\nService charged at hourly rate"
+  tab = open_invoice("{above}\nLabour 7 50.00 100.00\nTotal 150.00")
+  expect title(tab) == "The amount on line 4 doesn't add up"
+}
