@@ -327,3 +327,27 @@ test "a line is only left out for what's carried on" (picks: Wording, place: u8,
     expect outcomes_of("Parts 30.00\n{label}{ending}\nTotal 30.00") == [:matches]
   }
 }
+
+type Choice = Int where 0 <= it < 4
+
+test "a remark that has a heading's words changes no sum" (subject: Choice, measure: Choice) {
+  wording = each(
+    "? charged at the usual #",
+    "Fixed # ?",
+    "Ask about our ? #",
+    "# ? 14",
+    "Total ?",
+    "? # agreed",
+  )
+  remark = wording
+    .replace("?", ["service", "hours", "product", "quantity"][subject])
+    .replace("#", ["rate", "price", "cost", "total"][measure])
+  headings = each("Acme", "Description Qty Price Amount")
+  lines: List<Text> = [
+    "Ink 2 1.00 3.00", "Pens 3 2.00 7.00", "Subtotal 11.00", "Tape 1 4.00 5.00", "Total 17.00",
+  ]
+  at = each(0..=lines.size)
+
+  text = ([headings] + lines[..at] + ["#"] + lines[at..]).join("\n")
+  expect standing_of(text.replace("#", remark)) == standing_of(text.replace("#", ""))
+}

@@ -43,6 +43,16 @@ test "an amount above the headings isn't an item" {
   expect rows_in("Credit limit 500.00\nItem Amount\nToner 9.00") == ["Toner: 9.00"]
 }
 
+test "headings may have other columns" {
+  headings = each(
+    "Description of work Amount (£)",
+    "Date Description Period Net VAT % Amount",
+    "Item Colour Finish Qty Price Total",
+    "Part no. Description Qty UOM Unit price Disc % Line total GBP",
+  )
+  expect rows_in("Credit limit 500.00\n{headings}\nToner 9.00") == ["Toner: 9.00"]
+}
+
 test "a footer that sounds like headings doesn't lose the items" {
   expect rows_in("Toner 9.00\nTotal 9.00\nAsk about our service rate")
     == ["Toner: 9.00", "Total: 9.00"]
