@@ -178,8 +178,9 @@ after it. Any other counts as it would without that word, as "Work carried out" 
 
 **Headings.** Items above the first line of headings, such as "Credit limit 500.00", are left out,
 unless a subtotal, a total or a "Carried forward" is above it too, or no amount that counts is below it.
-- Any short line with words such as "service" and "rate" is taken for headings, so one that's among
-  the items loses those above it.
+- A line is headings if its main words, such as "Description", "Qty" and "Price", outnumber by two
+  any that headings don't usually have, and it doesn't begin "Total". So a bare "Service rate" among
+  the items still loses those above it, and "Description Weight Amount" isn't recognized.
 
 **Deductions.** A line that begins "Less", "Amount paid", "Deposit paid", "Deposit received" or
 "Payment received" is taken off wherever it is, even an item such as "Less sugar jam". Any other

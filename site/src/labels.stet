@@ -60,7 +60,7 @@ fn Phrase.without(self, unwanted: Phrase) -> Phrase {
   Phrase { outlines: @outlines.filter(it => not unwanted.outlines.has(it)) }
 }
 
-fn Phrase.plus(self, other: Phrase) -> Phrase { Phrase { outlines: @outlines + other.outlines } }
+pub fn Phrase.plus(self, other: Phrase) -> Phrase { Phrase { outlines: @outlines + other.outlines } }
 
 // Its first run of words that has none of these.
 fn Phrase.first_run_without(self, unwanted: Phrase) -> Phrase {
@@ -73,7 +73,7 @@ pub const tax_words = Phrase("tax taxes vat gst hst pst cgst sgst igst")
 pub const discount_words = Phrase("discount disc rebate voucher coupon")
 const subtotal_words = Phrase("subtotal sub net")
 const plain_subtotal = Phrase("subtotal")
-const total_words = Phrase("total")
+pub const total_words = Phrase("total")
 const before_words = Phrase("before ex excl excluding without")
 const after_words = Phrase("after inc incl including includes included with")
 const payment_words = Phrase("paid received deposit prepayment payment payments less advance")

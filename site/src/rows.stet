@@ -2,7 +2,7 @@
 import unicode
 import ./labels {
   Phrase, Role, deciding_words, discount_words, is_brought_forward, is_carried_forward,
-  is_deduction, is_note_on_total, role_of, summary_words, tax_words,
+  is_deduction, is_note_on_total, role_of, summary_words, tax_words, total_words,
 }
 import ./lookalikes { as_digits }
 import ./numbers {
@@ -60,10 +60,26 @@ type Headings {
 const quantity_headings = Phrase("qty quantity hours hrs units")
 const description_headings = Phrase("description details item product service")
 const amount_headings = Phrase("amount total price rate cost")
+const main_headings = quantity_headings.plus(description_headings).plus(amount_headings)
+
+const minor_headings = tax_words
+  .plus(discount_words)
+  .plus(
+    Phrase("of per no code ref sku part line date period unit size net gross inc ex work goods")
+  )
+
 const unit_words = Phrase("x at ea each hr hrs hours day days pcs units kg box boxes")
 
 pub fn phrase_of(words: [Word]) -> Phrase { Phrase(joined(words)) }
 fn joined(words: [Word]) -> Text { words.map(word => word.text).join(" ") }
+
+// "Fixed price service" and "Total hours" have the words of headings too, but are only remarks.
+fn is_mostly_headings(line: Line) -> Bool {
+  words = telling_words(line).filter(word => not word.text.ends_with("%"))
+  phrase = phrase_of(words)
+  others = words.size - phrase.count(main_headings) - phrase.count(minor_headings)
+  phrase.count(main_headings) >= others + 2 and phrase.find(total_words) != 0
+}
 
 fn read_headings(line: Line) -> Headings? {
   if line.words.any(word => looks_like_amount(word.text)) or line.words.size > 12 { return none }
@@ -73,6 +89,7 @@ fn read_headings(line: Line) -> Headings? {
     return none
   }
 
+  if not is_mostly_headings(line) { return none }
   column = quantity else return Headings { quantities: :unusable }
   is_first = column < (description else 0)
   is_after_price = phrase.find(amount_headings) is some(price) and price < column
