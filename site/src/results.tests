@@ -306,3 +306,12 @@ test "a remark among the items doesn't stop the next from being multiplied" {
   tab = open_invoice("{above}\nLabour 7 50.00 100.00\nTotal 150.00")
   expect title(tab) == "The amount on line 4 doesn't add up"
 }
+
+test "she's told when a subtotal has no items to be checked against" {
+  // The tax codes hide the amounts, which come to 72.00.
+  tab = open_invoice("Paper 12.00 A\nToner 60.00 A\nSubtotal 92.00\nVAT 20% 18.40\nTotal 110.40")
+  expect heard(tab)
+    == "All 2 sums match to the cent. "
+      + "No items were found above the subtotal on line 3, so it wasn't checked."
+  expect about_sums(tab) == heard(tab)
+}
