@@ -75,6 +75,19 @@ test "in any order of lines, she's told of what no total covers" (entries: Entri
   }
 }
 
+test "in any order of lines, each total is checked, or she hears that it wasn't" (
+  entries: Entries,
+) {
+  invoice = Invoice(entries.map(entry => "{entry.text}\n").join(""))
+  sums = invoice.reported_sums()
+  closing = closing_sentences(0, 0, 0, sums, invoice.rows).join(" ")
+  for at, entry in entries {
+    is_passed_over = entry.is_a_total and not sums.any(sum => sum.total.word.line == at + 1)
+    expect closing.contains("on line {at + 1}, so it wasn't checked.")
+      == (is_passed_over and not sums.is_empty())
+  }
+}
+
 test "the closing words name each sum that's out or unchecked, and count the rest" {
   // Each line is a sum that matches, is out, or can't be checked.
   amounts = [
