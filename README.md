@@ -98,8 +98,10 @@ on a copy of the text, and that copy is read afresh.
 list add "No total was found to check." if none of them ends in a total or an amount due. A subtotal
 isn't enough. Otherwise, if amounts that count come after the last subtotal, total or amount due,
 they add "No total was found for the amounts from line 6 on.", with the first one's line. Neither
-is a doubt.
-- Proved: given the lines as they were read, each sentence is chosen in just those cases, with the
+is a doubt. For a total that ends no sum, they add "No items were found above the subtotal on line 3,
+so it wasn't checked."
+- Proved: given the lines as they were read, the closing words name each total that ends no sum.
+  Each "No total" sentence is chosen in just those cases, with the
   right line, and is in the closing words. So when there are sums, either one that ends in a total or
   an amount due matches, or the closing words say what's wrong with one, or that none was found.
 - Only tested: which lines count and which are totals, that the page passes on this invoice's

@@ -31,9 +31,10 @@ fn figure_of(row: Row, is_deducted: Bool = false) -> Figure {
   Figure(row.amount, name, :cents, is_negative: row.has_minus or is_deducted)
 }
 
+pub fn name_of(row: Row) -> Text { "the {role_name(row.role)} on line {row.amount.line}" }
+
 fn sum_ending(row: Row, formula: Formula) -> Sum {
-  name = "the {role_name(row.role)} on line {row.amount.line}"
-  Sum { name, formula, total: figure_of(row) }
+  Sum { name: name_of(row), formula, total: figure_of(row) }
 }
 
 fn product_of(row: Row) -> Sum? {

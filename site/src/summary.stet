@@ -1,6 +1,7 @@
 // Says how the invoice stands: its sums, and what has become of each line.
 import ./briefs { shortfall_sentence }
 import ./doubts { Doubt }
+import ./ledger { name_of }
 import ./offers { unreadable_place }
 import ./phrases { capitalized }
 import ./rows { Row }
@@ -124,6 +125,31 @@ pub fn missed_total_sentence(sums: [Sum], rows: [Row]) -> Text? {
   "No total was found for the amounts from line {first.amount.line} on."
 }
 
+fn no_items_sentence(row: Row) -> Text {
+  claim result.contains(name_of(row)) and result.ends_with("so it wasn't checked.")
+
+  "No items were found above {name_of(row)}, so it wasn't checked."
+}
+
+spec fn is_passed_over(row: Row, sums: [Sum]) -> Bool {
+  row.role is :subtotal | :total | :due and every sum in sums { sum.total.word != row.amount }
+}
+
+// If no item could be read, the first total is taken on trust, and all that's built on it may
+// match.
+pub fn no_items_sentences(sums: [Sum], rows: [Row]) -> List<Text> {
+  claim every row in rows {
+    if not sums.is_empty() and is_passed_over(row, sums) { result.has(no_items_sentence(row)) }
+  }
+
+  claim every sentence in result { sentence.ends_with("so it wasn't checked.") }
+
+  if sums.is_empty() { return [] }
+  rows
+    .filter(row => row.role.is_a_total() and not sums.any(sum => sum.total.word == row.amount))
+    .map(no_items_sentence)
+}
+
 // The lines that a doubt is listed on, which for a sum is only that of its total.
 pub fn lines_of(doubts: [Doubt]) -> Set<Int> {
   words = doubts.flat_map(doubt => if doubt is :sum(_) { [doubt.word()] } else { doubt.words() })
@@ -142,6 +168,7 @@ pub fn closing_sentences(
   claim result.has(sums_sentence(sums))
   claim (any sentence in result { is_all_clear(sentence) }) == all_match(sums)
   claim if missed_total_sentence(sums, rows) is some(missed) { result.has(missed) }
+  claim every sentence in no_items_sentences(sums, rows) { result.has(sentence) }
 
   // Unless a total or an amount due matches, she hears what's wrong with one, or that there's none.
   claim sums.is_empty()
@@ -155,6 +182,7 @@ pub fn closing_sentences(
   var about_sums: List<Text> = [sums_sentence(sums)]
   if unchecked_sentence(sums) is some(unchecked) { about_sums.push(unchecked) }
   about_sums += unsettled(sums).map(sum => sum_sentence(sum))
+  about_sums += no_items_sentences(sums, rows)
   if missed_total_sentence(sums, rows) is some(missed) { about_sums.push(missed) }
 
   if fixes + kept + asked == 0 { about_sums } else { [tally] + about_sums }

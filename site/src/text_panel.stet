@@ -4,7 +4,7 @@ import ./exports { ExportButtons }
 import ./keys { ShortcutButton }
 import ./session
 import ./summary {
-  lines_of, missed_total_sentence, sum_sentence, sums_sentence, unchecked_sentence,
+  lines_of, missed_total_sentence, no_items_sentences, sum_sentence, sums_sentence, unchecked_sentence,
 }
 import ./words { Line, Word }
 
@@ -55,6 +55,7 @@ pub view SumsPanel() {
     <h2 id="sums-title">"Sums"</h2>
     <p id="sums-summary">{sums_sentence(session.sums)}</p>
     if unchecked_sentence(session.sums) is some(unchecked) { <p>{unchecked}</p> }
+    for sentence in no_items_sentences(session.sums, session.invoice.rows) { <p>{sentence}</p> }
     if missed_total_sentence(session.sums, session.invoice.rows) is some(missed) { <p>{missed}</p> }
     if not session.sums.is_empty() {
       <ul class="sums">
