@@ -173,3 +173,6 @@ test "wherever a word is repeated, each doubt has its own id" (before: Cells, af
   expect Set.of(doubts.map(doubt => doubt.id())).size == doubts.size
   expect doubts.sum(doubt => doubt.words().count(it => it.text == word)) >= 2
 }
+
+expect doubts_in("Envelopes, box of 1,OOO 12.00\nCable 2.O m 3.00\nOpen 9:OO\nPay in lO days")
+  == ["1,OOO: 1,000", "2.O: 2.0", "OO: 00", "lO: 10"]
