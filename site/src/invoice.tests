@@ -351,3 +351,18 @@ test "a remark that has a heading's words changes no sum" (subject: Choice, meas
   text = ([headings] + lines[..at] + ["#"] + lines[at..]).join("\n")
   expect standing_of(text.replace("#", remark)) == standing_of(text.replace("#", ""))
 }
+
+type Group = Int where 0 <= it < groups.size
+
+const groups: List<Text> = ["0", "000", "100", "001", "5", "250"]
+
+test "no letter O hides in a number, however it's punctuated" (first: Group, second: Group) {
+  printed = "{each("1", "27", "X-27")}{each(".", ",", "-", "/")}{groups[first]}"
+    + each("", "-{groups[second]}", "%")
+  misread = printed.replace("0", "O")
+  if misread == printed { return }
+
+  doubts = find_doubts(Invoice("See {misread} overleaf"))
+  expect doubts.map(doubt => doubt.word().text) == [misread]
+  expect readings_of(doubts[0]).has(printed)
+}
