@@ -188,6 +188,9 @@ unless a subtotal, a total or a "Carried forward" is above it too, or no amount 
 "Payment received" is taken off wherever it is, even an item such as "Less sugar jam". Any other
 payment or deposit is taken off only below a total or a subtotal.
 
+**Letters with no digit beside them.** O, I and l are doubted where they stand alone between a
+number's marks, as in "1,OOO", and so also in "1.45/l". So is a word of just O and l, such as "lO".
+
 **Letters at a number's end.** After an invoice, order or account label, a single look-alike letter
 at either end of four or more digits is a doubt, even where it's really part of the number. The label
 has to be among the three words before it, or end the line above a number that's alone. "Ref",

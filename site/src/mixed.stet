@@ -63,8 +63,16 @@ fn is_stray(runs: [[Char]], at: Int) -> Bool {
   run.all(is_close_to_a_digit) or (0 < at < runs.size - 1 and run is [only] and is_digit_like(only))
 }
 
+// Whether a part is a number that has no digit left, as in "1,OOO" or a bare "lO".
+fn is_all_strays(part: [Char], word: [Char]) -> Bool {
+  if word.any(c => c.is_digit()) { return part.all(is_close_to_a_digit) }
+  word.size > 1 and word.has('O') and word.all(c => c is 'O' | 'l')
+}
+
 // A part is what lies between a word's marks, as "2O41" does in "INV-2O41".
-fn digit_choices(part: [Char]) -> List<Text> {
+fn digit_choices(part: [Char], word: [Char]) -> List<Text> {
+  if is_all_strays(part, word) { return part.map(digit_choice) }
+
   runs = part.chunks_by(c => c.is_digit())
   strays = List.filled_by(runs.size, at => is_stray(runs, at))
   if strays.has(true) and part.all(is_digit_like) { return part.map(digit_choice) }
@@ -159,7 +167,8 @@ pub fn word_readings(word: Str) -> List<Text> {
 
   parts = characters.chunks_by(is_mark)
   var readings = List<Text>()
-  for choices in [parts.flat_map(digit_choices), parts.flat_map(letter_choices)] {
+  as_number = parts.flat_map(part => digit_choices(part, characters))
+  for choices in [as_number, parts.flat_map(letter_choices)] {
     for reading in combinations(choices) {
       if reading != word { readings.push_unique(reading) }
     }

@@ -25,6 +25,7 @@ expect word_readings("P\u{430}per") == ["Paper"]
 test "the codes and units that invoices really have are left alone" {
   line = "A4 80gsm 500g 10oz 10lb 5kg 1st 12B SW1A 1AA EC1A PO4471 ISO9001 Win10 Cat5 128GB B2B "
     + "1980s HP305XL GB29NWBK60161331 03/04/2027 20% I l O Oslo Illinois café Москва INVOICE item"
+    + " O-ring I/O II Vol.II Oil-5W30"
   for word in line.words() { expect word_readings(word) == [] }
 }
 
