@@ -40,3 +40,9 @@ test "a sort code's label doesn't reach the numbers after it" {
   expect found_in("Sort code 20-45-77 40318825\nAccount 40318826") == ["40318825 (1), 40318826 (1)"]
   expect found_in("Sort code changed 01-02-27\nSort code 01-02-21") == []
 }
+
+test "a reference in three parts isn't a date, and a date with its month's name is" {
+  expect found_in("Invoice 2027-01-0418\nPlease quote 2027-01-0413")
+    == ["2027-01-0418 (1), 2027-01-0413 (1)"]
+  expect found_in("Date 06-Jan-2027\nDelivered 05-Jan-2027") == []
+}
