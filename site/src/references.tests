@@ -46,3 +46,28 @@ test "a reference in three parts isn't a date, and a date with its month's name 
     == ["2027-01-0418 (1), 2027-01-0413 (1)"]
   expect found_in("Date 06-Jan-2027\nDelivered 05-Jan-2027") == []
 }
+
+type Day = Int where 1 <= it <= 28
+
+test "in any layout, references that differ are compared, and dates aren't" (day: Day, other: Day) {
+  (layout, is_a_date) = each(
+    ("#-01-2027", true),
+    ("1-#-27", true),
+    ("2027-01-#", true),
+    ("#-Jan-2027", true),
+    ("#-SEPT-27", true),
+    ("March-#-2027", true),
+    ("2027-01-04#", false),
+    ("2027-01-20#", false),
+    ("27-01-04#", false),
+    ("PO-27-20#", false),
+    ("SI-27-20#", false),
+    ("ACME-27-#", false),
+    ("27-INV-20#", false),
+  )
+  mark = each("-", "/")
+  days = [day.zero_pad(2), "{day / 10}{other % 10}"]
+  numbers = days.map(it => layout.replace("#", it).replace("-", mark))
+  expect found_in("Invoice {numbers[0]}\nPlease quote {numbers[1]}").is_empty()
+    == (is_a_date or days[0] == days[1])
+}
