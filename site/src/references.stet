@@ -1,6 +1,6 @@
 // Finds reference numbers that seem to be one and the same, but aren't spelled alike.
 import ./labels { Phrase }
-import ./lookalikes { digits_like, outline, similar_digits }
+import ./lookalikes { as_digits, digits_like, outline, similar_digits }
 import ./numbers { is_amount }
 import ./rows { phrase_of }
 import ./words { Line, Word, are_numbered, is_from, is_on }
@@ -56,9 +56,24 @@ pub fn labeled_numbers(lines: [Line]) -> Set<Text> {
   numbers
 }
 
+const month_names = Phrase(
+  "jan feb mar apr may jun jul aug sep sept oct nov dec january february march april june july "
+    + "august september october november december"
+)
+
+fn is_day_or_month(part: Str) -> Bool {
+  (part.size <= 2 and part.bytes.any(byte => byte.is_digit())) or Phrase(part).has_any(month_names)
+}
+
+fn is_year(part: Str) -> Bool {
+  year = as_digits(part).parse_digits(10) else return false
+  part.size == 2 or year is 1900..=2099
+}
+
 fn is_date(text: Str) -> Bool {
-  parts = text.split_in(ascii_set("/.-"))
-  parts.size == 3 and parts.all(part => part.size is 1 | 2 | 4) and parts[1].size <= 2
+  [first, second, third] = text.split_in(ascii_set("/.-")) else return false
+  is_day_or_month(second)
+    and ((is_day_or_month(first) and is_year(third)) or (is_year(first) and is_day_or_month(third)))
 }
 
 fn is_number(word: Word) -> Bool {
