@@ -315,3 +315,12 @@ test "she's told when a subtotal has no items to be checked against" {
       + "No items were found above the subtotal on line 3, so it wasn't checked."
   expect about_sums(tab) == heard(tab)
 }
+
+test "a letter O in one of two different references can be mended without touching the other" {
+  tab = open_invoice("Invoice INV-2O418\nPrevious invoice INV-20417")
+  expect title(tab) == "Mixed characters on line 1"
+  tab.click("Change to INV-20418")
+  expect title(tab) == "A reference is spelled 2 ways"
+  tab.click("Keep as it is")
+  expect corrected(tab) == "Invoice INV-20418\nPrevious invoice INV-20417"
+}
