@@ -366,3 +366,11 @@ test "no letter O hides in a number, however it's punctuated" (first: Group, sec
   expect doubts.map(doubt => doubt.word().text) == [misread]
   expect readings_of(doubts[0]).has(printed)
 }
+
+test "whatever its neighbors, one repair mends a misread reference alone" (others: [Digit; 2]) {
+  (printed, misread) = each(("20418", "2O418"), ("20418", "204l8"), ("20419", "2041g"))
+  neighbors = others.map(digit => each("2041{digit}", "2041")).map(it => "\nInvoice {it}").join("")
+  invoice = Invoice("Invoice {misread}{neighbors}")
+  repaired = find_doubts(invoice).flat_map(it => it.options()).map(it => invoice.after(it).text)
+  expect repaired.has("Invoice {printed}{neighbors}")
+}
