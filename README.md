@@ -196,6 +196,10 @@ at either end of four or more digits is a doubt, even where it's really part of 
 has to be among the three words before it, or end the line above a number that's alone. "Ref",
 "quote", "PO", "customer" and "IBAN" count as labels too.
 
+**References.** Two under the same label are doubted if one digit differs or is missing, even where
+they're really different, as a previous invoice's is. Then a look-alike letter in either is a doubt
+of its own. A day, a month and a year, as in "27-04-18" or "06-Jan-2027", are never compared.
+
 **Sort codes.** A number straight after "Sort code" is compared as other references are, though it
 looks like a date. So two are doubted if one digit differs or is missing. Codes that differ in two
 digits, or are written as "20-45-77" and "204677", are taken to be different codes.

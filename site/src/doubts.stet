@@ -3,7 +3,7 @@
 import ./invoice { Invoice }
 import ./mixed { end_readings, number_readings, word_readings }
 import ./numbers { is_amount, read_cents }
-import ./references { Spelling, find_disagreements, labeled_numbers }
+import ./references { Spelling, are_one_number, find_disagreements, labeled_numbers }
 import ./repairs { Repair, adds_leading_zero, balancing_changes, repairs_for }
 import ./review { Change, stands_at }
 import ./rows { misread_rates }
@@ -135,7 +135,8 @@ fn find_mixed(invoice: Invoice, already_doubted: Set<Size>) -> List<Mixed> {
       every copy_of in mixed.copies { is_from(copy_of, invoice.lines) }
     }
 
-    if already_doubted.has(word.at) { continue }
+    // A reference's repairs have its words' readings, but not those of a letter at a number's end.
+    if already_doubted.has(word.at) and not word_readings(word.text).is_empty() { continue }
     is_number = units.has(word.at) or is_amount(word)
     if is_number and not units.has(word.at) and read_cents(word.text) is not none { continue }
 
@@ -196,7 +197,10 @@ pub fn find_doubts(invoice: Invoice) -> List<Doubt> {
   references = find_disagreements(invoice.lines)
     .map(spellings => Doubt.reference(spellings))
     .sorted_by(doubt => doubt.place())
-  doubted = Set.of(references.flat_map(doubt => doubt.words()).map(word => word.at))
+
+  // Spellings that may be different numbers are right to keep, which would leave a letter in one.
+  covering = references.filter(doubt => doubt is :reference(it) and are_one_number(it))
+  doubted = Set.of(covering.flat_map(doubt => doubt.words()).map(word => word.at))
   mixed = find_mixed(invoice, doubted).map(it => Doubt.mixed(it))
   failed = invoice.sums.filter(sum => sum.outcome() is :off(_, _)).map(sum => Doubt.sum(sum))
   prove every doubt in references { is_about(doubt, invoice.lines) }

@@ -176,3 +176,6 @@ test "wherever a word is repeated, each doubt has its own id" (before: Cells, af
 
 expect doubts_in("Envelopes, box of 1,OOO 12.00\nCable 2.O m 3.00\nOpen 9:OO\nPay in lO days")
   == ["1,OOO: 1,000", "2.O: 2.0", "OO: 00", "lO: 10"]
+
+expect doubts_in("Invoice 2041g\nInvoice 20416") == ["2041g: 20419", "20416: 2041g 20416"]
+expect doubts_in("Invoice 2O418\nInvoice 20418") == ["20418: 20418 2O418"]

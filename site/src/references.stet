@@ -136,6 +136,14 @@ fn are_drawn_alike(a: Char, b: Char) -> Bool {
     or digits_like(b).contains("{a}")
 }
 
+// Whether the spellings differ only by look-alikes, and so can't be different numbers.
+pub fn are_one_number(spellings: [Spelling]) -> Bool {
+  texts = spellings.map(spelling => spelling.text.char_list())
+  texts.all(a => texts.all(b => {
+    a.size == b.size and List.filled_by(a.size, at => are_drawn_alike(a[at], b[at])).all(it => it)
+  }))
+}
+
 fn is_one_short(shorter: [Char], longer: [Char]) -> Bool {
   if shorter.size + 1 != longer.size { return false }
   at = shorter.common_prefix(longer).size
