@@ -247,6 +247,13 @@ test "a long invoice with a hundred competing repairs has them all announced" {
   expect heard(tab).count("Makes the total on line 302 match to the cent.") == 100
 }
 
+test "an invoice for fifty orders has no repair that overwrites their numbers" {
+  tab = open_invoice(List.filled_by(50, at => "Order {10_400 + at}\nPaper 2.00\n").join(""))
+  expect title(tab) == "A reference is spelled 50 ways"
+  expect tab.count(css(".offer")) == 0
+  expect heard(tab).ends_with("On line 99: one, zero, four, four, nine. No repair to suggest.")
+}
+
 test "no run of clicks, keys and reloads breaks the page" {
   set_time_limit(120s)
   tab = open_tab("/")
