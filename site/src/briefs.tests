@@ -66,3 +66,14 @@ expect first_brief("a b c d e f, g 1O h i j k l m").context
 expect spelled_out(find_doubts(Invoice("Ink $3\nDiscount $1\nTotal $4"))[0])
   == "Ink, line 1: dollar sign, three. Discount, line 2: minus, dollar sign, one. "
     + "Total, line 3: dollar sign, four."
+
+type Count = Int where 10 <= it <= 40
+
+test "what's said of a list of numbers grows no faster than the list" (count: Count, first: u16) {
+  (line, step) = (each("Order #", "Serial no. SN#", "Invoice INV-#"), each(1, 5, 10))
+  lines = List.filled_by(count, at => line.replace("#", "{10_000 + Int(first) + at * step}"))
+  invoice = Invoice(lines.join("\n"))
+  for doubt in find_doubts(invoice) {
+    expect Brief(doubt, invoice).spoken().size <= 3000 + 150 * doubt.words().size
+  }
+}
