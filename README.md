@@ -199,6 +199,7 @@ has to be among the three words before it, or end the line above a number that's
 **References.** Two under the same label are doubted if one digit differs or is missing, even where
 they're really different, as a previous invoice's is. Then a look-alike letter in either is a doubt
 of its own. A day, a month and a year, as in "27-04-18" or "06-Jan-2027", are never compared.
+More than five such numbers are taken for a series, which is a doubt with no repair to suggest.
 
 **Sort codes.** A number straight after "Sort code" is compared as other references are, though it
 looks like a date. So two are doubted if one digit differs or is missing. Codes that differ in two

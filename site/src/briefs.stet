@@ -67,8 +67,8 @@ fn offer_for(repair: Repair, doubt: Doubt) -> Offer {
 // It's empty unless the first repair goes with most of a reference's copies.
 fn majority_remark(doubt: Doubt, repairs: [Repair]) -> Text {
   :reference([commonest, runner_up, ..]) = doubt else return ""
-  is_clear =
-    commonest.words.size > runner_up.words.size and repairs[0].changes[0].to == commonest.text
+  first = repairs.first() else return ""
+  is_clear = commonest.words.size > runner_up.words.size and first.changes[0].to == commonest.text
   if is_clear { " The first has the commonest spelling." } else { "" }
 }
 

@@ -77,3 +77,14 @@ test "what's said of a list of numbers grows no faster than the list" (count: Co
     expect Brief(doubt, invoice).spoken().size <= 3000 + 150 * doubt.words().size
   }
 }
+
+test "five numbers may be one reference, and six are a series" {
+  count = each(5, 6)
+  text = "Order 10400\n" + List.filled_by(count, at => "Order 1040{at}").join("\n")
+  expect first_brief(text).contest
+    == if count == 5 {
+      "There are 5 competing repairs. The first has the commonest spelling."
+    } else {
+      "No repair to suggest."
+    }
+}

@@ -60,8 +60,12 @@ pub fn changes_to(text: Str, words: [Word]) -> List<Change> {
   words.filter(word => word.text != text).sorted_by(word => -word.at).map(it => it.change_to(text))
 }
 
+// Any more numbers than this are a series, as of orders, and making them all alike is no repair.
+const max_spellings = 5
+
 // A spelling with mixed characters is the least likely, however often it appears.
 fn reference_readings(spellings: [Spelling]) -> List<Text> {
+  if spellings.size > max_spellings and not are_one_number(spellings) { return [] }
   texts = spellings.map(spelling => spelling.text)
   var readings = texts.filter(text => word_readings(text).is_empty())
   for reading in texts.flat_map(text => word_readings(text)) + texts {
