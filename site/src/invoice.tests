@@ -374,3 +374,26 @@ test "whatever its neighbors, one repair mends a misread reference alone" (other
   repaired = find_doubts(invoice).flat_map(it => it.options()).map(it => invoice.after(it).text)
   expect repaired.has("Invoice {printed}{neighbors}")
 }
+
+test "a minus counts in any form and with any currency, and a leader isn't one" (cents: Cents) {
+  (form, sign) = each(
+    (" -#", -1),
+    (" −#", -1),
+    (" –#", -1),
+    (" —#", -1),
+    (" (#)", -1),
+    (" #-", -1),
+    (" #–", -1),
+    (" # CR", -1),
+    (" #", 1),
+    (" - #", 1),
+    (" – #", 1),
+    (" ---#", 1),
+    (" ———#", 1),
+    ("—#", 1),
+    (" (boxed) #", 1),
+  )
+  amount = each("=", "£=", "£ =", "USD =", "= €", "= USD").replace("=", money(cents))
+  total = signed_money(10_000 + sign * Int(cents))
+  expect outcomes_of("Desk 100.00\nLamp{form.replace("#", amount)}\nTotal {total}") == [:matches]
+}
