@@ -1,5 +1,4 @@
 // Finds the lines that end in an amount, and the quantity and price on each.
-import unicode
 import ./labels {
   Phrase, Role, deciding_words, discount_words, is_brought_forward, is_carried_forward,
   is_deduction, is_note_on_total, role_of, summary_words, tax_words, total_words,
@@ -207,14 +206,36 @@ fn is_amount_after(word: Word, earlier: [Word]) -> Bool {
     or (label.has_only(summary_words) and role_of(label).is_a_total())
 }
 
-// A row of dashes that leads up to an amount isn't a minus.
+// The amount, with any currency that's a word of its own beside it.
+fn with_currency(line: Line, amount: Word) -> Word {
+  var whole = copy amount
+  for word in line.words.filter(it => is_currency(it.text)) {
+    if word.end() <= whole.at and line.word_between(word.end(), whole.at).text.is_blank() {
+      whole = line.word_between(word.at, whole.end())
+    } else if whole.end() <= word.at and line.word_between(whole.end(), word.at).text.is_blank() {
+      whole = line.word_between(whole.at, word.end())
+    }
+  }
+
+  whole
+}
+
+// A row of dashes that leads up to an amount isn't a minus, and nor is a long one that joins it to
+// its label.
+fn ends_in_minus(text: Str) -> Bool {
+  match " {text}".char_list() {
+    [.., previous, '-'] => previous != '-'
+    [.., previous, '–' | '—'] => previous.is_space() or is_currency_sign(previous)
+    else => text.ends_with("−")
+  }
+}
+
 fn has_minus(line: Line, amount: Word) -> Bool {
-  (before, after) = (line.text_before(amount), line.text_after(amount))
-  sign = unicode.trim_where(before, is_currency_sign)
-  (sign.ends_with("-") and not sign.ends_with("--"))
-    or sign.ends_with("−")
-    or (sign.ends_with("(") and after.starts_with(")"))
-    or after.trim() is "-" | "CR"
+  word = with_currency(line, amount)
+  (before, after) = (line.text_before(word), line.text_after(word))
+  ends_in_minus(before)
+    or (before.ends_with("(") and after.starts_with(")"))
+    or after.trim() is "-" | "−" | "–" | "—" | "CR"
 }
 
 // Whether a word can be a label or a figure.
