@@ -324,3 +324,10 @@ test "a letter O in one of two different references can be mended without touchi
   tab.click("Keep as it is")
   expect corrected(tab) == "Invoice INV-20418\nPrevious invoice INV-20417"
 }
+
+test "a brake disc and a late payment fee are charged, and not taken off" {
+  tab = open_invoice(
+    "Brake disc 2 45.00 90.00\nLabour 60.00\nSubtotal 150.00\nLate payment fee 5.00\nTotal 155.00"
+  )
+  expect heard(tab) == "All 3 sums match to the cent."
+}
