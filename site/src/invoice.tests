@@ -397,3 +397,27 @@ test "a minus counts in any form and with any currency, and a leader isn't one" 
   total = signed_money(10_000 + sign * Int(cents))
   expect outcomes_of("Desk 100.00\nLamp{form.replace("#", amount)}\nTotal {total}") == [:matches]
 }
+
+test "a line is taken off for what it is, and not for one word in its name" (cents: Cents) {
+  (name, sign) = each(
+    ("Brake disc", 1),
+    ("Disc cutter hire", 1),
+    ("Disc pads 2", 1),
+    ("Late payment fee", 1),
+    ("Card payment surcharge", 1),
+    ("Payment processing", 1),
+    ("Interest on late payment", 1),
+    ("Disc", -1),
+    ("Trade disc. 10%", -1),
+    ("Discount on brake disc", -1),
+    ("Card payment", -1),
+    ("Payment of fees", -1),
+    ("Late payment received", -1),
+    ("Less payment fee", -1),
+  )
+  above = "Desk 100.00\n{each("Subtotal", "Total")} 100.00"
+  due = signed_money(10_000 + sign * Int(cents))
+  label = each(name, name.upper_ascii(), "{name} inc VAT")
+  expect outcomes_of("{above}\nExtras\n{label} {money(cents)}\nAmount due {due}")
+    == [:matches, :matches]
+}
