@@ -186,7 +186,8 @@ unless a subtotal, a total or a "Carried forward" is above it too, or no amount 
 
 **Deductions.** A line that begins "Less", "Amount paid", "Deposit paid", "Deposit received" or
 "Payment received" is taken off wherever it is, even an item such as "Less sugar jam". Any other
-payment or deposit is taken off only below a total or a subtotal.
+payment or deposit is taken off only below a total or a subtotal, and a "Late payment fee" never is.
+"Disc" is a discount only alone, or with a rate or a word such as "trade", so a "Brake disc" is charged.
 
 **Letters with no digit beside them.** O, I and l are doubted where they stand alone between a
 number's marks, as in "1,OOO", and so also in "1.45/l". So is a word of just O and l, such as "lO".

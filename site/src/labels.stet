@@ -71,12 +71,18 @@ fn Phrase.first_run_without(self, unwanted: Phrase) -> Phrase {
 
 pub const tax_words = Phrase("tax taxes vat gst hst pst cgst sgst igst")
 pub const discount_words = Phrase("discount disc rebate voucher coupon")
+const disc_word = Phrase("disc")
+const short_discount_words = Phrase("disc % total trade cash settlement loyalty staff volume")
 const subtotal_words = Phrase("subtotal sub net")
 const plain_subtotal = Phrase("subtotal")
 pub const total_words = Phrase("total")
 const before_words = Phrase("before ex excl excluding without")
 const after_words = Phrase("after inc incl including includes included with")
 const payment_words = Phrase("paid received deposit prepayment payment payments less advance")
+const payment_word = Phrase("payment")
+const paid_words = Phrase("paid received less")
+const late_word = Phrase("late")
+const fee_words = Phrase("fee fees charge charges surcharge processing")
 const due_words = Phrase("due payable balance owed outstanding pay be")
 const charge_words = Phrase("shipping delivery postage freight carriage handling surcharge tip")
 const carried_words = Phrase("carried")
@@ -155,9 +161,21 @@ fn is_total_of_a_part(label: Phrase) -> Bool {
 
 pub fn role_of(label: Phrase) -> Role {
   role = role_by_words(deciding_words(label))
+  if role is :payment and is_fee_for_paying(label) { return :charge }
 
   // "Amount paid by Apple Pay" isn't an amount due, and "Less deposit carried over" isn't a remark.
   if (role.is_a_total() or role is :remark) and is_deduction(label) { :payment } else { role }
+}
+
+// "Trade disc 10%" is one, and "Brake disc" isn't.
+fn is_discount(label: Phrase) -> Bool {
+  label.without(disc_word).has_any(discount_words)
+    or (label.has_any(disc_word) and label.has_only(short_discount_words))
+}
+
+fn is_fee_for_paying(label: Phrase) -> Bool {
+  (label.has_pair(payment_word, fee_words) or label.has_pair(late_word, payment_word))
+    and not label.has_any(paid_words)
 }
 
 fn role_by_words(label: Phrase) -> Role {
@@ -173,7 +191,7 @@ fn role_by_words(label: Phrase) -> Role {
     return if label.has_any(after_words) { :remark } else { :tax }
   }
 
-  if label.has_any(discount_words) { return :discount }
+  if is_discount(label) { return :discount }
   if label.has_any(payment_words) { return :payment }
   if label.has_any(charge_words) { return :charge }
   if is_total { :total } else { :item }
