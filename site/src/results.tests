@@ -331,3 +331,10 @@ test "a brake disc and a late payment fee are charged, and not taken off" {
   )
   expect heard(tab) == "All 3 sums match to the cent."
 }
+
+test "a total for labour and one for parts each cover their own items" {
+  tab = open_invoice(
+    "Fitting 50.00\nTotal labour 50.00\nPump 20.00\nTotal parts 20.00\nGrand total 70.00"
+  )
+  expect heard(tab) == "All 3 sums match to the cent."
+}
