@@ -421,3 +421,29 @@ test "a line is taken off for what it is, and not for one word in its name" (cen
   expect outcomes_of("{above}\nExtras\n{label} {money(cents)}\nAmount due {due}")
     == [:matches, :matches]
 }
+
+type Sections = List<[Cents; 2]> where 2 <= it.size <= 3
+
+test "a total covers its own section if it names one, and all above it if not" (parts: Sections) {
+  (wording, is_running) = each(
+    ("Total ?", false),
+    ("? total", false),
+    ("TOTAL FOR ?", false),
+    ("Subtotal ?", false),
+    ("Total", true),
+    ("Total so far", true),
+    ("Total to page #", true),
+  )
+  var text = "", total = 0
+  for at, items in parts {
+    section = Int(items[0]) + items[1]
+    total += section
+    label = wording.replace("?", ["labour", "parts", "travel"][at]).replace("#", "{at + 1}")
+    text += "Pump {money(items[0])}\nValve {money(items[1])}\n"
+    text += "{label} {money(if is_running { total } else { section })}\n"
+  }
+
+  last = each("Total", "Grand total", "Amount due", "Total for March")
+  expect outcomes_of("{text}VAT 1.00\n{last} {money(total + 100)}")
+    == List.filled(parts.size + 1, Outcome.matches)
+}
