@@ -178,6 +178,10 @@ after it. Any other counts as it would without that word, as "Work carried out" 
 - "B/f" and "c/f" aren't known, and a subtotal on a later page is taken to cover only the items since
   the last subtotal.
 
+**Sections.** Two or more totals that name different things, as "Total labour" and "Total parts" do,
+are subtotals of their own items if another total follows. Names that differ only by a number, as in
+"Total week 2", are taken for running totals.
+
 **Headings.** Items above the first line of headings, such as "Credit limit 500.00", are left out,
 unless a subtotal, a total or a "Carried forward" is above it too, or no amount that counts is below it.
 - A line is headings if its main words, such as "Description", "Qty" and "Price", outnumber by two

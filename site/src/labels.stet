@@ -159,6 +159,16 @@ fn is_total_of_a_part(label: Phrase) -> Bool {
   label.has_any(tax_words) and subject.has_any(part_words) and not subject.ends_with(and_word)
 }
 
+// None of these says which part of an invoice a total is of.
+const whole_words = words_about_tax.plus(nameless_words).plus(
+  Phrase("total grand order job running cumulative so far to date page for")
+)
+
+// What a total is of, as "labour" is in "Total for labour". It's none for a plain total.
+pub fn section_named(label: Phrase) -> Phrase? {
+  if label.has_only(whole_words) { none } else { label.without(whole_words) }
+}
+
 pub fn role_of(label: Phrase) -> Role {
   role = role_by_words(deciding_words(label))
   if role is :payment and is_fee_for_paying(label) { return :charge }

@@ -111,3 +111,9 @@ test "in any order of lines, each amount is in the next total's sum alone" (entr
   expect additions.map(sum => sum.total.word.line) == total_lines
   expect sums.all(sum => sum.outcome() is :matches)
 }
+
+test "a total that takes in an earlier section builds on it" {
+  second = each("Total parts and labour", "Total for job")
+  expect sums_in(["Pump 1.00", "Total parts 1.00", "Fitting 2.00", "{second} 3.00", "Balance 3.00"])[1]
+    == "the total on line 4: 1.00 + 2.00 = 3.00"
+}

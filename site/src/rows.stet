@@ -1,7 +1,7 @@
 // Finds the lines that end in an amount, and the quantity and price on each.
 import ./labels {
   Phrase, Role, deciding_words, discount_words, is_brought_forward, is_carried_forward,
-  is_deduction, is_note_on_total, role_of, summary_words, tax_words, total_words,
+  is_deduction, is_note_on_total, role_of, section_named, summary_words, tax_words, total_words,
 }
 import ./lookalikes { as_digits }
 import ./numbers {
@@ -280,6 +280,21 @@ fn read_row(line: Line, label_above: [Word], headings: Headings, below_total: In
   }
 }
 
+// The lines of totals such as "Total labour" and "Total parts", which a later total adds up. There
+// are none if one takes in another, as "Total parts and labour" does.
+fn section_lines(rows: [Row]) -> List<Int> {
+  var lines = List<Int>(), names = List<Phrase>()
+  for at in 1..(rows.find_last_where(row => row.role.is_a_total()) else 0) {
+    if rows[at].role is not :total or rows[at - 1].role.is_a_total() { continue }
+    name = section_named(Phrase(rows[at].label)) else continue
+    if names.any(earlier => earlier.has_only(name)) { return [] }
+    names.push(name)
+    lines.push(rows[at].amount.line)
+  }
+
+  if lines.size > 1 { lines } else { [] }
+}
+
 pub fn read_rows(lines: [Line]) -> List<Row> {
   proved require are_numbered(lines)
   claim are_in_order(result)
@@ -322,5 +337,7 @@ pub fn read_rows(lines: [Line]) -> List<Row> {
     }
   }
 
-  rows.filter(row => row.role is not :remark)
+  counted = rows.filter(row => row.role is not :remark)
+  sections = section_lines(counted)
+  counted.map(row => Row { ..row, role: if sections.has(row.amount.line) { :subtotal } else { row.role } })
 }
