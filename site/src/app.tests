@@ -83,6 +83,14 @@ test "a double click settles one doubt, and not the next as well" {
   expect only_text(tab, ".kicker") == "Doubt 1 of 2"
 }
 
+test "a double click undoes one verdict, and not the one before as well" {
+  tab = open_invoice("1O\n2O\n3O")
+  tab.click("Change to 10")
+  tab.click("Change to 20")
+  tab.double_click("Undo")
+  expect corrected(tab) == "10\n2O\n3O"
+}
+
 test "a reload loses no verdict" {
   tab = open_invoice("1O\n2O\n3O")
   tab.click("Change to 10")
