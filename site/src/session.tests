@@ -132,3 +132,18 @@ test "no control writes over a review that she hasn't been shown" {
   agree(tab)
   expect tab.stored(:local, "review") == other
 }
+
+test "a double click on any button does to the review what one click does" {
+  set_time_limit(120s)
+  control = Control.all[each(0..Control.all.size)]
+  if control.keys.is_empty() { return }
+
+  tab = open_invoice("1O\n2O\n3O\n4O")
+  for _ in 0..2 { use(tab, :repair, false) }
+  tab.double_click(if control is :repair { css(".offer") } else { "{control.label}" })
+  expect saved_review(tab)?.verdicts.size == match control {
+    :repair | :keep | :ask => 3
+    :undo => 1
+    else => 2
+  }
+}
