@@ -74,7 +74,7 @@ pub view KeyHint(letter: Str) {
 pub view ShortcutButton(shortcut: Shortcut, children: view(), ...button) {
   <button
     aria-keyshortcuts={aria_keys(shortcut.letter)}
-    on.click={if is_deliberate(event) or shortcut is not :keep | :ask { run(shortcut) }}
+    on.click={if is_deliberate(event) or shortcut is not :keep | :ask | :undo { run(shortcut) }}
     ...
   >
     children()
@@ -82,5 +82,5 @@ pub view ShortcutButton(shortcut: Shortcut, children: view(), ...button) {
   </button>
 }
 
-// The second click of a double click would land on the next doubt, which she hasn't heard yet.
+// The second click of a double click would land on a doubt or a verdict that she hasn't heard of.
 pub fn is_deliberate(click: PointerEvent) -> Bool { click.click_count <= 1 }
