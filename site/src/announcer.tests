@@ -1,4 +1,4 @@
-import test_tabs { open_tab, wait }
+import test_tabs { css, open_tab, wait }
 import ./helpers { heard, news, only_text, open_invoice }
 
 type FakeVoice { is_installed: Bool }
@@ -38,4 +38,21 @@ test "a repeat empties the live region first, so that it's heard again" with tes
   first = heard(tab)
   tab.click("Repeat")
   expect only_text(tab, "#announcement") == "" and heard(tab) == first
+}
+
+test "the voice says why a text was refused"
+    with test_tabs, Voice = FakeVoice { is_installed: true } {
+  tab = open_tab("/")
+  tab.click("Read aloud")
+  if each(none, some(" "), some("a\n".repeat(1001))) is some(text) {
+    tab.paste("Scanned text", text)
+    tab.click("Find the doubts")
+  } else {
+    tab.add_file("scan.png", "image/png", [0x89, 0x50, 0, 0])
+    tab.type(css("input[type=file]"), "scan.png")
+  }
+
+  wait(1s)
+  problem = only_text(tab, "#start-problem")
+  expect not problem.is_empty() and spoken().last() == problem
 }
