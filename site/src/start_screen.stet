@@ -1,6 +1,7 @@
 // The first screen, where she pastes an invoice in.
 import icons { Icon }
 import uploads
+import ./announcer
 import ./samples
 import ./session
 import ./spelling { spell }
@@ -24,8 +25,13 @@ pub view StartScreen() {
   var draft = ""
   var problem = ""
 
+  fn refuse(reason: Str) {
+    @problem = reason
+    announcer.read_aloud(reason)
+  }
+
   fn begin(text: Str) {
-    @problem = problem_with(text) else return session.start(text)
+    refuse(problem_with(text) else return session.start(text))
     Window.focus("scanned")
   }
 
@@ -34,8 +40,7 @@ pub view StartScreen() {
 
     match await Files.read_text(file) {
       some(text) if not text.has(0) and not text.starts_with("%PDF") => begin(text)
-      else =>
-        @problem = "That file isn't plain UTF-8 text. Open it, copy its text, and paste that here."
+      else => refuse("That file isn't plain UTF-8 text. Open it, copy its text, and paste that here.")
     }
   }
 
