@@ -235,7 +235,8 @@ fn has_minus(line: Line, amount: Word) -> Bool {
   (before, after) = (line.text_before(word), line.text_after(word))
   ends_in_minus(before)
     or (before.ends_with("(") and after.starts_with(")"))
-    or after.trim() is "-" | "−" | "–" | "—" | "CR"
+    or after.trim() is "-" | "CR"
+    or after.trim_end() is "−" | "–" | "—"
 }
 
 // Whether a word can be a label or a figure.

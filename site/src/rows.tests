@@ -25,7 +25,7 @@ expect rows_in(
 ) == ["Refund: -5.00"]
 
 expect rows_in(each("Refund –5.00", "Refund -£ 5.00", "Refund (5.00 USD)")) == ["Refund: -5.00"]
-expect rows_in(each("Toner - 5.00", "Toner -----5.00")) == ["Toner: 5.00"]
+expect rows_in(each("Toner - 5.00", "Toner -----5.00", "Toner 5.00   –")) == ["Toner: 5.00"]
 
 test "the headings say which number is the quantity" {
   row = "\n2 Folders size 4 1.50 3.00"
