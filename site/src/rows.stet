@@ -284,13 +284,17 @@ fn read_row(line: Line, label_above: [Word], headings: Headings, below_total: In
 // The lines of totals such as "Total labour" and "Total parts", which a later total adds up. There
 // are none if one takes in another, as "Total parts and labour" does.
 fn section_lines(rows: [Row]) -> List<Int> {
-  var lines = List<Int>(), names = List<Phrase>()
-  for at in 1..(rows.find_last_where(row => row.role.is_a_total()) else 0) {
-    if rows[at].role is not :total or rows[at - 1].role.is_a_total() { continue }
-    name = section_named(Phrase(rows[at].label)) else continue
+  var lines = List<Int>(), names = List<Phrase>(), has_items = false
+  for row in rows[..(rows.find_last_where(it => it.role.is_a_total()) else 0)] {
+    if row.role is :item { has_items = true }
+    is_section = row.role is :total and has_items
+    if row.role.is_a_total() { has_items = false }
+    if not is_section { continue }
+
+    name = section_named(Phrase(row.label)) else continue
     if names.any(earlier => earlier.has_only(name)) { return [] }
     names.push(name)
-    lines.push(rows[at].amount.line)
+    lines.push(row.amount.line)
   }
 
   if lines.size > 1 { lines } else { [] }
