@@ -11,7 +11,7 @@ const pause_in_typing = 700ms
 
 pub view CorrectionDialog(title: Str, targets: [Target], first: Int) {
   // Opening the form, choosing, typing and hearing the preview change nothing.
-  claim never uses session.save except [submit]
+  claim never uses session.write except [submit]
 
   var selected = first
   var typed = targets[first].text()

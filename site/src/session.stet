@@ -132,14 +132,14 @@ pub fn fix_as_typed(offer: Offer) {
 }
 
 pub fn type_correction() {
-  claim never uses save
+  claim never uses write
 
   doubt = @current else return say_none_left()
   @typing = Typing { title: "Type a correction", targets: doubt_targets(doubt) }
 }
 
 pub fn edit_line() {
-  claim never uses save
+  claim never uses write
 
   line = @current?.word().line else 1
   @typing = Typing { title: "Edit a line", targets: line_targets(@invoice), first: line - 1 }
@@ -158,13 +158,13 @@ pub fn ask() {
 }
 
 pub fn repeat() {
-  claim never uses save
+  claim never uses write
 
   announcer.say(whole_brief())
 }
 
 pub fn spell_out() {
-  claim never uses save
+  claim never uses write
 
   announcer.say(spelled_out(@current else return say_none_left()))
 }
@@ -176,7 +176,7 @@ pub live position = match @current.map(doubt => @open.find(doubt)) {
 }
 
 pub fn step(steps: Int) {
-  claim never uses save
+  claim never uses write
 
   @chosen = step_from(@current else return say_none_left(), steps, @open)?.id()
   announcer.report(if @current is none { doubts_left() } else { "{@position}." }, whole_brief())
@@ -184,7 +184,7 @@ pub fn step(steps: Int) {
 
 // Goes back to a doubt that she has kept or saved, as when a colleague has answered.
 pub fn reopen(doubt: Doubt) {
-  claim never uses save
+  claim never uses write
 
   @chosen = doubt.id()
   announcer.report("{@position}.", whole_brief())
@@ -207,7 +207,7 @@ pub fn undo() {
 
 // The doubt in front of her may no longer be the one that she heard, so it's announced again.
 fn hear_other_tab() {
-  claim never uses save
+  claim never uses write
 
   stop_typing()
   @chosen = none
