@@ -60,7 +60,9 @@ fn Phrase.without(self, unwanted: Phrase) -> Phrase {
   Phrase { outlines: @outlines.filter(it => not unwanted.outlines.has(it)) }
 }
 
-pub fn Phrase.plus(self, other: Phrase) -> Phrase { Phrase { outlines: @outlines + other.outlines } }
+pub fn Phrase.plus(self, other: Phrase) -> Phrase {
+  Phrase { outlines: @outlines + other.outlines }
+}
 
 // Its first run of words that has none of these.
 fn Phrase.first_run_without(self, unwanted: Phrase) -> Phrase {
@@ -160,9 +162,9 @@ fn is_total_of_a_part(label: Phrase) -> Bool {
 }
 
 // None of these says which part of an invoice a total is of.
-const whole_words = words_about_tax.plus(nameless_words).plus(
-  Phrase("total grand order job running cumulative so far to date page for")
-)
+const whole_words = words_about_tax
+  .plus(nameless_words)
+  .plus(Phrase("total grand order job running cumulative so far to date page for"))
 
 // What a total is of, as "labour" is in "Total for labour". It's none for a plain total.
 pub fn section_named(label: Phrase) -> Phrase? {

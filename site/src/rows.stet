@@ -344,5 +344,8 @@ pub fn read_rows(lines: [Line]) -> List<Row> {
 
   counted = rows.filter(row => row.role is not :remark)
   sections = section_lines(counted)
-  counted.map(row => Row { ..row, role: if sections.has(row.amount.line) { :subtotal } else { row.role } })
+  counted.map(row => Row {
+    ..row,
+    role: if sections.has(row.amount.line) { :subtotal } else { row.role },
+  })
 }

@@ -40,7 +40,8 @@ pub view StartScreen() {
 
     match await Files.read_text(file) {
       some(text) if not text.has(0) and not text.starts_with("%PDF") => begin(text)
-      else => refuse("That file isn't plain UTF-8 text. Open it, copy its text, and paste that here.")
+      else =>
+        refuse("That file isn't plain UTF-8 text. Open it, copy its text, and paste that here.")
     }
   }
 

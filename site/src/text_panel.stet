@@ -4,7 +4,8 @@ import ./exports { ExportButtons }
 import ./keys { ShortcutButton }
 import ./session
 import ./summary {
-  lines_of, missed_total_sentence, no_items_sentences, sum_sentence, sums_sentence, unchecked_sentence,
+  lines_of, missed_total_sentence, no_items_sentences, sum_sentence, sums_sentence,
+  unchecked_sentence,
 }
 import ./words { Line, Word }
 
