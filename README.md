@@ -13,6 +13,42 @@ It's written in Stet, whose pages are experimental.
     stet prove && stet test
     stet release        # writes the site to site/dist
 
+## Open questions for the owner
+
+Each was tried, and left because the cure is a guess or changes a rule that you gave. " / " separates
+lines. In the first six, a wrong figure can get the all clear.
+
+1. **Should she be told of an amount due that wasn't read?** "Total 86.40 / Balance due 36 40" ends
+   with only "The one sum matches to the cent.", as does "Balance due 36.40 by Friday". A warning is
+   the better choice, though she'd also hear it for a sound "Please pay 86.40 within 30 days".
+2. **Are thousands ever grouped by spaces?** "Desk 1 200,00 / Chair 1 300,00 / Total 7 500,00" matches,
+   as 200 and 300 make 500. Joining the groups would misread a quantity of 1 before an amount of 200,00.
+3. **Should a named charge count straight after a total?** "Total 50.00 / Delivery inc VAT 6.00 / Amount
+   due 50.00" matches, and the right 56.00 is doubted. Counting it would also count "Food inc VAT".
+4. **Should what's carried and brought forward be checked?** "Chair 320.00 / Carried forward 820.00 /
+   Brought forward 370.00" raises no doubt. Each could be a sum of the amounts above it.
+5. **Should she hear which lines weren't multiplied?** "Toner 7 4.50 1.80 10.80" under a VAT column
+   isn't, nor is "Paper 2S 2.00 50.00" with no headings, or a tax rate with a delivery above it.
+   Signs are ignored too, so "Paper -2 5.00 10.00" matches. Only the "Sums" list shows what was checked.
+6. **Should a line that's left out be named?** "Piano carried over the bridge 50.00", "Price inc VAT
+   5.00" and items above a bare "Service rate" are dropped unannounced. So are "Toner 60:00",
+   "Toner 60.00 A", "Refund 5.00CR" and "Paper .50". A sound total is then doubted, and may get a
+   repair of the wrong line: 12.00 to 72.00, where "Toner 60:00" was the trouble.
+7. **Which other wordings should be known?** A sound invoice is doubted, perhaps with a wrong repair,
+   for any of these: "Prices include VAT", "Total exclusive of VAT", "c/f" and "b/f", "Carried to next
+   page", "Carried over" and then "Brought forward", a "Gift voucher" or "Less sugar jam" that's sold,
+   "Security deposit" below a subtotal, "Balance paid", "Colgate Total", "Total hours 14.00",
+   "Delivered at 10.30", and "VAT" and "Net" repeated below the total. So is an amount due at the top,
+   if the first item is a "Tax return" or no total is below.
+8. **How close must two references be?** Two to five orders in a row are one doubt, whose repairs make
+   them all alike, and "SI-27-0418" is offered as "51-27-0418". But "INV-20418" isn't compared with a
+   bare "20413". A missing digit is missed if a label is on the line above, and a wrong one if both
+   lines have amounts.
+9. **Should a word get more than 16 readings?** "1B,BBB.BB" isn't offered 13,333.33, though that makes
+   its total match. She can type it.
+10. **Must her verdicts outlast a browser's crash?** Stet's guide says that up to a minute of saves can
+    be lost, which wasn't tried here. Its safer storage would need the saved reviews to be moved.
+
 ## Using it
 
 Two samples are on the first screen. With no screen reader running, turn on "Read aloud", which uses
@@ -83,7 +119,8 @@ on a copy of the text, and that copy is read afresh.
 - Proved: an addition matches only if it's exact, and a product or a percentage if it's the nearest
   cent, with half a cent going up and signs ignored. A sum with an unreadable figure never matches.
   Every sum that was found and is out becomes a doubt, and stays in the queue until it's kept or saved.
-- Only tested: reading the figures, keeping a damaged amount in its sums, and the rest of the wording.
+- Only tested: reading the figures, keeping a damaged amount in its sums, that she hears of every sum
+  that a repair fixes or breaks, that no two doubts share a verdict, and the rest of the wording.
 
 **She's told that all the sums match only when they do.**
 - Proved: the closing words say "All 3 sums match to the cent." or "The one sum matches to the cent."
@@ -100,10 +137,10 @@ isn't enough. Otherwise, if amounts that count come after the last subtotal, tot
 they add "No total was found for the amounts from line 6 on.", with the first one's line. Neither
 is a doubt. For a total that ends no sum, they add "No items were found above the subtotal on line 3,
 so it wasn't checked."
-- Proved: given the lines as they were read, the closing words name each total that ends no sum.
-  Each "No total" sentence is chosen in just those cases, with the
-  right line, and is in the closing words. So when there are sums, either one that ends in a total or
-  an amount due matches, or the closing words say what's wrong with one, or that none was found.
+- Proved: given the lines as they were read, the closing words name each total that ends no sum. Each
+  "No total" sentence is chosen in just those cases, with the right line, and is in the closing words.
+  So when there are sums, either one that ends in a total or an amount due matches, or the closing
+  words say what's wrong with one, or that none was found.
 - Only tested: which lines count and which are totals, that the page passes on this invoice's
   lines, and that it shows and speaks the sentence.
 
@@ -113,8 +150,8 @@ digit taken for a similar one, a lost decimal point, or a dollar sign taken for 
   for each repair. The announcement of the current doubt has every offer's label, its number if there
   are several, and all its details. The label ends in what the repair would put.
 - Only tested: listing the candidates and putting each into the sum, which for digits is compared
-  with a separate plain search. The readings of mixed characters, damaged amounts and references
-  are only tested too, as is drawing each offer and handing the announcement to the screen reader.
+  with a separate plain search. Finding mixed characters, damaged amounts and references, and their
+  readings, is only tested too, as is drawing each offer and handing it to the screen reader.
 
 **Everything works by keyboard, and nothing is conveyed by appearance alone.** This is only tested.
 The tests do the whole job with Tab and Enter, and read back the focus, the live region and the words
@@ -219,6 +256,7 @@ digits, or are written as "20-45-77" and "204677", are taken to be different cod
   was checked.
 - It doesn't mention an amount due that it couldn't recognize, such as "Balance due 66 40", if a
   total above it was checked and no amount comes between them.
+- "Read aloud" speaks the announcements, and not the names of buttons or the question on forgetting.
 - A tax rate is checked only when the one tax follows the one subtotal. A quantity is multiplied by
   its price only when there's no column for tax or discount.
 - A word with more than four characters that could each be read two ways gets its first 16 readings.
