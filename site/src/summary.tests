@@ -1,4 +1,11 @@
+import ./briefs { Brief }
+import ./doubts { find_doubts }
 import ./invoice { Invoice }
+import ./numbers { money }
+
+fn closing_of(invoice: Invoice) -> List<Text> {
+  closing_sentences(0, 0, 0, invoice.reported_sums(), invoice.rows)
+}
 
 table Label | text: Str {
   item      | "Ink"
@@ -15,7 +22,7 @@ test "in any order of lines, what's unchecked is called neither right nor wrong"
   text =
     lines.map(((label, is_damaged)) => "{label.text} {if is_damaged { "A" } else { "1" }}.00\n")
   invoice = Invoice(text.join(""))
-  sentences = closing_sentences(0, 0, 0, invoice.reported_sums(), invoice.rows)
+  sentences = closing_of(invoice)
   closing = sentences.join(" ")
 
   for at, (label, is_damaged) in lines {
@@ -56,7 +63,7 @@ type Entries = List<Entry> where it.size <= 8
 test "in any order of lines, she's told of what no total covers" (entries: Entries) {
   invoice = Invoice(entries.map(entry => "{entry.text}\n").join(""))
   sums = invoice.reported_sums()
-  told = closing_sentences(0, 0, 0, sums, invoice.rows).filter(it => it.starts_with("No total"))
+  told = closing_of(invoice).filter(it => it.starts_with("No total"))
 
   var first_uncovered: Int? = none
   for at, entry in entries {
@@ -80,7 +87,7 @@ test "in any order of lines, each total is checked, or she hears that it wasn't"
 ) {
   invoice = Invoice(entries.map(entry => "{entry.text}\n").join(""))
   sums = invoice.reported_sums()
-  closing = closing_sentences(0, 0, 0, sums, invoice.rows).join(" ")
+  closing = closing_of(invoice).join(" ")
   for at, entry in entries {
     is_passed_over = entry.is_a_total and not sums.any(sum => sum.total.word.line == at + 1)
     expect closing.contains("on line {at + 1}, so it wasn't checked.")
@@ -94,7 +101,7 @@ test "the closing words name each sum that's out or unchecked, and count the res
     each("2.00", "4.00", "Z.00"), each("2.00", "4.00", "Z.00"), each("2.00", "4.00", "Z.00"),
   ]
   invoice = Invoice(amounts.map(amount => "Ink 2 1.00 {amount}\n").join(""))
-  closing = closing_sentences(0, 0, 0, invoice.reported_sums(), invoice.rows).join(" ")
+  closing = closing_of(invoice).join(" ")
 
   for at, amount in amounts {
     expect closing.contains("on line {at + 1} doesn't add up. It says 4.00") == (amount == "4.00")
@@ -108,4 +115,100 @@ test "the closing words name each sum that's out or unchecked, and count the res
     _ if amounts.has("4.00") => "0 of 3 sums match to the cent."
     else => "None of the 3 sums can be checked."
   })
+}
+
+fn left_out_in(sentences: [Text]) -> List<Text> {
+  sentences.filter(it => it.starts_with("Left out"))
+}
+
+// The ticket's wording, for lines that are in order.
+fn naming(lines: [Int]) -> List<Text> {
+  [.., last] = lines else return []
+  earlier = lines[..lines.size - 1].map(line => "{line}").join(", ")
+  place = match lines.size {
+    1 => "line {last}"
+    2..=5 => "lines {earlier} and {last}"
+    else => "{lines.size} lines, from line {lines[0]} on"
+  }
+
+  ["Left out of the sums: {place}."]
+}
+
+type Cents = Int where 1 <= it <= 500_000
+
+// "=" stands for an amount's whole part, and "&" for its cents.
+const shapes: List<Text> = [
+  "=.&", "£=.&", "£=", "USD =", "= €", "(=.&)", "-=.&", "=:&", "£=:&", "=. &", "= .&", ".&",
+  "=.&CR", "=.&T", "E=.&", "=.&/kg", "£=/hr", "2x=.&", "=.&-=.&", "1O=.&", "1O=:&", "1O=.&T",
+]
+
+test "money of any shape, anywhere on a line, either counts or is named" (cents: Cents) {
+  (whole, some(fraction)) = money(cents).cut('.') else panic("an amount has a point")
+  figure = shapes[each(0..shapes.size)].replace("=", whole).replace("&", fraction)
+  line = each(
+    "Toner #",
+    "Toner 2 #",
+    "# for toner",
+    "Balance due # by Friday",
+    "Includes VAT #",
+    "Carried forward #",
+    "| Toner | # | A |",
+  )
+  invoice = Invoice("Paper 1.00\nTotal 1.00\n{line.replace("#", figure)}")
+  counts = invoice.rows.any(row => row.amount.line == 3)
+  expect left_out_in(closing_of(invoice)) == naming(if counts { [] } else { [3] })
+}
+
+test "a space for a point is money after the label of a total, and nowhere else" (cents: Cents) {
+  (label, is_a_total) = each(
+    ("Subtotal ", true),
+    ("T0TAL: ", true),
+    ("Total 3 ", true),
+    ("Balance ", true),
+    ("Amount due by 31 January ", true),
+    ("Amount due\n", true),
+    ("Toner ", false),
+    ("VAT ", false),
+    ("Amount due 1.00\n", false),
+    ("Please pay to IBAN GB29 ", false),
+  )
+  figure = money(cents).replace(".", " ")
+  if figure.size < 6 and label == "Total 3 " { return }  // "3 12 27" may be a date.
+  invoice = Invoice("Paper 1.00\nTotal 1.00\n{label}{figure}{each("", " by Friday")}")
+  expect left_out_in(closing_of(invoice))
+    == naming(if is_a_total { [invoice.lines.size] } else { [] })
+}
+
+type Day = Int where 1 <= it <= 28
+type Month = Int where 1 <= it <= 12
+
+test "no date or rate is named" (day: Day, month: Month, gap: u8) {
+  mark = [".", "/", "-", ". ", " ", ":"][gap % 6]
+  figure = each("#_&_2027", "#_&_27", "&_#_27", "2027_&_#", "#.&%", "#.& %", "#.& per cent", ".&%")
+    .replace("#", day.zero_pad(2))
+    .replace("&", month.zero_pad(2))
+    .replace("_", mark)
+  line = each("Issued #", "Payment due # at the latest", "# applies").replace("#", figure)
+  expect left_out_in(closing_of(Invoice("Paper 1.00\nTotal 1.00\n{line}"))) == []
+}
+
+test "in any order of lines, the closing words and each failed addition name what's left out" (
+  entries: Entries,
+) {
+  invoice = Invoice(entries.map(entry => "{entry.text}\n").join(""))
+  var all = List<Int>(), since_total = List<Int>(), above = Map<Int, List<Int>>()
+  for at, entry in entries {
+    if entry.is_a_total { above[at + 1] = since_total.take() }
+    if entry is :unread | :note | :carried {
+      all.push(at + 1)
+      since_total.push(at + 1)
+    }
+  }
+
+  has_sums = not invoice.reported_sums().is_empty()
+  expect left_out_in(closing_of(invoice)) == naming(if has_sums { all } else { [] })
+  for doubt in find_doubts(invoice) {
+    lines = if doubt is :sum(_) { above.get(doubt.word().line) else [] } else { [] }
+    expect left_out_in(Brief(doubt, invoice).findings) == naming(lines)
+  }
 }
