@@ -1,12 +1,17 @@
 // What's said about a doubt. The screen shows these same sentences, so eye and ear can't disagree.
 import ./doubts { Doubt }
 import ./invoice { Invoice }
+import ./left_out { left_out_of }
 import ./numbers { money }
 import ./offers { Offer, contest_sentence }
-import ./phrases { as_sentence, capitalized, context_of, paragraph, place_of }
+import ./phrases { as_sentence, capitalized, context_of, lines_named, paragraph, place_of }
 import ./repairs { Repair, is_true_of }
 import ./spelling { spell }
 import ./sums { Figure, Sum }
+import ./words { Line }
+
+// Any more lines than this are too many to remember by ear.
+const max_lines_named = 5
 
 pub data Brief {
   title: Text,
@@ -47,6 +52,20 @@ pub fn shortfall_sentence(sum: Sum) -> Text {
   "It says {money(stated)}, but {working_of(sum)} {money(worked_out)}. That's {gap}."
 }
 
+pub fn left_out_sentence(lines: [Line]) -> Text? {
+  claim (result is none) == lines.is_empty()
+  claim if result is some(sentence) { sentence.starts_with("Left out of the sums: ") }
+
+  first = try lines.first()
+  place = if lines.size > max_lines_named {
+    "{lines.size} lines, from line {first.number} on"
+  } else {
+    lines_named(lines.map(line => line.number))
+  }
+
+  "Left out of the sums: {place}."
+}
+
 fn findings_of(doubt: Doubt) -> List<Text> {
   match doubt {
     :mixed(_) => ["Spelled: {spell(doubt.word().text)}."]
@@ -83,12 +102,21 @@ pub fn Brief.new(doubt: Doubt, invoice: Invoice) -> Brief {
     doubt.options().has(offer.changes) and is_true_of(offer.effects, offer.changes, invoice)
   }
 
+  claim if doubt is :sum(sum) and left_out_sentence(left_out_of(sum, invoice)) is some(sentence) {
+    result.findings.has(sentence)
+  }
+
+  var findings = findings_of(doubt)
+  if doubt is :sum(sum) and left_out_sentence(left_out_of(sum, invoice)) is some(sentence) {
+    findings.push(sentence)
+  }
+
   word = doubt.word()
   repairs = doubt.repairs(invoice)
   Brief {
     title: title_of(doubt),
     context: as_sentence("Line {word.line} reads: {context_of(word, invoice.line_of(word))}"),
-    findings: findings_of(doubt),
+    findings,
     contest: contest_sentence(repairs) + majority_remark(doubt, repairs),
     offers: repairs.map(repair => offer_for(repair, doubt)),
   }
@@ -101,8 +129,11 @@ pub fn Brief.spoken(self) -> Text {
     result.contains("{number}{offer.label}. {offer.details()}")
   }
 
+  claim every finding in @findings { result.contains(finding) }
+
   var sentences = ["{@title}.", @context] + @findings + [@contest]
   for at, offer in @offers {
+    invariant every finding in @findings { sentences.has(finding) }
     invariant every done in 0..at {
       number = if @offers.size > 1 { "Repair {done + 1}: " } else { "" }
       sentences.has("{number}{@offers[done].label}. {@offers[done].details()}")

@@ -40,9 +40,8 @@ fn lead_of(line: Line, at: Int) -> Text {
   word = line.words[at]
   if is_currency_sign(word.text.char_list()[0]) { return "" }
 
-  before = line.text_before(word)
   previous = line.words.get(at - 1)
-  gap = before[(previous.map(it => it.end() - line.at) else 0)..]
+  gap = line.gap_before(at)
   var lead = unicode.split_suffix_where(gap, c => not is_divider(c)).1
   if previous is some(touching) and lead == gap {
     if is_first_piece(touching.text, gap) { return "{touching.text}{gap}" }
@@ -107,15 +106,17 @@ fn is_tax_or_total(label: [Word]) -> Bool {
 
 fn is_day_and_month(a: Int, b: Int) -> Bool { 1 <= min(a, b) <= 12 and max(a, b) <= 31 }
 
+pub fn could_be_date(a: Int, b: Int, c: Int) -> Bool {
+  is_day_and_month(a, b) or (1900 <= a <= 2099 and is_day_and_month(b, c))
+}
+
 fn is_date_or_code(text: Str, label: [Word]) -> Bool {
   parts = as_digits(text).split_in(ascii_set("./-:")).map(part => part.parse_digits(10))
   if parts.has(none) { return false }
 
   if phrase_of(label.last_items(1)).has_any(date_or_code_words) { return true }
   match parts {
-    [some(a), some(b), some(c)] if text.count(".") == 2 => {
-      is_day_and_month(a, b) or (1900 <= a <= 2099 and is_day_and_month(b, c))
-    }
+    [some(a), some(b), some(c)] if text.count(".") == 2 => could_be_date(a, b, c)
     [some(a), some(b)] if text.has('/') or text.has('-') => {
       phrase_of(label).has_only(deadline_words) and is_day_and_month(a, b)
     }
@@ -130,8 +131,14 @@ fn is_damaged(text: Str, label: [Word]) -> Bool {
   spoiled.any(it => ends_in_cents(it)) or is_tax_or_total(label)
 }
 
-// `above` is the last line that had any words, which may be the label of an amount that's alone.
-fn damaged_amount(line: Line, above: read Line?) -> Word? {
+// The label of an amount that's alone under these lines. It's the last of them that has any words,
+// unless that has an amount of its own.
+pub fn label_above(above: [Line]) -> List<Word> {
+  words = telling_words(above.last_where(it => not it.words.is_empty()) else return [])
+  if words.last_items(1).any(is_amount) { [] } else { words }
+}
+
+fn damaged_amount(line: Line, above: [Line]) -> Word? {
   claim if result is some(word) { is_on(word, line) }
 
   at = try line.words.find_last_where(is_telling)
@@ -142,11 +149,7 @@ fn damaged_amount(line: Line, above: read Line?) -> Word? {
   if word.text.size > longest_amount or read_cents(word.text) is not none { return none }
 
   var label = telling_words(line).filter(it => it.at < word.at)
-  if label.is_empty() and above is some(other) {
-    label = telling_words(other)
-    if label.last_items(1).any(is_amount) { label = [] }
-  }
-
+  if label.is_empty() { label = label_above(above) }
   if is_damaged(word.text, label) { Word { ..word, is_damaged: true } } else { none }
 }
 
@@ -164,8 +167,8 @@ pub fn with_damage_marked(take lines: List<Line>) -> List<Line> {
   for i, line in take lines {
     invariant marked.size == i and every done in 0..i { is_recut(marked[done], (old lines)[done]) }
 
-    above: read Line? = marked.last_where(it => not it.words.is_empty())
-    marked.push(if damaged_amount(line, above) is some(word) { line.with_word(word) } else { line })
+    damaged = damaged_amount(line, marked)
+    marked.push(if damaged is some(word) { line.with_word(word) } else { line })
   }
 
   marked

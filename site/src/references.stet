@@ -70,7 +70,7 @@ fn is_year(part: Str) -> Bool {
   part.size == 2 or year is 1900..=2099
 }
 
-fn is_date(text: Str) -> Bool {
+pub fn is_date(text: Str) -> Bool {
   [first, second, third] = text.split_in(ascii_set("/.-")) else return false
   is_day_or_month(second)
     and ((is_day_or_month(first) and is_year(third)) or (is_year(first) and is_day_or_month(third)))

@@ -121,7 +121,9 @@ test "dates, times and sizes aren't taken for damaged amounts" {
       + "Payment due by 14.02.27"
   )
   expect news(tab) == "Read 6 lines, and found no doubts."
-  expect heard(tab) == "The one sum matches to the cent."
+
+  // The time can't be told from money such as "60:00".
+  expect heard(tab) == "The one sum matches to the cent. Left out of the sums: line 2."
 }
 
 test "a sum that can't be checked isn't said not to match" {
@@ -166,10 +168,16 @@ test "a letter in a quantity or a rate is doubted, and its readings are tried ag
 }
 
 test "a sum that's brought forward is counted once" {
-  first_page = each("Chair 320.00\nDesk 420.00\nCarried forward 740.00\nPage 2\n", "")
+  (first_page, warning) = each(
+    (
+      "Chair 320.00\nDesk 420.00\nCarried forward 740.00\nPage 2\n",
+      " Left out of the sums: lines 3 and 5.",
+    ),
+    ("", ""),
+  )
   tab = open_invoice("{first_page}Brought forward 740.00\nLamp 75.00\nTotal 815.00")
   expect news(tab).ends_with("and found no doubts.")
-  expect heard(tab) == "The one sum matches to the cent."
+  expect heard(tab) == "The one sum matches to the cent.{warning}"
 }
 
 test "a deposit that has been paid is taken off, and one that's charged isn't" {
@@ -229,10 +237,13 @@ test "a sound invoice adds up, whichever of its lines mentions VAT" {
       "{goods}\nSubtotal 50.00\nDiscount (inc VAT) 5.00\nTotal 45.00",
       "All 2 sums match to the cent.",
     ),
-    ("{goods}\nIncludes VAT at 20% 8.33\nTotal 50.00", "The one sum matches to the cent."),
+    (
+      "{goods}\nIncludes VAT at 20% 8.33\nTotal 50.00",
+      "The one sum matches to the cent. Left out of the sums: line 3.",
+    ),
     (
       "{goods}\nTotal 50.00\nThe above price includes VAT of 8.33",
-      "The one sum matches to the cent.",
+      "The one sum matches to the cent. Left out of the sums: line 4.",
     ),
   )
   tab = open_invoice(text)
@@ -242,13 +253,16 @@ test "a sound invoice adds up, whichever of its lines mentions VAT" {
 }
 
 test "work that was carried out is in the total, and what's carried over is counted once" {
-  text = each(
-    "Parts 30.00\nWork carried out 50.00\nTotal 80.00",
-    "Chair 320.00\nDesk 420.00\nCarried over 740.00\nLamp 75.00\nTotal 815.00",
+  (text, warning) = each(
+    ("Parts 30.00\nWork carried out 50.00\nTotal 80.00", ""),
+    (
+      "Chair 320.00\nDesk 420.00\nCarried over 740.00\nLamp 75.00\nTotal 815.00",
+      " Left out of the sums: line 3.",
+    ),
   )
   tab = open_invoice(text)
   expect news(tab).ends_with("and found no doubts.")
-  expect heard(tab) == "The one sum matches to the cent."
+  expect heard(tab) == "The one sum matches to the cent.{warning}"
 }
 
 test "a total that leaves out the work carried out is doubted" {
@@ -266,10 +280,15 @@ fn about_sums(tab: BrowserTab) -> Text {
 const taxed_goods = "Paper 12.00\nToner 60.00\nSubtotal 72.00\nVAT 20% 14.40"
 
 test "she's told when no total was checked" {
-  last = each("Total 36.40 incl. VAT", "Total 86 40", "Total 8?.4?", "Tolal 86.40")
+  (last, warning) = each(
+    ("Total 36.40 incl. VAT", " Left out of the sums: line 5."),
+    ("Total 86 40", " Left out of the sums: line 5."),
+    ("Total 8?.4?", ""),
+    ("Tolal 86.40", ""),
+  )
   tab = open_invoice("{taxed_goods}\n{last}")
   expect news(tab) == "Read 5 lines, and found no doubts."
-  expect heard(tab) == "All 2 sums match to the cent. No total was found to check."
+  expect heard(tab) == "All 2 sums match to the cent. No total was found to check.{warning}"
   expect about_sums(tab) == heard(tab) and tab.texts(css(".closing li")).join(" ") == heard(tab)
 }
 
@@ -277,7 +296,8 @@ test "she's told of the amounts below the last total, until they have one" {
   tab = open_invoice("{taxed_goods}\nTotal 86.40\nDeposit paid 20.00\nBalance due 66 40")
   expect news(tab) == "Read 7 lines, and found no doubts."
   expect heard(tab)
-    == "All 3 sums match to the cent. No total was found for the amounts from line 6 on."
+    == "All 3 sums match to the cent. No total was found for the amounts from line 6 on. "
+      + "Left out of the sums: line 7."
   expect about_sums(tab) == heard(tab) and tab.texts(css(".closing li")).join(" ") == heard(tab)
 
   tab.click("Edit a line")
@@ -312,7 +332,8 @@ test "she's told when a subtotal has no items to be checked against" {
   tab = open_invoice("Paper 12.00 A\nToner 60.00 A\nSubtotal 92.00\nVAT 20% 18.40\nTotal 110.40")
   expect heard(tab)
     == "All 2 sums match to the cent. "
-      + "No items were found above the subtotal on line 3, so it wasn't checked."
+      + "No items were found above the subtotal on line 3, so it wasn't checked. "
+      + "Left out of the sums: lines 1 and 2."
   expect about_sums(tab) == heard(tab)
 }
 

@@ -194,7 +194,7 @@ fn read_pricing(words: [Word], quantities: Quantities, misread: Word?) -> Pricin
 
 // A number such as "4500" or "45.0" counts as an amount only where one is plainly expected. That's
 // how an amount looks when its point or a digit has been lost.
-fn is_amount_after(word: Word, earlier: [Word]) -> Bool {
+pub fn is_amount_after(word: Word, earlier: [Word]) -> Bool {
   if is_amount(word) { return true }
   number = as_digits(split_currency(word.text).number)
   if number.size < 3 or is_rate(word) or read_thousandths(number) is none { return false }

@@ -7,6 +7,7 @@ import ./briefs { Brief, spelled_out }
 import ./corrections { Target, doubt_targets, line_targets }
 import ./doubts { Doubt, find_doubts }
 import ./invoice { Invoice }
+import ./left_out { is_left_out, left_out_lines }
 import ./offers { Offer, effect_sentence }
 import ./phrases { as_sentence, lines_named, paragraph, single_spaced }
 import ./queue { next_after, step_from, subject_of, with_standing }
@@ -31,6 +32,7 @@ pub live verdicts = @review?.verdicts else []
 pub live changes = @review?.changes() else []
 pub live invoice = Invoice(@review?.text() else "")
 pub live sums = @invoice.reported_sums()
+pub live left_out = left_out_lines(@invoice)
 live doubts = find_doubts(@invoice)
 pub live open = with_standing(:open, @doubts, @verdicts)
 pub live kept = with_standing(:kept, @doubts, @verdicts)
@@ -51,8 +53,15 @@ pub fn closing() -> List<Text> {
 
   claim (any sentence in result { is_all_clear(sentence) }) == all_match(@invoice.reported_sums())
 
+  // She's never told that the sums match, with no more said, while money has been left out.
+  claim every line in @invoice.lines {
+    if is_left_out(line, @invoice) and not @invoice.reported_sums().is_empty() {
+      any sentence in result { sentence.starts_with("Left out of the sums: ") }
+    }
+  }
+
   fixes = @verdicts.count(verdict => verdict is :fix(_))
-  closing_sentences(fixes, @kept.size, @asked.size, @sums, @invoice.rows)
+  closing_sentences(fixes, @kept.size, @asked.size, @sums, @invoice.rows, @left_out)
 }
 
 pub fn whole_brief() -> Text {

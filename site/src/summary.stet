@@ -1,11 +1,12 @@
 // Says how the invoice stands: its sums, and what has become of each line.
-import ./briefs { shortfall_sentence }
+import ./briefs { left_out_sentence, shortfall_sentence }
 import ./doubts { Doubt }
 import ./ledger { name_of }
 import ./offers { unreadable_place }
 import ./phrases { capitalized }
 import ./rows { Row }
 import ./sums { Sum, matches_to_the_cent }
+import ./words { Line }
 
 pub fn sum_sentence(sum: Sum) -> Text {
   claim result.starts_with(capitalized(sum.name))
@@ -150,6 +151,15 @@ pub fn no_items_sentences(sums: [Sum], rows: [Row]) -> List<Text> {
     .map(no_items_sentence)
 }
 
+// What she's warned of beside the sums, even if they all match.
+pub fn warnings(sums: [Sum], left_out: [Line]) -> List<Text> {
+  claim if not sums.is_empty() and left_out_sentence(left_out) is some(it) { result.has(it) }
+  claim every sentence in result { not is_all_clear(sentence) }
+
+  if sums.is_empty() { return [] }
+  if left_out_sentence(left_out) is some(sentence) { [sentence] } else { [] }
+}
+
 // The lines that a doubt is listed on, which for a sum is only that of its total.
 pub fn lines_of(doubts: [Doubt]) -> Set<Int> {
   words = doubts.flat_map(doubt => if doubt is :sum(_) { [doubt.word()] } else { doubt.words() })
@@ -163,12 +173,14 @@ pub fn closing_sentences(
   asked: Int,
   sums: [Sum],
   rows: [Row],
+  left_out: [Line],
 ) -> List<Text> {
   claim every sum in sums { matches_to_the_cent(sum) or result.has(sum_sentence(sum)) }
   claim result.has(sums_sentence(sums))
   claim (any sentence in result { is_all_clear(sentence) }) == all_match(sums)
   claim if missed_total_sentence(sums, rows) is some(missed) { result.has(missed) }
   claim every sentence in no_items_sentences(sums, rows) { result.has(sentence) }
+  claim every sentence in warnings(sums, left_out) { result.has(sentence) }
 
   // Unless a total or an amount due matches, she hears what's wrong with one, or that there's none.
   claim sums.is_empty()
@@ -184,6 +196,7 @@ pub fn closing_sentences(
   about_sums += unsettled(sums).map(sum => sum_sentence(sum))
   about_sums += no_items_sentences(sums, rows)
   if missed_total_sentence(sums, rows) is some(missed) { about_sums.push(missed) }
+  about_sums += warnings(sums, left_out)
 
   if fixes + kept + asked == 0 { about_sums } else { [tally] + about_sums }
 }

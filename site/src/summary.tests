@@ -1,10 +1,11 @@
 import ./briefs { Brief }
 import ./doubts { find_doubts }
 import ./invoice { Invoice }
+import ./left_out { left_out_lines }
 import ./numbers { money }
 
 fn closing_of(invoice: Invoice) -> List<Text> {
-  closing_sentences(0, 0, 0, invoice.reported_sums(), invoice.rows)
+  closing_sentences(0, 0, 0, invoice.reported_sums(), invoice.rows, left_out_lines(invoice))
 }
 
 table Label | text: Str {

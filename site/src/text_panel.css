@@ -47,6 +47,11 @@ mark {
   font: 600 0.8rem var(--font-sans);
 }
 
+.left-out {
+  margin: 0;
+  overflow-wrap: anywhere;
+}
+
 .sums li {
   display: flex;
   gap: 0.5rem;

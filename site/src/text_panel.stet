@@ -5,7 +5,7 @@ import ./keys { ShortcutButton }
 import ./session
 import ./summary {
   lines_of, missed_total_sentence, no_items_sentences, sum_sentence, sums_sentence,
-  unchecked_sentence,
+  unchecked_sentence, warnings,
 }
 import ./words { Line, Word }
 
@@ -58,7 +58,13 @@ pub view SumsPanel() {
     if unchecked_sentence(session.sums) is some(unchecked) { <p>{unchecked}</p> }
     for sentence in no_items_sentences(session.sums, session.invoice.rows) { <p>{sentence}</p> }
     if missed_total_sentence(session.sums, session.invoice.rows) is some(missed) { <p>{missed}</p> }
+    for sentence in warnings(session.sums, session.left_out) { <p>{sentence}</p> }
     if not session.sums.is_empty() {
+      if not session.left_out.is_empty() {
+        <ul class="left-out" aria-label="Lines left out">
+          for line in session.left_out { <li>"Line {line.number}: {line.text}"</li> }
+        </ul>
+      }
       <ul class="sums">
         for at, sum in session.sums key at {
           <li class.matching={sum.outcome() is :matches}>

@@ -58,6 +58,11 @@ pub fn Line.with_word(self, word: Word) -> Line {
 pub fn Line.text_before(self, word: Word) -> Str { @text[..word.at - @at] }
 pub fn Line.text_after(self, word: Word) -> Str { @text[word.at - @at + word.text.size..] }
 
+// What parts the word at this position from the one before it, or from the line's start.
+pub fn Line.gap_before(self, at: Int) -> Str {
+  @between(@words.get(at - 1).map(it => it.end()) else @at, @words[at].at)
+}
+
 pub fn is_currency_sign(c: Char) -> Bool { c is '$' | '£' | '€' | '¥' | '₹' }
 
 fn is_solid(c: Char) -> Bool {

@@ -1,0 +1,135 @@
+// Finds the lines that have money on them and don't count. Naming one too many costs her a moment,
+// and missing one may cost her the money, so a figure that could be either is taken for money.
+import unicode
+import ./damage { could_be_date, label_above }
+import ./invoice { Invoice }
+import ./labels { Phrase, role_of }
+import ./mixed { word_readings }
+import ./numbers {
+  is_amount, is_currency, looks_like_amount, looks_like_quantity, read_cents, split_currency,
+}
+import ./references { is_date }
+import ./rows { is_amount_after, is_telling, phrase_of }
+import ./sums { Sum }
+import ./words { Line, Word }
+
+// The numbers after "Please pay to IBAN" aren't what's due.
+const code_words = Phrase("iban code tel phone")
+
+fn has_digit(text: Str) -> Bool { text.bytes.any(byte => byte.is_digit()) }
+fn is_number(word: Word) -> Bool { looks_like_quantity(split_currency(word.text).number) }
+
+fn is_rate(line: Line, at: Int) -> Bool {
+  next = line.words[at + 1..].first_items(2).map(word => word.text.lower_ascii()).join("")
+  line.words[at].text.ends_with("%") or next.starts_with("%") or next.starts_with("percent")
+}
+
+// Whether a date of three words starts here, as in "31. 01. 2027" or "31 01 27".
+fn starts_a_date(line: Line, at: Int) -> Bool {
+  words = line.words.slice(at, at + 3) else return false
+  [some(a), some(b), some(c)] = words.map(word => word.text.parse_digits(10)) else return false
+  line.gap_before(at + 1) == line.gap_before(at + 2) and could_be_date(a, b, c)
+}
+
+fn is_rate_or_date(line: Line, at: Int) -> Bool {
+  is_rate(line, at) or [at - 2, at - 1, at].any(start => starts_a_date(line, start))
+}
+
+// The amount may have anything touching it, as in "5.00CR", "6O.00T" or "£45/hr".
+fn holds_amount(text: Str) -> Bool {
+  has_digit(text) and ([text] + word_readings(text)).any(reading => {
+    pieces = unicode.split_where(reading, c => unicode.is_letter(c) or c is '/' | '-')
+    looks_like_amount(reading) or pieces.any(piece => looks_like_amount(piece))
+  })
+}
+
+// Whether this word is money, or is the end of some that has come apart, as in "60:00" or ".50".
+fn ends_money(line: Line, at: Int) -> Bool {
+  (word, gap) = (line.words[at], line.gap_before(at))
+  if is_amount(word) or holds_amount(word.text) { return true }
+  if (gap.ends_with(".") or gap.ends_with(" ,")) and holds_amount("0.{word.text}") { return true }
+
+  previous = line.words.get(at - 1) else return false
+  pair = [previous.text[..], word.text[..]]
+  if gap.is_blank() and pair.any(is_currency) { return pair.any(it => read_cents(it) is not none) }
+
+  // A comma and a space are usual in an address, so they only stand for a point at a line's end.
+  is_point = gap is ":" | ";" | "?"
+    or gap.trim() == "."
+    or (gap.trim() == "," and not line.words[at + 1..].any(is_telling))
+  is_point
+    and has_digit(previous.text)
+    and not is_date(previous.text)
+    and holds_amount("{previous.text}.{word.text}")
+}
+
+// Whether this word is the cents of a figure such as "36 40".
+fn is_spaced_cents(line: Line, at: Int) -> Bool {
+  [.., whole, cents] = line.words[..at + 1] else return false
+  line.gap_before(at).is_blank()
+    and is_number(whole)
+    and is_number(cents)
+    and looks_like_amount("{whole.text}.{cents.text}")
+}
+
+fn names_a_total(label: [Word]) -> Bool {
+  phrase = phrase_of(label)
+  role_of(phrase).is_a_total() and not phrase.has_any(code_words)
+}
+
+// Whether a total on the line has lost its point, as in "Total 36 40" or "Balance 3640 by Friday".
+fn has_lost_point(line: Line, lines: [Line]) -> Bool {
+  var label = List<Word>(), is_first = true
+  for at, word in line.words {
+    if not is_telling(word) or is_rate_or_date(line, at) { continue }
+    if not is_number(word) {
+      label.push(word)
+      continue
+    }
+
+    if is_first and is_amount_after(word, label) { return true }
+    if is_first and label.is_empty() { label = label_above(lines[..line.number - 1]) }
+    is_first = false
+    if is_spaced_cents(line, at) and names_a_total(label.take()) { return true }
+  }
+
+  false
+}
+
+pub fn has_money(line: Line, lines: [Line]) -> Bool {
+  for at in 0..line.words.size {
+    if ends_money(line, at) and not is_rate_or_date(line, at) { return true }
+  }
+
+  has_lost_point(line, lines)
+}
+
+// Whether the line has money on it, and none of the amounts that count is on it.
+pub spec fn is_left_out(line: Line, invoice: Invoice) -> Bool {
+  has_money(line, invoice.lines) and every row in invoice.rows { row.amount.line != line.number }
+}
+
+pub fn left_out_lines(invoice: Invoice) -> List<Line> {
+  claim result == invoice.lines.filter(line => is_left_out(line, invoice))
+
+  counted = Set.of(invoice.rows.map(row => row.amount.line))
+  invoice.lines.filter(line => not counted.has(line.number) and has_money(line, invoice.lines))
+}
+
+// Those that an addition may be short of, which are between its total and the one before that.
+pub fn left_out_of(sum: Sum, invoice: Invoice) -> List<Line> {
+  spec end = sum.total.word.line
+  claim every line in invoice.lines {
+    is_between = line.number < end and every row in invoice.rows {
+      not (row.role is :subtotal | :total | :due and line.number <= row.amount.line < end)
+    }
+
+    result.has(line) == (sum.formula is :addition(_) and is_between and is_left_out(line, invoice))
+  }
+
+  if sum.formula is not :addition(_) { return [] }
+  total_line = sum.total.word.line
+  totals = invoice.rows.filter(row => row.role.is_a_total() and row.amount.line < total_line)
+  start = totals.map(row => row.amount.line).max() else 0
+  left_out_lines(invoice).filter(line => start < line.number < total_line)
+}
