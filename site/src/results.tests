@@ -418,3 +418,21 @@ test "more than five lines that are left out are counted, and the list still has
   expect tab.texts(css(".left-out li"))
     == List.filled_by(count, at => "Line {at + 4}: Tape 1.00 each")
 }
+
+test "she's warned of a total that a space may have split" {
+  (text, piece) = each(
+    ("Desk 1 200,00\nChair 1 300,00\nTotal 7 500,00", "500,00"),
+    ("Desk 1, 100.00\nLamp 70.00\nTotal 7, 170.00", "170.00"),
+  )
+  tab = open_invoice(text)
+  expect news(tab) == "Read 3 lines, and found no doubts."
+  expect heard(tab)
+    == "The one sum matches to the cent. "
+      + "The total on line 3 may be split by a space. Only {piece} was read."
+  expect about_sums(tab) == heard(tab) and tab.texts(css(".closing li")).join(" ") == heard(tab)
+}
+
+test "a quantity before an item's amount isn't taken for a split" {
+  tab = open_invoice("Desk 1 200.00\nChair 1 300.00\nTotal 500.00")
+  expect heard(tab) == "The one sum matches to the cent." and about_sums(tab) == heard(tab)
+}
