@@ -12,7 +12,8 @@ import ./offers { Offer, effect_sentence }
 import ./phrases { as_sentence, lines_named, paragraph, single_spaced }
 import ./queue { next_after, step_from, subject_of, with_standing }
 import ./review { Change, Review, Verdict, can_make, is_one_step }
-import ./summary { all_match, closing_sentences, is_all_clear, sum_sentence }
+import ./splits { split_totals }
+import ./summary { all_match, closing_sentences, is_all_clear, split_sentence, sum_sentence }
 import ./sums { matches_to_the_cent }
 
 data Saved { review: Review? = none }
@@ -33,6 +34,7 @@ pub live changes = @review?.changes() else []
 pub live invoice = Invoice(@review?.text() else "")
 pub live sums = @invoice.reported_sums()
 pub live left_out = left_out_lines(@invoice)
+pub live splits = split_totals(@invoice)
 live doubts = find_doubts(@invoice)
 pub live open = with_standing(:open, @doubts, @verdicts)
 pub live kept = with_standing(:kept, @doubts, @verdicts)
@@ -60,8 +62,12 @@ pub fn closing() -> List<Text> {
     }
   }
 
+  claim every row in split_totals(@invoice) {
+    @invoice.reported_sums().is_empty() or result.has(split_sentence(row))
+  }
+
   fixes = @verdicts.count(verdict => verdict is :fix(_))
-  closing_sentences(fixes, @kept.size, @asked.size, @sums, @invoice.rows, @left_out)
+  closing_sentences(fixes, @kept.size, @asked.size, @sums, @invoice.rows, @left_out, @splits)
 }
 
 pub fn whole_brief() -> Text {

@@ -151,13 +151,21 @@ pub fn no_items_sentences(sums: [Sum], rows: [Row]) -> List<Text> {
     .map(no_items_sentence)
 }
 
+pub fn split_sentence(row: Row) -> Text {
+  claim result.ends_with(" may be split by a space. Only {row.amount.text} was read.")
+
+  "{capitalized(name_of(row))} may be split by a space. Only {row.amount.text} was read."
+}
+
 // What she's warned of beside the sums, even if they all match.
-pub fn warnings(sums: [Sum], left_out: [Line]) -> List<Text> {
+pub fn warnings(sums: [Sum], left_out: [Line], splits: [Row]) -> List<Text> {
   claim if not sums.is_empty() and left_out_sentence(left_out) is some(it) { result.has(it) }
+  claim every row in splits { sums.is_empty() or result.has(split_sentence(row)) }
   claim every sentence in result { not is_all_clear(sentence) }
 
   if sums.is_empty() { return [] }
-  if left_out_sentence(left_out) is some(sentence) { [sentence] } else { [] }
+  about_splits = splits.map(split_sentence)
+  if left_out_sentence(left_out) is some(it) { [it] + about_splits } else { about_splits }
 }
 
 // The lines that a doubt is listed on, which for a sum is only that of its total.
@@ -174,13 +182,14 @@ pub fn closing_sentences(
   sums: [Sum],
   rows: [Row],
   left_out: [Line],
+  splits: [Row],
 ) -> List<Text> {
   claim every sum in sums { matches_to_the_cent(sum) or result.has(sum_sentence(sum)) }
   claim result.has(sums_sentence(sums))
   claim (any sentence in result { is_all_clear(sentence) }) == all_match(sums)
   claim if missed_total_sentence(sums, rows) is some(missed) { result.has(missed) }
   claim every sentence in no_items_sentences(sums, rows) { result.has(sentence) }
-  claim every sentence in warnings(sums, left_out) { result.has(sentence) }
+  claim every sentence in warnings(sums, left_out, splits) { result.has(sentence) }
 
   // Unless a total or an amount due matches, she hears what's wrong with one, or that there's none.
   claim sums.is_empty()
@@ -196,7 +205,7 @@ pub fn closing_sentences(
   about_sums += unsettled(sums).map(sum => sum_sentence(sum))
   about_sums += no_items_sentences(sums, rows)
   if missed_total_sentence(sums, rows) is some(missed) { about_sums.push(missed) }
-  about_sums += warnings(sums, left_out)
+  about_sums += warnings(sums, left_out, splits)
 
   if fixes + kept + asked == 0 { about_sums } else { [tally] + about_sums }
 }

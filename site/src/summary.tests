@@ -3,9 +3,11 @@ import ./doubts { find_doubts }
 import ./invoice { Invoice }
 import ./left_out { left_out_lines }
 import ./numbers { money }
+import ./splits { split_totals }
 
 fn closing_of(invoice: Invoice) -> List<Text> {
-  closing_sentences(0, 0, 0, invoice.reported_sums(), invoice.rows, left_out_lines(invoice))
+  (left_out, splits) = (left_out_lines(invoice), split_totals(invoice))
+  closing_sentences(0, 0, 0, invoice.reported_sums(), invoice.rows, left_out, splits)
 }
 
 table Label | text: Str {
