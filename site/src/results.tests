@@ -436,3 +436,40 @@ test "a quantity before an item's amount isn't taken for a split" {
   tab = open_invoice("Desk 1 200.00\nChair 1 300.00\nTotal 500.00")
   expect heard(tab) == "The one sum matches to the cent." and about_sums(tab) == heard(tab)
 }
+
+test "a wrong invoice number is doubted, though one copy lacks the other's opening" {
+  (first, last, first_mended, last_mended) = each(
+    ("Invoice INV-20418", "Invoice 20413", "INV-20413", "20418"),
+    ("Invoice INV-20418", "Invoice INV20413", "INV-20413", "INV20418"),
+  )
+  between = "\nPaper 12.00\nTotal 12.00\n"
+  tab = open_invoice("{first}{between}{last}")
+  expect news(tab) == "Read 4 lines, and found 1 doubt."
+  expect tab.count(css(".offer")) == 2
+
+  tab.click("Change to {last_mended}")
+  expect news(tab) == "Fixed line 4: {last_mended}. No doubts left."
+  expect corrected(tab) == "{first}{between}Invoice {last_mended}"
+
+  tab.click("Undo")
+  tab.click("Change to {first_mended}")
+  expect corrected(tab) == "Invoice {first_mended}{between}{last}"
+}
+
+test "the same number with another opening isn't doubted, nor is one under another label" {
+  last = each("Invoice 20418", "Invoice INV20418", "Order 20413")
+  tab = open_invoice("Invoice INV-20418\nPaper 12.00\nTotal 12.00\n{last}")
+  expect news(tab) == "Read 4 lines, and found no doubts."
+}
+
+test "a missing digit is doubted where each label is on the line above" {
+  text = "Invoice number\n204187\nPaper 12.00\nTotal 12.00\nInvoice number\n20187"
+  tab = open_invoice(text)
+  expect news(tab) == "Read 6 lines, and found 1 doubt."
+  expect tab.count(css(".offer")) == 2
+
+  (line, from, to) = each((6, "20187", "204187"), (2, "204187", "20187"))
+  tab.click("Change to {to}")
+  expect news(tab) == "Fixed line {line}: {to}. No doubts left."
+  expect corrected(tab) == text.replace(from, to)
+}
