@@ -447,3 +447,49 @@ test "a total covers its own section if it names one, and all above it if not" (
   expect outcomes_of("{text}VAT 1.00\n{last} {money(total + 100)}")
     == List.filled(parts.size + 1, Outcome.matches)
 }
+
+type Slip = faithful | wrong_digit | lost_digit | extra_digit | letter
+
+fn with_slip(number: Str, slip: Slip, place: u8) -> Text {
+  at = place % number.size
+  match slip {
+    :faithful => number
+    :wrong_digit => swapped(number, at, if number[at] == '4' { '2' } else { '4' })
+    :lost_digit => "{number[..at]}{number[at + 1..]}"
+    :extra_digit => "{number[..at]}4{number[at..]}"
+    :letter => "{number[..1]}{number[1..].replace_first("0", "O").replace_first("1", "l")}"
+  }
+}
+
+// What each repair of the text's one doubt would leave.
+fn repaired_texts(text: Str) -> List<Text> {
+  invoice = Invoice(text)
+  doubts = find_doubts(invoice)
+  expect doubts.size <= 1
+  doubts.flat_map(doubt => doubt.options()).map(changes => invoice.after(changes).text)
+}
+
+// The number takes the place of each "#".
+fn with_numbers(form: Str, numbers: [Text]) -> Text {
+  var text: Text = form
+  for number in numbers { text = text.replace_first("#", number) }
+  text
+}
+
+test "however its copies open, and wherever its label is, a reference has the same repairs" (
+  serial: Serial,
+  slip: Slip,
+  place: u8,
+  pick: u8,
+) {
+  letters = ["INV", "PO", "si", "X"][pick % 4]
+  openings = [each("?-", "?", ""), each("?-", "?", ""), each("?-", "?", "")]
+  label = each("Invoice ", "Invoice number\n")
+  form = openings.map(it => "{label}{it.replace("?", letters)}#\n").join("")
+
+  var numbers = List.filled(3, "{serial}")
+  numbers[pick / 4 % 3] = with_slip("{serial}", slip, place)
+  distinct = Set.of(numbers)
+  expected = numbers.filter(_ => distinct.size > 1).map(it => form.replace("#", it))
+  expect Set.of(repaired_texts(with_numbers(form, numbers))) == Set.of(expected)
+}
