@@ -87,7 +87,8 @@ fn offer_for(repair: Repair, doubt: Doubt) -> Offer {
 fn majority_remark(doubt: Doubt, repairs: [Repair]) -> Text {
   :reference([commonest, runner_up, ..]) = doubt else return ""
   first = repairs.first() else return ""
-  is_clear = commonest.words.size > runner_up.words.size and first.changes[0].to == commonest.text
+  is_left_alone = first.changes.all(change => change.from != commonest.text)
+  is_clear = commonest.words.size > runner_up.words.size and is_left_alone
   if is_clear { " The first has the commonest spelling." } else { "" }
 }
 

@@ -88,3 +88,6 @@ test "five numbers may be one reference, and six are a series" {
       "No repair to suggest."
     }
 }
+
+expect first_brief("Invoice INV-20418\nInvoice 20413\nInvoice INV-20418").contest
+  == "There are 2 competing repairs. The first has the commonest spelling."

@@ -65,14 +65,30 @@ const max_spellings = 5
 
 // A spelling with mixed characters is the least likely, however often it appears.
 fn reference_readings(spellings: [Spelling]) -> List<Text> {
-  if spellings.size > max_spellings and not are_one_number(spellings) { return [] }
-  texts = spellings.map(spelling => spelling.text)
+  var texts = List<Text>()
+  for spelling in spellings { texts.push_unique(spelling.number()) }
+  if texts.size > max_spellings and not are_one_number(spellings) { return [] }
+
   var readings = texts.filter(text => word_readings(text).is_empty())
   for reading in texts.flat_map(text => word_readings(text)) + texts {
     readings.push_unique(reading)
   }
 
   readings
+}
+
+// The changes that give every copy of a reference this number, after its own opening.
+fn changes_to_number(number: Str, spellings: [Spelling]) -> List<Change> {
+  claim every change in result {
+    any spelling in spellings {
+      change.to == "{spelling.opening}{number}"
+        and any word in spelling.words { is_change_to(change, word) }
+    }
+  }
+
+  spellings
+    .flat_map(spelling => changes_to("{spelling.opening}{number}", spelling.words))
+    .sorted_by(change => -change.at)
 }
 
 // The changes that each repair would make.
@@ -90,7 +106,8 @@ pub fn Doubt.options(self) -> List<List<Change>> {
 
   match self {
     :mixed(mixed) => mixed.readings.map(text => changes_to(text, mixed.copies))
-    :reference(spellings) => reference_readings(spellings).map(text => changes_to(text, @words()))
+    :reference(spellings) =>
+      reference_readings(spellings).map(it => changes_to_number(it, spellings))
     :sum(sum) => balancing_changes(sum).map(change => [change])
   }
 }

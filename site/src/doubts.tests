@@ -144,7 +144,7 @@ type Piece = Int where 0 <= it < pieces.size
 
 const pieces: List<Text> = [
   "Sort code ", "Sort code 1s 11 ", "11 11 ", "17 ", "\n", "\r\n", "Invoice ", "2O418 ", "20418 ",
-  "2041 ", "Payrnent ", "é ", "Total ", "£1?0.40", "1\u{41e}.00", "13.00\n",
+  "2041 ", "INV-", "INV", "Payrnent ", "é ", "Total ", "£1?0.40", "1\u{41e}.00", "13.00\n",
 ]
 
 test "each repair changes all that it names, and nothing else" (picks: List<Piece>) {
@@ -179,3 +179,15 @@ expect doubts_in("Envelopes, box of 1,OOO 12.00\nCable 2.O m 3.00\nOpen 9:OO\nPa
 
 expect doubts_in("Invoice 2041g\nInvoice 20416") == ["2041g: 20419", "20416: 2041g 20416"]
 expect doubts_in("Invoice 2O418\nInvoice 20418") == ["20418: 20418 2O418"]
+
+expect doubts_in("Order PO/20418\nOrder 20413") == ["20413: 20418 PO/20413"]
+expect doubts_in("Invoice INV-00418\nInvoice INVO0418") == ["INVO0418: INV00418 INV-O0418"]
+expect doubts_in("Invoice B0418\nInvoice 80418") == ["B0418: 80418 30418", "80418: B0418 80418"]
+
+test "a misread opening is left for a doubt of its own, once the numbers agree" {
+  invoice = Invoice("Invoice INV-20418\nInvoice 1NV-20418\nInvoice 20413")
+  options = find_doubts(invoice).flat_map(doubt => doubt.options())
+  expect options.map(changes => invoice.after(changes).text.replace("Invoice ", ""))
+    == ["INV-20418\n1NV-20418\n20418", "INV-20413\n1NV-20413\n20413"]
+  expect doubts_in(invoice.after(options[0]).text) == ["1NV-20418: INV-20418 1NV-20418"]
+}

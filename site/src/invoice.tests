@@ -490,6 +490,12 @@ test "however its copies open, and wherever its label is, a reference has the sa
   var numbers = List.filled(3, "{serial}")
   numbers[pick / 4 % 3] = with_slip("{serial}", slip, place)
   distinct = Set.of(numbers)
-  expected = numbers.filter(_ => distinct.size > 1).map(it => form.replace("#", it))
+  var expected = numbers.filter(_ => distinct.size > 1).map(it => form.replace("#", it))
+
+  // Where every copy has the same opening, it's in doubt with the rest, and "si" may be "51".
+  if letters == "si" and openings == ["?", "?", "?"] and slip is :letter and distinct.size > 1 {
+    expected.push("{label}51{serial}\n".repeat(3))
+  }
+
   expect Set.of(repaired_texts(with_numbers(form, numbers))) == Set.of(expected)
 }

@@ -1,12 +1,16 @@
 // Finds reference numbers that seem to be one and the same, but aren't spelled alike.
+import unicode
 import ./labels { Phrase }
-import ./lookalikes { as_digits, digits_like, outline, similar_digits }
+import ./lookalikes { as_digits, digits_like, is_close_to_a_digit, outline, similar_digits }
 import ./numbers { is_amount }
 import ./rows { phrase_of }
 import ./words { Line, Word, are_numbered, is_from, is_on }
 
-// One way that a reference is written, and every place where it's written so.
-pub data Spelling { key text: Text, words: List<Word> }
+// One way that a reference is written, and every place where it's written so. `opening` is the
+// part that isn't in doubt, as the "INV-" of "INV-20418" isn't beside "20413".
+pub data Spelling { key text: Text, words: List<Word>, opening: Text }
+
+pub fn Spelling.number(self) -> Str { @text.trim_prefix(@opening) }
 
 table Label | words: Str {
   invoice   | "invoice inv reference ref quote quoting"
@@ -120,7 +124,10 @@ fn mentions_on(line: Line, above: [Word]) -> List<Mention> {
     }
 
     if not is_reference(word) { continue }
-    label = label_before(line.words[..at])
+
+    // A label on the line above is this number's, unless it has one of its own there.
+    is_below_label = line.words.size == 1 and not above.last_items(1).any(is_number)
+    label = label_before(if is_below_label { above } else { line.words[..at] })
 
     // Four characters with no label are more likely a year or a quantity.
     if label is none and word.text.size < 5 { continue }
@@ -138,24 +145,32 @@ fn are_drawn_alike(a: Char, b: Char) -> Bool {
 
 // Whether the spellings differ only by look-alikes, and so can't be different numbers.
 pub fn are_one_number(spellings: [Spelling]) -> Bool {
-  texts = spellings.map(spelling => spelling.text.char_list())
+  texts = spellings.map(spelling => spelling.number().char_list())
   texts.all(a => texts.all(b => {
     a.size == b.size and List.filled_by(a.size, at => are_drawn_alike(a[at], b[at])).all(it => it)
   }))
 }
 
+fn is_dash(c: Char) -> Bool { c is '-' | '/' | '.' }
+
 fn is_one_short(shorter: [Char], longer: [Char]) -> Bool {
   if shorter.size + 1 != longer.size { return false }
   at = shorter.common_prefix(longer).size
-  shorter[at..] == longer[at + 1..] and longer[at] is not '-' | '/' | '.'
+  shorter[at..] == longer[at + 1..] and not is_dash(longer[at])
 }
 
-// Neighbors in a series differ by a digit too, so that takes more evidence than a letter that's
-// posing as one. Two codes in a list of items, or under different labels, are left alone.
-fn disagree(a: Mention, b: Mention) -> Bool {
-  is_listed = a.is_priced and b.is_priced
-  has_same_label = a.label is not none and a.label == b.label and not is_listed
-  (first, second) = (a.characters, b.characters)
+fn are_listed(a: Mention, b: Mention) -> Bool { a.is_priced and b.is_priced }
+
+fn have_same_label(a: Mention, b: Mention) -> Bool {
+  a.label is not none and a.label == b.label and not are_listed(a, b)
+}
+
+// Compares two copies, leaving out this many characters at the start of each. Neighbors in a series
+// differ by a digit too, so that takes more evidence than a letter that's posing as one. Two codes
+// in a list of items, or under different labels, are left alone.
+fn differ(a: Mention, b: Mention, openings: (Int, Int)) -> Bool {
+  has_same_label = have_same_label(a, b)
+  (first, second) = (a.characters[openings.0..], b.characters[openings.1..])
   if first.size != second.size {
     return has_same_label and (is_one_short(first, second) or is_one_short(second, first))
   }
@@ -169,8 +184,76 @@ fn disagree(a: Mention, b: Mention) -> Bool {
   }
 
   [(x, y)] = unlike else return alike > 0
-  may_be_same = (a.label is none or b.label is none) and not is_listed
+  may_be_same = (a.label is none or b.label is none) and not are_listed(a, b)
   has_same_label or (may_be_same and similar_digits(x).contains("{y}"))
+}
+
+// How many characters its opening letters take, with any dash after them.
+fn opening_size(characters: [Char]) -> Int {
+  letters = characters.find_where(c => not unicode.is_letter(c)) else 0
+  if letters > 0 and is_dash(characters[letters]) { letters + 1 } else { letters }
+}
+
+// The size of the opening that `short` has, if it lacks the letters of `full`'s or just their dash.
+fn shortened_opening(short: [Char], full: [Char]) -> Int? {
+  last = opening_size(full) - 1
+  if last < 0 { return none }
+  if short[0].is_digit() {
+    // The B of "B0418" beside "80418" is a misread digit, and not an opening.
+    is_misread = last == 0 and short.size == full.size and are_drawn_alike(short[0], full[0])
+    return if is_misread { none } else { 0 }
+  }
+
+  next = try short.get(last)
+  if not is_dash(full[last]) or not (next.is_digit() or is_close_to_a_digit(next)) { return none }
+  for at in 0..last {
+    if short[at] != full[at] and not are_drawn_alike(short[at], full[at]) { return none }
+  }
+
+  last
+}
+
+// The sizes of the two openings, if only the numbers after them are to be compared.
+fn unlike_openings(a: Mention, b: Mention) -> (Int, Int)? {
+  if not have_same_label(a, b) { return none }
+  (first, second) = (a.characters, b.characters)
+  if shortened_opening(first, second) is some(size) { return (size, opening_size(second)) }
+  (opening_size(first), try shortened_opening(second, first))
+}
+
+fn disagree(a: Mention, b: Mention) -> Bool {
+  if unlike_openings(a, b) is some(openings) {
+    if a.characters[openings.0..] == b.characters[openings.1..] { return false }
+    if differ(a, b, openings) { return true }
+  }
+
+  differ(a, b, (0, 0))
+}
+
+// The opening of each spelling of one reference. There are none, and the whole of each is in doubt,
+// unless two of them disagree just in their numbers.
+fn openings_of(mentions: [Mention]) -> Map<Text, Text> {
+  distinct = Map.of(mentions, it => ((it.word.text, it.label, it.is_priced), it)).values()
+  var sizes = Map<Text, Int>()
+  for a in distinct {
+    for b in distinct {
+      if unlike_openings(a, b) is some(openings) and differ(a, b, openings) {
+        sizes[a.word.text] = openings.0
+      }
+    }
+  }
+
+  if sizes.is_empty() { return Map() }
+  Map.of(distinct, a => {
+    // An opening may be misread, as in "1NV-20418", and is then as long as that of its twin.
+    twin: read Mention? = distinct.first_where(b => {
+      sizes.has(b.word.text) and a.characters.size == b.characters.size and disagree(a, b)
+    })
+
+    size =
+      sizes.get(a.word.text) else sizes.get(twin?.word.text else "") else opening_size(a.characters)
+    (a.word.text, "{a.word.text.first_chars(size)}")
+  })
 }
 
 // The spellings of one reference, with the commonest first.
@@ -181,10 +264,11 @@ fn spellings_of(mentions: [Mention]) -> List<Spelling> {
     }
   }
 
+  openings = openings_of(mentions)
   words = mentions.map(mention => mention.word).sorted_by(word => word.at)
   words
     .group_by(word => word.text)
-    .map((text, copies) => Spelling { text, words: copies })
+    .map((text, copies) => Spelling { text, words: copies, opening: openings.get(text) else "" })
     .sorted_by(spelling => -spelling.words.size)
 }
 

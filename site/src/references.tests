@@ -71,3 +71,22 @@ test "in any layout, references that differ are compared, and dates aren't" (day
   expect found_in("Invoice {numbers[0]}\nPlease quote {numbers[1]}").is_empty()
     == (is_a_date or days[0] == days[1])
 }
+
+test "openings are only passed over under one label, where one copy lacks some of the other's" {
+  text = each(
+    "Invoice INV-20418\nInvoice CRN-20413",
+    "Invoice INV-20418\nInvoice CRN20413",
+    "Invoice INV-20418\n20413",
+    "INV-20418\nInvoice 20413",
+    "Invoice INV-20418\nInvoice 20533",
+    "Invoice INV-20418 5.00\nInvoice 20413 6.00",
+    "Invoice A20418\nInvoice 20418",
+    "Invoice 20418\nOrder number\n20413",
+  )
+  expect found_in(text) == []
+}
+
+test "a label that has its own number doesn't reach the line below" {
+  expect found_in("Order PO-7731\n20413\nInvoice 20418") == ["20413 (1), 20418 (1)"]
+  expect found_in("Invoice 204187\n20187") == []
+}

@@ -473,3 +473,9 @@ test "a missing digit is doubted where each label is on the line above" {
   expect news(tab) == "Fixed line {line}: {to}. No doubts left."
   expect corrected(tab) == text.replace(from, to)
 }
+
+test "a fix that leaves two copies with different openings says what each now reads" {
+  tab = open_invoice("Invoice INV-20418\nInvoice 20418\nInvoice INV20413")
+  tab.click("Change to 20413")
+  expect news(tab) == "Fixed lines 1 and 2: INV-20413 and 20413. No doubts left."
+}

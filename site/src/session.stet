@@ -9,7 +9,7 @@ import ./doubts { Doubt, find_doubts }
 import ./invoice { Invoice }
 import ./left_out { is_left_out, left_out_lines }
 import ./offers { Offer, effect_sentence }
-import ./phrases { as_sentence, lines_named, paragraph, single_spaced }
+import ./phrases { as_sentence, lines_named, listed, paragraph, single_spaced }
 import ./queue { next_after, step_from, subject_of, with_standing }
 import ./review { Change, Review, Verdict, can_make, is_one_step }
 import ./splits { split_totals }
@@ -129,7 +129,8 @@ fn decide(verdict: Verdict, news: Str) {
 
 fn fix_news(changes: [Change]) -> Text {
   place = lines_named(changes.map(change => change.line))
-  as_sentence("Fixed {place}: {single_spaced(changes[0].to)}")
+  texts = changes.reversed().group_by(change => single_spaced(change.to)).keys()
+  as_sentence("Fixed {place}: {listed(texts)}")
 }
 
 // `number` counts from 1, as the announcement does.
