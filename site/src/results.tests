@@ -479,3 +479,24 @@ test "a fix that leaves two copies with different openings says what each now re
   tab.click("Change to 20413")
   expect news(tab) == "Fixed lines 1 and 2: INV-20413 and 20413. No doubts left."
 }
+
+const more_readings = "There are more readings than these."
+
+test "the reading that makes a total match is offered first, though others are cut" {
+  tab = open_invoice("Desk 13,333.00\nLamp 0.33\nTotal 1B,BBB.BB")
+  expect news(tab) == "Read 3 lines, and found 1 doubt."
+  expect tab.texts(css(".offer"))[0].starts_with("Change to 13,333.33")
+  expect tab.texts(css(".effect"))[0] == "Makes the total on line 3 match to the cent."
+  expect heard(tab).contains("{more_readings} Repair 1: Change to 13,333.33.")
+  expect only_text(tab, ".doubt h3").ends_with(more_readings)
+
+  tab.click("Change to 13,333.33")
+  expect heard(tab).ends_with("The one sum matches to the cent.")
+}
+
+test "where every reading is offered, she isn't told of more" {
+  tab = open_invoice("Desk 13,333.00\nLamp 0.33\nTotal 13,333.3B")
+  expect tab.count(css(".offer")) == 2
+  expect tab.is_enabled("Change to 13,333.33") and tab.is_enabled("Change to 13,333.38")
+  expect not heard(tab).contains(more_readings)
+}
