@@ -91,3 +91,61 @@ test "five numbers may be one reference, and six are a series" {
 
 expect first_brief("Invoice INV-20418\nInvoice 20413\nInvoice INV-20418").contest
   == "There are 2 competing repairs. The first has the commonest spelling."
+
+const more_readings = "There are more readings than these."
+
+// Every way to read its Bs and Ss as digits, with no limit.
+fn all_readings(text: Str) -> List<Text> {
+  for (letter, digits) in [("B", "83"), ("S", "58")] {
+    if not text.contains(letter) { continue }
+    return digits.char_list().flat_map(it => all_readings(text.replace_first(letter, "{it}")))
+  }
+
+  [text]
+}
+
+type Glyph = Int where 0 <= it < glyphs.size
+
+// Each digit as it was printed, and as it was scanned.
+const glyphs = ["3B", "8B", "5S", "8S", "3B", "5S", "0O", "44"]
+
+test "every reading that makes a sum match is offered, and she hears if any other isn't" (
+  picks: [Glyph; 6],
+) {
+  // "#" stands for the figure as it was scanned, and "=" for it as it was printed.
+  (text, shape) = each(
+    ("Desk =\nTotal #", "1?,???.??"),
+    ("Desk #\nLamp 0.00\nTotal =", "£1?.???,??"),
+    ("Desk 1 # =", "1?,???.??"),
+    ("Desk 0.00\nDiscount #\nTotal -=", "USD1????.??"),
+    ("Subtotal #\nVAT 100% =", "1?,???.??"),
+    ("Subtotal #\nVAT 0% 0.00", "1?,???.??"),
+    ("Item Qty Price Amount\nPins # 1.00 =.00", "1??????"),
+    ("Desk #", "1?,???.??"),
+  )
+  var printed: Text = shape, scanned: Text = shape
+  for pick in picks {
+    printed = printed.replace_first("?", glyphs[pick][..1])
+    scanned = scanned.replace_first("?", glyphs[pick][1..])
+  }
+
+  if scanned == printed { return }
+  brief = first_brief(text.replace("=", printed).replace("#", scanned))
+  offered = brief.offers.map(offer => offer.changes[0].to)
+  readings = all_readings(scanned.replace("O", "0").trim_prefix("USD"))
+    .map(it => if shape.starts_with("USD") { "USD{it}" } else { it })
+  for reading in readings {
+    sums = Invoice(text.replace("=", printed).replace("#", reading)).sums
+    expect offered.has(reading) or not sums.any(sum => sum.outcome() is :matches)
+  }
+
+  expect Set.of(offered).size == offered.size
+  expect brief.spoken().contains(more_readings) == readings.any(it => not offered.has(it))
+}
+
+test "she hears that readings were cut for a word or a reference too" {
+  count = each(4, 5)
+  text = each("Batch 2O11#", "Invoice 2O11#\nInvoice 2011#", "Desk 2O11#.00")
+    .replace("#", "S".repeat(count))
+  expect first_brief(text).contest.ends_with(more_readings) == (count == 5)
+}
