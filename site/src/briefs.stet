@@ -92,6 +92,10 @@ fn majority_remark(doubt: Doubt, repairs: [Repair]) -> Text {
   if is_clear { " The first has the commonest spelling." } else { "" }
 }
 
+fn cut_remark(doubt: Doubt) -> Text {
+  if doubt.has_more_readings() { " There are more readings than these." } else { "" }
+}
+
 pub fn Brief.new(doubt: Doubt, invoice: Invoice) -> Brief {
   claim result.offers.size == doubt.options().size
   claim every changes in doubt.options() {
@@ -118,7 +122,7 @@ pub fn Brief.new(doubt: Doubt, invoice: Invoice) -> Brief {
     title: title_of(doubt),
     context: as_sentence("Line {word.line} reads: {context_of(word, invoice.line_of(word))}"),
     findings,
-    contest: contest_sentence(repairs) + majority_remark(doubt, repairs),
+    contest: contest_sentence(repairs) + majority_remark(doubt, repairs) + cut_remark(doubt),
     offers: repairs.map(repair => offer_for(repair, doubt)),
   }
 }

@@ -1,7 +1,7 @@
 // Gathers all that's doubtful about an invoice. The doubts are found afresh after each verdict, so
 // one that a repair has cleared up goes away, and one that it has uncovered appears.
 import ./invoice { Invoice }
-import ./mixed { end_readings, number_readings, word_readings }
+import ./mixed { end_readings, max_readings, number_readings, word_readings }
 import ./numbers { is_amount, read_cents }
 import ./references { Spelling, are_one_number, find_disagreements, labeled_numbers }
 import ./repairs { Repair, adds_leading_zero, balancing_changes, repairs_for }
@@ -10,8 +10,9 @@ import ./rows { misread_rates }
 import ./sums { Sum, Unit }
 import ./words { Line, Word, is_change_to, is_from }
 
-// Every copy of one suspect word, and what it may have been.
-pub data Mixed { copies: List<Word>, readings: List<Text> } where not copies.is_empty()
+// Every copy of one suspect word, and what it may have been. `has_more` says that some of its
+// readings were cut.
+pub data Mixed { copies: List<Word>, readings: List<Text>, has_more: Bool } where not copies.is_empty()
 
 pub type Doubt = mixed(Mixed) | reference(spellings: List<Spelling>) | sum(Sum)
 
@@ -64,17 +65,29 @@ pub fn changes_to(text: Str, words: [Word]) -> List<Change> {
 const max_spellings = 5
 
 // A spelling with mixed characters is the least likely, however often it appears.
-fn reference_readings(spellings: [Spelling]) -> List<Text> {
+fn reference_readings(spellings: [Spelling], limit: Int = max_readings) -> List<Text> {
   var texts = List<Text>()
   for spelling in spellings { texts.push_unique(spelling.number()) }
   if texts.size > max_spellings and not are_one_number(spellings) { return [] }
 
   var readings = texts.filter(text => word_readings(text).is_empty())
-  for reading in texts.flat_map(text => word_readings(text)) + texts {
+  for reading in texts.flat_map(text => word_readings(text, limit)) + texts {
     readings.push_unique(reading)
   }
 
   readings
+}
+
+// Whether it has readings that aren't offered, which a higher limit would find.
+pub fn Doubt.has_more_readings(self) -> Bool {
+  match self {
+    :mixed(mixed) => mixed.has_more
+    :reference(spellings) => {
+      offered = reference_readings(spellings).size
+      reference_readings(spellings, limit: max_readings + offered).size > offered
+    }
+    :sum(_) => false
+  }
 }
 
 // The changes that give every copy of a reference this number, after its own opening.
@@ -124,15 +137,17 @@ fn unreadable_figures(invoice: Invoice) -> Map<Size, Unit> {
   units
 }
 
-// What a damaged amount looks like, and then whatever else would make one of its sums match.
-fn damaged_readings(word: Word, balancing: [Change]) -> List<Text> {
-  var readings = number_readings(word.text, :cents)
-  if readings.is_empty() { readings = word_readings(word.text) }
+// What a word looks like, and then whatever else would make one of its sums match. It has a unit if
+// it has to be a number.
+fn readings_of(word: Word, unit: Unit?, balancing: [Change], limit: Int) -> List<Text> {
+  number_unit = unit else return word_readings(word.text, limit)
+  var readings = number_readings(word.text, number_unit, limit)
+  if word.is_damaged and readings.is_empty() { readings = word_readings(word.text, limit) }
   for change in balancing {
     if change.at == word.at { readings.push_unique(change.to) }
   }
 
-  readings.filter(reading => not adds_leading_zero(word.text, reading))
+  readings.filter(reading => not (word.is_damaged and adds_leading_zero(word.text, reading)))
 }
 
 fn find_mixed(invoice: Invoice, already_doubted: Set<Size>) -> List<Mixed> {
@@ -161,26 +176,24 @@ fn find_mixed(invoice: Invoice, already_doubted: Set<Size>) -> List<Mixed> {
     is_number = units.has(word.at) or is_amount(word)
     if is_number and not units.has(word.at) and read_cents(word.text) is not none { continue }
 
-    var readings = if word.is_damaged {
-      damaged_readings(word, balancing)
-    } else if is_number {
-      number_readings(word.text, units.get(word.at) else :cents)
-    } else {
-      word_readings(word.text)
-    }
-
+    unit: Unit? = if is_number { units.get(word.at) else :cents } else { none }
+    var readings = readings_of(word, unit, balancing, max_readings)
     if not is_number and readings.is_empty() {
       if labeled.has(word.text) { readings = end_readings(word.text) }
       if readings.is_empty() { continue }
     }
 
+    has_more = readings_of(word, unit, balancing, max_readings + readings.size).size > readings.size
     is_by_line = numbers_by_line.has((word.text, word.line))
     group = (word.text, if is_by_line { some(word.line) } else { none })
     if edit found.get(group) is some(mixed) {
       mixed.copies.push(word)
-      if is_number { mixed.readings = readings }
+      if is_number {
+        mixed.readings = readings
+        mixed.has_more = has_more
+      }
     } else {
-      found[group] = Mixed { copies: [word], readings }
+      found[group] = Mixed { copies: [word], readings, has_more }
     }
   }
 

@@ -1,14 +1,14 @@
 // Spots a word whose characters don't belong together, and says how it may have been printed.
 import unicode
 import ./lookalikes {
-  digits_like, is_close_to_a_digit, is_digit_like, latin_twin, letters_like, outline, swapped,
+  as_digits, digits_like, is_close_to_a_digit, is_digit_like, latin_twin, letters_like, outline, swapped,
   text_of,
 }
 import ./numbers { read_cents, read_thousandths, split_currency, with_marks_mended }
 import ./sums { Unit }
 
 // Each open choice doubles a word's readings, so past this many only its likeliest is followed.
-const max_readings = 16
+pub const max_readings = 16
 
 // A slip such as "lnvoice" has no digit to give it away, so these words are known by heart.
 const invoice_words = Map.of(
@@ -23,10 +23,10 @@ const invoice_words = Map.of(
 )
 
 // Every way to pick one character from each of the choices, with the likeliest first.
-fn combinations(choices: [Text]) -> List<Text> {
+fn combinations(choices: [Text], limit: Int) -> List<Text> {
   var found: List<Text> = [""]
   for choice in choices {
-    options = if found.size < max_readings { choice[..] } else { choice.first_chars(1) }
+    options = if found.size < limit { choice[..] } else { choice.first_chars(1) }
     found = found.flat_map(start => options.char_list().map(c => "{start}{c}"))
   }
 
@@ -40,20 +40,31 @@ fn digit_choice(c: Char) -> Text {
   if digits_like(c).is_empty() { "{c}" } else { digits_like(c) }
 }
 
-// The ways to read a word that has to be a number, since it's an amount or is part of a sum.
-pub fn number_readings(word: Str, unit: Unit) -> List<Text> {
+// Each way to take a word for a number, as the choices for each of its characters. Only digits are
+// left open, so every combination can be read.
+pub fn number_choices(word: Str, unit: Unit) -> List<List<Text>> {
   priced = split_currency(word)
-  numbers = combinations(priced.number.char_list().map(digit_choice))
-  if unit is :thousandths {
-    return numbers.map(it => priced.with_number(it)).filter(it => read_thousandths(it) is not none)
+  (scanned, likeliest) = (priced.number.char_list(), as_digits(priced.number))
+  mended = (if unit is :cents { with_marks_mended(likeliest) } else { likeliest }).char_list()
+  number = List.filled_by(scanned.size, at => {
+    digit_choice(if is_mark(scanned[at]) { mended[at] } else { scanned[at] })
+  })
+
+  (before, after) = (priced.before.char_list(), priced.after.char_list())
+  var ways: List<List<Text>> = [before.map(unchanged) + number + after.map(unchanged)]
+  if unit is :cents and word.strip_prefix("S") is some(rest) {
+    ways.insert(0, "${rest}".char_list().map(digit_choice))
   }
 
-  var readings = numbers.map(number => priced.with_number(with_marks_mended(number)))
-  if word.strip_prefix("S") is some(rest) {
-    readings = combinations(rest.char_list().map(digit_choice)).map(it => "${it}") + readings
-  }
+  ways.filter(choices => {
+    reading = combinations(choices, 1)[0]
+    (if unit is :cents { read_cents(reading) } else { read_thousandths(reading) }) is not none
+  })
+}
 
-  readings.filter(reading => read_cents(reading) is not none)
+// The ways to read a word that has to be a number, since it's an amount or is part of a sum.
+pub fn number_readings(word: Str, unit: Unit, limit: Int = max_readings) -> List<Text> {
+  number_choices(word, unit).flat_map(choices => combinations(choices, limit))
 }
 
 // Whether the run of letters at this position, among runs of digits, is likely to be digits too.
@@ -155,21 +166,21 @@ pub fn end_readings(word: Str) -> List<Text> {
 }
 
 // The other ways to read a word that isn't an amount. There are none if it looks right.
-pub fn word_readings(word: Str) -> List<Text> {
+pub fn word_readings(word: Str, limit: Int = max_readings) -> List<Text> {
   if known_spelling(word) is some(known) {
     return if known == word { [] } else { [known] }
   }
 
   characters = word.char_list()
   if is_date_like(characters) {
-    return combinations(characters.map(digit_choice)).filter(reading => reading != word)
+    return combinations(characters.map(digit_choice), limit).filter(reading => reading != word)
   }
 
   parts = characters.chunks_by(is_mark)
   var readings = List<Text>()
   as_number = parts.flat_map(part => digit_choices(part, characters))
   for choices in [as_number, parts.flat_map(letter_choices)] {
-    for reading in combinations(choices) {
+    for reading in combinations(choices, limit) {
       if reading != word { readings.push_unique(reading) }
     }
   }

@@ -1,11 +1,12 @@
 // Looks for the repairs that would make a sum match, and works out what any repair does to the
 // sums.
 import ./invoice { Invoice }
-import ./lookalikes { similar_digits, swapped }
+import ./lookalikes { similar_digits, swapped, text_of }
+import ./mixed { number_choices }
 import ./numbers { has_cents, split_currency }
 import ./review { Change }
 import ./sums { Figure, Sum, matches_to_the_cent }
-import ./words { is_change_to }
+import ./words { Word, is_change_to }
 
 // A sum is `:waiting` while one of its figures can't be read, and `:lost` if the repair leaves
 // nothing that can be recognized as that sum.
@@ -114,6 +115,27 @@ fn misreadings(figure: Figure, has_dollars: Bool) -> List<Text> {
   found.filter(reading => not adds_leading_zero(text, reading))
 }
 
+// The combinations of these choices that make the sum match, without trying them all. The sum moves
+// one way as the word grows, so if its least and greatest are out on one side, so are all between.
+fn fitting_readings(sum: Sum, word: Word, choices: [Text]) -> List<Text> {
+  ordered = choices.map(choice => choice.char_list().sorted())
+  ends = [ordered.map(it => it[0]), ordered.map(it => it[it.size - 1])].map(it => text_of(it))
+  gaps = ends.map(reading => sum.after(word.change_to(reading)).outcome().difference())
+  if gaps.all(gap => gap < 0) or gaps.all(gap => gap > 0) { return [] }
+
+  at = ordered.find_where(it => it.size > 1) else return [choices.join("")]
+  choices[at].char_list().flat_map(digit => {
+    fitting_readings(sum, word, choices[..at] + ["{digit}"] + choices[at + 1..])
+  })
+}
+
+// What a sum's one unreadable figure may have been. No limit on a word's readings applies here.
+fn unread_candidates(sum: Sum, figure: Figure) -> List<Text> {
+  word = figure.word
+  strays: List<Text> = if word.is_damaged { stray_readings(word.text) } else { [] }
+  strays + number_choices(word.text, figure.unit).flat_map(it => fitting_readings(sum, word, it))
+}
+
 fn candidates(sum: Sum) -> List<Change> {
   claim every change in result {
     any figure in sum.figures() { is_change_to(change, figure.word) }
@@ -122,9 +144,9 @@ fn candidates(sum: Sum) -> List<Change> {
   figures = sum.figures()
 
   // While a figure can't be read, no change to any other can make the sum match.
-  match figures.filter(figure => not figure.is_readable()).map(figure => figure.word) {
+  match figures.filter(figure => not figure.is_readable()) {
     [] => {}
-    [word] if word.is_damaged => return stray_readings(word.text).map(it => word.change_to(it))
+    [unread] => return unread_candidates(sum, unread).map(it => unread.word.change_to(it))
     else => return []
   }
 
@@ -132,7 +154,8 @@ fn candidates(sum: Sum) -> List<Change> {
   figures.flat_map(figure => misreadings(figure, has_dollars).map(it => figure.word.change_to(it)))
 }
 
-// Every way to make a sum match by undoing one slip in one of its figures.
+// Every way to make a sum match by undoing one slip in one of its figures, or by reading the one
+// that can't be read.
 pub fn balancing_changes(sum: Sum) -> List<Change> {
   claim every change in result { matches_to_the_cent(sum.after(change)) }
   claim every change in result {
