@@ -500,3 +500,28 @@ test "where every reading is offered, she isn't told of more" {
   expect tab.is_enabled("Change to 13,333.33") and tab.is_enabled("Change to 13,333.38")
   expect not heard(tab).contains(more_readings)
 }
+
+test "“inclusive”, “exclusive” and “include” are read as the words that they stand for" {
+  (ending, closing) = each(
+    (
+      "Total exclusive of VAT 72.00\nVAT 20% 14.40\nTotal inclusive of VAT 86.40",
+      "All 3 sums match to the cent.",
+    ),
+    (
+      "Prices include VAT 12.00\nTotal 72.00",
+      "The one sum matches to the cent. Left out of the sums: line 3.",
+    ),
+  )
+  tab = open_invoice("Paper 12.00\nToner 60.00\n{ending}")
+  expect news(tab).ends_with("and found no doubts.")
+  expect heard(tab) == closing
+}
+
+test "what's carried over and then brought forward is counted once" {
+  tab = open_invoice(
+    "Chair 320.00\nDesk 420.00\nCarried over 740.00\nBrought forward 740.00\nLamp 75.00\n"
+      + "Total 815.00"
+  )
+  expect news(tab) == "Read 6 lines, and found no doubts."
+  expect heard(tab) == "The one sum matches to the cent. Left out of the sums: lines 3 and 4."
+}
