@@ -153,6 +153,11 @@ test "pages make no difference to what an invoice comes to" (pages: Pages, openi
     ("Carried forward\n=", "Brought forward\n="),
     ("Carried forward", "Brought forward ="),
     ("Carried forward =", "Description Amount\nBrought forward ="),
+    ("Carried over =", "Brought forward ="),
+    ("Balance carried over\n=", "Brought fwd\n="),
+    ("Carried over", "Brought forward ="),
+    ("Carried over =", "Description Amount\nBrought forward ="),
+    ("Carried over =", "Brought forward =\nDescription Amount"),
   )
 
   var total: Int = opening else 0
@@ -498,4 +503,18 @@ test "however its copies open, and wherever its label is, a reference has the sa
   }
 
   expect Set.of(repaired_texts(with_numbers(form, numbers))) == Set.of(expected)
+}
+
+test "words that mean the same give the same sums, in any label" (picks: Wording, place: u8) {
+  (word, known) = each(
+    ("include", "including"),
+    ("inclusive", "including"),
+    ("INCLUS1VE", "including"),
+    ("exclusive", "excluding"),
+  )
+  words = picks.map(pick => vocabulary[pick])
+  at = place % (words.size + 1)
+  label = (words[..at] + [each("#", "# VAT", "# of VAT", "VAT #")] + words[at..]).join(" ")
+  lines = "Parts 30.00\n{each("", "Subtotal 30.00\n", "Total 30.00\n")}{label} 5.00\nTotal 80.00"
+  expect standing_of(lines.replace("#", word)) == standing_of(lines.replace("#", known))
 }

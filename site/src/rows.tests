@@ -81,3 +81,8 @@ expect rows_in("Total 9.00\n{each("Delivery inc VAT", "Deposit inc VAT paid")} 6
   == ["Total: 9.00"]
 
 expect rows_in("Balance inc VAT 900") == ["Balance inc VAT: 900"]
+
+test "with nothing brought forward below it, “carried over” doesn't make the preamble items" {
+  expect rows_in("Credit limit 500.00\nHours carried over\nItem Amount\nToner 9.00")
+    == ["Toner: 9.00"]
+}
