@@ -12,7 +12,8 @@ import ./words { Line, Word, is_change_to, is_from }
 
 // Every copy of one suspect word, and what it may have been. `has_more` says that some of its
 // readings were cut.
-pub data Mixed { copies: List<Word>, readings: List<Text>, has_more: Bool } where not copies.is_empty()
+pub data Mixed { copies: List<Word>, readings: List<Text>, has_more: Bool }
+  where not copies.is_empty()
 
 pub type Doubt = mixed(Mixed) | reference(spellings: List<Spelling>) | sum(Sum)
 

@@ -78,8 +78,8 @@ const short_discount_words = Phrase("disc % total trade cash settlement loyalty 
 const subtotal_words = Phrase("subtotal sub net")
 const plain_subtotal = Phrase("subtotal")
 pub const total_words = Phrase("total")
-const before_words = Phrase("before ex excl excluding without")
-const after_words = Phrase("after inc incl including includes included with")
+const before_words = Phrase("before ex excl excluding exclusive without")
+const after_words = Phrase("after inc incl include including includes included inclusive with")
 const payment_words = Phrase("paid received deposit prepayment payment payments less advance")
 const payment_word = Phrase("payment")
 const paid_words = Phrase("paid received less")
@@ -115,7 +115,7 @@ pub const summary_words = Phrase(
 )
 
 pub fn is_carried_forward(label: Phrase) -> Bool { label.has_pair(carried_words, forward_words) }
-fn is_carried_on(label: Phrase) -> Bool { label.has_pair(carried_words, onward_words) }
+pub fn is_carried_on(label: Phrase) -> Bool { label.has_pair(carried_words, onward_words) }
 
 // In "Work carried out", the word has nothing to do with the sums.
 fn without_idle_carried(label: Phrase) -> Phrase {

@@ -1,8 +1,8 @@
 // Spots a word whose characters don't belong together, and says how it may have been printed.
 import unicode
 import ./lookalikes {
-  as_digits, digits_like, is_close_to_a_digit, is_digit_like, latin_twin, letters_like, outline, swapped,
-  text_of,
+  as_digits, digits_like, is_close_to_a_digit, is_digit_like, latin_twin, letters_like, outline,
+  swapped, text_of,
 }
 import ./numbers { read_cents, read_thousandths, split_currency, with_marks_mended }
 import ./sums { Unit }

@@ -1,7 +1,8 @@
 // Finds the lines that end in an amount, and the quantity and price on each.
 import ./labels {
   Phrase, Role, deciding_words, discount_words, is_brought_forward, is_carried_forward,
-  is_deduction, is_note_on_total, role_of, section_named, summary_words, tax_words, total_words,
+  is_carried_on, is_deduction, is_note_on_total, role_of, section_named, summary_words, tax_words,
+  total_words,
 }
 import ./lookalikes { as_digits }
 import ./numbers {
@@ -300,6 +301,20 @@ fn section_lines(rows: [Row]) -> List<Int> {
   if lines.size > 1 { lines } else { [] }
 }
 
+// Whether a line ends a page. "Carried over" is said of other things too, so it takes a "Brought
+// forward" below it, before anything else is carried.
+fn ends_a_page(label: Phrase, below: [Line]) -> Bool {
+  if is_carried_forward(label) { return true }
+  if not is_carried_on(label) { return false }
+  for line in below {
+    phrase = phrase_of(line.words)
+    if is_brought_forward(phrase) { return true }
+    if is_carried_on(phrase) { return false }
+  }
+
+  false
+}
+
 pub fn read_rows(lines: [Line]) -> List<Row> {
   proved require are_numbered(lines)
   claim are_in_order(result)
@@ -319,7 +334,9 @@ pub fn read_rows(lines: [Line]) -> List<Row> {
 
     if read_row(line, label_above, headings, below_total) is some(row) {
       was_total = row.role.is_total_or_due()
-      if row.role is :remark and is_carried_forward(Phrase(row.label)) { was_carried = true }
+      if row.role is :remark and ends_a_page(Phrase(row.label), lines[done + 1..]) {
+        was_carried = true
+      }
 
       // Whatever came above the first headings wasn't an item, unless it has been added up. With
       // no amount under them, they may be only a footer.
@@ -338,7 +355,7 @@ pub fn read_rows(lines: [Line]) -> List<Row> {
       label_above = []
     } else {
       label_above = telling_words(line)
-      if is_carried_forward(phrase_of(label_above)) { was_carried = true }
+      if ends_a_page(phrase_of(label_above), lines[done + 1..]) { was_carried = true }
     }
   }
 
