@@ -105,12 +105,13 @@ pub fn has_money(line: Line, lines: [Line]) -> Bool {
 }
 
 // Whether the line has money on it, and none of the amounts that count is on it.
-pub spec fn is_left_out(line: Line, invoice: Invoice) -> Bool {
+spec fn is_left_out(line: Line, invoice: Invoice) -> Bool {
   has_money(line, invoice.lines) and every row in invoice.rows { row.amount.line != line.number }
 }
 
 pub fn left_out_lines(invoice: Invoice) -> List<Line> {
-  claim result == invoice.lines.filter(line => is_left_out(line, invoice))
+  claim every line in invoice.lines { result.has(line) == is_left_out(line, invoice) }
+  claim every line in result { invoice.lines.has(line) }
 
   counted = Set.of(invoice.rows.map(row => row.amount.line))
   invoice.lines.filter(line => not counted.has(line.number) and has_money(line, invoice.lines))

@@ -3,17 +3,19 @@ import json { Json }
 import storage
 import widgets/dialog
 import ./announcer
-import ./briefs { Brief, spelled_out }
+import ./briefs { Brief, left_out_sentence, spelled_out }
 import ./corrections { Target, doubt_targets, line_targets }
 import ./doubts { Doubt, find_doubts }
 import ./invoice { Invoice }
-import ./left_out { is_left_out, left_out_lines }
+import ./left_out { left_out_lines }
 import ./offers { Offer, effect_sentence }
 import ./phrases { as_sentence, lines_named, listed, paragraph, single_spaced }
 import ./queue { next_after, step_from, subject_of, with_standing }
 import ./review { Change, Review, Verdict, can_make, is_one_step }
 import ./splits { split_totals }
-import ./summary { all_match, closing_sentences, is_all_clear, split_sentence, sum_sentence }
+import ./summary {
+  all_match, closing_sentences, is_all_clear, split_sentence, sum_sentence, warning_sentences,
+}
 import ./sums { matches_to_the_cent }
 
 data Saved { review: Review? = none }
@@ -34,7 +36,7 @@ pub live changes = @review?.changes() else []
 pub live invoice = Invoice(@review?.text() else "")
 pub live sums = @invoice.reported_sums()
 pub live left_out = left_out_lines(@invoice)
-pub live splits = split_totals(@invoice)
+pub live warnings = warning_sentences(@sums, @left_out, split_totals(@invoice))
 live doubts = find_doubts(@invoice)
 pub live open = with_standing(:open, @doubts, @verdicts)
 pub live kept = with_standing(:kept, @doubts, @verdicts)
@@ -56,10 +58,8 @@ pub fn closing() -> List<Text> {
   claim (any sentence in result { is_all_clear(sentence) }) == all_match(@invoice.reported_sums())
 
   // She's never told that the sums match, with no more said, while money has been left out.
-  claim every line in @invoice.lines {
-    if is_left_out(line, @invoice) and not @invoice.reported_sums().is_empty() {
-      any sentence in result { sentence.starts_with("Left out of the sums: ") }
-    }
+  claim if not @invoice.reported_sums().is_empty() {
+    if left_out_sentence(left_out_lines(@invoice)) is some(sentence) { result.has(sentence) }
   }
 
   claim every row in split_totals(@invoice) {
@@ -67,7 +67,7 @@ pub fn closing() -> List<Text> {
   }
 
   fixes = @verdicts.count(verdict => verdict is :fix(_))
-  closing_sentences(fixes, @kept.size, @asked.size, @sums, @invoice.rows, @left_out, @splits)
+  closing_sentences(fixes, @kept.size, @asked.size, @sums, @invoice.rows) + @warnings
 }
 
 pub fn whole_brief() -> Text {

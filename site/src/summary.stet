@@ -158,7 +158,7 @@ pub fn split_sentence(row: Row) -> Text {
 }
 
 // What she's warned of beside the sums, even if they all match.
-pub fn warnings(sums: [Sum], left_out: [Line], splits: [Row]) -> List<Text> {
+pub fn warning_sentences(sums: [Sum], left_out: [Line], splits: [Row]) -> List<Text> {
   claim if not sums.is_empty() and left_out_sentence(left_out) is some(it) { result.has(it) }
   claim every row in splits { sums.is_empty() or result.has(split_sentence(row)) }
   claim every sentence in result { not is_all_clear(sentence) }
@@ -181,15 +181,12 @@ pub fn closing_sentences(
   asked: Int,
   sums: [Sum],
   rows: [Row],
-  left_out: [Line],
-  splits: [Row],
 ) -> List<Text> {
   claim every sum in sums { matches_to_the_cent(sum) or result.has(sum_sentence(sum)) }
   claim result.has(sums_sentence(sums))
   claim (any sentence in result { is_all_clear(sentence) }) == all_match(sums)
   claim if missed_total_sentence(sums, rows) is some(missed) { result.has(missed) }
   claim every sentence in no_items_sentences(sums, rows) { result.has(sentence) }
-  claim every sentence in warnings(sums, left_out, splits) { result.has(sentence) }
 
   // Unless a total or an amount due matches, she hears what's wrong with one, or that there's none.
   claim sums.is_empty()
@@ -205,7 +202,6 @@ pub fn closing_sentences(
   about_sums += unsettled(sums).map(sum => sum_sentence(sum))
   about_sums += no_items_sentences(sums, rows)
   if missed_total_sentence(sums, rows) is some(missed) { about_sums.push(missed) }
-  about_sums += warnings(sums, left_out, splits)
 
   if fixes + kept + asked == 0 { about_sums } else { [tally] + about_sums }
 }

@@ -6,8 +6,9 @@ import ./numbers { money }
 import ./splits { split_totals }
 
 fn closing_of(invoice: Invoice) -> List<Text> {
-  (left_out, splits) = (left_out_lines(invoice), split_totals(invoice))
-  closing_sentences(0, 0, 0, invoice.reported_sums(), invoice.rows, left_out, splits)
+  sums = invoice.reported_sums()
+  warnings = warning_sentences(sums, left_out_lines(invoice), split_totals(invoice))
+  closing_sentences(0, 0, 0, sums, invoice.rows) + warnings
 }
 
 table Label | text: Str {

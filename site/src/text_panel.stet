@@ -5,7 +5,7 @@ import ./keys { ShortcutButton }
 import ./session
 import ./summary {
   lines_of, missed_total_sentence, no_items_sentences, sum_sentence, sums_sentence,
-  unchecked_sentence, warnings,
+  unchecked_sentence,
 }
 import ./words { Line, Word }
 
@@ -58,7 +58,7 @@ pub view SumsPanel() {
     if unchecked_sentence(session.sums) is some(unchecked) { <p>{unchecked}</p> }
     for sentence in no_items_sentences(session.sums, session.invoice.rows) { <p>{sentence}</p> }
     if missed_total_sentence(session.sums, session.invoice.rows) is some(missed) { <p>{missed}</p> }
-    for sentence in warnings(session.sums, session.left_out, session.splits) { <p>{sentence}</p> }
+    for sentence in session.warnings { <p>{sentence}</p> }
     if not session.sums.is_empty() {
       if not session.left_out.is_empty() {
         <ul class="left-out" aria-label="Lines left out">
