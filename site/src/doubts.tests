@@ -182,6 +182,7 @@ expect doubts_in("Invoice 2O418\nInvoice 20418") == ["20418: 20418 2O418"]
 
 expect doubts_in("Order PO/20418\nOrder 20413") == ["20413: 20418 PO/20413"]
 expect doubts_in("Invoice INV-00418\nInvoice INVO0418") == ["INVO0418: INV00418 INV-O0418"]
+expect doubts_in("Invoice INV-20418\nInvoice INVI20418") == ["INVI20418: INV-20418 INVI20418"]
 expect doubts_in("Invoice B0418\nInvoice 80418") == ["B0418: 80418 30418", "80418: B0418 80418"]
 
 test "a misread opening is left for a doubt of its own, once the numbers agree" {

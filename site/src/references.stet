@@ -204,8 +204,10 @@ fn shortened_opening(short: [Char], full: [Char]) -> Int? {
     return if is_misread { none } else { 0 }
   }
 
+  // The O of "INVO0418" is a digit beside "INV-00418", where the numbers are then as long.
   next = try short.get(last)
-  if not is_dash(full[last]) or not (next.is_digit() or is_close_to_a_digit(next)) { return none }
+  starts_number = next.is_digit() or (is_close_to_a_digit(next) and short.size + 1 == full.size)
+  if not is_dash(full[last]) or not starts_number { return none }
   for at in 0..last {
     if short[at] != full[at] and not are_drawn_alike(short[at], full[at]) { return none }
   }
