@@ -37,7 +37,9 @@ fn is_rate_or_date(line: Line, at: Int) -> Bool {
 
 // The amount may have anything touching it, as in "5.00CR", "6O.00T" or "£45/hr".
 fn holds_amount(text: Str) -> Bool {
-  has_digit(text) and ([text] + word_readings(text)).any(reading => {
+  is_bare = text.bytes.all(byte => byte is '0'..='9' | 'a'..='z' | 'A'..='Z')
+  if is_bare or not has_digit(text) { return false }
+  ([text] + word_readings(text)).any(reading => {
     pieces = unicode.split_where(reading, c => unicode.is_letter(c) or c is '/' | '-')
     looks_like_amount(reading) or pieces.any(piece => looks_like_amount(piece))
   })
@@ -81,12 +83,12 @@ fn names_a_total(label: [Word]) -> Bool {
 fn has_lost_point(line: Line, lines: [Line]) -> Bool {
   var label = List<Word>(), is_first = true
   for at, word in line.words {
-    if not is_telling(word) or is_rate_or_date(line, at) { continue }
     if not is_number(word) {
-      label.push(word)
+      if is_telling(word) { label.push(word) }
       continue
     }
 
+    if is_rate_or_date(line, at) { continue }
     if is_first and is_amount_after(word, label) { return true }
     if is_first and label.is_empty() { label = label_above(lines[..line.number - 1]) }
     is_first = false

@@ -29,7 +29,23 @@ const sort_code_labels = ["sort code", "sortcode"].flat_map(
 )
 
 // `is_priced` says that its line has an amount, as a product's code does.
-type Mention { word: Word, characters: List<Char>, label: Label?, is_priced: Bool }
+type Mention {
+  word: Word,
+  characters: List<Char>,
+  opening: List<Char>,
+  label: Label?,
+  is_priced: Bool,
+}
+
+fn is_dash(c: Char) -> Bool { c is '-' | '/' | '.' }
+
+// Its opening is the letters that it starts with, and any dash after them.
+fn Mention.new(word: Word, label: Label?, is_priced: Bool) -> Mention {
+  characters = word.text.char_list()
+  letters = characters.find_where(c => not unicode.is_letter(c)) else 0
+  size = if letters > 0 and is_dash(characters[letters]) { letters + 1 } else { letters }
+  Mention { word, opening: characters[..size].list(), characters, label, is_priced }
+}
 
 fn label_before(words: [Word]) -> Label? {
   for word in reverse words.last_items(3) {
@@ -113,13 +129,7 @@ fn mentions_on(line: Line, above: [Word]) -> List<Mention> {
     if sort_code_at(line, at, above) is some(code) {
       // In "Sort code 1s 20 45 77", what seemed to start the code was the end of its label.
       mentions.retain(earlier => earlier.word.end() <= code.at)
-      mentions.push(Mention {
-        word: code,
-        characters: code.text.char_list(),
-        label: :sort_code,
-        is_priced,
-      })
-
+      mentions.push(Mention(code, :sort_code, is_priced))
       continue
     }
 
@@ -131,7 +141,7 @@ fn mentions_on(line: Line, above: [Word]) -> List<Mention> {
 
     // Four characters with no label are more likely a year or a quantity.
     if label is none and word.text.size < 5 { continue }
-    mentions.push(Mention { word, characters: word.text.char_list(), label, is_priced })
+    mentions.push(Mention(word, label, is_priced))
   }
 
   mentions
@@ -150,8 +160,6 @@ pub fn are_one_number(spellings: [Spelling]) -> Bool {
     a.size == b.size and List.filled_by(a.size, at => are_drawn_alike(a[at], b[at])).all(it => it)
   }))
 }
-
-fn is_dash(c: Char) -> Bool { c is '-' | '/' | '.' }
 
 fn is_one_short(shorter: [Char], longer: [Char]) -> Bool {
   if shorter.size + 1 != longer.size { return false }
@@ -188,16 +196,10 @@ fn differ(a: Mention, b: Mention, openings: (Int, Int)) -> Bool {
   has_same_label or (may_be_same and similar_digits(x).contains("{y}"))
 }
 
-// How many characters its opening letters take, with any dash after them.
-fn opening_size(characters: [Char]) -> Int {
-  letters = characters.find_where(c => not unicode.is_letter(c)) else 0
-  if letters > 0 and is_dash(characters[letters]) { letters + 1 } else { letters }
-}
-
-// The size of the opening that `short` has, if it lacks the letters of `full`'s or just their dash.
-fn shortened_opening(short: [Char], full: [Char]) -> Int? {
-  last = opening_size(full) - 1
-  if last < 0 { return none }
+// The size of a copy's opening, if it lacks the other's letters or just their dash.
+fn shortened_opening(mention: Mention, other: Mention) -> Int? {
+  if other.opening.is_empty() { return none }
+  (short, full, last) = (mention.characters[..], other.characters[..], other.opening.size - 1)
   if short[0].is_digit() {
     // The B of "B0418" beside "80418" is a misread digit, and not an opening.
     is_misread = last == 0 and short.size == full.size and are_drawn_alike(short[0], full[0])
@@ -217,10 +219,9 @@ fn shortened_opening(short: [Char], full: [Char]) -> Int? {
 
 // The sizes of the two openings, if only the numbers after them are to be compared.
 fn unlike_openings(a: Mention, b: Mention) -> (Int, Int)? {
-  if not have_same_label(a, b) { return none }
-  (first, second) = (a.characters, b.characters)
-  if shortened_opening(first, second) is some(size) { return (size, opening_size(second)) }
-  (opening_size(first), try shortened_opening(second, first))
+  if a.opening == b.opening or not have_same_label(a, b) { return none }
+  if shortened_opening(a, b) is some(size) { return (size, b.opening.size) }
+  (a.opening.size, try shortened_opening(b, a))
 }
 
 fn disagree(a: Mention, b: Mention) -> Bool {
@@ -235,12 +236,14 @@ fn disagree(a: Mention, b: Mention) -> Bool {
 // The opening of each spelling of one reference. There are none, and the whole of each is in doubt,
 // unless two of them disagree just in their numbers.
 fn openings_of(mentions: [Mention]) -> Map<Text, Text> {
+  if mentions.all(it => it.opening == mentions[0].opening) { return Map() }
   distinct = Map.of(mentions, it => ((it.word.text, it.label, it.is_priced), it)).values()
   var sizes = Map<Text, Int>()
   for a in distinct {
     for b in distinct {
       if unlike_openings(a, b) is some(openings) and differ(a, b, openings) {
         sizes[a.word.text] = openings.0
+        break
       }
     }
   }
@@ -252,8 +255,7 @@ fn openings_of(mentions: [Mention]) -> Map<Text, Text> {
       sizes.has(b.word.text) and a.characters.size == b.characters.size and disagree(a, b)
     })
 
-    size =
-      sizes.get(a.word.text) else sizes.get(twin?.word.text else "") else opening_size(a.characters)
+    size = sizes.get(a.word.text) else sizes.get(twin?.word.text else "") else a.opening.size
     (a.word.text, "{a.word.text.first_chars(size)}")
   })
 }
