@@ -149,3 +149,9 @@ test "she hears that readings were cut for a word or a reference too" {
     .replace("#", "S".repeat(count))
   expect first_brief(text).contest.ends_with(more_readings) == (count == 5)
 }
+
+test "a price and an amount that are misread alike get the reading that fits the total" {
+  brief = first_brief("Desk 1 1B,BBB.BB 1B,BBB.BB\nTotal 13,333.33")
+  expect brief.offers[0].changes.map(change => change.to) == ["13,333.33", "13,333.33"]
+  expect brief.contest.ends_with(more_readings)
+}

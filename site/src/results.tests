@@ -525,3 +525,13 @@ test "what's carried over and then brought forward is counted once" {
   expect news(tab) == "Read 6 lines, and found no doubts."
   expect heard(tab) == "The one sum matches to the cent. Left out of the sums: lines 3 and 4."
 }
+
+test "with both warnings, the text of a line that's left out follows its own" {
+  tab = open_invoice("Desk 100.00\nTape 1.00 each\nTotal 7 100.00")
+  expect tab.texts(css("[aria-labelledby=sums-title] p, .left-out li")) == [
+    "The one sum matches to the cent.",
+    "The total on line 3 may be split by a space. Only 100.00 was read.",
+    "Left out of the sums: line 2.",
+    "Line 2: Tape 1.00 each",
+  ]
+}

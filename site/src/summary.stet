@@ -157,15 +157,17 @@ pub fn split_sentence(row: Row) -> Text {
   "{capitalized(name_of(row))} may be split by a space. Only {row.amount.text} was read."
 }
 
-// What she's warned of beside the sums, even if they all match.
+// What she's warned of beside the sums, even if they all match. The lines that were left out come
+// last, since the "Sums" list goes on with their text.
 pub fn warning_sentences(sums: [Sum], left_out: [Line], splits: [Row]) -> List<Text> {
   claim if not sums.is_empty() and left_out_sentence(left_out) is some(it) { result.has(it) }
   claim every row in splits { sums.is_empty() or result.has(split_sentence(row)) }
   claim every sentence in result { not is_all_clear(sentence) }
 
   if sums.is_empty() { return [] }
-  about_splits = splits.map(split_sentence)
-  if left_out_sentence(left_out) is some(it) { [it] + about_splits } else { about_splits }
+  var sentences = splits.map(split_sentence)
+  if left_out_sentence(left_out) is some(sentence) { sentences.push(sentence) }
+  sentences
 }
 
 // The lines that a doubt is listed on, which for a sum is only that of its total.
