@@ -13,42 +13,6 @@ It's written in Stet, whose pages are experimental.
     stet prove && stet test
     stet release        # writes the site to site/dist
 
-## Open questions for the owner
-
-Each was tried, and left because the cure is a guess or changes a rule that you gave. " / " separates
-lines. In the first six, a wrong figure can get the all clear.
-
-1. **Should she be told of an amount due that wasn't read?** "Total 86.40 / Balance due 36 40" ends
-   with only "The one sum matches to the cent.", as does "Balance due 36.40 by Friday". A warning is
-   the better choice, though she'd also hear it for a sound "Please pay 86.40 within 30 days".
-2. **Are thousands ever grouped by spaces?** "Desk 1 200,00 / Chair 1 300,00 / Total 7 500,00" matches,
-   as 200 and 300 make 500. Joining the groups would misread a quantity of 1 before an amount of 200,00.
-3. **Should a named charge count straight after a total?** "Total 50.00 / Delivery inc VAT 6.00 / Amount
-   due 50.00" matches, and the right 56.00 is doubted. Counting it would also count "Food inc VAT".
-4. **Should what's carried and brought forward be checked?** "Chair 320.00 / Carried forward 820.00 /
-   Brought forward 370.00" raises no doubt. Each could be a sum of the amounts above it.
-5. **Should she hear which lines weren't multiplied?** "Toner 7 4.50 1.80 10.80" under a VAT column
-   isn't, nor is "Paper 2S 2.00 50.00" with no headings, or a tax rate with a delivery above it.
-   Signs are ignored too, so "Paper -2 5.00 10.00" matches. Only the "Sums" list shows what was checked.
-6. **Should a line that's left out be named?** "Piano carried over the bridge 50.00", "Price inc VAT
-   5.00" and items above a bare "Service rate" are dropped unannounced. So are "Toner 60:00",
-   "Toner 60.00 A", "Refund 5.00CR" and "Paper .50". A sound total is then doubted, and may get a
-   repair of the wrong line: 12.00 to 72.00, where "Toner 60:00" was the trouble.
-7. **Which other wordings should be known?** A sound invoice is doubted, perhaps with a wrong repair,
-   for any of these: "Prices include VAT", "Total exclusive of VAT", "c/f" and "b/f", "Carried to next
-   page", "Carried over" and then "Brought forward", a "Gift voucher" or "Less sugar jam" that's sold,
-   "Security deposit" below a subtotal, "Balance paid", "Colgate Total", "Total hours 14.00",
-   "Delivered at 10.30", and "VAT" and "Net" repeated below the total. So is an amount due at the top,
-   if the first item is a "Tax return" or no total is below.
-8. **How close must two references be?** Two to five orders in a row are one doubt, whose repairs make
-   them all alike, and "SI-27-0418" is offered as "51-27-0418". But "INV-20418" isn't compared with a
-   bare "20413". A missing digit is missed if a label is on the line above, and a wrong one if both
-   lines have amounts.
-9. **Should a word get more than 16 readings?** "1B,BBB.BB" isn't offered 13,333.33, though that makes
-   its total match. She can type it.
-10. **Must her verdicts outlast a browser's crash?** Stet's guide says that up to a minute of saves can
-    be lost, which wasn't tried here. Its safer storage would need the saved reviews to be moved.
-
 ## Using it
 
 Two samples are on the first screen. With no screen reader running, turn on "Read aloud", which uses
@@ -69,6 +33,8 @@ need Alt, since screen readers keep single letters for themselves. "Help and key
 When your colleague replies, "Answer question 1" brings that doubt back.
 
 ## The rules, and how far they're checked
+
+In the examples from here on, " / " separates an invoice's lines.
 
 The proofs are about calls that return, so none rules out a panic. Those about the page's state rest on
 Stet's experimental model of a page. None says what a view draws, or what reaches the live region.
@@ -108,8 +74,27 @@ from the scan and a list of verdicts.
   starting from any total that's the first of them.
 - Totals that are announced at the top, above the items, are left out of those claims. Comparing them
   with the total below is only tested, and so is finding a tax rate's sum.
-- Only tested: which lines count, and what each is, which is where a line can still be lost. Drawn
-  invoices check that from the text, and "Where it guesses" has the known ways.
+- Only tested: which lines count, and what each is. Drawn invoices check that from the text, and
+  "Where it guesses" has the known mistakes.
+
+**She's told of each line that has money on it and doesn't count,** even one that's left out on
+purpose. Whenever sums are reported, the closing words and the "Sums" list add "Left out of the sums:
+lines 2, 5 and 6.", or for more than five, "Left out of the sums: 8 lines, from line 2 on." The list
+gives each one's text too. A failed addition says the same before its repairs, of the lines between
+its total and the subtotal, total or amount due before it. It isn't a doubt.
+- Proved: the lines that are picked are just those on which money was recognized and no amount counts.
+  If there are any, and there are sums, the closing words have the sentence for them. So she isn't
+  told that the sums match with no more said. A failed addition's announcement has the sentence for
+  just its own lines.
+- Only tested: recognizing money, the line numbers in the sentence, and the "Sums" list.
+
+**She's warned of a total that a space may have split.** That's a subtotal, total or amount due with
+three digits before its decimals, one space after a number of one to three digits, which may have a
+currency or a comma. The pieces aren't joined. Whenever sums are reported, the closing words and the
+"Sums" list add "The total on line 3 may be split by a space. Only 170.00 was read.", with "subtotal"
+or "amount due" where it's one of those. It isn't a doubt.
+- Proved: if there are sums, the closing words have that sentence for each such total that was found.
+- Only tested: finding them, and the "Sums" list.
 
 **A repair is said to fix a total only when the sum then matches to the cent.** The repair is tried
 on a copy of the text, and that copy is read afresh.
@@ -145,13 +130,17 @@ so it wasn't checked."
   lines, and that it shows and speaks the sentence.
 
 **Competing repairs are all announced.** For a failed sum, a repair undoes one slip in one figure: a
-digit taken for a similar one, a lost decimal point, or a dollar sign taken for a 5.
-- Proved: every one of those candidates that makes the sum match is kept, and the doubt has an offer
+digit taken for a similar one, a lost decimal point, or a dollar sign taken for a 5. Where a sum
+has one unreadable figure, each reading of its look-alike letters that makes the sum match is
+offered. A word's other readings stop at 16, and she then hears "There are more readings than these."
+- Proved: every candidate of a failed sum that makes it match is kept, and the doubt has an offer
   for each repair. The announcement of the current doubt has every offer's label, its number if there
   are several, and all its details. The label ends in what the repair would put.
 - Only tested: listing the candidates and putting each into the sum, which for digits is compared
   with a separate plain search. Finding mixed characters, damaged amounts and references, and their
   readings, is only tested too, as is drawing each offer and handing it to the screen reader.
+- Only tested: that each reading that makes a sum match is offered, and that she hears when any other
+  is cut. That's compared with trying all of a figure's readings, for up to 64.
 
 **Everything works by keyboard, and nothing is conveyed by appearance alone.** This is only tested.
 The tests do the whole job with Tab and Enter, and read back the focus, the live region and the words
@@ -166,6 +155,22 @@ and speaking with that one, isn't tested.
 
 ## Where it guesses
 
+**Money on a line that doesn't count.** It's an amount anywhere on the line, even with letters touching
+it, or a figure such as "60:00", "60. 00", ".50" or "£ 50". After the label of a subtotal, total or
+amount due, so is "36 40", or a first number such as "3640". Dates and rates aren't. Where a figure
+could be either, the line is named.
+- So she's also told of "Delivered 10:30", "Weight 2.50kg", "Page 2. 10 items", "Total 250 items", and
+  a date that's written as "31.01", "Payment due 14 02" or "January 6, 27".
+- She isn't told of "Toner 60", "Toner 60 00", "Toner 60-00", "Paper.50", "Balance due 72" or "Total
+  8?.4?". "60, 00" is only money at a line's end, and "Total 3 12 27" is taken for a date.
+- A rate is a number before "%" or "per cent". "£45/hr" is money.
+- A line counts or doesn't as a whole, so nothing is said of other money on a line that counts.
+
+**Split totals.** A count before a sound total is warned of too, as in "Total 3 170.00".
+- There's no warning for an item or a tax, for two spaces or a tab, or for "7. 170,00", "1,234 567.00"
+  or "71 70.00".
+- "Balance 7 170.00" and "Net 7 170.00" are warned of, but are added up as items.
+
 **Damaged amounts.** A line's last word is a damaged amount if it ends in a point (or a decimal
 comma) and two digits, and would be an amount but for one stray character. On a line labeled as a
 subtotal, tax, total or amount due, the stray may be anywhere. It's a doubt, and its sums are
@@ -173,8 +178,8 @@ unchecked until it can be read. Each digit or point that makes one of them match
 any reading of a look-alike letter, and never with a new leading zero.
 - A word with two strays, or with a space for its point, isn't recognized, and nor is an item's
   "60:00". Its line is left out of the sums, or only its last piece is counted, and the sums that
-  remain may all match. A letter that's taken for a digit anyway, as in "E6O.00", doesn't count as
-  a second stray.
+  remain may all match. She hears of a line that's left out only if it has money of a shape above. A
+  letter that's taken for a digit anyway, as in "E6O.00", doesn't count as a second stray.
 - A sign, bracket or separator just before an amount, as in ":10.40" or "-10.40", is taken as
   printed. So is a mark after a whole amount, as in "10.40*".
 - Anything that could be a date is taken for one: "1.5.40", "Payment due 14/02", and a number
@@ -188,30 +193,33 @@ it's made of digits and their look-alikes, and has a letter. So is such a rate o
   isn't, and nor is "lb", "lbs" or "oz" after a number.
 - With no headings, only O, I and l are looked for in a quantity.
 
-**Included tax.** A line speaks of included tax if it has a tax's name and "inc", "incl", "including",
-"includes", "included", "with" or "after". It stays out of the sums if it names nothing else, or if
-it's the next line with any words after a total or an amount due. Otherwise it counts as it would
-without its words about tax, so "Delivery (inc VAT)" is a charge and "Balance inc VAT" is due.
+**Included tax.** A line speaks of included tax if it has a tax's name and "inc", "incl", "include",
+"including", "includes", "included", "inclusive", "with" or "after". It stays out of the sums if it
+names nothing else, or if it's the next line with any words after a total or an amount due. Otherwise
+it counts as it would without its words about tax, so "Delivery (inc VAT)" is a charge and "Balance
+inc VAT" is due.
 - Naming nothing else means having only rates and a short list of words, such as "amount", "price"
   and "the above". So a charge that's called just "Price inc VAT" is left out, and "Your order
   includes VAT of" is added, unless it's straight after a total.
-- A real charge that's straight after a total is left out, and the sums that remain may all match.
-  A second note there is added if it names anything.
+- A real charge that's straight after a total is left out, and named. So "Total 50.00 / Delivery inc
+  VAT 6.00 / Amount due 50.00" matches, and the right 56.00 is doubted. A second note there is added
+  if it names anything.
 - A rate is any word that ends in "%", or any number up to 100, so "42 inc VAT" names nothing.
 - Some lines count even straight after a total: one with a quantity and a price, a deduction such as
   "Less deposit incl VAT", and "Total inc VAT", "Subtotal inc VAT" or "Amount due inc VAT". But
   "This total includes VAT of" stays out there, since it ends in "of".
 - "Total inc VAT and delivery" is a total, and so is "VAT included in total". "Total delivery inc
   VAT" is a charge, and "Total paid inc VAT" a payment.
-- "Include" and "inclusive" aren't known, so "Prices include VAT" is read as a tax.
+- "Total exclusive of VAT" is a subtotal, as "Total excluding VAT" is.
 
 **Pages.** A line is left out for the word "carried" only if "forward", "fwd" or "over" comes straight
 after it. Any other counts as it would without that word, as "Work carried out" does.
 - So "Carried to next page", "Carried down" and "Carried-forward" are added like items, and a real
   charge such as "Piano carried over the bridge" is left out.
-- "Brought forward" counts for nothing anywhere after a "Carried forward" or "Carried fwd" line, and
-  the two amounts aren't compared. With none before it, or only a "Carried over", it's an amount like
-  any other.
+- "Brought forward" counts for nothing anywhere after a "Carried forward", "Carried fwd" or "Carried
+  over" line. With none before it, it's an amount like any other.
+- Neither amount is checked, so "Chair 320.00 / Carried forward 820.00 / Brought forward 370.00"
+  raises no doubt. Both lines are named as left out.
 - "B/f" and "c/f" aren't known, and a subtotal on a later page is taken to cover only the items since
   the last subtotal.
 
@@ -221,6 +229,7 @@ are subtotals of their own items if another total follows. Names that differ onl
 
 **Headings.** Items above the first line of headings, such as "Credit limit 500.00", are left out,
 unless a subtotal, a total or a "Carried forward" is above it too, or no amount that counts is below it.
+"Carried over" does as well as "Carried forward" if it's then brought forward.
 - A line is headings if its main words, such as "Description", "Qty" and "Price", outnumber by two
   any that headings don't usually have, and it doesn't begin "Total". So a bare "Service rate" among
   the items still loses those above it, and "Description Weight Amount" isn't recognized.
@@ -242,6 +251,15 @@ has to be among the three words before it, or end the line above a number that's
 they're really different, as a previous invoice's is. Then a look-alike letter in either is a doubt
 of its own. A day, a month and a year, as in "27-04-18" or "06-Jan-2027", are never compared.
 More than five such numbers are taken for a series, which is a doubt with no repair to suggest.
+- Two to five orders in a row are one doubt, whose repairs make them all alike. "SI-27-0418" is offered
+  as "51-27-0418". A wrong digit is missed if both lines have amounts.
+- Under the same label, where one copy lacks the other's opening letters or the dash after them, just
+  the numbers are compared, and a repair leaves each opening. A slash or a point does for the dash.
+  The repair's button names what the last copy would read, and its details give every change.
+- So "A20418" and "20418" are taken to agree. Copies with different letters, as "INV-20418" and
+  "CRN-20413" have, are compared whole, and so is one with no label. Beside a bare number, an O or an
+  I straight after the letters is taken for one of them.
+- A label may end the line just above a number that's alone, but not with a blank line between them.
 
 **Sort codes.** A number straight after "Sort code" is compared as other references are, though it
 looks like a date. So two are doubted if one digit differs or is missing. Codes that differ in two
@@ -254,12 +272,20 @@ digits, or are written as "20-45-77" and "204677", are taken to be different cod
 - It knows English labels, and amounts that end their line and have two decimals or a currency. It
   misreads thousands that are grouped by spaces, as in "1 200,00". The "Sums" list says exactly what
   was checked.
-- It doesn't mention an amount due that it couldn't recognize, such as "Balance due 66 40", if a
-  total above it was checked and no amount comes between them.
+- It doubts a sound invoice, perhaps with a wrong repair, for these wordings: "c/f" and "b/f", "Carried
+  to next page", a "Gift voucher" or "Less sugar jam" that's sold, "Security deposit" below a subtotal,
+  "Balance paid", "Colgate Total", "Total hours 14.00", "Delivered at 10.30", and "VAT" and "Net"
+  repeated below the total. So it does for an amount due at the top, if the first item is a "Tax
+  return" or no total is below.
+- A browser's crash can lose up to a minute of her verdicts, by Stet's guide. That hasn't been tried.
 - "Read aloud" speaks the announcements, and not the names of buttons or the question on forgetting.
 - A tax rate is checked only when the one tax follows the one subtotal. A quantity is multiplied by
-  its price only when there's no column for tax or discount.
-- A word with more than four characters that could each be read two ways gets its first 16 readings.
+  its price only when there's no column for tax or discount, and "Paper 2S 2.00 50.00" isn't with no
+  headings. Signs are ignored, so "Paper -2 5.00 10.00" matches. She isn't told which lines weren't
+  multiplied, and only the "Sums" list shows what was.
+- It can't search a sum that has two unreadable figures. So with more than four open characters, as in
+  "1B,BBB.BB", the right reading may be cut until the other is mended, unless another sum finds it.
+  Where a sum matches whatever a figure reads, as a tax of 0% does, all its readings are offered.
 - It takes up to 1,000 lines and 100,000 characters. A total with 100 competing repairs among 300
   lines takes about two seconds to announce.
 
@@ -271,6 +297,7 @@ It's all in site/src. The rules have no vars or views.
 |-|-|
 | Verdicts | review, queue, corrections |
 | Reading an invoice | words, numbers, labels, damage, rows, ledger, sums, invoice |
+| What the sums may have missed | left_out, splits |
 | What the claims on sums mean | accounting |
 | Doubts and repairs | lookalikes, mixed, references, repairs, doubts |
 | Wording | spelling, phrases, offers, briefs, questions, summary |
