@@ -28,13 +28,45 @@ need Alt, since screen readers keep single letters for themselves. "Help and key
 | K, A, T | Keeps it as it is, asks a colleague, or types a correction |
 | R, S | Repeats the announcement, or spells it out |
 | N, P | Goes to the next or previous doubt |
-| U, L | Undoes a verdict, or edits any line |
+| U, L, C | Undoes a verdict, edits any line, or says how a line counts |
 
 When your colleague replies, "Answer question 1" brings that doubt back.
 
-## The rules, and how far they're checked
-
 In the examples from here on, " / " separates an invoice's lines.
+
+## Saying how a line counts
+
+The page guesses what each line is. "How each line counts" lists every line that counts, has money on
+it or was set by her, as added, taken off, tax, subtotal, total, amount due or left out.
+
+**Choosing.** "Count a line" sets the kind, the figure that's the amount, or both, for one line or a
+run, or returns them to the page's reading. She hears what that would do before she confirms it.
+- Any one line can be set, but a run covers only the lines in the list. If one lacks the figure that
+  it needs, the whole choice is refused. A line that's left out needs none.
+- If she picks no figure, a line keeps its amount, or the figure that she picked before, or else uses
+  its last. If she picks no kind, it keeps the one that she set before, or else goes on as the page
+  lists it, so a line that's left out stays out.
+
+**The sums** are then found as for any invoice, and every other line keeps its kind, sign and amount.
+- Added is always plus, like an item, and taken off always minus, like a discount. The other kinds
+  have the sign that's printed, and "Less" isn't a sign.
+- A line stays multiplied only while it's added or taken off, with the amount that the page chose.
+- Letters after the cents of its amount, as in "225.00T", are set aside and no longer doubted.
+- A sum that she kept or saved comes back whenever a choice changes its amounts or signs and it still
+  fails, even if that only puts them back as they were.
+
+**Suggestions.** A failed addition also offers each choice for one line that makes it match: added,
+taken off or left out. That's for the lines between its total and the one before. A line that's left
+out is tried with each of its amounts, but not with a whole number, and an amount that's on it twice
+is offered once. They're ranked with the repairs, and follow them in a tie.
+
+**A choice is a verdict,** so it outlasts a reload, and one Undo takes back a whole run. It isn't
+counted as a fix, and isn't in the text or the questions that she copies.
+- It survives edits to its line, and keeps its figure's place from the end. If an edit leaves no figure
+  there, it lapses and she's told, even for a line that she left out. Only Undo brings it back.
+- While any stands, the closing words and the "Sums" list add "Counted as you chose: line 2."
+
+## The rules, and how far they're checked
 
 The proofs are about calls that return, so none rules out a panic. Those about the page's state rest on
 Stet's experimental model of a page. None says what a view draws, or what reaches the live region.
