@@ -53,8 +53,7 @@ pub spec fn is_taken_off(rows: [Row], at: Int) -> Bool {
   require 0 <= at < rows.size
 
   row = rows[at]
-  is_paid = row.role is :payment and not has_no_total(rows, 0, at)
-  row.has_minus or (not is_total(row) and (row.is_deduction or row.role is :discount or is_paid))
+  row.has_minus or (not is_total(row) and (row.is_deduction or row.role is :discount))
 }
 
 // Whether the figure is this row's amount, as it reads and with the sign that it should have.

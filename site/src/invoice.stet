@@ -1,7 +1,7 @@
 // A text, with all that has been read from it.
 import ./accounting { accounts_for, body_of, is_printed_in }
 import ./damage { with_damage_marked }
-import ./ledger { read_sums, unread_total }
+import ./ledger { read_sums, unread_total, with_payments_deducted }
 import ./numbers { read_cents }
 import ./review { Change, changed }
 import ./rows { Row, has_words_from, read_rows }
@@ -23,7 +23,7 @@ pub fn Invoice.new(text: Str) -> Invoice {
   claim accounts_for(result.sums, body_of(result.rows))
 
   lines = with_damage_marked(read_lines(text))
-  rows = read_rows(lines)
+  rows = with_payments_deducted(read_rows(lines))
   Invoice { text, sums: read_sums(rows), lines, rows }
 }
 

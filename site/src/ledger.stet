@@ -43,13 +43,8 @@ fn product_of(row: Row) -> Sum? {
   sum_ending(row, :product(quantity, Figure(pricing.price, "Unit price", :cents)))
 }
 
-// A plain deposit among the items is being charged, and one below a total has been paid.
-fn Ledger.deducts(self, row: Row) -> Bool {
-  row.is_deduction or row.role is :discount or (row.role is :payment and not @carried.is_empty())
-}
-
 fn Ledger.add_amount(edit self, row: Row) {
-  @fresh.push(figure_of(row, is_deducted: @deducts(row)))
+  @fresh.push(figure_of(row, is_deducted: row.is_negative()))
   if row.role is :item { @has_fresh_items = true }
   if product_of(row) is some(product) { @sums.push(product) }
 }
@@ -85,6 +80,24 @@ fn headline_count(rows: [Row]) -> Int {
 
   count = rows.find_where(row => row.role is not :total | :due) else return 0
   if rows[count].role is :item | :subtotal { count } else { 0 }
+}
+
+// A plain deposit among the items is being charged, and one below a total has been paid. That's
+// settled before the sums are found, so that a row's sign never depends on the other rows.
+pub fn with_payments_deducted(rows: [Row]) -> List<Row> {
+  spec start = rows.size - body_of(rows).size
+  claim result.size == rows.size
+  claim every at, row in rows {
+    is_paid = row.role is :payment and not has_no_total(rows, start, at)
+    result[at] == Row { ..row, is_deduction: row.is_deduction or is_paid }
+  }
+
+  headlines = headline_count(rows)
+  first_total = rows[headlines..].find_where(row => row.role.is_a_total()) else return rows
+  List.filled_by(rows.size, at => {
+    is_paid = rows[at].role is :payment and at > headlines + first_total
+    Row { ..rows[at], is_deduction: rows[at].is_deduction or is_paid }
+  })
 }
 
 fn headline_check(headline: Row, body: [Row]) -> Sum? {

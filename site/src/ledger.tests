@@ -1,14 +1,12 @@
 import ./invoice { Invoice }
 import ./numbers { money }
-import ./rows { read_rows }
-import ./words { read_lines }
 
 fn written(figure: Figure) -> Text {
   "{if figure.is_negative { "-" } else { "" }}{figure.word.text}"
 }
 
 fn sums_in(lines: [Text]) -> List<Text> {
-  read_sums(read_rows(read_lines(lines.join("\n")))).map(sum => {
+  Invoice(lines.join("\n")).sums.map(sum => {
     operator = if sum.formula is :addition(_) { " + " } else { " × " }
     "{sum.name}: {sum.parts().map(written).join(operator)} = {written(sum.total)}"
   })
@@ -53,6 +51,17 @@ expect sums_in(["Subtotal 10.00", "Less tax 20% 2.00", "Total 8.00"])
 
 expect sums_in(["Lessons 9.00", "Less deposit -3.00", "Total 6.00"])
   == ["the total on line 3: 9.00 + -3.00 = 6.00"]
+
+test "a deposit is taken off below a total, but not below one that's announced at the top" {
+  expect sums_in([
+    "Total 3.00", "Ink 2.00", "Deposit 1.00", "Total 3.00", "Deposit 1.00", "Due 2.00",
+  ])
+    == [
+      "the total on line 1: 3.00 = 3.00",
+      "the total on line 4: 2.00 + 1.00 = 3.00",
+      "the amount due on line 6: 3.00 + -1.00 = 2.00",
+    ]
+}
 
 // "=" stands for the line's amount. A total's sign is 0, and so is that of a line that's left out.
 table Entry       | text: Str                | sign: Int | is_a_total: Bool {

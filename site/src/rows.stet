@@ -13,6 +13,7 @@ import ./words { Line, Word, are_numbered, is_currency_sign, is_from }
 
 pub data Pricing { quantity: Word, price: Word }
 
+// A deduction is taken off though it has no minus.
 pub data Row {
   label: Text,
   role: Role,
@@ -22,6 +23,10 @@ pub data Row {
   pricing: Pricing? = none,
   rate: Word? = none,
   misread_quantity: Word? = none,
+}
+
+pub fn Row.is_negative(self) -> Bool {
+  @has_minus or (not @role.is_a_total() and (@is_deduction or @role is :discount))
 }
 
 pub spec fn is_figure_on(word: Word, row: Row) -> Bool {
