@@ -11,7 +11,7 @@ import ./results { FinishCard, KeptPanel, QuestionsPanel }
 import ./session
 import ./settings
 import ./start_screen { StartScreen }
-import ./text_panel { SumsPanel, TextPanel }
+import ./text_panel { CountsPanel, SumsPanel, TextPanel }
 import ./voice { BrowserVoice, Voice }
 
 with Copier = BrowserCopier {}
@@ -108,7 +108,7 @@ view ReviewScreen() {
       <QuestionsPanel/>
       <KeptPanel/>
     </div>
-    <div class="column"><TextPanel/><SumsPanel/></div>
+    <div class="column"><TextPanel/><SumsPanel/><CountsPanel/></div>
     if session.typing is some(form) {
       <CorrectionDialog title={form.title} targets={form.targets} first={form.first}/>
     }

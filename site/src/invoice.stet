@@ -50,3 +50,5 @@ pub fn Invoice.after(self, changes: [Change]) -> Invoice {
 }
 
 pub fn Invoice.line_of(self, word: Word) -> read Line { @lines[word.line - 1] }
+
+pub fn Invoice.row_on(self, line: Int) -> Row? { try @rows.first_where(it => it.amount.line == line) }

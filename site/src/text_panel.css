@@ -47,7 +47,7 @@ mark {
   font: 600 0.8rem var(--font-sans);
 }
 
-.left-out {
+.left-out, .counts {
   margin: 0;
   overflow-wrap: anywhere;
 }

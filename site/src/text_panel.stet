@@ -1,7 +1,8 @@
-// The text as it now stands, line by line, and the sums that were found in it.
+// The text as it now stands, line by line, the sums that were found in it, and how its lines count.
 import icons { Icon }
 import ./exports { ExportButtons }
 import ./keys { ShortcutButton }
+import ./listing { count_sentences }
 import ./session
 import ./summary {
   lines_of, missed_total_sentence, no_items_sentences, sum_sentence, sums_sentence,
@@ -76,6 +77,21 @@ pub view SumsPanel() {
             <span>{sum_sentence(sum)}</span>
           </li>
         }
+      </ul>
+    }
+  </section>
+}
+
+pub view CountsPanel() {
+  live sentences = count_sentences(session.invoice)
+
+  <section class="panel" aria-labelledby="counts-title">
+    <h2 id="counts-title">"How each line counts"</h2>
+    if @sentences.is_empty() {
+      <p class="muted">"No line counts, and none has money on it."</p>
+    } else {
+      <ul class="counts" aria-labelledby="counts-title">
+        for at, sentence in @sentences key at { <li>{sentence}</li> }
       </ul>
     }
   </section>

@@ -52,3 +52,17 @@ test "a misread “is” isn't the start of the sort code after it" {
   tab.click("Change to 11 11 17")
   expect corrected(tab) == "Sort code 1s 11 11 17\nSort code 11 11 17"
 }
+
+test "how each line counts is listed" {
+  tab = open_invoice("Book 20.00\nGift voucher 25.00\nThank you\nTape 1.00 each\nTotal 45.00")
+  expect tab.texts(css(".counts li")) == [
+    "Line 1, added: 20.00.",
+    "Line 2, taken off: 25.00.",
+    "Line 4, left out.",
+    "Line 5, total: 45.00.",
+  ]
+}
+
+test "with no money, the list of how lines count says so" {
+  expect open_invoice("Dear Sam").is_visible("No line counts, and none has money on it.")
+}
