@@ -64,7 +64,7 @@ fn tail_of(line: Line, word: Word) -> Str {
 }
 
 // A stray that's a mark, such as "?", isn't part of any word, and may have cut one in two.
-fn whole_word(line: Line, at: Int) -> Word {
+pub fn whole_word(line: Line, at: Int) -> Word {
   word = line.words[at]
   line.word_between(word.at - lead_of(line, at).size, word.end() + tail_of(line, word).size)
 }
@@ -75,7 +75,7 @@ fn is_plain_amount(text: Str) -> Bool {
 }
 
 // The stray may stand for a digit or a mark, or be one character too many.
-fn has_one_stray(text: Str) -> Bool {
+pub fn has_one_stray(text: Str) -> Bool {
   if read_cents(text) is not none { return false }
   var at = 0
   for c in text.chars {
@@ -110,7 +110,7 @@ pub fn could_be_date(a: Int, b: Int, c: Int) -> Bool {
   is_day_and_month(a, b) or (1900 <= a <= 2099 and is_day_and_month(b, c))
 }
 
-fn is_date_or_code(text: Str, label: [Word]) -> Bool {
+pub fn is_date_or_code(text: Str, label: [Word]) -> Bool {
   parts = as_digits(text).split_in(ascii_set("./-:")).map(part => part.parse_digits(10))
   if parts.has(none) { return false }
 
@@ -138,7 +138,7 @@ pub fn label_above(above: [Line]) -> List<Word> {
   if words.last_items(1).any(is_amount) { [] } else { words }
 }
 
-fn damaged_amount(line: Line, above: [Line]) -> Word? {
+pub fn damaged_amount(line: Line, above: [Line]) -> Word? {
   claim if result is some(word) { is_on(word, line) }
 
   at = try line.words.find_last_where(is_telling)

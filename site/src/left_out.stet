@@ -19,7 +19,7 @@ const code_words = Phrase("iban code tel phone")
 fn has_digit(text: Str) -> Bool { text.bytes.any(byte => byte.is_digit()) }
 fn is_number(word: Word) -> Bool { looks_like_quantity(split_currency(word.text).number) }
 
-fn is_rate(line: Line, at: Int) -> Bool {
+pub fn is_rate(line: Line, at: Int) -> Bool {
   next = line.words[at + 1..].first_items(2).map(word => word.text.lower_ascii()).join("")
   line.words[at].text.ends_with("%") or next.starts_with("%") or next.starts_with("percent")
 }

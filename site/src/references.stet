@@ -76,7 +76,7 @@ pub fn labeled_numbers(lines: [Line]) -> Set<Text> {
   numbers
 }
 
-const month_names = Phrase(
+pub const month_names = Phrase(
   "jan feb mar apr may jun jul aug sep sept oct nov dec january february march april june july "
     + "august september october november december"
 )

@@ -91,7 +91,7 @@ fn is_label_before(start: Str, next: Char) -> Bool {
   start.size <= 4 and start.lower_ascii() is "no." | "nr." | "ref."
 }
 
-fn words_of(line: Line) -> List<Word> {
+pub fn words_of(line: Line) -> List<Word> {
   claim every word in result { is_on(word, line) }
 
   characters = line.text.char_list()
