@@ -8,7 +8,7 @@ import ./lookalikes { as_digits }
 import ./mixed { word_readings }
 import ./numbers { is_currency, looks_like_amount, read_cents }
 import ./references { is_date, month_names }
-import ./rows { is_amount_after, is_telling, telling_words }
+import ./rows { has_minus, is_amount_after, is_telling, telling_words }
 import ./words { Line, Word, is_on, words_of }
 
 fn number_at(line: Line, at: Int) -> Int? {
@@ -125,4 +125,14 @@ pub fn figures_of(line: Line) -> List<Word> {
   }
 
   figures
+}
+
+// Whether it has a minus or brackets. They may be beyond the letters after its cents, and needn't
+// end the line.
+pub fn is_printed_negative(figure: Word, line: Line) -> Bool {
+  (letters, rest) = unicode.split_prefix_where(line.text_after(figure), unicode.is_letter)
+  has_minus(line, figure)
+    or has_minus(line, line.word_between(figure.at, figure.end() + letters.size))
+    or letters == "CR"
+    or ["- ", "− ", " CR "].any(sign => rest.starts_with(sign))
 }

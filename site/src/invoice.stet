@@ -1,16 +1,20 @@
 // A text, with all that has been read from it.
 import ./accounting { accounts_for, body_of, is_printed_in }
+import ./choices { Choice, chosen_line, chosen_row }
 import ./damage { with_damage_marked }
 import ./ledger { read_sums, unread_total, with_payments_deducted }
 import ./numbers { read_cents }
 import ./review { Change, changed }
-import ./rows { Row, has_words_from, read_rows }
+import ./rows { Row, has_words_from, read_rows, row_on, with_row }
 import ./sums { Sum, matches_to_the_cent }
 import ./words { Line, Word, are_lines_of, read_lines }
 
+// `guesses` are the rows as the page reads them, and `rows` are those with her choices made.
 pub type Invoice {
   pub readonly text: Text,
   pub readonly lines: List<Line>,
+  pub readonly guesses: List<Row>,
+  pub readonly choices: Map<Int, Choice>,
   pub readonly rows: List<Row>,
   pub readonly sums: List<Sum>,
 }
@@ -18,13 +22,24 @@ pub type Invoice {
   claim every row in @rows { has_words_from(row, @lines) }
   claim every sum in @sums { is_printed_in(sum, @rows) }
 
-pub fn Invoice.new(text: Str) -> Invoice {
+// The choices are by line. Any whose figure is gone is dropped.
+pub fn Invoice.new(text: Str, choices: Map<Int, Choice> = Map()) -> Invoice {
   claim result.text == text
   claim accounts_for(result.sums, body_of(result.rows))
 
-  lines = with_damage_marked(read_lines(text))
-  rows = with_payments_deducted(read_rows(lines))
-  Invoice { text, sums: read_sums(rows), lines, rows }
+  var lines = with_damage_marked(read_lines(text))
+  guesses = with_payments_deducted(read_rows(lines))
+  var rows = copy guesses, standing = Map<Int, Choice>()
+  for at in 0..lines.size {
+    choice = choices.get(at + 1) else continue
+    if not choice.fits(lines[at]) { continue }
+    guess = row_on(at + 1, guesses)
+    rows = with_row(rows, at + 1, chosen_row(choice, lines[at], guess))
+    lines[at] = chosen_line(choice, lines[at], guess)
+    standing[at + 1] = choice
+  }
+
+  Invoice { text, sums: read_sums(rows), lines, guesses, choices: standing, rows }
 }
 
 // The sums that she's told about.
@@ -46,9 +61,7 @@ pub fn Invoice.reported_sums(self) -> List<Sum> {
 pub fn Invoice.after(self, changes: [Change]) -> Invoice {
   claim result.text == changed(@text, changes)
 
-  Invoice(changed(@text, changes))
+  Invoice(changed(@text, changes), @choices)
 }
 
 pub fn Invoice.line_of(self, word: Word) -> read Line { @lines[word.line - 1] }
-
-pub fn Invoice.row_on(self, line: Int) -> Row? { try @rows.first_where(it => it.amount.line == line) }

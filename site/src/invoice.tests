@@ -333,9 +333,9 @@ test "a line is only left out for what's carried on" (picks: Wording, place: u8,
   }
 }
 
-type Choice = Int where 0 <= it < 4
+type OneOfFour = Int where 0 <= it < 4
 
-test "a remark that has a heading's words changes no sum" (subject: Choice, measure: Choice) {
+test "a remark that has a heading's words changes no sum" (subject: OneOfFour, measure: OneOfFour) {
   wording = each(
     "? charged at the usual #",
     "Fixed # ?",

@@ -3,11 +3,11 @@ import ./choices { kind_of }
 import ./invoice { Invoice }
 import ./left_out { has_money }
 import ./numbers { money, read_cents }
-import ./rows { Row }
+import ./rows { Row, row_on }
 import ./words { Line }
 
 pub fn is_listed(line: Line, invoice: Invoice) -> Bool {
-  invoice.row_on(line.number) is not none or has_money(line, invoice.lines)
+  row_on(line.number, invoice.rows) is not none or invoice.choices.has(line.number) or has_money(line, invoice.lines)
 }
 
 // "Taken off" says the sign already.
@@ -18,7 +18,7 @@ fn amount_of(row: Row) -> Text {
 }
 
 pub fn count_sentence(line: Int, invoice: Invoice) -> Text {
-  row = invoice.row_on(line)
+  row = row_on(line, invoice.rows)
   amount = row.map(it => ": {amount_of(it)}") else ""
   "Line {line}, {kind_of(row).label}{amount}."
 }

@@ -49,6 +49,16 @@ pub spec fn are_in_order(rows: [Row]) -> Bool {
   }
 }
 
+pub fn row_on(line: Int, rows: [Row]) -> Row? { try rows.first_where(it => it.amount.line == line) }
+
+// The rows with this one in place of any that's on the line.
+pub fn with_row(take rows: List<Row>, line: Int, row: Row?) -> List<Row> {
+  at = rows.find_where(it => it.amount.line >= line) else rows.size
+  if rows.get(at)?.amount.line == line { _ = rows.remove(at) }
+  if row is some(counted) { rows.insert(at, counted) }
+  rows
+}
+
 // What the headings over the items say about their quantities. With a column for tax or discount,
 // the amount needn't be the quantity times the price, so that's `:unusable`.
 type Quantities = no_headings | before_description | beside_price | unusable
@@ -76,7 +86,7 @@ const minor_headings = tax_words
 const unit_words = Phrase("x at ea each hr hrs hours day days pcs units kg box boxes")
 
 pub fn phrase_of(words: [Word]) -> Phrase { Phrase(joined(words)) }
-fn joined(words: [Word]) -> Text { words.map(word => word.text).join(" ") }
+pub fn joined(words: [Word]) -> Text { words.map(word => word.text).join(" ") }
 
 // "Fixed price service" and "Total hours" have the words of headings too, but are only remarks.
 fn is_mostly_headings(line: Line) -> Bool {
@@ -127,6 +137,10 @@ fn is_misread(word: Word) -> Bool {
 }
 
 fn is_misread_rate(word: Word) -> Bool { word.text.ends_with("%") and is_misread(word) }
+
+pub fn first_rate(words: [Word]) -> Word? {
+  try words.first_where(word => is_rate(word) or is_misread_rate(word))
+}
 
 // The rates on a line about tax that have letters for digits. The line needn't have an amount.
 pub fn misread_rates(line: Line) -> List<Word> {
@@ -236,7 +250,7 @@ fn ends_in_minus(text: Str) -> Bool {
   }
 }
 
-fn has_minus(line: Line, amount: Word) -> Bool {
+pub fn has_minus(line: Line, amount: Word) -> Bool {
   word = with_currency(line, amount)
   (before, after) = (line.text_before(word), line.text_after(word))
   ends_in_minus(before)
@@ -282,7 +296,7 @@ fn read_row(line: Line, label_above: [Word], headings: Headings, below_total: In
     has_minus: has_minus(line, amount),
     is_deduction: is_deduction(phrase),
     pricing,
-    rate: label.first_where(word => is_rate(word) or is_misread_rate(word)),
+    rate: first_rate(label),
     misread_quantity: misread,
   }
 }
