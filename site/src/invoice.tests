@@ -1,6 +1,7 @@
 // Draws a sound invoice, and checks what's found in it once a scanner has been at it.
 import ./doubts { Doubt, find_doubts }
 import ./lookalikes { swapped }
+import ./mixed { word_readings }
 import ./numbers { money }
 import ./sums { Outcome }
 
@@ -502,8 +503,18 @@ test "however its copies open, and wherever its label is, a reference has the sa
     expected.push("{label}51{serial}\n".repeat(3))
   }
 
+  // A copy such as "INV1O00l" has as many letters as digits, so it may be a word too.
+  if openings == ["?", "?", "?"] {
+    readings = numbers.flat_map(number => word_readings("{letters}{number}"))
+    words = readings.filter(reading => not reading.bytes.any(byte => byte.is_digit()))
+    expected += words.map(word => "{label}{word}\n".repeat(3))
+  }
+
   expect Set.of(repaired_texts(with_numbers(form, numbers))) == Set.of(expected)
 }
+
+expect repaired_texts("Invoice INV10001\nInvoice INV1O00l")
+  == ["INV10001", "INVlOool", "INViOool", "INV1O00l"].map(it => "Invoice {it}\nInvoice {it}")
 
 test "words that mean the same give the same sums, in any label" (picks: Wording, place: u8) {
   (word, known) = each(
