@@ -4,14 +4,11 @@ import ./invoice { Invoice }
 import ./left_out { left_out_of }
 import ./numbers { money }
 import ./offers { Offer, contest_sentence }
-import ./phrases { as_sentence, capitalized, context_of, lines_named, paragraph, place_of }
+import ./phrases { as_sentence, capitalized, context_of, lines_in_brief, paragraph, place_of }
 import ./repairs { Repair, is_true_of }
 import ./spelling { spell }
 import ./sums { Figure, Sum }
 import ./words { Line }
-
-// Any more lines than this are too many to remember by ear.
-const max_lines_named = 5
 
 pub data Brief {
   title: Text,
@@ -56,14 +53,8 @@ pub fn left_out_sentence(lines: [Line]) -> Text? {
   claim (result is none) == lines.is_empty()
   claim if result is some(sentence) { sentence.starts_with("Left out of the sums: ") }
 
-  first = try lines.first()
-  place = if lines.size > max_lines_named {
-    "{lines.size} lines, from line {first.number} on"
-  } else {
-    lines_named(lines.map(line => line.number))
-  }
-
-  "Left out of the sums: {place}."
+  if lines.is_empty() { return none }
+  "Left out of the sums: {lines_in_brief(lines.map(line => line.number))}."
 }
 
 fn findings_of(doubt: Doubt) -> List<Text> {

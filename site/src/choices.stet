@@ -30,6 +30,17 @@ pub Choice is Json
 pub data Setting { line: Int, choice: Choice? }
 pub Setting is Json
 
+pub fn with_settings(take choices: Map<Int, Choice>, settings: [Setting]) -> Map<Int, Choice> {
+  for setting in settings {
+    match setting.choice {
+      some(choice) => choices[setting.line] = choice
+      none => _ = choices.swap_remove(setting.line)
+    }
+  }
+
+  choices
+}
+
 // How a line with this row counts, in her terms. A line with no row is left out.
 pub fn kind_of(row: Row?) -> Kind {
   counted = row else return :left_out

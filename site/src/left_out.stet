@@ -106,9 +106,12 @@ pub fn has_money(line: Line, lines: [Line]) -> Bool {
   has_lost_point(line, lines)
 }
 
-// Whether the line has money on it, and none of the amounts that count is on it.
+// Whether the line has money on it, and none of the amounts that count is on it. One that the page
+// would have counted has money, whatever it looks like.
 spec fn is_left_out(line: Line, invoice: Invoice) -> Bool {
-  has_money(line, invoice.lines) and every row in invoice.rows { row.amount.line != line.number }
+  was_counted = any row in invoice.guesses { row.amount.line == line.number }
+  (was_counted or has_money(line, invoice.lines))
+    and every row in invoice.rows { row.amount.line != line.number }
 }
 
 pub fn left_out_lines(invoice: Invoice) -> List<Line> {
@@ -116,7 +119,10 @@ pub fn left_out_lines(invoice: Invoice) -> List<Line> {
   claim every line in result { invoice.lines.has(line) }
 
   counted = Set.of(invoice.rows.map(row => row.amount.line))
-  invoice.lines.filter(line => not counted.has(line.number) and has_money(line, invoice.lines))
+  guessed = Set.of(invoice.guesses.map(row => row.amount.line))
+  invoice.lines.filter(line => {
+    not counted.has(line.number) and (guessed.has(line.number) or has_money(line, invoice.lines))
+  })
 }
 
 // Those that an addition may be short of, which are between its total and the one before that.

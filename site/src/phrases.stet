@@ -4,6 +4,9 @@ import ./words { Line, Word }
 // This is enough to tell her where she is, without reading out a whole paragraph.
 const words_of_context = 5
 
+// Any more lines than this are too many to remember by ear.
+const max_lines_named = 5
+
 pub fn capitalized(text: Str) -> Text {
   first = text.first_chars(1)
   "{first.upper_ascii()}{text[first.size..]}"
@@ -38,6 +41,12 @@ pub fn lines_named(numbers: [Int]) -> Text {
   var distinct = numbers.sorted()
   distinct.dedup()
   "{if distinct.size == 1 { "line" } else { "lines" }} {listed(distinct.map(number => "{number}"))}"
+}
+
+// The same for a few lines, and for more, as in "8 lines, from line 2 on".
+pub fn lines_in_brief(numbers: [Int]) -> Text {
+  if numbers.size <= max_lines_named { return lines_named(numbers) }
+  "{numbers.size} lines, from line {numbers.sorted()[0]} on"
 }
 
 pub fn place_of(words: [Word]) -> Text { lines_named(words.map(word => word.line)) }

@@ -7,7 +7,7 @@ pub type Standing = open | kept | asked
 fn is_about(verdict: Verdict, id: Str) -> Bool {
   match verdict {
     :keep(doubt) | :ask(doubt) => doubt == id
-    :fix(_) => false
+    :fix(_) | :count(_) => false
   }
 }
 

@@ -1,14 +1,25 @@
 // The scanned text and the verdicts that have been given on it. The corrected text is never stored.
 // It's worked out from those two, so nothing but a verdict can change a character.
 import json { Json }
+import ./choices { Choice, Setting, with_settings }
+import ./words { read_line }
 
 // Puts `to` in place of `from`, which starts at the byte `at` of the whole text. `line` is only for
 // telling her where that is.
 pub data Change { line: Int, at: Size, from: Text, to: Text }
 pub Change is Json
 
+// All that one choice does, to a line or to a run of them.
+pub data Counting { settings: List<Setting> }
+pub Counting is Json
+
 // A doubt is named by its key, which stays the same for as long as the doubted text does.
-pub type Verdict = fix(changes: List<Change>) | keep(doubt: Text) | ask(doubt: Text)
+pub type Verdict =
+  | fix(changes: List<Change>)
+  | keep(doubt: Text)
+  | ask(doubt: Text)
+  | count(Counting)
+
 pub Verdict is Json
 
 pub type Review { pub readonly scanned: Text, pub readonly verdicts: List<Verdict> }
@@ -79,7 +90,7 @@ pub fn Verdict.changes(self) -> List<Change> {
 
   match self {
     :fix(changes) => changes
-    :keep(_) | :ask(_) => []
+    :keep(_) | :ask(_) | :count(_) => []
   }
 }
 
@@ -94,10 +105,30 @@ pub fn Review.changes(self) -> List<Change> { @verdicts.flat_map(verdict => verd
 pub fn Review.text(self) -> Text {
   claim result == after_each(@scanned, @verdicts.flat_map(verdict => verdict.changes()))
 
-  // However many doubts are kept or saved, it's still the text that she pasted.
+  // However many doubts are kept or saved, and however the lines count, it's still the text that
+  // she pasted.
   claim if @verdicts.all(verdict => verdict is not :fix(_)) { result == @scanned }
 
   changed(@scanned, @changes())
+}
+
+// The choices that stand, by line. One that has lapsed stays so, even if its line gets a figure
+// again.
+pub fn Review.choices(self) -> Map<Int, Choice> {
+  var text = copy @scanned, choices = Map<Int, Choice>()
+  if not @verdicts.any(verdict => verdict is :count(_)) { return choices }
+
+  for verdict in @verdicts {
+    if verdict is :count(counting) { choices = with_settings(choices, counting.settings) }
+    text = changed(text, verdict.changes())
+    for change in verdict.changes() {
+      choice = choices.get(change.line) else continue
+      fits = read_line(text, change.line) is some(line) and choice.fits(line)
+      if not fits { _ = choices.swap_remove(change.line) }
+    }
+  }
+
+  choices
 }
 
 pub fn Review.decide(edit self, verdict: Verdict) {

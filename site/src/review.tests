@@ -1,3 +1,5 @@
+import ./choices { Kind }
+
 fn fix(at: Size, from: Str, to: Str) -> Verdict { :fix([Change { line: 1, at, from, to }]) }
 
 test "a fix changes its own characters and no others" {
@@ -35,4 +37,25 @@ test "a fix can be made only if each change finds its text, and changes it" {
   expect not can_make("1O 2O", first + second)
   expect not can_make("£1O", fix(each(0, 1, 3, 99), "1O", "10").changes())
   expect not can_make("1O", fix(0, "1O", "1O").changes())
+}
+
+fn count(line: Int, choice: Choice?) -> Verdict {
+  :count(Counting { settings: [Setting { line, choice }] })
+}
+
+test "a choice stands until its figure is gone, and then only undoing brings it back" {
+  choice = Choice { kind: each(some(Kind.total), some(:left_out), none), place: 2 }
+  var review = Review("Ink 1O.00 2.00\r\n")
+  review.decide(count(1, choice))
+  review.decide(fix(4, "1O.00", "1?0.00 and"))
+  expect review.choices().get(1) == choice
+
+  review.decide(fix(4, "1?0.00", "pens"))
+  review.decide(fix(4, "pens", "10.00"))
+  expect review.choices().is_empty()
+
+  for _ in 0..2 { _ = review.undo() }
+  expect review.choices().get(1) == choice
+  review.decide(count(1, none))
+  expect review.choices().is_empty()
 }

@@ -9,12 +9,12 @@ import ./doubts { Doubt, find_doubts }
 import ./invoice { Invoice }
 import ./left_out { left_out_lines }
 import ./offers { Offer, effect_sentence }
-import ./phrases { as_sentence, lines_named, listed, paragraph, single_spaced }
+import ./phrases { as_sentence, lines_in_brief, lines_named, listed, paragraph, single_spaced }
 import ./queue { next_after, step_from, subject_of, with_standing }
 import ./review { Change, Review, Verdict, can_make, is_one_step }
 import ./splits { split_totals }
 import ./summary {
-  all_match, closing_sentences, is_all_clear, split_sentence, sum_sentence, warning_sentences,
+  all_match, chosen_sentence, closing_sentences, is_all_clear, split_sentence, sum_sentence, warning_sentences,
 }
 import ./sums { matches_to_the_cent }
 
@@ -33,10 +33,10 @@ pub var typing: Typing? = none
 pub live review = @saved.value.review
 pub live verdicts = @review?.verdicts else []
 pub live changes = @review?.changes() else []
-pub live invoice = Invoice(@review?.text() else "")
+pub live invoice = Invoice(@review?.text() else "", @review?.choices() else Map())
 pub live sums = @invoice.reported_sums()
 pub live left_out = left_out_lines(@invoice)
-pub live warnings = warning_sentences(@sums, @left_out, split_totals(@invoice))
+pub live warnings = warning_sentences(@sums, @invoice.choices.keys(), @left_out, split_totals(@invoice))
 live doubts = find_doubts(@invoice)
 pub live open = with_standing(:open, @doubts, @verdicts)
 pub live kept = with_standing(:kept, @doubts, @verdicts)
@@ -65,6 +65,9 @@ pub fn closing() -> List<Text> {
   claim every row in split_totals(@invoice) {
     @invoice.reported_sums().is_empty() or result.has(split_sentence(row))
   }
+
+  // Nor is she told so without hearing that her choices are in them.
+  claim @invoice.choices.is_empty() or result.has(chosen_sentence(@invoice.choices.keys()))
 
   fixes = @verdicts.count(verdict => verdict is :fix(_))
   closing_sentences(fixes, @kept.size, @asked.size, @sums, @invoice.rows) + @warnings
@@ -115,16 +118,23 @@ pub fn start(text: Str) {
   announcer.report("Read {lines}, and found {found}.", whole_brief())
 }
 
+fn lapse_news(lines: [Int]) -> Text {
+  if lines.is_empty() { return "" }
+  " Your choice for {lines_named(lines)} has lapsed, since the figure is gone."
+}
+
 fn decide(verdict: Verdict, news: Str) {
   was = copy @review else return
   if not can_make(was.text(), verdict.changes()) { panic("a fix has to find its own text") }
 
   settled = copy @current
+  were_set = @invoice.choices.keys()
   var decided = copy was
   decided.decide(verdict)
   if not save(was, decided) { return }
   @chosen = if settled is some(doubt) { next_after(doubt, @open)?.id() } else { none }
-  announcer.report("{news} {doubts_left()}", whole_brief())
+  lapsed = were_set.filter(line => verdict is :fix(_) and not @invoice.choices.has(line))
+  announcer.report("{news}{lapse_news(lapsed)} {doubts_left()}", whole_brief())
 }
 
 fn fix_news(changes: [Change]) -> Text {
@@ -216,6 +226,7 @@ pub fn undo() {
     :fix(changes) => "the fix on {lines_named(changes.map(change => change.line))}"
     :keep(_) => "keeping a doubt"
     :ask(_) => "saving a question"
+    :count(counting) => "the choice for {lines_in_brief(counting.settings.map(it => it.line))}"
   }
 
   announcer.report("Undid {what}. {doubts_left()}", whole_brief())

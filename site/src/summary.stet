@@ -3,7 +3,7 @@ import ./briefs { left_out_sentence, shortfall_sentence }
 import ./doubts { Doubt }
 import ./ledger { name_of }
 import ./offers { unreadable_place }
-import ./phrases { capitalized }
+import ./phrases { capitalized, lines_in_brief }
 import ./rows { Row }
 import ./sums { Sum, matches_to_the_cent }
 import ./words { Line }
@@ -157,15 +157,28 @@ pub fn split_sentence(row: Row) -> Text {
   "{capitalized(name_of(row))} may be split by a space. Only {row.amount.text} was read."
 }
 
+pub fn chosen_sentence(lines: [Int]) -> Text {
+  claim result.starts_with("Counted as you chose: ")
+
+  "Counted as you chose: {lines_in_brief(lines)}."
+}
+
 // What she's warned of beside the sums, even if they all match. The lines that were left out come
 // last, since the "Sums" list goes on with their text.
-pub fn warning_sentences(sums: [Sum], left_out: [Line], splits: [Row]) -> List<Text> {
+pub fn warning_sentences(
+  sums: [Sum],
+  chosen: [Int],
+  left_out: [Line],
+  splits: [Row],
+) -> List<Text> {
+  claim chosen.is_empty() or result.has(chosen_sentence(chosen))
   claim if not sums.is_empty() and left_out_sentence(left_out) is some(it) { result.has(it) }
   claim every row in splits { sums.is_empty() or result.has(split_sentence(row)) }
   claim every sentence in result { not is_all_clear(sentence) }
 
-  if sums.is_empty() { return [] }
-  var sentences = splits.map(split_sentence)
+  var sentences: List<Text> = if chosen.is_empty() { [] } else { [chosen_sentence(chosen)] }
+  if sums.is_empty() { return sentences }
+  sentences += splits.map(split_sentence)
   if left_out_sentence(left_out) is some(sentence) { sentences.push(sentence) }
   sentences
 }

@@ -1,4 +1,5 @@
 import ./briefs { Brief }
+import ./choices { Choice }
 import ./doubts { find_doubts }
 import ./invoice { Invoice }
 import ./left_out { left_out_lines }
@@ -7,7 +8,8 @@ import ./splits { split_totals }
 
 fn closing_of(invoice: Invoice) -> List<Text> {
   sums = invoice.reported_sums()
-  warnings = warning_sentences(sums, left_out_lines(invoice), split_totals(invoice))
+  warnings =
+    warning_sentences(sums, invoice.choices.keys(), left_out_lines(invoice), split_totals(invoice))
   closing_sentences(0, 0, 0, sums, invoice.rows) + warnings
 }
 
@@ -256,4 +258,20 @@ test "each split total has its own warning, and there's none without sums" {
   ]
   expect closing_of(Invoice("Total 1 200.00"))
     == ["No sums were found, so no arithmetic was checked."]
+}
+
+test "her choices are named in the closing words, with sums or without" {
+  (count, named) = each((1, "line 2"), (2, "lines 2 and 3"), (6, "6 lines, from line 2 on"))
+  choices = Map.of(
+    List.filled_by(count, at => count + 1 - at),
+    line => (line, Choice { kind: :left_out, place: 1 }),
+  )
+  text = "Ink 1.00\n" + "Total 9S0\n".repeat(count)
+  expect closing_of(Invoice(text, choices))
+    == ["No sums were found, so no arithmetic was checked.", "Counted as you chose: {named}."]
+  expect closing_of(Invoice("{text}Total 1.00", choices)) == [
+    "The one sum matches to the cent.",
+    "Counted as you chose: {named}.",
+    "Left out of the sums: {named}.",
+  ]
 }

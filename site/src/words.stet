@@ -126,3 +126,8 @@ pub fn read_lines(text: Str) -> List<Line> {
 
   lines
 }
+
+// One line, read as if it were the whole text.
+pub fn read_line(text: Str, number: Int) -> Line? {
+  try read_lines(try text.split_inclusive('\n').get(number - 1)).first()
+}
