@@ -95,7 +95,7 @@ pub fn Brief.new(doubt: Doubt, invoice: Invoice) -> Brief {
 
   // Each offer is one of the repairs, and what's said of it is what its own changes would do.
   claim every offer in result.offers {
-    doubt.options().has(offer.changes) and is_true_of(offer.effects, offer.changes, invoice)
+    doubt.options().has(offer.changes) and is_true_of(offer.effects, offer.changes, [], invoice)
   }
 
   claim if doubt is :sum(sum) and left_out_sentence(left_out_of(sum, invoice)) is some(sentence) {

@@ -56,7 +56,7 @@ pub table explain(refusal: Refusal) -> Str {
 
 // What's typed is used exactly as it is, and is judged against the sums like any other repair.
 pub fn typed_offer(target: Target, typed: Str, invoice: Invoice) -> Offer {
-  claim if succeeds { is_true_of(result.effects, result.changes, invoice) }
+  claim if succeeds { is_true_of(result.effects, result.changes, [], invoice) }
   claim if succeeds {
     every change in result.changes {
       change.to == typed and any word in target.words { is_change_to(change, word) }

@@ -1,6 +1,6 @@
 // A text, with all that has been read from it.
 import ./accounting { accounts_for, body_of, is_printed_in }
-import ./choices { Choice, chosen_line, chosen_row }
+import ./choices { Choice, Setting, chosen_line, chosen_row, with_settings }
 import ./damage { with_damage_marked }
 import ./ledger { read_sums, unread_total, with_payments_deducted }
 import ./numbers { read_cents }
@@ -58,10 +58,10 @@ pub fn Invoice.reported_sums(self) -> List<Sum> {
 }
 
 // The changed text is read afresh, so what's said of a repair is what the page will find after it.
-pub fn Invoice.after(self, changes: [Change]) -> Invoice {
+pub fn Invoice.after(self, changes: [Change], settings: [Setting] = []) -> Invoice {
   claim result.text == changed(@text, changes)
 
-  Invoice(changed(@text, changes), @choices)
+  Invoice(changed(@text, changes), with_settings(@choices, settings))
 }
 
 pub fn Invoice.line_of(self, word: Word) -> read Line { @lines[word.line - 1] }

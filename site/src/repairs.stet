@@ -1,5 +1,6 @@
 // Looks for the repairs that would make a sum match, and works out what any repair does to the
 // sums.
+import ./choices { Setting }
 import ./invoice { Invoice }
 import ./lookalikes { similar_digits, swapped, text_of }
 import ./mixed { number_choices }
@@ -17,9 +18,12 @@ pub type Effect { pub readonly sum: Sum, pub readonly impact: Impact }
   // Wherever an Effect comes from, it can't say that a sum is fixed unless it matches.
   claim if @impact is :fixed { matches_to_the_cent(@sum) }
 
-pub type Repair { pub readonly changes: List<Change>, pub readonly effects: List<Effect> }
-
-fn texts_of(sum: Sum) -> List<Text> { sum.figures().map(figure => figure.word.text) }
+// It changes some characters, or else how some lines count.
+pub type Repair {
+  pub readonly changes: List<Change>,
+  pub readonly settings: List<Setting>,
+  pub readonly effects: List<Effect>,
+}
 
 // It's none for a sum that the repair makes no difference to.
 fn effect_on(sum: Sum, earlier: [Sum]) -> Effect? {
@@ -30,7 +34,7 @@ fn effect_on(sum: Sum, earlier: [Sum]) -> Effect? {
   impact: Impact = match sum.outcome() {
     :matches if did_match => return none
     :matches => :fixed
-    _ if was is some(other) and texts_of(other) == texts_of(sum) and not did_match => return none
+    _ if was is some(other) and other.has_figures_of(sum) and not did_match => return none
     :off(_, _) => if did_match { :broken } else { :still_off }
     :unreadable => :waiting
   }
@@ -38,23 +42,43 @@ fn effect_on(sum: Sum, earlier: [Sum]) -> Effect? {
   Effect { sum, impact }
 }
 
-// A sum that's said to be fixed is one that's read from the repaired text, and it matches.
-pub spec fn is_true_of(effects: [Effect], changes: [Change], invoice: Invoice) -> Bool {
+// A sum that's said to be fixed is one that's read from the repaired text, with her choices as the
+// repair leaves them, and it matches.
+pub spec fn is_true_of(
+  effects: [Effect],
+  changes: [Change],
+  settings: [Setting],
+  invoice: Invoice,
+) -> Bool {
   every effect in effects {
     if effect.impact is :fixed {
-      invoice.after(changes).sums.has(effect.sum) and matches_to_the_cent(effect.sum)
+      invoice.after(changes, settings: settings).sums.has(effect.sum)
+        and matches_to_the_cent(effect.sum)
     }
   }
 }
 
-pub fn Repair.new(invoice: Invoice, changes: [Change]) -> Repair {
-  claim result.changes == changes
-  claim is_true_of(result.effects, changes, invoice)
+fn effects_of(repaired: [Sum], earlier: [Sum]) -> List<Effect> {
+  claim every effect in result { effect.impact is :lost or repaired.has(effect.sum) }
 
-  repaired = invoice.after(changes).sums
-  lost = invoice.sums.filter(sum => not repaired.any(other => other.is_same_as(sum)))
-  effects = repaired.filter_map(sum => effect_on(sum, invoice.sums))
-  Repair { changes, effects: effects + lost.map(sum => Effect { sum, impact: :lost }) }
+  lost = earlier.filter(sum => not repaired.any(other => other.is_same_as(sum)))
+  repaired.filter_map(sum => effect_on(sum, earlier))
+    + lost.map(sum => Effect { sum, impact: :lost })
+}
+
+pub fn Repair.new(invoice: Invoice, changes: [Change]) -> Repair {
+  claim result.changes == changes and result.settings.is_empty()
+  claim is_true_of(result.effects, changes, [], invoice)
+
+  Repair { changes, settings: [], effects: effects_of(invoice.after(changes).sums, invoice.sums) }
+}
+
+pub fn Repair.counting(invoice: Invoice, settings: [Setting]) -> Repair {
+  claim result.changes.is_empty() and result.settings == settings
+  claim is_true_of(result.effects, [], settings, invoice)
+
+  recounted = invoice.after([], settings: settings).sums
+  Repair { changes: [], settings, effects: effects_of(recounted, invoice.sums) }
 }
 
 // The more that the sums are in a repair's favor, the higher this is.
@@ -176,7 +200,7 @@ pub fn repairs_for(invoice: Invoice, options: [List<Change>]) -> List<Repair> {
   }
 
   claim every repair in result {
-    options.has(repair.changes) and is_true_of(repair.effects, repair.changes, invoice)
+    options.has(repair.changes) and is_true_of(repair.effects, repair.changes, [], invoice)
   }
 
   ranked(options.map(changes => Repair(invoice, changes)))

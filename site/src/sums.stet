@@ -58,6 +58,12 @@ pub fn Sum.figures(self) -> List<Figure> { @parts() + [@total] }
 // Tells a sum from the others, before and after a repair. A name includes its line.
 pub fn Sum.is_same_as(self, other: Sum) -> Bool { @name == other.name }
 
+// Whether its figures read as the other's do, with the same signs.
+pub fn Sum.has_figures_of(self, other: Sum) -> Bool {
+  @figures().map(it => (it.word.text, it.is_negative))
+    == other.figures().map(it => (it.word.text, it.is_negative))
+}
+
 // The sum as it would be if one of its figures were changed.
 pub fn Sum.after(self, change: Change) -> Sum {
   formula: Formula = match @formula {
