@@ -4,6 +4,7 @@ import widgets/dialog
 import ./announcer { LiveRegion, News }
 import ./copier { BrowserCopier, Copier }
 import ./correction_dialog { CorrectionDialog }
+import ./count_dialog { CountDialog }
 import ./doubt_card { DoubtCard }
 import ./help { HelpDialog }
 import ./keys { ShortcutButton }
@@ -36,6 +37,7 @@ claim never uses session.save except [session.start, session.decide, session.und
 claim never uses session.decide except [
   session.take_repair,
   session.fix_as_typed,
+  session.count_as_chosen,
   session.keep,
   session.ask,
 ]
@@ -46,6 +48,7 @@ claim never uses session.undo except [keys.run]
 claim never uses keys.run except [keys.press, keys.ShortcutButton]
 claim never uses session.take_repair except [keys.press, doubt_card.OfferRow]
 claim never uses session.fix_as_typed except [CorrectionDialog]
+claim never uses session.count_as_chosen except [CountDialog]
 
 view Page() {
   var shows_help = false
@@ -112,5 +115,6 @@ view ReviewScreen() {
     if session.typing is some(form) {
       <CorrectionDialog title={form.title} targets={form.targets} first={form.first}/>
     }
+    if session.counting is some(form) { <CountDialog line={form.line} opening={form.opening}/> }
   </main>
 }

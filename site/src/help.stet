@@ -16,6 +16,13 @@ pub view HelpDialog(on.close) {
         "buttons. Letters are spelled as words, such as “capital Oscar”, so “zero” is always the digit."
       </p>
       <p>"With no screen reader running, turn on “Read aloud” to hear the same announcements."</p>
+      <h3>"If a line is counted wrongly"</h3>
+      <p>
+        "“How each line counts” lists what the page took each line for. With “Count a line” you can "
+        "set a line or a run of lines to added, taken off, tax, subtotal, total, amount due or left "
+        "out, and pick the figure that's its amount, counting from the line's end. You hear what that "
+        "would do to the sums before you confirm it. It changes no character, and Undo takes it back."
+      </p>
       <h3>"Shortcuts"</h3>
       <shortcuts.Sheet commands={keys.commands(1)}/>
       <p>"The other repairs are on 2 to {keys.numbered_repairs}, in the same way."</p>

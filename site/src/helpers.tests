@@ -27,3 +27,17 @@ pub fn corrected(tab: BrowserTab) -> Text {
   tab.click("Copy text")
   tab.copied() else ""
 }
+
+pub fn counts(tab: BrowserTab) -> List<Text> { tab.texts(css(".counts li")) }
+
+pub fn pick_line(tab: BrowserTab, field: Str, line: Int) {
+  label = tab.texts(css("option")).first_where(it => it.starts_with("Line {line}: "))
+  tab.type(field, label else panic("the form has every line"))
+}
+
+pub fn count_line(tab: BrowserTab, line: Int, kind: Str) {
+  tab.click("Count a line")
+  pick_line(tab, "Line", line)
+  tab.type("Count it as", kind)
+  tab.click("Count it this way")
+}

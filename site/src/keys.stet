@@ -13,6 +13,7 @@ pub table Shortcut | letter: Str | label: Str {
   previous         | "p"         | "Previous doubt"
   undo             | "u"         | "Undo"
   line             | "l"         | "Edit a line"
+  count            | "c"         | "Count a line"
 }
 
 pub type Order = repair(number: Int) | shortcut(Shortcut)
@@ -49,6 +50,7 @@ fn run(shortcut: Shortcut) {
     :previous => session.step(-1)
     :undo => session.undo()
     :line => session.edit_line()
+    :count => session.count_line()
   }
 }
 

@@ -1,4 +1,4 @@
-import test_tabs { BrowserTab, open_tab }
+import test_tabs { BrowserTab, css, open_tab }
 import ./helpers { corrected, heard, news, open_invoice }
 
 with test_tabs
@@ -59,6 +59,12 @@ test "each shortcut does what the help says" {
   tab.press("escape")
   tab.press("alt+l")
   expect tab.value("It should read") == "Ink 1B.00"
+  tab.press("escape")
+  tab.press("alt+c")
+  expect tab.is_visible("Count it as")
+  tab.press("escape")
+  tab.click("Help and keys")
+  expect tab.has_text(css("dl.shortcuts"), "Count a line")
 }
 
 test "a single key does nothing until she turns those on, and never while she's typing" {

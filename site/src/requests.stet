@@ -1,10 +1,20 @@
-// What she can ask for in "Count a line", and what that comes to for each line.
+// What she can ask for in "Count a line", what that comes to for each line, and what she hears of
+// it.
 import ./choices { Choice, Kind, Place, Setting, kind_of }
 import ./figures { figures_of }
 import ./invoice { Invoice }
-import ./listing { is_listed }
+import ./listing { count_sentence, is_listed }
+import ./offers { effect_sentence }
+import ./repairs { Repair }
 import ./rows { row_on }
 import ./words { Line }
+
+// A longer run would take too long to hear before what it does to the sums.
+const max_lines_read = 5
+
+// The form always has this many figures to pick from, so that its list seldom changes with the
+// line.
+const min_places = 3
 
 // Whatever she leaves as none stays as it is.
 pub type Wish = set(kind: Kind?, place: Place?) | page_reading
@@ -18,9 +28,15 @@ pub type Obstacle =
   | nothing_set
   | no_figure(line: Int, place: Place)
 
-pub fn place_name(place: Place) -> Text {
-  names = ["last figure", "second figure from the end", "third figure from the end"]
-  "{names.get(place - 1) else return "figure {place} from the end"}"
+fn place_name(place: Place) -> Text {
+  if place == 1 { return "last figure" }
+  ending = if place % 100 is 11..=13 {
+    "th"
+  } else {
+    ["th", "st", "nd", "rd"].get(place % 10) else "th"
+  }
+
+  "{["second", "third"].get(place - 2) else "{place}{ending}"} figure from the end"
 }
 
 pub fn Obstacle.explained(self) -> Text {
@@ -34,14 +50,14 @@ pub fn Obstacle.explained(self) -> Text {
 }
 
 // A run covers only the lines in the list.
-pub fn covered_lines(first: Int, last: Int, invoice: Invoice) -> List<Line> {
+fn covered_lines(first: Int, last: Int, invoice: Invoice) -> List<Line> {
   invoice.lines.filter(line => {
     first <= line.number <= last and (first == last or is_listed(line, invoice))
   })
 }
 
 // The page's own amount is always the last figure, so a line that she hasn't set keeps that.
-pub fn choice_for(line: Line, kind: Kind?, place: Place?, invoice: Invoice) -> Choice {
+fn choice_for(line: Line, kind: Kind?, place: Place?, invoice: Invoice) -> Choice {
   earlier = invoice.choices.get(line.number)
   kept_place = earlier?.place else 1
   if kind is some(:left_out) {
@@ -75,4 +91,35 @@ pub fn settings_for(request: Request, invoice: Invoice) -> List<Setting> {
 
   if settings.is_empty() { fail Obstacle.no_figure(lines[0].number, place else 1) }
   settings
+}
+
+// How the lines would count, and what that would do to the sums.
+pub fn outcome_sentences(settings: [Setting], invoice: Invoice) -> List<Text> {
+  recounted = invoice.after([], settings: settings)
+  var sentences = settings.first_items(max_lines_read).map(it => count_sentence(it.line, recounted))
+  if settings.size > max_lines_read { sentences.push("And so on, for {settings.size} lines.") }
+
+  effects = Repair.counting(invoice, settings).effects
+  if effects.is_empty() { sentences.push("No sum is fixed or broken.") }
+  sentences + effects.map(effect_sentence)
+}
+
+// A comma between the figures could be taken for part of one.
+pub fn figures_sentence(line: Int, invoice: Invoice) -> Text {
+  figures = figures_of(invoice.lines[line - 1]).map(figure => figure.text)
+  if figures.is_empty() { return "{count_sentence(line, invoice)} It has no figures." }
+  "{count_sentence(line, invoice)} Its figures, from the end: {figures.join("; ")}."
+}
+
+// A label for each place that she can pick, up to at least `picked`. In a run, each has the figure
+// on its first line.
+pub fn figure_labels(first: Int, last: Int, picked: Int, invoice: Invoice) -> List<Text> {
+  lines = covered_lines(first, last, invoice)
+  line = lines.first() else invoice.lines[first - 1]
+  figures = figures_of(line).map(figure => figure.text)
+  on_line = if first == last { "" } else { " on line {line.number}" }
+  most = lines.map(it => figures_of(it).size).max() else 0
+  List.filled_by(max(most, max(picked, min_places)), at => {
+    "The {place_name(at + 1)}: {figures.get(at) else "none"}{on_line}"
+  })
 }

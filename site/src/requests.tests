@@ -1,6 +1,4 @@
 import ./listing { count_sentences }
-import ./offers { effect_sentence }
-import ./repairs { Repair }
 
 fn wishing(first: Int, last: Int, kind: Kind?, place: Place? = none) -> Request {
   Request { first, last, wish: :set(kind, place) }
@@ -30,7 +28,7 @@ test "what she can't have is refused whole, and she's told why" {
       wishing(1, 4, :added, 2),
       "Line 3 has no second figure from the end, so nothing can be changed.",
     ),
-    (wishing(3, 3, none, 4), "Line 3 has no figure 4 from the end, so nothing can be changed."),
+    (wishing(3, 3, none, 4), "Line 3 has no 4th figure from the end, so nothing can be changed."),
     (wishing(5, 5, :total), "Line 5 has no figure, so nothing can be changed."),
     (wishing(1, 4, none), "Pick a kind, a figure or both."),
     (
@@ -74,3 +72,17 @@ test "a choice is judged against the sums as a repair is" {
   effects = Repair.counting(invoice, settings_for(request, invoice)).effects
   expect effects.map(effect_sentence).join(" ") == expected
 }
+
+test "she hears how the first few lines of a long run would count, and then of the sums" {
+  invoice = Invoice("Ink 1.00 0.20\n".repeat(6) + "Total 6.00")
+  expect outcome_sentences(settings_for(wishing(1, 6, none, 2), invoice), invoice)[4..] == [
+    "Line 5, added: 1.00.",
+    "And so on, for 6 lines.",
+    "Makes the total on line 7 match to the cent.",
+  ]
+}
+
+expect [11, 21, 22, 23, 24]
+    .map(place => place_name(place).trim_suffix(" figure from the end") + ".")
+    .join("")
+  == "11th.21st.22nd.23rd.24th."

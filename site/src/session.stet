@@ -4,6 +4,7 @@ import storage
 import widgets/dialog
 import ./announcer
 import ./briefs { Brief, left_out_sentence, spelled_out }
+import ./choices { Setting }
 import ./corrections { Target, doubt_targets, line_targets }
 import ./doubts { Doubt, find_doubts }
 import ./invoice { Invoice }
@@ -11,10 +12,12 @@ import ./left_out { left_out_lines }
 import ./offers { Offer, effect_sentence }
 import ./phrases { as_sentence, lines_in_brief, lines_named, listed, paragraph, single_spaced }
 import ./queue { next_after, step_from, subject_of, with_standing }
-import ./review { Change, Review, Verdict, can_make, is_one_step }
+import ./requests { figures_sentence, outcome_sentences }
+import ./review { Change, Counting, Review, Verdict, can_make, is_one_step }
 import ./splits { split_totals }
 import ./summary {
-  all_match, chosen_sentence, closing_sentences, is_all_clear, split_sentence, sum_sentence, warning_sentences,
+  all_match, chosen_sentence, closing_sentences, is_all_clear, split_sentence, sum_sentence,
+  warning_sentences,
 }
 import ./sums { matches_to_the_cent }
 
@@ -30,13 +33,20 @@ var chosen: Text? = none
 pub data Typing { title: Text, targets: List<Target>, first: Int = 0 }
 pub var typing: Typing? = none
 
+// The form for how a line counts, while it's open. `opening` is what it says first.
+pub data CountForm { line: Int, opening: Text }
+pub var counting: CountForm? = none
+
 pub live review = @saved.value.review
 pub live verdicts = @review?.verdicts else []
 pub live changes = @review?.changes() else []
 pub live invoice = Invoice(@review?.text() else "", @review?.choices() else Map())
 pub live sums = @invoice.reported_sums()
 pub live left_out = left_out_lines(@invoice)
-pub live warnings = warning_sentences(@sums, @invoice.choices.keys(), @left_out, split_totals(@invoice))
+
+pub live warnings =
+  warning_sentences(@sums, @invoice.choices.keys(), @left_out, split_totals(@invoice))
+
 live doubts = find_doubts(@invoice)
 pub live open = with_standing(:open, @doubts, @verdicts)
 pub live kept = with_standing(:kept, @doubts, @verdicts)
@@ -173,6 +183,28 @@ pub fn edit_line() {
 
 pub fn stop_typing() { @typing = none }
 
+pub fn count_line() {
+  claim never uses write
+
+  line = @current?.word().line else 1
+  opening = figures_sentence(line, @invoice)
+  announcer.read_aloud(opening)
+  @counting = CountForm { line, opening }
+}
+
+pub fn stop_counting() { @counting = none }
+
+// She may not have waited to hear what her choice does, so its news has that too.
+pub fn count_as_chosen(settings: [Setting]) {
+  stop_counting()
+  is_return = settings.all(setting => setting.choice is none)
+  opening = if is_return { "Back to the page's reading." } else { "Set as you chose." }
+  decide(
+    :count(Counting { settings }),
+    "{opening} {outcome_sentences(settings, @invoice).join(" ")}",
+  )
+}
+
 pub fn keep() {
   doubt = @current else return say_none_left()
   decide(:keep(doubt.id()), "Kept as it is.")
@@ -226,7 +258,7 @@ pub fn undo() {
     :fix(changes) => "the fix on {lines_named(changes.map(change => change.line))}"
     :keep(_) => "keeping a doubt"
     :ask(_) => "saving a question"
-    :count(counting) => "the choice for {lines_in_brief(counting.settings.map(it => it.line))}"
+    :count(choice) => "the choice for {lines_in_brief(choice.settings.map(it => it.line))}"
   }
 
   announcer.report("Undid {what}. {doubts_left()}", whole_brief())
@@ -237,6 +269,7 @@ fn hear_other_tab() {
   claim never uses write
 
   stop_typing()
+  stop_counting()
   @chosen = none
   if @review is none { return announcer.hush() }
   announcer.report("Another tab changed this review. {doubts_left()}", whole_brief())

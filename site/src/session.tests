@@ -22,6 +22,7 @@ table Control | label: Str          | keys: Str {
   spell       | "Spell"             | "alt+s"
   retype      | "Type a correction" | "alt+t"
   line        | "Edit a line"       | "alt+l"
+  count       | "Count a line"      | "alt+c"
   copy_text   | "Copy text"         | ""
   download    | "Download text"     | ""
   help        | "Help and keys"     | ""
@@ -44,6 +45,11 @@ fn fiddle_and_leave(tab: BrowserTab) {
   if tab.count("It should read") == 1 {
     tab.type("It should read", "77")
     wait(1s)
+    tab.focus("Cancel")
+  }
+
+  if tab.count("Count it as") == 1 {
+    tab.type("Count it as", "Left out")
     tab.focus("Cancel")
   }
 
@@ -107,6 +113,11 @@ fn agree(tab: BrowserTab) {
   if tab.count("It should read") == 1 {
     tab.type("It should read", "77")
     tab.click("Make this change")
+  }
+
+  if tab.count("Count it as") == 1 {
+    tab.type("Count it as", "Left out")
+    tab.click("Count it this way")
   }
 
   if tab.is_visible("Forget it") { tab.click("Forget it") }

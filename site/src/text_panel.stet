@@ -87,6 +87,7 @@ pub view CountsPanel() {
 
   <section class="panel" aria-labelledby="counts-title">
     <h2 id="counts-title">"How each line counts"</h2>
+    <div class="row"><ShortcutButton shortcut={:count}>"Count a line"</ShortcutButton></div>
     if @sentences.is_empty() {
       <p class="muted">"No line counts, and none has money on it."</p>
     } else {
