@@ -156,3 +156,52 @@ test "a half-made choice is dropped when another tab changes the review under it
   wait(1s)
   expect not first.is_visible("Count it as") and counts(first)[0] == "Line 1, tax: 1.00."
 }
+
+test "a sum that she kept or saved comes back when a choice changes it, and not otherwise" {
+  tab = open_invoice("Paper 12.00\nToner 60.00\nTotal 99.00")
+  tab.click(each("Keep as it is", "Ask a colleague"))
+  count_line(tab, 1, "Added")
+  expect news(tab).ends_with("No sum is fixed or broken. No doubts left.")
+
+  count_line(tab, 1, "Taken off")
+  expect news(tab).ends_with("That leaves 1 doubt.") and heard(tab).contains("come to 48.00")
+  count_line(tab, 1, "Return to the page's reading")
+  expect news(tab)
+    == "Back to the page's reading. Line 1, added: 12.00. "
+      + "Leaves the total on line 3 out by 27.00. That leaves 1 doubt."
+  expect heard(tab).contains("come to 72.00") and not tab.screen().contains("Counted as you chose")
+
+  for _ in 0..2 { tab.click("Undo") }
+  expect news(tab) == "Undid the choice for line 1. No doubts left."
+}
+
+test "a kept sum comes back when its signs change, though it's out by just as much" {
+  tab = open_invoice("Book 10.00\nVoucher 10.00\nTotal 99.00")
+  tab.click("Keep as it is")
+  count_line(tab, 1, "Taken off")
+  count_line(tab, 2, "Added")
+  tab.reload()
+  expect news(tab) == "Carrying on from before. That leaves 1 doubt."
+  tab.click("Keep as it is")
+  expect news(tab) == "Kept as it is. No doubts left."
+}
+
+test "undoing a choice goes back to the doubt on its sum" {
+  tab = open_invoice("Stap1es\nBook 20.00\nVoucher 25.00\nTotal 45.00")
+  count_line(tab, 3, "Added")
+  tab.click("Undo")
+  expect title(tab) == "The total on line 4 doesn't add up"
+}
+
+test "a review that was saved before there were choices still opens, with its sum kept" {
+  tab = open_tab("/")
+  tab.store(
+    :local,
+    "review",
+    `{"review":{"scanned":"Ink 1O.00\nDiscount 1.00\nTotal 44.44","verdicts":[`
+      + `{"fix":[{"line":1,"at":4,"from":"1O.00","to":"10.00"}]},`
+      + `{"keep":"the total on line 3, 3544 out, 3:44.44 1:10.00 2:1.00"}]}}`,
+  )
+  tab.reload()
+  expect heard(tab).starts_with("1 fix made, 1 doubt kept, and 0 questions for a colleague.")
+}

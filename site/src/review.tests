@@ -40,7 +40,7 @@ test "a fix can be made only if each change finds its text, and changes it" {
 }
 
 fn count(line: Int, choice: Choice?) -> Verdict {
-  :count(Counting { settings: [Setting { line, choice }] })
+  :count(Counting { settings: [Setting { line, choice }], reopened: [] })
 }
 
 test "a choice stands until its figure is gone, and then only undoing brings it back" {

@@ -11,9 +11,9 @@ import ./invoice { Invoice }
 import ./left_out { left_out_lines }
 import ./offers { Offer, effect_sentence }
 import ./phrases { as_sentence, lines_in_brief, lines_named, listed, paragraph, single_spaced }
-import ./queue { next_after, step_from, subject_of, with_standing }
+import ./queue { choice_verdict, next_after, step_from, subject_of, with_standing }
 import ./requests { figures_sentence, outcome_sentences }
-import ./review { Change, Counting, Review, Verdict, can_make, is_one_step }
+import ./review { Change, Review, Verdict, can_make, is_one_step }
 import ./splits { split_totals }
 import ./summary {
   all_match, chosen_sentence, closing_sentences, is_all_clear, split_sentence, sum_sentence,
@@ -200,7 +200,7 @@ pub fn count_as_chosen(settings: [Setting]) {
   is_return = settings.all(setting => setting.choice is none)
   opening = if is_return { "Back to the page's reading." } else { "Set as you chose." }
   decide(
-    :count(Counting { settings }),
+    choice_verdict(settings, @invoice, @verdicts),
     "{opening} {outcome_sentences(settings, @invoice).join(" ")}",
   )
 }
@@ -253,7 +253,7 @@ pub fn undo() {
   var undone = copy was
   verdict = undone.undo() else return announcer.notify("There's nothing to undo.", kind: :info)
   if not save(was, undone) { return }
-  @chosen = subject_of(verdict, @doubts)?.id()
+  @chosen = subject_of(verdict, @doubts, @open)?.id()
   what = match verdict {
     :fix(changes) => "the fix on {lines_named(changes.map(change => change.line))}"
     :keep(_) => "keeping a doubt"
