@@ -48,7 +48,7 @@ claim never uses session.undo except [keys.run]
 claim never uses keys.run except [keys.press, keys.ShortcutButton]
 claim never uses session.take_repair except [keys.press, doubt_card.OfferRow]
 claim never uses session.fix_as_typed except [CorrectionDialog]
-claim never uses session.count_as_chosen except [CountDialog]
+claim never uses session.count_as_chosen except [CountDialog, session.take_repair]
 
 view Page() {
   var shows_help = false

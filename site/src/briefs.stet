@@ -3,7 +3,7 @@ import ./doubts { Doubt }
 import ./invoice { Invoice }
 import ./left_out { left_out_of }
 import ./numbers { money }
-import ./offers { Offer, contest_sentence }
+import ./offers { Offer, contest_sentence, is_offer_of }
 import ./phrases { as_sentence, capitalized, context_of, lines_in_brief, paragraph, place_of }
 import ./repairs { Repair, is_true_of }
 import ./spelling { spell }
@@ -65,9 +65,10 @@ fn findings_of(doubt: Doubt) -> List<Text> {
   }
 }
 
-fn offer_for(repair: Repair, doubt: Doubt) -> Offer {
-  claim result.changes == repair.changes and result.effects == repair.effects
+fn offer_for(repair: Repair, doubt: Doubt, invoice: Invoice) -> Offer {
+  claim is_offer_of(result, repair)
 
+  if not repair.settings.is_empty() { return Offer.counting(repair, invoice) }
   :sum(sum) = doubt else return Offer(repair)
   figure = sum.figures().first_where(it => it.word.at == repair.changes[0].at)
     else panic("a sum's repair changes one of its figures")
@@ -88,14 +89,23 @@ fn cut_remark(doubt: Doubt) -> Text {
 }
 
 pub fn Brief.new(doubt: Doubt, invoice: Invoice) -> Brief {
-  claim result.offers.size == doubt.options().size
+  claim result.offers.size == doubt.options().size + doubt.suggestions(invoice).size
   claim every changes in doubt.options() {
     any offer in result.offers { offer.changes == changes }
   }
 
-  // Each offer is one of the repairs, and what's said of it is what its own changes would do.
+  claim every repair in doubt.suggestions(invoice) {
+    any offer in result.offers { offer.settings == repair.settings }
+  }
+
+  // Each offer is one of the repairs, or a choice that changes no character. What's said of it is
+  // what it would do.
   claim every offer in result.offers {
-    doubt.options().has(offer.changes) and is_true_of(offer.effects, offer.changes, [], invoice)
+    (if offer.settings.is_empty() {
+      doubt.options().has(offer.changes)
+    } else {
+      offer.changes.is_empty()
+    }) and is_true_of(offer.effects, offer.changes, offer.settings, invoice)
   }
 
   claim if doubt is :sum(sum) and left_out_sentence(left_out_of(sum, invoice)) is some(sentence) {
@@ -114,7 +124,7 @@ pub fn Brief.new(doubt: Doubt, invoice: Invoice) -> Brief {
     context: as_sentence("Line {word.line} reads: {context_of(word, invoice.line_of(word))}"),
     findings,
     contest: contest_sentence(repairs) + majority_remark(doubt, repairs) + cut_remark(doubt),
-    offers: repairs.map(repair => offer_for(repair, doubt)),
+    offers: repairs.map(repair => offer_for(repair, doubt, invoice)),
   }
 }
 

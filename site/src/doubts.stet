@@ -4,9 +4,10 @@ import ./invoice { Invoice }
 import ./mixed { end_readings, max_readings, number_readings, word_readings }
 import ./numbers { is_amount, read_cents }
 import ./references { Spelling, are_one_number, find_disagreements, labeled_numbers }
-import ./repairs { Repair, adds_leading_zero, balancing_changes, repairs_for }
+import ./repairs { Repair, adds_leading_zero, balancing_changes, ranked, repairs_for }
 import ./review { Change, stands_at }
 import ./rows { misread_rates }
+import ./suggestions { suggestions_for }
 import ./sums { Sum, Unit }
 import ./words { Line, Word, is_change_to, is_from }
 
@@ -126,7 +127,15 @@ pub fn Doubt.options(self) -> List<List<Change>> {
   }
 }
 
-pub fn Doubt.repairs(self, invoice: Invoice) -> List<Repair> { repairs_for(invoice, @options()) }
+// The choices for one line that would settle it.
+pub fn Doubt.suggestions(self, invoice: Invoice) -> List<Repair> {
+  if self is :sum(sum) { suggestions_for(sum, invoice) } else { [] }
+}
+
+// In a tie, a change to the characters comes first.
+pub fn Doubt.repairs(self, invoice: Invoice) -> List<Repair> {
+  ranked(repairs_for(invoice, @options()) + @suggestions(invoice))
+}
 
 // The unit of each word that has to be a figure and can't be read, by where it is. A quantity or a
 // rate may be in no sum.

@@ -125,6 +125,12 @@ pub fn left_out_lines(invoice: Invoice) -> List<Line> {
   })
 }
 
+// The line of the last subtotal, total or amount due above this one, or else 0.
+pub fn total_above(line: Int, invoice: Invoice) -> Int {
+  totals = invoice.rows.filter(row => row.role.is_a_total() and row.amount.line < line)
+  totals.map(row => row.amount.line).max() else 0
+}
+
 // Those that an addition may be short of, which are between its total and the one before that.
 pub fn left_out_of(sum: Sum, invoice: Invoice) -> List<Line> {
   spec end = sum.total.word.line
@@ -138,7 +144,6 @@ pub fn left_out_of(sum: Sum, invoice: Invoice) -> List<Line> {
 
   if sum.formula is not :addition(_) { return [] }
   total_line = sum.total.word.line
-  totals = invoice.rows.filter(row => row.role.is_a_total() and row.amount.line < total_line)
-  start = totals.map(row => row.amount.line).max() else 0
+  start = total_above(total_line, invoice)
   left_out_lines(invoice).filter(line => start < line.number < total_line)
 }

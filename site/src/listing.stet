@@ -7,11 +7,13 @@ import ./rows { Row, row_on }
 import ./words { Line }
 
 pub fn is_listed(line: Line, invoice: Invoice) -> Bool {
-  row_on(line.number, invoice.rows) is not none or invoice.choices.has(line.number) or has_money(line, invoice.lines)
+  row_on(line.number, invoice.rows) is not none
+    or invoice.choices.has(line.number)
+    or has_money(line, invoice.lines)
 }
 
 // "Taken off" says the sign already.
-fn amount_of(row: Row) -> Text {
+pub fn amount_of(row: Row) -> Text {
   sign = if row.is_negative() and kind_of(row) is not :taken_off { "minus " } else { "" }
   cents = read_cents(row.amount.text) else return "{sign}{row.amount.text}, which can't be read"
   "{sign}{money(cents)}"

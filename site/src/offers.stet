@@ -1,13 +1,28 @@
 // Puts repairs into words. This is the only place that says that a repair makes a sum match.
+import ./choices { Setting, chosen_row, kind_of }
+import ./invoice { Invoice }
+import ./listing { amount_of }
 import ./numbers { money }
-import ./phrases { lines_named, paragraph }
+import ./phrases { as_sentence, context_of, lines_named, paragraph }
 import ./repairs { Effect, Repair }
 import ./review { Change }
 import ./spelling { difference }
 import ./sums { Sum, matches_to_the_cent }
 
-// `label` names the button, and `how` says which characters would change.
-pub data Offer { label: Text, how: Text, effects: List<Effect>, changes: List<Change> }
+// `label` names the button, and `how` says which characters would change, if any.
+pub data Offer {
+  label: Text,
+  how: Text,
+  effects: List<Effect>,
+  changes: List<Change>,
+  settings: List<Setting>,
+}
+
+pub spec fn is_offer_of(offer: Offer, repair: Repair) -> Bool {
+  offer.changes == repair.changes
+    and offer.settings == repair.settings
+    and offer.effects == repair.effects
+}
 
 pub fn unreadable_place(sum: Sum) -> Text {
   lines_named(sum.figures().filter(it => not it.is_readable()).map(figure => figure.word.line))
@@ -43,7 +58,7 @@ pub fn changes_in_words(changes: [Change]) -> Text {
 
 // `figure` is what the changed word is, where a doubt is about several.
 pub fn Offer.new(repair: Repair, figure: Str? = none) -> Offer {
-  claim result.changes == repair.changes and result.effects == repair.effects
+  claim is_offer_of(result, repair)
   claim repair.changes.first() is some(first) and result.label.ends_with(" to {first.to}")
 
   change = repair.changes[0]
@@ -57,6 +72,28 @@ pub fn Offer.new(repair: Repair, figure: Str? = none) -> Offer {
     how: changes_in_words(repair.changes),
     effects: repair.effects,
     changes: repair.changes,
+    settings: repair.settings,
+  }
+}
+
+// For a repair that's a choice for one line.
+pub fn Offer.counting(repair: Repair, invoice: Invoice) -> Offer {
+  claim is_offer_of(result, repair)
+
+  [Setting { line: number, choice: some(choice) }] = repair.settings else panic("it's one choice")
+  line = invoice.lines[number - 1]
+  figure = choice.figure_on(line) else panic("a suggestion has an amount")
+  label = match chosen_row(choice, line, none) {
+    some(row) => "Count line {number} as {kind_of(row).label}: {amount_of(row)}"
+    none => "Leave line {number} out"
+  }
+
+  Offer {
+    label,
+    how: "{as_sentence("Line {number} reads: {context_of(figure, line)}")} No character changes.",
+    effects: repair.effects,
+    changes: repair.changes,
+    settings: repair.settings,
   }
 }
 

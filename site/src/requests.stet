@@ -57,7 +57,7 @@ fn covered_lines(first: Int, last: Int, invoice: Invoice) -> List<Line> {
 }
 
 // The page's own amount is always the last figure, so a line that she hasn't set keeps that.
-fn choice_for(line: Line, kind: Kind?, place: Place?, invoice: Invoice) -> Choice {
+pub fn choice_for(line: Line, kind: Kind?, place: Place?, invoice: Invoice) -> Choice {
   earlier = invoice.choices.get(line.number)
   kept_place = earlier?.place else 1
   if kind is some(:left_out) {

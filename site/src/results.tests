@@ -379,11 +379,12 @@ test "she's told of a line with money that doesn't count, until it does" {
 }
 
 test "a failed addition names the line that it lacks, before its repairs" {
-  toner = each("60:00", "60. 00", "60.00 A", "60.00T")
+  (toner, count) = each(("60:00", 2), ("60. 00", 2), ("60.00 A", 3), ("60.00T", 3))
   tab = open_invoice("Paper 12.00\nToner {toner}\nTotal 72.00\nLate orders cost 5.00 extra")
   expect news(tab) == "Read 4 lines, and found 1 doubt."
   expect title(tab) == "The total on line 3 doesn't add up"
-  expect heard(tab).contains("Left out of the sums: line 2. There are 2 competing repairs.")
+  expect heard(tab).contains("Left out of the sums: line 2. There are {count} competing repairs.")
+  expect tab.is_visible("Count line 2 as added: 60.00") == (count == 3)
   expect tab.texts(css(".findings p")).last() == "Left out of the sums: line 2."
   expect tab.is_enabled("Change Paper from 12.00 to 72.00")
   expect tab.is_enabled("Change Total from 72.00 to 12.00")

@@ -9,8 +9,8 @@ import ./words { read_line }
 pub data Change { line: Int, at: Size, from: Text, to: Text }
 pub Change is Json
 
-// All that one choice does, to a line or to a run of them. `reopened` has the keys of the doubts that
-// it puts back in the queue.
+// All that one choice does, to a line or to a run of them. `reopened` has the keys of the doubts
+// that it puts back in the queue.
 pub data Counting { settings: List<Setting>, reopened: List<Text> }
 pub Counting is Json
 

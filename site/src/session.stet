@@ -157,6 +157,7 @@ fn fix_news(changes: [Change]) -> Text {
 pub fn take_repair(number: Int) {
   offers = @brief?.offers else return say_none_left()
   offer = offers.get(number - 1) else return announcer.say("There's no repair {number}.")
+  if not offer.settings.is_empty() { return count_as_chosen(offer.settings) }
   decide(:fix(offer.changes), fix_news(offer.changes))
 }
 
