@@ -1,6 +1,6 @@
 // The ways that a line can count, and what becomes of the page's reading once she has chosen.
 import json { Json }
-import ./figures { figures_of, is_printed_negative }
+import ./figures { figure_from_end, is_printed_negative }
 import ./labels { Role }
 import ./numbers { looks_like_amount }
 import ./rows { Row, first_rate, joined, telling_words }
@@ -53,7 +53,7 @@ pub fn kind_of(row: Row?) -> Kind {
   }
 }
 
-pub fn Choice.figure_on(self, line: Line) -> Word? { try figures_of(line).get((try @place) - 1) }
+pub fn Choice.figure_on(self, line: Line) -> Word? { figure_from_end(line, try @place) }
 
 // A choice lapses when its figure is gone.
 pub fn Choice.fits(self, line: Line) -> Bool {
@@ -74,14 +74,15 @@ table role_for(kind: Kind) -> Role? {
 fn row_at(amount: Word, line: Line, guess: Row?) -> Row {
   if guess is some(row) and row.amount.at == amount.at { return Row { ..row, amount } }
 
-  label = telling_words(line).filter(it => it.at < amount.at and not looks_like_amount(it.text))
+  words = telling_words(line.as_read())
+  label = words.filter(it => it.at < amount.at and not looks_like_amount(it.text))
   Row {
     label: joined(label),
     role: guess?.role else :item,
     amount,
     has_minus: guess?.has_minus else false,
     is_deduction: guess?.is_deduction else false,
-    rate: guess?.rate else first_rate(line.words),
+    rate: guess?.rate else first_rate(words),
     misread_quantity: guess?.misread_quantity,
   }
 }
@@ -97,6 +98,11 @@ pub fn chosen_row(choice: Choice, line: Line, guess: Row?) -> Row? {
 
   if kind is :added | :taken_off { return row }
   Row { ..row, has_minus: is_printed_negative(row.amount, line), pricing: none }
+}
+
+// A choice that has lapsed makes no difference.
+pub fn row_for(choice: Choice?, line: Line, guess: Row?) -> Row? {
+  if choice is some(it) and it.fits(line) { chosen_row(it, line, guess) } else { guess }
 }
 
 // The line with her figure as one word, so that it's doubted as an amount is, and any letters after

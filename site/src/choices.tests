@@ -27,7 +27,7 @@ test "added is always plus and taken off always minus, and the rest have the sig
     ("Refund 5.00 CR to card", "minus "),
     ("Refund 5.00CR to card", "minus "),
   )
-  expect Kind.all.map(kind => count_sentence(1, with_choice(line, 1, kind))) == [
+  expect Kind.all.map(kind => count_sentence(1, with_choice(line, 1, kind).rows)) == [
     "Line 1, added: 5.00.",
     "Line 1, taken off: 5.00.",
     "Line 1, tax: {sign}5.00.",
@@ -46,7 +46,7 @@ test "a line keeps its kind when she picks only its figure" {
     ("Total -42.50 8.50", "total: minus 42.50"),
     ("Paper 42.50 8.50 each", "left out"),
   )
-  expect count_sentence(1, with_choice(line, 1, none, 2)) == "Line 1, {expected}."
+  expect count_sentence(1, with_choice(line, 1, none, 2).rows) == "Line 1, {expected}."
 }
 
 test "a charge whose figure she picks doesn't start a section, as an item would" {

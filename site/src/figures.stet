@@ -9,7 +9,7 @@ import ./mixed { word_readings }
 import ./numbers { is_currency, looks_like_amount, read_cents }
 import ./references { is_date, month_names }
 import ./rows { has_minus, is_amount_after, is_telling, telling_words }
-import ./words { Line, Word, is_on, words_of }
+import ./words { Line, Word, is_on }
 
 fn number_at(line: Line, at: Int) -> Int? {
   as_digits((try line.words.get(at)).text).parse_digits(10)
@@ -72,9 +72,8 @@ fn amount_at(line: Line, at: Int) -> Word? {
   end = word.end() - letters_after_cents(word.text).size
   wide = line.word_between(whole.at, if end < word.end() { end } else { whole.end() })
   if has_one_stray(wide.text) or word_readings(wide.text).any(it => has_one_stray(it)) {
-    if not is_date_or_code(wide.text, line.words.filter(it => it.at < wide.at)) {
-      return Word { ..wide, is_damaged: true }
-    }
+    label = line.words[..at].last_items(4).filter(it => it.at < wide.at)
+    if not is_date_or_code(wide.text, label) { return Word { ..wide, is_damaged: true } }
   }
 
   narrow = line.word_between(word.at, end)
@@ -112,19 +111,27 @@ fn figure_at(line: Line, at: Int) -> Word? {
   if is_whole { line.word_between(word.at, word.end()) } else { none }
 }
 
-// The last figure comes first.
-pub fn figures_of(line: Line) -> List<Word> {
+fn last_figures(line: Line, count: Int?) -> List<Word> {
   claim every figure in result { is_on(figure, line) }
 
-  // The line's words may have been cut again since it was read.
-  scanned = Line { ..line, words: words_of(line) }
   var figures = List<Word>()
-  for at in reverse 0..scanned.words.size {
-    is_piece = figures.last() is some(next) and next.at <= scanned.words[at].at
-    if not is_piece and figure_at(scanned, at) is some(figure) { figures.push(figure) }
+  for at in reverse 0..line.words.size {
+    if figures.size == count { break }
+    is_piece = figures.last() is some(next) and next.at <= line.words[at].at
+    if not is_piece and figure_at(line, at) is some(figure) { figures.push(figure) }
   }
 
   figures
+}
+
+// The last figure comes first.
+pub fn figures_of(line: Line) -> List<Word> { last_figures(line.as_read(), none) }
+
+// The last figure's place is 1.
+pub fn figure_from_end(line: Line, place: Int) -> Word? {
+  claim if result is some(figure) { is_on(figure, line) }
+
+  try last_figures(line.as_read(), place).get(place - 1)
 }
 
 // Whether it has a minus or brackets. They may be beyond the letters after its cents, and needn't

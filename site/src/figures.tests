@@ -88,6 +88,10 @@ test "figures never overlap, and the page's amount is the last of them" (picks: 
   invoice = Invoice(picks.map(pick => pieces[pick]).join("") + "\n")
   figures = figures_of(invoice.lines[0])
   expect every at in 1..figures.size { figures[at].end() <= figures[at - 1].at }
+  expect every at in 0..=figures.size {
+    figure_from_end(invoice.lines[0], at + 1) == figures.get(at)
+  }
+
   for row in invoice.rows {
     expect figures.first() is some(last) and last.at == row.amount.at
     expect row.amount.text.strip_prefix(figures[0].text) is some(rest)

@@ -1,6 +1,6 @@
 // A text, with all that has been read from it.
 import ./accounting { accounts_for, body_of, is_printed_in }
-import ./choices { Choice, Setting, chosen_line, chosen_row, with_settings }
+import ./choices { Choice, Setting, chosen_line, chosen_row, row_for, with_settings }
 import ./damage { with_damage_marked }
 import ./ledger { read_sums, unread_total, with_payments_deducted }
 import ./numbers { read_cents }
@@ -62,6 +62,23 @@ pub fn Invoice.after(self, changes: [Change], settings: [Setting] = []) -> Invoi
   claim result.text == changed(@text, changes)
 
   Invoice(changed(@text, changes), with_settings(@choices, settings))
+}
+
+// The rows as they'd be with these settings. No text changes, so only their lines are read again.
+pub fn Invoice.rows_with(self, settings: [Setting]) -> List<Row> {
+  var rows = copy @rows
+  for setting in settings {
+    guess = row_on(setting.line, @guesses)
+    rows = with_row(rows, setting.line, row_for(setting.choice, @lines[setting.line - 1], guess))
+  }
+
+  rows
+}
+
+pub fn Invoice.sums_with(self, settings: [Setting]) -> List<Sum> {
+  claim result == @after([], settings: settings).sums
+
+  read_sums(@rows_with(settings))
 }
 
 pub fn Invoice.line_of(self, word: Word) -> read Line { @lines[word.line - 1] }

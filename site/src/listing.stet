@@ -19,12 +19,14 @@ pub fn amount_of(row: Row) -> Text {
   "{sign}{money(cents)}"
 }
 
-pub fn count_sentence(line: Int, invoice: Invoice) -> Text {
-  row = row_on(line, invoice.rows)
+pub fn count_sentence(line: Int, rows: [Row]) -> Text {
+  row = row_on(line, rows)
   amount = row.map(it => ": {amount_of(it)}") else ""
   "Line {line}, {kind_of(row).label}{amount}."
 }
 
 pub fn count_sentences(invoice: Invoice) -> List<Text> {
-  invoice.lines.filter(it => is_listed(it, invoice)).map(it => count_sentence(it.number, invoice))
+  invoice.lines
+    .filter(it => is_listed(it, invoice))
+    .map(it => count_sentence(it.number, invoice.rows))
 }

@@ -40,7 +40,7 @@ pub fn standing_of(id: Str, verdicts: [Verdict]) -> Standing {
 pub fn choice_verdict(settings: [Setting], invoice: Invoice, verdicts: [Verdict]) -> Verdict {
   claim result is :count(counting) and counting.settings == settings
 
-  altered = invoice.after([], settings: settings).sums.filter(sum => {
+  altered = invoice.sums_with(settings).filter(sum => {
     not invoice.sums.any(was => was.is_same_as(sum) and was.has_figures_of(sum))
   })
 

@@ -26,10 +26,9 @@ pub type Repair {
 }
 
 // It's none for a sum that the repair makes no difference to.
-fn effect_on(sum: Sum, earlier: [Sum]) -> Effect? {
+fn effect_on(sum: Sum, was: read Sum?) -> Effect? {
   claim if result is some(effect) { effect.sum == sum }
 
-  was: read Sum? = earlier.first_where(other => other.is_same_as(sum))
   did_match = was?.outcome() is some(:matches)
   impact: Impact = match sum.outcome() {
     :matches if did_match => return none
@@ -61,8 +60,10 @@ pub spec fn is_true_of(
 fn effects_of(repaired: [Sum], earlier: [Sum]) -> List<Effect> {
   claim every effect in result { effect.impact is :lost or repaired.has(effect.sum) }
 
-  lost = earlier.filter(sum => not repaired.any(other => other.is_same_as(sum)))
-  repaired.filter_map(sum => effect_on(sum, earlier))
+  places = Map.of(List.filled_by(earlier.size, at => at), at => (earlier[at].name, at))
+  names = Set.of(repaired.map(sum => sum.name))
+  lost = earlier.filter(sum => not names.has(sum.name))
+  repaired.filter_map(sum => effect_on(sum, earlier.get(places.get(sum.name) else -1)))
     + lost.map(sum => Effect { sum, impact: :lost })
 }
 
@@ -77,7 +78,7 @@ pub fn Repair.counting(invoice: Invoice, settings: [Setting]) -> Repair {
   claim result.changes.is_empty() and result.settings == settings
   claim is_true_of(result.effects, [], settings, invoice)
 
-  recounted = invoice.after([], settings: settings).sums
+  recounted = invoice.sums_with(settings)
   Repair { changes: [], settings, effects: effects_of(recounted, invoice.sums) }
 }
 

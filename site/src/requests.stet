@@ -95,8 +95,9 @@ pub fn settings_for(request: Request, invoice: Invoice) -> List<Setting> {
 
 // How the lines would count, and what that would do to the sums.
 pub fn outcome_sentences(settings: [Setting], invoice: Invoice) -> List<Text> {
-  recounted = invoice.after([], settings: settings)
-  var sentences = settings.first_items(max_lines_read).map(it => count_sentence(it.line, recounted))
+  first_few = settings.first_items(max_lines_read)
+  rows = invoice.rows_with(first_few)
+  var sentences = first_few.map(setting => count_sentence(setting.line, rows))
   if settings.size > max_lines_read { sentences.push("And so on, for {settings.size} lines.") }
 
   effects = Repair.counting(invoice, settings).effects
@@ -107,8 +108,9 @@ pub fn outcome_sentences(settings: [Setting], invoice: Invoice) -> List<Text> {
 // A comma between the figures could be taken for part of one.
 pub fn figures_sentence(line: Int, invoice: Invoice) -> Text {
   figures = figures_of(invoice.lines[line - 1]).map(figure => figure.text)
-  if figures.is_empty() { return "{count_sentence(line, invoice)} It has no figures." }
-  "{count_sentence(line, invoice)} Its figures, from the end: {figures.join("; ")}."
+  count = count_sentence(line, invoice.rows)
+  if figures.is_empty() { return "{count} It has no figures." }
+  "{count} Its figures, from the end: {figures.join("; ")}."
 }
 
 // A label for each place that she can pick, up to at least `picked`. In a run, each has the figure

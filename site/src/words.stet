@@ -91,7 +91,7 @@ fn is_label_before(start: Str, next: Char) -> Bool {
   start.size <= 4 and start.lower_ascii() is "no." | "nr." | "ref."
 }
 
-pub fn words_of(line: Line) -> List<Word> {
+fn words_of(line: Line) -> List<Word> {
   claim every word in result { is_on(word, line) }
 
   characters = line.text.char_list()
@@ -110,6 +110,12 @@ pub fn words_of(line: Line) -> List<Word> {
 
   if start is some(from) { words.push(line.word_between(from, at)) }
   words
+}
+
+// The line with the words that it was read with, before any were cut again.
+pub fn Line.as_read(self) -> Line {
+  bare = Line { ..self, words: [] }
+  Line { ..bare, words: words_of(bare) }
 }
 
 pub fn read_lines(text: Str) -> List<Line> {
