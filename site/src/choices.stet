@@ -97,7 +97,7 @@ pub fn chosen_row(choice: Choice, line: Line, guess: Row?) -> Row? {
   }
 
   if kind is :added | :taken_off { return row }
-  Row { ..row, has_minus: is_printed_negative(row.amount, line), pricing: none }
+  Row { ..row, has_minus: is_printed_negative(row.amount, line.as_read()), pricing: none }
 }
 
 // A choice that has lapsed makes no difference.
