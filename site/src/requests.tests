@@ -115,8 +115,6 @@ type Step =
   | retype(line: Number, Wording)
   | undo
 
-type Steps = List<Step> where it.size <= 8
-
 // The ticket's rules for one line, with none of the page's code.
 data Plain { wording: Wording, is_set: Bool = false, kind: Kind? = none, place: Int? = none }
 
@@ -205,7 +203,7 @@ fn take_step(edit review: Review, step: Step) {
 
 test "in any order of choices, edits and undoing, each line counts as a plain model says" (
   wordings: [Wording; 4],
-  steps: Steps,
+  steps: [Step; 30],
 ) {
   var lines = wordings.map(wording => Plain { wording }).list(), history = List<List<Plain>>()
   var review = Review(wordings.map(wording => "{wording.text}\n").join(""))
