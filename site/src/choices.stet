@@ -1,10 +1,11 @@
 // The ways that a line can count, and what becomes of the page's reading once she has chosen.
 import json { Json }
+import ./damage { is_recut }
 import ./figures { figure_from_end, is_printed_negative }
 import ./labels { Role }
 import ./numbers { looks_like_amount }
-import ./rows { Row, first_rate, joined, telling_words }
-import ./words { Line, Word }
+import ./rows { Row, first_rate, is_figure_on, joined, telling_words }
+import ./words { Line, Word, is_on }
 
 pub table Kind | label: Str {
   added        | "added"
@@ -30,8 +31,26 @@ pub Choice is Json
 pub data Setting { line: Int, choice: Choice? }
 pub Setting is Json
 
+// The last setting for a line is the one that counts.
+pub spec fn last_setting(line: Int, settings: [Setting]) -> Setting? {
+  last = try settings.last()
+  if last.line == line { last } else { last_setting(line, settings[..settings.size - 1]) }
+}
+
+spec fn choice_after(line: Int, choices: Map<Int, Choice>, settings: [Setting]) -> Choice? {
+  if last_setting(line, settings) is some(setting) { setting.choice } else { choices.get(line) }
+}
+
 pub fn with_settings(take choices: Map<Int, Choice>, settings: [Setting]) -> Map<Int, Choice> {
-  for setting in settings {
+  claim every line: Int {
+    result.get(line) == choice_after(line, old choices, settings)
+  }
+
+  for done, setting in settings {
+    invariant every line: Int {
+      choices.get(line) == choice_after(line, old choices, settings[..done])
+    }
+
     match setting.choice {
       some(choice) => choices[setting.line] = choice
       none => _ = choices.swap_remove(setting.line)
@@ -87,8 +106,52 @@ fn row_at(amount: Word, line: Line, guess: Row?) -> Row {
   }
 }
 
+spec fn has_printed_sign(row: Row, line: Line) -> Bool {
+  row.has_minus == is_printed_negative(row.amount, line.as_read())
+}
+
+// Whether a line with this row counts just as she said. It doesn't call `kind_of` or `role_for`, so
+// that one slip can't change both.
+pub spec fn is_as_chosen(row: Row?, choice: Choice, line: Line, guess: Row?) -> Bool {
+  counted = row else return choice.kind == :left_out or (choice.kind is none and guess is none)
+  has_kind = match choice.kind {
+    some(:added) => counted.role is :item and not counted.has_minus and not counted.is_deduction
+    some(:taken_off) => counted.role is :discount
+    some(:tax | :subtotal | :total | :due) => {
+      (choice.kind, counted.role) is (some(:tax), :tax)
+          | (some(:subtotal), :subtotal)
+          | (some(:total), :total)
+          | (some(:due), :due)
+        and has_printed_sign(counted, line)
+        and not counted.is_deduction
+    }
+    some(:left_out) => false
+    none => guess is some(was)
+      and (counted.role, counted.is_deduction) == (was.role, was.is_deduction)
+      and if was.role.is_tax_or_total() {
+        has_printed_sign(counted, line)
+      } else {
+        counted.has_minus == was.has_minus
+      }
+  }
+
+  is_multiplied = not counted.role.is_tax_or_total() and guess?.amount.at == counted.amount.at
+  has_kind
+    and counted.amount == choice.figure_on(line)
+    and counted.pricing == if is_multiplied { guess?.pricing } else { none }
+}
+
 // The row of a line that she has set. `guess` is the page's own.
 pub fn chosen_row(choice: Choice, line: Line, guess: Row?) -> Row? {
+  claim if choice.fits(line) { is_as_chosen(result, choice, line, guess) }
+  claim if result is some(row) {
+    is_on(row.amount, line) and every word: Word {
+      if is_figure_on(word, row) {
+        is_on(word, line) or (guess is some(was) and is_figure_on(word, was))
+      }
+    }
+  }
+
   kind = choice.kind else kind_of(guess)
   role = try role_for(kind)
   var row = row_at(try choice.figure_on(line), line, guess)
@@ -100,14 +163,11 @@ pub fn chosen_row(choice: Choice, line: Line, guess: Row?) -> Row? {
   Row { ..row, has_minus: is_printed_negative(row.amount, line.as_read()), pricing: none }
 }
 
-// A choice that has lapsed makes no difference.
-pub fn row_for(choice: Choice?, line: Line, guess: Row?) -> Row? {
-  if choice is some(it) and it.fits(line) { chosen_row(it, line, guess) } else { guess }
-}
-
 // The line with her figure as one word, so that it's doubted as an amount is, and any letters after
 // it aren't. Leaving a line out raises no new doubt about it.
 pub fn chosen_line(choice: Choice, line: Line, guess: Row?) -> Line {
+  claim is_recut(result, line)
+
   figure = choice.figure_on(line) else return line
   is_left_out = (choice.kind else kind_of(guess)) is :left_out
   if is_left_out and figure.is_damaged { line } else { line.with_word(figure) }

@@ -52,7 +52,7 @@ test "a line of hours can be left out, which leaves the real doubt" {
   tab.press("tab")
   tab.press("tab")
   expect tab.is_focused("Count it as")
-  tab.type("Count it as", "Left out")
+  for _ in Kind.all { tab.press("down") }
   tab.press("tab")
   tab.press("enter")
 

@@ -4,7 +4,7 @@ import ./invoice { Invoice }
 import ./mixed { end_readings, max_readings, number_readings, word_readings }
 import ./numbers { is_amount, read_cents }
 import ./references { Spelling, are_one_number, find_disagreements, labeled_numbers }
-import ./repairs { Repair, adds_leading_zero, balancing_changes, ranked, repairs_for }
+import ./repairs { Repair, adds_leading_zero, balancing_changes, is_true_of, ranked, repairs_for }
 import ./review { Change, stands_at }
 import ./rows { misread_rates }
 import ./suggestions { suggestions_for }
@@ -134,6 +134,20 @@ pub fn Doubt.suggestions(self, invoice: Invoice) -> List<Repair> {
 
 // In a tie, a change to the characters comes first.
 pub fn Doubt.repairs(self, invoice: Invoice) -> List<Repair> {
+  claim result.size == @options().size + @suggestions(invoice).size
+  claim every repair in @suggestions(invoice) { result.has(repair) }
+  claim every changes in @options() {
+    any repair in result { repair.changes == changes }
+  }
+
+  claim every repair in result {
+    (if repair.settings.is_empty() {
+      @options().has(repair.changes)
+    } else {
+      repair.changes.is_empty()
+    }) and is_true_of(repair.effects, repair.changes, repair.settings, invoice)
+  }
+
   ranked(repairs_for(invoice, @options()) + @suggestions(invoice))
 }
 

@@ -51,8 +51,10 @@ pub spec fn is_true_of(
 ) -> Bool {
   every effect in effects {
     if effect.impact is :fixed {
-      invoice.after(changes, settings: settings).sums.has(effect.sum)
-        and matches_to_the_cent(effect.sum)
+      matches_to_the_cent(effect.sum)
+        and if invoice.after(changes, settings: settings) returns after {
+          after.sums.has(effect.sum)
+        }
     }
   }
 }
@@ -201,7 +203,9 @@ pub fn repairs_for(invoice: Invoice, options: [List<Change>]) -> List<Repair> {
   }
 
   claim every repair in result {
-    options.has(repair.changes) and is_true_of(repair.effects, repair.changes, [], invoice)
+    options.has(repair.changes)
+      and repair.settings.is_empty()
+      and is_true_of(repair.effects, repair.changes, [], invoice)
   }
 
   ranked(options.map(changes => Repair(invoice, changes)))

@@ -67,7 +67,21 @@ pub fn choice_for(line: Line, kind: Kind?, place: Place?, invoice: Invoice) -> C
   Choice { kind: kind else earlier?.kind, place: place else kept_place }
 }
 
+spec fn is_asked_for(setting: Setting, request: Request) -> Bool {
+  request.first <= setting.line <= request.last and match request.wish {
+    :page_reading => setting.choice is none
+    :set(kind, place) => setting.choice is some(choice)
+      and (kind is none or choice.kind == kind)
+      and (place is none or kind is some(:left_out) or choice.place == place)
+  }
+}
+
 pub fn settings_for(request: Request, invoice: Invoice) -> List<Setting> {
+  // No line outside her run is set, and each that is has the kind and the figure that she picked.
+  claim if succeeds {
+    every setting in result { is_asked_for(setting, request) }
+  }
+
   lines = covered_lines(request.first, request.last, invoice)
   if lines.is_empty() { fail Obstacle.nothing_listed }
 
@@ -80,6 +94,8 @@ pub fn settings_for(request: Request, invoice: Invoice) -> List<Setting> {
   if kind is none and place is none { fail Obstacle.nothing_picked }
   var settings = List<Setting>()
   for line in lines {
+    invariant every setting in settings { is_asked_for(setting, request) }
+
     choice = choice_for(line, kind, place, invoice)
     if choice.fits(line) {
       settings.push(Setting { line: line.number, choice })

@@ -53,10 +53,28 @@ pub fn row_on(line: Int, rows: [Row]) -> Row? { try rows.first_where(it => it.am
 
 // The rows with this one in place of any that's on the line.
 pub fn with_row(take rows: List<Row>, line: Int, row: Row?) -> List<Row> {
+  proved require are_in_order(rows) and (row is none or row?.amount.line == line)
+  claim are_in_order(result)
+  claim every other in result { other == row or rows.has(other) }
+  claim every number: Int {
+    row_on(number, result) == if number == line { row } else { row_on(number, rows) }
+  }
+
   at = rows.find_where(it => it.amount.line >= line) else rows.size
   if rows.get(at)?.amount.line == line { _ = rows.remove(at) }
   if row is some(counted) { rows.insert(at, counted) }
   rows
+}
+
+// Rows that are in order are settled by what's on each line.
+pub proof fn are_same_rows(a: [Row], b: [Row]) {
+  require are_in_order(a), are_in_order(b)
+  require every number: Int { row_on(number, a) == row_on(number, b) }
+  claim a == b
+
+  if a.first() is some(first) { prove row_on(first.amount.line, a) == first }
+  if b.first() is some(first) { prove row_on(first.amount.line, b) == first }
+  if not a.is_empty() and not b.is_empty() { are_same_rows(a[1..], b[1..]) }
 }
 
 // What the headings over the items say about their quantities. With a column for tax or discount,
