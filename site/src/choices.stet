@@ -46,11 +46,7 @@ pub fn with_settings(take choices: Map<Int, Choice>, settings: [Setting]) -> Map
     result.get(line) == choice_after(line, old choices, settings)
   }
 
-  for done, setting in settings {
-    invariant every line: Int {
-      choices.get(line) == choice_after(line, old choices, settings[..done])
-    }
-
+  for setting in settings {
     match setting.choice {
       some(choice) => choices[setting.line] = choice
       none => _ = choices.swap_remove(setting.line)

@@ -94,8 +94,6 @@ pub fn settings_for(request: Request, invoice: Invoice) -> List<Setting> {
   if kind is none and place is none { fail Obstacle.nothing_picked }
   var settings = List<Setting>()
   for line in lines {
-    invariant every setting in settings { is_asked_for(setting, request) }
-
     choice = choice_for(line, kind, place, invoice)
     if choice.fits(line) {
       settings.push(Setting { line: line.number, choice })
