@@ -22,9 +22,10 @@ pub Kind is Json
 // Where a figure is on its line. The last is 1.
 pub type Place = Int where 1 <= it
 
-// With no kind, a line keeps the one that the page gives it. With no place it has no amount, which
-// only suits a line that's left out.
-pub data Choice { kind: Kind?, place: Place? }
+// With no kind, a line has the one that the page gives it. If an edit then stops the page from
+// counting it, it keeps `former_kind`. With no place it has no amount, which only suits a line
+// that's left out.
+pub data Choice { kind: Kind?, place: Place?, former_kind: Kind? = none }
 pub Choice is Json
 
 // With no choice, the line goes back to the page's reading.
@@ -70,6 +71,11 @@ pub fn kind_of(row: Row?) -> Kind {
 
 pub fn Choice.figure_on(self, line: Line) -> Word? { figure_from_end(line, try @place) }
 
+// It's none if the page's own kind stands.
+fn Choice.kind_over(self, guess: Row?) -> Kind? {
+  if @kind is none and guess is none { @former_kind } else { @kind }
+}
+
 // A choice lapses when its figure is gone.
 pub fn Choice.fits(self, line: Line) -> Bool {
   if @place is none { @kind is some(:left_out) } else { @figure_on(line) is not none }
@@ -109,12 +115,17 @@ spec fn has_printed_sign(row: Row, line: Line) -> Bool {
 // Whether a line with this row counts just as she said. It doesn't call `kind_of` or `role_for`, so
 // that one slip can't change both.
 pub spec fn is_as_chosen(row: Row?, choice: Choice, line: Line, guess: Row?) -> Bool {
-  counted = row else return choice.kind == :left_out or (choice.kind is none and guess is none)
-  has_kind = match choice.kind {
+  kind: Kind? = match (choice.kind, guess) {
+    (none, none) => choice.former_kind else :left_out
+    (said, _) => said
+  }
+
+  counted = row else return kind == :left_out
+  has_kind = match kind {
     some(:added) => counted.role is :item and not counted.has_minus and not counted.is_deduction
     some(:taken_off) => counted.role is :discount
     some(:tax | :subtotal | :total | :due) => {
-      (choice.kind, counted.role) is (some(:tax), :tax)
+      (kind, counted.role) is (some(:tax), :tax)
           | (some(:subtotal), :subtotal)
           | (some(:total), :total)
           | (some(:due), :due)
@@ -148,10 +159,10 @@ pub fn chosen_row(choice: Choice, line: Line, guess: Row?) -> Row? {
     }
   }
 
-  kind = choice.kind else kind_of(guess)
+  kind = choice.kind_over(guess) else kind_of(guess)
   role = try role_for(kind)
   var row = row_at(try choice.figure_on(line), line, guess)
-  if choice.kind is not none {
+  if choice.kind_over(guess) is not none {
     row = Row { ..row, role, has_minus: false, is_deduction: false }
   }
 
@@ -165,6 +176,6 @@ pub fn chosen_line(choice: Choice, line: Line, guess: Row?) -> Line {
   claim is_recut(result, line)
 
   figure = choice.figure_on(line) else return line
-  is_left_out = (choice.kind else kind_of(guess)) is :left_out
+  is_left_out = (choice.kind_over(guess) else kind_of(guess)) is :left_out
   if is_left_out and figure.is_damaged { line } else { line.with_word(figure) }
 }

@@ -64,7 +64,12 @@ pub fn choice_for(line: Line, kind: Kind?, place: Place?, invoice: Invoice) -> C
     return Choice { kind, place: if figures_of(line).is_empty() { none } else { kept_place } }
   }
 
-  Choice { kind: kind else earlier?.kind, place: place else kept_place }
+  var choice = Choice { kind: kind else earlier?.kind, place: place else kept_place }
+  if choice.kind is none {
+    choice.former_kind = kind_of(row_on(line.number, invoice.rows))
+  }
+
+  choice
 }
 
 spec fn is_asked_for(setting: Setting, request: Request) -> Bool {

@@ -56,6 +56,13 @@ test "a kind and a figure can be set one after the other, even by way of leaving
   expect count_sentences(granted(columns, requests))[0] == "Line 1, tax: 42.50."
 }
 
+test "a line whose figure she picked goes on counting when an edit hides it from the page" {
+  invoice = granted(columns, [wishing(1, 1, none, 2)])
+  (edit_to, expected) = each(("Paper 42.50 0", "added"), ("Total 42.50 8.50", "total"))
+  edited = invoice.after([invoice.lines[0].whole().change_to(edit_to)])
+  expect count_sentences(edited)[0] == "Line 1, {expected}: 42.50."
+}
+
 test "any one line can be set, and is then in the list until it's returned" {
   text = "Rent 1500\nThank you"
   requests = [wishing(1, 1, :added), wishing(2, 2, :left_out)]
@@ -116,13 +123,22 @@ type Step =
   | undo
 
 // The ticket's rules for one line, with none of the page's code.
-data Plain { wording: Wording, is_set: Bool = false, kind: Kind? = none, place: Int? = none }
+data Plain {
+  wording: Wording,
+  is_set: Bool = false,
+  kind: Kind? = none,
+  place: Int? = none,
+  heard_as: Kind = :left_out,
+}
 
 fn Plain.figure(self, place: Int) -> Text? {
   "{try @wording.figures.words().list().get(place - 1)}"
 }
 
-fn Plain.counts_as(self) -> Kind { @kind else @wording.kind }
+fn Plain.counts_as(self) -> Kind {
+  @kind else if @wording.kind is :left_out { @heard_as } else { @wording.kind }
+}
+
 fn Plain.is_listed(self) -> Bool { @is_set or @wording is not :whole | :prose }
 
 fn Plain.sentence(self, line: Int) -> Text {
@@ -152,7 +168,14 @@ fn after_step(lines: [Plain], step: Step) -> List<Plain>? {
       }
       :set(_, _, kind, picked) => {
         place = picked.map(it => Int(it)) else was.place else 1
-        set = Plain { ..was, is_set: true, kind: kind else was.kind, place }
+        set = Plain {
+          ..was,
+          is_set: true,
+          kind: kind else was.kind,
+          place,
+          heard_as: was.counts_as(),
+        }
+
         if was.figure(place) is none and set.counts_as() is :left_out { continue }
         _ = try was.figure(place)
         now[at] = set
