@@ -255,6 +255,15 @@ test "a long invoice with a hundred competing repairs has them all announced" {
   expect heard(tab).count("Makes the total on line 302 match to the cent.") == 100
 }
 
+test "in the longest text, every line that could be left out to make the total match is announced" {
+  set_time_limit(120s)
+  tab = open_invoice("Widget 1.11\n".repeat(999) + "Total 1,107.78")
+  expect heard(tab).count("Makes the total on line 1000 match to the cent.") == 999
+  tab.press("alt+9")
+  expect heard(tab)
+    == "The one sum matches to the cent. Counted as you chose: line 9. Left out of the sums: line 9."
+}
+
 test "an invoice for fifty orders has no repair that overwrites their numbers" {
   tab = open_invoice(List.filled_by(50, at => "Order {10_400 + at}\nPaper 2.00\n").join(""))
   expect title(tab) == "A reference is spelled 50 ways"

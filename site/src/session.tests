@@ -1,5 +1,5 @@
 import test_tabs { BrowserTab, css, wait }
-import ./helpers { corrected, only_text, open_invoice }
+import ./helpers { corrected, only_text, open_invoice, pick_line }
 import ./voice { Voice }
 
 with test_tabs, Voice = SilentVoice {}
@@ -157,4 +157,17 @@ test "a double click on any button does to the review what one click does" {
     :undo => 1
     else => 2
   }
+}
+
+test "with “Read aloud” on, the form reads out a line's figures and what her choice would do" {
+  tab = open_invoice("Ink 4.00 1.00\nTotal 4.00")
+  tab.click("Read aloud")
+  tab.press("alt+c")
+  pick_line(tab, "Line", 1)
+  tab.type("Its amount is", "The second figure from the end: 4.00")
+  expect Voice.speak.calls.last_items(3).map(call => call.args.text) == [
+    "Line 2, total: 4.00. Its figures, from the end: 4.00.",
+    "Line 1, added: 1.00. Its figures, from the end: 1.00; 4.00.",
+    "Line 1, added: 4.00. Makes the total on line 2 match to the cent.",
+  ]
 }
