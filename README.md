@@ -44,8 +44,23 @@ run, or returns them to the page's reading. She hears what that would do before 
 - Any one line can be set, but a run covers only the lines in the list. If one lacks the figure that
   it needs, the whole choice is refused. A line that's left out needs none.
 - If she picks no figure, a line keeps its amount, or the figure that she picked before, or else uses
-  its last. If she picks no kind, it keeps the one that she set before, or else goes on as the page
-  lists it, so a line that's left out stays out.
+  its last. If she picks no kind, it keeps the one that she set before, or else has the page's, so a
+  line that's left out stays out. If an edit then hides it from the page, it keeps the kind that it had.
+
+**Figures** are counted from the line's end, and there's no limit on how many. One is an amount, even
+with one stray character, as in "E60.00" or "60:00", or a whole number such as "1500" or "1,500".
+- Whatever the page would take for the line's amount is its last figure, even "55.5" or "14/02" at the
+  end of a total. Otherwise "2.5", "3x", "A4" and "£45/hr" aren't figures, and nor is a number of ten
+  thousand million or more.
+- A rate is a number before "%" or "per cent". A date is "31.01.27", "14/02", "31 01 27", or a day or
+  a year beside a month's name. So "Rent January 2000" and "Pens 12 10 27" have no figure until they're
+  edited, but "Pens 2 10 20" has three. "31.01" is taken for an amount.
+- Any other whole number is a figure, even a phone's. A time such as "10:30", or a size such as "1.5L",
+  is a damaged amount.
+- Pieces aren't joined. "60. 00" and "1 200,00" are two figures each, and ".50" is the whole number 50,
+  so such a line has to be edited first.
+- Letters are set aside only if they touch the cents and end the word. The O of "£1,50O" is taken for a
+  misread zero instead.
 
 **The sums** are then found as for any invoice, and every other line keeps its kind, sign and amount.
 - Added is always plus, like an item, and taken off always minus, like a discount. The other kinds
@@ -74,13 +89,14 @@ Stet's experimental model of a page. None says what a view draws, or what reache
 **No character changes without her verdict.** The corrected text is never stored. It's worked out
 from the scan and a list of verdicts.
 - Proved: the scan never changes. The corrected text is the scan with each fix's own characters
-  swapped and no others, so keeping and asking change nothing. Undo removes just the last verdict.
+  swapped and no others, so keeping, asking and choosing change nothing. Undo removes just the last
+  verdict.
 - Proved: what's handed over to be saved is a new review with no verdicts, or the old one with one
   verdict added or the last removed. The only other write is forgetting the invoice, which is only
   done after a yes. Writing it to the browser's storage is only tested.
 - Checked by the compiler, for every handler and task: a verdict can only be given or undone by way
-  of the shortcuts, their buttons, a repair's button, or submitting the form. The code that moves,
-  repeats, spells, copies, downloads, opens a form or previews a correction can't save the review.
+  of the shortcuts, their buttons, a repair's button, or submitting a form. The code that moves,
+  repeats, spells, copies, downloads, opens a form or gives its preview can't save the review.
 - Only tested: that each of those buttons and keys gives the verdict that it names, or none, and that
   a double click or a held key gives only one. That's compared with a plain list, over drawn steps.
 - Only tested: a tab that has missed what another saved doesn't save over it or forget it. It drops
@@ -95,13 +111,30 @@ from the scan and a list of verdicts.
 - Only tested: that no line or word is skipped, that line numbers follow the line breaks, that a
   repair's changes don't overlap and so pass that check, and that its spelled-out words match them.
 
+**A line that she has set counts just as she said, and no other line changes.**
+- Proved, given the choices that stand and each line's figures: a line that's set has her kind and her
+  figure, or doesn't count if it's left out. Added is plus, taken off is minus, and the other kinds have
+  the sign that was found on it. It's multiplied only as above. A choice is dropped just when its figure
+  isn't found. Every other line has the kind, sign and amount that it would have with no choices.
+- Proved: what the form asks for sets no line outside her run, and each that it does set gets the kind
+  that she picked, and her figure unless she's leaving it out.
+- Only tested: finding a line's figures and their signs, which lines a run covers or refuses, which
+  choices stand after edits and undoing, and the list. Drawn runs of steps are compared with a plain
+  model. That the form's fields ask for what they say, that she's told of a lapse, and that a kept sum
+  comes back are only tested too.
+
+**She's never told that the sums match without hearing that her choices are in them.** That's in the
+closing words and the "Sums" list. A repair's own "Makes the total match" doesn't repeat it.
+- Proved: while any choice stands, the closing words have "Counted as you chose", with sums or without.
+- Only tested: the line numbers in that sentence, and the "Sums" list.
+
 **Each amount that counts is in its total's sum, once, with the right sign.**
-- Proved, given the lines as they were read: each amount with a subtotal, total or amount due below
-  it is a term of the sum that ends in the next one, and of no other addition. Each subtotal or total
-  is a term of the next that builds on it, which a subtotal of new items doesn't. Every term is one of
-  those lines' figures, and is negative just when it has a minus, or is a discount, a deduction, or a
-  payment below a total or a subtotal. Each line with a quantity and a price has a sum that
-  multiplies them.
+- Proved, given the lines as they were read or set: each amount with a subtotal, total or amount due
+  below it is a term of the sum that ends in the next one, and of no other addition. Each subtotal or
+  total is a term of the next that builds on it, which a subtotal of new items doesn't. Every term is
+  one of those lines' figures, and is negative just when it has a minus, or is a discount, a
+  deduction, or a payment below a total or a subtotal that the page itself found. Each line with a
+  quantity and a price has a sum that multiplies them.
 - Proved: if every sum matches, each total and amount due is what all the amounts above it come to,
   starting from any total that's the first of them.
 - Totals that are announced at the top, above the items, are left out of those claims. Comparing them
@@ -114,10 +147,10 @@ purpose. Whenever sums are reported, the closing words and the "Sums" list add "
 lines 2, 5 and 6.", or for more than five, "Left out of the sums: 8 lines, from line 2 on." The list
 gives each one's text too. A failed addition says the same before its repairs, of the lines between
 its total and the subtotal, total or amount due before it. It isn't a doubt.
-- Proved: the lines that are picked are just those on which money was recognized and no amount counts.
-  If there are any, and there are sums, the closing words have the sentence for them. So she isn't
-  told that the sums match with no more said. A failed addition's announcement has the sentence for
-  just its own lines.
+- Proved: the lines that are picked are just those on which no amount counts, though money was
+  recognized there or the page would have counted one. If there are any, and there are sums, the
+  closing words have the sentence for them. So she isn't told that the sums match with no more said. A
+  failed addition's announcement has the sentence for just its own lines.
 - Only tested: recognizing money, the line numbers in the sentence, and the "Sums" list.
 
 **She's warned of a total that a space may have split.** That's a subtotal, total or amount due with
@@ -128,14 +161,16 @@ or "amount due" where it's one of those. It isn't a doubt.
 - Proved: if there are sums, the closing words have that sentence for each such total that was found.
 - Only tested: finding them, and the "Sums" list.
 
-**A repair is said to fix a total only when the sum then matches to the cent.** The repair is tried
-on a copy of the text, and that copy is read afresh.
+**A repair or a choice is said to fix a total only when the sum then matches to the cent.** A repair
+is tried on a copy of the text, and that copy is read afresh, with her choices.
 - Proved: an offer, suggested or typed, marks a sum as fixed only if that sum is read from the text
-  that its own changes give, and matches. Of the sentences on what a repair does, just those about a
-  fixed sum end in "match to the cent."
+  that its own changes give, and matches. So does a choice, suggested or made in the form, whose
+  quicker trial gives just the sums that a fresh reading would. Of the sentences on what a repair
+  does, just those about a fixed sum end in "match to the cent."
 - Proved: an addition matches only if it's exact, and a product or a percentage if it's the nearest
   cent, with half a cent going up and signs ignored. A sum with an unreadable figure never matches.
   Every sum that was found and is out becomes a doubt, and stays in the queue until it's kept or saved.
+  After that, only a choice puts it back.
 - Only tested: reading the figures, keeping a damaged amount in its sums, that she hears of every sum
   that a repair fixes or breaks, that no two doubts share a verdict, and the rest of the wording.
 
@@ -168,6 +203,9 @@ offered. A word's other readings stop at 16, and she then hears "There are more 
 - Proved: every candidate of a failed sum that makes it match is kept, and the doubt has an offer
   for each repair. The announcement of the current doubt has every offer's label, its number if there
   are several, and all its details. The label ends in what the repair would put.
+- Proved: each choice that's suggested is for one line, changes no character, makes that addition match,
+  and has an offer. Only tested: that none is missed, which is compared with trying every choice afresh,
+  and their wording and order.
 - Only tested: listing the candidates and putting each into the sum, which for digits is compared
   with a separate plain search. Finding mixed characters, damaged amounts and references, and their
   readings, is only tested too, as is drawing each offer and handing it to the screen reader.
@@ -301,16 +339,20 @@ digits, or are written as "20-45-77" and "204677", are taken to be different cod
 
 - It can't find a misread character that looks ordinary and is in no sum or repeated reference. Nor
   does it search for two wrong digits in one sum, though you can type any correction.
-- It knows English labels, and amounts that end their line and have two decimals or a currency. It
-  misreads thousands that are grouped by spaces, as in "1 200,00". The "Sums" list says exactly what
-  was checked.
+- It knows English labels, and by itself only amounts that end their line and have two decimals or a
+  currency. It misreads thousands that are grouped by spaces, as in "1 200,00". The "Sums" list says
+  exactly what was checked.
 - It doubts a sound invoice, perhaps with a wrong repair, for these wordings: "c/f" and "b/f", "Carried
   to next page", a "Gift voucher" or "Less sugar jam" that's sold, "Security deposit" below a subtotal,
   "Balance paid", "Colgate Total", "Total hours 14.00", "Delivered at 10.30", and "VAT" and "Net"
   repeated below the total. So it does for an amount due at the top, if the first item is a "Tax
-  return" or no total is below.
+  return" or no total is below. Most of these can be put right with "Count a line".
+- Her choices don't change how totals are laid out. A total with nothing counted above it and an added
+  line straight below is taken to be announced at the top, and an added line makes the next subtotal one
+  of new items.
 - A browser's crash can lose up to a minute of her verdicts, by Stet's guide. That hasn't been tried.
-- "Read aloud" speaks the announcements, and not the names of buttons or the question on forgetting.
+- "Read aloud" speaks the announcements and the forms' previews, and not the names of buttons and
+  fields, the lists, or the question on forgetting.
 - A tax rate is checked only when the one tax follows the one subtotal. A quantity is multiplied by
   its price only when there's no column for tax or discount, and "Paper 2S 2.00 50.00" isn't with no
   headings. Signs are ignored, so "Paper -2 5.00 10.00" matches. She isn't told which lines weren't
@@ -319,7 +361,8 @@ digits, or are written as "20-45-77" and "204677", are taken to be different cod
   "1B,BBB.BB", the right reading may be cut until the other is mended, unless another sum finds it.
   Where a sum matches whatever a figure reads, as a tax of 0% does, all its readings are offered.
 - It takes up to 1,000 lines and 100,000 characters. A total with 100 competing repairs among 300
-  lines takes about two seconds to announce.
+  lines takes about two seconds to announce, and one with 999 suggested choices two to seven.
+- An earlier version of the page can't open a review that has a choice in it.
 
 ## The code
 
@@ -329,19 +372,23 @@ It's all in site/src. The rules have no vars or views.
 |-|-|
 | Verdicts | review, queue, corrections |
 | Reading an invoice | words, numbers, labels, damage, rows, ledger, sums, invoice |
+| Her choices | figures, choices, requests, suggestions |
 | What the sums may have missed | left_out, splits |
 | What the claims on sums mean | accounting |
 | Doubts and repairs | lookalikes, mixed, references, repairs, doubts |
-| Wording | spelling, phrases, offers, briefs, questions, summary |
+| Wording | spelling, phrases, offers, briefs, questions, summary, listing |
 | State, speech and keys | session, settings, announcer, voice, voice_choice, copier, keys |
-| Views | app, start_screen, doubt_card, tiles, correction_dialog, text_panel, results, exports, help |
+| Views | app, start_screen, doubt_card, tiles, correction_dialog, count_dialog, text_panel, results, exports, help |
 
 Of Stet's parts, it uses the look, icons, dialog, toasts, shortcuts and the file button of uploads.
 It leaves these:
 - code_view marks one range of lines, and the text here needs single words marked and a note in words
   on each line.
 - diff_view would show a change from O to 0 by appearance, which is the very trouble.
-- data_table has nothing to sort or filter here, and a sum's figures are quicker to hear as a list.
+- data_table has nothing to sort or filter here, and a sum's figures, or how the lines count, are
+  quicker to hear as a list.
+- combobox picks by typing, and "Count a line" only needs the browser's own selects, as "Edit a line"
+  does.
 - tabs would hide the results from a screen reader's list of headings.
 - extra/undo keeps copies of a value, and the saved verdicts are already a history that outlasts a
   reload.
