@@ -28,7 +28,7 @@ need Alt, since screen readers keep single letters for themselves. "Help and key
 | K, A, T | Keeps it as it is, asks a colleague, or types a correction |
 | R, S | Repeats the announcement, or spells it out |
 | N, P | Goes to the next or previous doubt |
-| U, L, C | Undoes a verdict, edits any line, or says how a line counts |
+| U, L, B, C | Undoes a verdict, edits any line, splits one, or says how one counts |
 
 When your colleague replies, "Answer question 1" brings that doubt back.
 
@@ -80,6 +80,28 @@ counted as a fix, and isn't in the text or the questions that she copies.
 - It survives edits to its line, and keeps its figure's place from the end. If an edit leaves no figure
   there, it lapses and she's told, even for a line that she left out. Only Undo brings it back.
 - While any stands, the closing words and the "Sums" list add "Counted as you chose: line 2."
+
+## Splitting a line
+
+Where the scanner ran two lines together, "Split a line" parts them before the word that she picks.
+She hears both halves first, and what that would do to the sums, with the lines numbered as they'd then
+be. Lines can't be joined, except by Undo, and a typed correction still stays on its own line.
+- A word is whatever stands between spaces or tabs, so a space that doesn't break is part of one.
+- The spaces and tabs before it give way to the text's first line break, or else a newline. A carriage
+  return with no newline after it isn't a line break, here or anywhere on the page.
+- It's refused for a line with fewer than two words, or if it would make more than 1,000 lines, or add a
+  character past 100,000. Only a carriage return and a newline, in place of one space or tab, add one.
+
+**A split is a verdict,** and counts as one fix. Both halves are marked as changed. What she has already
+done moves down with its lines: the "changed" marks, her choices, and the doubts that she kept or saved.
+- A choice on the split line goes with the half that has its figure, even a choice to leave the line out,
+  and the page reads the other half. With no figure it stays on the first half. If its figure is no longer
+  one, as "55.5" isn't once it's parted from "Total", it lapses. She hears which before she confirms.
+- A doubt stays kept or saved while it's about the same words in the same places, and for a sum, the same
+  signs and the same shortfall. Any other is open, even if an edit later makes it read as one that she
+  had settled before the split.
+- A sum that ended on the split line is compared with the one of its kind on the half that has its figure,
+  or else on the other half. With neither, she hears that it's no longer checked.
 
 ## The rules, and how far they're checked
 
