@@ -2,14 +2,11 @@
 import icons { Icon }
 import uploads
 import ./announcer
+import ./capacity { max_characters, max_lines }
 import ./samples
 import ./session
 import ./spelling { spell }
 import ./tiles { Tiles }
-
-// The search for repairs slows with the square of the length, and far past this it would hang.
-const max_lines = 1000
-const max_characters = 100_000
 
 fn problem_with(text: Str) -> Text? {
   if text.is_blank() {

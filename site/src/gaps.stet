@@ -1,0 +1,65 @@
+// Finds the gap at which she'd split a line. A word here is whatever stands between spaces or tabs,
+// marks and all, which isn't how words.stet cuts them for reading.
+import ./capacity { max_characters, max_lines }
+import ./invoice { Invoice }
+import ./review { Change }
+import ./words { Line }
+
+pub type Hindrance = no_words(line: Int) | one_word(line: Int) | too_many_lines | too_long
+
+pub fn Hindrance.explained(self) -> Text {
+  match self {
+    :no_words(line) => "Line {line} is blank, so it can't be split."
+    :one_word(line) => "Line {line} has only one word, so it can't be split."
+    :too_many_lines =>
+      "A split would take the text past its limit of {max_lines.with_commas()} lines."
+    :too_long =>
+      "A split would take the text past its limit of {max_characters.with_commas()} characters."
+  }
+}
+
+fn is_spacing(byte: u8) -> Bool { byte is ' ' | '\t' }
+
+fn word_starts(text: [u8]) -> List<Int> {
+  var starts = List<Int>()
+  for at, byte in text {
+    if not is_spacing(byte) and (at == 0 or is_spacing(text[at - 1])) { starts.push(at) }
+  }
+
+  starts
+}
+
+pub fn spaced_words(line: Line) -> List<Text> {
+  word_starts(line.text).map(start => {
+    rest = line.text[start..]
+    "{rest[..(rest.bytes.find_where(is_spacing) else rest.size)]}"
+  })
+}
+
+fn first_break(text: Str) -> Text {
+  at = text.bytes.find('\n') else return "\n"
+  if text.bytes.get(at - 1) == '\r' { "\r\n" } else { "\n" }
+}
+
+// The change that makes this word begin a new line. Both count from 1.
+pub fn break_before(word: Int, number: Int, invoice: Invoice) -> Change {
+  require word >= 2
+
+  line = invoice.lines[number - 1]
+  starts = word_starts(line.text)
+  if starts.is_empty() { fail Hindrance.no_words(number) }
+  if starts.size == 1 { fail Hindrance.one_word(number) }
+  if invoice.lines.size >= max_lines { fail Hindrance.too_many_lines }
+
+  end = starts[word - 1]
+  last_kept = line.text.bytes[..end].find_last_where(byte => not is_spacing(byte))
+    else panic("there's a word before it")
+  gap = line.word_between(line.at + last_kept + 1, line.at + end)
+    .change_to(first_break(invoice.text))
+
+  // Her typing may have passed the limit already, and then a split that adds nothing isn't to
+  // blame.
+  growth = gap.to.size - gap.from.size
+  if growth > 0 and invoice.text.char_count() + growth > max_characters { fail Hindrance.too_long }
+  gap
+}
