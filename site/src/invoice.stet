@@ -5,6 +5,7 @@ import ./choices {
 }
 import ./damage { is_recut, with_damage_marked }
 import ./ledger { read_sums, unread_total, with_payments_deducted }
+import ./moves { moved_choices }
 import ./numbers { read_cents }
 import ./review { Change, changed }
 import ./rows { Row, are_in_order, are_same_rows, has_words_from, read_rows, row_on, with_row }
@@ -166,6 +167,12 @@ pub fn Invoice.after(self, changes: [Change], settings: [Setting] = []) -> Invoi
   claim result.text == changed(@text, changes)
 
   Invoice(changed(@text, changes), with_settings(@choices, settings))
+}
+
+pub fn Invoice.after_split(self, gap: Change) -> Invoice {
+  claim result.text == changed(@text, [gap])
+
+  Invoice(changed(@text, [gap]), moved_choices(@choices, @text, gap))
 }
 
 // The rows as they'd be with these settings. No text changes, so only their lines are read again.

@@ -1,0 +1,49 @@
+// Follows what's on each line to where a split puts it. `gap` is always the split's one change.
+import ./choices { Choice }
+import ./figures { figures_of }
+import ./review { Change, changed }
+import ./words { Word, read_line }
+
+// For the split line itself, it's the number of its first half.
+pub fn moved_line(line: Int, gap: Change) -> Int {
+  if line > gap.line { line + 1 } else { line }
+}
+
+pub fn moved_word(word: Word, gap: Change) -> Word {
+  if word.at < gap.at { return word }
+  Word { ..word, line: word.line + 1, at: word.at + gap.to.size - gap.from.size }
+}
+
+// A choice on the split line, and the line that it ends up on. It goes with its figure, and lapses
+// if that's no longer one. `text` is from before the split.
+pub fn followed_choice(choice: Choice, text: Str, gap: Change) -> (Int, Choice)? {
+  if choice.place is none { return (gap.line, choice) }
+
+  // Each of these lines is read by itself, so its words' places count from its own start.
+  after = changed(text, [gap])
+  (whole, first) = (try read_line(text, gap.line), try read_line(after, gap.line))
+  figure = try choice.figure_on(whole)
+  (line, at) = if figure.at < first.text.size {
+    (gap.line, figure.at)
+  } else {
+    (gap.line + 1, figure.at - first.text.size - gap.from.size)
+  }
+
+  figures = figures_of(try read_line(after, line))
+  from_end = try figures.find_where(it => it.at == at and it.text == figure.text)
+  (line, Choice { ..choice, place: from_end + 1 })
+}
+
+pub fn moved_choices(choices: Map<Int, Choice>, text: Str, gap: Change) -> Map<Int, Choice> {
+  var moved = Map<Int, Choice>()
+  for line, choice in choices {
+    if line != gap.line { moved[moved_line(line, gap)] = choice }
+  }
+
+  if choices.get(gap.line) is some(own)
+      and followed_choice(own, text, gap) is some((line, choice)) {
+    moved[line] = choice
+  }
+
+  moved
+}
