@@ -2,6 +2,7 @@
 import ./choices { Choice }
 import ./figures { figures_of }
 import ./review { Change, changed }
+import ./sums { Sum }
 import ./words { Word, read_line }
 
 // For the split line itself, it's the number of its first half.
@@ -12,6 +13,16 @@ pub fn moved_line(line: Int, gap: Change) -> Int {
 pub fn moved_word(word: Word, gap: Change) -> Word {
   if word.at < gap.at { return word }
   Word { ..word, line: word.line + 1, at: word.at + gap.to.size - gap.from.size }
+}
+
+// The sum under the name that it has among the `later` ones. One that ended on the split line goes
+// with its figure, unless only the other half has a sum of its kind.
+pub fn renamed_sum(sum: Sum, gap: Change, later: [Sum]) -> Sum {
+  with_figure = sum.named_for(moved_word(sum.total.word, gap).line)
+  if sum.total.word.line != gap.line { return with_figure }
+
+  names = [with_figure, sum.named_for(gap.line), sum.named_for(gap.line + 1)]
+  names.first_where(named => later.any(it => it.is_same_as(named))) else with_figure
 }
 
 // A choice on the split line, and the line that it ends up on. It goes with its figure, and lapses

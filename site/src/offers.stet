@@ -46,6 +46,11 @@ pub fn effect_sentence(effect: Effect) -> Text {
   }
 }
 
+// For a choice or a split, where silence about the sums would leave her wondering.
+pub fn effect_sentences(effects: [Effect]) -> List<Text> {
+  if effects.is_empty() { ["No sum is fixed or broken."] } else { effects.map(effect_sentence) }
+}
+
 // Says which characters change, once for each spelling that's replaced.
 pub fn changes_in_words(changes: [Change]) -> Text {
   changes.reversed()

@@ -4,6 +4,7 @@ import ./choices { Setting }
 import ./invoice { Invoice }
 import ./lookalikes { similar_digits, swapped, text_of }
 import ./mixed { number_choices }
+import ./moves { renamed_sum }
 import ./numbers { has_cents, split_currency }
 import ./review { Change }
 import ./sums { Figure, Sum, matches_to_the_cent }
@@ -82,6 +83,19 @@ pub fn Repair.counting(invoice: Invoice, settings: [Setting]) -> Repair {
 
   recounted = invoice.sums_with(settings)
   Repair { changes: [], settings, effects: effects_of(recounted, invoice.sums) }
+}
+
+// A sum that only moves down a line isn't among them.
+pub fn split_effects(gap: Change, invoice: Invoice) -> List<Effect> {
+  claim every effect in result {
+    if effect.impact is :fixed {
+      matches_to_the_cent(effect.sum)
+        and if invoice.after_split(gap) returns after { after.sums.has(effect.sum) }
+    }
+  }
+
+  later = invoice.after_split(gap).sums
+  effects_of(later, invoice.sums.map(sum => renamed_sum(sum, gap, later)))
 }
 
 // The more that the sums are in a repair's favor, the higher this is.

@@ -4,7 +4,7 @@ import ./choices { Choice, Kind, Place, Setting, kind_of }
 import ./figures { figures_of }
 import ./invoice { Invoice }
 import ./listing { count_sentence, is_listed }
-import ./offers { effect_sentence }
+import ./offers { effect_sentences }
 import ./repairs { Repair }
 import ./rows { row_on }
 import ./words { Line }
@@ -119,9 +119,7 @@ pub fn outcome_sentences(settings: [Setting], invoice: Invoice) -> List<Text> {
   var sentences = first_few.map(setting => count_sentence(setting.line, rows))
   if settings.size > max_lines_read { sentences.push("And so on, for {settings.size} lines.") }
 
-  effects = Repair.counting(invoice, settings).effects
-  if effects.is_empty() { sentences.push("No sum is fixed or broken.") }
-  sentences + effects.map(effect_sentence)
+  sentences + effect_sentences(Repair.counting(invoice, settings).effects)
 }
 
 // A comma between the figures could be taken for part of one.

@@ -1,6 +1,7 @@
 import ./briefs { Brief }
 import ./doubts { find_doubts }
 import ./listing { count_sentences }
+import ./offers { effect_sentence }
 import ./queue { choice_verdict }
 import ./review { Review }
 

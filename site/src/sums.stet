@@ -55,8 +55,13 @@ pub fn Sum.parts(self) -> List<Figure> {
 
 pub fn Sum.figures(self) -> List<Figure> { @parts() + [@total] }
 
-// Tells a sum from the others, before and after a repair. A name includes its line.
+// Tells a sum from the others, before and after a repair. A name ends in its line.
 pub fn Sum.is_same_as(self, other: Sum) -> Bool { @name == other.name }
+
+// The same sum, named for another line.
+pub fn Sum.named_for(self, line: Int) -> Sum {
+  Sum { ..self, name: "{@name.trim_suffix("{@total.word.line}")}{line}" }
+}
 
 // Whether its figures read as the other's do, with the same signs.
 pub fn Sum.has_figures_of(self, other: Sum) -> Bool {
