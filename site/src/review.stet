@@ -2,6 +2,7 @@
 // It's worked out from those two, so nothing but a verdict can change a character.
 import json { Json }
 import ./choices { Choice, Setting, with_settings }
+import ./moves { moved_choices, moved_line }
 import ./words { read_line }
 
 // Puts `to` in place of `from`, which starts at the byte `at` of the whole text. `line` is only for
@@ -14,12 +15,18 @@ pub Change is Json
 pub data Counting { settings: List<Setting>, reopened: List<Text> }
 pub Counting is Json
 
+// `gap` puts a line break in place of the spaces between two words. A doubt's key has its lines in
+// it, so `kept` and `asked` have the new keys of all the doubts that stay settled.
+pub data Split { gap: Change, kept: List<Text>, asked: List<Text> }
+pub Split is Json
+
 // A doubt is named by its key, which stays the same for as long as the doubted text does.
 pub type Verdict =
   | fix(changes: List<Change>)
   | keep(doubt: Text)
   | ask(doubt: Text)
   | count(Counting)
+  | split(Split)
 
 pub Verdict is Json
 
@@ -87,10 +94,13 @@ pub fn can_make(text: Str, changes: [Change]) -> Bool {
 }
 
 pub fn Verdict.changes(self) -> List<Change> {
-  claim if self is :fix(changes) { result == changes } else { result.is_empty() }
+  claim if self is :fix(changes) { result == changes }
+  claim if self is :split(split) { result == [split.gap] }
+  claim self is :fix(_) | :split(_) or result.is_empty()
 
   match self {
     :fix(changes) => changes
+    :split(split) => [split.gap]
     :keep(_) | :ask(_) | :count(_) => []
   }
 }
@@ -101,16 +111,30 @@ pub fn Review.new(scanned: Str) -> Review {
   Review { scanned, verdicts: [] }
 }
 
-pub fn Review.changes(self) -> List<Change> { @verdicts.flat_map(verdict => verdict.changes()) }
+fn Review.changes(self) -> List<Change> { @verdicts.flat_map(verdict => verdict.changes()) }
 
 pub fn Review.text(self) -> Text {
   claim result == after_each(@scanned, @verdicts.flat_map(verdict => verdict.changes()))
 
   // However many doubts are kept or saved, and however the lines count, it's still the text that
   // she pasted.
-  claim if @verdicts.all(verdict => verdict is not :fix(_)) { result == @scanned }
+  claim if @verdicts.all(verdict => verdict is not :fix(_) | :split(_)) { result == @scanned }
 
   changed(@scanned, @changes())
+}
+
+// The lines that a fix or a split has changed, as they're numbered now.
+pub fn Review.changed_lines(self) -> Set<Int> {
+  var lines = List<Int>()
+  for verdict in @verdicts {
+    if verdict is :split(Split { gap, .. }) {
+      lines = lines.map(line => moved_line(line, gap)) + [gap.line + 1]
+    }
+
+    lines += verdict.changes().map(change => change.line)
+  }
+
+  Set.of(lines)
 }
 
 // The choices that stand, by line. One that has lapsed stays so, even if its line gets a figure
@@ -121,6 +145,7 @@ pub fn Review.choices(self) -> Map<Int, Choice> {
 
   for verdict in @verdicts {
     if verdict is :count(counting) { choices = with_settings(choices, counting.settings) }
+    if verdict is :split(split) { choices = moved_choices(choices, text, split.gap) }
     text = changed(text, verdict.changes())
     for change in verdict.changes() {
       choice = choices.get(change.line) else continue
@@ -154,11 +179,12 @@ pub spec fn has_one_more(was: Review, now: Review) -> Bool {
 }
 
 // The saved review may only begin with no verdicts, lose its last one, or gain one. Each change of
-// a new fix has to take effect.
+// a new fix or split has to take effect.
 pub spec fn is_one_step(was: Review?, now: Review) -> Bool {
   earlier = was else return now.verdicts.is_empty()
   if has_one_more(now, earlier) { return true }
   has_one_more(earlier, now)
     and now.verdicts.last() is some(verdict)
-    and if verdict is :fix(changes) { all_take_effect(earlier.text(), changes) }
+    and (if verdict is :fix(changes) { all_take_effect(earlier.text(), changes) })
+    and if verdict is :split(split) { all_take_effect(earlier.text(), [split.gap]) }
 }

@@ -1,4 +1,6 @@
 import ./choices { Kind }
+import ./gaps { break_before }
+import ./invoice { Invoice }
 
 fn fix(at: Size, from: Str, to: Str) -> Verdict { :fix([Change { line: 1, at, from, to }]) }
 
@@ -57,5 +59,30 @@ test "a choice stands until its figure is gone, and then only undoing brings it 
   for _ in 0..2 { _ = review.undo() }
   expect review.choices().get(1) == choice
   review.decide(count(1, none))
+  expect review.choices().is_empty()
+}
+
+fn split(edit review: Review, line: Int, word: Int) {
+  gap = break_before(word, line, Invoice(review.text()))
+  review.decide(:split(Split { gap, kept: [], asked: [] }))
+}
+
+test "both halves of a split are changed, and the earlier changes move down with their lines" {
+  var review = Review("a b c\nd\n1O\ne f")
+  review.decide(:fix([Change { line: 3, at: 8, from: "1O", to: "10" }]))
+  split(edit review, 1, 3)
+  split(edit review, 1, 2)
+  expect review.text() == "a\nb\nc\nd\n10\ne f"
+  expect review.changed_lines() == Set.of([1, 2, 3, 5])
+}
+
+test "a choice that a split has moved lapses by what's done to its new line" {
+  choice = Choice { kind: :tax, place: 1 }
+  var review = Review("Acme Ltd\nDuty 2.00")
+  review.decide(count(2, choice))
+  split(edit review, 1, 2)
+  review.decide(:fix([Change { line: 2, at: 5, from: "Ltd", to: "Inc" }]))
+  expect review.choices() == Map.of([3], line => (line, choice))
+  review.decide(:fix([Change { line: 3, at: 14, from: "2.00", to: "free" }]))
   expect review.choices().is_empty()
 }

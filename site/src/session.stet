@@ -39,7 +39,7 @@ pub var counting: CountForm? = none
 
 pub live review = @saved.value.review
 pub live verdicts = @review?.verdicts else []
-pub live changes = @review?.changes() else []
+pub live changed_lines = @review?.changed_lines() else Set()
 pub live invoice = Invoice(@review?.text() else "", @review?.choices() else Map())
 pub live sums = @invoice.reported_sums()
 pub live left_out = left_out_lines(@invoice)
@@ -79,7 +79,7 @@ pub fn closing() -> List<Text> {
   // Nor is she told so without hearing that her choices are in them.
   claim @invoice.choices.is_empty() or result.has(chosen_sentence(@invoice.choices.keys()))
 
-  fixes = @verdicts.count(verdict => verdict is :fix(_))
+  fixes = @verdicts.count(verdict => verdict is :fix(_) | :split(_))
   closing_sentences(fixes, @kept.size, @asked.size, @sums, @invoice.rows) + @warnings
 }
 
@@ -260,6 +260,7 @@ pub fn undo() {
     :keep(_) => "keeping a doubt"
     :ask(_) => "saving a question"
     :count(choice) => "the choice for {lines_in_brief(choice.settings.map(it => it.line))}"
+    :split(split) => "the split of line {split.gap.line}"
   }
 
   announcer.report("Undid {what}. {doubts_left()}", whole_brief())

@@ -13,7 +13,7 @@ import ./words { Line, Word }
 pub view TextPanel() {
   live doubted = session.current?.words() else []
   live tagged = [
-    ("changed", Set.of(session.changes.map(change => change.line))),
+    ("changed", session.changed_lines),
     ("in doubt", lines_of(session.open)),
     ("question", lines_of(session.asked)),
     ("kept", lines_of(session.kept)),
