@@ -11,6 +11,7 @@ import ./keys { ShortcutButton }
 import ./results { FinishCard, KeptPanel, QuestionsPanel }
 import ./session
 import ./settings
+import ./split_dialog { SplitDialog }
 import ./start_screen { StartScreen }
 import ./text_panel { CountsPanel, SumsPanel, TextPanel }
 import ./voice { BrowserVoice, Voice }
@@ -38,6 +39,7 @@ claim never uses session.decide except [
   session.take_repair,
   session.fix_as_typed,
   session.count_as_chosen,
+  session.split_at,
   session.keep,
   session.ask,
 ]
@@ -49,6 +51,7 @@ claim never uses keys.run except [keys.press, keys.ShortcutButton]
 claim never uses session.take_repair except [keys.press, doubt_card.OfferRow]
 claim never uses session.fix_as_typed except [CorrectionDialog]
 claim never uses session.count_as_chosen except [CountDialog, session.take_repair]
+claim never uses session.split_at except [SplitDialog]
 
 view Page() {
   var shows_help = false
@@ -116,5 +119,6 @@ view ReviewScreen() {
       <CorrectionDialog title={form.title} targets={form.targets} first={form.first}/>
     }
     if session.counting is some(form) { <CountDialog line={form.line} opening={form.opening}/> }
+    if session.splitting is some(form) { <SplitDialog first={form.line} opening={form.opening}/> }
   </main>
 }

@@ -5,6 +5,9 @@ import ./invoice { Invoice }
 import ./review { Change }
 import ./words { Line }
 
+// She can pick any word but the first.
+pub const first_movable = 2
+
 pub type Hindrance = no_words(line: Int) | one_word(line: Int) | too_many_lines | too_long
 
 pub fn Hindrance.explained(self) -> Text {
@@ -43,7 +46,7 @@ fn first_break(text: Str) -> Text {
 
 // The change that makes this word begin a new line. Both count from 1.
 pub fn break_before(word: Int, number: Int, invoice: Invoice) -> Change {
-  require word >= 2
+  require word >= first_movable
 
   line = invoice.lines[number - 1]
   starts = word_starts(line.text)

@@ -1,4 +1,5 @@
 // What she hears of a split: its halves, her choice for the line, and the sums.
+import ./gaps { break_before }
 import ./invoice { Invoice }
 import ./listing { count_sentence }
 import ./moves { followed_choice }
@@ -25,4 +26,10 @@ pub fn split_sentences(gap: Change, invoice: Invoice) -> List<Text> {
 
   if choice_sentence(gap, invoice) is some(sentence) { sentences.push(sentence) }
   sentences + effect_sentences(split_effects(gap, invoice))
+}
+
+// What she hears before she confirms, which may be why she can't.
+pub fn split_preview(word: Int, line: Int, invoice: Invoice) -> Text {
+  gap = break_before(word, line, invoice) catch hindrance { return hindrance.explained() }
+  split_sentences(gap, invoice).join(" ")
 }

@@ -1,5 +1,4 @@
 import ./choices { Choice, Kind }
-import ./gaps { break_before }
 
 fn said(invoice: Invoice, line: Int, word: Int) -> List<Text> {
   split_sentences(break_before(word, line, invoice), invoice)

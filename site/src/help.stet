@@ -16,6 +16,12 @@ pub view HelpDialog(on.close) {
         "buttons. Letters are spelled as words, such as “capital Oscar”, so “zero” is always the digit."
       </p>
       <p>"With no screen reader running, turn on “Read aloud” to hear the same announcements."</p>
+      <h3>"If two lines are run together"</h3>
+      <p>
+        "With “Split a line” you pick a line, and the word that's to begin the new one. You hear both "
+        "halves, and what the split would do to the sums, before you confirm it. Only the spaces "
+        "before that word change. It counts as one fix, and Undo takes it back."
+      </p>
       <h3>"If a line is counted wrongly"</h3>
       <p>
         "“How each line counts” lists what the page took each line for. With “Count a line” you can "

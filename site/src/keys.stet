@@ -13,6 +13,7 @@ pub table Shortcut | letter: Str | label: Str {
   previous         | "p"         | "Previous doubt"
   undo             | "u"         | "Undo"
   line             | "l"         | "Edit a line"
+  split            | "b"         | "Split a line"
   count            | "c"         | "Count a line"
 }
 
@@ -50,6 +51,7 @@ fn run(shortcut: Shortcut) {
     :previous => session.step(-1)
     :undo => session.undo()
     :line => session.edit_line()
+    :split => session.split_line()
     :count => session.count_line()
   }
 }

@@ -63,8 +63,12 @@ test "each shortcut does what the help says" {
   tab.press("alt+c")
   expect tab.is_visible("Count it as")
   tab.press("escape")
+  tab.press("alt+b")
+  expect tab.is_visible("Split it here")
+  tab.press("escape")
   tab.click("Help and keys")
   expect tab.has_text(css("dl.shortcuts"), "Count a line")
+  expect tab.has_text(css("dl.shortcuts"), "Split a line")
 }
 
 test "a single key does nothing until she turns those on, and never while she's typing" {

@@ -7,11 +7,13 @@ import ./briefs { Brief, left_out_sentence, spelled_out }
 import ./choices { Setting }
 import ./corrections { Target, doubt_targets, line_targets }
 import ./doubts { Doubt, find_doubts }
+import ./gaps { first_movable }
+import ./halves { split_preview, split_sentences }
 import ./invoice { Invoice }
 import ./left_out { left_out_lines }
 import ./offers { Offer, effect_sentence }
 import ./phrases { as_sentence, lines_in_brief, lines_named, listed, paragraph, single_spaced }
-import ./queue { choice_verdict, next_after, step_from, subject_of, with_standing }
+import ./queue { choice_verdict, next_after, split_verdict, step_from, subject_of, with_standing }
 import ./requests { figures_sentence, outcome_sentences }
 import ./review { Change, Review, Verdict, can_make, is_one_step }
 import ./splits { split_totals }
@@ -33,9 +35,11 @@ var chosen: Text? = none
 pub data Typing { title: Text, targets: List<Target>, first: Int = 0 }
 pub var typing: Typing? = none
 
-// The form for how a line counts, while it's open. `opening` is what it says first.
-pub data CountForm { line: Int, opening: Text }
-pub var counting: CountForm? = none
+// The forms for how a line counts and for splitting one, while they're open. `opening` is what one
+// says first.
+pub data LineForm { line: Int, opening: Text }
+pub var counting: LineForm? = none
+pub var splitting: LineForm? = none
 
 pub live review = @saved.value.review
 pub live verdicts = @review?.verdicts else []
@@ -142,7 +146,8 @@ fn decide(verdict: Verdict, news: Str) {
   var decided = copy was
   decided.decide(verdict)
   if not save(was, decided) { return }
-  @chosen = if settled is some(doubt) { next_after(doubt, @open)?.id() } else { none }
+  gap: Change? = if verdict is :split(split) { split.gap } else { none }
+  @chosen = if settled is some(doubt) { next_after(doubt, @open, gap: gap)?.id() } else { none }
   lapsed = were_set.filter(line => verdict is :fix(_) and not @invoice.choices.has(line))
   announcer.report("{news}{lapse_news(lapsed)} {doubts_left()}", whole_brief())
 }
@@ -190,7 +195,7 @@ pub fn count_line() {
   line = @current?.word().line else 1
   opening = figures_sentence(line, @invoice)
   announcer.read_aloud(opening)
-  @counting = CountForm { line, opening }
+  @counting = LineForm { line, opening }
 }
 
 pub fn stop_counting() { @counting = none }
@@ -203,6 +208,26 @@ pub fn count_as_chosen(settings: [Setting]) {
   decide(
     choice_verdict(settings, @invoice, @verdicts),
     "{opening} {outcome_sentences(settings, @invoice).join(" ")}",
+  )
+}
+
+pub fn split_line() {
+  claim never uses write
+
+  line = @current?.word().line else 1
+  opening = split_preview(first_movable, line, @invoice)
+  announcer.read_aloud(opening)
+  @splitting = LineForm { line, opening }
+}
+
+pub fn stop_splitting() { @splitting = none }
+
+// She may not have waited to hear what her split does, so its news has that too.
+pub fn split_at(gap: Change) {
+  stop_splitting()
+  decide(
+    split_verdict(gap, @invoice, @verdicts),
+    "Split in two. {split_sentences(gap, @invoice).join(" ")}",
   )
 }
 
@@ -272,6 +297,7 @@ fn hear_other_tab() {
 
   stop_typing()
   stop_counting()
+  stop_splitting()
   @chosen = none
   if @review is none { return announcer.hush() }
   announcer.report("Another tab changed this review. {doubts_left()}", whole_brief())

@@ -24,6 +24,7 @@ pub view TextPanel() {
     <div class="row">
       <ExportButtons what="text" content={session.invoice.text} file_name="corrected.txt"/>
       <ShortcutButton shortcut={:line}>"Edit a line"</ShortcutButton>
+      <ShortcutButton shortcut={:split}>"Split a line"</ShortcutButton>
     </div>
     <ol class="lines">
       for line in session.invoice.lines {
