@@ -1,4 +1,7 @@
-import ./choices { Choice, Kind }
+import ./choices { Choice, Kind, Place, Setting }
+import ./doubts { Doubt, find_doubts }
+import ./queue { Standing, choice_verdict, split_verdict, standing_of }
+import ./review { Review }
 
 fn said(invoice: Invoice, line: Int, word: Int) -> List<Text> {
   split_sentences(break_before(word, line, invoice), invoice)
@@ -58,4 +61,97 @@ test "she hears what becomes of her choice for the line" {
     ("Total 55.5", 2, "Your choice for line 1 lapses, since the figure is gone."),
   )
   expect said(with_choice(line, 1, :tax), 1, word)[2] == expected
+}
+
+table Piece | text: Str {
+  item      | "Ink"
+  total     | "Total"
+  one       | "1.00"
+  two       | "2.00"
+  misread   | "1O.00"
+}
+
+// The rules with none of the page's code. What she has done to a word is kept on the word itself,
+// so nothing here has a line number that could go stale.
+data Plain { piece: Piece, kind: Kind? = none, standing: Standing = :open }
+data PlainLine { words: List<Plain>, is_changed: Bool = false }
+
+fn Plain.is_figure(self) -> Bool { @piece is not :item | :total }
+
+fn plain_text(lines: [PlainLine]) -> Text {
+  lines.map(line => line.words.map(word => "{word.piece.text}").join(" ") + "\r\n").join("")
+}
+
+// The line, kind and place of each choice.
+fn plain_choices(lines: [PlainLine]) -> List<(Int, Kind?, Place?)> {
+  var choices = List<(Int, Kind?, Place?)>()
+  for at, line in lines {
+    word = line.words.find_where(it => it.kind is not none) else continue
+    choices.push((at + 1, line.words[word].kind, line.words[word..].count(it => it.is_figure())))
+  }
+
+  choices
+}
+
+type Action = split | count(Kind) | keep | ask | undo
+
+fn invoice_of(review: Review) -> Invoice { Invoice(review.text(), review.choices()) }
+
+fn mixed_doubts(invoice: Invoice) -> List<Doubt> {
+  find_doubts(invoice).filter(doubt => doubt is :mixed(_))
+}
+
+// Acts on one word, in both the review and the model, or in neither if it's no word to do that to.
+fn act(action: Action, at: Int, word: Int, edit review: Review, edit lines: List<PlainLine>) {
+  (invoice, words) = (invoice_of(review), copy lines[at].words)
+  match action {
+    :split if word > 0 => {
+      gap = break_before(word + 1, at + 1, invoice)
+      review.decide(split_verdict(gap, invoice, review.verdicts))
+      lines[at] = PlainLine { words: words[..word], is_changed: true }
+      lines.insert(at + 1, PlainLine { words: words[word..], is_changed: true })
+
+      // What she heard is about the invoice that she then has.
+      expect invoice.after_split(gap) == invoice_of(review)
+    }
+    :count(kind) if words[word].is_figure() => {
+      choice = Choice { kind, place: words[word..].count(it => it.is_figure()) }
+      review.decide(choice_verdict([Setting { line: at + 1, choice }], invoice, review.verdicts))
+      for edit it in lines[at].words { it.kind = none }
+      lines[at].words[word].kind = kind
+    }
+    :keep | :ask => {
+      doubt = mixed_doubts(invoice).first_where(it => it.word().line == at + 1) else return
+      review.decide(if action is :keep { :keep(doubt.id()) } else { :ask(doubt.id()) })
+      for edit it in lines[at].words {
+        it.standing = if action is :keep { :kept } else { :asked }
+      }
+    }
+    else => {}
+  }
+}
+
+test "in any order of splits, choices, verdicts and undoing, all stays with its words" (
+  pieces: [[Piece; 5]; 3],
+  steps: [(Action, u8, u8); 30],
+) {
+  var lines = pieces.map(row => PlainLine { words: row.map(piece => Plain { piece }) }).list()
+  var review = Review(plain_text(lines)), history = List<List<PlainLine>>()
+  for (action, line_pick, word_pick) in steps {
+    (before, at) = (copy lines, Int(line_pick) % lines.size)
+    act(action, at, Int(word_pick) % before[at].words.size, edit review, edit lines)
+    if review.verdicts.size > history.size { history.push(before) }
+    if action is :undo and review.undo() is not none {
+      lines = history.pop() else panic("one each")
+    }
+
+    invoice = invoice_of(review)
+    numbers = List.filled_by(lines.size, it => it + 1)
+    expect invoice.text == plain_text(lines)
+    expect review.changed_lines() == Set.of(numbers.filter(it => lines[it - 1].is_changed))
+    expect invoice.choices.map((line, it) => (line, it.kind, it.place)).sorted_by(it => it.0)
+      == plain_choices(lines)
+    expect mixed_doubts(invoice).map(doubt => standing_of(doubt.id(), review.verdicts))
+      == lines.filter_map(line => line.words.first_where(it => it.piece is :misread)?.standing)
+  }
 }

@@ -22,6 +22,7 @@ table Control | label: Str          | keys: Str {
   spell       | "Spell"             | "alt+s"
   retype      | "Type a correction" | "alt+t"
   line        | "Edit a line"       | "alt+l"
+  split       | "Split a line"      | "alt+b"
   count       | "Count a line"      | "alt+c"
   copy_text   | "Copy text"         | ""
   download    | "Download text"     | ""
@@ -53,6 +54,7 @@ fn fiddle_and_leave(tab: BrowserTab) {
     tab.focus("Cancel")
   }
 
+  if tab.count("Split it here") == 1 { tab.focus("Cancel") }
   for keys in ["alt+1", "alt+k", "alt+a", "alt+u", "escape"] { tab.press(keys) }
 }
 
@@ -169,5 +171,18 @@ test "with “Read aloud” on, the form reads out a line's figures and what her
     "Line 2, total: 4.00. Its figures, from the end: 4.00.",
     "Line 1, added: 1.00. Its figures, from the end: 1.00; 4.00.",
     "Line 1, added: 4.00. Makes the total on line 2 match to the cent.",
+  ]
+}
+
+test "with “Read aloud” on, the form reads out a line's halves and what the split would do" {
+  tab = open_invoice("Ink 4.00 Pens 1.00\nTotal 5.00")
+  tab.click("Read aloud")
+  tab.press("alt+b")
+  pick_line(tab, "Line", 1)
+  tab.type("The new line begins with", "Word 3: Pens")
+  expect Voice.speak.calls.last_items(3).map(call => call.args.text) == [
+    "Line 2: Total. Line 3: 5.00. No sum is fixed or broken.",
+    "Line 1: Ink. Line 2: 4.00 Pens 1.00. No sum is fixed or broken.",
+    "Line 1: Ink 4.00. Line 2: Pens 1.00. Makes the total on line 3 match to the cent.",
   ]
 }

@@ -1,5 +1,7 @@
-import test_tabs { BrowserTab, css, open_tab }
-import ./helpers { corrected, heard, news, only_text, open_invoice, pick_line, title }
+import test_tabs { BrowserTab, css, open_tab, wait }
+import ./helpers {
+  corrected, count_line, counts, heard, news, only_text, open_invoice, pick_line, title,
+}
 
 with test_tabs
 
@@ -144,4 +146,50 @@ test "one split makes the thousandth line, and the next is refused" {
   expect corrected(tab) == "Pens\n1.00\n" + "Pens 1.00\n".repeat(998)
   tab.click("Undo")
   expect corrected(tab) == text and has_nothing_to_undo(tab)
+}
+
+test "her fixes, choices, kept doubts and questions move down with their lines" {
+  tab = open_invoice("Acme Ltd\na 1O\nb 2O\nc 3O\nd 4O\ne 5O\nVoucher 5.00\nTotal 5.00")
+  count_line(tab, 7, "Added")
+  for key in ["alt+1", "alt+k", "alt+a", "alt+n"] { tab.press(key) }
+  split(tab, 1, "Word 2: Ltd")
+  expect news(tab).ends_with("No sum is fixed or broken. That leaves 2 doubts.")
+  expect title(tab) == "Mixed characters on line 7"
+
+  tab.reload()
+  expect lines(tab)[2..6]
+    == ["3 a 10 (changed)", "4 b 2O (kept)", "5 c 3O (question)", "6 d 4O (in doubt)"]
+  expect only_text(tab, ".questions p").starts_with("In “c 3O” (line 5)")
+  expect counts(tab)[0] == "Line 8, added: 5.00."
+  expect tab.is_visible("Counted as you chose: line 8.")
+
+  tab.click("Undo")
+  expect lines(tab)[..4] == ["1 Acme Ltd", "2 a 10 (changed)", "3 b 2O (kept)", "4 c 3O (question)"]
+  expect tab.is_visible("Counted as you chose: line 7.")
+}
+
+test "a split is dropped when another tab has changed the review, heard or not" {
+  tab = open_invoice("Ink 1.00 Pens 2.00\nTotal 3.00")
+  pick(tab, 1, "Word 3: Pens")
+  (other, is_heard) = (`{"review":{"scanned":"Tape 1.00","verdicts":[]}}`, each(true, false))
+  tab.store(:local, "review", other, is_heard: is_heard)
+  wait(1s)
+  if not is_heard { tab.click("Split it here") }
+  expect news(tab).starts_with("Another tab changed this review.")
+  expect not tab.is_visible("Split it here") and tab.stored(:local, "review") == other
+}
+
+test "a review that was saved before there were splits still opens, and can be split" {
+  tab = open_tab("/")
+  tab.store(
+    :local,
+    "review",
+    `{"review":{"scanned":"Acme Ltd\nVoucher 1.00\nTotal 44.44","verdicts":[`
+      + `{"count":{"settings":[{"line":2,"choice":{"kind":"added","place":1}}],"reopened":[]}},`
+      + `{"ask":"the total on line 3, 4344 out, 3:44.44 2:1.00"}]}}`,
+  )
+  tab.reload()
+  split(tab, 1, "Word 2: Ltd")
+  expect heard(tab).starts_with("1 fix made, 0 doubts kept, and 1 question for a colleague.")
+  expect counts(tab) == ["Line 3, added: 1.00.", "Line 4, total: 44.44."]
 }
