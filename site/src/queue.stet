@@ -65,7 +65,10 @@ fn is_still(doubt: Doubt, was: Doubt, gap: Change) -> Bool {
   words = was.words().map(word => moved_word(word, gap)).map(word => (word.at, word.text))
   now = doubt.words().map(word => (word.at, word.text))
   match (doubt, was) {
-    (:mixed(_), :mixed(_)) => now.all(word => words.has(word))
+    (:mixed(_), :mixed(_)) => {
+      copies = Set.of(words)
+      now.all(word => copies.has(word))
+    }
     (:reference(_), :reference(_)) => now == words
     (:sum(sum), :sum(earlier)) =>
       now == words and sum.has_figures_of(earlier) and sum.outcome() == earlier.outcome()
