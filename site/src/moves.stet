@@ -28,6 +28,10 @@ pub fn renamed_sum(sum: Sum, gap: Change, later: [Sum]) -> Sum {
 // A choice on the split line, and the line that it ends up on. It goes with its figure, and lapses
 // if that's no longer one. `text` is from before the split.
 pub fn followed_choice(choice: Choice, text: Str, gap: Change) -> (Int, Choice)? {
+  claim if result is some((line, followed)) {
+    gap.line <= line <= gap.line + 1 and followed.kind == choice.kind
+  }
+
   if choice.place is none { return (gap.line, choice) }
 
   // Each of these lines is read by itself, so its words' places count from its own start.
@@ -46,8 +50,21 @@ pub fn followed_choice(choice: Choice, text: Str, gap: Change) -> (Int, Choice)?
 }
 
 pub fn moved_choices(choices: Map<Int, Choice>, text: Str, gap: Change) -> Map<Int, Choice> {
+  // Outside the two halves, no choice is lost, altered, made up or left on another line's text.
+  claim every line: Int {
+    (if line < gap.line { result.get(line) == choices.get(line) })
+      and if line > gap.line + 1 { result.get(line) == choices.get(line - 1) }
+  }
+
+  claim choices.has(gap.line) or not (result.has(gap.line) or result.has(gap.line + 1))
+
   var moved = Map<Int, Choice>()
   for line, choice in choices {
+    invariant every now: Int {
+      was = if now > gap.line { now - 1 } else { now }
+      moved.get(now) == if was == gap.line or _rest.has(was) { none } else { choices.get(was) }
+    }
+
     if line != gap.line { moved[moved_line(line, gap)] = choice }
   }
 

@@ -48,6 +48,15 @@ pub fn effect_sentence(effect: Effect) -> Text {
 
 // For a choice or a split, where silence about the sums would leave her wondering.
 pub fn effect_sentences(effects: [Effect]) -> List<Text> {
+  claim every effect in effects { result.has(effect_sentence(effect)) }
+  claim every sentence in result {
+    if sentence.ends_with("match to the cent.") {
+      any effect in effects {
+        effect.impact is :fixed and sentence == "Makes {effect.sum.name} match to the cent."
+      }
+    }
+  }
+
   if effects.is_empty() { ["No sum is fixed or broken."] } else { effects.map(effect_sentence) }
 }
 

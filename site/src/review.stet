@@ -178,13 +178,21 @@ pub spec fn has_one_more(was: Review, now: Review) -> Bool {
     and was.verdicts.is_prefix_of(now.verdicts)
 }
 
+// Whether it takes out nothing but spaces and tabs, and puts in nothing but one line break.
+pub spec fn only_breaks_a_line(change: Change) -> Bool {
+  (change.to == "\n" or change.to == "\r\n")
+    and every byte in change.from.bytes { byte == ' ' or byte == '\t' }
+}
+
 // The saved review may only begin with no verdicts, lose its last one, or gain one. Each change of
-// a new fix or split has to take effect.
+// a new fix or split has to take effect, and a split may only break a line.
 pub spec fn is_one_step(was: Review?, now: Review) -> Bool {
   earlier = was else return now.verdicts.is_empty()
   if has_one_more(now, earlier) { return true }
   has_one_more(earlier, now)
     and now.verdicts.last() is some(verdict)
     and (if verdict is :fix(changes) { all_take_effect(earlier.text(), changes) })
-    and if verdict is :split(split) { all_take_effect(earlier.text(), [split.gap]) }
+    and if verdict is :split(split) {
+      all_take_effect(earlier.text(), [split.gap]) and only_breaks_a_line(split.gap)
+    }
 }

@@ -15,7 +15,7 @@ import ./offers { Offer, effect_sentence }
 import ./phrases { as_sentence, lines_in_brief, lines_named, listed, paragraph, single_spaced }
 import ./queue { choice_verdict, next_after, split_verdict, step_from, subject_of, with_standing }
 import ./requests { figures_sentence, outcome_sentences }
-import ./review { Change, Review, Verdict, can_make, is_one_step }
+import ./review { Change, Review, Verdict, can_make, is_one_step, only_breaks_a_line }
 import ./splits { split_totals }
 import ./summary {
   all_match, chosen_sentence, closing_sentences, is_all_clear, split_sentence, sum_sentence,
@@ -138,6 +138,8 @@ fn lapse_news(lines: [Int]) -> Text {
 }
 
 fn decide(verdict: Verdict, news: Str) {
+  proved require if verdict is :split(split) { only_breaks_a_line(split.gap) }
+
   was = copy @review else return
   if not can_make(was.text(), verdict.changes()) { panic("a fix has to find its own text") }
 
@@ -224,6 +226,8 @@ pub fn stop_splitting() { @splitting = none }
 
 // She may not have waited to hear what her split does, so its news has that too.
 pub fn split_at(gap: Change) {
+  proved require only_breaks_a_line(gap)
+
   stop_splitting()
   decide(
     split_verdict(gap, @invoice, @verdicts),
