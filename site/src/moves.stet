@@ -36,13 +36,9 @@ pub fn followed_choice(choice: Choice, text: Str, gap: Change) -> (Int, Choice)?
 
   // Each of these lines is read by itself, so its words' places count from its own start.
   after = changed(text, [gap])
-  (whole, first) = (try read_line(text, gap.line), try read_line(after, gap.line))
-  figure = try choice.figure_on(whole)
-  (line, at) = if figure.at < first.text.size {
-    (gap.line, figure.at)
-  } else {
-    (gap.line + 1, figure.at - first.text.size - gap.from.size)
-  }
+  (whole, second) = (try read_line(text, gap.line), try read_line(after, gap.line + 1))
+  (figure, cut) = (try choice.figure_on(whole), whole.text.size - second.text.size)
+  (line, at) = if figure.at < cut { (gap.line, figure.at) } else { (gap.line + 1, figure.at - cut) }
 
   figures = figures_of(try read_line(after, line))
   from_end = try figures.find_where(it => it.at == at and it.text == figure.text)

@@ -35,6 +35,11 @@ test "a figure that the split uncovers doesn't take the place of hers" {
   expect followed("Rent 5.00 20 January", :tax, 1, 4) == "Line 2, tax: 5.00."
 }
 
+test "a choice follows its figure when a stray carriage return joins the new break" {
+  invoice = Invoice("Ink\r Duty 2.00", Map.of([1], line => (line, Choice { kind: :tax, place: 1 })))
+  expect chosen(split(invoice, 1, 2)) == "Line 2, tax: 2.00."
+}
+
 test "the choices below a split move down with their lines, and those above stay" {
   choices = Map.of([1, 3, 4], line => (line, Choice { kind: :tax, place: 1 }))
   expect chosen(split(Invoice("a 1.00\nb 2.00 c 3.00\nd 4.00\ne 5.00", choices), 2, 3))
