@@ -98,8 +98,8 @@ done moves down with its lines: the "changed" marks, her choices, and the doubts
   and the page reads the other half. With no figure it stays on the first half. If its figure is no longer
   one, as "55.5" isn't once it's parted from "Total", it lapses. She hears which before she confirms.
 - A doubt stays kept or saved while it's about the same words in the same places, and for a sum, the same
-  signs and the same shortfall. Any other is open, even if an edit later makes it read as one that she
-  had settled before the split.
+  signs and the same shortfall. Any other is open, even if an edit or a choice later makes it read as
+  one that she had settled before the split.
 - A sum that ended on the split line is compared with the one of its kind on the half that has its figure,
   or else on the other half. With neither, she hears that it's no longer checked.
 
@@ -110,8 +110,8 @@ Stet's experimental model of a page. None says what a view draws, or what reache
 
 **No character changes without her verdict.** The corrected text is never stored. It's worked out
 from the scan and a list of verdicts.
-- Proved: the scan never changes. The corrected text is the scan with each fix's own characters
-  swapped and no others, so keeping, asking and choosing change nothing. Undo removes just the last
+- Proved: the scan never changes. The corrected text is the scan with each fix's or split's own
+  characters swapped and no others, so keeping, asking and choosing change nothing. Undo removes just the last
   verdict.
 - Proved: what's handed over to be saved is a new review with no verdicts, or the old one with one
   verdict added or the last removed. The only other write is forgetting the invoice, which is only
@@ -132,6 +132,16 @@ from the scan and a list of verdicts.
   there. It's proved that no fix is saved otherwise. One that failed would be a panic, and not "Fixed".
 - Only tested: that no line or word is skipped, that line numbers follow the line breaks, that a
   repair's changes don't overlap and so pass that check, and that its spelled-out words match them.
+
+**A split changes no character but those in the gap that she picked.**
+- Proved, given the line and the word's number: what's taken out is all the spaces and tabs between that
+  word and the one before, and nothing else. What's put in is a newline, with or without a carriage
+  return. No split is saved that takes out or puts in anything else.
+- Proved: it's refused for fewer than two words, or in a text of 1,000 lines. Otherwise it's taken, in any
+  text of under 100,000 characters. Every other line keeps her choice for it, under its new number.
+- Only tested: which break is used, the limit on characters, that the form's words and halves are the
+  right ones, and what becomes of a choice on the split line, the "changed" marks and the doubts that she
+  kept or saved. Drawn runs of splits, choices, verdicts and undoing are compared with a plain model.
 
 **A line that she has set counts just as she said, and no other line changes.**
 - Proved, given the choices that stand and each line's figures: a line that's set has her kind and her
@@ -183,16 +193,20 @@ or "amount due" where it's one of those. It isn't a doubt.
 - Proved: if there are sums, the closing words have that sentence for each such total that was found.
 - Only tested: finding them, and the "Sums" list.
 
-**A repair or a choice is said to fix a total only when the sum then matches to the cent.** A repair
-is tried on a copy of the text, and that copy is read afresh, with her choices.
+**A repair, a choice or a split is said to fix a total only when the sum then matches to the cent.** A
+repair or a split is tried on a copy of the text, and that copy is read afresh, with her choices.
 - Proved: an offer, suggested or typed, marks a sum as fixed only if that sum is read from the text
   that its own changes give, and matches. So does a choice, suggested or made in the form, whose
   quicker trial gives just the sums that a fresh reading would. Of the sentences on what a repair
   does, just those about a fixed sum end in "match to the cent."
+- Proved: a split marks a sum as fixed only if it's read from the split text, with her choices moved, and
+  matches. Only tested: that the saved review then moves them in the same way, and that a sum that only
+  moves down a line goes unmentioned.
 - Proved: an addition matches only if it's exact, and a product or a percentage if it's the nearest
   cent, with half a cent going up and signs ignored. A sum with an unreadable figure never matches.
   Every sum that was found and is out becomes a doubt, and stays in the queue until it's kept or saved.
-  After that, only a choice puts it back.
+  After that, only a choice puts it back, or a split that doesn't carry it over. Which doubts a split
+  carries over, and that it settles no other, is only tested.
 - Only tested: reading the figures, keeping a damaged amount in its sums, that she hears of every sum
   that a repair fixes or breaks, that no two doubts share a verdict, and the rest of the wording.
 
@@ -384,7 +398,7 @@ digits, or are written as "20-45-77" and "204677", are taken to be different cod
   Where a sum matches whatever a figure reads, as a tax of 0% does, all its readings are offered.
 - It takes up to 1,000 lines and 100,000 characters. A total with 100 competing repairs among 300
   lines takes about two seconds to announce, and one with 999 suggested choices two to seven.
-- An earlier version of the page can't open a review that has a choice in it.
+- An earlier version of the page can't open a review that has a choice or a split in it.
 
 ## The code
 
@@ -395,12 +409,13 @@ It's all in site/src. The rules have no vars or views.
 | Verdicts | review, queue, corrections |
 | Reading an invoice | words, numbers, labels, damage, rows, ledger, sums, invoice |
 | Her choices | figures, choices, requests, suggestions |
+| Splitting a line | gaps, moves, halves, capacity |
 | What the sums may have missed | left_out, splits |
 | What the claims on sums mean | accounting |
 | Doubts and repairs | lookalikes, mixed, references, repairs, doubts |
 | Wording | spelling, phrases, offers, briefs, questions, summary, listing |
 | State, speech and keys | session, settings, announcer, voice, voice_choice, copier, keys |
-| Views | app, start_screen, doubt_card, tiles, correction_dialog, count_dialog, text_panel, results, exports, help |
+| Views | app, start_screen, doubt_card, tiles, correction_dialog, count_dialog, split_dialog, text_panel, results, exports, help |
 
 Of Stet's parts, it uses the look, icons, dialog, toasts, shortcuts and the file button of uploads.
 It leaves these:
@@ -409,8 +424,8 @@ It leaves these:
 - diff_view would show a change from O to 0 by appearance, which is the very trouble.
 - data_table has nothing to sort or filter here, and a sum's figures, or how the lines count, are
   quicker to hear as a list.
-- combobox picks by typing, and "Count a line" only needs the browser's own selects, as "Edit a line"
-  does.
+- combobox picks by typing, and "Count a line" and "Split a line" only need the browser's own selects,
+  as "Edit a line" does.
 - tabs would hide the results from a screen reader's list of headings.
 - extra/undo keeps copies of a value, and the saved verdicts are already a history that outlasts a
   reload.
