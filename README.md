@@ -111,8 +111,8 @@ Stet's experimental model of a page. None says what a view draws, or what reache
 **No character changes without her verdict.** The corrected text is never stored. It's worked out
 from the scan and a list of verdicts.
 - Proved: the scan never changes. The corrected text is the scan with each fix's or split's own
-  characters swapped and no others, so keeping, asking and choosing change nothing. Undo removes just the last
-  verdict.
+  characters swapped and no others, so keeping, asking and choosing change nothing. Undo removes just
+  the last verdict.
 - Proved: what's handed over to be saved is a new review with no verdicts, or the old one with one
   verdict added or the last removed. The only other write is forgetting the invoice, which is only
   done after a yes. Writing it to the browser's storage is only tested.
@@ -138,10 +138,11 @@ from the scan and a list of verdicts.
   word and the one before, and nothing else. What's put in is a newline, with or without a carriage
   return. No split is saved that takes out or puts in anything else.
 - Proved: it's refused for fewer than two words, or in a text of 1,000 lines. Otherwise it's taken, in any
-  text of under 100,000 characters. Every other line keeps her choice for it, under its new number.
+  text of under 100,000 characters. When her choices are moved, each other line's goes to its new number.
 - Only tested: which break is used, the limit on characters, that the form's words and halves are the
-  right ones, and what becomes of a choice on the split line, the "changed" marks and the doubts that she
-  kept or saved. Drawn runs of splits, choices, verdicts and undoing are compared with a plain model.
+  right ones, that the saved review moves her choices, and what becomes of a choice on the split line, the
+  "changed" marks and the doubts that she kept or saved. Drawn runs of splits, choices, verdicts and
+  undoing are compared with a plain model.
 
 **A line that she has set counts just as she said, and no other line changes.**
 - Proved, given the choices that stand and each line's figures: a line that's set has her kind and her
