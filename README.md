@@ -105,86 +105,89 @@ done moves down with its lines: the "changed" marks, her choices, and the doubts
 
 ## The rules, and how far they're checked
 
-The proofs are about calls that return, so none rules out a panic. Those about the page's state rest on
-Stet's experimental model of a page. None says what a view draws, or what reaches the live region.
+"Proved" means for every input, and "tested" means for the cases that were tried. No proof rules out a
+panic, and those about the page's state rest on Stet's experimental model of a page.
+
+These three jobs are only tested, whichever rule below depends on them:
+- **Reading the invoice.** That's finding which lines count, and each one's kind, figures, sign, quantity,
+  price and rate. It's also recognizing money, damaged amounts, mixed characters and references. The proofs
+  start from what was read, so a misread invoice can still be said to match. "Where it guesses" and
+  REVIEWS.md have the known mistakes.
+- **Taking what she asks for.** That's each button, key and field passing on just what she picked or typed,
+  and a double click or a held key giving only one verdict.
+- **Giving her the result.** That's all that's drawn, spoken, copied or downloaded, including the "Sums"
+  list. Where a sentence is proved to be there, its figures and its lists of lines are only tested.
+
+The "closing words" are what she hears when no doubt is left.
 
 **No character changes without her verdict.** The corrected text is never stored. It's worked out
 from the scan and a list of verdicts.
-- Proved: the scan never changes. The corrected text is the scan with each fix's or split's own
-  characters swapped and no others, so keeping, asking and choosing change nothing. Undo removes just
-  the last verdict.
-- Proved: what's handed over to be saved is a new review with no verdicts, or the old one with one
-  verdict added or the last removed. The only other write is forgetting the invoice, which is only
-  done after a yes. Writing it to the browser's storage is only tested.
-- Checked by the compiler, for every handler and task: a verdict can only be given or undone by way
-  of the shortcuts, their buttons, a repair's button, or submitting a form. The code that moves,
-  repeats, spells, copies, downloads, opens a form or gives its preview can't save the review.
-- Only tested: that each of those buttons and keys gives the verdict that it names, or none, and that
-  a double click or a held key gives only one. That's compared with a plain list, over drawn steps.
-- Only tested: a tab that has missed what another saved doesn't save over it or forget it. It drops
-  what she just did, and catches up. Two saves within a few milliseconds may still lose one.
+- Proved: the scan never changes, and the corrected text differs from it only by her fixes and splits.
+  Keeping, asking and saying how a line counts change no character. Undo removes just the last verdict.
+- Proved: each save starts a review with no verdicts, adds one verdict, or removes the last. The invoice
+  is only forgotten after a yes.
+- Checked by the compiler: a verdict can only be given or undone by a shortcut, its button, a repair's
+  button, or submitting a form. Moving, listening, copying and previewing can't save the review.
+- Only tested: writing to the browser's storage, and that a tab which has missed another's save catches
+  up, and doesn't overwrite it. That tab drops what she just did. Two saves within a few milliseconds
+  may still lose one.
 
 **A fix changes the characters that it names.**
-- Proved: each line and word that's read is the text's own, at the place that it gives, and so is each
-  word of a doubt. A suggested repair touches only words of its doubt. A typed correction puts just
-  what she typed, and only in place of the words that she chose.
-- Checked on every fix: each of its changes finds its characters when its turn comes, and puts others
-  there. It's proved that no fix is saved otherwise. One that failed would be a panic, and not "Fixed".
-- Only tested: that no line or word is skipped, that line numbers follow the line breaks, that a
-  repair's changes don't overlap and so pass that check, and that its spelled-out words match them.
+- Proved: each word of a doubt is really in the text, at the place that a fix would change. A suggested
+  repair touches only those words. A typed correction puts what's in its field in place of the words
+  that she chose, and nowhere else.
+- Checked on every fix: the characters that it replaces are there, and it puts in different ones. It's
+  proved that no fix is saved otherwise. If that check failed, she'd get an error and not "Fixed".
+- Only tested: that every suggested repair passes that check, that its spelled-out description is right,
+  and that the lines are numbered rightly, with no line or word skipped.
+- "Edit a line" replaces the whole line with what's in its field, and a field drops carriage returns. So
+  it also removes any that are inside that line.
 
 **A split changes no character but those in the gap that she picked.**
-- Proved, given the line and the word's number: what's taken out is all the spaces and tabs between that
-  word and the one before, and nothing else. What's put in is a newline, with or without a carriage
-  return. No split is saved that takes out or puts in anything else.
-- Proved: it's refused for fewer than two words, or in a text of 1,000 lines. Otherwise it's taken, in any
-  text of under 100,000 characters. When her choices are moved, each other line's goes to its new number.
-- Only tested: which break is used, the limit on characters, that the form's words and halves are the
-  right ones, that the saved review moves her choices, and what becomes of a choice on the split line, the
-  "changed" marks and the doubts that she kept or saved. Drawn runs of splits, choices, verdicts and
-  undoing are compared with a plain model.
+- Proved: it takes out all the spaces and tabs between her word and the one before, and nothing else. It
+  puts in one line break. No split is saved that takes out any other kind of character, or puts in more.
+- Proved: it's refused for a line with fewer than two words, or a text that already has 1,000 lines.
+  Any other is allowed, if the text is under 100,000 characters.
+- Only tested: which line break is used, the limit on characters, and the words and halves that she hears.
+- Only tested: that her earlier work follows its lines. That's her choices, the "changed" marks, and the
+  doubts that she kept or saved. The step that renumbers her choices for the other lines is proved, but
+  not that the saved review uses it.
 
 **A line that she has set counts just as she said, and no other line changes.**
-- Proved, given the choices that stand and each line's figures: a line that's set has her kind and her
-  figure, or doesn't count if it's left out. Added is plus, taken off is minus, and the other kinds have
-  the sign that was found on it. It's multiplied only as above. A choice is dropped just when its figure
-  isn't found. Every other line has the kind, sign and amount that it would have with no choices.
-- Proved: what the form asks for sets no line outside her run, and each that it does set gets the kind
-  that she picked, and her figure unless she's leaving it out.
-- Only tested: finding a line's figures and their signs, which lines a run covers or refuses, which
-  choices stand after edits and undoing, and the list. Drawn runs of steps are compared with a plain
-  model. That the form's fields ask for what they say, that she's told of a lapse, and that a kept sum
-  comes back are only tested too.
+- Proved: a line that she has set has her kind and her figure, or doesn't count if she left it out. Added
+  is plus, taken off is minus, and the other kinds have the sign that was read. It's multiplied only as
+  "Saying how a line counts" says. Her choice is dropped just when its figure isn't found.
+- Proved: every other line has the kind, sign and amount that it would have with no choices.
+- Proved: "Count a line" sets no line outside her run. Each line that it does set gets the kind that she
+  picked, and her figure unless she's leaving it out.
+- Only tested: which lines a run covers or refuses, which choices still stand after an edit or an Undo,
+  that she's told when one lapses, and that a kept sum comes back when a choice changes it.
 
 **She's never told that the sums match without hearing that her choices are in them.** That's in the
 closing words and the "Sums" list. A repair's own "Makes the total match" doesn't repeat it.
-- Proved: while any choice stands, the closing words have "Counted as you chose", with sums or without.
-- Only tested: the line numbers in that sentence, and the "Sums" list.
+- Proved: while any choice stands, the closing words have "Counted as you chose".
 
 **Each amount that counts is in its total's sum, once, with the right sign.**
-- Proved, given the lines as they were read or set: each amount with a subtotal, total or amount due
-  below it is a term of the sum that ends in the next one, and of no other addition. Each subtotal or
-  total is a term of the next that builds on it, which a subtotal of new items doesn't. Every term is
-  one of those lines' figures, and is negative just when it has a minus, or is a discount, a
-  deduction, or a payment below a total or a subtotal that the page itself found. Each line with a
-  quantity and a price has a sum that multiplies them.
-- Proved: if every sum matches, each total and amount due is what all the amounts above it come to,
-  starting from any total that's the first of them.
-- Totals that are announced at the top, above the items, are left out of those claims. Comparing them
-  with the total below is only tested, and so is finding a tax rate's sum.
-- Only tested: which lines count, and what each is. Drawn invoices check that from the text, and
-  "Where it guesses" has the known mistakes.
+- Proved: each amount that counts is added into the next subtotal, total or amount due below it, and into
+  no other. Each of those is added into the next that builds on it, which a subtotal of new items doesn't.
+  No figure is added that isn't the amount of a line that counts.
+- Proved: an amount is taken off just when a minus was read on it, or it's a discount, a deduction, or a
+  payment below a total or a subtotal that the page itself found.
+- Proved: where a quantity and a price were read on a line, they're multiplied and compared with its
+  amount. That they're the right two figures is only tested, and REVIEWS.md has cases where they aren't.
+- Proved: if every sum matches, each total and amount due equals all the counted amounts above it. A total
+  with nothing counted above it is taken on trust, as an opening balance.
+- Only tested: checking a tax against its rate, and a total that's announced above the items against the
+  one below them. The proofs above leave both out.
 
 **She's told of each line that has money on it and doesn't count,** even one that's left out on
 purpose. Whenever sums are reported, the closing words and the "Sums" list add "Left out of the sums:
 lines 2, 5 and 6.", or for more than five, "Left out of the sums: 8 lines, from line 2 on." The list
 gives each one's text too. A failed addition says the same before its repairs, of the lines between
 its total and the subtotal, total or amount due before it. It isn't a doubt.
-- Proved: the lines that are picked are just those on which no amount counts, though money was
-  recognized there or the page would have counted one. If there are any, and there are sums, the
-  closing words have the sentence for them. So she isn't told that the sums match with no more said. A
-  failed addition's announcement has the sentence for just its own lines.
-- Only tested: recognizing money, the line numbers in the sentence, and the "Sums" list.
+- Proved: if there are sums, the closing words have that sentence for each line that doesn't count, where
+  money was recognized or the page would have counted it. A failed addition has it for just its own lines.
+- Money that isn't recognized, such as "Balance due 72" or "Amount due 1,84250", goes unmentioned.
 
 **She's warned of a total that a space may have split.** That's a subtotal, total or amount due with
 three digits before its decimals, one space after a number of one to three digits, which may have a
@@ -192,33 +195,30 @@ currency or a comma. The pieces aren't joined. Whenever sums are reported, the c
 "Sums" list add "The total on line 3 may be split by a space. Only 170.00 was read.", with "subtotal"
 or "amount due" where it's one of those. It isn't a doubt.
 - Proved: if there are sums, the closing words have that sentence for each such total that was found.
-- Only tested: finding them, and the "Sums" list.
+  Finding them is only tested.
 
-**A repair, a choice or a split is said to fix a total only when the sum then matches to the cent.** A
-repair or a split is tried on a copy of the text, and that copy is read afresh, with her choices.
-- Proved: an offer, suggested or typed, marks a sum as fixed only if that sum is read from the text
-  that its own changes give, and matches. So does a choice, suggested or made in the form, whose
-  quicker trial gives just the sums that a fresh reading would. Of the sentences on what a repair
-  does, just those about a fixed sum end in "match to the cent."
-- Proved: a split marks a sum as fixed only if it's read from the split text, with her choices moved, and
-  matches. Only tested: that the saved review then moves them in the same way, and that a sum that only
-  moves down a line goes unmentioned.
-- Proved: an addition matches only if it's exact, and a product or a percentage if it's the nearest
+**A repair, a choice or a split is said to fix a total only when the sum then matches to the cent.**
+- Proved: a sum is marked as fixed only if it matches in a trial copy of the invoice, which has that
+  change and her choices. That goes for a repair, a typed correction, a choice and a split. "Makes the
+  total on line 4 match to the cent." is only made for a sum that's marked so.
+- Proved: an addition matches only if it's exact. A product or a percentage matches if it's the nearest
   cent, with half a cent going up and signs ignored. A sum with an unreadable figure never matches.
-  Every sum that was found and is out becomes a doubt, and stays in the queue until it's kept or saved.
-  After that, only a choice puts it back, or a split that doesn't carry it over. Which doubts a split
-  carries over, and that it settles no other, is only tested.
-- Only tested: reading the figures, keeping a damaged amount in its sums, that she hears of every sum
-  that a repair fixes or breaks, that no two doubts share a verdict, and the rest of the wording.
+- Only tested: that the invoice is the same as that trial copy once she confirms, and that she hears of
+  every sum that's fixed or broken, but not of one that only moves down a line.
 
-**She's told that all the sums match only when they do.**
+**A sum that's out is put to her until she settles it.**
+- Proved: each sum that was found and is out becomes a doubt, and stays in the queue until she keeps it or
+  saves it, or it's no longer out.
+- Only tested: that a verdict on one doubt settles no other, and that a split settles none.
+- Only tested: a sum that she kept or saved comes back if a fix, a choice or a split changes its figures and
+  it's still out. Its question then leaves the list, until she saves it again.
+
+**She's told that all the sums match only when they do.** That's all the sums that were found.
 - Proved: the closing words say "All 3 sums match to the cent." or "The one sum matches to the cent."
-  just when this invoice has sums and every one matches. Any other count of matching sums is right.
-  They name each sum that's out or can't be checked, and say which it is.
-- Proved: if a line that was read as a tax or a total has an amount that can't be read, one of those
-  sums doesn't match.
-- Only tested: recognizing a damaged amount and its label, the figures in those sentences, the count
-  of unchecked sums, and that the "Sums" list is made from the same sums.
+  just when there are sums and every one matches. Otherwise any count of matching sums is right, and they
+  name each sum that's out or can't be checked.
+- Proved: she isn't told so while a line that was read as a tax or a total has an unreadable amount.
+- Only tested: the count of the sums that can't be checked.
 
 **She's told when no total was checked.** Whenever sums are reported, the closing words and the "Sums"
 list add "No total was found to check." if none of them ends in a total or an amount due. A subtotal
@@ -226,28 +226,21 @@ isn't enough. Otherwise, if amounts that count come after the last subtotal, tot
 they add "No total was found for the amounts from line 6 on.", with the first one's line. Neither
 is a doubt. For a total that ends no sum, they add "No items were found above the subtotal on line 3,
 so it wasn't checked."
-- Proved: given the lines as they were read, the closing words name each total that ends no sum. Each
-  "No total" sentence is chosen in just those cases, with the right line, and is in the closing words.
-  So when there are sums, either one that ends in a total or an amount due matches, or the closing
-  words say what's wrong with one, or that none was found.
-- Only tested: which lines count and which are totals, that the page passes on this invoice's
-  lines, and that it shows and speaks the sentence.
+- Proved: if there are sums, the closing words have each of those sentences when it applies. So either a
+  total or an amount due matches, or she's told what's wrong with one, or that none was found.
+- Once one total has been checked, a later one that wasn't recognized can go unmentioned.
 
 **Competing repairs are all announced.** For a failed sum, a repair undoes one slip in one figure: a
 digit taken for a similar one, a lost decimal point, or a dollar sign taken for a 5. Where a sum
 has one unreadable figure, each reading of its look-alike letters that makes the sum match is
 offered. A word's other readings stop at 16, and she then hears "There are more readings than these."
-- Proved: every candidate of a failed sum that makes it match is kept, and the doubt has an offer
-  for each repair. The announcement of the current doubt has every offer's label, its number if there
-  are several, and all its details. The label ends in what the repair would put.
-- Proved: each choice that's suggested is for one line, changes no character, makes that addition match,
-  and has an offer. Only tested: that none is missed, which is compared with trying every choice afresh,
-  and their wording and order.
-- Only tested: listing the candidates and putting each into the sum, which for digits is compared
-  with a separate plain search. Finding mixed characters, damaged amounts and references, and their
-  readings, is only tested too, as is drawing each offer and handing it to the screen reader.
-- Only tested: that each reading that makes a sum match is offered, and that she hears when any other
-  is cut. That's compared with trying all of a figure's readings, for up to 64.
+- Proved: of the slips that are tried on a failed sum, every one that makes it match is offered. The
+  announcement has every repair that's offered, with its details, and its number if there are several.
+- Proved: each choice that's suggested is for one line, changes no character, and makes that addition
+  match.
+- Only tested: that no slip, reading or choice is missed, that she hears when readings are cut, and the
+  repairs' order. For digits, readings and choices, the search is compared with a plain one that tries
+  them all.
 
 **Everything works by keyboard, and nothing is conveyed by appearance alone.** This is only tested.
 The tests do the whole job with Tab and Enter, and read back the focus, the live region and the words
