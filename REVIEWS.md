@@ -87,3 +87,117 @@ gets "match to the cent" with no warning.
 
 The limits that you've already accepted were tried too, and are as README.md says: carried amounts, lines
 that aren't multiplied, and references on lines that both have amounts.
+
+## 9 January 2027, a second review, of 2b307e1
+
+It looks where the one above didn't, and its numbers go on from that one's. No code has changed between them.
+
+**Tried,** all on the released page in Chromium:
+- About 200 invoices written by hand, for labels, prefixes, dates, signs, foreign formats and quantities.
+- The questions for a colleague, and the bytes that are downloaded.
+- About 2,600 drawn texts with noisy references and sort codes, each put through up to seven buttons and
+  forms, and then undone. None gave an error, each sum that a repair was said to fix then matched, and each
+  Undo brought back the text, the sums and the questions.
+- Shortcuts and single keys while a form is open, the focus after cancelling, files that are cut short or
+  aren't UTF-8, a window 320 pixels wide, 990 lines with four references each, and "Read aloud" with fake
+  voices, where it used only the local one. No bug was found in those.
+- A damaged save, and forgetting the invoice in another tab. See questions 11 and 12.
+
+No real screen reader or voice was tried. " / " separates lines, and "…" stands for "Paper 42.50 / Total 42.50".
+
+### Bugs, worst first
+
+**8. An O posing as zero isn't doubted if a real letter touches it.**
+- Input: "Invoice no INVO0418 / …", "IBAN NL91ABNAO417164300 / …" or "Payment due 3Oth January 2027 / …".
+- Right: a doubt about mixed characters, as "INV-O0418", "INV0O418" and "3O January" get. It's the very slip
+  that SPEC.md names. Unlike bug 2, it takes only one misread character.
+- It did: no doubts, for all three. "2lst January" has none either.
+
+**9. Two account numbers disagree unnoticed if one is called "Account ref".**
+- Input: "Account no 40318825 / … / Account ref 40313825".
+- Right: a doubt, since both are labeled as the account and one digit differs. There is one if the second
+  has "Account no", or no label at all.
+- It did: no doubts. It's the same for "Account reference", for "Customer no" with "Customer ref", and for
+  "Order no 77318" with "Order ref 77313".
+
+**10. A minus or brackets are ignored on "US$", "CA$" and "A$".**
+- Input: "Paper US$70.00 / Refund -US$10.00 / Total US$80.00", or the same with "(US$10.00)".
+- Right: a doubt, since the amounts come to 60.00. With a plain "$" and the minus, she gets that and its repair.
+- It did: no doubts, and "The one sum matches to the cent."
+- With the sound "Total US$60.00" she gets a doubt, whose first repair makes the total 80.00 and is said to
+  make it "match to the cent".
+
+**11. A line that's priced in cents can be left out without a word.**
+- Input: "Pens 3 .20 .60 / Paper 4.00 / Total 4.00".
+- Right: a doubt, or at least "Left out of the sums: line 1." README.md says that ".50" is money and that
+  she's told of it. She is for "Pens .60" and "Pens 2 .45 .90".
+- It did: only "The one sum matches to the cent." So it did for "Pens 2 .25 .50".
+- With the sound "Total 4.60" she's offered two wrong repairs, and line 1 still isn't mentioned.
+
+**12. Every repair of an O also destroys a prefix such as "GB".**
+- Input: "VAT no GB12345O789".
+- Right: "GB123450789" among the repairs, as "FR12345O789" gets "FR123450789". SPEC.md says that competing
+  repairs are all announced, and this is the only one that undoes a single slip.
+- It did: "There are 2 competing repairs.", which are 68123450789 and 63123450789. After the first, no doubt
+  is left.
+- "IT123456O8901" gets only 1712345608901, and "Invoice no B2O418" only 820418 and 320418.
+
+**13. An invoice number is taken for the amount due.**
+- Input: "Invoice 1080 / Desk 1,000.00 / Total 1,000.00 / Please pay invoice 1080".
+- Right: no doubt. The invoice is sound, and line 4 repeats its number.
+- It did: "The amount due on line 4 doesn't add up". The first repair overwrites the invoice number with 1000,
+  and "Makes the amount due on line 4 match to the cent."
+- "… / Please pay invoice 20418" is said to be an amount due of 20,418.00.
+
+**14. Ordinary quantities are read as other numbers.** Each is under "Description Hours Rate Amount", or
+"Description Qty Price Amount". Unlike bug 1, the column is the right one.
+- Input: "Labour .5 40.00 20.00 / Total 20.00", "Labour 1:30 40.00 60.00 / Total 60.00", or "Cheese 0,750
+  12,00 9,00 / Total 9,00".
+- Right: no doubt, since all three are sound.
+- It did: "5 times 40.00 is 200.00", "30 times 40.00 is 1,200.00" and "0,750 times 12,00 is 9,000.00".
+- The wrong "Labour .5 40.00 200.00 / Total 200.00" gets "All 2 sums match to the cent."
+
+**15. A question for her colleague leaves out the very thing that was misread.**
+- Input: "Paper 12.00 / Toner 60:00 / Total 72.00", then Alt+A and "Download questions".
+- Right: the question mentions line 2, as her own announcement does. The colleague sees only the question.
+- It did: it asks only whether Paper "may be 72.00" and Total "may be 12.00". Both were scanned rightly, so the
+  answer settles nothing.
+- For "Paper 42.50 / Toner -5.00 / Total 47.50", where a speck became a minus, it says "Toner (line 2), scanned
+  as 5.00." It was scanned as -5.00, and every figure that's listed agrees with the original.
+
+**16. The right repair of a quantity or a rate is withheld.**
+- Input: "Description Qty Price Amount / Cable 8,5 1,00 0,50 / Total 0,50".
+- Right: a change from 8,5 to 0,5, which makes every sum match. With points for the commas, it's the first repair.
+- It did: one repair, which makes the amount 8,50 and breaks the total.
+- README.md says that a repair undoes a lost decimal point too. But there's none for "Description Hours Rate
+  Amount / Labour 25 40.00 100.00 / Total 100.00", or for "Paper 100.00 / Subtotal 100.00 / Tax 85% 8.50 / Total
+  108.50", where 2.5 and 8.5% would match.
+
+**17. A total's net and tax are multiplied together.**
+- Input: "Description Qty Price Amount / Paper 10 4.25 42.50 / VAT 8.50 / Total 42.50 8.50 51.00".
+- Right: "All 2 sums match to the cent.", as it is without the headings.
+- It did: a doubt that line 4 "says 51.00, but 42.50 times 8.50 is 361.25", with no repair.
+
+**18. A date's year is taken for a copy of the invoice number.**
+- Input: "Invoice no 1027 / Date of invoice 6 January 2027 / …".
+- Right: no doubt. README.md says that dates are never compared.
+- It did: "A reference is spelled 2 ways". One repair makes the year 1027, and the other makes the number 2027.
+- "Invoice period December 2026 / Invoice date January 2027" is doubted in the same way.
+
+### For the owner to decide
+
+9. **Should a stray in a labeled number be a doubt?** "Account no 4031?825 / …" and "Account no 4Ø318825 / …"
+   have none. Nor has "Sort code 20 4S 77", though "20-4S-77" has, or "Invoice no 204?8" beside "Invoice no 20418".
+10. **Should she be warned of a sign that isn't understood?** "Paper 70.00 / Refund 10.00 (CR) / Total 80.00"
+    matches. So it does with "CR 10.00", "( 10.00)" or "(10.00".
+11. **Should she hear when another tab forgets the invoice?** Her own tab goes back to the first screen, says
+    nothing and loses the focus. And text that she has pasted, but not yet checked, is lost if another tab starts
+    a review.
+12. **Should she hear that a saved review can't be read?** With the saved text cut short by hand, she gets the
+    first screen with no word of it. Once she starts another, the old invoice is kept in the browser's storage as
+    "review.unread", and "Forget it" doesn't erase that.
+13. **Should a discount's rate be checked, and a tax's whenever it follows a subtotal?** "Paper 100.00 / Subtotal
+    100.00 / Discount 10% 70.00 / Total 30.00" matches. So does "Paper 100.00 / Subtotal 100.00 / VAT 20% 70.00 /
+    Total 170.00 / Net amount due 170.00". Neither says that a rate went unchecked.
+14. **Should two invoices in one paste be noticed?** In "Invoice 1001 / … / Invoice 1057 / Toner 10.00 / Total
+    10.00", she's told that the second total is "42.50 too little".
