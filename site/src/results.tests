@@ -536,3 +536,29 @@ test "with both warnings, the text of a line that's left out follows its own" {
     "Line 2: Tape 1.00 each",
   ]
 }
+
+test "an O that poses as zero is doubted though a real letter touches it" {
+  (line, word) = each(
+    ("Invoice no INVO0418", "INV00418"),
+    ("Invoice no INVl0418", "INV10418"),
+    ("IBAN NL91ABNAO417164300", "NL91ABNA0417164300"),
+    ("Payment due 3Oth January 2027", "30th"),
+    ("Payment due 2lst January 2027", "21st"),
+  )
+  tab = open_invoice("{line}\nPaper 42.50\nTotal 42.50")
+  expect news(tab) == "Read 3 lines, and found 1 doubt."
+  expect title(tab) == "Mixed characters on line 1"
+  tab.press("alt+1")
+  expect news(tab) == "Fixed line 1: {word}. No doubts left."
+}
+
+test "codes with a real O or l raise no doubt" {
+  tab = open_invoice("Order no PO77318\nISO9001 audit 42.50\nCO2 refill 5lb 10.00\nTotal 52.50")
+  expect news(tab) == "Read 4 lines, and found no doubts."
+  expect heard(tab).ends_with("The one sum matches to the cent.")
+}
+
+test "a line with letters for its cents, and another after them, is named as left out" {
+  tab = open_invoice("Paper 42.50\nToner 105.OOT\nTotal 42.50")
+  expect heard(tab).ends_with("The one sum matches to the cent. Left out of the sums: line 2.")
+}
