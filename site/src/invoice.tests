@@ -221,6 +221,42 @@ test "no look-alike hides in a labeled number" (serial: Serial, place: u8, pick:
   expect readings_of(doubts[0]).has("{prefix}{digits}")
 }
 
+// The text with a letter posing as its 0 or its 1 at this position. It's none for any other.
+fn with_poser(text: Str, at: Int, pick: u8) -> Text? {
+  if text[at] is not '0' | '1' { return none }
+  letters = (if text[at] == '0' { "Oo\u{41e}" } else { "Il" }).char_list()
+  swapped(text, at, letters[pick % letters.size])
+}
+
+type Bits = List<Bool> where 2 <= it.size <= 8
+
+fn zeros_and_ones(bits: Bits) -> Text {
+  bits.map(it => if it { "1" } else { "0" }).join("")
+}
+
+test "no O, I or l hides in a labeled number, whatever letters it has" (bits: Bits, pick: u8) {
+  label = each("Invoice no ", "Our ref: ", "IBAN ", "Customer number\n")
+  printed =
+    each("INV#", "ac#", "NL92ABNA#", "27/CRN#-X", "INV#X").replace("#", "{zeros_and_ones(bits)}4")
+  for at in 0..printed.size {
+    misread = with_poser(printed, at, pick) else continue
+    doubts = find_doubts(Invoice("{label}{misread}"))
+    expect doubts.map(doubt => doubt.word().text) == [misread]
+    expect readings_of(doubts[0]).has(printed)
+  }
+}
+
+test "no O, I or l hides in a day of two digits" (pick: u8) {
+  day = each("10th", "11th", "12th", "20th", "21st", "30th", "31st", "01st", "02nd", "03rd")
+  form = each("#", "#-29th", "9th/#")
+  printed = form.replace("#", each(day, day.upper_ascii()))
+  misread = with_poser(printed, form.cut('#').0.size + each(0, 1), pick) else return
+  doubts =
+    find_doubts(Invoice(each("Payment due # January", "Sent on the #").replace("#", misread)))
+  expect doubts.map(doubt => doubt.word().text) == [misread]
+  expect readings_of(doubts[0])[0] == printed
+}
+
 type Digit = Int where 0 <= it <= 9
 
 test "sort codes that differ by a digit are doubted, and dates aren't" (

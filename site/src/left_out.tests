@@ -45,3 +45,12 @@ test "these have none" {
   )
   expect not is_money("{line}\n")
 }
+
+test "an O, I or l doesn't hide money, whatever letters touch it" (is_misread: [Bool; 4]) {
+  (digits, letters) = each(("1000", "lOOO"), ("0011", "OOIl"), ("1110", "IllO"), ("0101", "olOI"))
+  scanned = List.filled_by(4, at => (if is_misread[at] { letters } else { digits })[at..at + 1])
+  amount = "5{scanned[..2].join("")}{each(".", ",")}{scanned[2..].join("")}"
+  expect is_money(
+    each("Toner #T", "Toner £#CR", "Toner #kg each", "Toner#T", "Toner #T/box").replace("#", amount)
+  )
+}
