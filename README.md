@@ -256,11 +256,11 @@ and speaking with that one, isn't tested.
 ## Where it guesses
 
 **Money on a line that doesn't count.** It's an amount anywhere on the line, even with letters touching
-it, or a figure such as "60:00", "60. 00", ".50" or "£ 50". After the label of a subtotal, total or
-amount due, so is "36 40", or a first number such as "3640". Dates and rates aren't. Where a figure
-could be either, the line is named.
-- So she's also told of "Delivered 10:30", "Weight 2.50kg", "Page 2. 10 items", "Total 250 items", and
-  a date that's written as "31.01", "Payment due 14 02" or "January 6, 27".
+it or an O, I or l in it, as in "105.OOT", or a figure such as "60:00", "60. 00", ".50" or "£ 50". After
+the label of a subtotal, total or amount due, so is "36 40", or a first number such as "3640". Dates and
+rates aren't. Where a figure could be either, the line is named.
+- So she's also told of "Delivered 10:30", "Weight 2.50kg", "Page 2. 10 items", "Total 250 items",
+  "1.Olives", and a date that's written as "31.01", "Payment due 14 02" or "January 6, 27".
 - She isn't told of "Toner 60", "Toner 60 00", "Toner 60-00", "Paper.50", "Balance due 72" or "Total
   8?.4?". "60, 00" is only money at a line's end, and "Total 3 12 27" is taken for a date.
 - A rate is a number before "%" or "per cent". "£45/hr" is money.
@@ -341,11 +341,22 @@ payment or deposit is taken off only below a total or a subtotal, and a "Late pa
 
 **Letters with no digit beside them.** O, I and l are doubted where they stand alone between a
 number's marks, as in "1,OOO", and so also in "1.45/l". So is a word of just O and l, such as "lO".
+Wherever this page speaks of O, I and l, a small o, a bar and their Greek and Cyrillic twins count too.
 
 **Letters at a number's end.** After an invoice, order or account label, a single look-alike letter
 at either end of four or more digits is a doubt, even where it's really part of the number. The label
 has to be among the three words before it, or end the line above a number that's alone. "Ref",
 "quote", "PO", "customer" and "IBAN" count as labels too.
+
+**Letters before a number's digits.** After those same labels, an O, I or l is a doubt if it has two
+or more letters straight before it and a digit straight after, as in "INVO0418". It's offered as a digit.
+- That's so even where it's really a letter, as in "Order ISO9001" or "Invoice for Model3".
+- It's missed after just one letter, as in "PO77318", and under any other label or none, as in "VAT no
+  GBO12345678". In "INVOO418", the first O is only doubted once the second is mended.
+
+**Days.** A digit, then O, I or l, then "st", "nd", "rd" or "th" is a doubt anywhere, in capitals too, so
+"3Oth" is offered as "30th". It needn't be a real day. It's missed if a letter or another digit touches
+it, as in "3OthJan" and "12Oth", or if it has no digit left, as in "lst".
 
 **References.** Two under the same label are doubted if one digit differs or is missing, even where
 they're really different, as a previous invoice's is. Then a look-alike letter in either is a doubt

@@ -1,7 +1,7 @@
 // Gathers all that's doubtful about an invoice. The doubts are found afresh after each verdict, so
 // one that a repair has cleared up goes away, and one that it has uncovered appears.
 import ./invoice { Invoice }
-import ./mixed { end_readings, max_readings, number_readings, word_readings }
+import ./mixed { max_readings, number_readings, offered_readings, word_readings }
 import ./numbers { is_amount, read_cents }
 import ./references { Spelling, are_one_number, find_disagreements, labeled_numbers }
 import ./repairs { Repair, adds_leading_zero, balancing_changes, is_true_of, ranked, repairs_for }
@@ -163,8 +163,14 @@ fn unreadable_figures(invoice: Invoice) -> Map<Size, Unit> {
 
 // What a word looks like, and then whatever else would make one of its sums match. It has a unit if
 // it has to be a number.
-fn readings_of(word: Word, unit: Unit?, balancing: [Change], limit: Int) -> List<Text> {
-  number_unit = unit else return word_readings(word.text, limit)
+fn readings_of(
+  word: Word,
+  unit: Unit?,
+  is_labeled: Bool,
+  balancing: [Change],
+  limit: Int,
+) -> List<Text> {
+  number_unit = unit else return offered_readings(word.text, limit, is_labeled: is_labeled)
   var readings = number_readings(word.text, number_unit, limit)
   if word.is_damaged and readings.is_empty() { readings = word_readings(word.text, limit) }
   for change in balancing {
@@ -195,19 +201,18 @@ fn find_mixed(invoice: Invoice, already_doubted: Set<Size>) -> List<Mixed> {
       every copy_of in mixed.copies { is_from(copy_of, invoice.lines) }
     }
 
-    // A reference's repairs have its words' readings, but not those of a letter at a number's end.
+    // A reference's repairs have its words' readings, but not those that it takes a label to find.
     if already_doubted.has(word.at) and not word_readings(word.text).is_empty() { continue }
     is_number = units.has(word.at) or is_amount(word)
     if is_number and not units.has(word.at) and read_cents(word.text) is not none { continue }
 
     unit: Unit? = if is_number { units.get(word.at) else :cents } else { none }
-    var readings = readings_of(word, unit, balancing, max_readings)
-    if not is_number and readings.is_empty() {
-      if labeled.has(word.text) { readings = end_readings(word.text) }
-      if readings.is_empty() { continue }
-    }
+    is_labeled = labeled.has(word.text)
+    readings = readings_of(word, unit, is_labeled, balancing, max_readings)
+    if not is_number and readings.is_empty() { continue }
 
-    has_more = readings_of(word, unit, balancing, max_readings + readings.size).size > readings.size
+    higher_limit = max_readings + readings.size
+    has_more = readings_of(word, unit, is_labeled, balancing, higher_limit).size > readings.size
     is_by_line = numbers_by_line.has((word.text, word.line))
     group = (word.text, if is_by_line { some(word.line) } else { none })
     if edit found.get(group) is some(mixed) {

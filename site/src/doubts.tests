@@ -181,8 +181,13 @@ expect doubts_in("Invoice 2041g\nInvoice 20416") == ["2041g: 20419", "20416: 204
 expect doubts_in("Invoice 2O418\nInvoice 20418") == ["20418: 20418 2O418"]
 
 expect doubts_in("Order PO/20418\nOrder 20413") == ["20413: 20418 PO/20413"]
-expect doubts_in("Invoice INV-00418\nInvoice INVO0418") == ["INVO0418: INV00418 INV-O0418"]
-expect doubts_in("Invoice INV-20418\nInvoice INVI20418") == ["INVI20418: INV-20418 INVI20418"]
+
+expect doubts_in("Invoice INV-00418\nInvoice INVO0418")
+  == ["INVO0418: INV00418", "INVO0418: INV00418 INV-O0418"]
+
+expect doubts_in("Invoice INV-20418\nInvoice INVI20418")
+  == ["INVI20418: INV120418", "INVI20418: INV-20418 INVI20418"]
+
 expect doubts_in("Invoice B0418\nInvoice 80418") == ["B0418: 80418 30418", "80418: B0418 80418"]
 
 test "a misread opening is left for a doubt of its own, once the numbers agree" {
@@ -192,3 +197,13 @@ test "a misread opening is left for a doubt of its own, once the numbers agree" 
     == ["INV-20418\n1NV-20418\n20418", "INV-20413\n1NV-20413\n20413"]
   expect doubts_in(invoice.after(options[0]).text) == ["1NV-20418: INV-20418 1NV-20418"]
 }
+
+test "an O, I or l between letters and digits is doubted only after two letters and a label" {
+  text = each("Order PO77318", "Audit INVO0418", "Tel INVO0418", "Invoice INVO-418", "Order 12Oth")
+  expect doubts_in(text) == []
+}
+
+expect doubts_in("Order ISO9001") == ["ISO9001: IS09001"]
+expect doubts_in("Invoice INVO04l8") == ["INVO04l8: INVO0418 INV00418"]
+expect doubts_in("Invoice INVO0418B") == ["INVO0418B: INVO04188 INVO04183 INV00418B"]
+expect doubts_in("Sent 2IST/01/2027") == ["2IST/01/2027: 21ST/01/2027"]

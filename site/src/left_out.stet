@@ -4,6 +4,7 @@ import unicode
 import ./damage { could_be_date, label_above }
 import ./invoice { Invoice }
 import ./labels { Phrase, role_of }
+import ./lookalikes { digits_like, is_close_to_a_digit, text_of }
 import ./mixed { word_readings }
 import ./numbers {
   is_amount, is_currency, looks_like_amount, looks_like_quantity, read_cents, split_currency,
@@ -35,11 +36,23 @@ fn is_rate_or_date(line: Line, at: Int) -> Bool {
   is_rate(line, at) or [at - 2, at - 1, at].any(start => starts_a_date(line, start))
 }
 
-// The amount may have anything touching it, as in "5.00CR", "6O.00T" or "£45/hr".
+// The text with a digit for each O, I or l from its first digit to the end of its cents.
+fn with_zeros_and_ones(text: Str) -> Text {
+  var characters = text.char_list()
+  start = characters.find_where(c => c.is_digit()) else return text
+  mark = characters.find_last_where(c => c is '.' | ',') else return text
+  for at, edit c in characters {
+    if start < at <= mark + 2 and is_close_to_a_digit(c) { c = digits_like(c).char_list()[0] }
+  }
+
+  text_of(characters)
+}
+
+// The amount may have anything touching it, as in "5.00CR", "6O.00T", "5.OOT" or "£45/hr".
 fn holds_amount(text: Str) -> Bool {
   is_bare = text.bytes.all(byte => byte is '0'..='9' | 'a'..='z' | 'A'..='Z')
   if is_bare or not has_digit(text) { return false }
-  ([text] + word_readings(text)).any(reading => {
+  ([text, with_zeros_and_ones(text)] + word_readings(text)).any(reading => {
     pieces = unicode.split_where(reading, c => unicode.is_letter(c) or c is '/' | '-')
     looks_like_amount(reading) or pieces.any(piece => looks_like_amount(piece))
   })

@@ -126,6 +126,26 @@ fn is_date_like(characters: [Char]) -> Bool {
     and 2 * characters.count(c => c.is_digit()) >= characters.size
 }
 
+// Whether it's a day such as "3Oth", with a letter for one of its two digits.
+fn is_misread_day(part: [Char]) -> Bool {
+  part.size == 4
+    and part[..2].any(c => c.is_digit())
+    and part[..2].any(is_close_to_a_digit)
+    and text_of(part[2..]).lower_ascii() is "st" | "nd" | "rd" | "th"
+}
+
+// The choices for each character of a word, if it's meant for a number or a code.
+fn code_choices(word: [Char]) -> List<Text> {
+  is_date = is_date_like(word)
+  word.chunks_by(is_mark).flat_map(part => {
+    if is_misread_day(part) {
+      return part[..2].map(digit_choice) + part[2..].map(unchanged)
+    }
+
+    if is_date { part.map(digit_choice) } else { digit_choices(part, word) }
+  })
+}
+
 // The word that's known by heart and has this one's outline, in this one's capitals.
 fn known_spelling(word: Str) -> Text? {
   known = (try invoice_words.get(outline(word))).char_list()
@@ -154,7 +174,7 @@ fn ends_a_number(characters: [Char], at: Int) -> Bool {
 
 // The readings of a word such as "4031882S". Such a letter is often meant, so this is only asked of
 // a word that's labeled as a number.
-pub fn end_readings(word: Str) -> List<Text> {
+fn end_readings(word: Str) -> List<Text> {
   characters = word.char_list()
   var readings = List<Text>()
   for at, c in characters {
@@ -165,6 +185,30 @@ pub fn end_readings(word: Str) -> List<Text> {
   readings
 }
 
+// Whether an O, I or l is at this position, with two letters before it and a digit after.
+fn joins_a_number(characters: [Char], at: Int) -> Bool {
+  [first, second, letter, next] = characters.slice(at - 2, at + 2) else return false
+  is_close_to_a_digit(letter) and next.is_digit() and [first, second].all(unicode.is_letter)
+}
+
+// The readings of a word such as "INVO0418", which mend its other slips too. As for a letter at a
+// number's end, this is only asked of a word that's labeled as a number.
+fn join_readings(word: Str, limit: Int) -> List<Text> {
+  characters = word.char_list()
+  var choices = code_choices(characters), has_join = false
+  for at, c in characters {
+    if not joins_a_number(characters, at) or choices[at] != unchanged(c) { continue }
+    choices[at] = "{digits_like(c)}{c}"
+    has_join = true
+  }
+
+  if has_join {
+    combinations(choices, limit).filter(reading => reading != word)
+  } else {
+    []
+  }
+}
+
 // The other ways to read a word that isn't an amount. There are none if it looks right.
 pub fn word_readings(word: Str, limit: Int = max_readings) -> List<Text> {
   if known_spelling(word) is some(known) {
@@ -172,18 +216,27 @@ pub fn word_readings(word: Str, limit: Int = max_readings) -> List<Text> {
   }
 
   characters = word.char_list()
-  if is_date_like(characters) {
-    return combinations(characters.map(digit_choice), limit).filter(reading => reading != word)
+  var ways: List<List<Text>> = [code_choices(characters)]
+  if not is_date_like(characters) {
+    ways.push(characters.chunks_by(is_mark).flat_map(letter_choices))
   }
 
-  parts = characters.chunks_by(is_mark)
   var readings = List<Text>()
-  as_number = parts.flat_map(part => digit_choices(part, characters))
-  for choices in [as_number, parts.flat_map(letter_choices)] {
+  for choices in ways {
     for reading in combinations(choices, limit) {
       if reading != word { readings.push_unique(reading) }
     }
   }
 
+  readings
+}
+
+// The readings that she's offered for a word that isn't an amount.
+pub fn offered_readings(word: Str, limit: Int, is_labeled: Bool = false) -> List<Text> {
+  var readings = word_readings(word, limit)
+  if not is_labeled { return readings }
+
+  if readings.is_empty() { readings = end_readings(word) }
+  for reading in join_readings(word, limit) { readings.push_unique(reading) }
   readings
 }

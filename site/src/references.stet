@@ -60,13 +60,13 @@ fn words_above(lines: [Line], index: Int) -> [Word] {
   if index == 0 { [] } else { lines[index - 1].words }
 }
 
-// The words that follow an invoice, order or account label. For a word that's alone on its line,
-// the label may end the line above.
+// The words with a digit that follow an invoice, order or account label. For a word that's alone on
+// its line, the label may end the line above.
 pub fn labeled_numbers(lines: [Line]) -> Set<Text> {
   var numbers = Set<Text>()
   for index, line in lines {
     for at, word in line.words {
-      if not is_reference(word) { continue }
+      if not word.text.bytes.any(byte => byte.is_digit()) { continue }
       is_alone = line.words.size == 1
       label = label_before(if is_alone { words_above(lines, index) } else { line.words[..at] })
       if label is some(:invoice | :order | :account) { numbers.add(word.text) }
