@@ -562,3 +562,17 @@ test "a line with letters for its cents, and another after them, is named as lef
   tab = open_invoice("Paper 42.50\nToner 105.OOT\nTotal 42.50")
   expect heard(tab).ends_with("The one sum matches to the cent. Left out of the sums: line 2.")
 }
+
+test "a look-alike inside a number can be mended without losing its prefix" {
+  (line, repairs, left) = each(
+    ("VAT no GB12345O789", "GB123450789 68123450789 63123450789", "No doubts left."),
+    ("VAT no IT123456O8901", "IT12345608901 1712345608901", "No doubts left."),
+    ("Invoice no B2O418", "B20418 820418 320418", "That leaves 1 doubt."),
+    ("Invoice no l2O418", "120418", "No doubts left."),
+  )
+  tab = open_invoice("{line}\nPaper 42.50\nTotal 42.50")
+  words = repairs.split_text(" ")
+  expect heard(tab).split_text("Change to ")[1..].map(it => it.cut('.').0) == words
+  tab.press("alt+1")
+  expect news(tab) == "Fixed line 1: {words[0]}. {left}"
+}
