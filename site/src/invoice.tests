@@ -1,6 +1,6 @@
 // Draws a sound invoice, and checks what's found in it once a scanner has been at it.
 import ./doubts { Doubt, find_doubts }
-import ./lookalikes { swapped }
+import ./lookalikes { swapped, text_of }
 import ./mixed { word_readings }
 import ./numbers { money }
 import ./sums { Outcome }
@@ -244,6 +244,27 @@ test "no O, I or l hides in a labeled number, whatever letters it has" (bits: Bi
     expect doubts.map(doubt => doubt.word().text) == [misread]
     expect readings_of(doubts[0]).has(printed)
   }
+}
+
+type Letter = Int where 0 <= it < prefix_letters.size
+type Prefix = List<Letter> where 1 <= it.size <= 3
+
+const prefix_letters = "GBISTZDOFXbl".char_list()
+
+test "whatever its prefix, a number's first repair is as it was printed" (
+  letters: Prefix,
+  bits: Bits,
+  picks: [u8; 2],
+) {
+  prefix = text_of(letters.map(at => prefix_letters[at]))
+  if prefix.bytes.all(byte => byte is 'O' | 'I' | 'l') { return }
+  start = prefix + each("27", "-27", "-27-")
+  printed = "{start}{zeros_and_ones(bits)}4"
+  copies = picks.filter_map(pick => with_poser(printed, start.size + pick % bits.size, pick))
+
+  // Two copies that are misread differently are doubted as a reference.
+  text = copies[..each(1, 2)].map(it => "{each("VAT no", "Invoice")} {it}\n").join("")
+  expect readings_of(find_doubts(Invoice(text))[0])[0] == printed
 }
 
 test "no O, I or l hides in a day of two digits" (pick: u8) {
