@@ -233,7 +233,8 @@ so it wasn't checked."
 **Competing repairs are all announced.** For a failed sum, a repair undoes one slip in one figure: a
 digit taken for a similar one, a lost decimal point, or a dollar sign taken for a 5. Where a sum
 has one unreadable figure, each reading of its look-alike letters that makes the sum match is
-offered. A word's other readings stop at 16, and she then hears "There are more readings than these."
+offered. A word's other readings stop at 16 of each kind, such as those that keep its prefix, and she then
+hears "There are more readings than these."
 - Proved: of the slips that are tried on a failed sum, every one that makes it match is offered. The
   announcement has every repair that's offered, with its details, and its number if there are several.
 - Proved: each choice that's suggested is for one line, changes no character, and makes that addition
@@ -353,6 +354,14 @@ or more letters straight before it and a digit straight after, as in "INVO0418".
 - That's so even where it's really a letter, as in "Order ISO9001" or "Invoice for Model3".
 - It's missed after just one letter, as in "PO77318", and under any other label or none, as in "VAT no
   GBO12345678". In "INVOO418", the first O is only doubted once the second is mended.
+
+**Prefixes.** A look-alike inside a number may mean that its opening letters are digits too, so
+"GB12345O789" is offered as "GB123450789", and then as "68123450789" and "63123450789". The readings
+that keep the letters before its first digit come first, even where those are really digits.
+- After "Invoice no B2O418" becomes "B20418", its B is a doubt of its own. With no such label it isn't.
+- An opening of only O, I and l is taken for digits, so "l2O418" has only "120418". So is every
+  look-alike in an amount or a quantity.
+- Letters after the first digit aren't kept. "GB12O45B" isn't offered as "GB12045B", which she can type.
 
 **Days.** A digit, then O, I or l, then "st", "nd", "rd" or "th" is a doubt anywhere, in capitals too, so
 "3Oth" is offered as "30th". It needn't be a real day. It's missed if a letter or another digit touches

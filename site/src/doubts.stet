@@ -1,7 +1,7 @@
 // Gathers all that's doubtful about an invoice. The doubts are found afresh after each verdict, so
 // one that a repair has cleared up goes away, and one that it has uncovered appears.
 import ./invoice { Invoice }
-import ./mixed { max_readings, number_readings, offered_readings, word_readings }
+import ./mixed { max_readings, number_readings, offered_readings, prefixed_readings, word_readings }
 import ./numbers { is_amount, read_cents }
 import ./references { Spelling, are_one_number, find_disagreements, labeled_numbers }
 import ./repairs { Repair, adds_leading_zero, balancing_changes, is_true_of, ranked, repairs_for }
@@ -73,7 +73,8 @@ fn reference_readings(spellings: [Spelling], limit: Int = max_readings) -> List<
   if texts.size > max_spellings and not are_one_number(spellings) { return [] }
 
   var readings = texts.filter(text => word_readings(text).is_empty())
-  for reading in texts.flat_map(text => word_readings(text, limit)) + texts {
+  prefixed = texts.flat_map(text => prefixed_readings(text, limit))
+  for reading in prefixed + texts.flat_map(text => word_readings(text, limit)) + texts {
     readings.push_unique(reading)
   }
 
@@ -170,7 +171,7 @@ fn readings_of(
   balancing: [Change],
   limit: Int,
 ) -> List<Text> {
-  number_unit = unit else return offered_readings(word.text, limit, is_labeled: is_labeled)
+  number_unit = unit else return offered_readings(word.text, limit, is_labeled)
   var readings = number_readings(word.text, number_unit, limit)
   if word.is_damaged and readings.is_empty() { readings = word_readings(word.text, limit) }
   for change in balancing {

@@ -207,3 +207,8 @@ expect doubts_in("Order ISO9001") == ["ISO9001: IS09001"]
 expect doubts_in("Invoice INVO04l8") == ["INVO04l8: INVO0418 INV00418"]
 expect doubts_in("Invoice INVO0418B") == ["INVO0418B: INVO04188 INVO04183 INV00418B"]
 expect doubts_in("Sent 2IST/01/2027") == ["2IST/01/2027: 21ST/01/2027"]
+
+expect doubts_in("Code TZ-GG-12345O67") == ["TZ-GG-12345O67: TZ-GG-12345067 72-66-12345067"]
+expect doubts_in("Code SI-27-0418") == ["SI-27-0418: 51-27-0418 81-27-0418"]
+expect doubts_in("Code INV-O04l8\nB1ll to") == ["INV-O04l8: INV-00418", "B1ll: Bill"]
+expect doubts_in("Ink B6O.00") == ["B6O.00: 860.00 360.00"]

@@ -146,6 +146,19 @@ fn code_choices(word: [Char]) -> List<Text> {
   })
 }
 
+// The same, with the letters before its first digit as they were scanned. A run of just O, I and l
+// is likelier to be digits than a prefix.
+fn prefixed_choices(word: [Char]) -> List<Text> {
+  runs = word[..(word.find_where(c => c.is_digit()) else 0)].chunks_by(is_mark)
+  is_kept = runs.flat_map(run => List.filled(run.size, not run.all(is_close_to_a_digit)))
+  var choices = code_choices(word)
+  for at, c in word {
+    if is_kept.get(at) == true { choices[at] = unchanged(c) }
+  }
+
+  choices
+}
+
 // The word that's known by heart and has this one's outline, in this one's capitals.
 fn known_spelling(word: Str) -> Text? {
   known = (try invoice_words.get(outline(word))).char_list()
@@ -195,7 +208,7 @@ fn joins_a_number(characters: [Char], at: Int) -> Bool {
 // number's end, this is only asked of a word that's labeled as a number.
 fn join_readings(word: Str, limit: Int) -> List<Text> {
   characters = word.char_list()
-  var choices = code_choices(characters), has_join = false
+  var choices = prefixed_choices(characters), has_join = false
   for at, c in characters {
     if not joins_a_number(characters, at) or choices[at] != unchanged(c) { continue }
     choices[at] = "{digits_like(c)}{c}"
@@ -231,12 +244,26 @@ pub fn word_readings(word: Str, limit: Int = max_readings) -> List<Text> {
   readings
 }
 
-// The readings that she's offered for a word that isn't an amount.
-pub fn offered_readings(word: Str, limit: Int, is_labeled: Bool = false) -> List<Text> {
-  var readings = word_readings(word, limit)
-  if not is_labeled { return readings }
+// The readings of a word such as "GB12345O789" that keep its prefix, where its others would take
+// that for digits too.
+pub fn prefixed_readings(word: Str, limit: Int) -> List<Text> {
+  characters = word.char_list()
+  choices = prefixed_choices(characters)
+  if choices == code_choices(characters) or known_spelling(word) is not none { return [] }
+  combinations(choices, limit).filter(reading => reading != word)
+}
 
-  if readings.is_empty() { readings = end_readings(word) }
-  for reading in join_readings(word, limit) { readings.push_unique(reading) }
+// The readings that she's offered for a word that isn't an amount.
+pub fn offered_readings(word: Str, limit: Int, is_labeled: Bool) -> List<Text> {
+  var found = word_readings(word, limit)
+  if not found.is_empty() {
+    found = prefixed_readings(word, limit) + found
+  } else if is_labeled {
+    found = end_readings(word)
+  }
+
+  if is_labeled { found += join_readings(word, limit) }
+  var readings = List<Text>()
+  for reading in found { readings.push_unique(reading) }
   readings
 }
