@@ -576,3 +576,38 @@ test "a look-alike inside a number can be mended without losing its prefix" {
   tab.press("alt+1")
   expect news(tab) == "Fixed line 1: {words[0]}. {left}"
 }
+
+test "the price is multiplied by the figure in the quantity's place" {
+  (text, working, repairs) = each(
+    (
+      "Line Qty Description Price Amount\n1 7 Paper 4.25 4.25\nTotal 4.25",
+      "7 times 4.25 is 29.75",
+      "Change Quantity from 7 to 1",
+    ),
+    (
+      "Description Qty Size Price Amount\nBoots 2 10 40.00 400.00\nTotal 400.00",
+      "2 times 40.00 is 80.00",
+      "",
+    ),
+  )
+  tab = open_invoice(text)
+  expect news(tab) == "Read 3 lines, and found 1 doubt."
+  expect title(tab) == "The amount on line 2 doesn't add up"
+  expect heard(tab).contains("but {working}.")
+  expect heard(tab).split_text("repair. ")[1..].map(it => it.cut('.').0).join("") == repairs
+}
+
+test "a sound invoice matches, whatever columns stand beside its quantities" {
+  tab = open_invoice(
+    each(
+      "Line Qty Description Price Amount\n1 7 Paper 4.25 29.75\nTotal 29.75",
+      "Description Qty Size Price Amount\nBoots 2 10 40.00 80.00\nTotal 80.00",
+      "Code Qty Description Price Amount\n10234 2 Toner 52.50 105.00\n10240 Delivery 5.00 5.00\n"
+        + "Total 110.00",
+      "Description Qty Unit Price Amount\nPaper 10 4.25 42.50\nTotal 42.50",
+      "Description Qty Unit Price Amount\nPaper 10 box 4.25 42.50\nTotal 42.50",
+    )
+  )
+  expect news(tab).ends_with("and found no doubts.")
+  expect heard(tab) == "All 2 sums match to the cent."
+}
