@@ -86,3 +86,44 @@ test "with nothing brought forward below it, “carried over” doesn't make the
   expect rows_in("Credit limit 500.00\nHours carried over\nItem Amount\nToner 9.00")
     == ["Toner: 9.00"]
 }
+
+// Each column that an invoice may have beside the usual ones, and what a line has in it.
+const other_columns = [
+  ("Line no", "3"), ("Item no.", "5"), ("Part #", "61"), ("Code", "10234"),
+  ("SKU", "AB-12"), ("Date", "06/01/27"), ("Size", "10"), ("Weight", "1.50"),
+]
+
+type OtherColumns = List<(u8, u8)> where it.size <= 2
+
+// An invoice of one item, with the other columns put in anywhere before its amount.
+fn item_under(order: Str, others: OtherColumns, description: Str, quantity: Str) -> Text {
+  var columns = order.split_text(", ").map(heading => match heading {
+    "Description" => ("{heading}", "{description}")
+    "Qty" | "Hours" => ("{heading}", "{quantity}")
+    else => ("{heading}", "40.00")
+  })
+
+  for (pick, place) in others {
+    (heading, cell) = other_columns[pick % other_columns.size]
+    columns.insert(place % (columns.size + 1), ("{heading}", "{cell}"))
+  }
+
+  "{columns.map(it => it.0).join(" ")} Amount\n{columns.map(it => it.1).join(" ")} 99.00"
+}
+
+test "whatever the columns, it's the quantity that's multiplied" (others: OtherColumns) {
+  order =
+    each("Qty, Description, Price", "Description, Qty, Unit price", "Description, Rate, Hours")
+  quantity = each("7", "2.50", "2S")
+  text = item_under(order, others, each("Paper", "12 inch ruler, mark 2"), quantity)
+  rows = read_rows(read_lines(text))
+  expect rows.map(row => (row.pricing?.quantity.text, row.pricing?.price.text))
+    == [(some(quantity), some("40.00"))]
+  expect (rows[0].misread_quantity is not none) == (quantity == "2S")
+}
+
+test "a line with no quantity isn't multiplied by its other figures" (others: OtherColumns) {
+  order = each("Qty, Description, Price", "Description, Qty, Price", "Description, Price, Qty")
+  rows = read_rows(read_lines(item_under(order, others, "Delivery", "n/a")))
+  expect rows.map(row => (row.amount.text, row.pricing is none)) == [("99.00", true)]
+}
