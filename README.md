@@ -174,7 +174,7 @@ closing words and the "Sums" list. A repair's own "Makes the total match" doesn'
 - Proved: an amount is taken off just when a minus was read on it, or it's a discount, a deduction, or a
   payment below a total or a subtotal that the page itself found.
 - Proved: where a quantity and a price were read on a line, they're multiplied and compared with its
-  amount. That they're the right two figures is only tested, and REVIEWS.md has cases where they aren't.
+  amount. That they're the right two figures is only tested, and is a guess from the headings.
 - Proved: if every sum matches, each total and amount due equals all the counted amounts above it. A total
   with nothing counted above it is taken on trust, as an opening balance.
 - Only tested: checking a tax against its rate, and a total that's announced above the items against the
@@ -287,10 +287,23 @@ any reading of a look-alike letter, and never with a new leading zero.
   after a word such as "by", "date" or "number".
 - A code such as "v1.20" at the end of a line is doubted, and holds up its sum until it's edited.
 
+**The quantity's place** is worked out from the order of the headings, and not from how the columns line
+up. It's counted from the line's start if the description comes after it, and otherwise from the price.
+Where it can't be told, or holds no quantity, the line is added but isn't multiplied.
+- A column such as "Line", "#", "Item no", "Code", "Date" or "Size" is taken to have one word. So a line
+  isn't multiplied if that's blank, or is "AB 1234", "6 Jan 2027" or "5 kg".
+- "Unit price", "Line total" and "Hours worked" are each one heading. A heading that may be half of
+  another, or isn't known, is taken to have one word or none, as "Item" is in "Item code", and as "UOM" is.
+  If that leaves two numbers to choose from, the line isn't multiplied. Nor is it under two headings for
+  the price, or where "Qty" and "Hours" both have a number.
+- A number in a description or a date can still be taken for the quantity, if a blank or an extra word
+  moves it into that place. That happens to "10240 12 inch ruler" under "Code Qty Description", and to
+  "Boots 10" under "Description Size Qty".
+- Where no headings are recognized, the quantity is the number beside the price, or else the line's first.
+
 **Quantities and rates.** Under a quantity heading, the word in the quantity's place is a doubt if
 it's made of digits and their look-alikes, and has a letter. So is such a rate on a line about tax.
-- The place is worked out from the order of the headings, and not from how the columns line up. So
-  on a line with no quantity, a word such as "Oil" or "500g" may be doubted in its place. "GST"
+- On a line with no quantity, a word such as "Oil" or "500g" may be doubted in its place. "GST"
   isn't, and nor is "lb", "lbs" or "oz" after a number.
 - With no headings, only O, I and l are looked for in a quantity.
 
@@ -421,7 +434,7 @@ It's all in site/src. The rules have no vars or views.
 | Job | Files |
 |-|-|
 | Verdicts | review, queue, corrections |
-| Reading an invoice | words, numbers, labels, damage, rows, ledger, sums, invoice |
+| Reading an invoice | words, numbers, labels, damage, columns, rows, ledger, sums, invoice |
 | Her choices | figures, choices, requests, suggestions |
 | Splitting a line | gaps, moves, halves, capacity |
 | What the sums may have missed | left_out, splits |

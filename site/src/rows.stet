@@ -1,4 +1,7 @@
 // Finds the lines that end in an amount, and the quantity and price on each.
+import ./columns {
+  Columns, Place, Span, amount_headings, description_headings, quantity_headings, read_columns,
+}
 import ./labels {
   Phrase, Role, deciding_words, discount_words, is_brought_forward, is_carried_forward,
   is_carried_on, is_deduction, is_note_on_total, role_of, section_named, summary_words, tax_words,
@@ -78,21 +81,9 @@ pub proof fn are_same_rows(a: [Row], b: [Row]) {
 }
 
 // What the headings over the items say about their quantities. With a column for tax or discount,
-// the amount needn't be the quantity times the price, so that's `:unusable`.
-type Quantities = no_headings | before_description | beside_price | unusable
+// the amount needn't be the quantity times the price, so that's `is_adjusted`.
+type Headings { columns: Columns?, is_adjusted: Bool, has_price_column: Bool }
 
-// Where the quantity is on each line, whether or not it can be multiplied.
-type Place = column(Int) | before_price | after_price
-
-type Headings {
-  quantities: Quantities = :no_headings,
-  place: Place? = none,
-  has_price_column: Bool = false,
-}
-
-const quantity_headings = Phrase("qty quantity hours hrs units")
-const description_headings = Phrase("description details item product service")
-const amount_headings = Phrase("amount total price rate cost")
 const main_headings = quantity_headings.plus(description_headings).plus(amount_headings)
 
 const minor_headings = tax_words
@@ -123,25 +114,9 @@ fn read_headings(line: Line) -> Headings? {
   }
 
   if not is_mostly_headings(line) { return none }
-  column = quantity else return Headings { quantities: :unusable }
-  is_first = column < (description else 0)
-  is_after_price = phrase.find(amount_headings) is some(price) and price < column
-  is_adjusted = phrase.has_any(tax_words) or phrase.has_any(discount_words)
   Headings {
-    quantities: if is_adjusted {
-      :unusable
-    } else if is_first {
-      :before_description
-    } else {
-      :beside_price
-    },
-    place: if is_first {
-      :column(column)
-    } else if is_after_price {
-      :after_price
-    } else {
-      :before_price
-    },
+    columns: read_columns(line),
+    is_adjusted: phrase.has_any(tax_words) or phrase.has_any(discount_words),
     has_price_column: phrase.count(amount_headings) > 1,
   }
 }
@@ -170,31 +145,69 @@ fn without_units(words: [Word]) -> List<Word> {
   words.filter(word => not Phrase(word.text).has_only(unit_words))
 }
 
+fn has_digit(word: Word) -> Bool { word.text.bytes.any(byte => byte.is_digit()) }
+
+// The one word just past these columns that could be a quantity.
+fn quantity_past(span: Span, words: [Word]) -> Word? {
+  claim if result is some(word) { words.has(word) }
+
+  (passed, reached) = (words.first_items(span.least), try words.slice(span.least, words.size))
+  places = reached.first_items(span.most - span.least + 1)
+  [word] =
+    places.filter(if places.any(is_quantity) { is_quantity } else { is_misread }) else return none
+
+  // In "AB 1234 2 Toner" or "Boots 2 10 wide", one column may have two words.
+  has_rival = reached.get((try reached.find(word)) + 1) is some(next) and is_quantity(next)
+  if has_rival and not passed.all(has_digit) { none } else { word }
+}
+
+// The word under the quantity's heading, if it could be one.
+fn quantity_in(place: Place, words: [Word], price: Word?) -> Word? {
+  claim if result is some(word) { words.has(word) }
+
+  before = words.filter(word => not (price is some(it) and it.at <= word.at))
+  (span, outward) = match place {
+    :from_start(span) => {
+      // The first word of "Total 42.50 8.50 51.00" isn't a code.
+      word = try quantity_past(span, before)
+      return if role_of(phrase_of(before.filter(it => it.at < word.at))) is :item {
+        word
+      } else {
+        none
+      }
+    }
+    :before_price(span) => (span, before.reversed())
+    :after_price(span) => (span, words.filter(word => price is some(it) and it.at < word.at))
+  }
+
+  cells = outward.filter(word => not word.text.ends_with("%"))
+  edge = min(span.most, cells.size)
+  quantity_past(span, cells[..edge] + without_units(cells[edge..]))
+}
+
 // The word under the quantity's heading, if it has letters for digits. `words` are those before the
 // line's amount.
-fn misread_quantity(words: [Word], headings: Headings) -> Word? {
-  place = try headings.place
+fn misread_quantity(words: [Word], found: Headings?) -> Word? {
+  headings = try found
+  Columns { place, words_after_price } = try headings.columns
   if not words.any(is_misread) { return none }
   cells = without_units(words).filter(word => not word.text.ends_with("%"))
 
   // A column for tax or discount puts more amounts after the price.
-  price = if headings.quantities is :unusable {
-    cells.find_where(is_amount)
+  price: Word? = if words_after_price is some(after) and not headings.is_adjusted {
+    cells[..max(cells.size - after, 0)].last_where(is_amount)
   } else {
-    cells.find_last_where(is_amount)
+    cells.first_where(is_amount)
   }
 
-  word = try match place {
-    :column(at) => words.get(at)
-    :before_price => cells.get((price else cells.size) - 1)
-    :after_price => cells.get((try price) + 1)
-  }
-
+  word = try quantity_in(place, words, price)
   if not is_misread(word) { return none }
 
   // In "Sugar 2 lb 1.00 2.00" it's the quantity's unit.
   follows_number = words.filter(it => it.at < word.at).last_items(1).any(is_quantity)
-  if place is :before_price and follows_number and word.text is "lb" | "lbs" | "oz" { return none }
+  if place is :before_price(_) and follows_number and word.text is "lb" | "lbs" | "oz" {
+    return none
+  }
 
   label = cells.filter(it => it != word and not is_amount(it))
   has_quantity = if price is none {
@@ -207,27 +220,46 @@ fn misread_quantity(words: [Word], headings: Headings) -> Word? {
   if has_quantity { word } else { none }
 }
 
-// `words` are those before the line's amount, and `misread` is known to be its quantity.
-fn read_pricing(words: [Word], quantities: Quantities, misread: Word?) -> Pricing? {
+// With nothing else to go by, the quantity is beside the price, or else opens the line.
+fn guess_pricing(words: [Word], misread: Word?) -> Pricing? {
   claim if result is some(pricing) { words.has(pricing.quantity) and words.has(pricing.price) }
 
-  if quantities is :unusable { return none }
   [.., earlier, later] = without_units(words) else return none
-
   if not looks_like_amount(later.text) {
     if not looks_like_amount(earlier.text) { return none }
     if not is_quantity(later) and later != misread { return none }
     return Pricing { quantity: later, price: earlier }
   }
 
-  // Without headings, two amounts in a row are as likely a net price and its tax.
-  if quantities is :no_headings and looks_like_amount(earlier.text) { return none }
-  if is_rate(earlier) { return none }
-  is_first =
-    quantities is :before_description or (quantities is :no_headings and not is_quantity(earlier))
-  quantity = if is_first { words[0] } else { earlier }
-  if (not is_quantity(quantity) and quantity != misread) or quantity == later { return none }
+  // Two amounts in a row are as likely a net price and its tax.
+  if looks_like_amount(earlier.text) or is_rate(earlier) { return none }
+  quantity = if is_quantity(earlier) { earlier } else { words[0] }
+  if not is_quantity(quantity) or quantity == later { return none }
   Pricing { quantity, price: later }
+}
+
+// `words` are those before the line's amount, and `misread` is known to be its quantity.
+fn read_pricing(words: [Word], found: Headings?, misread: Word?) -> Pricing? {
+  claim if result is some(pricing) { words.has(pricing.quantity) and words.has(pricing.price) }
+
+  headings = found else return guess_pricing(words, misread)
+  if headings.is_adjusted { return none }
+  columns = try headings.columns
+  cells = without_units(words)
+  at = cells.size - 1 - (try columns.words_after_price)
+  price = try cells.get(at)
+  if not looks_like_amount(price.text) {
+    // "Advice 2.50 40" comes to the same whichever is the price, if it has no other figure.
+    is_pair = columns.place is :before_price(Span { most: 0, .. })
+      and at == cells.size - 1
+      and not (cells.get(at - 2) is some(other) and is_quantity(other))
+    return if is_pair { guess_pricing(words, misread) } else { none }
+  }
+
+  quantity = try quantity_in(columns.place, words, price)
+  is_reduced = quantity.at < price.at and cells[..at].last_items(1).any(is_rate)
+  if is_reduced or (not is_quantity(quantity) and quantity != misread) { return none }
+  Pricing { quantity, price }
 }
 
 // A number such as "4500" or "45.0" counts as an amount only where one is plainly expected. That's
@@ -286,7 +318,7 @@ pub fn telling_words(line: Line) -> List<Word> { line.words.filter(is_telling) }
 
 // `label_above` stands in when an amount is alone on its line. `below_total` is the line that's
 // straight after the last total or amount due.
-fn read_row(line: Line, label_above: [Word], headings: Headings, below_total: Int?) -> Row? {
+fn read_row(line: Line, label_above: [Word], headings: Headings?, below_total: Int?) -> Row? {
   claim if result is some(row) {
     line.words.has(row.amount)
       and (if row.pricing is some(it) { line.words.has(it.quantity) and line.words.has(it.price) })
@@ -299,7 +331,7 @@ fn read_row(line: Line, label_above: [Word], headings: Headings, below_total: In
   if not is_amount_after(amount, earlier) { return none }
 
   misread = misread_quantity(earlier, headings)
-  pricing = read_pricing(earlier, headings.quantities, misread)
+  pricing = read_pricing(earlier, headings, misread)
   label = (if earlier.is_empty() { label_above } else { earlier }).filter(
     word => word != pricing?.quantity and not looks_like_amount(word.text)
   )
@@ -357,7 +389,8 @@ pub fn read_rows(lines: [Line]) -> List<Row> {
   claim are_in_order(result)
   claim every row in result { has_words_from(row, lines) }
 
-  var rows = List<Row>(), label_above = List<Word>(), headings = Headings {}
+  var rows = List<Row>(), label_above = List<Word>()
+  var headings: Headings? = none
   var was_carried = false, was_total = false, is_below_preamble = false
   var below_total: Int? = none
   for done, line in lines {
@@ -387,7 +420,7 @@ pub fn read_rows(lines: [Line]) -> List<Row> {
       label_above = []
     } else if read_headings(line) is some(found) {
       is_added_up = was_carried or rows.any(row => row.role is :subtotal | :total)
-      if headings.quantities is :no_headings and not is_added_up { is_below_preamble = true }
+      if headings is none and not is_added_up { is_below_preamble = true }
       headings = found
       label_above = []
     } else {

@@ -127,3 +127,43 @@ test "a line with no quantity isn't multiplied by its other figures" (others: Ot
   rows = read_rows(read_lines(item_under(order, others, "Delivery", "n/a")))
   expect rows.map(row => (row.amount.text, row.pricing is none)) == [("99.00", true)]
 }
+
+// What's multiplied on the one line under these headings.
+fn product_under(headings: Str, line: Str) -> Text {
+  pricing = read_rows(read_lines("{headings} Amount\n{line} 99.00"))[0].pricing else return ""
+  "{pricing.quantity.text} × {pricing.price.text}"
+}
+
+test product_under {
+  "# Qty Description Price", "1 7 Paper 4.25"              => "7 × 4.25"
+  "Pos Qty Description Price", "1 7 Paper 4.25"            => "7 × 4.25"
+  "Item Qty Description Price", "1 7 Paper size 4 4.25"    => "7 × 4.25"
+  "Item code Qty Description Price", "10234 7 Paper 4.25"  => "7 × 4.25"
+  "Code Qty Description Price", "PPR 7 Paper 4.25"         => "7 × 4.25"
+  "No of units Description Price", "7 Paper 4.25"          => "7 × 4.25"
+  "Qty Description Units Price", "7 Paper box 4.25"        => "7 × 4.25"
+  "Description Hours worked Hourly rate", "Phase 1 7 4.25" => "7 × 4.25"
+  "Description Qty Price per unit", "Paper 80 7 4.25"      => "7 × 4.25"
+  "Description Qty Unit price Line", "Paper 80 7 4.25"     => "7 × 4.25"
+  "Description Qty UOM Price", "Paper 80 7 ream 4.25"      => "7 × 4.25"
+  "Description Qty UOM Price", "Paper 7 4.25"              => "7 × 4.25"
+  "Description Qty Size Price", "Shirt 7 S 4.25"           => "7 × 4.25"
+  "Description Qty", "Paper 4.25 7"                        => "7 × 4.25"
+}
+
+test "nothing is multiplied where the quantity's place can't be told" {
+  (headings, line) = each(
+    ("Pos Qty Description Price", "3 Delivery 4.25"),
+    ("Code Qty Description Price", "AB 1234 7 Paper 4.25"),
+    ("Code Qty Description Price", "Total 42.50 8.50"),
+    ("Item Code Qty Description Price", "1 10234 7 Paper 4.25"),
+    ("Date Hours Description Rate", "6 Jan 2027 7 Advice 4.25"),
+    ("Description Qty Size Price", "Flour 7 5 kg 4.25"),
+    ("Description Qty UOM Price", "Paper 7 500 4.25"),
+    ("Description Qty Price Per", "Screws 700 4.25 100"),
+    ("Description Qty Hours Rate", "Staff 2 7 4.25"),
+    ("Qty Description Hours Rate", "2 Staff 7 4.25"),
+    ("Description Qty List price Net price", "Paper 7 5.00 4.25"),
+  )
+  expect product_under(headings, line) == ""
+}
