@@ -611,3 +611,24 @@ test "a sound invoice matches, whatever columns stand beside its quantities" {
   expect news(tab).ends_with("and found no doubts.")
   expect heard(tab) == "All 2 sums match to the cent."
 }
+
+test "a refund in US dollars is taken off, so a total that adds it is doubted" {
+  tab = open_invoice("Paper US$70.00\nRefund -US$10.00\nTotal US$80.00")
+  expect news(tab) == "Read 3 lines, and found 1 doubt."
+  expect heard(tab).contains("its 2 amounts come to 60.00. That's 20.00 too much.")
+  tab.press("alt+1")
+  expect heard(tab).ends_with("The one sum matches to the cent.")
+  expect corrected(tab) == "Paper US$70.00\nRefund -US$10.00\nTotal US$60.00"
+}
+
+test "a minus or brackets count, whichever dollar it is" {
+  tab = open_invoice(
+    each(
+      "Paper CA$70.00\nRefund (CA$10.00)\nTotal CA$60.00",
+      "Paper A$70.00\nRefund -A$10.00\nTotal A$60.00",
+      "Paper US$70.00\nRefund US$-10.00\nTotal US$60.00",
+    )
+  )
+  expect news(tab) == "Read 3 lines, and found no doubts."
+  expect heard(tab) == "The one sum matches to the cent."
+}
