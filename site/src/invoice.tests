@@ -461,6 +461,27 @@ test "a minus counts in any form and with any currency, and a leader isn't one" 
   expect outcomes_of("Desk 100.00\nLamp{form.replace("#", amount)}\nTotal {total}") == [:matches]
 }
 
+type Capital = u8 where 'A' <= it <= 'Z'
+type Capitals = List<Capital> where 1 <= it.size <= 3
+
+// The sign and the digits of each amount that counts, by the page's reading and then as a tax.
+fn signed_amounts(text: Str) -> List<(Bool, Text)> {
+  as_tax = Map.of([1], line => (line, Choice { kind: :tax, place: 1 }))
+  rows = Invoice(text).rows + Invoice(text, as_tax).rows
+  rows.map(row => (row.has_minus, row.amount.text))
+}
+
+test "a sign is read as it is on a plain dollar, whichever dollar it is" (capitals: Capitals) {
+  form = each("#", "-#", "−#", "–#", "(#)", "#-", "# CR", "- #", "---#", "(net) #", "(#", "-USD #")
+  amount = each("$10.00", "$ 10.00", "$-10.00", "$(10.00)", "$1O.00", "$?0.00", "$10")
+  line = "{each("Refund", "Total")} {form.replace("#", amount)}"
+  dollar = "{text_of(capitals.map(it => Char(it)))}$"
+  expect signed_amounts(line.replace("$", dollar)) == signed_amounts(line)
+}
+
+// Its closing bracket isn't a stray in place of its last digit.
+expect signed_amounts("Total (US$10.0)") == signed_amounts("Total ($10.0)")
+
 test "a line is taken off for what it is, and not for one word in its name" (cents: Cents) {
   (name, sign) = each(
     ("Brake disc", 1),
