@@ -353,6 +353,12 @@ unless a subtotal, a total or a "Carried forward" is above it too, or no amount 
 payment or deposit is taken off only below a total or a subtotal, and a "Late payment fee" never is.
 "Disc" is a discount only alone, or with a rate or a word such as "trade", so a "Brake disc" is charged.
 
+**Other dollars.** Where one to three capitals stand straight before a dollar sign, as in "-US$10.00" or
+"(CA$10.00)", a minus or brackets work just as they do on a plain "$". They don't on "-US $10.00".
+- The capitals are otherwise read as a word of the label, since "VAT$5.00" has the same shape. So "Balance
+  US$60.00", "Net US$60.00", "Disc US$6.00" and a "US$60.00" that's alone on its line are added like items,
+  until she says how they count. "Paper 2 US$4.50 US$9.00" isn't multiplied, and "Paper 9.00 US$" is left out.
+
 **Letters with no digit beside them.** O, I and l are doubted where they stand alone between a
 number's marks, as in "1,OOO", and so also in "1.45/l". So is a word of just O and l, such as "lO".
 Wherever this page speaks of O, I and l, a small o, a bar and their Greek and Cyrillic twins count too.

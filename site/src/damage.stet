@@ -58,7 +58,7 @@ fn lead_of(line: Line, at: Int) -> Text {
 // What stands where the word's last digit should be.
 fn tail_of(line: Line, word: Word) -> Str {
   next = line.text_after(word).first_chars(1)
-  is_closing = next == ")" and line.text_before(word).ends_with("(")
+  is_closing = next == ")" and line.text_before(line.with_dollar_name(word)).ends_with("(")
   if is_closing or next.char_list().any(is_divider) or not has_cents("{word.text}0") { return "" }
   next
 }

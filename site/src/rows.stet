@@ -12,7 +12,7 @@ import ./numbers {
   is_amount, is_currency, is_misread_quantity, looks_like_amount, looks_like_quantity,
   read_thousandths, split_currency,
 }
-import ./words { Line, Word, are_numbered, is_currency_sign, is_from }
+import ./words { Line, Word, are_numbered, dollar_name, is_currency_sign, is_from }
 
 pub data Pricing { quantity: Word, price: Word }
 
@@ -272,14 +272,15 @@ pub fn is_amount_after(word: Word, earlier: [Word]) -> Bool {
 
   previous = earlier.last() else return false
   label = deciding_words(phrase_of(earlier))
+  allowed = summary_words.plus(Phrase(dollar_name(previous.text, word)))
   looks_like_amount(previous.text)
-    or (label.has_only(summary_words) and role_of(label).is_a_total())
+    or (label.has_only(allowed) and role_of(label).is_a_total())
 }
 
 // The amount, with any currency that's a word of its own beside it.
 fn with_currency(line: Line, amount: Word) -> Word {
-  var whole = copy amount
-  for word in line.words.filter(it => is_currency(it.text)) {
+  var whole = line.with_dollar_name(amount)
+  for word in line.words.filter(it => is_currency(it.text)).map(it => line.with_dollar_name(it)) {
     if word.end() <= whole.at and line.word_between(word.end(), whole.at).text.is_blank() {
       whole = line.word_between(word.at, whole.end())
     } else if whole.end() <= word.at and line.word_between(whole.end(), word.at).text.is_blank() {

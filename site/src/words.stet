@@ -65,6 +65,19 @@ pub fn Line.gap_before(self, at: Int) -> Str {
 
 pub fn is_currency_sign(c: Char) -> Bool { c is '$' | '£' | '€' | '¥' | '₹' }
 
+// The one to three capitals that say which dollar a word is in, as "US" does before "$10.00". It's
+// empty if there are none. They're a word of their own, since "VAT$5.00" has the same shape.
+pub fn dollar_name(before: Str, word: Word) -> Str {
+  if not word.text.starts_with("$") { return "" }
+  capitals = unicode.split_suffix_where(before, unicode.is_upper).1
+  if capitals.char_count() <= 3 { capitals } else { "" }
+}
+
+// A minus or a bracket stands before this, and not before the dollar sign.
+pub fn Line.with_dollar_name(self, word: Word) -> Word {
+  @word_between(word.at - dollar_name(@text_before(word), word).size, word.end())
+}
+
 fn is_solid(c: Char) -> Bool {
   unicode.is_letter(c) or c.is_digit() or is_currency_sign(c) or c == '%'
 }
