@@ -1,4 +1,4 @@
-import test_tabs { css, open_tab, wait }
+import test_tabs { BrowserTab, css, open_tab, wait }
 import ./helpers { corrected, heard, news, only_text, open_invoice, title }
 
 with test_tabs
@@ -81,4 +81,51 @@ test "a typed correction reaches every copy of the doubted word" {
   tab.type("It should read", "Staplers")
   tab.click("Make this change")
   expect corrected(tab) == "Staplers\nMore Staplers"
+}
+
+fn open_file(text: Str) -> BrowserTab {
+  tab = open_tab("/")
+  tab.add_file("scan.txt", "text/plain", text.bytes)
+  tab.type(css("input[type=file]"), "scan.txt")
+  _ = heard(tab)
+  tab
+}
+
+fn downloaded(tab: BrowserTab) -> Text {
+  tab.click("Download text")
+  tab.downloads().last()?.text() else panic("it has just been downloaded")
+}
+
+const run_together = "Paper 42.50\rToner 105.00\rTotal 147.5O"
+
+test "an edit keeps the carriage returns inside its line" {
+  tab = open_file(run_together)
+  for key in ["alt+l", "end", "backspace", "0", "enter"] { tab.press(key) }
+  expect downloaded(tab) == "Paper 42.50\rToner 105.00\rTotal 147.50"
+  tab.reload()
+  expect downloaded(tab) == "Paper 42.50\rToner 105.00\rTotal 147.50"
+  tab.click("Undo")
+  expect downloaded(tab) == run_together
+}
+
+test "an edit on both sides of a carriage return is refused" {
+  tab = open_file(run_together)
+  tab.click("Edit a line")
+  tab.type("It should read", "Paper 42.60Toner 105.00Total 147.50")
+  tab.click("Make this change")
+  expect only_text(tab, "#typed-status")
+    == "You changed text on both sides of a carriage return, which this field can't show. "
+      + "Change one side at a time."
+  tab.click("Cancel")
+  expect downloaded(tab) == run_together
+  tab.click("Undo")
+  expect tab.screen().contains("There's nothing to undo.")
+}
+
+test "an edit keeps a carriage return that ends its line" {
+  tab = open_file("Paper 42.50\r\r\nTotal 42.5O\r\r\n")
+  tab.click("Edit a line")
+  tab.type("It should read", "Total 42.50")
+  tab.click("Make this change")
+  expect downloaded(tab) == "Paper 42.50\r\r\nTotal 42.50\r\r\n"
 }
