@@ -54,6 +54,25 @@ pub table explain(refusal: Refusal) -> Str {
   :several_lines => "A correction has to stay on its own line."
 }
 
+// Whether the two differ only from `start` to `end` of the first, where neither has a carriage
+// return.
+spec fn differ_within(from: [u8], to: [u8], start: Int, end: Int) -> Bool {
+  new_end = end + to.size - from.size
+  0 <= start <= end <= from.size
+    and start <= new_end
+    and from[..start] == to[..start]
+    and from[end..] == to[new_end..]
+    and not from[start..end].has('\r')
+    and not to[start..new_end].has('\r')
+}
+
+// Whether every carriage return is still in its place, and there's no new one.
+spec fn keeps_returns(from: [u8], to: [u8]) -> Bool {
+  any start: Int {
+    any end: Int { differ_within(from, to, start, end) }
+  }
+}
+
 // What's typed is used exactly as it is, and is judged against the sums like any other repair.
 pub fn typed_offer(target: Target, typed: Str, invoice: Invoice) -> Offer {
   claim if succeeds { is_true_of(result.effects, result.changes, [], invoice) }
@@ -61,6 +80,11 @@ pub fn typed_offer(target: Target, typed: Str, invoice: Invoice) -> Offer {
     every change in result.changes {
       change.to == typed and any word in target.words { is_change_to(change, word) }
     }
+  }
+
+  // A field can't show a carriage return, so she can't have meant to change one.
+  claim if succeeds {
+    every change in result.changes { keeps_returns(change.from, change.to) }
   }
 
   if typed.is_blank() { fail Refusal.blank }
