@@ -136,12 +136,14 @@ from the scan and a list of verdicts.
 - Proved: each word of a doubt is really in the text, at the place that a fix would change. A suggested
   repair touches only those words. A typed correction puts what's in its field in place of the words
   that she chose, and nowhere else.
+- Proved: a typed correction or an edited line keeps every carriage return in its place, and adds none.
+  A field can't show them, so it may only change the text on one side of each.
 - Checked on every fix: the characters that it replaces are there, and it puts in different ones. It's
   proved that no fix is saved otherwise. If that check failed, she'd get an error and not "Fixed".
 - Only tested: that every suggested repair passes that check, that its spelled-out description is right,
   and that the lines are numbered rightly, with no line or word skipped.
-- "Edit a line" replaces the whole line with what's in its field, and a field drops carriage returns. So
-  it also removes any that are inside that line.
+- Only tested: that an edit on both sides of a carriage return is refused with the reason, and that one
+  on a single side is made. What she adds just where one stands goes before it, unless it opens the line.
 
 **A split changes no character but those in the gap that she picked.**
 - Proved: it takes out all the spaces and tabs between her word and the one before, and nothing else. It

@@ -129,3 +129,25 @@ test "an edit keeps a carriage return that ends its line" {
   tab.click("Make this change")
   expect downloaded(tab) == "Paper 42.50\r\r\nTotal 42.50\r\r\n"
 }
+
+test "a typed correction keeps a carriage return inside a sort code" {
+  tab = open_file("Sort code 20\r45 77\nSort code 20\r45 71")
+  tab.click("Type a correction")
+  expect tab.value("It should read") == "2045 71"
+  tab.type("It should read", "2045 77")
+  tab.click("Make this change")
+  expect downloaded(tab) == "Sort code 20\r45 77\nSort code 20\r45 77"
+}
+
+test "a saved review has the same text, though its fixes would no longer be made" {
+  tab = open_tab("/")
+  tab.store(
+    :local,
+    "review",
+    `{"review":{"scanned":"VAT no GB12345O789\nPaper 1.00\rTotal 1.0O","verdicts":[`
+      + `{"fix":[{"line":1,"at":7,"from":"GB12345O789","to":"68123450789"}]},`
+      + `{"fix":[{"line":2,"at":19,"from":"Paper 1.00\rTotal 1.0O","to":"Paper 1.00Total 1.00"}]}]}}`,
+  )
+  tab.reload()
+  expect downloaded(tab) == "VAT no 68123450789\nPaper 1.00Total 1.00"
+}

@@ -8,9 +8,21 @@ import ./review { stands_at }
 import ./words { Word, is_change_to }
 
 // Some words that read alike, and are retyped together.
-pub data Target { label: Text, words: List<Word> } where not words.is_empty()
+pub data Target { label: Text, words: List<Word> }
+  where not words.is_empty() and words.all(word => word.text == words[0].text)
 
-pub fn Target.text(self) -> Text { @words[0].text }
+// A field can't hold a carriage return.
+fn as_shown(text: Str) -> Text {
+  claim result.bytes == without_returns(text)
+
+  text.bytes.filter(byte => byte != '\r').into_text()
+    else panic("it has lost only whole characters")
+}
+
+spec fn without_returns(text: [u8]) -> [u8] { text.filter(byte => byte != '\r') }
+
+// What its field starts with.
+pub fn Target.text(self) -> Text { as_shown(@words[0].text) }
 
 fn target_of(words: [Word]) -> Target {
   Target { label: "{words[0].text}, {place_of(words)}", words }
@@ -46,12 +58,15 @@ pub fn line_targets(invoice: Invoice) -> List<Target> {
   })
 }
 
-pub type Refusal = blank | unchanged | several_lines
+pub type Refusal = blank | unchanged | several_lines | across_return
 
-pub table explain(refusal: Refusal) -> Str {
+pub table explain(refusal: Refusal) -> Text {
   :blank         => "Type what it should read."
   :unchanged     => "That's what it reads already."
   :several_lines => "A correction has to stay on its own line."
+  :across_return =>
+    "You changed text on both sides of a carriage return, which this field can't show. "
+      + "Change one side at a time."
 }
 
 // Whether the two differ only from `start` to `end` of the first, where neither has a carriage
@@ -73,23 +88,58 @@ spec fn keeps_returns(from: [u8], to: [u8]) -> Bool {
   }
 }
 
+// The text with what she typed in place of one stretch between its carriage returns. It's none if
+// she changed more than one. Where either of two would do, it's the first that has any characters.
+fn retyped(text: Str, typed: Str) -> Text? {
+  proved require not typed.has('\r')
+  claim if result is some(now) {
+    keeps_returns(text, now) and without_returns(now) == typed.bytes
+  }
+
+  shown = as_shown(text)
+  same_end = shown.common_suffix(typed).size
+  var start = 0, later = shown.size
+  while start <= text.size {
+    stretch = text[start..].cut('\r').0
+    end = start + stretch.size
+    later -= stretch.size
+    fits = later <= same_end and shown.size - stretch.size <= typed.size
+    if fits and (not stretch.is_empty() or later == 0) {
+      (before, after) = (text[..start], text[end..])
+      middle = try (try typed.strip_prefix(as_shown(before))).strip_suffix(as_shown(after))
+      now = "{before}{middle}{after}"
+      prove typed.bytes == without_returns(before) + middle.bytes + without_returns(after)
+      prove without_returns(middle) == middle.bytes
+      prove without_returns(now) == without_returns(before) + without_returns(middle) + without_returns(after)
+      prove differ_within(text, now, start, end)
+      return now
+    }
+
+    start = end + 1
+  }
+
+  none
+}
+
 // What's typed is used exactly as it is, and is judged against the sums like any other repair.
 pub fn typed_offer(target: Target, typed: Str, invoice: Invoice) -> Offer {
   claim if succeeds { is_true_of(result.effects, result.changes, [], invoice) }
   claim if succeeds {
     every change in result.changes {
-      change.to == typed and any word in target.words { is_change_to(change, word) }
+      without_returns(change.to) == typed.bytes
+        and any word in target.words { is_change_to(change, word) }
     }
   }
 
-  // A field can't show a carriage return, so she can't have meant to change one.
+  // She wasn't shown the carriage returns, so she can't have meant to change one.
   claim if succeeds {
     every change in result.changes { keeps_returns(change.from, change.to) }
   }
 
   if typed.is_blank() { fail Refusal.blank }
-  if typed.has('\n') { fail Refusal.several_lines }
-  changes = changes_to(typed, target.words)
+  if typed.has('\n') or typed.has('\r') { fail Refusal.several_lines }
+  text = retyped(target.words[0].text, typed) else fail Refusal.across_return
+  changes = changes_to(text, target.words)
   if changes.is_empty() { fail Refusal.unchanged }
   Offer(Repair(invoice, changes))
 }

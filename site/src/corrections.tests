@@ -33,3 +33,12 @@ test "an edit is made just when one stretch between carriage returns explains it
 
   expect if edited(line, typed) is some(text) { allowed.has(text) } else { allowed.is_empty() }
 }
+
+test edited {
+  "Paper 42.5\rToner", "Paper 42.50Toner" => "Paper 42.50\rToner"
+  "\rotal\r", "Total" => "\rTotal\r"
+  "Toner 1\rTotal 2", "Total 2" => "\rTotal 2"
+  "Toner 1\rTotal 2", "Toner 1 Total 2" => "Toner 1 \rTotal 2"
+  "Toner 1\rTotal 2", "Toner otal 2" => none
+  "Toner 1\rTotal 2", "Toner 1Total 2" => none
+}
