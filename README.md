@@ -4,8 +4,8 @@ A page for checking a scanned invoice with a screen reader, where a letter O sou
 Paste the text in, and it finds mixed characters, references that disagree and sums that fail. It
 announces one doubt at a time, spelled out, with what each repair would do to the invoice's sums.
 You fix it, keep it, or save it for a sighted colleague. You end with the corrected text and a list
-of questions, each to copy or download. There's no server, and the invoice stays in your browser
-until you choose "New invoice".
+of questions, each to copy or download. There's no server, and the invoice stays in your browser.
+"New invoice" forgets it, unless its save was damaged (see "Limits that the reviews found").
 
 It's written in Stet, whose pages are experimental.
 
@@ -111,8 +111,8 @@ panic, and those about the page's state rest on Stet's experimental model of a p
 These three jobs are only tested, whichever rule below depends on them:
 - **Reading the invoice.** That's finding which lines count, and each one's kind, figures, sign, quantity,
   price and rate. It's also recognizing money, damaged amounts, mixed characters and references. The proofs
-  start from what was read, so a misread invoice can still be said to match. "Where it guesses" and
-  REVIEWS.md have the known mistakes.
+  start from what was read, so a misread invoice can still be said to match. "Where it guesses" and the
+  two sections after it have the known mistakes, and the rules below hold only within those limits.
 - **Taking what she asks for.** That's each button, key and field passing on just what she picked or typed,
   and a double click or a held key giving only one verdict.
 - **Giving her the result.** That's all that's drawn, spoken, copied or downloaded, including the "Sums"
@@ -182,14 +182,15 @@ closing words and the "Sums" list. A repair's own "Makes the total match" doesn'
 - Only tested: checking a tax against its rate, and a total that's announced above the items against the
   one below them. The proofs above leave both out.
 
-**She's told of each line that has money on it and doesn't count,** even one that's left out on
-purpose. Whenever sums are reported, the closing words and the "Sums" list add "Left out of the sums:
+**She's told of each line that doesn't count, if money is recognized on it,** even one that's left out
+on purpose. Whenever sums are reported, the closing words and the "Sums" list add "Left out of the sums:
 lines 2, 5 and 6.", or for more than five, "Left out of the sums: 8 lines, from line 2 on." The list
 gives each one's text too. A failed addition says the same before its repairs, of the lines between
 its total and the subtotal, total or amount due before it. It isn't a doubt.
 - Proved: if there are sums, the closing words have that sentence for each line that doesn't count, where
   money was recognized or the page would have counted it. A failed addition has it for just its own lines.
-- Money that isn't recognized, such as "Balance due 72" or "Amount due 1,84250", goes unmentioned.
+- Money that isn't recognized, such as "Balance due 72", "Amount due 1,84250" or "Pens 3 .20 .60", goes
+  unmentioned.
 
 **She's warned of a total that a space may have split.** That's a subtotal, total or amount due with
 three digits before its decimals, one space after a number of one to three digits, which may have a
@@ -215,7 +216,8 @@ or "amount due" where it's one of those. It isn't a doubt.
 - Only tested: a sum that she kept or saved comes back if a fix, a choice or a split changes its figures and
   it's still out. Its question then leaves the list, until she saves it again.
 
-**She's told that all the sums match only when they do.** That's all the sums that were found.
+**She's told that all the sums match only when they do.** That's all the sums that were found, with
+their figures and signs as they were read.
 - Proved: the closing words say "All 3 sums match to the cent." or "The one sum matches to the cent."
   just when there are sums and every one matches. Otherwise any count of matching sums is right, and they
   name each sum that's out or can't be checked.
@@ -233,17 +235,17 @@ so it wasn't checked."
 - Once one total has been checked, a later one that wasn't recognized can go unmentioned.
 
 **Competing repairs are all announced.** For a failed sum, a repair undoes one slip in one figure: a
-digit taken for a similar one, a lost decimal point, or a dollar sign taken for a 5. Where a sum
-has one unreadable figure, each reading of its look-alike letters that makes the sum match is
-offered. A word's other readings stop at 16 of each kind, such as those that keep its prefix, and she then
-hears "There are more readings than these."
+digit taken for a similar one, a decimal point lost from an amount with no comma, or a dollar sign taken
+for a 5. Where a sum has one unreadable figure, each reading of its look-alike letters that makes the sum
+match is offered. A word's other readings stop at 16 of each kind, such as those that keep its prefix, and
+she then hears "There are more readings than these."
 - Proved: of the slips that are tried on a failed sum, every one that makes it match is offered. The
   announcement has every repair that's offered, with its details, and its number if there are several.
 - Proved: each choice that's suggested is for one line, changes no character, and makes that addition
   match.
 - Only tested: that no slip, reading or choice is missed, that she hears when readings are cut, and the
-  repairs' order. For digits, readings and choices, the search is compared with a plain one that tries
-  them all.
+  repairs' order. For an amount's digits, readings and choices, the search is compared with a plain one
+  that tries them all. Some slips in a quantity or a rate are missed, as the limits below say.
 
 **Everything works by keyboard, and nothing is conveyed by appearance alone.** This is only tested.
 The tests do the whole job with Tab and Enter, and read back the focus, the live region and the words
@@ -265,7 +267,7 @@ rates aren't. Where a figure could be either, the line is named.
 - So she's also told of "Delivered 10:30", "Weight 2.50kg", "Page 2. 10 items", "Total 250 items",
   "1.Olives", and a date that's written as "31.01", "Payment due 14 02" or "January 6, 27".
 - She isn't told of "Toner 60", "Toner 60 00", "Toner 60-00", "Paper.50", "Balance due 72" or "Total
-  8?.4?". "60, 00" is only money at a line's end, and "Total 3 12 27" is taken for a date.
+  8?.4?". "60, 00" is only money at a line's end. "Total 3 12 27" and "Pens 3 .20 .60" are taken for dates.
 - A rate is a number before "%" or "per cent". "£45/hr" is money.
 - A line counts or doesn't as a whole, so nothing is said of other money on a line that counts.
 
@@ -388,10 +390,11 @@ that keep the letters before its first digit come first, even where those are re
 "3Oth" is offered as "30th". It needn't be a real day. It's missed if a letter or another digit touches
 it, as in "3OthJan" and "12Oth", or if it has no digit left, as in "lst".
 
-**References.** Two under the same label are doubted if one digit differs or is missing, even where
-they're really different, as a previous invoice's is. Then a look-alike letter in either is a doubt
-of its own. A day, a month and a year, as in "27-04-18" or "06-Jan-2027", are never compared.
-More than five such numbers are taken for a series, which is a doubt with no repair to suggest.
+**References.** One is a single word of four or more characters, of which three are digits. Two under the
+same label are doubted if one digit differs or is missing, even where they're really different, as a
+previous invoice's is. Then a look-alike letter in either is a doubt of its own. A date that's written
+as one word, such as "27-04-18" or "06-Jan-2027", is never compared. More than five references that
+disagree are taken for a series, which is a doubt with no repair to suggest.
 - Two to five orders in a row are one doubt, whose repairs make them all alike. "SI-27-0418" is offered
   as "51-27-0418". A wrong digit is missed if both lines have amounts.
 - Under the same label, where one copy lacks the other's opening letters or the dash after them, just
@@ -432,8 +435,53 @@ digits, or are written as "20-45-77" and "204677", are taken to be different cod
   "1B,BBB.BB", the right reading may be cut until the other is mended, unless another sum finds it.
   Where a sum matches whatever a figure reads, as a tax of 0% does, all its readings are offered.
 - It takes up to 1,000 lines and 100,000 characters. A total with 100 competing repairs among 300
-  lines takes about two seconds to announce, and one with 999 suggested choices two to seven.
+  lines takes about two seconds to announce, and one with 999 suggested choices two to seven. A phone bill
+  of 990 calls whose total is out has taken 15 seconds, and 999 long lines with 999 repairs about 45.
 - An earlier version of the page can't open a review that has a choice or a split in it.
+
+## Limits that the reviews found
+
+The owner has settled these as limits. REVIEWS.md has each one in full.
+
+**Slips that raise no doubt.**
+- Two look-alikes side by side in a number, as in "403BB825" or "204SO7", unless both are O, I or l.
+- A stray that's like no digit in a labeled number, as in "4031?825", or the S of "Sort code 20 4S 77".
+- Two copies that disagree, of an IBAN in groups of four, or of a short number such as "418".
+- "Account no" that disagrees with "Account ref", since "ref" is taken for an invoice's label. It's the
+  same for a customer's and an order's.
+
+**Wrong figures that can be said to match,** with no warning.
+- An amount with a thousands comma that has lost its point, as in "Amount due 1,84250", may not be read,
+  and the point isn't offered. "Pens 3 .20 .60" is taken for a date, and is left out.
+- Other money on a line that counts is ignored, as in "Total 747.50 Amount due 147.50".
+- A later total that can't be read may not be named, as in "Balance due 72" or "Amount due 9?.5?". "Total
+  1 42.50" is read as 42.50.
+- These aren't read as a minus: "- 5.00", "10.00 (CR)", "CR 10.00", "( 10.00)", "(10.00", and "CR" in a
+  ruled table, as in "| 7.50 CR |".
+- Currencies aren't compared, so pounds, euros and any two dollars are added together.
+- A rate isn't checked if its sign stands apart, as in "VAT 20 %", or if it's a discount's. Nor is a tax's
+  if a line such as "Net amount due" is taken for a second subtotal. She isn't told that it wasn't.
+
+**Sound text that's doubted,** perhaps with a wrong repair.
+- The number 8111 is taken for the word "Bill".
+- "Please pay invoice 1080" is taken for an amount due, and a repair may overwrite the number.
+- Quantities of ".5", "1:30" and "0,750" are read as 5, 30 and 750, so a wrong amount can match too.
+- Under "Description Qty Price Amount", "Total 42.50 8.50 51.00" is multiplied like an item.
+- The year of "Date of invoice 6 January 2027" is compared with the invoice's number, and with other years.
+- "Rs.42.50" isn't an amount, and two such prices may be taken for one reference.
+- Two invoices in one paste are added up as one.
+
+**Repairs, choices and questions.**
+- A point that's lost from a quantity or a rate isn't offered, and nor is "0,5" for a quantity of "8,5".
+- A choice keeps its figure's place from the line's end. So a repair that makes a new figure after it, as
+  of the "lO" in "42.50 pack of lO", moves the choice to that one.
+- A question for her colleague doesn't mention a line that's left out, or a figure's minus.
+
+**Tabs and storage.**
+- If another tab forgets the invoice, hers goes back to the first screen, says nothing and loses the focus.
+  Text that she has pasted but not checked is lost if another tab starts a review.
+- She isn't told if a saved review can't be read. Once she starts another, the old one stays in the
+  browser's storage as "review.unread", and "Forget it" doesn't erase that.
 
 ## The code
 

@@ -1,5 +1,8 @@
 # Reviews
 
+Bugs 1, 6, 8, 10 and 12 have since been fixed. The owner has settled the other bugs and all fourteen
+questions as limits, which README.md gives.
+
 ## 9 January 2027, of 0b901e4
 
 **Tried.** About 120 invoices written by hand, and 320,000 drawn ones with scanner's noise, each put
