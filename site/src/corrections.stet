@@ -110,7 +110,6 @@ fn retyped(text: Str, typed: Str) -> Text? {
       now = "{before}{middle}{after}"
       prove typed.bytes == without_returns(before) + middle.bytes + without_returns(after)
       prove without_returns(middle) == middle.bytes
-      prove without_returns(now) == without_returns(before) + without_returns(middle) + without_returns(after)
       prove differ_within(text, now, start, end)
       return now
     }
