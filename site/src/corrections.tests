@@ -36,9 +36,9 @@ test "an edit is made just when one stretch between carriage returns explains it
 
 test edited {
   "Paper 42.5\rToner", "Paper 42.50Toner" => "Paper 42.50\rToner"
-  "\rotal\r", "Total" => "\rTotal\r"
-  "Toner 1\rTotal 2", "Total 2" => "\rTotal 2"
-  "Toner 1\rTotal 2", "Toner 1 Total 2" => "Toner 1 \rTotal 2"
-  "Toner 1\rTotal 2", "Toner otal 2" => none
-  "Toner 1\rTotal 2", "Toner 1Total 2" => none
+  "\rotal\r", "Total"                     => "\rTotal\r"
+  "Toner 1\rTotal 2", "Total 2"           => "\rTotal 2"
+  "Toner 1\rTotal 2", "Toner 1 Total 2"   => "Toner 1 \rTotal 2"
+  "Toner 1\rTotal 2", "Toner otal 2"      => none
+  "Toner 1\rTotal 2", "Toner 1Total 2"    => none
 }

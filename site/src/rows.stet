@@ -273,8 +273,7 @@ pub fn is_amount_after(word: Word, earlier: [Word]) -> Bool {
   previous = earlier.last() else return false
   label = deciding_words(phrase_of(earlier))
   allowed = summary_words.plus(Phrase(dollar_name(previous.text, word)))
-  looks_like_amount(previous.text)
-    or (label.has_only(allowed) and role_of(label).is_a_total())
+  looks_like_amount(previous.text) or (label.has_only(allowed) and role_of(label).is_a_total())
 }
 
 // The amount, with any currency that's a word of its own beside it.
