@@ -388,7 +388,8 @@ that keep the letters before its first digit come first, even where those are re
 
 **Days.** A digit, then O, I or l, then "st", "nd", "rd" or "th" is a doubt anywhere, in capitals too, so
 "3Oth" is offered as "30th". It needn't be a real day. It's missed if a letter or another digit touches
-it, as in "3OthJan" and "12Oth", or if it has no digit left, as in "lst".
+it, as in "3OthJan" and "12Oth", or if it has no digit left, as in "lst". Where an amount is expected, as
+in "Payment due 2lST" below a total, a capital "ST" is taken for digits, so "21ST" has to be typed.
 
 **References.** One is a single word of four or more characters, of which three are digits. Two under the
 same label are doubted if one digit differs or is missing, even where they're really different, as a
