@@ -1,5 +1,5 @@
-import test_tabs { css, open_tab, wait }
-import ./helpers { heard, news, only_text, open_invoice }
+import test_tabs { open_tab, wait }
+import ./helpers { heard, news, only_text, open_invoice, pick_picture }
 
 type FakeVoice { is_installed: Bool }
 
@@ -48,8 +48,7 @@ test "the voice says why a text was refused"
     tab.paste("Scanned text", text)
     tab.click("Find the doubts")
   } else {
-    tab.add_file("scan.png", "image/png", [0x89, 0x50, 0, 0])
-    tab.type(css("input[type=file]"), "scan.png")
+    pick_picture(tab)
   }
 
   wait(1s)

@@ -1,5 +1,7 @@
 import test_tabs { BrowserTab, css, open_tab, role }
-import ./helpers { corrected, heard, news, only_text, open_invoice, title }
+import ./helpers {
+  corrected, downloaded, heard, news, only_text, open_invoice, pick_file, pick_picture, title,
+}
 
 with test_tabs
 
@@ -218,17 +220,12 @@ test "she can carry on when the browser can't save" {
 
 test "a text file keeps its line endings, and a picture is refused" {
   tab = open_tab("/")
-  tab.add_file("scan.png", "image/png", [0x89, 0x50, 0, 0])
-  tab.type(css("input[type=file]"), "scan.png")
-  _ = heard(tab)
+  pick_picture(tab)
   expect tab.has_text(role(:alert), "That file isn't plain UTF-8 text.")
 
-  tab.add_file("scan.txt", "text/plain", "Ink 1O.00\r\nTotal 10.00\r\n".bytes)
-  tab.type(css("input[type=file]"), "scan.txt")
-  _ = heard(tab)
+  pick_file(tab, "scan.txt", "text/plain", "Ink 1O.00\r\nTotal 10.00\r\n".bytes)
   tab.click("Change to 10.00")
-  tab.click("Download text")
-  expect tab.downloads()[0].text() == "Ink 10.00\r\nTotal 10.00\r\n"
+  expect downloaded(tab) == "Ink 10.00\r\nTotal 10.00\r\n"
 }
 
 test "nothing runs off the side of a phone" {

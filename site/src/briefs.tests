@@ -1,4 +1,5 @@
 import ./doubts { find_doubts }
+import ./fixtures { more_readings }
 
 fn first_brief(text: Str) -> Brief {
   invoice = Invoice(text)
@@ -91,8 +92,6 @@ test "five numbers may be one reference, and six are a series" {
 
 expect first_brief("Invoice INV-20418\nInvoice 20413\nInvoice INV-20418").contest
   == "There are 2 competing repairs. The first has the commonest spelling."
-
-const more_readings = "There are more readings than these."
 
 // Every way to read its Bs and Ss as digits, with no limit.
 fn all_readings(text: Str) -> List<Text> {

@@ -1,10 +1,7 @@
 import ./doubts { find_doubts }
+import ./fixtures { with_choice }
 import ./invoice { Invoice }
 import ./listing { count_sentence }
-
-fn with_choice(text: Str, line: Int, kind: Kind?, place: Place? = 1) -> Invoice {
-  Invoice(text, Map.of([line], it => (it, Choice { kind, place })))
-}
 
 fn sums_of(invoice: Invoice) -> List<Text> {
   invoice.sums.map(sum => {

@@ -1,5 +1,5 @@
-import test_tabs { BrowserTab, css, open_tab, wait }
-import ./helpers { corrected, heard, news, only_text, open_invoice, title }
+import test_tabs { open_tab, wait }
+import ./helpers { corrected, downloaded, heard, news, only_text, open_file, open_invoice, title }
 
 with test_tabs
 
@@ -81,19 +81,6 @@ test "a typed correction reaches every copy of the doubted word" {
   tab.type("It should read", "Staplers")
   tab.click("Make this change")
   expect corrected(tab) == "Staplers\nMore Staplers"
-}
-
-fn open_file(text: Str) -> BrowserTab {
-  tab = open_tab("/")
-  tab.add_file("scan.txt", "text/plain", text.bytes)
-  tab.type(css("input[type=file]"), "scan.txt")
-  _ = heard(tab)
-  tab
-}
-
-fn downloaded(tab: BrowserTab) -> Text {
-  tab.click("Download text")
-  tab.downloads().last()?.text() else panic("it has just been downloaded")
 }
 
 const run_together = "Paper 42.50\rToner 105.00\rTotal 147.5O"

@@ -1,6 +1,6 @@
 import test_tabs { BrowserTab, css, open_tab, wait }
 import ./helpers {
-  corrected, count_line, counts, heard, news, only_text, open_invoice, pick_line, title,
+  about_sums, corrected, count_line, counts, heard, news, only_text, open_invoice, pick_line, title,
 }
 
 with test_tabs
@@ -146,7 +146,7 @@ test "whole numbers count once she sets their lines, and she's reminded even wit
   count_line(tab, 3, "Left out")
   expect heard(tab)
     == "No sums were found, so no arithmetic was checked. Counted as you chose: lines 1, 2 and 3."
-  expect tab.texts(css("[aria-labelledby=sums-title] p")).join(" ") == heard(tab)
+  expect about_sums(tab) == heard(tab)
 }
 
 test "a half-made choice is dropped when another tab changes the review under it" {

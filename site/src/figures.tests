@@ -1,3 +1,4 @@
+import ./fixtures { Cents }
 import ./invoice { Invoice }
 import ./numbers { money }
 import ./words { read_lines }
@@ -45,7 +46,6 @@ test "letters after the cents are no part of a figure" {
     == expected
 }
 
-type Cents = Int where 1 <= it <= 500_000
 type Day = Int where 1 <= it <= 28
 type Month = Int where 1 <= it <= 12
 

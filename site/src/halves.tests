@@ -1,5 +1,6 @@
 import ./choices { Choice, Kind, Place, Setting }
 import ./doubts { Doubt, find_doubts }
+import ./fixtures { invoice_of, with_choice }
 import ./queue { Standing, choice_verdict, split_verdict, standing_of }
 import ./review { Review }
 
@@ -40,10 +41,6 @@ test "a sum that ends on the split line is followed to its half" {
 test "a sum that's lost is named for the line that its figure would be on" {
   expect of_sums("Paper 2 21.25 42.50\nTotal 42.50", 1, 4)
     == "Breaks the total on line 3, by 21.25. Stops the amount on line 2 from being checked."
-}
-
-fn with_choice(text: Str, line: Int, kind: Kind) -> Invoice {
-  Invoice(text, Map.of([line], it => (it, Choice { kind, place: 1 })))
 }
 
 test "the sums are judged with her choices where the split leaves them" {
@@ -94,8 +91,6 @@ fn plain_choices(lines: [PlainLine]) -> List<(Int, Kind?, Place?)> {
 }
 
 type Action = split | count(Kind) | keep | ask | undo
-
-fn invoice_of(review: Review) -> Invoice { Invoice(review.text(), review.choices()) }
 
 fn mixed_doubts(invoice: Invoice) -> List<Doubt> {
   find_doubts(invoice).filter(doubt => doubt is :mixed(_))

@@ -1,9 +1,26 @@
+// What the page tests share: ways to work the page, and to read back what it says.
 import test_tabs { BrowserTab, css, open_tab, wait }
 
 pub fn open_invoice(text: Str) -> BrowserTab {
   tab = open_tab("/")
   tab.paste("Scanned text", text)
   tab.click("Find the doubts")
+  tab
+}
+
+// Gives the first screen a file, and waits until it has been read.
+pub fn pick_file(tab: BrowserTab, name: Str, media_type: Str, bytes: [u8]) {
+  tab.add_file(name, media_type, bytes)
+  tab.type(css("input[type=file]"), name)
+  wait(1s)
+}
+
+pub fn pick_picture(tab: BrowserTab) { pick_file(tab, "scan.png", "image/png", [0x89, 0x50, 0, 0]) }
+
+// A file keeps its carriage returns, which a paste doesn't.
+pub fn open_file(text: Str) -> BrowserTab {
+  tab = open_tab("/")
+  pick_file(tab, "scan.txt", "text/plain", text.bytes)
   tab
 }
 
@@ -26,6 +43,19 @@ pub fn heard(tab: BrowserTab) -> Text {
 pub fn corrected(tab: BrowserTab) -> Text {
   tab.click("Copy text")
   tab.copied() else ""
+}
+
+pub fn downloaded(tab: BrowserTab) -> Text {
+  tab.click("Download text")
+  tab.downloads().last()?.text() else panic("it has just been downloaded")
+}
+
+// The closing words, as they're shown.
+pub fn shown_closing(tab: BrowserTab) -> Text { tab.texts(css(".closing li")).join(" ") }
+
+// What the "Sums" panel says above its list.
+pub fn about_sums(tab: BrowserTab) -> Text {
+  tab.texts(css("[aria-labelledby=sums-title] p")).join(" ")
 }
 
 pub fn counts(tab: BrowserTab) -> List<Text> { tab.texts(css(".counts li")) }

@@ -1,11 +1,10 @@
 // Draws a sound invoice, and checks what's found in it once a scanner has been at it.
 import ./doubts { Doubt, find_doubts }
+import ./fixtures { Cents, with_choice }
 import ./lookalikes { swapped, text_of }
 import ./mixed { word_readings }
 import ./numbers { money }
 import ./sums { Outcome }
-
-type Cents = Int where 1 <= it <= 500_000
 
 fn readings_of(doubt: Doubt) -> List<Text> { doubt.options().map(changes => changes[0].to) }
 
@@ -30,7 +29,7 @@ fn amounts_for(items: [Cents; 2], currency: Str) -> List<Text> {
   cents.map(it => "{currency}{money(it)}")
 }
 
-fn invoice_of(amounts: [Text]) -> Invoice {
+fn invoice_with_amounts(amounts: [Text]) -> Invoice {
   Invoice(List.filled_by(layout.size, at => "{layout[at].0} {amounts[at]}").join("\n"))
 }
 
@@ -51,7 +50,7 @@ test "no stray character hides an amount" (items: [Cents; 2], place: u8, pick: u
   choices = if at == 0 { strays } else { strays + inner_strays }
   amounts[line] = currency + swapped(number, at, choices[pick % choices.size])
 
-  invoice = invoice_of(amounts)
+  invoice = invoice_with_amounts(amounts)
   doubts = find_doubts(invoice)
   expect doubts.map(doubt => (doubt.word().line, doubt.word().text)) == [(line + 1, amounts[line])]
   expect invoice.sums.size == 4 and unchecked_lines(invoice) == layout[line].1
@@ -72,7 +71,7 @@ test "no repair fixes a sum that has another amount unread" (items: [Cents; 2], 
     amounts[line] = swapped(amounts[line], 0, strays[pick % strays.size])
   }
 
-  invoice = invoice_of(amounts)
+  invoice = invoice_with_amounts(amounts)
   doubts = find_doubts(invoice)
   expect doubts.map(doubt => doubt.word().line) == [first + 1, second + 1]
 
@@ -466,8 +465,7 @@ type Capitals = List<Capital> where 1 <= it.size <= 3
 
 // The sign and the digits of each amount that counts, by the page's reading and then as a tax.
 fn signed_amounts(text: Str) -> List<(Bool, Text)> {
-  as_tax = Map.of([1], line => (line, Choice { kind: :tax, place: 1 }))
-  rows = Invoice(text).rows + Invoice(text, as_tax).rows
+  rows = Invoice(text).rows + with_choice(text, 1, :tax).rows
   rows.map(row => (row.has_minus, row.amount.text))
 }
 

@@ -1,3 +1,4 @@
+import ./fixtures { Cents }
 import ./invoice { Invoice }
 import ./numbers { money }
 
@@ -83,7 +84,6 @@ table Entry       | text: Str                | sign: Int | is_a_total: Bool {
   prose           | "Thank you"              | 0         | false
 }
 
-type Cents = Int where 1 <= it <= 500_000
 type Entries = List<(Entry, Cents)> where it.size <= 8
 
 // The claims start from the rows. This starts from the text, so it sees a line that never gets

@@ -1,4 +1,5 @@
 import ./choices { Kind, Place }
+import ./fixtures { with_choice }
 import ./gaps { break_before }
 import ./invoice { Invoice }
 import ./listing { count_sentence }
@@ -36,7 +37,7 @@ test "a figure that the split uncovers doesn't take the place of hers" {
 }
 
 test "a choice follows its figure when a stray carriage return joins the new break" {
-  invoice = Invoice("Ink\r Duty 2.00", Map.of([1], line => (line, Choice { kind: :tax, place: 1 })))
+  invoice = with_choice("Ink\r Duty 2.00", 1, :tax)
   expect chosen(split(invoice, 1, 2)) == "Line 2, tax: 2.00."
 }
 

@@ -1,5 +1,6 @@
 import ./briefs { Brief }
 import ./doubts { find_doubts }
+import ./fixtures { invoice_of }
 import ./listing { count_sentences }
 import ./offers { effect_sentence }
 import ./queue { choice_verdict }
@@ -199,8 +200,6 @@ fn after_step(lines: [Plain], step: Step) -> List<Plain>? {
 
   if is_taken { now } else { none }
 }
-
-fn invoice_of(review: Review) -> Invoice { Invoice(review.text(), review.choices()) }
 
 fn take_step(edit review: Review, step: Step) {
   invoice = invoice_of(review)

@@ -1,5 +1,8 @@
-import test_tabs { BrowserTab, css, open_tab }
-import ./helpers { corrected, heard, news, only_text, open_invoice, title }
+import test_tabs { css, open_tab }
+import ./fixtures { more_readings }
+import ./helpers {
+  about_sums, corrected, heard, news, only_text, open_invoice, shown_closing, title,
+}
 import ./samples
 
 with test_tabs
@@ -22,7 +25,7 @@ test "the office supplies sample, from start to finish" {
     == "4 fixes made, 0 doubts kept, and 1 question for a colleague. 6 of 7 sums match to the cent. "
       + "The total on line 18 doesn't add up. It says 274.68, but its 4 amounts come to 269.68. "
       + "That's 5.00 too much."
-  expect tab.texts(css(".closing li")).join(" ") == heard(tab)
+  expect shown_closing(tab) == heard(tab)
 
   tab.click("Answer question 1")
   tab.click("Change Delivery from 13.00 to 18.00")
@@ -272,11 +275,6 @@ test "a total that leaves out the work carried out is doubted" {
   expect heard(tab).contains("its 2 amounts come to 80.00")
 }
 
-// What the "Sums" panel says above its list.
-fn about_sums(tab: BrowserTab) -> Text {
-  tab.texts(css("[aria-labelledby=sums-title] p")).join(" ")
-}
-
 const taxed_goods = "Paper 12.00\nToner 60.00\nSubtotal 72.00\nVAT 20% 14.40"
 
 test "she's told when no total was checked" {
@@ -289,7 +287,7 @@ test "she's told when no total was checked" {
   tab = open_invoice("{taxed_goods}\n{last}")
   expect news(tab) == "Read 5 lines, and found no doubts."
   expect heard(tab) == "All 2 sums match to the cent. No total was found to check.{warning}"
-  expect about_sums(tab) == heard(tab) and tab.texts(css(".closing li")).join(" ") == heard(tab)
+  expect about_sums(tab) == heard(tab) and shown_closing(tab) == heard(tab)
 }
 
 test "she's told of the amounts below the last total, until they have one" {
@@ -298,7 +296,7 @@ test "she's told of the amounts below the last total, until they have one" {
   expect heard(tab)
     == "All 3 sums match to the cent. No total was found for the amounts from line 6 on. "
       + "Left out of the sums: line 7."
-  expect about_sums(tab) == heard(tab) and tab.texts(css(".closing li")).join(" ") == heard(tab)
+  expect about_sums(tab) == heard(tab) and shown_closing(tab) == heard(tab)
 
   tab.click("Edit a line")
   tab.type("What to change", "Line 7: Balance due 66 40")
@@ -367,7 +365,7 @@ test "she's told of a line with money that doesn't count, until it does" {
   tab = open_invoice("{sound_invoice}\n{last}")
   expect news(tab) == "Read 4 lines, and found no doubts."
   expect heard(tab) == "The one sum matches to the cent. Left out of the sums: line 4."
-  expect about_sums(tab) == heard(tab) and tab.texts(css(".closing li")).join(" ") == heard(tab)
+  expect about_sums(tab) == heard(tab) and shown_closing(tab) == heard(tab)
   expect tab.texts(css(".left-out li")) == ["Line 4: {last}"]
 
   tab.click("Edit a line")
@@ -430,7 +428,7 @@ test "she's warned of a total that a space may have split" {
   expect heard(tab)
     == "The one sum matches to the cent. "
       + "The total on line 3 may be split by a space. Only {piece} was read."
-  expect about_sums(tab) == heard(tab) and tab.texts(css(".closing li")).join(" ") == heard(tab)
+  expect about_sums(tab) == heard(tab) and shown_closing(tab) == heard(tab)
 }
 
 test "a quantity before an item's amount isn't taken for a split" {
@@ -480,8 +478,6 @@ test "a fix that leaves two copies with different openings says what each now re
   tab.click("Change to 20413")
   expect news(tab) == "Fixed lines 1 and 2: INV-20413 and 20413. No doubts left."
 }
-
-const more_readings = "There are more readings than these."
 
 test "the reading that makes a total match is offered first, though others are cut" {
   tab = open_invoice("Desk 13,333.00\nLamp 0.33\nTotal 1B,BBB.BB")

@@ -1,6 +1,7 @@
 import test_tabs { BrowserTab, css, open_tab, wait }
 import ./helpers {
-  corrected, count_line, counts, heard, news, only_text, open_invoice, pick_line, title,
+  corrected, count_line, counts, downloaded, heard, news, only_text, open_file, open_invoice,
+  pick_line, title,
 }
 
 with test_tabs
@@ -106,17 +107,13 @@ test "she hears that a split would break a total, and canceling changes nothing"
 
 test "repeated words are told apart by number, and the break is the same as the file's" {
   ending = each("\n", "\r\n")
-  tab = open_tab("/")
-  tab.add_file("scan.txt", "text/plain", "  Pens 2.00 \t Pens 3.00{ending}Total 5.00".bytes)
-  tab.type(css("input[type=file]"), "scan.txt")
-  _ = heard(tab)
+  tab = open_file("  Pens 2.00 \t Pens 3.00{ending}Total 5.00")
   pick(tab, 1, "Word 3: Pens")
   expect tab.texts(css("label:last-of-type option"))
     == ["Word 2: 2.00", "Word 3: Pens", "Word 4: 3.00"]
   tab.click("Split it here")
   expect heard(tab).ends_with("The one sum matches to the cent.")
-  tab.click("Download text")
-  expect tab.downloads()[0].text() == "  Pens 2.00{ending}Pens 3.00{ending}Total 5.00"
+  expect downloaded(tab) == "  Pens 2.00{ending}Pens 3.00{ending}Total 5.00"
 }
 
 test "a line with fewer than two words is refused, with the reason" {

@@ -1,6 +1,7 @@
 import ./briefs { Brief }
 import ./choices { Choice }
 import ./doubts { find_doubts }
+import ./fixtures { Cents }
 import ./invoice { Invoice }
 import ./left_out { left_out_lines }
 import ./numbers { money }
@@ -139,8 +140,6 @@ fn naming(lines: [Int]) -> List<Text> {
 
   ["Left out of the sums: {place}."]
 }
-
-type Cents = Int where 1 <= it <= 500_000
 
 // "=" stands for an amount's whole part, and "&" for its cents.
 const shapes: List<Text> = [

@@ -1,0 +1,14 @@
+// What the tests of the rules share: ways to make an invoice, and to read back what's found in it.
+import ./choices { Choice, Kind, Place }
+import ./invoice { Invoice }
+import ./review { Review }
+
+pub type Cents = Int where 1 <= it <= 500_000
+
+pub const more_readings = "There are more readings than these."
+
+pub fn invoice_of(review: Review) -> Invoice { Invoice(review.text(), review.choices()) }
+
+pub fn with_choice(text: Str, line: Int, kind: Kind?, place: Place? = 1) -> Invoice {
+  Invoice(text, Map.of([line], it => (it, Choice { kind, place })))
+}
