@@ -71,3 +71,15 @@ pub fn count_line(tab: BrowserTab, line: Int, kind: Str) {
   tab.type("Count it as", kind)
   tab.click("Count it this way")
 }
+
+// What "Count a line" says of a line before she has picked anything.
+pub fn figures_told(tab: BrowserTab, line: Int) -> Text {
+  tab.click("Count a line")
+  pick_line(tab, "Line", line)
+  only_text(tab, "#count-status")
+}
+
+// What each repair of the doubt in front of her would change its word to.
+pub fn offered(tab: BrowserTab) -> List<Text> {
+  heard(tab).split_text("Change to ")[1..].map(it => "{it.cut_text(". ").0}")
+}

@@ -1,3 +1,6 @@
+import test_tabs
+import ./helpers { news, offered, open_invoice }
+
 expect number_readings("£1O5.l0", :cents) == ["£105.10"]
 expect number_readings("1B.00", :cents) == ["18.00", "13.00"]
 expect number_readings("S12.00", :cents) == ["$12.00", "512.00", "812.00"]
@@ -32,4 +35,22 @@ test "the codes and units that invoices really have are left alone" {
 test "a reading is never the word itself, and a number's readings are numbers" (word: Text) {
   expect not word_readings(word).has(word)
   expect number_readings(word, :cents).all(reading => read_cents(reading) is not none)
+}
+
+test "two Os after a number's letters are mended one at a time" with test_tabs {
+  tab = open_invoice("Invoice no INVOO418")
+  expect news(tab) == "Read 1 line, and found 1 doubt." and offered(tab) == ["INVO0418"]
+  tab.press("alt+1")
+  expect news(tab).ends_with("That leaves 1 doubt.") and offered(tab) == ["INV00418"]
+  tab.press("alt+1")
+  expect news(tab).ends_with("No doubts left.")
+}
+
+test "a code's first repairs keep its prefix, and an amount's never do" with test_tabs {
+  (text, count, first_two) = each(
+    ("VAT no GB12O45B", 6, "GB120458 GB120453"),
+    ("Paper B6O.00\nTotal 860.00", 2, "860.00 360.00"),
+  )
+  repairs = offered(open_invoice(text))
+  expect repairs.size == count and repairs[..2].join(" ") == first_two
 }

@@ -1,5 +1,7 @@
+import test_tabs { open_tab }
 import ./choices { Kind }
 import ./gaps { break_before }
+import ./helpers { corrected, count_line, heard, news, open_invoice, pick_line }
 import ./invoice { Invoice }
 
 fn fix(at: Size, from: Str, to: Str) -> Verdict { :fix([Change { line: 1, at, from, to }]) }
@@ -85,4 +87,42 @@ test "a choice that a split has moved lapses by what's done to its new line" {
   expect review.choices() == Map.of([3], line => (line, choice))
   review.decide(:fix([Change { line: 3, at: 14, from: "2.00", to: "free" }]))
   expect review.choices().is_empty()
+}
+
+const scan = "Invoice INV-2O418\nAcme Ltd Unit 1O\nOrder PO-7731B\nPaper 42.50 Toner 105.00\n"
+  + "Voucher 5.00\nTotal 199.99"
+
+// This is what's in her browser, so the page has to go on reading it whatever is renamed here.
+const saved_review = `{"review":{"scanned":"Invoice INV-2O418\nAcme Ltd Unit 1O\nOrder PO-7731B\n`
+  + `Paper 42.50 Toner 105.00\nVoucher 5.00\nTotal 199.99","verdicts":[`
+  + `{"fix":[{"line":1,"at":8,"from":"INV-2O418","to":"INV-20418"}]},`
+  + `{"ask":"mixed 2:1O"},`
+  + `{"keep":"mixed 3:PO-7731B"},`
+  + `{"count":{"settings":[{"line":5,"choice":{"kind":"added","place":1}}],"reopened":[]}},`
+  + `{"split":{"gap":{"line":4,"at":61,"from":" ","to":"\n"},`
+  + `"kept":["mixed 3:PO-7731B"],"asked":["mixed 2:1O"]}},`
+  + `{"keep":"the total on line 7, 4749 out, 7:199.99 4:42.50 5:105.00 6:5.00"}]}}`
+
+test "every kind of verdict is saved in the form that it always was" with test_tabs {
+  tab = open_invoice(scan)
+  for key in ["alt+1", "alt+a", "alt+k"] { tab.press(key) }
+  count_line(tab, 5, "Added")
+  tab.click("Split a line")
+  pick_line(tab, "Line", 4)
+  tab.type("The new line begins with", "Word 3: Toner")
+  tab.click("Split it here")
+  tab.press("alt+k")
+  expect tab.stored(:local, "review") == saved_review
+}
+
+test "a saved review with every kind of verdict opens, and can be undone" with test_tabs {
+  tab = open_tab("/")
+  tab.store(:local, "review", saved_review)
+  tab.reload()
+  expect heard(tab).starts_with("2 fixes made, 2 doubts kept, and 1 question for a colleague.")
+  expect heard(tab).ends_with("That's 47.49 too much. Counted as you chose: line 6.")
+  expect news(tab) == "Carrying on from before. No doubts left."
+
+  for _ in 0..6 { tab.click("Undo") }
+  expect news(tab).ends_with("That leaves 4 doubts.") and corrected(tab) == scan
 }

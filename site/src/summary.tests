@@ -1,7 +1,9 @@
+import test_tabs
 import ./briefs { Brief }
 import ./choices { Choice }
 import ./doubts { find_doubts }
 import ./fixtures { Cents }
+import ./helpers { about_sums, count_line, heard, open_invoice, shown_closing }
 import ./invoice { Invoice }
 import ./left_out { left_out_lines }
 import ./numbers { money }
@@ -273,4 +275,17 @@ test "her choices are named in the closing words, with sums or without" {
     "Counted as you chose: {named}.",
     "Left out of the sums: {named}.",
   ]
+}
+
+test "the closing words and the “Sums” list give the warnings in the same order" with test_tabs {
+  tab = open_invoice(
+    "Desk 100.00\nTape 1.00 each\nVoucher 5.00\nTotal 7 105.00\nDeposit paid 20.00"
+  )
+  count_line(tab, 3, "Added")
+  expect heard(tab)
+    == "The one sum matches to the cent. No total was found for the amounts from line 5 on. "
+      + "Counted as you chose: line 3. "
+      + "The total on line 4 may be split by a space. Only 105.00 was read. "
+      + "Left out of the sums: line 2."
+  expect about_sums(tab) == heard(tab) and shown_closing(tab) == heard(tab)
 }
