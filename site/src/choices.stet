@@ -2,10 +2,10 @@
 import json { Json }
 import ./damage { is_recut }
 import ./figures { figure_from_end, is_printed_negative }
-import ./labels { Role }
+import ./labels { Role, telling_words }
 import ./numbers { looks_like_amount }
-import ./rows { Row, first_rate, is_figure_on, joined, telling_words }
-import ./words { Line, Word, is_on }
+import ./rows { Row, first_rate, is_figure_on }
+import ./words { Line, Word, is_on, joined }
 
 pub table Kind | label: Str {
   added        | "added"

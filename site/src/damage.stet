@@ -1,11 +1,10 @@
 // Finds the amounts that one stray character has spoiled, as in "E60.00" or "Total 110:40". Each
 // becomes a single word that's marked as damaged, so that it's doubted and stays in its sums.
 import unicode
-import ./labels { Phrase, role_of }
+import ./labels { Phrase, is_telling, label_above, phrase_of, role_of, telling_words }
 import ./lookalikes { as_digits }
 import ./mixed { word_readings }
-import ./numbers { has_cents, is_amount, is_currency, read_cents, split_currency }
-import ./rows { is_telling, phrase_of, telling_words }
+import ./numbers { has_cents, has_digit, is_currency, read_cents, split_currency }
 import ./words { Line, Word, is_currency_sign, is_on }
 
 // The largest amount that can be read is shorter than this, with its commas and its currency.
@@ -31,8 +30,7 @@ fn is_first_piece(word: Str, gap: Str) -> Bool {
   if gap.is_empty() or gap.starts_with("...") { return false }
   if is_currency(word) { return not dressing.has(gap.char_list()[0]) }
   number = split_currency(word).number
-  number.bytes.any(byte => byte.is_digit())
-    and as_digits(number).bytes.all(byte => byte is '0'..='9' | '.' | ',' | '\'')
+  has_digit(number) and as_digits(number).bytes.all(byte => byte is '0'..='9' | '.' | ',' | '\'')
 }
 
 // What touches the front of the word at this position, and belongs with it.
@@ -131,19 +129,12 @@ fn is_damaged(text: Str, label: [Word]) -> Bool {
   spoiled.any(it => ends_in_cents(it)) or is_tax_or_total(label)
 }
 
-// The label of an amount that's alone under these lines. It's the last of them that has any words,
-// unless that has an amount of its own.
-pub fn label_above(above: [Line]) -> List<Word> {
-  words = telling_words(above.last_where(it => not it.words.is_empty()) else return [])
-  if words.last_items(1).any(is_amount) { [] } else { words }
-}
-
 pub fn damaged_amount(line: Line, above: [Line]) -> Word? {
   claim if result is some(word) { is_on(word, line) }
 
   at = try line.words.find_last_where(is_telling)
   last = line.words[at].text
-  if last.ends_with("%") or not last.bytes.any(byte => byte.is_digit()) { return none }
+  if last.ends_with("%") or not has_digit(last) { return none }
 
   word = whole_word(line, at)
   if word.text.size > longest_amount or read_cents(word.text) is not none { return none }

@@ -2,13 +2,13 @@
 // text alone, so only an edit to it can move them.
 import unicode
 import ./damage { could_be_date, damaged_amount, has_one_stray, is_date_or_code, whole_word }
-import ./labels { Phrase }
+import ./labels { Phrase, is_telling, telling_words }
 import ./left_out { is_rate }
 import ./lookalikes { as_digits }
 import ./mixed { word_readings }
-import ./numbers { is_currency, looks_like_amount, read_cents }
+import ./numbers { has_digit, is_currency, looks_like_amount, read_cents }
 import ./references { is_date, month_names }
-import ./rows { has_minus, is_amount_after, is_telling, telling_words }
+import ./rows { has_minus, is_amount_after }
 import ./words { Line, Word, is_on }
 
 fn number_at(line: Line, at: Int) -> Int? {
@@ -98,9 +98,7 @@ fn figure_at(line: Line, at: Int) -> Word? {
   claim if result is some(figure) { is_on(figure, line) }
 
   word = line.words[at]
-  if not word.text.bytes.any(byte => byte.is_digit()) and not looks_like_amount(word.text) {
-    return none
-  }
+  if not has_digit(word.text) and not looks_like_amount(word.text) { return none }
 
   guessed = guessed_amount(line, at)
   if guessed is not none and letters_after_cents(word.text).is_empty() { return guessed }

@@ -3,7 +3,7 @@ import ./doubts { Doubt, find_doubts }
 import ./fixtures { Cents, with_choice }
 import ./lookalikes { swapped, text_of }
 import ./mixed { word_readings }
-import ./numbers { money }
+import ./numbers { has_digit, money }
 import ./sums { Outcome }
 
 fn readings_of(doubt: Doubt) -> List<Text> { doubt.options().map(changes => changes[0].to) }
@@ -582,7 +582,7 @@ test "however its copies open, and wherever its label is, a reference has the sa
   // A copy such as "INV1O00l" has as many letters as digits, so it may be a word too.
   if openings == ["?", "?", "?"] {
     readings = numbers.flat_map(number => word_readings("{letters}{number}"))
-    words = readings.filter(reading => not reading.bytes.any(byte => byte.is_digit()))
+    words = readings.filter(reading => not has_digit(reading))
     expected += words.map(word => "{label}{word}\n".repeat(3))
   }
 

@@ -1,7 +1,8 @@
 // Works out what an amount is from the English words beside it. Words are compared by their
 // outlines, so a misread "T0TAL" is still a total.
 import ./lookalikes { outline }
-import ./numbers { read_thousandths }
+import ./numbers { is_amount, is_currency, read_thousandths }
+import ./words { Line, Word, joined }
 
 pub type Role =
   | item
@@ -14,6 +15,20 @@ pub type Role =
   | due
   // It repeats money that's counted elsewhere, as "Includes VAT" and "Carried forward" do.
   | remark
+
+// Whether a word can be a label or a figure.
+pub fn is_telling(word: Word) -> Bool {
+  not is_currency(word.text) and word.text is not "CR" | "DR"
+}
+
+pub fn telling_words(line: Line) -> List<Word> { line.words.filter(is_telling) }
+
+// The label of an amount that's alone under these lines. It's the last of them that has any words,
+// unless that has an amount of its own.
+pub fn label_above(above: [Line]) -> List<Word> {
+  words = telling_words(above.last_where(it => not it.words.is_empty()) else return [])
+  if words.last_items(1).any(is_amount) { [] } else { words }
+}
 
 // Some words, ready to be compared.
 pub type Phrase { outlines: List<Text> }
@@ -30,6 +45,8 @@ pub fn Phrase.new(text: Str) -> Phrase {
     .map(word => if could_be_percentage(word) { "%" } else { outline(word).replace("-", "") })
   Phrase { outlines }
 }
+
+pub fn phrase_of(words: [Word]) -> Phrase { Phrase(joined(words)) }
 
 pub fn Phrase.find(self, wanted: Phrase) -> Int? {
   @outlines.find_where(it => wanted.outlines.has(it))

@@ -1,23 +1,23 @@
 // Finds the lines that have money on them and don't count. Naming one too many costs her a moment,
 // and missing one may cost her the money, so a figure that could be either is taken for money.
 import unicode
-import ./damage { could_be_date, label_above }
+import ./damage { could_be_date }
 import ./invoice { Invoice }
-import ./labels { Phrase, role_of }
+import ./labels { Phrase, is_telling, label_above, phrase_of, role_of }
 import ./lookalikes { digits_like, is_close_to_a_digit, text_of }
 import ./mixed { word_readings }
 import ./numbers {
-  is_amount, is_currency, looks_like_amount, looks_like_quantity, read_cents, split_currency,
+  has_digit, is_amount, is_currency, looks_like_amount, looks_like_quantity, read_cents,
+  split_currency,
 }
 import ./references { is_date }
-import ./rows { is_amount_after, is_telling, phrase_of }
+import ./rows { is_amount_after }
 import ./sums { Sum }
 import ./words { Line, Word }
 
 // The numbers after "Please pay to IBAN" aren't what's due.
 const code_words = Phrase("iban code tel phone")
 
-fn has_digit(text: Str) -> Bool { text.bytes.any(byte => byte.is_digit()) }
 fn is_number(word: Word) -> Bool { looks_like_quantity(split_currency(word.text).number) }
 
 pub fn is_rate(line: Line, at: Int) -> Bool {

@@ -7,6 +7,8 @@ pub type Magnitude = Int where 0 <= it < 1_000_000_000_000
 
 const currency_codes = ["USD", "EUR", "GBP", "CAD", "AUD", "CHF", "INR"]
 
+pub fn has_digit(text: Str) -> Bool { text.bytes.any(byte => byte.is_digit()) }
+
 // A word such as "£4.50", taken apart.
 pub data Priced { before: Str, number: Str, after: Str }
 

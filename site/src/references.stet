@@ -1,9 +1,8 @@
 // Finds reference numbers that seem to be one and the same, but aren't spelled alike.
 import unicode
-import ./labels { Phrase }
+import ./labels { Phrase, phrase_of }
 import ./lookalikes { as_digits, digits_like, is_close_to_a_digit, outline, similar_digits }
-import ./numbers { is_amount }
-import ./rows { phrase_of }
+import ./numbers { has_digit, is_amount }
 import ./words { Line, Word, are_numbered, is_from, is_on }
 
 // One way that a reference is written, and every place where it's written so. `opening` is the
@@ -66,7 +65,7 @@ pub fn labeled_numbers(lines: [Line]) -> Set<Text> {
   var numbers = Set<Text>()
   for index, line in lines {
     for at, word in line.words {
-      if not word.text.bytes.any(byte => byte.is_digit()) { continue }
+      if not has_digit(word.text) { continue }
       is_alone = line.words.size == 1
       label = label_before(if is_alone { words_above(lines, index) } else { line.words[..at] })
       if label is some(:invoice | :order | :account) { numbers.add(word.text) }
@@ -82,7 +81,7 @@ pub const month_names = Phrase(
 )
 
 fn is_day_or_month(part: Str) -> Bool {
-  (part.size <= 2 and part.bytes.any(byte => byte.is_digit())) or Phrase(part).has_any(month_names)
+  (part.size <= 2 and has_digit(part)) or Phrase(part).has_any(month_names)
 }
 
 fn is_year(part: Str) -> Bool {

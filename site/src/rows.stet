@@ -4,15 +4,15 @@ import ./columns {
 }
 import ./labels {
   Phrase, Role, deciding_words, discount_words, is_brought_forward, is_carried_forward,
-  is_carried_on, is_deduction, is_note_on_total, role_of, section_named, summary_words, tax_words,
-  total_words,
+  is_carried_on, is_deduction, is_note_on_total, phrase_of, role_of, section_named, summary_words,
+  tax_words, telling_words, total_words,
 }
 import ./lookalikes { as_digits }
 import ./numbers {
-  is_amount, is_currency, is_misread_quantity, looks_like_amount, looks_like_quantity,
+  has_digit, is_amount, is_currency, is_misread_quantity, looks_like_amount, looks_like_quantity,
   read_thousandths, split_currency,
 }
-import ./words { Line, Word, are_numbered, dollar_name, is_currency_sign, is_from }
+import ./words { Line, Word, are_numbered, dollar_name, is_currency_sign, is_from, joined }
 
 pub data Pricing { quantity: Word, price: Word }
 
@@ -94,9 +94,6 @@ const minor_headings = tax_words
 
 const unit_words = Phrase("x at ea each hr hrs hours day days pcs units kg box boxes")
 
-pub fn phrase_of(words: [Word]) -> Phrase { Phrase(joined(words)) }
-pub fn joined(words: [Word]) -> Text { words.map(word => word.text).join(" ") }
-
 // "Fixed price service" and "Total hours" have the words of headings too, but are only remarks.
 fn is_mostly_headings(line: Line) -> Bool {
   words = telling_words(line).filter(word => not word.text.ends_with("%"))
@@ -145,8 +142,6 @@ fn without_units(words: [Word]) -> List<Word> {
   words.filter(word => not Phrase(word.text).has_only(unit_words))
 }
 
-fn has_digit(word: Word) -> Bool { word.text.bytes.any(byte => byte.is_digit()) }
-
 // The one word just past these columns that could be a quantity.
 fn quantity_past(span: Span, words: [Word]) -> Word? {
   claim if result is some(word) { words.has(word) }
@@ -158,7 +153,7 @@ fn quantity_past(span: Span, words: [Word]) -> Word? {
 
   // In "AB 1234 2 Toner" or "Boots 2 10 wide", one column may have two words.
   has_rival = reached.get((try reached.find(word)) + 1) is some(next) and is_quantity(next)
-  if has_rival and not passed.all(has_digit) { none } else { word }
+  if has_rival and not passed.all(it => has_digit(it.text)) { none } else { word }
 }
 
 // The word under the quantity's heading, if it could be one.
@@ -268,7 +263,7 @@ pub fn is_amount_after(word: Word, earlier: [Word]) -> Bool {
   if is_amount(word) { return true }
   number = as_digits(split_currency(word.text).number)
   if number.size < 3 or is_rate(word) or read_thousandths(number) is none { return false }
-  if not word.text.char_list().any(c => c.is_digit()) { return false }
+  if not has_digit(word.text) { return false }
 
   previous = earlier.last() else return false
   label = deciding_words(phrase_of(earlier))
@@ -308,13 +303,6 @@ pub fn has_minus(line: Line, amount: Word) -> Bool {
     or after.trim() is "-" | "CR"
     or after.trim_end() is "−" | "–" | "—"
 }
-
-// Whether a word can be a label or a figure.
-pub fn is_telling(word: Word) -> Bool {
-  not is_currency(word.text) and word.text is not "CR" | "DR"
-}
-
-pub fn telling_words(line: Line) -> List<Word> { line.words.filter(is_telling) }
 
 // `label_above` stands in when an amount is alone on its line. `below_total` is the line that's
 // straight after the last total or amount due.

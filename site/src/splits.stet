@@ -1,11 +1,10 @@
 // Finds the totals that a space may have parted from their thousands, as in "Total 7 500,00". The
 // pieces are never joined, since the first is as likely to be a quantity.
-import ./damage { label_above }
 import ./invoice { Invoice }
-import ./labels { role_of }
+import ./labels { label_above, phrase_of, role_of, telling_words }
 import ./lookalikes { is_close_to_a_digit }
 import ./numbers { has_cents, read_cents, split_currency }
-import ./rows { Row, phrase_of, telling_words }
+import ./rows { Row }
 import ./words { Line, Word }
 
 // Thousands are also grouped by a space that doesn't break, and by a thin one.

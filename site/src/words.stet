@@ -37,6 +37,8 @@ pub fn Word.change_to(self, text: Str) -> Change {
   Change { line: @line, at: @at, from: @text, to: text }
 }
 
+pub fn joined(words: [Word]) -> Text { words.map(word => word.text).join(" ") }
+
 // The whole line, as one thing to change.
 pub fn Line.whole(self) -> Word { Word { line: @number, at: @at, text: @text } }
 
