@@ -1,6 +1,7 @@
 // Finds the amounts that one stray character has spoiled, as in "E60.00" or "Total 110:40". Each
 // becomes a single word that's marked as damaged, so that it's doubted and stays in its sums.
 import unicode
+import ./dates { is_date_or_code }
 import ./labels { Phrase, is_telling, label_above, phrase_of, role_of, telling_words }
 import ./lookalikes { as_digits }
 import ./mixed { word_readings }
@@ -13,12 +14,6 @@ const longest_amount = 24
 // Just before an amount these are its sign, a bracket or a separator, and not strays.
 const dressing = "-−–—+=:@._([".char_list()
 
-// The number after one of these is a date, a time or a code.
-const date_or_code_words = Phrase(
-  "by on before until date point period month quarter year no number code sortcode id ref reg"
-)
-
-const deadline_words = Phrase("payment is due")
 const invoice_word = Phrase("invoice")
 
 fn is_divider(c: Char) -> Bool {
@@ -100,26 +95,6 @@ fn is_tax_or_total(label: [Word]) -> Bool {
   phrase = phrase_of(label)
   role = role_of(phrase)
   role.is_tax_or_total() and not (role is :tax and phrase.has_any(invoice_word))
-}
-
-fn is_day_and_month(a: Int, b: Int) -> Bool { 1 <= min(a, b) <= 12 and max(a, b) <= 31 }
-
-pub fn could_be_date(a: Int, b: Int, c: Int) -> Bool {
-  is_day_and_month(a, b) or (1900 <= a <= 2099 and is_day_and_month(b, c))
-}
-
-pub fn is_date_or_code(text: Str, label: [Word]) -> Bool {
-  parts = as_digits(text).split_in(ascii_set("./-:")).map(part => part.parse_digits(10))
-  if parts.has(none) { return false }
-
-  if phrase_of(label.last_items(1)).has_any(date_or_code_words) { return true }
-  match parts {
-    [some(a), some(b), some(c)] if text.count(".") == 2 => could_be_date(a, b, c)
-    [some(a), some(b)] if text.has('/') or text.has('-') => {
-      phrase_of(label).has_only(deadline_words) and is_day_and_month(a, b)
-    }
-    else => false
-  }
 }
 
 // A letter that's taken for a digit anyway, as the O of "E6O.00" is, isn't a second stray.

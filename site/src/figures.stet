@@ -1,57 +1,14 @@
 // Finds the figures on a line, any of which she may pick as its amount. They depend on that line's
 // text alone, so only an edit to it can move them.
 import unicode
-import ./damage { could_be_date, damaged_amount, has_one_stray, is_date_or_code, whole_word }
-import ./labels { Phrase, is_telling, telling_words }
+import ./damage { damaged_amount, has_one_stray, whole_word }
+import ./dates { is_date_and_not_a_figure, is_date_or_code }
+import ./labels { is_telling, telling_words }
 import ./left_out { is_rate }
-import ./lookalikes { as_digits }
 import ./mixed { word_readings }
 import ./numbers { has_digit, is_currency, looks_like_amount, read_cents }
-import ./references { is_date, month_names }
 import ./rows { has_minus, is_amount_after }
 import ./words { Line, Word, is_on }
-
-fn number_at(line: Line, at: Int) -> Int? {
-  as_digits((try line.words.get(at)).text).parse_digits(10)
-}
-
-fn is_day(line: Line, at: Int) -> Bool { number_at(line, at) is some(1..=31) }
-fn is_full_year(line: Line, at: Int) -> Bool { number_at(line, at) is some(1900..=2099) }
-
-fn is_month(line: Line, at: Int) -> Bool {
-  line.words.get(at) is some(word) and Phrase(word.text).has_any(month_names)
-}
-
-// Whether it's the day or the year in "31 January 2027", "31 Jan 27" or "January 6, 27".
-fn goes_with_month(line: Line, at: Int) -> Bool {
-  if is_day(line, at) and (is_month(line, at - 1) or is_month(line, at + 1)) { return true }
-  is_after_day = is_month(line, at - 2) and not looks_like_amount(line.words[at - 1].text)
-  if is_full_year(line, at) { return is_month(line, at - 1) or is_after_day }
-  is_after_day and is_day(line, at) and line.gap_before(at).has(',')
-}
-
-// Whether a date of three words starts here. "2 10 20" is likelier a quantity, a price and an
-// amount.
-fn starts_a_date(line: Line, at: Int) -> Bool {
-  (some(a), some(b), some(c)) =
-    (number_at(line, at), number_at(line, at + 1), number_at(line, at + 2)) else return false
-  (parts, gap) = (line.words[at..at + 3].map(word => word.text), line.gap_before(at + 1))
-  is_loose = gap.is_blank() and parts.any(it => it.size == 1) and parts.all(it => it.size < 4)
-  gap == line.gap_before(at + 2)
-    and could_be_date(a, b, c)
-    and is_date(parts.join("/"))
-    and not is_loose
-}
-
-fn is_part_of_date(line: Line, at: Int) -> Bool {
-  if line.words[at].text.split_in(ascii_set("/-")).map(it => it.parse_digits(10))
-      is [some(a), some(b)] {
-    return could_be_date(a, b, 0)
-  }
-
-  number_at(line, at) is not none
-    and (goes_with_month(line, at) or [at - 2, at - 1, at].any(start => starts_a_date(line, start)))
-}
 
 // The letters after a word's cents, as the T of "225.00T" is. There are none in "1,50O", whose O is
 // likelier a zero.
@@ -102,7 +59,7 @@ fn figure_at(line: Line, at: Int) -> Word? {
 
   guessed = guessed_amount(line, at)
   if guessed is not none and letters_after_cents(word.text).is_empty() { return guessed }
-  if is_rate(line, at) or is_part_of_date(line, at) { return guessed }
+  if is_rate(line, at) or is_date_and_not_a_figure(line, at) { return guessed }
   if (amount_at(line, at) else guessed) is some(amount) { return amount }
 
   is_whole = ([word.text] + word_readings(word.text)).any(it => read_cents(it) is not none)

@@ -1,7 +1,7 @@
 // Finds the lines that have money on them and don't count. Naming one too many costs her a moment,
 // and missing one may cost her the money, so a figure that could be either is taken for money.
 import unicode
-import ./damage { could_be_date }
+import ./dates { is_date_and_not_money, is_one_word_date }
 import ./invoice { Invoice }
 import ./labels { Phrase, is_telling, label_above, phrase_of, role_of }
 import ./lookalikes { digits_like, is_close_to_a_digit, text_of }
@@ -10,7 +10,6 @@ import ./numbers {
   has_digit, is_amount, is_currency, looks_like_amount, looks_like_quantity, read_cents,
   split_currency,
 }
-import ./references { is_date }
 import ./rows { is_amount_after }
 import ./sums { Sum }
 import ./words { Line, Word }
@@ -18,22 +17,16 @@ import ./words { Line, Word }
 // The numbers after "Please pay to IBAN" aren't what's due.
 const code_words = Phrase("iban code tel phone")
 
-fn is_number(word: Word) -> Bool { looks_like_quantity(split_currency(word.text).number) }
+// Any number will do, however short, since it may be a piece of an amount such as "36 40".
+fn is_numeral(word: Word) -> Bool { looks_like_quantity(split_currency(word.text).number) }
 
 pub fn is_rate(line: Line, at: Int) -> Bool {
   next = line.words[at + 1..].first_items(2).map(word => word.text.lower_ascii()).join("")
   line.words[at].text.ends_with("%") or next.starts_with("%") or next.starts_with("percent")
 }
 
-// Whether a date of three words starts here, as in "31. 01. 2027" or "31 01 27".
-fn starts_a_date(line: Line, at: Int) -> Bool {
-  words = line.words.slice(at, at + 3) else return false
-  [some(a), some(b), some(c)] = words.map(word => word.text.parse_digits(10)) else return false
-  line.gap_before(at + 1) == line.gap_before(at + 2) and could_be_date(a, b, c)
-}
-
 fn is_rate_or_date(line: Line, at: Int) -> Bool {
-  is_rate(line, at) or [at - 2, at - 1, at].any(start => starts_a_date(line, start))
+  is_rate(line, at) or is_date_and_not_money(line, at)
 }
 
 // The text with a digit for each O, I or l from its first digit to the end of its cents.
@@ -74,7 +67,7 @@ fn ends_money(line: Line, at: Int) -> Bool {
     or (gap.trim() == "," and not line.words[at + 1..].any(is_telling))
   is_point
     and has_digit(previous.text)
-    and not is_date(previous.text)
+    and not is_one_word_date(previous.text)
     and holds_amount("{previous.text}.{word.text}")
 }
 
@@ -82,8 +75,8 @@ fn ends_money(line: Line, at: Int) -> Bool {
 fn is_spaced_cents(line: Line, at: Int) -> Bool {
   [.., whole, cents] = line.words[..at + 1] else return false
   line.gap_before(at).is_blank()
-    and is_number(whole)
-    and is_number(cents)
+    and is_numeral(whole)
+    and is_numeral(cents)
     and looks_like_amount("{whole.text}.{cents.text}")
 }
 
@@ -96,7 +89,7 @@ fn names_a_total(label: [Word]) -> Bool {
 fn has_lost_point(line: Line, lines: [Line]) -> Bool {
   var label = List<Word>(), is_first = true
   for at, word in line.words {
-    if not is_number(word) {
+    if not is_numeral(word) {
       if is_telling(word) { label.push(word) }
       continue
     }

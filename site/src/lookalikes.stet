@@ -29,6 +29,9 @@ pub fn digits_like(letter: Char) -> Str {
 
 pub fn is_digit_like(c: Char) -> Bool { c.is_digit() or not digits_like(c).is_empty() }
 
+// These part a number or a code, and stand for no digit.
+pub fn is_mark(c: Char) -> Bool { c is '-' | '/' | '.' | ',' | '\'' | '%' }
+
 // These are so like a digit that they're suspect wherever they touch one. The rest, such as the B
 // of "Flat 12B", are often meant.
 pub fn is_close_to_a_digit(letter: Char) -> Bool {

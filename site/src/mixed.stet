@@ -1,8 +1,9 @@
 // Spots a word whose characters don't belong together, and says how it may have been printed.
 import unicode
+import ./dates { is_digits_in_parts, is_misread_day }
 import ./lookalikes {
-  as_digits, digits_like, is_close_to_a_digit, is_digit_like, latin_twin, letters_like, outline,
-  swapped, text_of,
+  as_digits, digits_like, is_close_to_a_digit, is_digit_like, is_mark, latin_twin, letters_like,
+  outline, swapped, text_of,
 }
 import ./numbers { read_cents, read_thousandths, split_currency, with_marks_mended }
 import ./sums { Unit }
@@ -33,7 +34,6 @@ fn combinations(choices: [Text], limit: Int) -> List<Text> {
   found
 }
 
-fn is_mark(c: Char) -> Bool { c is '-' | '/' | '.' | ',' | '\'' | '%' }
 fn unchanged(c: Char) -> Text { "{c}" }
 
 fn digit_choice(c: Char) -> Text {
@@ -119,30 +119,15 @@ fn letter_choices(part: [Char]) -> List<Text> {
   })
 }
 
-// A date or a sort code, such as "2S/01/2027", is all digits if it can be.
-fn is_date_like(characters: [Char]) -> Bool {
-  characters.count(is_mark) >= 2
-    and characters.all(c => is_mark(c) or is_digit_like(c))
-    and 2 * characters.count(c => c.is_digit()) >= characters.size
-}
-
-// Whether it's a day such as "3Oth", with a letter for one of its two digits.
-fn is_misread_day(part: [Char]) -> Bool {
-  part.size == 4
-    and part[..2].any(c => c.is_digit())
-    and part[..2].any(is_close_to_a_digit)
-    and text_of(part[2..]).lower_ascii() is "st" | "nd" | "rd" | "th"
-}
-
 // The choices for each character of a word, if it's meant for a number or a code.
 fn code_choices(word: [Char]) -> List<Text> {
-  is_date = is_date_like(word)
+  is_all_digits = is_digits_in_parts(word)
   word.chunks_by(is_mark).flat_map(part => {
     if is_misread_day(part) {
       return part[..2].map(digit_choice) + part[2..].map(unchanged)
     }
 
-    if is_date { part.map(digit_choice) } else { digit_choices(part, word) }
+    if is_all_digits { part.map(digit_choice) } else { digit_choices(part, word) }
   })
 }
 
@@ -230,7 +215,7 @@ pub fn word_readings(word: Str, limit: Int = max_readings) -> List<Text> {
 
   characters = word.char_list()
   var ways: List<List<Text>> = [code_choices(characters)]
-  if not is_date_like(characters) {
+  if not is_digits_in_parts(characters) {
     ways.push(characters.chunks_by(is_mark).flat_map(letter_choices))
   }
 

@@ -1,7 +1,8 @@
 // Finds reference numbers that seem to be one and the same, but aren't spelled alike.
 import unicode
+import ./dates { is_one_word_date }
 import ./labels { Phrase, phrase_of }
-import ./lookalikes { as_digits, digits_like, is_close_to_a_digit, outline, similar_digits }
+import ./lookalikes { digits_like, is_close_to_a_digit, outline, similar_digits }
 import ./numbers { has_digit, is_amount }
 import ./words { Line, Word, are_numbered, is_from, is_on }
 
@@ -75,32 +76,14 @@ pub fn labeled_numbers(lines: [Line]) -> Set<Text> {
   numbers
 }
 
-pub const month_names = Phrase(
-  "jan feb mar apr may jun jul aug sep sept oct nov dec january february march april june july "
-    + "august september october november december"
-)
-
-fn is_day_or_month(part: Str) -> Bool {
-  (part.size <= 2 and has_digit(part)) or Phrase(part).has_any(month_names)
-}
-
-fn is_year(part: Str) -> Bool {
-  year = as_digits(part).parse_digits(10) else return false
-  part.size == 2 or year is 1900..=2099
-}
-
-pub fn is_date(text: Str) -> Bool {
-  [first, second, third] = text.split_in(ascii_set("/.-")) else return false
-  is_day_or_month(second)
-    and ((is_day_or_month(first) and is_year(third)) or (is_year(first) and is_day_or_month(third)))
-}
-
-fn is_number(word: Word) -> Bool {
+// It may have letters, but needs enough digits not to be a quantity. A date passes too, since a
+// sort code is shaped like one.
+fn could_be_a_code(word: Word) -> Bool {
   digits = word.text.char_list().count(c => c.is_digit())
   word.text.size >= 4 and digits >= 3 and not is_amount(word)
 }
 
-fn is_reference(word: Word) -> Bool { is_number(word) and not is_date(word.text) }
+fn is_reference(word: Word) -> Bool { could_be_a_code(word) and not is_one_word_date(word.text) }
 
 fn is_pair(word: Word) -> Bool {
   word.text.char_list() is [first, second] and (first.is_digit() or second.is_digit())
@@ -114,7 +97,7 @@ fn sort_code_at(line: Line, at: Int, above: [Word]) -> Word? {
     code = line.word_between(code.at, third.end())
   }
 
-  if not is_number(code) { return none }
+  if not could_be_a_code(code) { return none }
   before = phrase_of((if at == 0 { above } else { line.words[..at] }).last_items(3))
   if sort_code_labels.any(label => before.ends_with(label)) { code } else { none }
 }
@@ -135,7 +118,7 @@ fn mentions_on(line: Line, above: [Word]) -> List<Mention> {
     if not is_reference(word) { continue }
 
     // A label on the line above is this number's, unless it has one of its own there.
-    is_below_label = line.words.size == 1 and not above.last_items(1).any(is_number)
+    is_below_label = line.words.size == 1 and not above.last_items(1).any(could_be_a_code)
     label = label_before(if is_below_label { above } else { line.words[..at] })
 
     // Four characters with no label are more likely a year or a quantity.
