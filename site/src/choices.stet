@@ -4,7 +4,8 @@ import ./damage { is_recut }
 import ./figures { figure_from_end, is_printed_negative }
 import ./labels { Role, telling_words }
 import ./numbers { looks_like_amount }
-import ./rows { Row, first_rate, is_figure_on }
+import ./rates { first_rate }
+import ./rows { Row, is_figure_on }
 import ./words { Line, Word, is_on, joined }
 
 pub table Kind | label: Str {

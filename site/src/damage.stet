@@ -6,6 +6,7 @@ import ./labels { Phrase, is_telling, label_above, phrase_of, role_of, telling_w
 import ./lookalikes { as_digits }
 import ./mixed { word_readings }
 import ./numbers { has_cents, has_digit, is_currency, read_cents, split_currency }
+import ./rates { has_percent_sign }
 import ./words { Line, Word, is_currency_sign, is_on }
 
 // The largest amount that can be read is shorter than this, with its commas and its currency.
@@ -109,7 +110,7 @@ pub fn damaged_amount(line: Line, above: [Line]) -> Word? {
 
   at = try line.words.find_last_where(is_telling)
   last = line.words[at].text
-  if last.ends_with("%") or not has_digit(last) { return none }
+  if has_percent_sign(last) or not has_digit(last) { return none }
 
   word = whole_word(line, at)
   if word.text.size > longest_amount or read_cents(word.text) is not none { return none }

@@ -1,12 +1,13 @@
 // Gathers all that's doubtful about an invoice. The doubts are found afresh after each verdict, so
 // one that a repair has cleared up goes away, and one that it has uncovered appears.
 import ./invoice { Invoice }
+import ./labels { phrase_of, tax_words }
 import ./mixed { max_readings, number_readings, offered_readings, prefixed_readings, word_readings }
 import ./numbers { is_amount, read_cents }
+import ./rates { is_misread_rate }
 import ./references { Spelling, are_one_number, find_disagreements, labeled_numbers }
 import ./repairs { Repair, adds_leading_zero, balancing_changes, is_true_of, ranked, repairs_for }
 import ./review { Change, stands_at }
-import ./rows { misread_rates }
 import ./suggestions { suggestions_for }
 import ./sums { Sum, Unit }
 import ./words { Line, Word, is_change_to, is_from }
@@ -150,6 +151,12 @@ pub fn Doubt.repairs(self, invoice: Invoice) -> List<Repair> {
   }
 
   ranked(repairs_for(invoice, @options()) + @suggestions(invoice))
+}
+
+// The rates on a line about tax that have letters for digits. The line needn't have an amount.
+fn misread_rates(line: Line) -> List<Word> {
+  rates = line.words.filter(is_misread_rate)
+  if rates.is_empty() or phrase_of(line.words).has_any(tax_words) { rates } else { [] }
 }
 
 // The unit of each word that has to be a figure and can't be read, by where it is. A quantity or a

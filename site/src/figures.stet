@@ -4,9 +4,9 @@ import unicode
 import ./damage { damaged_amount, has_one_stray, whole_word }
 import ./dates { is_date_and_not_a_figure, is_date_or_code }
 import ./labels { is_telling, telling_words }
-import ./left_out { is_rate }
 import ./mixed { word_readings }
 import ./numbers { has_digit, is_currency, looks_like_amount, read_cents }
+import ./rates { is_marked_as_rate }
 import ./rows { has_minus, is_amount_after }
 import ./words { Line, Word, is_on }
 
@@ -59,7 +59,7 @@ fn figure_at(line: Line, at: Int) -> Word? {
 
   guessed = guessed_amount(line, at)
   if guessed is not none and letters_after_cents(word.text).is_empty() { return guessed }
-  if is_rate(line, at) or is_date_and_not_a_figure(line, at) { return guessed }
+  if is_marked_as_rate(line, at) or is_date_and_not_a_figure(line, at) { return guessed }
   if (amount_at(line, at) else guessed) is some(amount) { return amount }
 
   is_whole = ([word.text] + word_readings(word.text)).any(it => read_cents(it) is not none)

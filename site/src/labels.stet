@@ -1,7 +1,8 @@
 // Works out what an amount is from the English words beside it. Words are compared by their
 // outlines, so a misread "T0TAL" is still a total.
 import ./lookalikes { outline }
-import ./numbers { is_amount, is_currency, read_thousandths }
+import ./numbers { is_amount, is_currency }
+import ./rates { could_be_a_rate }
 import ./words { Line, Word, joined }
 
 pub type Role =
@@ -33,16 +34,11 @@ pub fn label_above(above: [Line]) -> List<Word> {
 // Some words, ready to be compared.
 pub type Phrase { outlines: List<Text> }
 
-// The sign may have been lost, or be a word of its own.
-fn could_be_percentage(word: Str) -> Bool {
-  word.ends_with("%") or (word[0].is_digit() and read_thousandths(word) is some(0..=100_000))
-}
-
 // Percentages all compare alike.
 pub fn Phrase.new(text: Str) -> Phrase {
   outlines = text.words()
     .list()
-    .map(word => if could_be_percentage(word) { "%" } else { outline(word).replace("-", "") })
+    .map(word => if could_be_a_rate(word) { "%" } else { outline(word).replace("-", "") })
   Phrase { outlines }
 }
 

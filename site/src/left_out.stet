@@ -10,6 +10,7 @@ import ./numbers {
   has_digit, is_amount, is_currency, looks_like_amount, looks_like_quantity, read_cents,
   split_currency,
 }
+import ./rates { is_marked_as_rate }
 import ./rows { is_amount_after }
 import ./sums { Sum }
 import ./words { Line, Word }
@@ -20,13 +21,8 @@ const code_words = Phrase("iban code tel phone")
 // Any number will do, however short, since it may be a piece of an amount such as "36 40".
 fn is_numeral(word: Word) -> Bool { looks_like_quantity(split_currency(word.text).number) }
 
-pub fn is_rate(line: Line, at: Int) -> Bool {
-  next = line.words[at + 1..].first_items(2).map(word => word.text.lower_ascii()).join("")
-  line.words[at].text.ends_with("%") or next.starts_with("%") or next.starts_with("percent")
-}
-
 fn is_rate_or_date(line: Line, at: Int) -> Bool {
-  is_rate(line, at) or is_date_and_not_money(line, at)
+  is_marked_as_rate(line, at) or is_date_and_not_money(line, at)
 }
 
 // The text with a digit for each O, I or l from its first digit to the end of its cents.

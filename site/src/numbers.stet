@@ -99,11 +99,12 @@ pub fn looks_like_quantity(word: Str) -> Bool {
 }
 
 // Whether a word would be a quantity or a rate if its letters were digits. "Oil" would, so this is
-// only asked of a word that stands where one is expected.
+// only asked of a word that stands where one is expected. "GST" would too, but it's meant.
 pub fn is_misread_quantity(word: Str) -> Bool {
   word.char_list().all(c => is_digit_like(c) or c is '.' | ',' | '%' | 'x')
     and read_thousandths(word) is none
     and read_thousandths(as_digits(word)) is not none
+    and not word.contains("GST")
 }
 
 // An amount as the page says it, such as "1,234.50" or "minus 0.05".

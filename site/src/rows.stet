@@ -12,6 +12,7 @@ import ./numbers {
   has_digit, is_amount, is_currency, is_misread_quantity, looks_like_amount, looks_like_quantity,
   read_thousandths, split_currency,
 }
+import ./rates { first_rate, has_percent_sign, is_usable_rate }
 import ./words { Line, Word, are_numbered, dollar_name, is_currency_sign, is_from, joined }
 
 pub data Pricing { quantity: Word, price: Word }
@@ -96,7 +97,7 @@ const unit_words = Phrase("x at ea each hr hrs hours day days pcs units kg box b
 
 // "Fixed price service" and "Total hours" have the words of headings too, but are only remarks.
 fn is_mostly_headings(line: Line) -> Bool {
-  words = telling_words(line).filter(word => not word.text.ends_with("%"))
+  words = telling_words(line).filter(word => not has_percent_sign(word.text))
   phrase = phrase_of(words)
   others = words.size - phrase.count(main_headings) - phrase.count(minor_headings)
   phrase.count(main_headings) >= others + 2 and phrase.find(total_words) != 0
@@ -118,25 +119,8 @@ fn read_headings(line: Line) -> Headings? {
   }
 }
 
-fn is_quantity(word: Word) -> Bool { looks_like_quantity(word.text) and not is_rate(word) }
-fn is_rate(word: Word) -> Bool { word.text.ends_with("%") and looks_like_quantity(word.text) }
-
-// Every letter of "GST" is like a digit, but it's meant.
-fn is_misread(word: Word) -> Bool {
-  is_misread_quantity(word.text) and not word.text.contains("GST")
-}
-
-fn is_misread_rate(word: Word) -> Bool { word.text.ends_with("%") and is_misread(word) }
-
-pub fn first_rate(words: [Word]) -> Word? {
-  try words.first_where(word => is_rate(word) or is_misread_rate(word))
-}
-
-// The rates on a line about tax that have letters for digits. The line needn't have an amount.
-pub fn misread_rates(line: Line) -> List<Word> {
-  rates = line.words.filter(is_misread_rate)
-  if rates.is_empty() or phrase_of(line.words).has_any(tax_words) { rates } else { [] }
-}
+fn is_quantity(word: Word) -> Bool { looks_like_quantity(word.text) and not is_usable_rate(word) }
+fn is_misread(word: Word) -> Bool { is_misread_quantity(word.text) }
 
 fn without_units(words: [Word]) -> List<Word> {
   words.filter(word => not Phrase(word.text).has_only(unit_words))
@@ -175,7 +159,7 @@ fn quantity_in(place: Place, words: [Word], price: Word?) -> Word? {
     :after_price(span) => (span, words.filter(word => price is some(it) and it.at < word.at))
   }
 
-  cells = outward.filter(word => not word.text.ends_with("%"))
+  cells = outward.filter(word => not has_percent_sign(word.text))
   edge = min(span.most, cells.size)
   quantity_past(span, cells[..edge] + without_units(cells[edge..]))
 }
@@ -186,7 +170,7 @@ fn misread_quantity(words: [Word], found: Headings?) -> Word? {
   headings = try found
   Columns { place, words_after_price } = try headings.columns
   if not words.any(is_misread) { return none }
-  cells = without_units(words).filter(word => not word.text.ends_with("%"))
+  cells = without_units(words).filter(word => not has_percent_sign(word.text))
 
   // A column for tax or discount puts more amounts after the price.
   price: Word? = if words_after_price is some(after) and not headings.is_adjusted {
@@ -227,7 +211,7 @@ fn guess_pricing(words: [Word], misread: Word?) -> Pricing? {
   }
 
   // Two amounts in a row are as likely a net price and its tax.
-  if looks_like_amount(earlier.text) or is_rate(earlier) { return none }
+  if looks_like_amount(earlier.text) or is_usable_rate(earlier) { return none }
   quantity = if is_quantity(earlier) { earlier } else { words[0] }
   if not is_quantity(quantity) or quantity == later { return none }
   Pricing { quantity, price: later }
@@ -252,7 +236,7 @@ fn read_pricing(words: [Word], found: Headings?, misread: Word?) -> Pricing? {
   }
 
   quantity = try quantity_in(columns.place, words, price)
-  is_reduced = quantity.at < price.at and cells[..at].last_items(1).any(is_rate)
+  is_reduced = quantity.at < price.at and cells[..at].last_items(1).any(is_usable_rate)
   if is_reduced or (not is_quantity(quantity) and quantity != misread) { return none }
   Pricing { quantity, price }
 }
@@ -262,7 +246,7 @@ fn read_pricing(words: [Word], found: Headings?, misread: Word?) -> Pricing? {
 pub fn is_amount_after(word: Word, earlier: [Word]) -> Bool {
   if is_amount(word) { return true }
   number = as_digits(split_currency(word.text).number)
-  if number.size < 3 or is_rate(word) or read_thousandths(number) is none { return false }
+  if number.size < 3 or is_usable_rate(word) or read_thousandths(number) is none { return false }
   if not has_digit(word.text) { return false }
 
   previous = earlier.last() else return false
