@@ -2,10 +2,20 @@
 import ./choices { Choice, Kind, Place }
 import ./invoice { Invoice }
 import ./review { Review }
+import ./rows { read_rows }
+import ./words { read_lines }
 
 pub type Cents = Int where 1 <= it <= 500_000
 
 pub const more_readings = "There are more readings than these."
+
+// Each row as its label, its pricing and its amount.
+pub fn rows_in(text: Str) -> List<Text> {
+  read_rows(read_lines(text)).map(row => {
+    pricing = row.pricing.map(it => "{it.quantity.text} × {it.price.text} = ") else ""
+    "{row.label}: {pricing}{if row.has_minus { "-" } else { "" }}{row.amount.text}"
+  })
+}
 
 pub fn invoice_of(review: Review) -> Invoice { Invoice(review.text(), review.choices()) }
 

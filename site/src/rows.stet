@@ -1,11 +1,8 @@
 // Finds the lines that end in an amount, and the quantity and price on each.
-import ./columns {
-  Columns, Place, Span, amount_headings, description_headings, quantity_headings, read_columns,
-}
+import ./headings { Columns, Headings, QuantityPlace, Span, read_headings }
 import ./labels {
-  Phrase, Role, deciding_words, discount_words, is_brought_forward, is_carried_forward,
-  is_carried_on, is_deduction, is_note_on_total, phrase_of, role_of, section_named, summary_words,
-  tax_words, telling_words, total_words,
+  Phrase, Role, deciding_words, is_brought_forward, is_carried_forward, is_carried_on, is_deduction,
+  is_note_on_total, phrase_of, role_of, section_named, summary_words, tax_words, telling_words,
 }
 import ./lookalikes { as_digits }
 import ./numbers {
@@ -81,43 +78,7 @@ pub proof fn are_same_rows(a: [Row], b: [Row]) {
   if not a.is_empty() and not b.is_empty() { are_same_rows(a[1..], b[1..]) }
 }
 
-// What the headings over the items say about their quantities. With a column for tax or discount,
-// the amount needn't be the quantity times the price, so that's `is_adjusted`.
-type Headings { columns: Columns?, is_adjusted: Bool, has_price_column: Bool }
-
-const main_headings = quantity_headings.plus(description_headings).plus(amount_headings)
-
-const minor_headings = tax_words
-  .plus(discount_words)
-  .plus(
-    Phrase("of per no code ref sku part line date period unit size net gross inc ex work goods")
-  )
-
 const unit_words = Phrase("x at ea each hr hrs hours day days pcs units kg box boxes")
-
-// "Fixed price service" and "Total hours" have the words of headings too, but are only remarks.
-fn is_mostly_headings(line: Line) -> Bool {
-  words = telling_words(line).filter(word => not has_percent_sign(word.text))
-  phrase = phrase_of(words)
-  others = words.size - phrase.count(main_headings) - phrase.count(minor_headings)
-  phrase.count(main_headings) >= others + 2 and phrase.find(total_words) != 0
-}
-
-fn read_headings(line: Line) -> Headings? {
-  if line.words.any(word => looks_like_amount(word.text)) or line.words.size > 12 { return none }
-  phrase = phrase_of(line.words)
-  (quantity, description) = (phrase.find(quantity_headings), phrase.find(description_headings))
-  if not phrase.has_any(amount_headings) or (quantity is none and description is none) {
-    return none
-  }
-
-  if not is_mostly_headings(line) { return none }
-  Headings {
-    columns: read_columns(line),
-    is_adjusted: phrase.has_any(tax_words) or phrase.has_any(discount_words),
-    has_price_column: phrase.count(amount_headings) > 1,
-  }
-}
 
 fn is_quantity(word: Word) -> Bool { looks_like_quantity(word.text) and not is_usable_rate(word) }
 fn is_misread(word: Word) -> Bool { is_misread_quantity(word.text) }
@@ -141,7 +102,7 @@ fn quantity_past(span: Span, words: [Word]) -> Word? {
 }
 
 // The word under the quantity's heading, if it could be one.
-fn quantity_in(place: Place, words: [Word], price: Word?) -> Word? {
+fn quantity_in(place: QuantityPlace, words: [Word], price: Word?) -> Word? {
   claim if result is some(word) { words.has(word) }
 
   before = words.filter(word => not (price is some(it) and it.at <= word.at))

@@ -1,12 +1,22 @@
-// Works out from the order of the headings where a line's quantity is. A description may have any
-// number of words, so the other columns are counted from the side that it isn't on.
-import ./labels { Phrase }
-import ./numbers { is_currency }
+// Recognizes the line of headings over the items, and works out from their order where a line's
+// quantity and price are. A description may have any number of words, so the other columns are
+// counted from the side that it isn't on.
+import ./labels { Phrase, discount_words, phrase_of, tax_words, telling_words, total_words }
+import ./numbers { is_currency, looks_like_amount }
+import ./rates { has_percent_sign }
 import ./words { Line }
 
-pub const quantity_headings = Phrase("qty quantity hours hrs units")
-pub const description_headings = Phrase("description details item product service")
-pub const amount_headings = Phrase("amount total price rate cost")
+const quantity_headings = Phrase("qty quantity hours hrs units")
+const description_headings = Phrase("description details item product service")
+const amount_headings = Phrase("amount total price rate cost")
+
+const main_headings = quantity_headings.plus(description_headings).plus(amount_headings)
+
+const minor_headings = tax_words
+  .plus(discount_words)
+  .plus(
+    Phrase("of per no code ref sku part line date period unit size net gross inc ex work goods")
+  )
 
 // "Item" is as often a line's number, so it's only the description if nothing else is.
 const likeliest_descriptions =
@@ -35,11 +45,15 @@ const units_word = Phrase("units")
 pub data Span { least: Int, most: Int }
 
 // Where the quantity is on each line. The span is of the columns to count past.
-pub type Place = from_start(Span) | before_price(Span) | after_price(Span)
+pub type QuantityPlace = from_start(Span) | before_price(Span) | after_price(Span)
 
 // `words_after_price` is how many stand between a line's price and its amount. It's none if the
 // price can't be told from the other figures.
-pub data Columns { place: Place, words_after_price: Int? }
+pub data Columns { place: QuantityPlace, words_after_price: Int? }
+
+// What the headings over the items say about their quantities. With a column for tax or discount,
+// the amount needn't be the quantity times the price, so that's `is_adjusted`.
+pub data Headings { columns: Columns?, is_adjusted: Bool, has_price_column: Bool }
 
 // One word for each column, so "Item no" gives "no", and "Price per unit" gives "price".
 fn column_names(line: Line) -> List<Phrase> {
@@ -69,7 +83,7 @@ fn span_of(names: [Phrase]) -> Span {
 }
 
 // It's none if the quantity's place can't be told.
-pub fn read_columns(line: Line) -> Columns? {
+fn read_columns(line: Line) -> Columns? {
   names = column_names(line)
 
   // Beside "Qty", "Units" is what it's counted in. Of any other two, either may be the quantity.
@@ -82,7 +96,7 @@ pub fn read_columns(line: Line) -> Columns? {
   (price, end) = (amounts.get(0) else names.size, amounts.get(1) else names.size)
   if first < description < last or first < price < last { return none }
 
-  place: Place = if last < description {
+  place: QuantityPlace = if last < description {
     // Whatever the first heading is called, it has a column.
     span = span_of(names[..last])
     :from_start(Span { ..span, least: max(span.least, min(first, 1)) })
@@ -95,4 +109,28 @@ pub fn read_columns(line: Line) -> Columns? {
   if amounts.size > 2 or price < description { return Columns { place, words_after_price: none } }
   after = span_of(names[min(price + 1, end)..end]).least + if price < first { 1 } else { 0 }
   Columns { place, words_after_price: after }
+}
+
+// "Fixed price service" and "Total hours" have the words of headings too, but are only remarks.
+fn is_mostly_headings(line: Line) -> Bool {
+  words = telling_words(line).filter(word => not has_percent_sign(word.text))
+  phrase = phrase_of(words)
+  others = words.size - phrase.count(main_headings) - phrase.count(minor_headings)
+  phrase.count(main_headings) >= others + 2 and phrase.find(total_words) != 0
+}
+
+pub fn read_headings(line: Line) -> Headings? {
+  if line.words.any(word => looks_like_amount(word.text)) or line.words.size > 12 { return none }
+  phrase = phrase_of(line.words)
+  (quantity, description) = (phrase.find(quantity_headings), phrase.find(description_headings))
+  if not phrase.has_any(amount_headings) or (quantity is none and description is none) {
+    return none
+  }
+
+  if not is_mostly_headings(line) { return none }
+  Headings {
+    columns: read_columns(line),
+    is_adjusted: phrase.has_any(tax_words) or phrase.has_any(discount_words),
+    has_price_column: phrase.count(amount_headings) > 1,
+  }
 }
