@@ -1,11 +1,12 @@
 // The ways that a line can count, and what becomes of the page's reading once she has chosen.
 import json { Json }
 import ./damage { is_recut }
-import ./figures { figure_from_end, is_printed_negative }
+import ./figures { figure_from_end }
 import ./labels { Role, telling_words }
 import ./numbers { looks_like_amount }
 import ./rates { first_rate }
 import ./rows { Row, is_figure_on }
+import ./signs { is_printed_negative }
 import ./words { Line, Word, is_on, joined }
 
 pub table Kind | label: Str {

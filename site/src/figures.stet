@@ -7,7 +7,7 @@ import ./labels { is_telling, telling_words }
 import ./mixed { word_readings }
 import ./numbers { has_digit, is_currency, looks_like_amount, read_cents }
 import ./rates { is_marked_as_rate }
-import ./rows { has_minus, is_amount_after }
+import ./rows { is_amount_after }
 import ./words { Line, Word, is_on }
 
 // The letters after a word's cents, as the T of "225.00T" is. There are none in "1,50O", whose O is
@@ -87,14 +87,4 @@ pub fn figure_from_end(line: Line, place: Int) -> Word? {
   claim if result is some(figure) { is_on(figure, line) }
 
   try last_figures(line.as_read(), place).get(place - 1)
-}
-
-// Whether it has a minus or brackets. They may be beyond the letters after its cents, and needn't
-// end the line.
-pub fn is_printed_negative(figure: Word, line: Line) -> Bool {
-  (letters, rest) = unicode.split_prefix_where(line.text_after(figure), unicode.is_letter)
-  has_minus(line, figure)
-    or has_minus(line, line.word_between(figure.at, figure.end() + letters.size))
-    or letters == "CR"
-    or ["- ", "− ", " CR "].any(sign => rest.starts_with(sign))
 }

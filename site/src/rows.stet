@@ -1,18 +1,15 @@
 // Finds the lines that end in an amount, and the quantity and price on each.
-import ./headings { Columns, Headings, QuantityPlace, Span, read_headings }
+import ./headings { Headings, read_headings }
 import ./labels {
   Phrase, Role, deciding_words, is_brought_forward, is_carried_forward, is_carried_on, is_deduction,
-  is_note_on_total, phrase_of, role_of, section_named, summary_words, tax_words, telling_words,
+  is_note_on_total, phrase_of, role_of, section_named, summary_words, telling_words,
 }
 import ./lookalikes { as_digits }
-import ./numbers {
-  has_digit, is_amount, is_currency, is_misread_quantity, looks_like_amount, looks_like_quantity,
-  read_thousandths, split_currency,
-}
-import ./rates { first_rate, has_percent_sign, is_usable_rate }
-import ./words { Line, Word, are_numbered, dollar_name, is_currency_sign, is_from, joined }
-
-pub data Pricing { quantity: Word, price: Word }
+import ./numbers { has_digit, is_amount, looks_like_amount, read_thousandths, split_currency }
+import ./pricing { Pricing, misread_quantity, read_pricing }
+import ./rates { first_rate, is_usable_rate }
+import ./signs { has_minus }
+import ./words { Line, Word, are_numbered, dollar_name, is_from, joined }
 
 // A deduction is taken off though it has no minus.
 pub data Row {
@@ -78,130 +75,6 @@ pub proof fn are_same_rows(a: [Row], b: [Row]) {
   if not a.is_empty() and not b.is_empty() { are_same_rows(a[1..], b[1..]) }
 }
 
-const unit_words = Phrase("x at ea each hr hrs hours day days pcs units kg box boxes")
-
-fn is_quantity(word: Word) -> Bool { looks_like_quantity(word.text) and not is_usable_rate(word) }
-fn is_misread(word: Word) -> Bool { is_misread_quantity(word.text) }
-
-fn without_units(words: [Word]) -> List<Word> {
-  words.filter(word => not Phrase(word.text).has_only(unit_words))
-}
-
-// The one word just past these columns that could be a quantity.
-fn quantity_past(span: Span, words: [Word]) -> Word? {
-  claim if result is some(word) { words.has(word) }
-
-  (passed, reached) = (words.first_items(span.least), try words.slice(span.least, words.size))
-  places = reached.first_items(span.most - span.least + 1)
-  [word] =
-    places.filter(if places.any(is_quantity) { is_quantity } else { is_misread }) else return none
-
-  // In "AB 1234 2 Toner" or "Boots 2 10 wide", one column may have two words.
-  has_rival = reached.get((try reached.find(word)) + 1) is some(next) and is_quantity(next)
-  if has_rival and not passed.all(it => has_digit(it.text)) { none } else { word }
-}
-
-// The word under the quantity's heading, if it could be one.
-fn quantity_in(place: QuantityPlace, words: [Word], price: Word?) -> Word? {
-  claim if result is some(word) { words.has(word) }
-
-  before = words.filter(word => not (price is some(it) and it.at <= word.at))
-  (span, outward) = match place {
-    :from_start(span) => {
-      // The first word of "Total 42.50 8.50 51.00" isn't a code.
-      word = try quantity_past(span, before)
-      return if role_of(phrase_of(before.filter(it => it.at < word.at))) is :item {
-        word
-      } else {
-        none
-      }
-    }
-    :before_price(span) => (span, before.reversed())
-    :after_price(span) => (span, words.filter(word => price is some(it) and it.at < word.at))
-  }
-
-  cells = outward.filter(word => not has_percent_sign(word.text))
-  edge = min(span.most, cells.size)
-  quantity_past(span, cells[..edge] + without_units(cells[edge..]))
-}
-
-// The word under the quantity's heading, if it has letters for digits. `words` are those before the
-// line's amount.
-fn misread_quantity(words: [Word], found: Headings?) -> Word? {
-  headings = try found
-  Columns { place, words_after_price } = try headings.columns
-  if not words.any(is_misread) { return none }
-  cells = without_units(words).filter(word => not has_percent_sign(word.text))
-
-  // A column for tax or discount puts more amounts after the price.
-  price: Word? = if words_after_price is some(after) and not headings.is_adjusted {
-    cells[..max(cells.size - after, 0)].last_where(is_amount)
-  } else {
-    cells.first_where(is_amount)
-  }
-
-  word = try quantity_in(place, words, price)
-  if not is_misread(word) { return none }
-
-  // In "Sugar 2 lb 1.00 2.00" it's the quantity's unit.
-  follows_number = words.filter(it => it.at < word.at).last_items(1).any(is_quantity)
-  if place is :before_price(_) and follows_number and word.text is "lb" | "lbs" | "oz" {
-    return none
-  }
-
-  label = cells.filter(it => it != word and not is_amount(it))
-  has_quantity = if price is none {
-    not headings.has_price_column and not role_of(phrase_of(label)).is_tax_or_total()
-  } else {
-    // The S of "VAT S 100.00 20.00" is a tax's code.
-    label.is_empty() or not phrase_of(label).has_only(tax_words)
-  }
-
-  if has_quantity { word } else { none }
-}
-
-// With nothing else to go by, the quantity is beside the price, or else opens the line.
-fn guess_pricing(words: [Word], misread: Word?) -> Pricing? {
-  claim if result is some(pricing) { words.has(pricing.quantity) and words.has(pricing.price) }
-
-  [.., earlier, later] = without_units(words) else return none
-  if not looks_like_amount(later.text) {
-    if not looks_like_amount(earlier.text) { return none }
-    if not is_quantity(later) and later != misread { return none }
-    return Pricing { quantity: later, price: earlier }
-  }
-
-  // Two amounts in a row are as likely a net price and its tax.
-  if looks_like_amount(earlier.text) or is_usable_rate(earlier) { return none }
-  quantity = if is_quantity(earlier) { earlier } else { words[0] }
-  if not is_quantity(quantity) or quantity == later { return none }
-  Pricing { quantity, price: later }
-}
-
-// `words` are those before the line's amount, and `misread` is known to be its quantity.
-fn read_pricing(words: [Word], found: Headings?, misread: Word?) -> Pricing? {
-  claim if result is some(pricing) { words.has(pricing.quantity) and words.has(pricing.price) }
-
-  headings = found else return guess_pricing(words, misread)
-  if headings.is_adjusted { return none }
-  columns = try headings.columns
-  cells = without_units(words)
-  at = cells.size - 1 - (try columns.words_after_price)
-  price = try cells.get(at)
-  if not looks_like_amount(price.text) {
-    // "Advice 2.50 40" comes to the same whichever is the price, if it has no other figure.
-    is_pair = columns.place is :before_price(Span { most: 0, .. })
-      and at == cells.size - 1
-      and not (cells.get(at - 2) is some(other) and is_quantity(other))
-    return if is_pair { guess_pricing(words, misread) } else { none }
-  }
-
-  quantity = try quantity_in(columns.place, words, price)
-  is_reduced = quantity.at < price.at and cells[..at].last_items(1).any(is_usable_rate)
-  if is_reduced or (not is_quantity(quantity) and quantity != misread) { return none }
-  Pricing { quantity, price }
-}
-
 // A number such as "4500" or "45.0" counts as an amount only where one is plainly expected. That's
 // how an amount looks when its point or a digit has been lost.
 pub fn is_amount_after(word: Word, earlier: [Word]) -> Bool {
@@ -214,39 +87,6 @@ pub fn is_amount_after(word: Word, earlier: [Word]) -> Bool {
   label = deciding_words(phrase_of(earlier))
   allowed = summary_words.plus(Phrase(dollar_name(previous.text, word)))
   looks_like_amount(previous.text) or (label.has_only(allowed) and role_of(label).is_a_total())
-}
-
-// The amount, with any currency that's a word of its own beside it.
-fn with_currency(line: Line, amount: Word) -> Word {
-  var whole = line.with_dollar_name(amount)
-  for word in line.words.filter(it => is_currency(it.text)).map(it => line.with_dollar_name(it)) {
-    if word.end() <= whole.at and line.word_between(word.end(), whole.at).text.is_blank() {
-      whole = line.word_between(word.at, whole.end())
-    } else if whole.end() <= word.at and line.word_between(whole.end(), word.at).text.is_blank() {
-      whole = line.word_between(whole.at, word.end())
-    }
-  }
-
-  whole
-}
-
-// A row of dashes that leads up to an amount isn't a minus, and nor is a long one that joins it to
-// its label.
-fn ends_in_minus(text: Str) -> Bool {
-  match " {text}".char_list() {
-    [.., previous, '-'] => previous != '-'
-    [.., previous, '–' | '—'] => previous.is_space() or is_currency_sign(previous)
-    else => text.ends_with("−")
-  }
-}
-
-pub fn has_minus(line: Line, amount: Word) -> Bool {
-  word = with_currency(line, amount)
-  (before, after) = (line.text_before(word), line.text_after(word))
-  ends_in_minus(before)
-    or (before.ends_with("(") and after.starts_with(")"))
-    or after.trim() is "-" | "CR"
-    or after.trim_end() is "−" | "–" | "—"
 }
 
 // `label_above` stands in when an amount is alone on its line. `below_total` is the line that's
