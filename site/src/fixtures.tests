@@ -1,8 +1,8 @@
 // What the tests of the rules share: ways to make an invoice, and to read back what's found in it.
 import ./choices { Choice, Kind, Place }
 import ./invoice { Invoice }
+import ./reader { read_rows }
 import ./review { Review }
-import ./rows { read_rows }
 import ./words { read_lines }
 
 pub type Cents = Int where 1 <= it <= 500_000

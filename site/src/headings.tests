@@ -1,5 +1,5 @@
 import ./fixtures { rows_in }
-import ./rows { read_rows }
+import ./reader { read_rows }
 import ./words { read_lines }
 
 test "the headings say which number is the quantity" {

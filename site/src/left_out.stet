@@ -2,6 +2,7 @@
 // and missing one may cost her the money, so a figure that could be either is taken for money.
 import unicode
 import ./dates { is_date_and_not_money, is_one_word_date }
+import ./entries { is_amount_after }
 import ./invoice { Invoice }
 import ./labels { Phrase, is_telling, label_above, phrase_of, role_of }
 import ./lookalikes { digits_like, is_close_to_a_digit, text_of }
@@ -11,7 +12,6 @@ import ./numbers {
   split_currency,
 }
 import ./rates { is_marked_as_rate }
-import ./rows { is_amount_after }
 import ./sums { Sum }
 import ./words { Line, Word }
 
