@@ -4,9 +4,9 @@ import unicode
 import ./dates { is_date_or_code }
 import ./labels { Phrase, is_telling, label_above, phrase_of, role_of, telling_words }
 import ./lookalikes { as_digits }
-import ./mixed { word_readings }
 import ./numbers { has_cents, has_digit, is_currency, read_cents, split_currency }
 import ./rates { has_percent_sign }
+import ./readings { word_readings }
 import ./words { Line, Word, is_currency_sign, is_on }
 
 // The largest amount that can be read is shorter than this, with its commas and its currency.

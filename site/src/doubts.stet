@@ -2,9 +2,11 @@
 // one that a repair has cleared up goes away, and one that it has uncovered appears.
 import ./invoice { Invoice }
 import ./labels { phrase_of, tax_words }
-import ./mixed { max_readings, number_readings, offered_readings, prefixed_readings, word_readings }
 import ./numbers { is_amount, read_cents }
 import ./rates { is_misread_rate }
+import ./readings {
+  agreed_readings, are_cut, max_readings, number_readings, offered_readings, word_readings,
+}
 import ./references { Spelling, are_one_number, find_disagreements, labeled_numbers }
 import ./repairs { Repair, adds_leading_zero, balancing_changes, is_true_of, ranked, repairs_for }
 import ./review { Change, stands_at }
@@ -67,29 +69,19 @@ pub fn changes_to(text: Str, words: [Word]) -> List<Change> {
 // Any more numbers than this are a series, as of orders, and making them all alike is no repair.
 const max_spellings = 5
 
-// A spelling with mixed characters is the least likely, however often it appears.
 fn reference_readings(spellings: [Spelling], limit: Int = max_readings) -> List<Text> {
   var texts = List<Text>()
   for spelling in spellings { texts.push_unique(spelling.number()) }
   if texts.size > max_spellings and not are_one_number(spellings) { return [] }
-
-  var readings = texts.filter(text => word_readings(text).is_empty())
-  prefixed = texts.flat_map(text => prefixed_readings(text, limit))
-  for reading in prefixed + texts.flat_map(text => word_readings(text, limit)) + texts {
-    readings.push_unique(reading)
-  }
-
-  readings
+  agreed_readings(texts, limit)
 }
 
-// Whether it has readings that aren't offered, which a higher limit would find.
+// Whether it has readings that aren't offered.
 pub fn Doubt.has_more_readings(self) -> Bool {
   match self {
     :mixed(mixed) => mixed.has_more
-    :reference(spellings) => {
-      offered = reference_readings(spellings).size
-      reference_readings(spellings, limit: max_readings + offered).size > offered
-    }
+    :reference(spellings) =>
+      are_cut(reference_readings(spellings), limit => reference_readings(spellings, limit))
     :sum(_) => false
   }
 }
@@ -219,8 +211,7 @@ fn find_mixed(invoice: Invoice, already_doubted: Set<Size>) -> List<Mixed> {
     readings = readings_of(word, unit, is_labeled, balancing, max_readings)
     if not is_number and readings.is_empty() { continue }
 
-    higher_limit = max_readings + readings.size
-    has_more = readings_of(word, unit, is_labeled, balancing, higher_limit).size > readings.size
+    has_more = are_cut(readings, limit => readings_of(word, unit, is_labeled, balancing, limit))
     is_by_line = numbers_by_line.has((word.text, word.line))
     group = (word.text, if is_by_line { some(word.line) } else { none })
     if edit found.get(group) is some(mixed) {

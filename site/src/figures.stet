@@ -5,9 +5,9 @@ import ./damage { damaged_amount, has_one_stray, whole_word }
 import ./dates { is_date_and_not_a_figure, is_date_or_code }
 import ./entries { is_amount_after }
 import ./labels { is_telling, telling_words }
-import ./mixed { word_readings }
 import ./numbers { has_digit, is_currency, looks_like_amount, read_cents }
 import ./rates { is_marked_as_rate }
+import ./readings { word_readings }
 import ./words { Line, Word, is_on }
 
 // The letters after a word's cents, as the T of "225.00T" is. There are none in "1,50O", whose O is

@@ -2,8 +2,8 @@
 import ./doubts { Doubt, find_doubts }
 import ./fixtures { Cents, with_choice }
 import ./lookalikes { swapped, text_of }
-import ./mixed { word_readings }
 import ./numbers { has_digit, money }
+import ./readings { word_readings }
 import ./sums { Outcome }
 
 fn readings_of(doubt: Doubt) -> List<Text> { doubt.options().map(changes => changes[0].to) }

@@ -6,12 +6,12 @@ import ./entries { is_amount_after }
 import ./invoice { Invoice }
 import ./labels { Phrase, is_telling, label_above, phrase_of, role_of }
 import ./lookalikes { digits_like, is_close_to_a_digit, text_of }
-import ./mixed { word_readings }
 import ./numbers {
   has_digit, is_amount, is_currency, looks_like_amount, looks_like_quantity, read_cents,
   split_currency,
 }
 import ./rates { is_marked_as_rate }
+import ./readings { word_readings }
 import ./sums { Sum }
 import ./words { Line, Word }
 

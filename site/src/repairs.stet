@@ -3,9 +3,9 @@
 import ./choices { Setting }
 import ./invoice { Invoice }
 import ./lookalikes { similar_digits, swapped, text_of }
-import ./mixed { number_choices }
 import ./moves { renamed_sum }
 import ./numbers { has_cents, split_currency }
+import ./patterns { number_patterns }
 import ./review { Change }
 import ./sums { Figure, Sum, matches_to_the_cent }
 import ./words { Word, is_change_to }
@@ -156,17 +156,17 @@ fn misreadings(figure: Figure, has_dollars: Bool) -> List<Text> {
   found.filter(reading => not adds_leading_zero(text, reading))
 }
 
-// The combinations of these choices that make the sum match, without trying them all. The sum moves
+// The combinations of this pattern that make the sum match, without trying them all. The sum moves
 // one way as the word grows, so if its least and greatest are out on one side, so are all between.
-fn fitting_readings(sum: Sum, word: Word, choices: [Text]) -> List<Text> {
-  ordered = choices.map(choice => choice.char_list().sorted())
+fn fitting_readings(sum: Sum, word: Word, pattern: [Text]) -> List<Text> {
+  ordered = pattern.map(possible => possible.char_list().sorted())
   ends = [ordered.map(it => it[0]), ordered.map(it => it[it.size - 1])].map(it => text_of(it))
   gaps = ends.map(reading => sum.after(word.change_to(reading)).outcome().difference())
   if gaps.all(gap => gap < 0) or gaps.all(gap => gap > 0) { return [] }
 
-  at = ordered.find_where(it => it.size > 1) else return [choices.join("")]
-  choices[at].char_list().flat_map(digit => {
-    fitting_readings(sum, word, choices[..at] + ["{digit}"] + choices[at + 1..])
+  at = ordered.find_where(it => it.size > 1) else return [pattern.join("")]
+  pattern[at].char_list().flat_map(digit => {
+    fitting_readings(sum, word, pattern[..at] + ["{digit}"] + pattern[at + 1..])
   })
 }
 
@@ -174,7 +174,7 @@ fn fitting_readings(sum: Sum, word: Word, choices: [Text]) -> List<Text> {
 fn unread_candidates(sum: Sum, figure: Figure) -> List<Text> {
   word = figure.word
   strays: List<Text> = if word.is_damaged { stray_readings(word.text) } else { [] }
-  strays + number_choices(word.text, figure.unit).flat_map(it => fitting_readings(sum, word, it))
+  strays + number_patterns(word.text, figure.unit).flat_map(it => fitting_readings(sum, word, it))
 }
 
 fn candidates(sum: Sum) -> List<Change> {

@@ -1,5 +1,6 @@
 import test_tabs
 import ./helpers { news, offered, open_invoice }
+import ./numbers { read_cents }
 
 expect number_readings("£1O5.l0", :cents) == ["£105.10"]
 expect number_readings("1B.00", :cents) == ["18.00", "13.00"]
@@ -15,6 +16,10 @@ expect word_readings("2O2S") == ["2025", "2028"]
 expect word_readings("4Z7") == ["427"]
 expect word_readings("03/lO/2027") == ["03/10/2027"]
 expect word_readings("2\u{41e}27") == ["2027"]
+
+// The reading that keeps its prefix is only an offer, or it would make the amount a damaged one.
+expect word_readings("B6O.00") == ["860.00", "360.00"]
+expect offered_readings("B6O.00", max_readings, false) == ["B60.00", "860.00", "360.00"]
 
 expect word_readings(each("Inv0ice", "lnvoice", "1nvoice", "Inv\u{43e}ice")) == ["Invoice"]
 expect word_readings(each("TotaI", "Tota|", "T0tal")) == ["Total"]
