@@ -1,23 +1,14 @@
 // Gathers all that's doubtful about an invoice. The doubts are found afresh after each verdict, so
 // one that a repair has cleared up goes away, and one that it has uncovered appears.
 import ./invoice { Invoice }
-import ./labels { phrase_of, tax_words }
-import ./numbers { is_amount, read_cents }
-import ./rates { is_misread_rate }
-import ./readings {
-  agreed_readings, are_cut, max_readings, number_readings, offered_readings, word_readings,
-}
-import ./references { Spelling, are_one_number, find_disagreements, labeled_numbers }
-import ./repairs { Repair, adds_leading_zero, balancing_changes, is_true_of, ranked, repairs_for }
+import ./mixed { Mixed, find_mixed }
+import ./readings { agreed_readings, are_cut, max_readings }
+import ./references { Spelling, are_one_number, find_disagreements }
+import ./repairs { Repair, balancing_changes, is_true_of, ranked, repairs_for }
 import ./review { Change, stands_at }
 import ./suggestions { suggestions_for }
-import ./sums { Sum, Unit }
+import ./sums { Sum }
 import ./words { Line, Word, is_change_to, is_from }
-
-// Every copy of one suspect word, and what it may have been. `has_more` says that some of its
-// readings were cut.
-pub data Mixed { copies: List<Word>, readings: List<Text>, has_more: Bool }
-  where not copies.is_empty()
 
 pub type Doubt = mixed(Mixed) | reference(spellings: List<Spelling>) | sum(Sum)
 
@@ -143,89 +134,6 @@ pub fn Doubt.repairs(self, invoice: Invoice) -> List<Repair> {
   }
 
   ranked(repairs_for(invoice, @options()) + @suggestions(invoice))
-}
-
-// The rates on a line about tax that have letters for digits. The line needn't have an amount.
-fn misread_rates(line: Line) -> List<Word> {
-  rates = line.words.filter(is_misread_rate)
-  if rates.is_empty() or phrase_of(line.words).has_any(tax_words) { rates } else { [] }
-}
-
-// The unit of each word that has to be a figure and can't be read, by where it is. A quantity or a
-// rate may be in no sum.
-fn unreadable_figures(invoice: Invoice) -> Map<Size, Unit> {
-  figures = invoice.sums.flat_map(sum => sum.figures()).filter(figure => not figure.is_readable())
-  var units = Map.of(figures, figure => (figure.word.at, figure.unit))
-  quantities = invoice.rows.filter_map(row => row.misread_quantity)
-  for word in quantities + invoice.lines.flat_map(misread_rates) { units[word.at] = :thousandths }
-  units
-}
-
-// What a word looks like, and then whatever else would make one of its sums match. It has a unit if
-// it has to be a number.
-fn readings_of(
-  word: Word,
-  unit: Unit?,
-  is_labeled: Bool,
-  balancing: [Change],
-  limit: Int,
-) -> List<Text> {
-  number_unit = unit else return offered_readings(word.text, limit, is_labeled)
-  var readings = number_readings(word.text, number_unit, limit)
-  if word.is_damaged and readings.is_empty() { readings = word_readings(word.text, limit) }
-  for change in balancing {
-    if change.at == word.at { readings.push_unique(change.to) }
-  }
-
-  readings.filter(reading => not (word.is_damaged and adds_leading_zero(word.text, reading)))
-}
-
-fn find_mixed(invoice: Invoice, already_doubted: Set<Size>) -> List<Mixed> {
-  claim every mixed in result {
-    every word in mixed.copies { is_from(word, invoice.lines) }
-  }
-
-  units = unreadable_figures(invoice)
-  balancing = invoice.sums.filter(sum => sum.outcome() is :unreadable).flat_map(balancing_changes)
-  labeled = labeled_numbers(invoice.lines)
-
-  words = invoice.lines.flat_map(line => line.words)
-  numbers = words.filter(word => units.has(word.at) or is_amount(word))
-  numbers_by_line = Set.of(numbers.map(word => (word.text, word.line)))
-
-  // Copies of a word are one doubt, but amounts on different lines may only be alike by chance.
-  // Those on one line always stay together, since a doubt's id couldn't tell them apart.
-  var found = Map<(Text, Int?), Mixed>()
-  for word in words {
-    invariant every _, mixed in found {
-      every copy_of in mixed.copies { is_from(copy_of, invoice.lines) }
-    }
-
-    // A reference's repairs have its words' readings, but not those that it takes a label to find.
-    if already_doubted.has(word.at) and not word_readings(word.text).is_empty() { continue }
-    is_number = units.has(word.at) or is_amount(word)
-    if is_number and not units.has(word.at) and read_cents(word.text) is not none { continue }
-
-    unit: Unit? = if is_number { units.get(word.at) else :cents } else { none }
-    is_labeled = labeled.has(word.text)
-    readings = readings_of(word, unit, is_labeled, balancing, max_readings)
-    if not is_number and readings.is_empty() { continue }
-
-    has_more = are_cut(readings, limit => readings_of(word, unit, is_labeled, balancing, limit))
-    is_by_line = numbers_by_line.has((word.text, word.line))
-    group = (word.text, if is_by_line { some(word.line) } else { none })
-    if edit found.get(group) is some(mixed) {
-      mixed.copies.push(word)
-      if is_number {
-        mixed.readings = readings
-        mixed.has_more = has_more
-      }
-    } else {
-      found[group] = Mixed { copies: [word], readings, has_more }
-    }
-  }
-
-  found.values()
 }
 
 spec fn is_about(doubt: Doubt, lines: [Line]) -> Bool {

@@ -1,8 +1,9 @@
 // Words a saved doubt for a colleague who has the original and hasn't seen this page. Paper has no
 // line numbers, so each question quotes the text round it.
 import ./briefs { shortfall_sentence }
-import ./doubts { Doubt, Mixed }
+import ./doubts { Doubt }
 import ./invoice { Invoice }
+import ./mixed { Mixed }
 import ./phrases { context_of, listed, place_of }
 import ./references { Spelling }
 import ./repairs { balancing_changes }
