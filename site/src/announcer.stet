@@ -1,7 +1,7 @@
 // Decides what she hears. The news of what just happened takes the focus, which keeps her place
 // just above the doubt, and the rest follows through a live region.
 import widgets/toasts
-import ./settings
+import ./preferences
 import ./voice { Voice }
 
 // A live region that changes just as the focus moves is often cut off.
@@ -26,16 +26,16 @@ action announce(text: Text) {
 pub action read_aloud(text: Text) {
   restart if running
 
-  if not settings.reads_aloud or Voice.speak(text) { return }
+  if not preferences.reads_aloud or Voice.speak(text) { return }
   await sleep(pause_for_voices)
   if not Voice.speak(text) {
-    settings.set_reads_aloud(false)
+    preferences.set_reads_aloud(false)
     toasts.show("This device has no English voice of its own to read aloud with.", kind: :error)
   }
 }
 
 pub fn switch_voice(is_on: Bool, greeting: Str) {
-  settings.set_reads_aloud(is_on)
+  preferences.set_reads_aloud(is_on)
   read_aloud(greeting)
   if not is_on { _ = Voice.speak("") }
 }

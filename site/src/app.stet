@@ -8,9 +8,9 @@ import ./count_dialog { CountDialog }
 import ./doubt_card { DoubtCard }
 import ./help { HelpDialog }
 import ./keys { ShortcutButton }
+import ./preferences
 import ./results { FinishCard, KeptPanel, QuestionsPanel }
 import ./session
-import ./settings
 import ./split_dialog { SplitDialog }
 import ./start_screen { StartScreen }
 import ./text_panel { CountsPanel, SumsPanel, TextPanel }
@@ -28,8 +28,8 @@ claim never uses network
 // Nothing else writes to the saved review, and only these lead to a verdict or take one back.
 claim never uses Storage.set except [
   session.write,
-  settings.set_reads_aloud,
-  settings.set_single_keys,
+  preferences.set_reads_aloud,
+  preferences.set_single_keys,
 ]
 
 claim never uses session.write except [session.save, session.forget]
@@ -86,7 +86,7 @@ view VoiceSwitch() {
     <input
       type="checkbox"
       role="switch"
-      checked={settings.reads_aloud}
+      checked={preferences.reads_aloud}
       on.change={switch(checked)}
     />
     "Read aloud"

@@ -2,7 +2,7 @@
 import widgets/dialog
 import widgets/shortcuts
 import ./keys
-import ./settings
+import ./preferences
 
 pub view HelpDialog(on.close) {
   <dialog.Dialog aria-labelledby="help-title" on.close={on.close()}>
@@ -36,9 +36,9 @@ pub view HelpDialog(on.close) {
         <input
           type="checkbox"
           role="switch"
-          checked={settings.has_single_keys}
+          checked={preferences.has_single_keys}
           aria-describedby="single-keys-hint"
-          on.change={settings.set_single_keys(checked)}
+          on.change={preferences.set_single_keys(checked)}
         />
         "Single keys, without Alt"
       </label>

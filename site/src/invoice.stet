@@ -5,11 +5,11 @@ import ./choices {
 }
 import ./damage { is_recut, with_damage_marked }
 import ./ledger { read_sums, unread_total, with_payments_deducted }
-import ./moves { moved_choices }
 import ./numbers { read_cents }
 import ./reader { read_rows }
 import ./review { Change, changed }
 import ./rows { Row, are_in_order, are_same_rows, has_words_from, row_on, with_row }
+import ./split_moves { moved_choices }
 import ./sums { Sum, matches_to_the_cent }
 import ./words { Line, Word, are_lines_of, are_numbered, read_lines }
 

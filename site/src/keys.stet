@@ -1,7 +1,7 @@
 // The keyboard shortcuts. Each does what a button does, so none of them has to be learned.
 import widgets/shortcuts { Command, KeyCaps, Keys }
+import ./preferences
 import ./session
-import ./settings
 
 pub table Shortcut | letter: Str | label: Str {
   keep             | "k"         | "Keep as it is"
@@ -24,7 +24,8 @@ pub const numbered_repairs = 9
 var listener = shortcuts.Listener()
 
 pub fn keys_for(key: Str) -> Keys {
-  Keys.of(if settings.has_single_keys { key } else { "alt+{key}" }) else panic("it's a single key")
+  Keys.of(if preferences.has_single_keys { key } else { "alt+{key}" })
+    else panic("it's a single key")
 }
 
 // The same, as the attribute aria-keyshortcuts wants it.

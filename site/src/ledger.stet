@@ -2,8 +2,8 @@
 // depends on how the lines are laid out, and never on whether their figures agree.
 import ./accounting {
   accounts_for, adds_only_totals, are_from, body_of, checks_change_nothing, has_figure_for,
-  has_new_items, has_no_total, is_outstanding, is_total, leaves_nothing_out, makes_nothing_up,
-  multiplies_out, is_printed_in, owed_for, passes_no_wrong_total, times_added, times_in,
+  has_new_items, has_no_total, is_outstanding, is_printed_in, is_total, leaves_nothing_out,
+  makes_nothing_up, multiplies_out, owed_for, passes_no_wrong_total, times_added, times_in,
 }
 import ./labels { Role }
 import ./rows { Row, are_in_order }

@@ -2,8 +2,8 @@
 import ./choices { Setting }
 import ./doubts { Doubt, find_doubts }
 import ./invoice { Invoice }
-import ./moves { moved_line, moved_word }
 import ./review { Change, Counting, Split, Verdict }
+import ./split_moves { moved_line, moved_word }
 
 pub type Standing = open | kept | asked
 

@@ -1,6 +1,6 @@
 import ./doubts { find_doubts }
-import ./gaps { break_before }
 import ./invoice { Invoice }
+import ./split_gaps { break_before }
 
 const three = find_doubts(Invoice("1O\n2O\n3O"))
 

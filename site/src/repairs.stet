@@ -3,10 +3,10 @@
 import ./choices { Setting }
 import ./invoice { Invoice }
 import ./lookalikes { similar_digits, swapped, text_of }
-import ./moves { renamed_sum }
 import ./numbers { has_cents, split_currency }
 import ./patterns { number_patterns }
 import ./review { Change }
+import ./split_moves { renamed_sum }
 import ./sums { Figure, Sum, matches_to_the_cent }
 import ./words { Word, is_change_to }
 

@@ -2,7 +2,7 @@
 // It's worked out from those two, so nothing but a verdict can change a character.
 import json { Json }
 import ./choices { Choice, Setting, with_settings }
-import ./moves { moved_choices, moved_line }
+import ./split_moves { moved_choices, moved_line }
 import ./words { read_line }
 
 // Puts `to` in place of `from`, which starts at the byte `at` of the whole text. `line` is only for

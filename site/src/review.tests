@@ -1,8 +1,8 @@
 import test_tabs { open_tab }
 import ./choices { Kind }
-import ./gaps { break_before }
 import ./helpers { corrected, count_line, heard, news, open_invoice, pick_line }
 import ./invoice { Invoice }
+import ./split_gaps { break_before }
 
 fn fix(at: Size, from: Str, to: Str) -> Verdict { :fix([Change { line: 1, at, from, to }]) }
 

@@ -7,8 +7,6 @@ import ./briefs { Brief, left_out_sentence, spelled_out }
 import ./choices { Setting }
 import ./corrections { Target, doubt_targets, line_targets }
 import ./doubts { Doubt, find_doubts }
-import ./gaps { first_movable }
-import ./halves { split_preview, split_sentences }
 import ./invoice { Invoice }
 import ./left_out { left_out_lines }
 import ./offers { Offer, effect_sentence }
@@ -16,9 +14,11 @@ import ./phrases { as_sentence, lines_in_brief, lines_named, listed, paragraph, 
 import ./queue { choice_verdict, next_after, split_verdict, step_from, subject_of, with_standing }
 import ./requests { figures_sentence, outcome_sentences }
 import ./review { Change, Review, Verdict, can_make, is_one_step, only_breaks_a_line }
-import ./splits { split_totals }
+import ./spaced_totals { spaced_totals }
+import ./split_gaps { first_movable }
+import ./split_wording { split_preview, split_sentences }
 import ./summary {
-  all_match, chosen_sentence, closing_sentences, is_all_clear, split_sentence, sum_sentence,
+  all_match, chosen_sentence, closing_sentences, is_all_clear, spaced_total_sentence, sum_sentence,
   warning_sentences,
 }
 import ./sums { matches_to_the_cent }
@@ -49,7 +49,7 @@ pub live sums = @invoice.reported_sums()
 pub live left_out = left_out_lines(@invoice)
 
 pub live warnings =
-  warning_sentences(@sums, @invoice.choices.keys(), @left_out, split_totals(@invoice))
+  warning_sentences(@sums, @invoice.choices.keys(), @left_out, spaced_totals(@invoice))
 
 live doubts = find_doubts(@invoice)
 pub live open = with_standing(:open, @doubts, @verdicts)
@@ -76,8 +76,8 @@ pub fn closing() -> List<Text> {
     if left_out_sentence(left_out_lines(@invoice)) is some(sentence) { result.has(sentence) }
   }
 
-  claim every row in split_totals(@invoice) {
-    @invoice.reported_sums().is_empty() or result.has(split_sentence(row))
+  claim every row in spaced_totals(@invoice) {
+    @invoice.reported_sums().is_empty() or result.has(spaced_total_sentence(row))
   }
 
   // Nor is she told so without hearing that her choices are in them.

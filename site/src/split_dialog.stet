@@ -2,9 +2,9 @@
 import widgets/dialog
 import ./announcer
 import ./corrections { line_targets }
-import ./gaps { break_before, first_movable, spaced_words }
-import ./halves { split_preview }
 import ./session
+import ./split_gaps { break_before, first_movable, spaced_words }
+import ./split_wording { split_preview }
 
 pub view SplitDialog(first: Int, opening: Str) {
   // Opening the form, picking and hearing the preview change nothing.

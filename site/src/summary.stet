@@ -151,7 +151,7 @@ pub fn no_items_sentences(sums: [Sum], rows: [Row]) -> List<Text> {
     .map(no_items_sentence)
 }
 
-pub fn split_sentence(row: Row) -> Text {
+pub fn spaced_total_sentence(row: Row) -> Text {
   claim result.ends_with(" may be split by a space. Only {row.amount.text} was read.")
 
   "{capitalized(name_of(row))} may be split by a space. Only {row.amount.text} was read."
@@ -169,16 +169,16 @@ pub fn warning_sentences(
   sums: [Sum],
   chosen: [Int],
   left_out: [Line],
-  splits: [Row],
+  spaced: [Row],
 ) -> List<Text> {
   claim chosen.is_empty() or result.has(chosen_sentence(chosen))
   claim if not sums.is_empty() and left_out_sentence(left_out) is some(it) { result.has(it) }
-  claim every row in splits { sums.is_empty() or result.has(split_sentence(row)) }
+  claim every row in spaced { sums.is_empty() or result.has(spaced_total_sentence(row)) }
   claim every sentence in result { not is_all_clear(sentence) }
 
   var sentences: List<Text> = if chosen.is_empty() { [] } else { [chosen_sentence(chosen)] }
   if sums.is_empty() { return sentences }
-  sentences += splits.map(split_sentence)
+  sentences += spaced.map(spaced_total_sentence)
   if left_out_sentence(left_out) is some(sentence) { sentences.push(sentence) }
   sentences
 }

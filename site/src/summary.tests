@@ -7,12 +7,12 @@ import ./helpers { about_sums, count_line, heard, open_invoice, shown_closing }
 import ./invoice { Invoice }
 import ./left_out { left_out_lines }
 import ./numbers { money }
-import ./splits { split_totals }
+import ./spaced_totals { spaced_totals }
 
 fn closing_of(invoice: Invoice) -> List<Text> {
   sums = invoice.reported_sums()
   warnings =
-    warning_sentences(sums, invoice.choices.keys(), left_out_lines(invoice), split_totals(invoice))
+    warning_sentences(sums, invoice.choices.keys(), left_out_lines(invoice), spaced_totals(invoice))
   closing_sentences(0, 0, 0, sums, invoice.rows) + warnings
 }
 

@@ -1,12 +1,12 @@
 // What she hears of a split: its halves, her choice for the line, and the sums.
-import ./gaps { break_before }
 import ./invoice { Invoice }
 import ./listing { count_sentence }
-import ./moves { followed_choice }
 import ./offers { effect_sentences }
 import ./phrases { as_sentence, single_spaced }
 import ./repairs { split_effects }
 import ./review { Change }
+import ./split_gaps { break_before }
+import ./split_moves { followed_choice }
 
 fn choice_sentence(gap: Change, invoice: Invoice) -> Text? {
   (line, _) = followed_choice(try invoice.choices.get(gap.line), invoice.text, gap)

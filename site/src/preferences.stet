@@ -2,10 +2,11 @@
 import json { Json }
 import storage
 
-data Settings { has_single_keys: Bool = false, reads_aloud: Bool = false }
-Settings is Json
+data Preferences { has_single_keys: Bool = false, reads_aloud: Bool = false }
+Preferences is Json
 
-live saved = storage.slot("settings", Settings {})
+// They're under this name in her browser, so it has to stay.
+live saved = storage.slot("settings", Preferences {})
 
 // Shortcuts need Alt unless she says otherwise, since a screen reader keeps single letters for
 // itself.

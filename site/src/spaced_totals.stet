@@ -24,7 +24,7 @@ fn thousands_before(amount: Word, line: Line) -> Word? {
   if is_short and is_one_space(line.gap_before(at).trim_prefix(",")) { previous } else { none }
 }
 
-fn split_total(row: Row, invoice: Invoice) -> Row? {
+fn spaced_total(row: Row, invoice: Invoice) -> Row? {
   if row.pricing is not none or not has_three_whole_digits(row.amount) { return none }
   line = invoice.line_of(row.amount)
   thousands = try thousands_before(row.amount, line)
@@ -37,6 +37,6 @@ fn split_total(row: Row, invoice: Invoice) -> Row? {
   if role.is_a_total() { Row { ..row, role } } else { none }
 }
 
-pub fn split_totals(invoice: Invoice) -> List<Row> {
-  invoice.rows.filter_map(row => split_total(row, invoice))
+pub fn spaced_totals(invoice: Invoice) -> List<Row> {
+  invoice.rows.filter_map(row => spaced_total(row, invoice))
 }

@@ -1,8 +1,8 @@
 import ./choices { Kind, Place }
 import ./fixtures { with_choice }
-import ./gaps { break_before }
 import ./invoice { Invoice }
 import ./listing { count_sentence }
+import ./split_gaps { break_before }
 
 fn split(invoice: Invoice, line: Int, word: Int) -> Invoice {
   invoice.after_split(break_before(word, line, invoice))
