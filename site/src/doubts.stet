@@ -34,7 +34,8 @@ pub fn Doubt.place(self) -> (Int, Int) {
   (rank, @word().line)
 }
 
-// It has every doubted word in it, so a verdict lapses if what it was about changes.
+// It has every doubted word in it, so a verdict lapses if what it was about changes. Verdicts are
+// saved under it, so its form has to stay as it is.
 pub fn Doubt.id(self) -> Text {
   words = @words().map(word => "{word.line}:{word.text}").join(" ")
   match self {

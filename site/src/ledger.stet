@@ -31,6 +31,7 @@ fn figure_of(row: Row, is_deducted: Bool = false) -> Figure {
   Figure(row.amount, name, :cents, is_negative: row.has_minus or is_deducted)
 }
 
+// Her saved verdicts have these words in them, and those of `role_name`. See `Sum`.
 pub fn name_of(row: Row) -> Text { "the {role_name(row.role)} on line {row.amount.line}" }
 
 fn sum_ending(row: Row, formula: Formula) -> Sum {

@@ -25,7 +25,7 @@ spec fn settles(verdict: Verdict, id: Str) -> Bool {
 // The latest verdict on a doubt is the one that counts.
 pub fn standing_of(id: Str, verdicts: [Verdict]) -> Standing {
   // A doubt stays in the queue until she has kept it or saved it, and only a choice puts it back.
-  // A split gives every doubt its key afresh, so no verdict from before it counts by the old one.
+  // A split gives every doubt its id afresh, so no verdict from before it counts by the old one.
   spec is_settled = any at in 0..verdicts.size {
     settles(verdicts[at], id) and every later in at + 1..verdicts.size {
       verdicts[later] is not :split(_)

@@ -39,7 +39,7 @@ test "what she kept or saved stays so after a split, and nothing else does" {
     ("Acme Ltd\nInk 1.00\nTotal 4.44", 0, 2, "s"),
     ("Ink 1O.00 Ink 1O.00", 0, 3, "ss"),
 
-    // Another doubt takes over the settled one's key.
+    // Another doubt takes over the settled one's id.
     ("Acme Ltd\nInk 1O.00\nInk 1O.00", 1, 2, "os"),
     ("Ink 2 1.00 3.00 Ink 2 1.00 3.00", 0, 5, "os"),
 

@@ -124,7 +124,7 @@ type Step =
   | retype(line: Number, Wording)
   | undo
 
-// The ticket's rules for one line, with none of the page's code.
+// The rules for how one line counts, with none of the page's code.
 data Plain {
   wording: Wording,
   is_set: Bool = false,

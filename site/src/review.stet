@@ -10,17 +10,17 @@ import ./words { read_line }
 pub data Change { line: Int, at: Size, from: Text, to: Text }
 pub Change is Json
 
-// All that one choice does, to a line or to a run of them. `reopened` has the keys of the doubts
+// All that one choice does, to a line or to a run of them. `reopened` has the ids of the doubts
 // that it puts back in the queue.
 pub data Counting { settings: List<Setting>, reopened: List<Text> }
 pub Counting is Json
 
-// `gap` puts a line break in place of the spaces between two words. A doubt's key has its lines in
-// it, so `kept` and `asked` have the new keys of all the doubts that stay settled.
+// `gap` puts a line break in place of the spaces between two words. A doubt's id has its lines in
+// it, so `kept` and `asked` have the new ids of all the doubts that stay settled.
 pub data Split { gap: Change, kept: List<Text>, asked: List<Text> }
 pub Split is Json
 
-// A doubt is named by its key, which stays the same for as long as the doubted text does.
+// A doubt is named by its id, which stays the same for as long as the doubted text does.
 pub type Verdict =
   | fix(changes: List<Change>)
   | keep(doubt: Text)

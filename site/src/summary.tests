@@ -130,7 +130,7 @@ fn left_out_in(sentences: [Text]) -> List<Text> {
   sentences.filter(it => it.starts_with("Left out"))
 }
 
-// The ticket's wording, for lines that are in order.
+// The sentence that names these lines, which are in order. It uses none of the page's code.
 fn naming(lines: [Int]) -> List<Text> {
   [.., last] = lines else return []
   earlier = lines[..lines.size - 1].map(line => "{line}").join(", ")

@@ -15,6 +15,9 @@ pub type Formula =
   | percentage(rate: Figure, base: Figure)
 
 // What the invoice says that `formula` comes to is its `total`.
+//
+// `name` isn't only wording. It's part of a doubt's id, which her verdicts are saved under, so to
+// reword it would reopen every sum that she has kept or saved for a colleague.
 pub data Sum { name: Text, formula: Formula, total: Figure }
 
 pub type Outcome = matches | off(worked_out: i128, stated: i128) | unreadable
