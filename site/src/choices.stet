@@ -24,6 +24,17 @@ pub Kind is Json
 // Where a figure is on its line. The last is 1.
 pub type Place = Int where 1 <= it
 
+pub fn place_name(place: Place) -> Text {
+  if place == 1 { return "last figure" }
+  ending = if place % 100 is 11..=13 {
+    "th"
+  } else {
+    ["th", "st", "nd", "rd"].get(place % 10) else "th"
+  }
+
+  "{["second", "third"].get(place - 2) else "{place}{ending}"} figure from the end"
+}
+
 // With no kind, a line has the one that the page gives it. If an edit then stops the page from
 // counting it, it keeps `former_kind`. With no place it has no amount, which only suits a line
 // that's left out.

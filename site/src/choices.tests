@@ -88,3 +88,8 @@ test "a choice with no line or no figure is dropped" {
   invoice = with_choice("Ink 5.00", each(0, 1, 2), :total, each(some(2), none))
   expect invoice == Invoice("Ink 5.00")
 }
+
+expect [11, 21, 22, 23, 24]
+    .map(place => place_name(place).trim_suffix(" figure from the end") + ".")
+    .join("")
+  == "11th.21st.22nd.23rd.24th."

@@ -1,7 +1,7 @@
 // The form in which she types a correction of her own.
 import widgets/dialog
 import ./announcer
-import ./corrections { Target, explain, typed_offer }
+import ./corrections { Target, typed_offer }
 import ./phrases { single_spaced }
 import ./session
 import ./spelling { spell }
@@ -41,7 +41,7 @@ pub view CorrectionDialog(title: Str, targets: [Target], first: Int) {
   fn submit() {
     preview.stop()
     offer = typed_offer(targets[@selected], @typed, session.invoice) catch refusal {
-      tell(explain(refusal))
+      tell(refusal.explained())
       return
     }
 

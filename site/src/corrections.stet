@@ -3,6 +3,7 @@ import ./doubts { Doubt, changes_to }
 import ./invoice { Invoice }
 import ./offers { Offer }
 import ./phrases { place_of, single_spaced }
+import ./refusals { Refusal }
 import ./repairs { Repair, is_true_of }
 import ./review { stands_at }
 import ./words { Word, is_change_to }
@@ -56,17 +57,6 @@ pub fn line_targets(invoice: Invoice) -> List<Target> {
     content = if line.text.is_blank() { "blank" } else { single_spaced(line.text).first_chars(60) }
     Target { label: "Line {line.number}: {content}", words: [line.whole()] }
   })
-}
-
-pub type Refusal = blank | unchanged | several_lines | across_return
-
-pub table explain(refusal: Refusal) -> Text {
-  :blank         => "Type what it should read."
-  :unchanged     => "That's what it reads already."
-  :several_lines => "A correction has to stay on its own line."
-  :across_return =>
-    "You changed text on both sides of a carriage return, which this field can't show. "
-      + "Change one side at a time."
 }
 
 // Whether the two differ only from `start` to `end` of the first, where neither has a carriage

@@ -43,8 +43,8 @@ pub view CountDialog(line: Int, opening: Str) {
   // With nothing picked, she hears how the line counts now.
   fn preview() {
     if wish() == :set(none, none) { return tell(figures_sentence(@first, session.invoice)) }
-    sentences = outcome_sentences(settings(), session.invoice) catch obstacle {
-      return tell(obstacle.explained())
+    sentences = outcome_sentences(settings(), session.invoice) catch refusal {
+      return tell(refusal.explained())
     }
 
     tell(sentences.join(" "))
@@ -56,7 +56,7 @@ pub view CountDialog(line: Int, opening: Str) {
   }
 
   fn submit() {
-    chosen = settings() catch obstacle { return tell(obstacle.explained()) }
+    chosen = settings() catch refusal { return tell(refusal.explained()) }
     session.count_as_chosen(chosen)
   }
 

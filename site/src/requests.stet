@@ -1,10 +1,11 @@
 // What she can ask for in "Count a line", what that comes to for each line, and what she hears of
 // it.
-import ./choices { Choice, Kind, Place, Setting, kind_of }
+import ./choices { Choice, Kind, Place, Setting, kind_of, place_name }
 import ./figures { figures_of }
 import ./invoice { Invoice }
 import ./listing { count_sentence, is_listed }
 import ./offers { effect_sentences }
+import ./refusals { Refusal }
 import ./repairs { Repair }
 import ./rows { row_on }
 import ./words { Line }
@@ -21,33 +22,6 @@ pub type Wish = set(kind: Kind?, place: Place?) | page_reading
 
 // It's for a run if `last` is after `first`.
 pub data Request { first: Int, last: Int, wish: Wish }
-
-pub type Obstacle =
-  | nothing_picked
-  | nothing_listed
-  | nothing_set
-  | no_figure(line: Int, place: Place)
-
-fn place_name(place: Place) -> Text {
-  if place == 1 { return "last figure" }
-  ending = if place % 100 is 11..=13 {
-    "th"
-  } else {
-    ["th", "st", "nd", "rd"].get(place % 10) else "th"
-  }
-
-  "{["second", "third"].get(place - 2) else "{place}{ending}"} figure from the end"
-}
-
-pub fn Obstacle.explained(self) -> Text {
-  match self {
-    :nothing_picked => "Pick a kind, a figure or both."
-    :nothing_listed => "None of those lines counts or has money on it. Set them one at a time."
-    :nothing_set => "That's the page's reading already."
-    :no_figure(line, 1) => "Line {line} has no figure, so nothing can be changed."
-    :no_figure(line, place) => "Line {line} has no {place_name(place)}, so nothing can be changed."
-  }
-}
 
 // A run covers only the lines in the list.
 fn covered_lines(first: Int, last: Int, invoice: Invoice) -> List<Line> {
@@ -88,15 +62,15 @@ pub fn settings_for(request: Request, invoice: Invoice) -> List<Setting> {
   }
 
   lines = covered_lines(request.first, request.last, invoice)
-  if lines.is_empty() { fail Obstacle.nothing_listed }
+  if lines.is_empty() { fail Refusal.nothing_listed }
 
   :set(kind, place) = request.wish else {
     set_lines = lines.filter(line => invoice.choices.has(line.number))
-    if set_lines.is_empty() { fail Obstacle.nothing_set }
+    if set_lines.is_empty() { fail Refusal.nothing_set }
     return set_lines.map(line => Setting { line: line.number, choice: none })
   }
 
-  if kind is none and place is none { fail Obstacle.nothing_picked }
+  if kind is none and place is none { fail Refusal.nothing_picked }
   var settings = List<Setting>()
   for line in lines {
     choice = choice_for(line, kind, place, invoice)
@@ -104,11 +78,11 @@ pub fn settings_for(request: Request, invoice: Invoice) -> List<Setting> {
       settings.push(Setting { line: line.number, choice })
     } else if (kind else kind_of(row_on(line.number, invoice.rows))) is not :left_out {
       // A line that stays left out needs no figure.
-      fail Obstacle.no_figure(line.number, choice.place else 1)
+      fail Refusal.no_figure(line.number, choice.place else 1)
     }
   }
 
-  if settings.is_empty() { fail Obstacle.no_figure(lines[0].number, place else 1) }
+  if settings.is_empty() { fail Refusal.no_figure(lines[0].number, place else 1) }
   settings
 }
 

@@ -43,8 +43,8 @@ test "what she can't have is refused whole, and she's told why" {
     ),
     (Request { first: 1, last: 4, wish: :page_reading }, "That's the page's reading already."),
   )
-  _ = granted("{columns}\nThank you\nRent 1500", [request]) catch obstacle {
-    expect obstacle.explained() == expected
+  _ = granted("{columns}\nThank you\nRent 1500", [request]) catch refusal {
+    expect refusal.explained() == expected
     return
   }
 
@@ -94,11 +94,6 @@ test "she hears how the first few lines of a long run would count, and then of t
     "Makes the total on line 7 match to the cent.",
   ]
 }
-
-expect [11, 21, 22, 23, 24]
-    .map(place => place_name(place).trim_suffix(" figure from the end") + ".")
-    .join("")
-  == "11th.21st.22nd.23rd.24th."
 
 // Its figures are from the end, and `kind` is what the page takes it for among the others here.
 table Wording | text: Str                   | figures: Str | kind: Kind {

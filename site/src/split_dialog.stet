@@ -28,8 +28,8 @@ pub view SplitDialog(first: Int, opening: Str) {
   }
 
   fn submit() {
-    gap = break_before(@word, @line, session.invoice) catch hindrance {
-      return tell(hindrance.explained())
+    gap = break_before(@word, @line, session.invoice) catch refusal {
+      return tell(refusal.explained())
     }
 
     session.split_at(gap)

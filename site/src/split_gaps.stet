@@ -2,24 +2,12 @@
 // marks and all, which isn't how words.stet cuts them for reading.
 import ./capacity { max_characters, max_lines }
 import ./invoice { Invoice }
+import ./refusals { Refusal }
 import ./review { Change, only_breaks_a_line, stands_at }
 import ./words { Line }
 
 // She can pick any word but the first.
 pub const first_movable = 2
-
-pub type Hindrance = no_words(line: Int) | one_word(line: Int) | too_many_lines | too_long
-
-pub fn Hindrance.explained(self) -> Text {
-  match self {
-    :no_words(line) => "Line {line} is blank, so it can't be split."
-    :one_word(line) => "Line {line} has only one word, so it can't be split."
-    :too_many_lines =>
-      "A split would take the text past its limit of {max_lines.with_commas()} lines."
-    :too_long =>
-      "A split would take the text past its limit of {max_characters.with_commas()} characters."
-  }
-}
 
 fn is_spacing(byte: u8) -> Bool { byte is ' ' | '\t' }
 
@@ -86,9 +74,9 @@ pub fn break_before(word: Int, number: Int, invoice: Invoice) -> Change {
 
   line = invoice.lines[number - 1]
   starts = word_starts(line.text)
-  if starts.is_empty() { fail Hindrance.no_words(number) }
-  if starts.size == 1 { fail Hindrance.one_word(number) }
-  if invoice.lines.size >= max_lines { fail Hindrance.too_many_lines }
+  if starts.is_empty() { fail Refusal.no_words(number) }
+  if starts.size == 1 { fail Refusal.one_word(number) }
+  if invoice.lines.size >= max_lines { fail Refusal.too_many_lines }
 
   end = starts[word - 1]
   last_kept = line.text.bytes[..end].find_last_where(byte => not is_spacing(byte))
@@ -99,6 +87,6 @@ pub fn break_before(word: Int, number: Int, invoice: Invoice) -> Change {
   // Her typing may have passed the limit already, and then a split that adds nothing isn't to
   // blame.
   growth = gap.to.size - gap.from.size
-  if growth > 0 and invoice.text.char_count() + growth > max_characters { fail Hindrance.too_long }
+  if growth > 0 and invoice.text.char_count() + growth > max_characters { fail Refusal.too_long }
   gap
 }

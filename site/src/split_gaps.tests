@@ -2,7 +2,7 @@ import ./review { changed }
 
 // The text after the split, or the reason that it's refused.
 fn outcome(text: Str, line: Int, word: Int) -> Text {
-  gap = break_before(word, line, Invoice(text)) catch hindrance { return hindrance.explained() }
+  gap = break_before(word, line, Invoice(text)) catch refusal { return refusal.explained() }
   changed(text, [gap])
 }
 

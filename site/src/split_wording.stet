@@ -30,6 +30,6 @@ pub fn split_sentences(gap: Change, invoice: Invoice) -> List<Text> {
 
 // What she hears before she confirms, which may be why she can't.
 pub fn split_preview(word: Int, line: Int, invoice: Invoice) -> Text {
-  gap = break_before(word, line, invoice) catch hindrance { return hindrance.explained() }
+  gap = break_before(word, line, invoice) catch refusal { return refusal.explained() }
   split_sentences(gap, invoice).join(" ")
 }
