@@ -6,6 +6,7 @@ import ./copier { BrowserCopier, Copier }
 import ./correction_dialog { CorrectionDialog }
 import ./count_dialog { CountDialog }
 import ./doubt_card { DoubtCard }
+import ./forms
 import ./help { HelpDialog }
 import ./keys { ShortcutButton }
 import ./preferences
@@ -115,10 +116,15 @@ view ReviewScreen() {
       <KeptPanel/>
     </div>
     <div class="column"><TextPanel/><SumsPanel/><CountsPanel/></div>
-    if session.typing is some(form) {
-      <CorrectionDialog title={form.title} targets={form.targets} first={form.first}/>
+    match forms.current {
+      some(:correction(title, targets, first)) => <CorrectionDialog
+        title={title}
+        targets={targets}
+        first={first}
+      />
+      some(:count(line)) => <CountDialog line={line}/>
+      some(:split(line)) => <SplitDialog first={line}/>
+      none => {}
     }
-    if session.counting is some(form) { <CountDialog line={form.line} opening={form.opening}/> }
-    if session.splitting is some(form) { <SplitDialog first={form.line} opening={form.opening}/> }
   </main>
 }

@@ -1,7 +1,7 @@
 // The form in which she types a correction of her own.
-import widgets/dialog
 import ./announcer
 import ./corrections { Target, typed_offer }
+import ./forms { FormDialog }
 import ./phrases { single_spaced }
 import ./session
 import ./spelling { spell }
@@ -15,6 +15,8 @@ pub view CorrectionDialog(title: Str, targets: [Target], first: Int) {
 
   var selected = first
   var typed = targets[first].text()
+
+  // It isn't the forms' shared status, since a preview may still be waiting when this form closes.
   var status = ""
 
   fn select(at: Int) {
@@ -48,35 +50,28 @@ pub view CorrectionDialog(title: Str, targets: [Target], first: Int) {
     session.fix_as_typed(offer)
   }
 
-  <dialog.Dialog aria-labelledby="correction-title" on.close={session.stop_typing()}>
-    <form on.submit={submit()}>
-      <h2 id="correction-title">{title}</h2>
-      if targets.size > 1 {
-        <label>
-          "What to change"
-          <select autofocus value={@selected} on.change={select(value)}>
-            for at, target in targets key at { <option value="{at}">{target.label}</option> }
-          </select>
-        </label>
-      }
+  <FormDialog name="correction" title={title} accept="Make this change" on.submit={submit()}>
+    if targets.size > 1 {
       <label>
-        "It should read"
-        <input
-          autofocus={targets.size == 1}
-          value={edit @typed}
-          autocomplete="off"
-          autocapitalize="off"
-          spellcheck="false"
-          aria-describedby="typed-spelling"
-          on.input={preview()}
-        />
+        "What to change"
+        <select autofocus value={@selected} on.change={select(value)}>
+          for at, target in targets key at { <option value="{at}">{target.label}</option> }
+        </select>
       </label>
-      <p id="typed-spelling">"Spelled: {spell(single_spaced(@typed))}."</p>
-      <p id="typed-status" role="status">{@status}</p>
-      <footer>
-        <button class="primary">"Make this change"</button>
-        <button type="button" on.click={session.stop_typing()}>"Cancel"</button>
-      </footer>
-    </form>
-  </dialog.Dialog>
+    }
+    <label>
+      "It should read"
+      <input
+        autofocus={targets.size == 1}
+        value={edit @typed}
+        autocomplete="off"
+        autocapitalize="off"
+        spellcheck="false"
+        aria-describedby="typed-spelling"
+        on.input={preview()}
+      />
+    </label>
+    <p id="typed-spelling">"Spelled: {spell(single_spaced(@typed))}."</p>
+    <p id="typed-status" role="status">{@status}</p>
+  </FormDialog>
 }

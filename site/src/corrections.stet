@@ -2,7 +2,7 @@
 import ./doubts { Doubt, changes_to }
 import ./invoice { Invoice }
 import ./offers { Offer }
-import ./phrases { place_of, single_spaced }
+import ./phrases { line_label, place_of }
 import ./refusals { Refusal }
 import ./repairs { Repair, is_true_of }
 import ./review { stands_at }
@@ -53,10 +53,7 @@ pub fn line_targets(invoice: Invoice) -> List<Target> {
     target.words is [word] and word.line == at + 1 and stands_at(invoice.text, word.text, word.at)
   }
 
-  invoice.lines.map(line => {
-    content = if line.text.is_blank() { "blank" } else { single_spaced(line.text).first_chars(60) }
-    Target { label: "Line {line.number}: {content}", words: [line.whole()] }
-  })
+  invoice.lines.map(line => Target { label: line_label(line), words: [line.whole()] })
 }
 
 // Whether the two differ only from `start` to `end` of the first, where neither has a carriage

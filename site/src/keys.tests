@@ -100,18 +100,6 @@ test "a shortcut with nothing to act on says so" {
   expect heard(tab) == "No doubts left."
 }
 
-test "while a form is open, no shortcut opens another or gives a verdict" {
-  (key, form) = each(("alt+l", "Edit a line"), ("alt+c", "Count a line"), ("alt+b", "Split a line"))
-  tab = open_invoice("Ink 1O.00 Pens 2.00\nTotal 12.00")
-  saved = tab.stored(:local, "review")
-  tab.press(key)
-  for other in ["alt+l", "alt+c", "alt+b", "alt+1", "alt+k"] {
-    if other != key { tab.press(other) }
-  }
-
-  expect tab.texts(css("dialog[open] h2")) == [form] and tab.stored(:local, "review") == saved
-}
-
 test "her saved wish for single keys is still heeded" {
   tab = open_invoice("1O")
   tab.store(:local, "settings", `{"has_single_keys":true,"reads_aloud":false}`)

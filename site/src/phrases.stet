@@ -1,4 +1,4 @@
-// Small pieces of English that the briefs and the questions share.
+// Small pieces of English that the briefs, the questions and the forms share.
 import ./words { Line, Word }
 
 // This is enough to tell her where she is, without reading out a whole paragraph.
@@ -52,6 +52,12 @@ pub fn lines_in_brief(numbers: [Int]) -> Text {
 pub fn place_of(words: [Word]) -> Text { lines_named(words.map(word => word.line)) }
 
 pub fn single_spaced(text: Str) -> Text { text.words().list().map(word => "{word}").join(" ") }
+
+// How a line appears in a form's list of them.
+pub fn line_label(line: Line) -> Text {
+  content = if line.text.is_blank() { "blank" } else { single_spaced(line.text).first_chars(60) }
+  "Line {line.number}: {content}"
+}
 
 // The word with its neighbors.
 pub fn context_of(word: Word, line: Line) -> Text {

@@ -5,8 +5,9 @@ import widgets/dialog
 import ./announcer
 import ./briefs { Brief, left_out_sentence, spelled_out }
 import ./choices { Setting }
-import ./corrections { Target, doubt_targets, line_targets }
+import ./corrections { doubt_targets, line_targets }
 import ./doubts { Doubt, find_doubts }
+import ./forms
 import ./invoice { Invoice }
 import ./left_out { left_out_lines }
 import ./offers { Offer, effect_sentence }
@@ -30,16 +31,6 @@ live saved = storage.slot("review", Saved {}, on.outside_change: hear_other_tab(
 
 // The id of the doubt that she has moved to.
 var chosen: Text? = none
-
-// The form for a typed correction, while it's open.
-pub data Typing { title: Text, targets: List<Target>, first: Int = 0 }
-pub var typing: Typing? = none
-
-// The forms for how a line counts and for splitting one, while they're open. `opening` is what one
-// says first.
-pub data LineForm { line: Int, opening: Text }
-pub var counting: LineForm? = none
-pub var splitting: LineForm? = none
 
 pub live review = @saved.value.review
 pub live verdicts = @review?.verdicts else []
@@ -170,7 +161,7 @@ pub fn take_repair(number: Int) {
 
 // She may not have waited to hear what her own correction does, so its news has that too.
 pub fn fix_as_typed(offer: Offer) {
-  stop_typing()
+  forms.close()
   news = [fix_news(offer.changes)] + offer.effects.map(effect_sentence)
   decide(:fix(offer.changes), news.join(" "))
 }
@@ -179,32 +170,29 @@ pub fn type_correction() {
   claim never uses write
 
   doubt = @current else return say_none_left()
-  @typing = Typing { title: "Type a correction", targets: doubt_targets(doubt) }
+  forms.open(:correction("Type a correction", doubt_targets(doubt), 0))
 }
+
+// A form opens on the line that's in doubt.
+fn current_line() -> Int { @current?.word().line else 1 }
 
 pub fn edit_line() {
   claim never uses write
 
-  line = @current?.word().line else 1
-  @typing = Typing { title: "Edit a line", targets: line_targets(@invoice), first: line - 1 }
+  forms.open(:correction("Edit a line", line_targets(@invoice), current_line() - 1))
 }
-
-pub fn stop_typing() { @typing = none }
 
 pub fn count_line() {
   claim never uses write
 
-  line = @current?.word().line else 1
-  opening = figures_sentence(line, @invoice)
-  announcer.read_aloud(opening)
-  @counting = LineForm { line, opening }
+  line = current_line()
+  forms.open(:count(line))
+  forms.tell(figures_sentence(line, @invoice))
 }
-
-pub fn stop_counting() { @counting = none }
 
 // She may not have waited to hear what her choice does, so its news has that too.
 pub fn count_as_chosen(settings: [Setting]) {
-  stop_counting()
+  forms.close()
   is_return = settings.all(setting => setting.choice is none)
   opening = if is_return { "Back to the page's reading." } else { "Set as you chose." }
   decide(
@@ -216,19 +204,16 @@ pub fn count_as_chosen(settings: [Setting]) {
 pub fn split_line() {
   claim never uses write
 
-  line = @current?.word().line else 1
-  opening = split_preview(first_movable, line, @invoice)
-  announcer.read_aloud(opening)
-  @splitting = LineForm { line, opening }
+  line = current_line()
+  forms.open(:split(line))
+  forms.tell(split_preview(first_movable, line, @invoice))
 }
-
-pub fn stop_splitting() { @splitting = none }
 
 // She may not have waited to hear what her split does, so its news has that too.
 pub fn split_at(gap: Change) {
   proved require only_breaks_a_line(gap)
 
-  stop_splitting()
+  forms.close()
   decide(
     split_verdict(gap, @invoice, @verdicts),
     "Split in two. {split_sentences(gap, @invoice).join(" ")}",
@@ -299,9 +284,7 @@ pub fn undo() {
 fn hear_other_tab() {
   claim never uses write
 
-  stop_typing()
-  stop_counting()
-  stop_splitting()
+  forms.close()
   @chosen = none
   if @review is none { return announcer.hush() }
   announcer.report("Another tab changed this review. {doubts_left()}", whole_brief())
