@@ -1,12 +1,5 @@
+import ./fixtures { doubts_in }
 import ./samples
-
-// Each doubt as its word, and then what each of its repairs would put.
-fn doubts_in(text: Str) -> List<Text> {
-  invoice = Invoice(text)
-  find_doubts(invoice).map(doubt => {
-    "{doubt.word().text}: {doubt.repairs(invoice).map(it => it.changes[0].to).join(" ")}"
-  })
-}
 
 expect doubts_in(samples.stationery) == [
   "1O5.00: 105.00",

@@ -1,8 +1,11 @@
 // What the tests of the rules share: ways to make an invoice, and to read back what's found in it.
 import ./choices { Choice, Kind, Place }
+import ./doubts { Doubt, find_doubts }
 import ./invoice { Invoice }
+import ./numbers { money }
 import ./reader { read_rows }
 import ./review { Review }
+import ./sums { Figure, Outcome }
 import ./words { read_lines }
 
 pub type Cents = Int where 1 <= it <= 500_000
@@ -22,3 +25,43 @@ pub fn invoice_of(review: Review) -> Invoice { Invoice(review.text(), review.cho
 pub fn with_choice(text: Str, line: Int, kind: Kind?, place: Place? = 1) -> Invoice {
   Invoice(text, Map.of([line], it => (it, Choice { kind, place })))
 }
+
+pub fn readings_of(doubt: Doubt) -> List<Text> { doubt.options().map(changes => changes[0].to) }
+
+pub fn signed_money(cents: Int) -> Text { money(cents).replace("minus ", "-") }
+
+pub fn outcomes_of(text: Str) -> List<Outcome> { Invoice(text).sums.map(sum => sum.outcome()) }
+
+// Each sum's name, and how it stands.
+pub fn named_outcomes(text: Str) -> List<(Text, Outcome)> {
+  Invoice(text).sums.map(sum => (sum.name, sum.outcome()))
+}
+
+// Each doubt as its word, and then what each of its repairs would put.
+pub fn doubts_in(text: Str) -> List<Text> {
+  invoice = Invoice(text)
+  find_doubts(invoice).map(doubt => {
+    "{doubt.word().text}: {doubt.repairs(invoice).map(it => it.changes[0].to).join(" ")}"
+  })
+}
+
+fn written(figure: Figure) -> Text {
+  "{if figure.is_negative { "-" } else { "" }}{figure.word.text}"
+}
+
+pub fn sums_in(lines: [Text]) -> List<Text> {
+  Invoice(lines.join("\n")).sums.map(sum => {
+    operator = if sum.formula is :addition(_) { " + " } else { " × " }
+    "{sum.name}: {sum.parts().map(written).join(operator)} = {written(sum.total)}"
+  })
+}
+
+// Words to draw a label from.
+pub type Vocabulary = Int where 0 <= it < vocabulary.size
+
+pub const vocabulary: List<Text> = [
+  "Work", "out", "Total", "Balance", "Amount", "paid", "Less", "Delivery", "Discount", "inc VAT",
+  "forward", "fwd", "over", "overseas",
+]
+
+pub type Wording = List<Vocabulary> where 1 <= it.size <= 4

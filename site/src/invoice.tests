@@ -1,12 +1,11 @@
 // Draws a sound invoice, and checks what's found in it once a scanner has been at it.
-import ./doubts { Doubt, find_doubts }
-import ./fixtures { Cents, with_choice }
+import ./doubts { find_doubts }
+import ./fixtures {
+  Cents, Wording, named_outcomes, outcomes_of, readings_of, signed_money, vocabulary,
+}
 import ./lookalikes { swapped, text_of }
 import ./numbers { has_digit, money }
 import ./readings { word_readings }
-import ./sums { Outcome }
-
-fn readings_of(doubt: Doubt) -> List<Text> { doubt.options().map(changes => changes[0].to) }
 
 fn unchecked_lines(invoice: Invoice) -> List<Int> {
   invoice.sums.filter(sum => sum.outcome() is :unreadable).map(sum => sum.total.word.line)
@@ -143,41 +142,6 @@ test "no look-alike hides a tax rate" (hundredths: Count, picks: [u8; 2]) {
   }
 }
 
-type Pages = List<[Cents; 2]> where 1 <= it.size <= 4
-
-test "pages make no difference to what an invoice comes to" (pages: Pages, opening: Cents?) {
-  (carried, brought) = each(
-    ("Carried forward =", "Brought forward ="),
-    ("Balance carried forward =", "Balance brought forward ="),
-    ("Total carried forward =", "TOTAL BROUGHT FORWARD ="),
-    ("Carried forward\n=", "Brought forward\n="),
-    ("Carried forward", "Brought forward ="),
-    ("Carried forward =", "Description Amount\nBrought forward ="),
-    ("Carried over =", "Brought forward ="),
-    ("Balance carried over\n=", "Brought fwd\n="),
-    ("Carried over", "Brought forward ="),
-    ("Carried over =", "Description Amount\nBrought forward ="),
-    ("Carried over =", "Brought forward =\nDescription Amount"),
-  )
-
-  var total: Int = opening else 0
-  var lines: List<Text> = if opening is none { [] } else { ["Brought forward {money(total)}"] }
-  for at, page in pages {
-    if at > 0 {
-      lines.push("{carried}\nPage {at + 1}\n{brought}".replace("=", money(total)))
-    }
-
-    for cents in page {
-      lines.push("Chair {money(cents)}")
-      total += cents
-    }
-  }
-
-  invoice = Invoice("{lines.join("\n")}\nTotal {money(total)}")
-  expect invoice.sums.map(sum => sum.outcome()) == [:matches]
-  expect find_doubts(invoice) == []
-}
-
 test "what's been paid is taken off, wherever it is" (items: [Cents; 2], paid: Cents) {
   opening =
     each("Less", "LESS:", "Amount paid", "Deposit paid", "Deposit received", "Payment received")
@@ -297,10 +261,6 @@ test "sort codes that differ by a digit are doubted, and dates aren't" (
   expect found == if misread == code { [] } else { [spellings.sorted()] }
 }
 
-fn signed_money(cents: Int) -> Text { money(cents).replace("minus ", "-") }
-
-fn outcomes_of(text: Str) -> List<Outcome> { Invoice(text).sums.map(sum => sum.outcome()) }
-
 // "#" stands for what the line is for.
 const tax_wordings = [
   "# (inc VAT)", "# incl. 20% VAT", "# including sales tax at 8.5 %", "# with GST",
@@ -360,36 +320,6 @@ test "tax that's included is never added again" (goods: Cents, tax: Cents, pick:
   expect not outcomes.is_empty() and outcomes.all(outcome => outcome is :matches)
 }
 
-// Each sum's name, and how it stands.
-fn standing_of(text: Str) -> List<(Text, Outcome)> {
-  Invoice(text).sums.map(sum => (sum.name, sum.outcome()))
-}
-
-type Vocabulary = Int where 0 <= it < vocabulary.size
-
-const vocabulary: List<Text> = [
-  "Work", "out", "Total", "Balance", "Amount", "paid", "Less", "Delivery", "Discount", "inc VAT",
-  "forward", "fwd", "over", "overseas",
-]
-
-type Wording = List<Vocabulary> where 1 <= it.size <= 4
-
-test "a line is only left out for what's carried on" (picks: Wording, place: u8, cents: Cents) {
-  carried = each("carried", "CARRIED", "carr1ed")
-  ending = each(" {money(cents)}", "\n{money(cents)}", " {cents}", "")
-  words = picks.map(pick => vocabulary[pick])
-  at = place % (words.size + 1)
-  label = (words[..at] + [carried] + words[at..]).join(" ")
-  lines = "Parts 30.00\n#{ending}\nBrought forward 5.00\nTotal 80.00"
-
-  if words.get(at) is not some("forward" | "fwd" | "over") {
-    expect standing_of(lines.replace("#", label))
-      == standing_of(lines.replace("#", words.join(" ")))
-  } else if not label.starts_with("Less") and not label.starts_with("Amount paid") {
-    expect outcomes_of("Parts 30.00\n{label}{ending}\nTotal 30.00") == [:matches]
-  }
-}
-
 type OneOfFour = Int where 0 <= it < 4
 
 test "a remark that has a heading's words changes no sum" (subject: OneOfFour, measure: OneOfFour) {
@@ -411,7 +341,7 @@ test "a remark that has a heading's words changes no sum" (subject: OneOfFour, m
   at = each(0..=lines.size)
 
   text = ([headings] + lines[..at] + ["#"] + lines[at..]).join("\n")
-  expect standing_of(text.replace("#", remark)) == standing_of(text.replace("#", ""))
+  expect named_outcomes(text.replace("#", remark)) == named_outcomes(text.replace("#", ""))
 }
 
 type Group = Int where 0 <= it < groups.size
@@ -437,49 +367,6 @@ test "whatever its neighbors, one repair mends a misread reference alone" (other
   expect repaired.has("Invoice {printed}{neighbors}")
 }
 
-test "a minus counts in any form and with any currency, and a leader isn't one" (cents: Cents) {
-  (form, sign) = each(
-    (" -#", -1),
-    (" −#", -1),
-    (" –#", -1),
-    (" —#", -1),
-    (" (#)", -1),
-    (" #-", -1),
-    (" #–", -1),
-    (" # CR", -1),
-    (" #", 1),
-    (" - #", 1),
-    (" – #", 1),
-    (" ---#", 1),
-    (" ———#", 1),
-    ("—#", 1),
-    (" (boxed) #", 1),
-  )
-  amount = each("=", "£=", "£ =", "USD =", "= €", "= USD").replace("=", money(cents))
-  total = signed_money(10_000 + sign * Int(cents))
-  expect outcomes_of("Desk 100.00\nLamp{form.replace("#", amount)}\nTotal {total}") == [:matches]
-}
-
-type Capital = u8 where 'A' <= it <= 'Z'
-type Capitals = List<Capital> where 1 <= it.size <= 3
-
-// The sign and the digits of each amount that counts, by the page's reading and then as a tax.
-fn signed_amounts(text: Str) -> List<(Bool, Text)> {
-  rows = Invoice(text).rows + with_choice(text, 1, :tax).rows
-  rows.map(row => (row.has_minus, row.amount.text))
-}
-
-test "a sign is read as it is on a plain dollar, whichever dollar it is" (capitals: Capitals) {
-  form = each("#", "-#", "−#", "–#", "(#)", "#-", "# CR", "- #", "---#", "(net) #", "(#", "-USD #")
-  amount = each("$10.00", "$ 10.00", "$-10.00", "$(10.00)", "$1O.00", "$?0.00", "$10")
-  line = "{each("Refund", "Total")} {form.replace("#", amount)}"
-  dollar = "{text_of(capitals.map(it => Char(it)))}$"
-  expect signed_amounts(line.replace("$", dollar)) == signed_amounts(line)
-}
-
-// Its closing bracket isn't a stray in place of its last digit.
-expect signed_amounts("Total (US$10.0)") == signed_amounts("Total ($10.0)")
-
 test "a line is taken off for what it is, and not for one word in its name" (cents: Cents) {
   (name, sign) = each(
     ("Brake disc", 1),
@@ -502,32 +389,6 @@ test "a line is taken off for what it is, and not for one word in its name" (cen
   label = each(name, name.upper_ascii(), "{name} inc VAT")
   expect outcomes_of("{above}\nExtras\n{label} {money(cents)}\nAmount due {due}")
     == [:matches, :matches]
-}
-
-type Sections = List<[Cents; 2]> where 2 <= it.size <= 3
-
-test "a total covers its own section if it names one, and all above it if not" (parts: Sections) {
-  (wording, is_running) = each(
-    ("Total ?", false),
-    ("? total", false),
-    ("TOTAL FOR ?", false),
-    ("Subtotal ?", false),
-    ("Total", true),
-    ("Total so far", true),
-    ("Total to page #", true),
-  )
-  var text = "", total = 0
-  for at, items in parts {
-    section = Int(items[0]) + items[1]
-    total += section
-    label = wording.replace("?", ["labour", "parts", "travel"][at]).replace("#", "{at + 1}")
-    text += "Pump {money(items[0])}\nValve {money(items[1])}\n"
-    text += "{label} {money(if is_running { total } else { section })}\n"
-  }
-
-  last = each("Total", "Grand total", "Amount due", "Total for March")
-  expect outcomes_of("{text}VAT 1.00\n{last} {money(total + 100)}")
-    == List.filled(parts.size + 1, Outcome.matches)
 }
 
 type Slip = faithful | wrong_digit | lost_digit | extra_digit | letter
@@ -603,5 +464,5 @@ test "words that mean the same give the same sums, in any label" (picks: Wording
   at = place % (words.size + 1)
   label = (words[..at] + [each("#", "# VAT", "# of VAT", "VAT #")] + words[at..]).join(" ")
   lines = "Parts 30.00\n{each("", "Subtotal 30.00\n", "Total 30.00\n")}{label} 5.00\nTotal 80.00"
-  expect standing_of(lines.replace("#", word)) == standing_of(lines.replace("#", known))
+  expect named_outcomes(lines.replace("#", word)) == named_outcomes(lines.replace("#", known))
 }

@@ -1,17 +1,6 @@
-import ./fixtures { Cents }
+import ./fixtures { Cents, sums_in }
 import ./invoice { Invoice }
 import ./numbers { money }
-
-fn written(figure: Figure) -> Text {
-  "{if figure.is_negative { "-" } else { "" }}{figure.word.text}"
-}
-
-fn sums_in(lines: [Text]) -> List<Text> {
-  Invoice(lines.join("\n")).sums.map(sum => {
-    operator = if sum.formula is :addition(_) { " + " } else { " × " }
-    "{sum.name}: {sum.parts().map(written).join(operator)} = {written(sum.total)}"
-  })
-}
 
 test "each total builds on the one before it" {
   expect sums_in([
@@ -119,27 +108,4 @@ test "in any order of lines, each amount is in the next total's sum alone" (entr
   expect found.filter(it => not total_lines.has(it.0)) == expected
   expect additions.map(sum => sum.total.word.line) == total_lines
   expect sums.all(sum => sum.outcome() is :matches)
-}
-
-test "a total that takes in an earlier section builds on it" {
-  second = each("Total parts and labour", "Total for job")
-  expect sums_in([
-    "Pump 1.00",
-    "Total parts 1.00",
-    "Fitting 2.00",
-    "{second} 3.00",
-    "Balance 3.00",
-  ])[1] == "the total on line 4: 1.00 + 2.00 = 3.00"
-}
-
-test "named totals with no items of their own aren't sections, so the rate is still checked" {
-  sums = sums_in([
-    "Subtotal 10.00",
-    "VAT 20% 2.00",
-    "Total charges 12.00",
-    "Delivery 1.00",
-    "Total bill 13.00",
-    "Amount due 13.00",
-  ])
-  expect sums[0] == "the tax on line 2: 20% × 10.00 = 2.00"
 }

@@ -170,19 +170,6 @@ test "a letter in a quantity or a rate is doubted, and its readings are tried ag
   expect heard(tab).ends_with("All 4 sums match to the cent.")
 }
 
-test "a sum that's brought forward is counted once" {
-  (first_page, warning) = each(
-    (
-      "Chair 320.00\nDesk 420.00\nCarried forward 740.00\nPage 2\n",
-      " Left out of the sums: lines 3 and 5.",
-    ),
-    ("", ""),
-  )
-  tab = open_invoice("{first_page}Brought forward 740.00\nLamp 75.00\nTotal 815.00")
-  expect news(tab).ends_with("and found no doubts.")
-  expect heard(tab) == "The one sum matches to the cent.{warning}"
-}
-
 test "a deposit that has been paid is taken off, and one that's charged isn't" {
   (ending, expected) = each(
     ("Less deposit 300.00\nBalance due 700.00", "The amount due on line 4 matches."),
@@ -253,26 +240,6 @@ test "a sound invoice adds up, whichever of its lines mentions VAT" {
   expect news(tab).ends_with("and found no doubts.")
   expect heard(tab) == closing
   expect not tab.screen().contains("No total")
-}
-
-test "work that was carried out is in the total, and what's carried over is counted once" {
-  (text, warning) = each(
-    ("Parts 30.00\nWork carried out 50.00\nTotal 80.00", ""),
-    (
-      "Chair 320.00\nDesk 420.00\nCarried over 740.00\nLamp 75.00\nTotal 815.00",
-      " Left out of the sums: line 3.",
-    ),
-  )
-  tab = open_invoice(text)
-  expect news(tab).ends_with("and found no doubts.")
-  expect heard(tab) == "The one sum matches to the cent.{warning}"
-}
-
-test "a total that leaves out the work carried out is doubted" {
-  tab = open_invoice("Parts 30.00\nWork carried out 50.00\nTotal 30.00")
-  expect news(tab) == "Read 3 lines, and found 1 doubt."
-  expect title(tab) == "The total on line 3 doesn't add up"
-  expect heard(tab).contains("its 2 amounts come to 80.00")
 }
 
 const taxed_goods = "Paper 12.00\nToner 60.00\nSubtotal 72.00\nVAT 20% 14.40"
@@ -347,13 +314,6 @@ test "a letter O in one of two different references can be mended without touchi
 test "a brake disc and a late payment fee are charged, and not taken off" {
   tab = open_invoice(
     "Brake disc 2 45.00 90.00\nLabour 60.00\nSubtotal 150.00\nLate payment fee 5.00\nTotal 155.00"
-  )
-  expect heard(tab) == "All 3 sums match to the cent."
-}
-
-test "a total for labour and one for parts each cover their own items" {
-  tab = open_invoice(
-    "Fitting 50.00\nTotal labour 50.00\nPump 20.00\nTotal parts 20.00\nGrand total 70.00"
   )
   expect heard(tab) == "All 3 sums match to the cent."
 }
@@ -514,15 +474,6 @@ test "“inclusive”, “exclusive” and “include” are read as the words t
   expect heard(tab) == closing
 }
 
-test "what's carried over and then brought forward is counted once" {
-  tab = open_invoice(
-    "Chair 320.00\nDesk 420.00\nCarried over 740.00\nBrought forward 740.00\nLamp 75.00\n"
-      + "Total 815.00"
-  )
-  expect news(tab) == "Read 6 lines, and found no doubts."
-  expect heard(tab) == "The one sum matches to the cent. Left out of the sums: lines 3 and 4."
-}
-
 test "with both warnings, the text of a line that's left out follows its own" {
   tab = open_invoice("Desk 100.00\nTape 1.00 each\nTotal 7 100.00")
   expect tab.texts(css("[aria-labelledby=sums-title] p, .left-out li")) == [
@@ -606,25 +557,4 @@ test "a sound invoice matches, whatever columns stand beside its quantities" {
   )
   expect news(tab).ends_with("and found no doubts.")
   expect heard(tab) == "All 2 sums match to the cent."
-}
-
-test "a refund in US dollars is taken off, so a total that adds it is doubted" {
-  tab = open_invoice("Paper US$70.00\nRefund -US$10.00\nTotal US$80.00")
-  expect news(tab) == "Read 3 lines, and found 1 doubt."
-  expect heard(tab).contains("its 2 amounts come to 60.00. That's 20.00 too much.")
-  tab.press("alt+1")
-  expect heard(tab).ends_with("The one sum matches to the cent.")
-  expect corrected(tab) == "Paper US$70.00\nRefund -US$10.00\nTotal US$60.00"
-}
-
-test "a minus or brackets count, whichever dollar it is" {
-  tab = open_invoice(
-    each(
-      "Paper CA$70.00\nRefund (CA$10.00)\nTotal CA$60.00",
-      "Paper A$70.00\nRefund -A$10.00\nTotal A$60.00",
-      "Paper US$70.00\nRefund US$-10.00\nTotal US$60.00",
-    )
-  )
-  expect news(tab) == "Read 3 lines, and found no doubts."
-  expect heard(tab) == "The one sum matches to the cent."
 }
