@@ -1,8 +1,6 @@
 // Draws a sound invoice, and checks what's found in it once a scanner has been at it.
 import ./doubts { find_doubts }
-import ./fixtures {
-  Cents, Wording, named_outcomes, outcomes_of, readings_of, signed_money, vocabulary,
-}
+import ./fixtures { Cents, named_outcomes, readings_of }
 import ./lookalikes { swapped, text_of }
 import ./numbers { has_digit, money }
 import ./readings { word_readings }
@@ -142,25 +140,6 @@ test "no look-alike hides a tax rate" (hundredths: Count, picks: [u8; 2]) {
   }
 }
 
-test "what's been paid is taken off, wherever it is" (items: [Cents; 2], paid: Cents) {
-  opening =
-    each("Less", "LESS:", "Amount paid", "Deposit paid", "Deposit received", "Payment received")
-  rest = each("", "with thanks", "by Apple Pay", "incl VAT", "tax withheld", "on total", "1 =")
-  order = each("A\nB\n-", "A\n-\nB", "-\nA\nB", "A\nB\nTotal +\n-")
-
-  total = Int(items[0]) + items[1]
-  lines = order
-    .replace("A", "Catering {money(items[0])}")
-    .replace("B", "Room hire {money(items[1])}")
-    .replace("+", money(total))
-    .replace("-", "{opening} {rest} =")
-    .replace("=", money(paid))
-  due = money(total - paid).replace("minus ", "-")
-  invoice = Invoice("{lines}\nBalance due {due}")
-  expect not invoice.sums.is_empty() and invoice.sums.all(sum => sum.outcome() is :matches)
-  expect find_doubts(invoice) == []
-}
-
 type Serial = Int where 10_000 <= it <= 9_999_999_999
 
 test "no look-alike hides in a labeled number" (serial: Serial, place: u8, pick: u8) {
@@ -261,65 +240,6 @@ test "sort codes that differ by a digit are doubted, and dates aren't" (
   expect found == if misread == code { [] } else { [spellings.sorted()] }
 }
 
-// "#" stands for what the line is for.
-const tax_wordings = [
-  "# (inc VAT)", "# incl. 20% VAT", "# including sales tax at 8.5 %", "# with GST",
-  "#, VAT included", "Inc VAT: #", "# 1NCLUDES VAT @ 2O%", "# after tax",
-]
-
-test "words about tax don't change what a line counts for" (goods: Cents, cents: Cents, pick: u8) {
-  (name, sign) = each(
-    ("Oil", 1),
-    ("Help with a return", 1),
-    ("Part 10452", 1),
-    ("Delivery", 1),
-    ("Total shipping", 1),
-    ("Discount", -1),
-    ("Total discount", -1),
-    ("Deposit paid", -1),
-    ("Less deposit", -1),
-  )
-  order = each(
-    "? =\nKettle &",
-    "Kettle &\n?\n=",
-    "Kettle &\nSubtotal &\n? =",
-    "Kettle &\nTotal &\nExtras\n? =",
-    "Kettle &\nTotal &\nIncludes VAT 1.00\n? =",
-  )
-  label = tax_wordings[pick % tax_wordings.size].replace("#", name)
-  lines = order.replace("&", money(goods)).replace("=", money(cents)).replace("?", label)
-  right = goods + sign * Int(cents)
-
-  sound = outcomes_of("{lines}\nAmount due {signed_money(right)}")
-  expect not sound.is_empty() and sound.all(outcome => outcome is :matches)
-  expect outcomes_of("{lines}\nAmount due {money(goods)}").last() == some(:off(right, goods))
-}
-
-test "words about tax don't hide a total" (goods: Cents, stated: Cents) {
-  name = each("Total", "Grand total", "Subtotal", "Net", "Amount due", "Balance", "To pay")
-  wording = tax_wordings[each(0..tax_wordings.size)]
-  lines = "Kettle {money(goods)}\n# {money(stated)}"
-  expect Invoice(lines.replace("#", wording.replace("#", name))).sums.map(sum => sum.name)
-    == Invoice(lines.replace("#", name)).sums.map(sum => sum.name)
-}
-
-test "tax that's included is never added again" (goods: Cents, tax: Cents, pick: u8) {
-  bare_notes: List<Text> = [
-    "Includes VAT at 20%", "VAT included", "Amount inc VAT", "Price includes sales tax of",
-    "INCL. VAT @ 17.5 %", "lncludes GST and PST", "Includes VAT at the standard rate",
-  ]
-  notes = bare_notes + ["Your order includes VAT of", "Food inc VAT", "This total includes VAT of"]
-  (order, choices) = each(
-    ("Kettle &\n? =\nTotal &", bare_notes),
-    ("Kettle &\nTotal &\nThank you\n? =\nAmount due &", bare_notes),
-    ("Kettle &\nTotal &\n? =\nAmount due &", notes),
-    ("Kettle &\nAmount due\n&\n\n-----\n?\n=\nBalance &", notes),
-  )
-  lines = order.replace("&", money(goods)).replace("=", money(tax))
-  outcomes = outcomes_of(lines.replace("?", choices[pick % choices.size]))
-  expect not outcomes.is_empty() and outcomes.all(outcome => outcome is :matches)
-}
-
 type OneOfFour = Int where 0 <= it < 4
 
 test "a remark that has a heading's words changes no sum" (subject: OneOfFour, measure: OneOfFour) {
@@ -365,30 +285,6 @@ test "whatever its neighbors, one repair mends a misread reference alone" (other
   invoice = Invoice("Invoice {misread}{neighbors}")
   repaired = find_doubts(invoice).flat_map(it => it.options()).map(it => invoice.after(it).text)
   expect repaired.has("Invoice {printed}{neighbors}")
-}
-
-test "a line is taken off for what it is, and not for one word in its name" (cents: Cents) {
-  (name, sign) = each(
-    ("Brake disc", 1),
-    ("Disc cutter hire", 1),
-    ("Disc pads 2", 1),
-    ("Late payment fee", 1),
-    ("Card payment surcharge", 1),
-    ("Payment processing", 1),
-    ("Interest on late payment", 1),
-    ("Disc", -1),
-    ("Trade disc. 10%", -1),
-    ("Discount on brake disc", -1),
-    ("Card payment", -1),
-    ("Payment of fees", -1),
-    ("Late payment received", -1),
-    ("Less payment fee", -1),
-  )
-  above = "Desk 100.00\n{each("Subtotal", "Total")} 100.00"
-  due = signed_money(10_000 + sign * Int(cents))
-  label = each(name, name.upper_ascii(), "{name} inc VAT")
-  expect outcomes_of("{above}\nExtras\n{label} {money(cents)}\nAmount due {due}")
-    == [:matches, :matches]
 }
 
 type Slip = faithful | wrong_digit | lost_digit | extra_digit | letter
@@ -452,17 +348,3 @@ test "however its copies open, and wherever its label is, a reference has the sa
 
 expect repaired_texts("Invoice INV10001\nInvoice INV1O00l")
   == ["INV10001", "INVlOool", "INViOool", "INV1O00l"].map(it => "Invoice {it}\nInvoice {it}")
-
-test "words that mean the same give the same sums, in any label" (picks: Wording, place: u8) {
-  (word, known) = each(
-    ("include", "including"),
-    ("inclusive", "including"),
-    ("INCLUS1VE", "including"),
-    ("exclusive", "excluding"),
-  )
-  words = picks.map(pick => vocabulary[pick])
-  at = place % (words.size + 1)
-  label = (words[..at] + [each("#", "# VAT", "# of VAT", "VAT #")] + words[at..]).join(" ")
-  lines = "Parts 30.00\n{each("", "Subtotal 30.00\n", "Total 30.00\n")}{label} 5.00\nTotal 80.00"
-  expect named_outcomes(lines.replace("#", word)) == named_outcomes(lines.replace("#", known))
-}

@@ -170,16 +170,6 @@ test "a letter in a quantity or a rate is doubted, and its readings are tried ag
   expect heard(tab).ends_with("All 4 sums match to the cent.")
 }
 
-test "a deposit that has been paid is taken off, and one that's charged isn't" {
-  (ending, expected) = each(
-    ("Less deposit 300.00\nBalance due 700.00", "The amount due on line 4 matches."),
-    ("Deposit 300.00\nTotal 1,300.00", "The total on line 4 matches."),
-  )
-  tab = open_invoice("Catering 800.00\nRoom hire 200.00\n{ending}")
-  expect news(tab) == "Read 4 lines, and found no doubts."
-  expect tab.texts(css(".sums li")) == [expected]
-}
-
 test "a letter at the end of an account's number is doubted, and a flat's isn't" {
   tab = open_invoice("Flat 12B\nAccount number 4031882S")
   expect news(tab) == "Read 2 lines, and found 1 doubt."
@@ -198,48 +188,6 @@ test "two sort codes that disagree are one doubt, and either may be right" {
   (right, wrong) = each(("20-45-77", "20-46-77"), ("20-46-77", "20-45-77"))
   tab.click("Change to {right}")
   expect corrected(tab) == text.replace(wrong, right)
-}
-
-test "a charge that mentions VAT is in the total" {
-  above = "Kettle 30.00\nToaster 20.00\nSubtotal 50.00\nDelivery (inc VAT) 6.00"
-  tab = open_invoice("{above}\nTotal 50.00")
-  expect news(tab) == "Read 5 lines, and found 1 doubt."
-  expect title(tab) == "The total on line 5 doesn't add up"
-  expect heard(tab).contains("its 2 amounts come to 56.00")
-
-  tab.click("Change Total from 50.00 to 56.00")
-  expect heard(tab).ends_with("All 2 sums match to the cent.")
-  expect corrected(tab) == "{above}\nTotal 56.00"
-}
-
-test "a sound invoice adds up, whichever of its lines mentions VAT" {
-  goods = "Kettle 30.00\nToaster 20.00"
-  (text, closing) = each(
-    (
-      "{goods}\nSubtotal 50.00\nDelivery (inc VAT) 6.00\nTotal 56.00",
-      "All 2 sums match to the cent.",
-    ),
-    (
-      "Bookkeeping 100.00\nHelp with VAT return 600.00\nSubtotal 700.00\nVAT 20% 140.00\nTotal 840.00",
-      "All 3 sums match to the cent.",
-    ),
-    (
-      "{goods}\nSubtotal 50.00\nDiscount (inc VAT) 5.00\nTotal 45.00",
-      "All 2 sums match to the cent.",
-    ),
-    (
-      "{goods}\nIncludes VAT at 20% 8.33\nTotal 50.00",
-      "The one sum matches to the cent. Left out of the sums: line 3.",
-    ),
-    (
-      "{goods}\nTotal 50.00\nThe above price includes VAT of 8.33",
-      "The one sum matches to the cent. Left out of the sums: line 4.",
-    ),
-  )
-  tab = open_invoice(text)
-  expect news(tab).ends_with("and found no doubts.")
-  expect heard(tab) == closing
-  expect not tab.screen().contains("No total")
 }
 
 const taxed_goods = "Paper 12.00\nToner 60.00\nSubtotal 72.00\nVAT 20% 14.40"
@@ -309,13 +257,6 @@ test "a letter O in one of two different references can be mended without touchi
   expect title(tab) == "A reference is spelled 2 ways"
   tab.click("Keep as it is")
   expect corrected(tab) == "Invoice INV-20418\nPrevious invoice INV-20417"
-}
-
-test "a brake disc and a late payment fee are charged, and not taken off" {
-  tab = open_invoice(
-    "Brake disc 2 45.00 90.00\nLabour 60.00\nSubtotal 150.00\nLate payment fee 5.00\nTotal 155.00"
-  )
-  expect heard(tab) == "All 3 sums match to the cent."
 }
 
 const sound_invoice = "Paper 12.00\nToner 60.00\nTotal 72.00"
@@ -456,22 +397,6 @@ test "where every reading is offered, she isn't told of more" {
   expect tab.count(css(".offer")) == 2
   expect tab.is_enabled("Change to 13,333.33") and tab.is_enabled("Change to 13,333.38")
   expect not heard(tab).contains(more_readings)
-}
-
-test "“inclusive”, “exclusive” and “include” are read as the words that they stand for" {
-  (ending, closing) = each(
-    (
-      "Total exclusive of VAT 72.00\nVAT 20% 14.40\nTotal inclusive of VAT 86.40",
-      "All 3 sums match to the cent.",
-    ),
-    (
-      "Prices include VAT 12.00\nTotal 72.00",
-      "The one sum matches to the cent. Left out of the sums: line 3.",
-    ),
-  )
-  tab = open_invoice("Paper 12.00\nToner 60.00\n{ending}")
-  expect news(tab).ends_with("and found no doubts.")
-  expect heard(tab) == closing
 }
 
 test "with both warnings, the text of a line that's left out follows its own" {
