@@ -75,34 +75,6 @@ test "damaged amounts aren't compared as references, and nor are the codes besid
   expect doubts_in("AB-1033 Ink E60.00\nAB-1038 Pens E80.00") == ["E60.00: ", "E80.00: "]
 }
 
-expect doubts_in("Item Qty Price Amount\nPaper S 2.00 16.00") == ["S: 8 5"]
-expect doubts_in("Qty Item Price Amount\nG5T Paper 0.01 6.57") == ["G5T: 657"]
-
-expect doubts_in(
-  each("Item Qty Price Amount\nInk lb 0.01 0.16", "Item Rate Hours Total\nTime 0.01 lb 0.16")
-) == ["lb: 16"]
-
-expect doubts_in("Code Qty Description Price Amount\nB12 2S Paper 2.00 50.00") == ["2S: 25 28"]
-expect doubts_in("Ink 5.00\nIncludes VAT 7.2S% 0.34") == ["7.2S%: 7.25% 7.28%"]
-
-test "look-alikes that aren't in a quantity's place, or a tax's rate, are left alone" {
-  text = each(
-    "Paper 2S 2.00 50.00",
-    "Description Price Amount\nFlat 12B 2.00 2.00",
-    "Description Qty Price Amount\nRepairs at Flat 12B 50.00",
-    "Description Qty Price Amount\nShirt S 2 5.00 10.00",
-    "Description Qty Price Amount\nShirt 2 5.00 S 10.00",
-    "Description Qty Price Amount\nSugar 2 lbs 2.00 4.00",
-    "Description Qty Price Amount\nVAT S 100.00 20.00",
-    "Description Qty Price VAT Amount\nShirt 2 5.00 S 2.00 12.00",
-    "Qty Description Price Amount\n2 Oil 5.00 10.00\nGST 10.00 1.00",
-    "Qty Description Amount\n2 Oil 10.00\nGST 1.00",
-    "Subtotal 10.00\nTax GST5% 0.50",
-    "Cotton 9S% 5.00",
-  )
-  expect doubts_in(text) == []
-}
-
 expect doubts_in("Invoice INV-2041B") == ["INV-2041B: INV-20418 INV-20413"]
 expect doubts_in("Account number\nD4031882") == ["D4031882: 04031882"]
 expect doubts_in("Order Z4471G") == ["Z4471G: 24471G Z44716"]

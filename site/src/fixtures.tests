@@ -2,6 +2,7 @@
 import ./choices { Choice, Kind, Place }
 import ./doubts { Doubt, find_doubts }
 import ./invoice { Invoice }
+import ./lookalikes { swapped }
 import ./numbers { money }
 import ./reader { read_rows }
 import ./review { Review }
@@ -65,3 +66,21 @@ pub const vocabulary: List<Text> = [
 ]
 
 pub type Wording = List<Vocabulary> where 1 <= it.size <= 4
+
+// Each letter, and a digit that it may be.
+pub const misreads = "O0 o0 D0 Q0 I1 l1 i1 Z2 z2 S5 S8 s5 G6 b6 T7 B8 B3 g9 q9".split_text(" ")
+
+// The number with a letter for each of its digits that one of the picks falls on.
+pub fn with_letters(number: Str, picks: [u8]) -> Text {
+  var misread: Text = number
+  for pick in picks {
+    at = pick % number.size
+    pairs = misreads.filter(pair => pair[1] == number[at])
+    if pairs.is_empty() { continue }
+    misread = swapped(misread, at, pairs[pick / number.size % pairs.size].char_list()[0])
+  }
+
+  misread
+}
+
+pub type Count = Int where 1 <= it <= 999

@@ -1,4 +1,6 @@
-import ./fixtures { rows_in }
+import test_tabs
+import ./fixtures { named_outcomes, rows_in }
+import ./helpers { heard, open_invoice, title }
 import ./reader { read_rows }
 import ./words { read_lines }
 
@@ -97,4 +99,40 @@ test "nothing is multiplied where the quantity's place can't be told" {
     ("Description Qty List price Net price", "Paper 7 5.00 4.25"),
   )
   expect product_under(headings, line) == ""
+}
+
+type OneOfFour = Int where 0 <= it < 4
+
+test "a remark that has a heading's words changes no sum" (subject: OneOfFour, measure: OneOfFour) {
+  wording = each(
+    "? charged at the usual #",
+    "Fixed # ?",
+    "Ask about our ? #",
+    "# ? 14",
+    "Total ?",
+    "? # agreed",
+  )
+  remark = wording
+    .replace("?", ["service", "hours", "product", "quantity"][subject])
+    .replace("#", ["rate", "price", "cost", "total"][measure])
+  headings = each("Acme", "Description Qty Price Amount")
+  lines: List<Text> = [
+    "Ink 2 1.00 3.00", "Pens 3 2.00 7.00", "Subtotal 11.00", "Tape 1 4.00 5.00", "Total 17.00",
+  ]
+  at = each(0..=lines.size)
+
+  text = ([headings] + lines[..at] + ["#"] + lines[at..]).join("\n")
+  expect named_outcomes(text.replace("#", remark)) == named_outcomes(text.replace("#", ""))
+}
+
+test "a count of hours isn't taken for headings, so the items above it are checked" with test_tabs {
+  tab = open_invoice("Design 300.00\nBuild 400.00\nTotal hours 14\nSubtotal 900.00\nTotal 900.00")
+  expect title(tab) == "The subtotal on line 4 doesn't add up"
+  expect heard(tab).contains("its 2 amounts come to 700.00")
+}
+
+test "a remark among the items doesn't stop the next from being multiplied" with test_tabs {
+  above = "Description Qty Price Amount\nCallout 1 50.00 50.00\nService charged at hourly rate"
+  tab = open_invoice("{above}\nLabour 7 50.00 100.00\nTotal 150.00")
+  expect title(tab) == "The amount on line 4 doesn't add up"
 }

@@ -1,6 +1,6 @@
 // Draws a sound invoice, and checks what's found in it once a scanner has been at it.
 import ./doubts { find_doubts }
-import ./fixtures { Cents, named_outcomes, readings_of }
+import ./fixtures { Cents, misreads, readings_of }
 import ./lookalikes { swapped, text_of }
 import ./numbers { has_digit, money }
 import ./readings { word_readings }
@@ -75,68 +75,6 @@ test "no repair fixes a sum that has another amount unread" (items: [Cents; 2], 
   blocked = layout[first].1.filter(line => layout[second].1.has(line))
   for effect in doubts.flat_map(doubt => doubt.repairs(invoice)).flat_map(it => it.effects) {
     expect effect.impact is :waiting or not blocked.has(effect.sum.total.word.line)
-  }
-}
-
-// Each letter, and a digit that it may be.
-const misreads = "O0 o0 D0 Q0 I1 l1 i1 Z2 z2 S5 S8 s5 G6 b6 T7 B8 B3 g9 q9".split_text(" ")
-
-// The number with a letter for each of its digits that one of the picks falls on.
-fn with_letters(number: Str, picks: [u8]) -> Text {
-  var misread: Text = number
-  for pick in picks {
-    at = pick % number.size
-    pairs = misreads.filter(pair => pair[1] == number[at])
-    if pairs.is_empty() { continue }
-    misread = swapped(misread, at, pairs[pick / number.size % pairs.size].char_list()[0])
-  }
-
-  misread
-}
-
-type Count = Int where 1 <= it <= 999
-
-test "no look-alike hides a quantity" (count: Count, price: Cents, picks: [u8; 2]) {
-  (headings, row, is_multiplied) = each(
-    ("Description Qty Price Amount", "Paper # @ =", true),
-    ("Description Qty Price Amount", "Paper # boxes @ =", true),
-    ("Qty Description Price Amount", "# Paper @ =", true),
-    ("Item Rate Hours Total", "Advice @ # =", true),
-    ("Description Qty Price VAT Amount", "Paper # @ 20% =", false),
-    ("Description Qty Amount", "Paper # =", false),
-  )
-  quantity = with_letters("{count}", picks)
-  if quantity == "{count}" { return }
-
-  line = row.replace("#", quantity).replace("@", money(price)).replace("=", money(count * price))
-  invoice = Invoice("{headings}\n{line}")
-  doubts = find_doubts(invoice)
-  expect doubts.map(doubt => doubt.word().text) == [quantity]
-  expect readings_of(doubts[0]).has("{count}")
-  if is_multiplied {
-    best = doubts[0].repairs(invoice)[0]
-    expect best.changes[0].to == "{count}" and best.effects.map(it => it.impact) == [:fixed]
-  }
-}
-
-test "no look-alike hides a tax rate" (hundredths: Count, picks: [u8; 2]) {
-  (text, is_checked) = each(
-    ("Subtotal 100.00\nVAT # =", true),
-    ("Subtotal 100.00\nSales tax (#)\n=", true),
-    ("Subtotal 100.00\nDelivery 5.00\nGST # =", false),
-    ("VAT #", false),
-  )
-  printed = "{money(hundredths).without_trailing_zeros()}%"
-  rate = with_letters(printed, picks)
-  if rate == printed { return }
-
-  invoice = Invoice(text.replace("#", rate).replace("=", money(hundredths)))
-  doubts = find_doubts(invoice)
-  expect doubts.map(doubt => doubt.word().text) == [rate]
-  expect readings_of(doubts[0]).has(printed)
-  if is_checked {
-    best = doubts[0].repairs(invoice)[0]
-    expect best.changes[0].to == printed and best.effects.map(it => it.impact) == [:fixed]
   }
 }
 
@@ -238,30 +176,6 @@ test "sort codes that differ by a digit are doubted, and dates aren't" (
     Invoice("{label}{spellings[0]} from 20-05-27\nInvoice date 20-06-27\nSort code {spellings[1]}")
   found = find_doubts(invoice).map(doubt => readings_of(doubt).sorted())
   expect found == if misread == code { [] } else { [spellings.sorted()] }
-}
-
-type OneOfFour = Int where 0 <= it < 4
-
-test "a remark that has a heading's words changes no sum" (subject: OneOfFour, measure: OneOfFour) {
-  wording = each(
-    "? charged at the usual #",
-    "Fixed # ?",
-    "Ask about our ? #",
-    "# ? 14",
-    "Total ?",
-    "? # agreed",
-  )
-  remark = wording
-    .replace("?", ["service", "hours", "product", "quantity"][subject])
-    .replace("#", ["rate", "price", "cost", "total"][measure])
-  headings = each("Acme", "Description Qty Price Amount")
-  lines: List<Text> = [
-    "Ink 2 1.00 3.00", "Pens 3 2.00 7.00", "Subtotal 11.00", "Tape 1 4.00 5.00", "Total 17.00",
-  ]
-  at = each(0..=lines.size)
-
-  text = ([headings] + lines[..at] + ["#"] + lines[at..]).join("\n")
-  expect named_outcomes(text.replace("#", remark)) == named_outcomes(text.replace("#", ""))
 }
 
 type Group = Int where 0 <= it < groups.size

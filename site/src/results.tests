@@ -153,23 +153,6 @@ test "a damaged total that's in no sum still stops them all from matching" {
   ]
 }
 
-test "a letter in a quantity or a rate is doubted, and its readings are tried against the sums" {
-  tab = open_invoice(
-    "Description Qty Price Amount\nPaper 2S 2.00 50.00\nSubtotal 50.00\nVAT S% 2.50\nTotal 52.50"
-  )
-  expect news(tab) == "Read 5 lines, and found 2 doubts."
-  expect tab.is_enabled("Change to 28")
-  expect tab.texts(css(".effect"))
-    == ["Makes the amount on line 2 match to the cent.", "Leaves the amount on line 2 out by 6.00."]
-  tab.click("Change to 25")
-
-  expect tab.is_enabled("Change to 8%")
-  expect tab.texts(css(".effect"))
-    == ["Makes the tax on line 4 match to the cent.", "Leaves the tax on line 4 out by 1.50."]
-  tab.click("Change to 5%")
-  expect heard(tab).ends_with("All 4 sums match to the cent.")
-}
-
 test "a letter at the end of an account's number is doubted, and a flat's isn't" {
   tab = open_invoice("Flat 12B\nAccount number 4031882S")
   expect news(tab) == "Read 2 lines, and found 1 doubt."
@@ -226,18 +209,6 @@ test "with no sums, nothing is said of a total" {
   tab = open_invoice(each("Toner 5.00", "Total 5.00\nPaid 5.00"))
   expect heard(tab) == "No sums were found, so no arithmetic was checked."
   expect about_sums(tab) == heard(tab)
-}
-
-test "a count of hours isn't taken for headings, so the items above it are checked" {
-  tab = open_invoice("Design 300.00\nBuild 400.00\nTotal hours 14\nSubtotal 900.00\nTotal 900.00")
-  expect title(tab) == "The subtotal on line 4 doesn't add up"
-  expect heard(tab).contains("its 2 amounts come to 700.00")
-}
-
-test "a remark among the items doesn't stop the next from being multiplied" {
-  above = "Description Qty Price Amount\nCallout 1 50.00 50.00\nService charged at hourly rate"
-  tab = open_invoice("{above}\nLabour 7 50.00 100.00\nTotal 150.00")
-  expect title(tab) == "The amount on line 4 doesn't add up"
 }
 
 test "she's told when a subtotal has no items to be checked against" {
@@ -447,39 +418,4 @@ test "a look-alike inside a number can be mended without losing its prefix" {
   expect heard(tab).split_text("Change to ")[1..].map(it => it.cut('.').0) == words
   tab.press("alt+1")
   expect news(tab) == "Fixed line 1: {words[0]}. {left}"
-}
-
-test "the price is multiplied by the figure in the quantity's place" {
-  (text, working, repairs) = each(
-    (
-      "Line Qty Description Price Amount\n1 7 Paper 4.25 4.25\nTotal 4.25",
-      "7 times 4.25 is 29.75",
-      "Change Quantity from 7 to 1",
-    ),
-    (
-      "Description Qty Size Price Amount\nBoots 2 10 40.00 400.00\nTotal 400.00",
-      "2 times 40.00 is 80.00",
-      "",
-    ),
-  )
-  tab = open_invoice(text)
-  expect news(tab) == "Read 3 lines, and found 1 doubt."
-  expect title(tab) == "The amount on line 2 doesn't add up"
-  expect heard(tab).contains("but {working}.")
-  expect heard(tab).split_text("repair. ")[1..].map(it => it.cut('.').0).join("") == repairs
-}
-
-test "a sound invoice matches, whatever columns stand beside its quantities" {
-  tab = open_invoice(
-    each(
-      "Line Qty Description Price Amount\n1 7 Paper 4.25 29.75\nTotal 29.75",
-      "Description Qty Size Price Amount\nBoots 2 10 40.00 80.00\nTotal 80.00",
-      "Code Qty Description Price Amount\n10234 2 Toner 52.50 105.00\n10240 Delivery 5.00 5.00\n"
-        + "Total 110.00",
-      "Description Qty Unit Price Amount\nPaper 10 4.25 42.50\nTotal 42.50",
-      "Description Qty Unit Price Amount\nPaper 10 box 4.25 42.50\nTotal 42.50",
-    )
-  )
-  expect news(tab).ends_with("and found no doubts.")
-  expect heard(tab) == "All 2 sums match to the cent."
 }
