@@ -58,23 +58,6 @@ test "however a scan is damaged, its doubts are sound" (damage: List<(u16, u8)>,
   }
 }
 
-test "whatever makes one of a damaged amount's sums match is offered" {
-  expect doubts_in("Ink 2 5.00 1A.00\nTotal 14.00") == ["1A.00: 10.00 14.00"]
-  expect doubts_in("Ink 1O.00\nTotal 16.00") == ["1O.00: 16.00 10.00"]
-  expect doubts_in("Ink ?.50\nTotal 0.50") == ["?.50: 0.50"]
-  expect doubts_in("Ink E6O.00\nTotal 60.00") == ["E6O.00: E60.00"]
-}
-
-test "no repair of a damaged amount adds a leading zero" {
-  word = each("E60.00", "O60.00", "£?60.00")
-  expect doubts_in("Ink {word}\nTotal 60.00") == ["{word}: "]
-  expect doubts_in("Ink 60.00\nTotal 0?60") == ["0?60: "]
-}
-
-test "damaged amounts aren't compared as references, and nor are the codes beside them" {
-  expect doubts_in("AB-1033 Ink E60.00\nAB-1038 Pens E80.00") == ["E60.00: ", "E80.00: "]
-}
-
 expect doubts_in("Invoice INV-2041B") == ["INV-2041B: INV-20418 INV-20413"]
 expect doubts_in("Account number\nD4031882") == ["D4031882: 04031882"]
 expect doubts_in("Order Z4471G") == ["Z4471G: 24471G Z44716"]

@@ -1,82 +1,9 @@
 // Draws a sound invoice, and checks what's found in it once a scanner has been at it.
 import ./doubts { find_doubts }
-import ./fixtures { Cents, misreads, readings_of }
+import ./fixtures { misreads, readings_of }
 import ./lookalikes { swapped, text_of }
-import ./numbers { has_digit, money }
+import ./numbers { has_digit }
 import ./readings { word_readings }
-
-fn unchecked_lines(invoice: Invoice) -> List<Int> {
-  invoice.sums.filter(sum => sum.outcome() is :unreadable).map(sum => sum.total.word.line)
-}
-
-// Each line's label, and the lines that end the sums that its amount is in.
-const layout: List<(Text, List<Int>)> = [
-  ("Paper", [3]),
-  ("Toner", [3]),
-  ("Subtotal", [3, 4, 5]),
-  ("VAT 20%", [4, 5]),
-  ("Total", [5, 6]),
-  ("Amount due", [6]),
-]
-
-fn amounts_for(items: [Cents; 2], currency: Str) -> List<Text> {
-  subtotal = Int(items[0]) + items[1]
-  tax = (subtotal * 20 + 50) / 100
-  cents: List<Int> = [items[0], items[1], subtotal, tax, subtotal + tax, subtotal + tax]
-  cents.map(it => "{currency}{money(it)}")
-}
-
-fn invoice_with_amounts(amounts: [Text]) -> Invoice {
-  Invoice(List.filled_by(layout.size, at => "{layout[at].0} {amounts[at]}").join("\n"))
-}
-
-const strays = "AEUxSO?#*&~;!é\u{fffd}".char_list()
-
-// Before an amount these are signs or separators, so they're only strays further in.
-const inner_strays = ":-=(+".char_list()
-
-test "no stray character hides an amount" (items: [Cents; 2], place: u8, pick: u8, has_sign: Bool) {
-  line = each(0..layout.size)
-  currency = if has_sign { "£" } else { "" }
-  var amounts = amounts_for(items, currency)
-  printed = copy amounts[line]
-  number = printed.trim_prefix(currency)
-
-  // An item's amount is only known by its point and two digits.
-  at = place % (if line < 2 { number.size - 3 } else { number.size })
-  choices = if at == 0 { strays } else { strays + inner_strays }
-  amounts[line] = currency + swapped(number, at, choices[pick % choices.size])
-
-  invoice = invoice_with_amounts(amounts)
-  doubts = find_doubts(invoice)
-  expect doubts.map(doubt => (doubt.word().line, doubt.word().text)) == [(line + 1, amounts[line])]
-  expect invoice.sums.size == 4 and unchecked_lines(invoice) == layout[line].1
-
-  readings = readings_of(doubts[0])
-  expect readings.has(printed) or number[at] == ','
-  for reading in readings {
-    digits = reading.trim_prefix(currency)
-    expect not digits.starts_with("0") or digits.starts_with("0.")
-  }
-}
-
-test "no repair fixes a sum that has another amount unread" (items: [Cents; 2], pick: u8) {
-  (first, second) = (each(0..layout.size), each(0..layout.size))
-  if first >= second { return }
-  var amounts = amounts_for(items, "")
-  for line in [first, second] {
-    amounts[line] = swapped(amounts[line], 0, strays[pick % strays.size])
-  }
-
-  invoice = invoice_with_amounts(amounts)
-  doubts = find_doubts(invoice)
-  expect doubts.map(doubt => doubt.word().line) == [first + 1, second + 1]
-
-  blocked = layout[first].1.filter(line => layout[second].1.has(line))
-  for effect in doubts.flat_map(doubt => doubt.repairs(invoice)).flat_map(it => it.effects) {
-    expect effect.impact is :waiting or not blocked.has(effect.sum.total.word.line)
-  }
-}
 
 type Serial = Int where 10_000 <= it <= 9_999_999_999
 

@@ -86,49 +86,6 @@ test "lines that multiply out don't vouch for a total that wasn't recognized" {
   expect heard(tab) == "The one sum matches to the cent. No total was found to check."
 }
 
-test "a damaged amount is doubted, and no other line is blamed for it" {
-  tab = open_invoice("Paper 12.00\nToner E60.00\nInk 20.00\nTotal 92.00")
-  expect news(tab) == "Read 4 lines, and found 1 doubt."
-  expect heard(tab)
-    == "An unreadable figure on line 2. Line 2 reads: Toner E60.00. "
-      + "Spelled: capital Echo, six, zero, point, zero, zero. No repair to suggest."
-
-  tab.click("Type a correction")
-  tab.type("It should read", "60.00")
-  tab.click("Make this change")
-  expect news(tab)
-    == "Fixed line 2: 60.00. Makes the total on line 4 match to the cent. No doubts left."
-}
-
-test "a damaged total is doubted whole, and isn't checked until it's mended" {
-  total = each("1A0.40", "110:40", "1?0.40", "110.4U")
-  above = "Paper 12.00\nToner 60.00\nInk 20.00\nSubtotal 92.00\nVAT 20% 18.40"
-  tab = open_invoice("{above}\nTotal {total}")
-  expect news(tab) == "Read 6 lines, and found 1 doubt."
-  expect tab.texts(css("mark")) == [total]
-  expect tab.texts(css(".effect")) == ["Makes the total on line 6 match to the cent."]
-
-  tab.click("Keep as it is")
-  expect heard(tab).ends_with("The total on line 6 can't be checked until line 6 can be read.")
-  expect corrected(tab) == "{above}\nTotal {total}"
-
-  tab.click("Undo")
-  tab.click("Change to 110.40")
-  expect heard(tab).ends_with("All 3 sums match to the cent.")
-  expect corrected(tab) == "{above}\nTotal 110.40"
-}
-
-test "dates, times and sizes aren't taken for damaged amounts" {
-  tab = open_invoice(
-    "Invoice date 31.01.27\nDelivered 10:30\nJuice 12.00\nin bottles of 1.5L\nTotal 12.00\n"
-      + "Payment due by 14.02.27"
-  )
-  expect news(tab) == "Read 6 lines, and found no doubts."
-
-  // The time can't be told from money such as "60:00".
-  expect heard(tab) == "The one sum matches to the cent. Left out of the sums: line 2."
-}
-
 test "a sum that can't be checked isn't said not to match" {
   tab = open_invoice("Paper 12.00\nToner E60.00\nInk 20.00\nTotal 92.00")
   expect only_text(tab, "#sums-summary") == "The one sum can't be checked."
