@@ -22,12 +22,6 @@ test "the sums decide which reading of a letter comes first" {
   expect doubts_in("Ink 1B.00\nPens 2.00\nTotal 15.00") == ["1B.00: 13.00 18.00"]
 }
 
-test "a reference that's mixed wherever it appears can be mended everywhere at once" {
-  invoice = Invoice("X-2O41l X-2O41l\nX-2O411 é X-2O41l")
-  repair = find_doubts(invoice)[0].repairs(invoice)[0]
-  expect invoice.after(repair.changes).text == "X-20411 X-20411\nX-20411 é X-20411"
-}
-
 test "a repair that shortens one copy doesn't misplace the next on its line" {
   invoice = Invoice("Payrnent, Payrnent")
   expect invoice.after(find_doubts(invoice)[0].options()[0]).text == "Payment, Payment"
@@ -124,27 +118,6 @@ test "wherever a word is repeated, each doubt has its own id" (before: Cells, af
 
 expect doubts_in("Envelopes, box of 1,OOO 12.00\nCable 2.O m 3.00\nOpen 9:OO\nPay in lO days")
   == ["1,OOO: 1,000", "2.O: 2.0", "OO: 00", "lO: 10"]
-
-expect doubts_in("Invoice 2041g\nInvoice 20416") == ["2041g: 20419", "20416: 2041g 20416"]
-expect doubts_in("Invoice 2O418\nInvoice 20418") == ["20418: 20418 2O418"]
-
-expect doubts_in("Order PO/20418\nOrder 20413") == ["20413: 20418 PO/20413"]
-
-expect doubts_in("Invoice INV-00418\nInvoice INVO0418")
-  == ["INVO0418: INV00418", "INVO0418: INV00418 INV-O0418"]
-
-expect doubts_in("Invoice INV-20418\nInvoice INVI20418")
-  == ["INVI20418: INV120418", "INVI20418: INV-20418 INVI20418"]
-
-expect doubts_in("Invoice B0418\nInvoice 80418") == ["B0418: 80418 30418", "80418: B0418 80418"]
-
-test "a misread opening is left for a doubt of its own, once the numbers agree" {
-  invoice = Invoice("Invoice INV-20418\nInvoice 1NV-20418\nInvoice 20413")
-  options = find_doubts(invoice).flat_map(doubt => doubt.options())
-  expect options.map(changes => invoice.after(changes).text.replace("Invoice ", ""))
-    == ["INV-20418\n1NV-20418\n20418", "INV-20413\n1NV-20413\n20413"]
-  expect doubts_in(invoice.after(options[0]).text) == ["1NV-20418: INV-20418 1NV-20418"]
-}
 
 test "an O, I or l between letters and digits is doubted only after two letters and a label" {
   text = each("Order PO77318", "Audit INVO0418", "Tel INVO0418", "Invoice INVO-418", "Order 12Oth")

@@ -84,3 +84,5 @@ pub fn with_letters(number: Str, picks: [u8]) -> Text {
 }
 
 pub type Count = Int where 1 <= it <= 999
+
+pub type Serial = Int where 10_000 <= it <= 9_999_999_999

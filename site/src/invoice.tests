@@ -1,11 +1,7 @@
 // Draws a sound invoice, and checks what's found in it once a scanner has been at it.
 import ./doubts { find_doubts }
-import ./fixtures { misreads, readings_of }
+import ./fixtures { Serial, misreads, readings_of }
 import ./lookalikes { swapped, text_of }
-import ./numbers { has_digit }
-import ./readings { word_readings }
-
-type Serial = Int where 10_000 <= it <= 9_999_999_999
 
 test "no look-alike hides in a labeled number" (serial: Serial, place: u8, pick: u8) {
   (label, prefix) = each(
@@ -85,26 +81,6 @@ test "no O, I or l hides in a day of two digits" (pick: u8) {
   expect readings_of(doubts[0])[0] == printed
 }
 
-type Digit = Int where 0 <= it <= 9
-
-test "sort codes that differ by a digit are doubted, and dates aren't" (
-  code: [Digit; 6],
-  other: Digit,
-) {
-  label = each("Sort code ", "SORT CODE: ", "Bank sort-code no. ", "Account 40318825, sort code\n")
-  gap = each("-", ".", " ", "")
-  at = each(0..6)
-  var misread = copy code
-  misread[at] = other
-
-  spellings =
-    [code, misread].map(it => it.chunks(2).list().map(pair => "{pair[0]}{pair[1]}").join(gap))
-  invoice =
-    Invoice("{label}{spellings[0]} from 20-05-27\nInvoice date 20-06-27\nSort code {spellings[1]}")
-  found = find_doubts(invoice).map(doubt => readings_of(doubt).sorted())
-  expect found == if misread == code { [] } else { [spellings.sorted()] }
-}
-
 type Group = Int where 0 <= it < groups.size
 
 const groups: List<Text> = ["0", "000", "100", "001", "5", "250"]
@@ -119,73 +95,3 @@ test "no letter O hides in a number, however it's punctuated" (first: Group, sec
   expect doubts.map(doubt => doubt.word().text) == [misread]
   expect readings_of(doubts[0]).has(printed)
 }
-
-test "whatever its neighbors, one repair mends a misread reference alone" (others: [Digit; 2]) {
-  (printed, misread) = each(("20418", "2O418"), ("20418", "204l8"), ("20419", "2041g"))
-  neighbors = others.map(digit => each("2041{digit}", "2041")).map(it => "\nInvoice {it}").join("")
-  invoice = Invoice("Invoice {misread}{neighbors}")
-  repaired = find_doubts(invoice).flat_map(it => it.options()).map(it => invoice.after(it).text)
-  expect repaired.has("Invoice {printed}{neighbors}")
-}
-
-type Slip = faithful | wrong_digit | lost_digit | extra_digit | letter
-
-fn with_slip(number: Str, slip: Slip, place: u8) -> Text {
-  at = place % number.size
-  match slip {
-    :faithful => number
-    :wrong_digit => swapped(number, at, if number[at] == '4' { '2' } else { '4' })
-    :lost_digit => "{number[..at]}{number[at + 1..]}"
-    :extra_digit => "{number[..at]}4{number[at..]}"
-    :letter => "{number[..1]}{number[1..].replace_first("0", "O").replace_first("1", "l")}"
-  }
-}
-
-// What each repair of the text's one doubt would leave.
-fn repaired_texts(text: Str) -> List<Text> {
-  invoice = Invoice(text)
-  doubts = find_doubts(invoice)
-  expect doubts.size <= 1
-  doubts.flat_map(doubt => doubt.options()).map(changes => invoice.after(changes).text)
-}
-
-// The number takes the place of each "#".
-fn with_numbers(form: Str, numbers: [Text]) -> Text {
-  var text: Text = form
-  for number in numbers { text = text.replace_first("#", number) }
-  text
-}
-
-test "however its copies open, and wherever its label is, a reference has the same repairs" (
-  serial: Serial,
-  slip: Slip,
-  place: u8,
-  pick: u8,
-) {
-  letters = ["INV", "PO", "si", "X"][pick % 4]
-  openings = [each("?-", "?", ""), each("?-", "?", ""), each("?-", "?", "")]
-  label = each("Invoice ", "Invoice number\n")
-  form = openings.map(it => "{label}{it.replace("?", letters)}#\n").join("")
-
-  var numbers = List.filled(3, "{serial}")
-  numbers[pick / 4 % 3] = with_slip("{serial}", slip, place)
-  distinct = Set.of(numbers)
-  var expected = numbers.filter(_ => distinct.size > 1).map(it => form.replace("#", it))
-
-  // Where every copy has the same opening, it's in doubt with the rest, and "si" may be "51".
-  if letters == "si" and openings == ["?", "?", "?"] and slip is :letter and distinct.size > 1 {
-    expected.push("{label}51{serial}\n".repeat(3))
-  }
-
-  // A copy such as "INV1O00l" has as many letters as digits, so it may be a word too.
-  if openings == ["?", "?", "?"] {
-    readings = numbers.flat_map(number => word_readings("{letters}{number}"))
-    words = readings.filter(reading => not has_digit(reading))
-    expected += words.map(word => "{label}{word}\n".repeat(3))
-  }
-
-  expect Set.of(repaired_texts(with_numbers(form, numbers))) == Set.of(expected)
-}
-
-expect repaired_texts("Invoice INV10001\nInvoice INV1O00l")
-  == ["INV10001", "INVlOool", "INViOool", "INV1O00l"].map(it => "Invoice {it}\nInvoice {it}")

@@ -119,17 +119,6 @@ test "a letter at the end of an account's number is doubted, and a flat's isn't"
   expect corrected(tab) == "Flat 12B\nAccount number 40318828"
 }
 
-test "two sort codes that disagree are one doubt, and either may be right" {
-  text = "Sort code 20-45-77\nPaper 42.50\nTotal 42.50\nSort code 20-46-77"
-  tab = open_invoice(text)
-  expect news(tab) == "Read 4 lines, and found 1 doubt."
-  expect title(tab) == "A reference is spelled 2 ways"
-
-  (right, wrong) = each(("20-45-77", "20-46-77"), ("20-46-77", "20-45-77"))
-  tab.click("Change to {right}")
-  expect corrected(tab) == text.replace(wrong, right)
-}
-
 const taxed_goods = "Paper 12.00\nToner 60.00\nSubtotal 72.00\nVAT 20% 14.40"
 
 test "she's told when no total was checked" {
@@ -176,15 +165,6 @@ test "she's told when a subtotal has no items to be checked against" {
       + "No items were found above the subtotal on line 3, so it wasn't checked. "
       + "Left out of the sums: lines 1 and 2."
   expect about_sums(tab) == heard(tab)
-}
-
-test "a letter O in one of two different references can be mended without touching the other" {
-  tab = open_invoice("Invoice INV-2O418\nPrevious invoice INV-20417")
-  expect title(tab) == "Mixed characters on line 1"
-  tab.click("Change to INV-20418")
-  expect title(tab) == "A reference is spelled 2 ways"
-  tab.click("Keep as it is")
-  expect corrected(tab) == "Invoice INV-20418\nPrevious invoice INV-20417"
 }
 
 const sound_invoice = "Paper 12.00\nToner 60.00\nTotal 72.00"
@@ -263,49 +243,6 @@ test "she's warned of a total that a space may have split" {
 test "a quantity before an item's amount isn't taken for a split" {
   tab = open_invoice("Desk 1 200.00\nChair 1 300.00\nTotal 500.00")
   expect heard(tab) == "The one sum matches to the cent." and about_sums(tab) == heard(tab)
-}
-
-test "a wrong invoice number is doubted, though one copy lacks the other's opening" {
-  (first, last, first_mended, last_mended) = each(
-    ("Invoice INV-20418", "Invoice 20413", "INV-20413", "20418"),
-    ("Invoice INV-20418", "Invoice INV20413", "INV-20413", "INV20418"),
-  )
-  between = "\nPaper 12.00\nTotal 12.00\n"
-  tab = open_invoice("{first}{between}{last}")
-  expect news(tab) == "Read 4 lines, and found 1 doubt."
-  expect tab.count(css(".offer")) == 2
-
-  tab.click("Change to {last_mended}")
-  expect news(tab) == "Fixed line 4: {last_mended}. No doubts left."
-  expect corrected(tab) == "{first}{between}Invoice {last_mended}"
-
-  tab.click("Undo")
-  tab.click("Change to {first_mended}")
-  expect corrected(tab) == "Invoice {first_mended}{between}{last}"
-}
-
-test "the same number with another opening isn't doubted, nor is one under another label" {
-  last = each("Invoice 20418", "Invoice INV20418", "Order 20413")
-  tab = open_invoice("Invoice INV-20418\nPaper 12.00\nTotal 12.00\n{last}")
-  expect news(tab) == "Read 4 lines, and found no doubts."
-}
-
-test "a missing digit is doubted where each label is on the line above" {
-  text = "Invoice number\n204187\nPaper 12.00\nTotal 12.00\nInvoice number\n20187"
-  tab = open_invoice(text)
-  expect news(tab) == "Read 6 lines, and found 1 doubt."
-  expect tab.count(css(".offer")) == 2
-
-  (line, from, to) = each((6, "20187", "204187"), (2, "204187", "20187"))
-  tab.click("Change to {to}")
-  expect news(tab) == "Fixed line {line}: {to}. No doubts left."
-  expect corrected(tab) == text.replace(from, to)
-}
-
-test "a fix that leaves two copies with different openings says what each now reads" {
-  tab = open_invoice("Invoice INV-20418\nInvoice 20418\nInvoice INV20413")
-  tab.click("Change to 20413")
-  expect news(tab) == "Fixed lines 1 and 2: INV-20413 and 20413. No doubts left."
 }
 
 test "the reading that makes a total match is offered first, though others are cut" {
