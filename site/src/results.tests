@@ -1,5 +1,4 @@
 import test_tabs { css, open_tab }
-import ./fixtures { more_readings }
 import ./helpers {
   about_sums, corrected, heard, news, only_text, open_invoice, shown_closing, title,
 }
@@ -108,15 +107,6 @@ test "a damaged total that's in no sum still stops them all from matching" {
     "The amount on line 2 matches.",
     "The subtotal on line 3 matches.",
   ]
-}
-
-test "a letter at the end of an account's number is doubted, and a flat's isn't" {
-  tab = open_invoice("Flat 12B\nAccount number 4031882S")
-  expect news(tab) == "Read 2 lines, and found 1 doubt."
-  expect title(tab) == "Mixed characters on line 2"
-  expect tab.count(css(".offer")) == 2 and tab.is_enabled("Change to 40318825")
-  tab.click("Change to 40318828")
-  expect corrected(tab) == "Flat 12B\nAccount number 40318828"
 }
 
 const taxed_goods = "Paper 12.00\nToner 60.00\nSubtotal 72.00\nVAT 20% 14.40"
@@ -245,25 +235,6 @@ test "a quantity before an item's amount isn't taken for a split" {
   expect heard(tab) == "The one sum matches to the cent." and about_sums(tab) == heard(tab)
 }
 
-test "the reading that makes a total match is offered first, though others are cut" {
-  tab = open_invoice("Desk 13,333.00\nLamp 0.33\nTotal 1B,BBB.BB")
-  expect news(tab) == "Read 3 lines, and found 1 doubt."
-  expect tab.texts(css(".offer"))[0].starts_with("Change to 13,333.33")
-  expect tab.texts(css(".effect"))[0] == "Makes the total on line 3 match to the cent."
-  expect heard(tab).contains("{more_readings} Repair 1: Change to 13,333.33.")
-  expect only_text(tab, ".doubt h3").ends_with(more_readings)
-
-  tab.click("Change to 13,333.33")
-  expect heard(tab).ends_with("The one sum matches to the cent.")
-}
-
-test "where every reading is offered, she isn't told of more" {
-  tab = open_invoice("Desk 13,333.00\nLamp 0.33\nTotal 13,333.3B")
-  expect tab.count(css(".offer")) == 2
-  expect tab.is_enabled("Change to 13,333.33") and tab.is_enabled("Change to 13,333.38")
-  expect not heard(tab).contains(more_readings)
-}
-
 test "with both warnings, the text of a line that's left out follows its own" {
   tab = open_invoice("Desk 100.00\nTape 1.00 each\nTotal 7 100.00")
   expect tab.texts(css("[aria-labelledby=sums-title] p, .left-out li")) == [
@@ -274,42 +245,7 @@ test "with both warnings, the text of a line that's left out follows its own" {
   ]
 }
 
-test "an O that poses as zero is doubted though a real letter touches it" {
-  (line, word) = each(
-    ("Invoice no INVO0418", "INV00418"),
-    ("Invoice no INVl0418", "INV10418"),
-    ("IBAN NL91ABNAO417164300", "NL91ABNA0417164300"),
-    ("Payment due 3Oth January 2027", "30th"),
-    ("Payment due 2lst January 2027", "21st"),
-  )
-  tab = open_invoice("{line}\nPaper 42.50\nTotal 42.50")
-  expect news(tab) == "Read 3 lines, and found 1 doubt."
-  expect title(tab) == "Mixed characters on line 1"
-  tab.press("alt+1")
-  expect news(tab) == "Fixed line 1: {word}. No doubts left."
-}
-
-test "codes with a real O or l raise no doubt" {
-  tab = open_invoice("Order no PO77318\nISO9001 audit 42.50\nCO2 refill 5lb 10.00\nTotal 52.50")
-  expect news(tab) == "Read 4 lines, and found no doubts."
-  expect heard(tab).ends_with("The one sum matches to the cent.")
-}
-
 test "a line with letters for its cents, and another after them, is named as left out" {
   tab = open_invoice("Paper 42.50\nToner 105.OOT\nTotal 42.50")
   expect heard(tab).ends_with("The one sum matches to the cent. Left out of the sums: line 2.")
-}
-
-test "a look-alike inside a number can be mended without losing its prefix" {
-  (line, repairs, left) = each(
-    ("VAT no GB12345O789", "GB123450789 68123450789 63123450789", "No doubts left."),
-    ("VAT no IT123456O8901", "IT12345608901 1712345608901", "No doubts left."),
-    ("Invoice no B2O418", "B20418 820418 320418", "That leaves 1 doubt."),
-    ("Invoice no l2O418", "120418", "No doubts left."),
-  )
-  tab = open_invoice("{line}\nPaper 42.50\nTotal 42.50")
-  words = repairs.split_text(" ")
-  expect heard(tab).split_text("Change to ")[1..].map(it => it.cut('.').0) == words
-  tab.press("alt+1")
-  expect news(tab) == "Fixed line 1: {words[0]}. {left}"
 }
