@@ -1,4 +1,4 @@
-import ./fixtures { Cents }
+import ./fixtures { Cents, Day, Month }
 import ./invoice { Invoice }
 import ./numbers { money }
 import ./words { read_lines }
@@ -45,9 +45,6 @@ test "letters after the cents are no part of a figure" {
   expect figures_in(each("Design #", "Total #", "Design 75.00% #", "# each").replace("#", word))
     == expected
 }
-
-type Day = Int where 1 <= it <= 28
-type Month = Int where 1 <= it <= 12
 
 test "no rate or date is a figure" (cents: Cents, day: Day, month: Month) {
   other = each(

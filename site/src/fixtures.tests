@@ -2,10 +2,13 @@
 import ./choices { Choice, Kind, Place }
 import ./doubts { Doubt, find_doubts }
 import ./invoice { Invoice }
+import ./left_out { left_out_lines }
 import ./lookalikes { swapped }
 import ./numbers { money }
 import ./reader { read_rows }
 import ./review { Review }
+import ./spaced_totals { spaced_totals }
+import ./summary { closing_sentences, warning_sentences }
 import ./sums { Figure, Outcome }
 import ./words { read_lines }
 
@@ -86,3 +89,33 @@ pub fn with_letters(number: Str, picks: [u8]) -> Text {
 pub type Count = Int where 1 <= it <= 999
 
 pub type Serial = Int where 10_000 <= it <= 9_999_999_999
+
+// The closing words, before she has given any verdict.
+pub fn closing_of(invoice: Invoice) -> List<Text> {
+  sums = invoice.reported_sums()
+  warnings =
+    warning_sentences(sums, invoice.choices.keys(), left_out_lines(invoice), spaced_totals(invoice))
+  closing_sentences(0, 0, 0, sums, invoice.rows) + warnings
+}
+
+// Lines to draw an invoice from.
+pub table AnyLine | text: Str           | is_amount: Bool | is_a_total: Bool {
+  item            | "Ink 1.00"          | true            | false
+  priced          | "Ink 1 1.00 1.00"   | true            | false
+  tax             | "VAT 100% 1.00"     | true            | false
+  spoiled         | "VAT A.00"          | true            | false
+  payment         | "Deposit paid 1.00" | true            | false
+  subtotal        | "Subtotal 1.00"     | false           | true
+  total           | "Total 1.00"        | false           | true
+  damaged         | "Total A.00"        | false           | true
+  due             | "Amount due 1.00"   | false           | true
+  unread          | "Total 1 00"        | false           | false
+  note            | "Includes VAT 1.00" | false           | false
+  carried         | "Carried over 1.00" | false           | false
+  blank           | ""                  | false           | false
+}
+
+pub type AnyLines = List<AnyLine> where it.size <= 8
+
+pub type Day = Int where 1 <= it <= 28
+pub type Month = Int where 1 <= it <= 12

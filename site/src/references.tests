@@ -1,6 +1,6 @@
 import test_tabs { css }
 import ./doubts { find_doubts }
-import ./fixtures { Serial, doubts_in, readings_of }
+import ./fixtures { Day, Serial, doubts_in, readings_of }
 import ./helpers { corrected, news, open_invoice, title }
 import ./invoice { Invoice }
 import ./lookalikes { swapped }
@@ -53,8 +53,6 @@ test "a reference in three parts isn't a date, and a date with its month's name 
     == ["2027-01-0418 (1), 2027-01-0413 (1)"]
   expect found_in("Date 06-Jan-2027\nDelivered 05-Jan-2027") == []
 }
-
-type Day = Int where 1 <= it <= 28
 
 test "in any layout, references that differ are compared, and dates aren't" (day: Day, other: Day) {
   (layout, is_a_date) = each(

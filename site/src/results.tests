@@ -157,84 +157,6 @@ test "she's told when a subtotal has no items to be checked against" {
   expect about_sums(tab) == heard(tab)
 }
 
-const sound_invoice = "Paper 12.00\nToner 60.00\nTotal 72.00"
-
-test "she's told of a line with money that doesn't count, until it does" {
-  last = each("Balance due 12.00 by Friday", "Balance due 12 00", "Please pay 72.00 within 30 days")
-  tab = open_invoice("{sound_invoice}\n{last}")
-  expect news(tab) == "Read 4 lines, and found no doubts."
-  expect heard(tab) == "The one sum matches to the cent. Left out of the sums: line 4."
-  expect about_sums(tab) == heard(tab) and shown_closing(tab) == heard(tab)
-  expect tab.texts(css(".left-out li")) == ["Line 4: {last}"]
-
-  tab.click("Edit a line")
-  tab.type("What to change", "Line 4: {last}")
-  tab.type("It should read", "Balance due 72.00")
-  tab.click("Make this change")
-  expect heard(tab).ends_with("All 2 sums match to the cent.")
-  expect not tab.screen().contains("Left out") and tab.count(css(".left-out")) == 0
-}
-
-test "a failed addition names the line that it lacks, before its repairs" {
-  (toner, count) = each(("60:00", 2), ("60. 00", 2), ("60.00 A", 3), ("60.00T", 3))
-  tab = open_invoice("Paper 12.00\nToner {toner}\nTotal 72.00\nLate orders cost 5.00 extra")
-  expect news(tab) == "Read 4 lines, and found 1 doubt."
-  expect title(tab) == "The total on line 3 doesn't add up"
-  expect heard(tab).contains("Left out of the sums: line 2. There are {count} competing repairs.")
-  expect tab.is_visible("Count line 2 as added: 60.00") == (count == 3)
-  expect tab.texts(css(".findings p")).last() == "Left out of the sums: line 2."
-  expect tab.is_enabled("Change Paper from 12.00 to 72.00")
-  expect tab.is_enabled("Change Total from 72.00 to 12.00")
-
-  tab.click("Keep as it is")
-  expect heard(tab).ends_with("Left out of the sums: lines 2 and 4.")
-  expect tab.texts(css(".left-out li"))
-    == ["Line 2: Toner {toner}", "Line 4: Late orders cost 5.00 extra"]
-}
-
-test "days, dates, rates and an IBAN aren't money" {
-  tab = open_invoice(
-    "{sound_invoice}\nPayment due in 30 days\nDue date 31.01.2027\nInterest is 1.50% a month\n"
-      + "IBAN GB29 NWBK 6016 1331 9268 19"
-  )
-  expect news(tab) == "Read 7 lines, and found no doubts."
-  expect heard(tab) == "The one sum matches to the cent."
-}
-
-test "a line that's left out on purpose is named too" {
-  tab = open_invoice(
-    "Kettle 30.00\nToaster 20.00\nTotal 50.00\nDelivery inc VAT 6.00\nAmount due 50.00"
-  )
-  expect news(tab) == "Read 5 lines, and found no doubts."
-  expect heard(tab) == "All 2 sums match to the cent. Left out of the sums: line 4."
-}
-
-test "more than five lines that are left out are counted, and the list still has them all" {
-  (count, named) = each((5, "lines 4, 5, 6, 7 and 8"), (6, "6 lines, from line 4 on"))
-  tab = open_invoice(sound_invoice + "\nTape 1.00 each".repeat(count))
-  expect heard(tab) == "The one sum matches to the cent. Left out of the sums: {named}."
-  expect tab.texts(css(".left-out li"))
-    == List.filled_by(count, at => "Line {at + 4}: Tape 1.00 each")
-}
-
-test "she's warned of a total that a space may have split" {
-  (text, piece) = each(
-    ("Desk 1 200,00\nChair 1 300,00\nTotal 7 500,00", "500,00"),
-    ("Desk 1, 100.00\nLamp 70.00\nTotal 7, 170.00", "170.00"),
-  )
-  tab = open_invoice(text)
-  expect news(tab) == "Read 3 lines, and found no doubts."
-  expect heard(tab)
-    == "The one sum matches to the cent. "
-      + "The total on line 3 may be split by a space. Only {piece} was read."
-  expect about_sums(tab) == heard(tab) and shown_closing(tab) == heard(tab)
-}
-
-test "a quantity before an item's amount isn't taken for a split" {
-  tab = open_invoice("Desk 1 200.00\nChair 1 300.00\nTotal 500.00")
-  expect heard(tab) == "The one sum matches to the cent." and about_sums(tab) == heard(tab)
-}
-
 test "with both warnings, the text of a line that's left out follows its own" {
   tab = open_invoice("Desk 100.00\nTape 1.00 each\nTotal 7 100.00")
   expect tab.texts(css("[aria-labelledby=sums-title] p, .left-out li")) == [
@@ -243,9 +165,4 @@ test "with both warnings, the text of a line that's left out follows its own" {
     "Left out of the sums: line 2.",
     "Line 2: Tape 1.00 each",
   ]
-}
-
-test "a line with letters for its cents, and another after them, is named as left out" {
-  tab = open_invoice("Paper 42.50\nToner 105.OOT\nTotal 42.50")
-  expect heard(tab).ends_with("The one sum matches to the cent. Left out of the sums: line 2.")
 }
