@@ -1,7 +1,10 @@
 import test_tabs
+import test_tabs { css }
 import ./choices { Choice }
 import ./fixtures { AnyLines, closing_of }
-import ./helpers { about_sums, count_line, heard, open_invoice, shown_closing }
+import ./helpers {
+  about_sums, corrected, count_line, heard, news, only_text, open_invoice, shown_closing,
+}
 import ./invoice { Invoice }
 
 table Label | text: Str {
@@ -123,4 +126,87 @@ test "the closing words and the “Sums” list give the warnings in the same or
       + "The total on line 4 may be split by a space. Only 105.00 was read. "
       + "Left out of the sums: line 2."
   expect about_sums(tab) == heard(tab) and shown_closing(tab) == heard(tab)
+}
+
+test "keeping an unreadable figure doesn't pass its sum off as checked" with test_tabs {
+  tab = open_invoice("Ink 1O.00\nTotal 10.00")
+  tab.click("Keep as it is")
+  expect heard(tab).ends_with("The total on line 2 can't be checked until line 1 can be read.")
+}
+
+test "a sum that can't be checked isn't said not to match" with test_tabs {
+  tab = open_invoice("Paper 12.00\nToner E60.00\nInk 20.00\nTotal 92.00")
+  expect only_text(tab, "#sums-summary") == "The one sum can't be checked."
+  tab.click("Keep as it is")
+  expect heard(tab).ends_with(
+    "The one sum can't be checked. The total on line 4 can't be checked until line 2 can be read."
+  )
+}
+
+test "a damaged total that's in no sum still stops them all from matching" with test_tabs {
+  tab = open_invoice("Subtotal 1A.00\nInk 2 1.00 2.00\nSubtotal 2.00")
+  tab.click("Keep as it is")
+  expect heard(tab).ends_with(
+    "2 of 3 sums match to the cent. One is unchecked. "
+      + "The subtotal on line 1 can't be checked until line 1 can be read. "
+      + "No total was found to check."
+  )
+  expect tab.texts(css(".sums li")) == [
+    "The subtotal on line 1 can't be checked until line 1 can be read.",
+    "The amount on line 2 matches.",
+    "The subtotal on line 3 matches.",
+  ]
+}
+
+test "lines that multiply out don't vouch for a total that wasn't recognized" with test_tabs {
+  tab = open_invoice("Ink 2 1.00 2.00\nSumme 9.00")
+  expect heard(tab) == "The one sum matches to the cent. No total was found to check."
+}
+
+const taxed_goods = "Paper 12.00\nToner 60.00\nSubtotal 72.00\nVAT 20% 14.40"
+
+test "she's told when no total was checked" with test_tabs {
+  (last, warning) = each(
+    ("Total 36.40 incl. VAT", " Left out of the sums: line 5."),
+    ("Total 86 40", " Left out of the sums: line 5."),
+    ("Total 8?.4?", ""),
+    ("Tolal 86.40", ""),
+  )
+  tab = open_invoice("{taxed_goods}\n{last}")
+  expect news(tab) == "Read 5 lines, and found no doubts."
+  expect heard(tab) == "All 2 sums match to the cent. No total was found to check.{warning}"
+  expect about_sums(tab) == heard(tab) and shown_closing(tab) == heard(tab)
+}
+
+test "she's told of the amounts below the last total, until they have one" with test_tabs {
+  tab = open_invoice("{taxed_goods}\nTotal 86.40\nDeposit paid 20.00\nBalance due 66 40")
+  expect news(tab) == "Read 7 lines, and found no doubts."
+  expect heard(tab)
+    == "All 3 sums match to the cent. No total was found for the amounts from line 6 on. "
+      + "Left out of the sums: line 7."
+  expect about_sums(tab) == heard(tab) and shown_closing(tab) == heard(tab)
+
+  tab.click("Edit a line")
+  tab.type("What to change", "Line 7: Balance due 66 40")
+  tab.type("It should read", "Balance due 66.40")
+  tab.click("Make this change")
+  expect corrected(tab).ends_with("Deposit paid 20.00\nBalance due 66.40")
+  expect about_sums(tab) == "All 4 sums match to the cent."
+  expect tab.texts(css(".closing li")).last() == "All 4 sums match to the cent."
+}
+
+test "with no sums, nothing is said of a total" with test_tabs {
+  tab = open_invoice(each("Toner 5.00", "Total 5.00\nPaid 5.00"))
+  expect heard(tab) == "No sums were found, so no arithmetic was checked."
+  expect about_sums(tab) == heard(tab)
+}
+
+test "she's told when a subtotal has no items to be checked against" with test_tabs {
+  // The tax codes hide the amounts, which come to 72.00.
+  tab = open_invoice("Paper 12.00 A\nToner 60.00 A\nSubtotal 92.00\nVAT 20% 18.40\nTotal 110.40")
+  expect heard(tab)
+    == "All 2 sums match to the cent. "
+      + "No items were found above the subtotal on line 3, so it wasn't checked. "
+      + "Left out of the sums: lines 1 and 2."
+  expect about_sums(tab) == heard(tab)
 }

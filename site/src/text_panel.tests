@@ -66,3 +66,13 @@ test "how each line counts is listed" {
 test "with no money, the list of how lines count says so" {
   expect open_invoice("Dear Sam").is_visible("No line counts, and none has money on it.")
 }
+
+test "with both warnings, the text of a line that's left out follows its own" {
+  tab = open_invoice("Desk 100.00\nTape 1.00 each\nTotal 7 100.00")
+  expect tab.texts(css("[aria-labelledby=sums-title] p, .left-out li")) == [
+    "The one sum matches to the cent.",
+    "The total on line 3 may be split by a space. Only 100.00 was read.",
+    "Left out of the sums: line 2.",
+    "Line 2: Tape 1.00 each",
+  ]
+}
