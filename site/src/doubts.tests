@@ -1,19 +1,6 @@
 import ./fixtures { doubts_in }
 import ./samples
 
-expect doubts_in(samples.stationery) == [
-  "1O5.00: 105.00",
-  "T0TAL: TOTAL",
-  "INV-20413: INV-20418 INV-20413",
-  "86.00: 36.00",
-  "£274.68: 18.00 8.00 47.28",
-]
-
-expect doubts_in(samples.plumber) == [
-  "lnvoice: Invoice", "7O562: 70562", "l: 1", "S120.00: $120.00 5120.00 8120.00",
-  "e1bow: elbow eibow", "$1B.00: $18.00 $13.00", "5519-834: 5519-0834 5519-834", "$13500: $135.00",
-]
-
 expect doubts_in(each("", "Dear Sam,\nThank you.", "Ink 1.00\nPens 2.00\nTotal 3.00")) == []
 expect doubts_in("Ink 55.50\nTotal 55.5") == ["55.5: "]
 expect doubts_in("Ink $1x5.00") == ["$1x5.00: "]

@@ -1,10 +1,21 @@
-import test_tabs
 import test_tabs { css, open_tab }
+import ./fixtures { doubts_in }
 import ./helpers { corrected, heard, news, only_text, shown_closing }
 
-with test_tabs
+expect doubts_in(stationery) == [
+  "1O5.00: 105.00",
+  "T0TAL: TOTAL",
+  "INV-20413: INV-20418 INV-20413",
+  "86.00: 36.00",
+  "£274.68: 18.00 8.00 47.28",
+]
 
-test "the office supplies sample, from start to finish" {
+expect doubts_in(plumber) == [
+  "lnvoice: Invoice", "7O562: 70562", "l: 1", "S120.00: $120.00 5120.00 8120.00",
+  "e1bow: elbow eibow", "$1B.00: $18.00 $13.00", "5519-834: 5519-0834 5519-834", "$13500: $135.00",
+]
+
+test "the office supplies sample, from start to finish" with test_tabs {
   tab = open_tab("/")
   tab.click("Office supplies")
   for label in ["Change to 105.00", "Change to TOTAL", "Change to INV-20418"] { tab.click(label) }
@@ -37,7 +48,7 @@ test "the office supplies sample, from start to finish" {
       .replace("13.00", "18.00")
 }
 
-test "taking the first repair each time mends the plumber's fax" {
+test "taking the first repair each time mends the plumber's fax" with test_tabs {
   tab = open_tab("/")
   tab.click("A plumber's fax")
   for _ in 0..8 { tab.click(css(".offers li:first-child .offer")) }
