@@ -19,6 +19,34 @@ test "pasting an invoice announces its first doubt" {
   expect news(tab) == "Fixed line 1: 10.00. No doubts left."
 }
 
+test "the example in README.md runs as it's shown" {
+  tab = open_invoice(
+    "Invoice INV-20418\nPaper 42.50\nToner 1O5.00\nLabels 86.00\nTotal 183.50\nPlease quote INV-20413"
+  )
+  expect news(tab) == "Read 6 lines, and found 2 doubts."
+  expect heard(tab).starts_with("Mixed characters on line 3.")
+  expect heard(tab)
+    .contains("one, capital Oscar, five, point, zero, zero. There is one repair. Change to 105.00.")
+
+  tab.press("alt+1")
+  expect heard(tab).starts_with("A reference is spelled 2 ways.")
+
+  tab.press("alt+a")
+  expect heard(tab).starts_with("The total on line 5 doesn't add up.")
+  expect heard(tab).contains("There is one repair. Change Labels from 86.00 to 36.00.")
+  expect heard(tab).ends_with("Makes the total on line 5 match to the cent.")
+
+  tab.press("alt+1")
+  expect heard(tab)
+    == "2 fixes made, 0 doubts kept, and 1 question for a colleague. The one sum matches to the cent."
+  mended = "Invoice INV-20418\nPaper 42.50\nToner 105.00\nLabels 36.00\nTotal 183.50\n"
+    + "Please quote INV-20413"
+  expect corrected(tab) == mended and downloaded(tab) == mended
+
+  tab.click("Answer question 1")
+  expect title(tab) == "A reference is spelled 2 ways"
+}
+
 test "an empty paste is refused in words" {
   tab = open_invoice(" \n ")
   expect tab.has_text(role(:alert), "There's no text yet.")
