@@ -115,7 +115,7 @@ fn guess_pricing(words: [Word], misread: Word?) -> Pricing? {
 }
 
 // The one cell that the headings give the price. The wrong figure would put a sound line in doubt,
-// so if that cell has no price, no other is tried.
+// so the search goes no further along the line.
 fn exact_price_place(cells: [Word], columns: Columns) -> Int? {
   cells.size - 1 - (try columns.words_after_price)
 }
